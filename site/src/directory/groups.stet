@@ -1,4 +1,5 @@
 // Larkspur's groups. They nest, and both a person and a group can be in several.
+import json { Json }
 import ./people { Person }
 
 // A group is mentioned by its case's name. Each comes before the groups that it holds.
@@ -25,6 +26,8 @@ pub table Group | title: Str {
   leads         | "Team leads"
   oncall        | "On call this week"
 }
+
+pub Group is Json
 
 pub table subgroups(group: Group) -> List<Group> {
   :engineering => [:platform, :apps, :payments]

@@ -1,5 +1,6 @@
 // The people of Larkspur, a made-up company. A person is a case of `Person` and never a name, so
 // no rule can take one Alex Kim for the other.
+import json { Json }
 import text_search
 import ../rules/quiet_hours { QuietHours, never_quiet, quiet }
 import ./groups { Group }
@@ -58,6 +59,8 @@ pub table Person  | full_name: Str    | role: Str              | team: Group | c
   edith           | "Edith Novak"     | "Finance lead"         | :finance    | :berlin    | quiet(19, 7)
   victor          | "Victor Lam"      | "Accountant"           | :finance    | :seattle   | quiet(20, 8)
 }
+
+pub Person is Json
 
 // The person who's at the keyboard.
 pub const writer = Person.nadia

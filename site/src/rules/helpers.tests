@@ -1,0 +1,17 @@
+import ../directory/groups { Group }
+import ../directory/people { Person }
+import ./mention { Mention }
+import ./message { Cell, letters }
+
+// Makes a message from text in which each chip is an id in brackets, as in "hi [alex_ux]".
+pub fn written(text: Str) -> List<Cell> {
+  (before, some(rest)) = text.cut('[') else return letters(text)
+  (id, after) = rest.cut(']')
+  letters(before) + [Cell.chip(mention_of(id))] + written(after else "")
+}
+
+pub fn mention_of(id: Str) -> Mention {
+  if id == "channel" { return :channel }
+  if Person.from_name(id) is some(person) { return :person(person) }
+  :group(Group.from_name(id) else panic("nobody has that id"))
+}

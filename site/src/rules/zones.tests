@@ -1,0 +1,80 @@
+import ./helpers { written }
+
+fn spoken(text: Str) -> Text {
+  mentions_in(written(text)).spoken.map(mention => mention.label()).join(" ")
+}
+
+test "a mention is listed once, and a quoted copy doesn't silence a spoken one" {
+  expect spoken("") == ""
+  expect spoken("[web] [ios] [web]") == "web ios"
+  expect spoken("`[web]` [web]") == "web"
+}
+
+test "code silences what's in it" {
+  expect spoken("`[web]` [ios] ``a ` [ux]``") == "ios"
+  expect spoken("```\n[web]\n```\n[ios]") == "ios"
+  expect spoken("````\n```\n[web]\n```\n````\n[ios]") == "ios"
+}
+
+test "an open fence runs to the end, but a lone backtick or quotation mark does nothing" {
+  expect spoken("[ios] ```\n[web]") == "ios"
+  expect spoken("a ` [web]") == "web"
+  expect spoken(`a "[web]`) == "web"
+}
+
+test "a line that begins with > is a quotation" {
+  expect spoken("> [web]\n[ios]\n  >[ux]") == "ios"
+  expect spoken("2 > 1 [web]") == "web"
+}
+
+test "quotation marks of any kind silence what's between them" {
+  text = each(
+    `"a [web]"`,
+    "'a [web]'",
+    "“a\n[web]”",
+    "‘it’s [web]’",
+    "„[web]“",
+    "« [web] »",
+    "「[web]」",
+  )
+  expect spoken("[ux] {text} [ios]") == "ux ios"
+}
+
+test "a straight mark and a curly one make a pair, as when half of a quotation is pasted" {
+  expect spoken(each(`“[web]" [ios]`, `"[web]” [ios]`, "‘[web]' [ios]")) == "ios"
+}
+
+test "apostrophes and inches aren't quotations" {
+  expect spoken("it's for [web], isn't it") == "web"
+  expect spoken("[ios]'s and [web]'s, the teams' plans") == "ios web"
+  expect spoken(`a 27" for [web] and a 24" for [ios]`) == "web ios"
+  expect spoken("in the '90s [web] wasn't here") == "web"
+}
+
+test "an apostrophe that's taken for a quotation mark can't expose a real quotation" {
+  expect spoken(`in the '90s they said "the users' fault, ask [web]" [ios]`) == "ios"
+}
+
+test "a quotation inside another doesn't end it" {
+  expect spoken("“she said “no” to [web]” [ios]") == "ios"
+  expect spoken(`"she said 'no' to [web]" [ios]`) == "ios"
+  expect spoken(`"she said "ask [ux]" to [web]" [ios]`) == "ios"
+}
+
+test "what's between two quotations isn't quoted" {
+  expect spoken(`"Why?" [web] "Because."`) == "web"
+  expect spoken("„ja“ [web] “yes”") == "web"
+}
+
+test "a mark inside code or a quoted line pairs with nothing outside it" {
+  expect spoken("`\"` [web] \"[ios]\"") == "web"
+  expect spoken("> a ` b\n[web] `[ios]`") == "web"
+  expect spoken("\"use `x` [ios]\" [web]") == "web"
+}
+
+test "whatever is fenced, or has > before each line, is silent" (cells: List<Cell>) {
+  body = cells.filter(cell => not cell.is_letter('`'))
+  expect mentions_in(written("```\n") + body + written("\n```")).spoken.is_empty()
+  lines = cells.flat_map(cell => if cell.is_letter('\n') { written("\n> ") } else { [cell] })
+  expect mentions_in(written("> ") + lines).spoken.is_empty()
+}
