@@ -1,5 +1,7 @@
+import ../directory/channels { Channel }
 import ../directory/groups { Group }
-import ../directory/people { Person }
+import ../directory/people { City, Person }
+import ./audience { Setting }
 import ./mention { Mention }
 import ./message { Cell, letters }
 
@@ -14,4 +16,9 @@ pub fn mention_of(id: Str) -> Mention {
   if id == "channel" { return :channel }
   if Person.from_name(id) is some(person) { return :person(person) }
   :group(Group.from_name(id) else panic("nobody has that id"))
+}
+
+// It's half past five in the afternoon everywhere, which is in nobody's quiet hours.
+pub fn all_awake(channel: Channel) -> Setting {
+  Setting { roster: channel.roster(), clocks: List.filled(City.all.size, 17 * 60 + 30) }
 }

@@ -1,0 +1,59 @@
+// The page's promises, from a message's cells through to the list of who's notified. They're
+// proved for every message, every roster and every time of day.
+import ../directory/people { Person, muted_groups, writer }
+import ./audience { Audience, Setting }
+import ./mention { Mention }
+import ./message { Cell }
+import ./zones { Mentions, mentions_in, zones_of }
+
+pub proof fn nobody_without_access_is_notified(
+  mentions: Mentions,
+  setting: Setting,
+  person: Person,
+) {
+  claim if Audience(mentions, setting).people(:notified).has(person) {
+    setting.roster.members.has(person) and setting.roster.can_read(person)
+  }
+}
+
+pub proof fn nobody_is_woken_or_unmuted(mentions: Mentions, setting: Setting, person: Person) {
+  claim if Audience(mentions, setting).people(:notified).has(person) {
+    not setting.roster.muted_by.has(person)
+      and not person.quiet_hours.has(setting.clocks[Int(person.city)])
+  }
+}
+
+// Someone who's there to hear is notified just when a mention calls them.
+pub proof fn whoever_is_called_is_notified(mentions: Mentions, setting: Setting, person: Person) {
+  require person != writer and setting.roster.members.has(person)
+  require not setting.roster.muted_by.has(person)
+  require not person.quiet_hours.has(setting.clocks[Int(person.city)])
+  claim Audience(mentions, setting).people(:notified).has(person)
+    == any mention in mentions.spoken { calls(mention, person) }
+}
+
+// So neither a quoted chip nor a namesake's chip is ever enough.
+pub proof fn it_takes_a_plain_chip_to_notify(cells: [Cell], setting: Setting, person: Person) {
+  require mentions_in(cells) returns _ and zones_of(cells) returns _
+  claim if Audience(mentions_in(cells), setting).people(:notified).has(person) {
+    any at in 0..cells.size {
+      cells[at] is :chip(mention) and calls(mention, person) and zones_of(cells)[at] == :plain
+    }
+  }
+
+  mentions = mentions_in(cells)
+  if Audience(mentions, setting).people(:notified).has(person) {
+    prove any mention in mentions.spoken { calls(mention, person) }
+    caller = mentions.spoken.first_where(mention => calls(mention, person)) else return
+    prove mentions.spoken.has(caller) and calls(caller, person)
+    prove any at in 0..cells.size { cells[at] == :chip(caller) and zones_of(cells)[at] == :plain }
+  }
+}
+
+spec fn calls(mention: Mention, member: Person) -> Bool {
+  match mention {
+    :person(named) => named == member
+    :group(group) => group.has(member) and not muted_groups(member).has(group)
+    :channel => true
+  }
+}
