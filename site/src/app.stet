@@ -1,13 +1,13 @@
+import site
 import ./rules/promises
+import ./views/field { Field }
 
-var name = ""
-
-live greeting = if @name.is_blank() { "Hello!" } else { "Hello, {@name.trim()}!" }
+// What the page shows depends on the time, so it isn't drawn ahead.
+const config = site.Config { base: "./", render: :in_browser }
 
 view Page() {
   <main class="flow narrow">
-    <h1>{@greeting}</h1>
-    <label>"Your name" <input value={edit @name}/></label>
-    <button disabled={@name.is_empty()} on.click={@name = ""}>"Clear"</button>
+    <h1>"Mentions and Who Hears"</h1>
+    <Field/>
   </main>
 }

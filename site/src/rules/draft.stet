@@ -1,7 +1,8 @@
 // A message that's being written. The browser edits plain text, and this turns each of its edits
 // into one on whole cells.
 import ./field_text { cells_of, offset_of, positions_around, text_of }
-import ./message { Cell, letters }
+import ./mention { Mention }
+import ./message { Cell, cell_at, letters }
 
 // The cells from `start` up to `end` are selected.
 pub data Draft { cells: List<Cell> = [], start: Size = 0, end: Size = 0 }
@@ -24,6 +25,15 @@ pub fn Draft.after(self, change: Edit) -> Draft {
     start: caret,
     end: caret,
   }
+}
+
+// Puts a chip in place of all from `start` to the end of the selection, with one space after it.
+pub fn Draft.with_chip(self, mention: Mention, start: Size) -> Draft {
+  require start <= @end
+
+  gap = letters(if cell_at(@cells, start - 1).is_in_word() { " " } else { "" })
+  end = if cell_at(@cells, @end).is_letter(' ') { @end + 1 } else { @end }
+  @after(Edit { start, end, inserted: gap + [Cell.chip(mention), Cell.letter(' ')] })
 }
 
 // Works out the edit that left `text` in the field. The texts alone can't tell which of two like

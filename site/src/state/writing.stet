@@ -1,0 +1,53 @@
+// The draft, and its history for Undo.
+import extra/undo
+import ../rules/completion { query_in }
+import ../rules/draft { Draft, Edit, edit_between }
+import ../rules/mention { Mention }
+import ../rules/zones { mentions_in, zones_of }
+
+pub const field_id: Literal = "message"
+
+pub var draft = Draft {}
+var history = undo.History<Draft>.new(max_steps: 200)
+
+// Where the caret was left by the last letter of a word that's still being typed.
+var word_end: Size? = none
+
+pub live cells = @draft.cells
+pub live mentions = mentions_in(@cells)
+live zones = zones_of(@cells)
+pub live query = query_in(@draft, @zones)
+
+// Takes in an edit that was made in the field. A word that's typed is one step for Undo.
+pub fn follow_input(text: Str, old_caret: Size, caret: Size) {
+  change = edit_between(@cells, text, old_caret, caret)
+  if change.start == change.end and change.inserted.is_empty() { return }
+  is_keystroke = change.start == change.end and change.inserted.size == 1
+  if not (is_keystroke and @word_end == change.start) { @history.record(@draft) }
+  @draft = @draft.after(change)
+  @word_end = if is_keystroke and not change.inserted[0].is_space() { @draft.end } else { none }
+}
+
+pub fn follow_selection(from: Size, to: Size) { @draft = @draft.selecting(from, to) }
+
+pub fn complete(mention: Mention) {
+  typed = @query else return
+  revise(@draft.with_chip(mention, typed.start))
+}
+
+// Makes a change as one step for Undo, and returns the writer to the field.
+pub fn revise(next: Draft) {
+  @history.record(@draft)
+  (@draft, @word_end) = (next, none)
+  Window.focus(field_id)
+}
+
+pub fn step_back() {
+  @history.undo(edit @draft)
+  @word_end = none
+}
+
+pub fn step_forward() {
+  @history.redo(edit @draft)
+  @word_end = none
+}

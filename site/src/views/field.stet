@@ -1,0 +1,125 @@
+// The text field. It's a real <textarea> with invisible text, over a drawing of the same text that
+// has chips. So the caret, input methods and screen readers work as they do in any field.
+import browser
+import widgets/combobox
+import ../rules/completion { offers_for }
+import ../rules/field_text { offset_of, text_of }
+import ../state/writing
+import ./message_text { MessageText }
+import ./offer { OfferRow }
+
+const most_offers = 30
+
+pub view Field() {
+  var field: HTMLTextAreaElement? = none
+  var old_caret: Size? = none
+
+  live text = text_of(writing.cells)
+  live ranked = if writing.query is some(query) { offers_for(query.text, []) } else { [] }
+  live offered = @ranked[..min(@ranked.size, most_offers)].map(offer => offer.mention)
+  live list = combobox.choices(@offered, mode: :in_text, on.pick: writing.complete(value))
+
+  fn attach(element: HTMLElement) {
+    @field = element.as<HTMLTextAreaElement>()
+    document.on_selectionchange(_ => read_selection())
+  }
+
+  fn read_selection() {
+    area = @field else return
+    if area.value != @text { return }
+    (from, to) = selection_in(area)
+    writing.follow_selection(from, to)
+    show_selection(area)
+  }
+
+  fn take_input(typed: Str, selection: (Int, Int)?) {
+    caret = typed.first_bytes(selection?.1 else typed.size).char_count()
+    writing.follow_input(typed, @old_caret.take() else caret, caret)
+    @list.start_over()
+  }
+
+  task follow_draft {
+    restart on writing.draft
+
+    await next_draw()
+    if @field is some(area) { show_selection(area) }
+  }
+
+  <div class="field">
+    <div class="drawing" aria-hidden="true">
+      <MessageText
+        cells={writing.cells}
+        query_start={if @list.is_showing { writing.query?.start } else { none }}
+      />
+    </div>
+    <textarea
+      id={writing.field_id}
+      aria-label="Message"
+      placeholder="Write a message. Type @ to mention a person or a group."
+      spellcheck="false"
+      value={@text}
+      aria-autocomplete="list"
+      aria-controls={@list.id}
+      aria-activedescendant={@list.active_id}
+      on.mount={attach(element)}
+      on.beforeinput={
+        if took_history_input(event) { return }
+        @old_caret = event.selection.map(selection => @text.first_bytes(selection.0).char_count())
+      }
+      on.input={take_input(value, event.selection)}
+      on.keydown={
+        read_selection()
+        if not @list.press(event) { press_history_key(event) }
+      }
+      on.blur={@list.close()}
+    ></textarea>
+    <combobox.Listbox
+      list={@list}
+      anchor={:element(".drawing .query")}
+      popup_class="offers"
+      popup_label="People and groups"
+    >
+      view row(mention) { <OfferRow mention={mention}/> }
+    </combobox.Listbox>
+  </div>
+}
+
+// The browser counts in UTF-16 units, and the rules count in characters.
+fn selection_in(area: HTMLTextAreaElement) -> (Size, Size) {
+  (
+    String.slice(area.value, 0, area.selection_start).char_count(),
+    String.slice(area.value, 0, area.selection_end).char_count(),
+  )
+}
+
+fn show_selection(area: HTMLTextAreaElement) {
+  draft = writing.draft
+  start = text_of(draft.cells[..draft.start]).utf16_size()
+  end = text_of(draft.cells[..draft.end]).utf16_size()
+  if (area.selection_start, area.selection_end) != (start, end) {
+    area.set_selection_range(start, end, area.selection_direction)
+  }
+}
+
+// The browser's own Undo knows nothing of chips, so both its keys and its menu item come to ours.
+fn press_history_key(event: KeyEvent) {
+  if not (event.ctrl or event.meta) or event.alt { return }
+  match event.key.lower_ascii() {
+    "z" if not event.shift => writing.step_back()
+    "z" | "y" => writing.step_forward()
+    else => return
+  }
+
+  event.prevent_default()
+}
+
+fn took_history_input(event: TextEvent) -> Bool {
+  match event.input_type {
+    "historyUndo" => writing.step_back()
+    "historyRedo" => writing.step_forward()
+    else => return false
+  }
+
+  event.prevent_default()
+  true
+}

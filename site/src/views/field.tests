@@ -1,0 +1,57 @@
+import test_tabs { css }
+import ./steps { keys, message, open_empty }
+
+with test_tabs
+
+test "an at sign offers people, and Enter makes the chosen one a chip" {
+  tab = open_empty()
+  keys(tab, "hi @alex")
+  expect tab.texts(css(".offer strong")) == ["Alex Kim (Infra)", "Alex Kim (UX)"]
+  tab.press("down")
+  keys(tab, "\nok")
+  expect message(tab) == "hi _@Alex_Kim_(UX)_ ok"
+  expect tab.count(css(".offer")) == 0
+}
+
+test "a click picks too, and the caret stays in the middle of the message" {
+  tab = open_empty()
+  tab.paste("Message", "🎉  ok")
+  for _ in 0..3 { tab.press("left") }
+  keys(tab, "@pay")
+  tab.click(css(".offer strong", text: "payments"))
+  keys(tab, "is ")
+  expect message(tab) == "🎉 _@payments_ is ok"
+}
+
+test "Escape closes the list, and Enter then begins a line" {
+  tab = open_empty()
+  keys(tab, "@pri")
+  tab.press("escape")
+  tab.press("enter")
+  expect message(tab) == "@pri\n"
+}
+
+test "the arrows step over a chip, and Backspace and Delete remove all of one" {
+  tab = open_empty()
+  keys(tab, "@priya\n@web\n")
+  tab.press("left")
+  tab.press("left")
+  keys(tab, "x")
+  expect message(tab) == "_@Priya_Nair_ x_@web_ "
+  tab.press("delete")
+  expect message(tab) == "_@Priya_Nair_ x "
+  for _ in 0..3 { tab.press("backspace") }
+  keys(tab, "y")
+  expect message(tab) == "y "
+}
+
+test "Undo takes back a word or a chip at a time, and Redo brings it again" {
+  tab = open_empty()
+  keys(tab, "@priya\nhello")
+  tab.press("ctrl+z")
+  expect message(tab) == "_@Priya_Nair_ "
+  tab.press("ctrl+z")
+  expect message(tab) == "@priya"
+  tab.press("ctrl+shift+z")
+  expect message(tab) == "_@Priya_Nair_ "
+}

@@ -1,0 +1,15 @@
+span {
+  box-decoration-break: clone;
+  -webkit-box-decoration-break: clone;
+  padding-block: 3px;
+}
+
+.zone-code { background: var(--secondary); color: var(--muted-foreground); }
+.zone-quote { background: var(--warning-soft); color: var(--muted-foreground); }
+
+.mention { border-radius: 6px; }
+.mention.zone-plain { background: var(--person-chip); color: white; }
+.mention.zone-plain.crowd { background: var(--group-chip); }
+.mention:not(.zone-plain) { outline: 1px dashed var(--input); outline-offset: -1px; }
+
+.query { color: var(--primary-text); }
