@@ -1,13 +1,16 @@
 import site
 import ./rules/promises
-import ./views/field { Field }
+import ./views/room { Room }
+import ./views/sidebar { Sidebar }
+import ./views/who_hears { WhoHears }
 
 // What the page shows depends on the time, so it isn't drawn ahead.
 const config = site.Config { base: "./", render: :in_browser }
 
 view Page() {
-  <main class="flow narrow">
-    <h1>"Mentions and Who Hears"</h1>
-    <Field/>
-  </main>
+  <div class="app">
+    <Sidebar/>
+    <Room/>
+    <WhoHears/>
+  </div>
 }

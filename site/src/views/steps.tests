@@ -1,5 +1,6 @@
 // Steps that the page's tests share.
 import test_tabs { BrowserTab, css, open_tab }
+import ../rules/audience { Outcome }
 
 pub fn open_empty() -> BrowserTab {
   tab = open_tab("/")
@@ -20,3 +21,9 @@ pub fn keys(tab: BrowserTab, text: Str) {
 
 // The field's text, with an underscore for each of a chip's spaces.
 pub fn message(tab: BrowserTab) -> Text { tab.value("Message").replace("\u{a0}", "_") }
+
+pub fn headline(tab: BrowserTab) -> Text { tab.texts(css("aside h2")).join("") }
+
+pub fn listed(tab: BrowserTab, outcome: Outcome) -> List<Text> {
+  tab.texts(css("aside .is-{outcome.name} .person strong"))
+}

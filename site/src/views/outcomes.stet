@@ -1,0 +1,29 @@
+// How each outcome is named and pictured. Its color is in style.css.
+import icons
+import ../rules/audience { Outcome }
+
+// The outcomes that are listed, in their order on the page.
+pub const listed: List<Outcome> = [:no_access, :not_joined, :notified, :quiet, :muted, :only_quoted]
+
+pub table heading(outcome: Outcome) -> Str {
+  :notified    => "Notified"
+  :quiet       => "In quiet hours"
+  :muted       => "Muted"
+  :not_joined  => "Not in the channel"
+  :no_access   => "Can't see it"
+  :only_quoted => "Only quoted"
+  :unmentioned => "Not mentioned"
+  :author      => "You"
+}
+
+pub table picture(outcome: Outcome) -> icons.Drawing {
+  :notified               => icons.bell_ring
+  :quiet                  => icons.moon
+  :muted                  => icons.bell_off
+  :not_joined             => icons.door_open
+  :no_access              => icons.lock
+  :only_quoted            => icons.quote
+  :unmentioned or :author => icons.user
+}
+
+pub fn people(count: Int) -> Text { count.with_noun("person", "people") }

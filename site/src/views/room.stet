@@ -1,0 +1,21 @@
+// The open channel, with the composer at its foot.
+import widgets/tabs
+import ../state/workspace
+import ./field { Field }
+import ./sidebar { ChannelIcon }
+
+pub view Room() {
+  live kind = if workspace.channel.is_private { "Private" } else { "Public" }
+
+  <main>
+    <tabs.Panel id="channels" class="room">
+      <header>
+        <h2><ChannelIcon channel={workspace.channel}/>{workspace.channel.title}</h2>
+        <p>"{@kind} · {workspace.roster.members.size} members · {workspace.channel.topic}"</p>
+      </header>
+      <div class="desk">
+        <Field/>
+      </div>
+    </tabs.Panel>
+  </main>
+}

@@ -1,0 +1,34 @@
+import avatar { Avatar }
+import icons { Icon }
+import widgets/tabs
+import ../directory/channels { Channel }
+import ../directory/people { writer }
+import ../state/workspace
+
+pub view Sidebar() {
+  <div class="sidebar dark">
+    <h1><span class="logo"><Icon name={icons.at_sign}/></span>"Mentions and Who Hears"</h1>
+    <section>
+      <h2>"Larkspur's channels"</h2>
+      <tabs.Tabs
+        id="channels"
+        class="channels"
+        aria-label="Channels"
+        items={Channel.all}
+        selected={workspace.channel}
+        is_vertical={true}
+        on.select={workspace.open(value)}
+      >
+        view label(channel) { <ChannelIcon channel={channel}/> {channel.title} }
+      </tabs.Tabs>
+    </section>
+    <footer>
+      <Avatar name={writer.full_name} aria-hidden="true"/>
+      <p><small>"You're writing as"</small>{writer.full_name}</p>
+    </footer>
+  </div>
+}
+
+pub view ChannelIcon(channel: Channel) {
+  <Icon name={if channel.is_private { icons.lock } else { icons.hash }}/>
+}

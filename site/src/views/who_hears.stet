@@ -1,0 +1,79 @@
+// The panel that says who hears the draft.
+import avatar { Avatar }
+import icons { Icon }
+import ../directory/people { Person }
+import ../rules/audience { Outcome }
+import ../rules/reasons { reason_for, routes_to, why_barred }
+import ../state/workspace
+import ../state/writing
+import ./outcomes
+
+pub view WhoHears() {
+  live present = outcomes.listed.filter(outcome => workspace.audience.count(outcome) > 0)
+  live notified = workspace.audience.count(:notified)
+
+  <aside aria-label="Who hears">
+    <header role="status">
+      <h2>
+        <strong class.some={@notified > 0}>
+          if @notified == 0 { "Nobody" } else { {outcomes.people(@notified)} }
+        </strong>
+        " will be notified"
+      </h2>
+      <ul class="tally">
+        for outcome in @present {
+          if outcome == :notified { continue }
+          <li class="is-{outcome.name}">
+            <Icon name={outcomes.picture(outcome)}/>
+            "{workspace.audience.count(outcome)} {outcomes.heading(outcome).lower_ascii()}"
+          </li>
+        }
+      </ul>
+    </header>
+    if @present.is_empty() {
+      <p class="muted">"Mention someone, and you'll see here who hears it, who doesn't and why."</p>
+    }
+    for outcome in @present { <OutcomeList outcome={outcome}/> }
+    <ShutOut/>
+  </aside>
+}
+
+view OutcomeList(outcome: Outcome) {
+  <section class="is-{outcome.name}">
+    <h3>
+      <Icon name={outcomes.picture(outcome)}/>
+      "{outcomes.heading(outcome)} · {workspace.audience.count(outcome)}"
+    </h3>
+    <ul>
+      for person in workspace.audience.people(outcome) { <PersonRow person={person}/> }
+    </ul>
+  </section>
+}
+
+view PersonRow(person: Person) {
+  <li class="person">
+    <Avatar name={person.full_name} aria-hidden="true"/>
+    <div class="words">
+      <div class="title">
+        <strong>{person.label()}</strong>
+        for route in routes_to(person, writing.mentions, workspace.setting) {
+          <span class="route">{route}</span>
+        }
+      </div>
+      <small class="reason">{reason_for(person, writing.mentions, workspace.setting)}</small>
+    </div>
+  </li>
+}
+
+// Those who can't see the message, and aren't listed above because it doesn't mention them.
+view ShutOut() {
+  live others =
+    workspace.audience.people(:unmentioned).filter(it => not workspace.roster.can_read(it))
+
+  if not @others.is_empty() {
+    <details>
+      <summary>"{outcomes.people(@others.size)} you didn't mention can't see it"</summary>
+      <p>"{@others.map(person => person.label()).join(", ")}. {why_barred(workspace.setting)}"</p>
+    </details>
+  }
+}
