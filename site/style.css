@@ -13,7 +13,8 @@
 }
 
 .avatar { flex: none; width: 2rem; height: 2rem; }
-.offers { width: min(27rem, 100vw - 1rem); max-height: min(20.5rem, var(--available-height)); }
+.offers [role="listbox"] { width: min(26rem, 100vw - 2rem); max-height: 19rem; overflow-y: auto; }
+.offers [aria-selected="true"] { background: var(--selected); }
 
 /* Each outcome has one color, wherever it's shown. */
 .is-notified { --tone: var(--notified); }

@@ -1,4 +1,5 @@
 import site
+import widgets/tooltips
 import ./rules/promises
 import ./views/room { Room }
 import ./views/sidebar { Sidebar }
@@ -12,5 +13,6 @@ view Page() {
     <Sidebar/>
     <Room/>
     <WhoHears/>
+    <tooltips.Tooltips/>
   </div>
 }

@@ -1,6 +1,6 @@
 // The draft, and its history for Undo.
 import extra/undo
-import ../rules/completion { query_in }
+import ../rules/completion { fit_of, query_in }
 import ../rules/draft { Draft, Edit, edit_between }
 import ../rules/mention { Mention }
 import ../rules/zones { mentions_in, zones_of }
@@ -30,9 +30,14 @@ pub fn follow_input(text: Str, old_caret: Size, caret: Size) {
 
 pub fn follow_selection(from: Size, to: Size) { @draft = @draft.selecting(from, to) }
 
-pub fn complete(mention: Mention) {
-  typed = @query else return
-  revise(@draft.with_chip(mention, typed.start))
+// Puts a chip at the caret, in place of the name that's being typed there if that's the same one.
+pub fn add_mention(mention: Mention) {
+  start = match @query {
+    some(typed) if fit_of(typed.text, mention) is not none => typed.start
+    else => @draft.end
+  }
+
+  revise(@draft.with_chip(mention, start))
 }
 
 // Makes a change as one step for Undo, and returns the writer to the field.

@@ -3,7 +3,8 @@
 import browser
 import widgets/combobox
 import ../rules/completion { offers_for }
-import ../rules/field_text { offset_of, text_of }
+import ../rules/field_text { text_of }
+import ../state/spotlight
 import ../state/writing
 import ./message_text { MessageText }
 import ./offer { OfferRow }
@@ -17,7 +18,12 @@ pub view Field() {
   live text = text_of(writing.cells)
   live ranked = if writing.query is some(query) { offers_for(query.text, []) } else { [] }
   live offered = @ranked[..min(@ranked.size, most_offers)].map(offer => offer.mention)
-  live list = combobox.choices(@offered, mode: :in_text, on.pick: writing.complete(value))
+  live list = combobox.choices(@offered, mode: :in_text, on.pick: writing.add_mention(value))
+  live active = if @list.is_showing and @list.active is some(at) {
+    copy @offered.get(at)
+  } else {
+    none
+  }
 
   fn attach(element: HTMLElement) {
     @field = element.as<HTMLTextAreaElement>()
@@ -43,6 +49,12 @@ pub view Field() {
 
     await next_draw()
     if @field is some(area) { show_selection(area) }
+  }
+
+  task show_active_offer {
+    restart on @active
+
+    spotlight.point_at(@active)
   }
 
   <div class="field">

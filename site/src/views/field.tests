@@ -55,3 +55,14 @@ test "Undo takes back a word or a chip at a time, and Redo brings it again" {
   tab.press("ctrl+shift+z")
   expect message(tab) == "_@Priya_Nair_ "
 }
+
+test "each offer says what picking it would do" {
+  tab = open_empty()
+  keys(tab, "@alex")
+  expect tab.texts(css(".effect")) == ["+1 notified", "In quiet hours"]
+  keys(tab, "\n@infra")
+  expect tab.texts(css(".offer strong")) == ["infra", "Alex Kim (Infra)"]
+  expect tab.texts(css(".effect")) == ["+3 notified", "Already notified"]
+  tab.type("Message", "> @priya")
+  expect tab.texts(css(".effect")) == ["Only quoted"]
+}

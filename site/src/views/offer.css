@@ -1,4 +1,4 @@
-.offer { display: flex; align-items: center; gap: 10px; width: 100%; min-width: 0; }
+.offer { display: flex; align-items: center; gap: 10px; width: 100%; min-width: 0; padding-block: 4px; }
 .words { display: grid; flex: 1; min-width: 0; line-height: 1.3; }
 .words > * { overflow: hidden; text-overflow: ellipsis; white-space: nowrap; }
 small { color: var(--muted-foreground); }
@@ -14,3 +14,4 @@ small { color: var(--muted-foreground); }
 }
 
 .emblem :global(svg) { color: white; }
+.effect { flex: none; color: var(--tone, var(--muted-foreground)); font-size: 0.75rem; font-weight: 600; }

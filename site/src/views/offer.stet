@@ -1,7 +1,12 @@
 import avatar { Avatar }
 import icons { Icon }
 import ../directory/groups { subgroups }
+import ../rules/audience { Audience, Outcome }
 import ../rules/mention { Mention }
+import ../rules/zones { mentions_in }
+import ../state/workspace
+import ../state/writing
+import ./outcomes
 
 // One row of the list that an at sign opens.
 pub view OfferRow(mention: Mention) {
@@ -15,6 +20,10 @@ pub view OfferRow(mention: Mention) {
       <strong>{mention.label()}</strong>
       <small>{description(mention)}</small>
     </div>
+    if writing.query is some(query) {
+      (tone, effect) = effect_of(mention, query.start)
+      <span class="effect is-{tone.name}">{effect}</span>
+    }
   </div>
 }
 
@@ -27,5 +36,21 @@ fn description(mention: Mention) -> Text {
       "{group.members().size} people, with {inner}"
     }
     :channel => "Everyone in this channel"
+  }
+}
+
+// What picking the offer would do, and the outcome whose color that has.
+fn effect_of(mention: Mention, start: Size) -> (Outcome, Text) {
+  mentions = mentions_in(writing.draft.with_chip(mention, start).cells)
+  after = Audience(mentions, workspace.setting)
+  gained = after.count(:notified) - workspace.audience.count(:notified)
+  if gained > 0 { return (:notified, "+{gained} notified") }
+  if not mentions.spoken.has(mention) { return (:only_quoted, outcomes.heading(:only_quoted)) }
+  :person(person) = mention else return (:unmentioned, "+0 notified")
+  outcome = after.outcome(person)
+  if outcome == :notified {
+    (:unmentioned, "Already notified")
+  } else {
+    (outcome, outcomes.heading(outcome))
   }
 }

@@ -6,6 +6,7 @@ import ../rules/audience { Outcome }
 import ../rules/reasons { reason_for, routes_to, why_barred }
 import ../state/workspace
 import ../state/writing
+import ./office { Office }
 import ./outcomes
 
 pub view WhoHears() {
@@ -30,6 +31,7 @@ pub view WhoHears() {
         }
       </ul>
     </header>
+    <Office/>
     if @present.is_empty() {
       <p class="muted">"Mention someone, and you'll see here who hears it, who doesn't and why."</p>
     }

@@ -1,0 +1,40 @@
+import test_tabs { css }
+import ./steps { keys, listed, message, open_empty }
+
+with test_tabs
+
+test "the windows show each person's outcome" {
+  tab = open_empty()
+  expect tab.count(css(".pane")) == 40 and tab.count(css(".pane.is-notified")) == 0
+  keys(tab, "@checkout\n@otto\n")
+  expect tab.texts(css(".pane.is-notified")) == ["CM", "PN", "TR"]
+  expect tab.texts(css(".pane.is-quiet")) == ["MT", "AK"]
+  expect tab.texts(css(".pane.is-no_access")) == ["OB"]
+  expect tab.texts(css(".pane.shuttered")) == ["RA", "OB"]
+}
+
+test "an offer's people are ringed until it's picked or dropped" {
+  tab = open_empty()
+  keys(tab, "@oncall")
+  expect tab.texts(css(".pane.ringed")) == ["AK", "HM", "YD", "TR"]
+  tab.press("escape")
+  expect tab.count(css(".pane.ringed")) == 0
+}
+
+test "a click on a window mentions its person, and finishes a name that was begun" {
+  tab = open_empty()
+  keys(tab, "hi")
+  tab.click("Mention Maria Silva (São Paulo)")
+  keys(tab, "and @pr")
+  tab.click("Mention Priya Nair")
+  expect message(tab) == "hi _@Maria_Silva_(São_Paulo)_ and _@Priya_Nair_ "
+  expect listed(tab, :quiet) == ["Maria Silva (São Paulo)"]
+}
+
+test "a click on a window doesn't type over the selection" {
+  tab = open_empty()
+  keys(tab, "hi")
+  tab.press("ctrl+a")
+  tab.click("Mention web")
+  expect message(tab) == "hi _@web_ "
+}
