@@ -3,6 +3,7 @@ import extra/undo
 import ../rules/completion { fit_of, query_in }
 import ../rules/draft { Draft, Edit, edit_between }
 import ../rules/mention { Mention }
+import ../rules/typed_names { with_finished_names }
 import ../rules/zones { mentions_in, zones_of }
 
 pub const field_id: Literal = "message"
@@ -24,7 +25,7 @@ pub fn follow_input(text: Str, old_caret: Size, caret: Size) {
   if change.start == change.end and change.inserted.is_empty() { return }
   is_keystroke = change.start == change.end and change.inserted.size == 1
   if not (is_keystroke and @word_end == change.start) { @history.record(@draft) }
-  @draft = @draft.after(change)
+  @draft = with_finished_names(@draft.after(change), change.start)
   @word_end = if is_keystroke and not change.inserted[0].is_space() { @draft.end } else { none }
 }
 

@@ -11,7 +11,7 @@ import ./offer { OfferRow }
 
 const most_offers = 30
 
-pub view Field() {
+pub view Field(edit choosing_at: Size?) {
   var field: HTMLTextAreaElement? = none
   var old_caret: Size? = none
 
@@ -51,9 +51,10 @@ pub view Field() {
     if @field is some(area) { show_selection(area) }
   }
 
-  task show_active_offer {
-    restart on @active
+  task share_choice {
+    restart on @active, writing.query
 
+    @choosing_at = if @list.is_showing { writing.query?.start } else { none }
     spotlight.point_at(@active)
   }
 

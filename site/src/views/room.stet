@@ -2,9 +2,12 @@
 import widgets/tabs
 import ../state/workspace
 import ./field { Field }
+import ./hints { Hints }
 import ./sidebar { ChannelIcon }
 
 pub view Room() {
+  var choosing_at: Size? = none
+
   live kind = if workspace.channel.is_private { "Private" } else { "Public" }
 
   <main>
@@ -14,7 +17,8 @@ pub view Room() {
         <p>"{@kind} · {workspace.roster.members.size} members · {workspace.channel.topic}"</p>
       </header>
       <div class="desk">
-        <Field/>
+        <Hints choosing_at={@choosing_at}/>
+        <Field choosing_at={edit @choosing_at}/>
       </div>
     </tabs.Panel>
   </main>

@@ -1,0 +1,101 @@
+// Names that were typed or pasted after an at sign, and not picked from the list.
+import text_search { fold }
+import ./completion { begins_mention, longest_name }
+import ./draft { Draft }
+import ./field_text { text_of }
+import ./mention { Mention, all_mentions }
+import ./message { Cell, cell_at }
+import ./zones { Zone, zones_of }
+
+// `matches` has everyone whom the name could mean. It's whole unless it's only a first name.
+pub data TypedName { start: Size, end: Size, zone: Zone, matches: List<Mention>, is_whole: Bool }
+
+const whole_names = index_by(mention => match mention {
+  :person(person) if person.has_namesake() => [Text(person.full_name), mention.label()]
+  else => [mention.label()]
+})
+
+const first_names = index_by(mention => [Text(mention.label().cut(' ').0)])
+
+fn index_by(names_of: fn(Mention) -> List<Text>) -> Map<Text, List<Mention>> {
+  var index = Map<Text, List<Mention>>()
+  for mention in all_mentions {
+    for name in names_of(mention) { index.get_or_insert(fold(name), []).push(mention) }
+  }
+
+  index
+}
+
+pub fn typed_names(cells: [Cell]) -> List<TypedName> {
+  var names = List<TypedName>()
+  for at, zone in zones_of(cells) {
+    if zone != :code and begins_mention(cells, at) and name_at(cells, at, zone) is some(name) {
+      names.push(name)
+    }
+  }
+
+  names
+}
+
+// Finds the longest whole name after the at sign, or else takes the first word.
+fn name_at(cells: [Cell], start: Size, zone: Zone) -> TypedName? {
+  if not cell_at(cells, start + 1).is_in_word() { return none }
+  var found: TypedName? = none
+  for end in start + 2..=min(cells.size, start + 1 + longest_name) {
+    if not ends_name(cells, end) { continue }
+    name = fold(text_of(cells[start + 1..end]))
+    if whole_names.get(name) is some(matches) {
+      found = TypedName { start, end, zone, matches, is_whole: true }
+    } else if found is none {
+      found = TypedName {
+        start,
+        end,
+        zone,
+        matches: first_names.get(name) else [],
+        is_whole: false,
+      }
+    }
+  }
+
+  found
+}
+
+// In "@web-team" and "@web.dev" the word goes on, so neither is @web.
+fn ends_name(cells: [Cell], at: Size) -> Bool {
+  next = cell_at(cells, at)
+  not (next.is_in_word() or (can_join_words(next) and cell_at(cells, at + 1).is_in_word()))
+}
+
+fn can_join_words(cell: Cell) -> Bool { cell is :letter('-' | '.' | '/') }
+
+// Makes a chip of each name that was finished between `since` and the caret. It never guesses, so
+// the name has to be whole, and to have just one owner.
+pub fn with_finished_names(draft: Draft, since: Size) -> Draft {
+  var finished = draft
+  for name in reverse typed_names(draft.cells) {
+    // It takes one more letter to tell whether a full stop ends the name.
+    decided_at = if can_join_words(cell_at(draft.cells, name.end)) {
+      name.end + 1
+    } else {
+      name.end
+    }
+
+    if since <= decided_at < draft.end and name.is_whole and name.matches is [only] {
+      finished = with_name_as(finished, name, only)
+    }
+  }
+
+  finished
+}
+
+// Puts a chip in the name's place, and keeps the caret where it was in the rest of the text.
+pub fn with_name_as(draft: Draft, name: TypedName, mention: Mention) -> Draft {
+  cells = draft.cells[..name.start] + [Cell.chip(mention)] + draft.cells[name.end..]
+  caret = if draft.end <= name.start {
+    draft.end
+  } else {
+    name.start + 1 + max(0, draft.end - name.end)
+  }
+
+  Draft { cells, start: caret, end: caret }
+}

@@ -1,0 +1,19 @@
+.hints { display: grid; gap: 8px; }
+
+.hint {
+  display: flex;
+  flex-wrap: wrap;
+  align-items: center;
+  gap: 8px 10px;
+  padding: 10px 12px;
+  border-radius: 10px;
+  background: var(--selected);
+}
+
+.hint > :global(svg) { color: var(--primary-text); }
+.loose { background: var(--warning-soft); }
+.loose > :global(svg) { color: var(--warning); }
+
+p { flex: 1 1 14rem; margin: 0; font-size: 0.8125rem; line-height: 1.4; overflow-wrap: anywhere; }
+strong { display: block; font-size: 0.875rem; }
+.buttons { display: flex; flex-wrap: wrap; gap: 6px; margin-inline-start: auto; }

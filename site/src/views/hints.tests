@@ -1,0 +1,43 @@
+import test_tabs { css }
+import ./steps { headline, keys, listed, message, open_empty }
+
+with test_tabs
+
+test "a name that two people have notifies neither, until the writer says which" {
+  tab = open_empty()
+  tab.paste("Message", "ask @Maria Silva about it")
+  expect headline(tab) == "Nobody will be notified"
+  expect tab.texts(css(".loose p"))
+    == ["@Maria Silva is only text, so it notifies no one. Which one do you mean?"]
+  tab.click("@Maria Silva (Lisbon)")
+  keys(tab, "!")
+  expect message(tab) == "ask _@Maria_Silva_(Lisbon)_ about it!"
+  expect listed(tab, :notified) == ["Maria Silva (Lisbon)"] and tab.count(css(".loose")) == 0
+}
+
+test "a whole name that's typed becomes a chip by itself" {
+  tab = open_empty()
+  keys(tab, "@priya n")
+  expect tab.count(css(".loose")) == 0
+  keys(tab, "air, hi")
+  expect message(tab) == "_@Priya_Nair_, hi"
+}
+
+test "a name that's abandoned half way gets a warning" {
+  tab = open_empty()
+  keys(tab, "@priya")
+  tab.press("escape")
+  expect tab.texts(css(".loose button")) == ["@Priya Nair"]
+  tab.type("Message", "")
+  expect tab.count(css(".loose")) == 0
+}
+
+test "a chip that's cut and pasted is still the same person" {
+  tab = open_empty()
+  keys(tab, "@alex kim u\n")
+  for key in ["ctrl+a", "ctrl+x"] { tab.press(key) }
+  expect message(tab) == ""
+  for _ in 0..2 { tab.press("ctrl+v") }
+  expect message(tab) == "_@Alex_Kim_(UX)_ _@Alex_Kim_(UX)_ "
+  expect tab.texts(css(".person strong")) == ["Alex Kim (UX)"]
+}
