@@ -1,16 +1,24 @@
 // Advice about the draft, each piece with a button that follows it.
 import icons { Icon }
+import ../rules/audience { Audience }
+import ../rules/draft { Draft }
 import ../rules/field_text { text_of }
+import ../rules/suggestion { Suggestion, is_crowd, suggestion_for }
 import ../rules/typed_names { TypedName, typed_names, with_name_as }
+import ../state/spotlight
+import ../state/workspace
 import ../state/writing
+import ./outcomes
 
 // `choosing_at` is where the name begins that the list of offers is open for.
 pub view Hints(choosing_at: Size?) {
+  live smaller = suggestion_for(writing.cells, workspace.setting)
   live names = typed_names(writing.cells).filter(name => name.zone == :plain)
   live loose = copy @names.first_where(name => choosing_at != name.start)
 
   <div class="hints" aria-live="polite">
     if @loose is some(name) { <LooseName name={name}/> }
+    if @smaller is some(suggestion) { <SmallerGroup suggestion={suggestion}/> }
   </div>
 }
 
@@ -36,4 +44,43 @@ view LooseName(name: TypedName) {
       }
     </div>
   </div>
+}
+
+view SmallerGroup(suggestion: Suggestion) {
+  live handle = "@{suggestion.group.name}"
+
+  <div class="hint smaller">
+    <Icon name={icons.shrink}/>
+    <p>
+      <strong>"{@handle} covers everyone you named."</strong>
+      " {comparison(suggestion, workspace.audience)}"
+    </p>
+    <div class="buttons">
+      <button
+        class="small"
+        on.pointerenter={spotlight.point_at(:group(suggestion.group))}
+        on.pointerleave={spotlight.point_at(none)}
+        on.click={
+          spotlight.point_at(none)
+          writing.revise(Draft(suggestion.cells))
+        }
+      >
+        "Use {@handle}"
+      </button>
+    </div>
+  </div>
+}
+
+fn comparison(suggestion: Suggestion, current: Audience) -> Text {
+  replaced = if suggestion.replaced.any(is_crowd) {
+    suggestion.replaced.map(mention => "@{mention.label()}").join(" and ")
+  } else {
+    "their names"
+  }
+
+  (before, after) = (current.people(:notified), suggestion.audience.people(:notified))
+  contrast = if after.size == before.size { "as now" } else { "not {before.size}" }
+  added = after.filter(person => not before.has(person)).map(person => Text(person.label()))
+  warning = if added.is_empty() { "" } else { " That adds {added.join(", ")}." }
+  "In place of {replaced}, it would notify {outcomes.people(after.size)}, {contrast}.{warning}"
 }

@@ -41,3 +41,22 @@ test "a chip that's cut and pasted is still the same person" {
   expect message(tab) == "_@Alex_Kim_(UX)_ _@Alex_Kim_(UX)_ "
   expect tab.texts(css(".person strong")) == ["Alex Kim (UX)"]
 }
+
+test "a smaller group notifies as many as it said it would, and Undo takes it back" {
+  tab = open_empty()
+  tab.paste("Message", "@engineering, ask @Priya Nair and @Tomas Rocha!")
+  expect tab.texts(css(".smaller p")) == [
+    "@payments covers everyone you named. In place of @engineering, it would notify 3 people, not 12.",
+  ]
+  tab.click("Use @payments")
+  expect listed(tab, :notified) == ["Priya Nair", "Tomás Rocha", "Jonas Weber"]
+  expect tab.count(css(".smaller")) == 0 and tab.count(css(".ringed")) == 0
+  tab.press("ctrl+z")
+  expect headline(tab) == "12 people will be notified"
+}
+
+test "a group in place of names says whom it adds" {
+  tab = open_empty()
+  keys(tab, "@priya\n@tomas\n")
+  expect tab.has_text(css(".smaller"), "it would notify 3 people, not 2. That adds Jonas Weber.")
+}
