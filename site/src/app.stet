@@ -1,4 +1,5 @@
 import site
+import widgets/toasts
 import widgets/tooltips
 import ./rules/promises
 import ./views/room { Room }
@@ -13,6 +14,7 @@ view Page() {
     <Sidebar/>
     <Room/>
     <WhoHears/>
+    <toasts.ToastList/>
     <tooltips.Tooltips/>
   </div>
 }

@@ -1,4 +1,5 @@
 // Larkspur's channels, as they are before the writer adds anyone.
+import json { Json }
 import ./groups { Group }
 import ./people { Person, writer }
 
@@ -8,6 +9,8 @@ pub table Channel | title: Str        | is_private: Bool | topic: Str {
   incidents       | "incidents"       | true             | "When something is on fire"
   critique        | "design-critique" | true             | "Work in progress, kindly torn apart"
 }
+
+pub Channel is Json
 
 // What decides who can read a channel and who hears from it.
 pub data Roster { is_private: Bool, members: List<Person>, muted_by: List<Person> }

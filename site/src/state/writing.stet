@@ -1,14 +1,18 @@
 // The draft, and its history for Undo.
+import storage
 import extra/undo
 import ../rules/completion { fit_of, query_in }
 import ../rules/draft { Draft, Edit, edit_between }
 import ../rules/mention { Mention }
+import ../rules/message { Cell }
 import ../rules/typed_names { with_finished_names }
 import ../rules/zones { mentions_in, zones_of }
 
 pub const field_id: Literal = "message"
 
-pub var draft = Draft {}
+live saved = storage.slot("draft", List<Cell>(), area: :session)
+
+pub var draft = Draft(@saved.value)
 var history = undo.History<Draft>.new(max_steps: 200)
 
 // Where the caret was left by the last letter of a word that's still being typed.
@@ -18,6 +22,12 @@ pub live cells = @draft.cells
 pub live mentions = mentions_in(@cells)
 live zones = zones_of(@cells)
 pub live query = query_in(@draft, @zones)
+
+task save_draft {
+  restart on @cells
+
+  @saved.set(@cells)
+}
 
 // Takes in an edit that was made in the field. A word that's typed is one step for Undo.
 pub fn follow_input(text: Str, old_caret: Size, caret: Size) {

@@ -5,6 +5,7 @@ import widgets/combobox
 import ../rules/completion { offers_for }
 import ../rules/field_text { text_of }
 import ../state/spotlight
+import ../state/workspace
 import ../state/writing
 import ./message_text { MessageText }
 import ./offer { OfferRow }
@@ -16,7 +17,12 @@ pub view Field(edit choosing_at: Size?) {
   var old_caret: Size? = none
 
   live text = text_of(writing.cells)
-  live ranked = if writing.query is some(query) { offers_for(query.text, []) } else { [] }
+  live ranked = if writing.query is some(query) {
+    offers_for(query.text, workspace.recent)
+  } else {
+    []
+  }
+
   live offered = @ranked[..min(@ranked.size, most_offers)].map(offer => offer.mention)
   live list = combobox.choices(@offered, mode: :in_text, on.pick: writing.add_mention(value))
   live active = if @list.is_showing and @list.active is some(at) {
@@ -82,7 +88,11 @@ pub view Field(edit choosing_at: Size?) {
       on.input={take_input(value, event.selection)}
       on.keydown={
         read_selection()
-        if not @list.press(event) { press_history_key(event) }
+        if (event.ctrl or event.meta) and not event.alt {
+          press_shortcut(event)
+        } else {
+          _ = @list.press(event)
+        }
       }
       on.blur={@list.close()}
     ></textarea>
@@ -114,10 +124,9 @@ fn show_selection(area: HTMLTextAreaElement) {
   }
 }
 
-// The browser's own Undo knows nothing of chips, so both its keys and its menu item come to ours.
-fn press_history_key(event: KeyEvent) {
-  if not (event.ctrl or event.meta) or event.alt { return }
+fn press_shortcut(event: KeyEvent) {
   match event.key.lower_ascii() {
+    "enter" => workspace.send()
     "z" if not event.shift => writing.step_back()
     "z" | "y" => writing.step_forward()
     else => return
@@ -126,6 +135,7 @@ fn press_history_key(event: KeyEvent) {
   event.prevent_default()
 }
 
+// The browser's own Undo knows nothing of chips, so its menu item comes to ours, as its keys do.
 fn took_history_input(event: TextEvent) -> Bool {
   match event.input_type {
     "historyUndo" => writing.step_back()

@@ -18,7 +18,9 @@ pub view OfferRow(mention: Mention) {
     }
     <div class="words">
       <strong>{mention.label()}</strong>
-      <small>{description(mention)}</small>
+      <small>
+        {description(mention)} if workspace.recent.has(mention) { " · recent" }
+      </small>
     </div>
     if writing.query is some(query) {
       (tone, effect) = effect_of(mention, query.start)

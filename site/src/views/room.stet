@@ -1,13 +1,11 @@
 // The open channel, with the composer at its foot.
 import widgets/tabs
 import ../state/workspace
-import ./field { Field }
-import ./hints { Hints }
+import ./composer { Composer }
 import ./sidebar { ChannelIcon }
+import ./thread { Thread }
 
 pub view Room() {
-  var choosing_at: Size? = none
-
   live kind = if workspace.channel.is_private { "Private" } else { "Public" }
 
   <main>
@@ -16,9 +14,9 @@ pub view Room() {
         <h2><ChannelIcon channel={workspace.channel}/>{workspace.channel.title}</h2>
         <p>"{@kind} · {workspace.roster.members.size} members · {workspace.channel.topic}"</p>
       </header>
+      <Thread/>
       <div class="desk">
-        <Hints choosing_at={@choosing_at}/>
-        <Field choosing_at={edit @choosing_at}/>
+        <Composer/>
       </div>
     </tabs.Panel>
   </main>

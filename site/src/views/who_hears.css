@@ -6,6 +6,7 @@ aside {
   border-inline-start: 1px solid var(--border);
   background: var(--sidebar);
   overflow-y: auto;
+  outline: none;
 }
 
 aside > :global(*) { flex: none; }

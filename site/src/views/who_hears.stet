@@ -13,7 +13,7 @@ pub view WhoHears() {
   live present = outcomes.listed.filter(outcome => workspace.audience.count(outcome) > 0)
   live notified = workspace.audience.count(:notified)
 
-  <aside aria-label="Who hears">
+  <aside aria-label="Who hears" tabindex="-1">
     <header role="status">
       <h2>
         <strong class.some={@notified > 0}>
@@ -64,6 +64,15 @@ view PersonRow(person: Person) {
       </div>
       <small class="reason">{reason_for(person, writing.mentions, workspace.setting)}</small>
     </div>
+    if workspace.audience.outcome(person) is :no_access | :not_joined {
+      <button
+        class="small"
+        aria-label="Add {person.label()} to the channel"
+        on.click={workspace.add_to_channel(person)}
+      >
+        <Icon name={icons.user_plus}/>"Add"
+      </button>
+    }
   </li>
 }
 

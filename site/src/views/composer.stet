@@ -1,0 +1,35 @@
+// The field, with its advice above it and Send below.
+import icons { Icon }
+import ../rules/draft { Draft }
+import ../rules/message { is_blank }
+import ../state/workspace
+import ../state/writing
+import ./field { Field }
+import ./hints { Hints }
+
+pub view Composer() {
+  var choosing_at: Size? = none
+
+  live notified = workspace.audience.count(:notified)
+
+  <Hints choosing_at={@choosing_at}/>
+  <div class="composer">
+    <div class="scroller"><Field choosing_at={edit @choosing_at}/></div>
+    <footer>
+      <small>"Mentions in “quotes”, `code` or a > line notify no one."</small>
+      <button class="ghost" disabled={writing.cells.is_empty()} on.click={writing.revise(Draft {})}>
+        "Clear"
+      </button>
+      <button
+        class="primary"
+        disabled={is_blank(writing.cells)}
+        data-tip="Send"
+        data-tip-keys="Ctrl+Enter"
+        on.click={workspace.send()}
+      >
+        <Icon name={icons.send_horizontal}/>
+        if @notified == 0 { "Send" } else { "Send and notify {@notified}" }
+      </button>
+    </footer>
+  </div>
+}

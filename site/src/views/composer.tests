@@ -1,0 +1,75 @@
+import test_tabs { css, open_tab, role }
+import ./steps { headline, keys, listed, message, open_empty }
+
+with test_tabs
+
+test "a message is sent once, to the open channel, with a receipt for those who were shown" {
+  tab = open_empty()
+  keys(tab, " ")
+  expect tab.is_disabled("Send")
+  keys(tab, "@payments\n")
+  tab.click("Send and notify 3")
+  tab.press("ctrl+enter")
+  expect tab.texts(css(".receipt")) == ["Notified 3 people: Priya Nair, Tomás Rocha, Jonas Weber"]
+  expect message(tab) == "" and headline(tab) == "Nobody will be notified"
+  tab.click(role(:tab, "general"))
+  expect tab.count(css(".receipt")) == 0
+}
+
+test "Ctrl+Enter sends what's shown, and doesn't pick an offer on the way" {
+  tab = open_empty()
+  keys(tab, "@priya")
+  tab.press("ctrl+enter")
+  expect tab.texts(css(".receipt")) == ["Notified nobody"]
+}
+
+test "whoever was last written to is offered first, unless they were only quoted" {
+  tab = open_empty()
+  keys(tab, "@alex kim u\n")
+  tab.press("ctrl+enter")
+  keys(tab, "> @alex kim i\n")
+  tab.press("ctrl+enter")
+  keys(tab, "@alex")
+  expect tab.texts(css(".offer strong")) == ["Alex Kim (UX)", "Alex Kim (Infra)"]
+}
+
+test "a deleted message can be brought back" {
+  tab = open_empty()
+  keys(tab, "hi")
+  tab.click("Send")
+  tab.click("Delete message")
+  expect tab.count(css(".sent")) == 0
+  tab.click("Undo")
+  expect tab.texts(css(".sent")) == ["hi"]
+}
+
+test "adding someone lets them hear in that channel alone, until it's undone" {
+  tab = open_empty()
+  keys(tab, "@otto\n")
+  tab.click("Add Otto Brandt to the channel")
+  expect listed(tab, :notified) == ["Otto Brandt"]
+  tab.click(role(:tab, "general"))
+  expect listed(tab, :no_access) == ["Otto Brandt"]
+  tab.click("Undo")
+  tab.click(role(:tab, "launch"))
+  expect listed(tab, :no_access) == ["Otto Brandt"]
+}
+
+test "a reload keeps what was sent, and leaves the draft in its private channel" {
+  tab = open_empty()
+  tab.click(role(:tab, "incidents"))
+  tab.type("Message", "first")
+  tab.click("Send")
+  keys(tab, "@alex kim u\n")
+  tab.reload()
+  expect tab.texts(css(".sent")) == ["first"] and listed(tab, :no_access) == ["Alex Kim (UX)"]
+}
+
+test "two tabs share what's sent, and each keeps its own draft" {
+  (first, second) = (open_tab("/"), open_tab("/"))
+  first.type("Message", "one")
+  second.type("Message", "two")
+  first.click("Send")
+  second.click("Send")
+  expect first.texts(css(".sent")) == ["one", "two"]
+}

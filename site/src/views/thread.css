@@ -1,0 +1,19 @@
+.thread {
+  display: flex;
+  flex: 1 1 0;
+  flex-direction: column;
+  gap: 16px;
+  min-height: 6rem;
+  padding: 16px 24px 8px;
+  overflow-y: auto;
+}
+
+article { display: grid; grid-template-columns: auto minmax(0, 1fr); gap: 10px; }
+article:first-child { margin-top: auto; }
+header { line-height: 1.2; }
+header small { margin-inline-start: 4px; }
+small { color: var(--muted-foreground); font-size: 0.75rem; }
+p { margin: 2px 0 0; font-size: 0.9375rem; }
+.sent { line-height: 1.75; white-space: pre-wrap; overflow-wrap: anywhere; }
+footer { display: flex; align-items: center; justify-content: space-between; gap: 8px; }
+footer button { flex: none; }
