@@ -1,15 +1,31 @@
-// The time, here and in each city.
+// The time, here and in each city, and when the draft is to be sent.
 import locale
 import ../directory/people { City }
-import ../rules/quiet_hours { Minute, minutes_a_day }
+import ../rules/quiet_hours { Minute, clock_text, minutes_a_day }
+import ../rules/timing { slots_from }
 
 pub var now = Clock.now()
+var chosen: Moment? = none
+
+pub live slots = slots_from(@now)
+
+// A time that has passed is no longer a slot, and gives way to now.
+pub live slot: Size = @slots.find_where(at => @chosen == at) else 0
+pub live send_time = @slots[@slot]
 
 task keep_time {
   loop {
     await sleep(1m - Duration.from_ms(Clock.now().ms().floor_mod(1m.ms())))
     @now = Clock.now()
   }
+}
+
+pub fn choose(position: Size) { @chosen = @slots[position] }
+
+// Names a time in the coming day.
+pub fn label(moment: Moment) -> Text {
+  day = if locale.local_date(moment) == locale.local_date(@now) { "" } else { " tomorrow" }
+  clock_text(minute_at(moment)) + day
 }
 
 pub fn clocks_at(moment: Moment) -> List<Minute> {

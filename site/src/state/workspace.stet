@@ -20,7 +20,7 @@ pub live posts =
 
 pub live recent = @saved.value.recent_contacts()
 pub live roster = @channel.roster(added: @saved.value.added_to(@channel))
-pub live setting = Setting { roster: @roster, clocks: clock.clocks_at(clock.now) }
+pub live setting = Setting { roster: @roster, clocks: clock.clocks_at(clock.send_time) }
 pub live audience = Audience(writing.mentions, @setting)
 
 // The draft comes along, so that the writer can compare channels.
@@ -32,11 +32,12 @@ pub fn send() {
     id: Random.below(1 << 48),
     channel: @channel,
     cells: writing.cells,
-    at: clock.now,
+    at: clock.send_time,
     notified: @audience.people(:notified),
   }
 
   @saved.change(it => it.posts.push(post))
+  clock.choose(0)
   writing.revise(Draft {})
 }
 

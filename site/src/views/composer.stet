@@ -2,6 +2,7 @@
 import icons { Icon }
 import ../rules/draft { Draft }
 import ../rules/message { is_blank }
+import ../state/clock
 import ../state/workspace
 import ../state/writing
 import ./field { Field }
@@ -28,7 +29,13 @@ pub view Composer() {
         on.click={workspace.send()}
       >
         <Icon name={icons.send_horizontal}/>
-        if @notified == 0 { "Send" } else { "Send and notify {@notified}" }
+        if clock.slot > 0 {
+          "Send at {clock.label(clock.send_time)}"
+        } else if @notified == 0 {
+          "Send"
+        } else {
+          "Send and notify {@notified}"
+        }
       </button>
     </footer>
   </div>

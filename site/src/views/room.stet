@@ -4,6 +4,7 @@ import ../state/workspace
 import ./composer { Composer }
 import ./sidebar { ChannelIcon }
 import ./thread { Thread }
+import ./timeline { Timeline }
 
 pub view Room() {
   live kind = if workspace.channel.is_private { "Private" } else { "Public" }
@@ -17,6 +18,7 @@ pub view Room() {
       <Thread/>
       <div class="desk">
         <Composer/>
+        <Timeline/>
       </div>
     </tabs.Panel>
   </main>

@@ -5,6 +5,7 @@ import locale
 import ../directory/chatter { chatter }
 import ../directory/people { Person, writer }
 import ../rules/history { Post }
+import ../state/clock
 import ../state/workspace
 import ./message_text { MessageText }
 import ./outcomes
@@ -25,10 +26,12 @@ pub view Thread() {
 }
 
 view Sent(post: Post) {
+  live verb = if post.at > clock.now { "Scheduled to notify" } else { "Notified" }
+
   <Message author={writer} note={locale.date_time(post.at)}>
     <p class="sent"><MessageText cells={post.cells}/></p>
     <footer>
-      <small class="receipt">"Notified {names(post.notified)}"</small>
+      <small class="receipt">"{@verb} {names(post.notified)}"</small>
       <button
         class="ghost icon small"
         aria-label="Delete message"
