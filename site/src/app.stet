@@ -2,6 +2,8 @@ import site
 import widgets/toasts
 import widgets/tooltips
 import ./rules/promises
+import ./state/writing
+import ./views/directory { Directory }
 import ./views/room { Room }
 import ./views/sidebar { Sidebar }
 import ./views/who_hears { WhoHears }
@@ -10,10 +12,21 @@ import ./views/who_hears { WhoHears }
 const config = site.Config { base: "./", render: :in_browser }
 
 view Page() {
+  var is_browsing = false
+
   <div class="app">
-    <Sidebar/>
+    <Sidebar on.browse={@is_browsing = true}/>
     <Room/>
     <WhoHears/>
+    if @is_browsing {
+      <Directory
+        on.pick={
+          @is_browsing = false
+          writing.add_mention(value)
+        }
+        on.close={@is_browsing = false}
+      />
+    }
     <toasts.ToastList/>
     <tooltips.Tooltips/>
   </div>

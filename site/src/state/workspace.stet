@@ -2,6 +2,7 @@
 import storage
 import widgets/toasts
 import ../directory/channels { Channel }
+import ../directory/examples { Example }
 import ../directory/people { Person }
 import ../rules/audience { Audience, Setting }
 import ../rules/draft { Draft }
@@ -25,6 +26,11 @@ pub live audience = Audience(writing.mentions, @setting)
 
 // The draft comes along, so that the writer can compare channels.
 pub fn open(chosen: Channel) { @last_opened.set(chosen) }
+
+pub fn show(example: Example) {
+  open(example.channel)
+  writing.revise(example.draft())
+}
 
 pub fn send() {
   if is_blank(writing.cells) { return }

@@ -1,16 +1,16 @@
 // The draft, and its history for Undo.
 import storage
 import extra/undo
+import ../directory/examples { Example }
 import ../rules/completion { fit_of, query_in }
 import ../rules/draft { Draft, Edit, edit_between }
 import ../rules/mention { Mention }
-import ../rules/message { Cell }
 import ../rules/typed_names { with_finished_names }
 import ../rules/zones { mentions_in, zones_of }
 
 pub const field_id: Literal = "message"
 
-live saved = storage.slot("draft", List<Cell>(), area: :session)
+live saved = storage.slot("draft", Example.too_loud.draft().cells, area: :session)
 
 pub var draft = Draft(@saved.value)
 var history = undo.History<Draft>.new(max_steps: 200)

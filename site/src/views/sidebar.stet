@@ -2,10 +2,11 @@ import avatar { Avatar }
 import icons { Icon }
 import widgets/tabs
 import ../directory/channels { Channel }
+import ../directory/examples { Example }
 import ../directory/people { writer }
 import ../state/workspace
 
-pub view Sidebar() {
+pub view Sidebar(on.browse) {
   <div class="sidebar dark">
     <h1><span class="logo"><Icon name={icons.at_sign}/></span>"Mentions and Who Hears"</h1>
     <section>
@@ -21,6 +22,17 @@ pub view Sidebar() {
       >
         view label(channel) { <ChannelIcon channel={channel}/> {channel.title} }
       </tabs.Tabs>
+    </section>
+    <section class="examples">
+      <h2>"Try a draft"</h2>
+      for example in Example.all {
+        <button on.click={workspace.show(example)}>
+          <Icon name={icons.pen_line}/>{example.title}
+        </button>
+      }
+    </section>
+    <section class="browse">
+      <button on.click={on.browse()}><Icon name={icons.book_user}/>"Directory"</button>
     </section>
     <footer>
       <Avatar name={writer.full_name} aria-hidden="true"/>

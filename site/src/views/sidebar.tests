@@ -1,0 +1,40 @@
+import test_tabs { css, open_tab }
+import ./steps { headline, keys, listed, message, open_empty }
+
+with test_tabs
+
+test "a first visit opens on a draft that could be quieter" {
+  tab = open_tab("/")
+  expect headline(tab) == "12 people will be notified" and tab.is_visible("Use @payments")
+}
+
+test "each example shows what its title says" {
+  tab = open_tab("/")
+  tab.click("Groups that overlap")
+  expect listed(tab, :notified).count(name => name == "Priya Nair") == 1
+  expect headline(tab) == "7 people will be notified"
+  tab.click("Which Alex Kim?")
+  expect tab.texts(css(".loose button")) == ["@Alex Kim (Infra)", "@Alex Kim (UX)"]
+  tab.click("Quotes and code")
+  expect listed(tab, :notified) == ["Hank Morrow"]
+  tab.click("Behind a closed door")
+  expect listed(tab, :no_access)
+    == ["Marcus Bell", "Maria Silva (Lisbon)", "Maria Silva (São Paulo)", "Isla Murray"]
+}
+
+test "Undo brings back a draft that an example replaced" {
+  tab = open_empty()
+  keys(tab, "mine")
+  tab.click("Which Alex Kim?")
+  tab.press("ctrl+z")
+  expect message(tab) == "mine"
+}
+
+test "someone who's found in the directory is mentioned, and the writer types on" {
+  tab = open_empty()
+  tab.click("Directory")
+  tab.hover(css("[role=treeitem]", showing: "Alex Kim (UX)"))
+  tab.click(css("[role=treeitem]:hover button"))
+  keys(tab, "hi")
+  expect message(tab) == "_@Alex_Kim_(UX)_ hi"
+}
