@@ -1,6 +1,6 @@
 @import "stet/look";
 
-@palette { color: #5b45d6; gray: warm }
+@palette { color: #5b45d6 }
 
 :root {
   --radius: 8px;

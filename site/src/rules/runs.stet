@@ -4,20 +4,19 @@ import ./mention { Mention }
 import ./message { Cell }
 import ./zones { Zone, zones_of }
 
-// A chip, or a stretch of letters in one zone. `start` is the position of its first cell.
-pub data Run { start: Size, text: Text, zone: Zone, chip: Mention? }
+// A chip, or a stretch of letters in one zone.
+pub data Run { text: Text, zone: Zone, chip: Mention? }
 
-// Each at sign begins a run, so that the list of offers has an element to hang from.
 pub fn runs_of(cells: [Cell]) -> List<Run> {
   zones = zones_of(cells)
   var runs = List<Run>()
   for at, cell in cells {
     chip = if cell is :chip(mention) { some(mention) } else { none }
     continues = runs.last() is some(last) and last.chip is none and last.zone == zones[at]
-    if continues and chip is none and not cell.is_letter('@') {
+    if continues and chip is none {
       runs[runs.size - 1].text.add(text_of([cell]))
     } else {
-      runs.push(Run { start: at, text: text_of([cell]), zone: zones[at], chip })
+      runs.push(Run { text: text_of([cell]), zone: zones[at], chip })
     }
   }
 

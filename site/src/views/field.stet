@@ -2,6 +2,7 @@
 // has chips. So the caret, input methods and screen readers work as they do in any field.
 import browser
 import widgets/combobox
+import widgets/floating
 import ../rules/completion { offers_for }
 import ../rules/field_text { text_of }
 import ../state/spotlight
@@ -65,16 +66,12 @@ pub view Field(edit choosing_at: Size?) {
   }
 
   <div class="field">
-    <div class="drawing" aria-hidden="true">
-      <MessageText
-        cells={writing.cells}
-        query_start={if @list.is_showing { writing.query?.start } else { none }}
-      />
-    </div>
+    <div class="drawing" aria-hidden="true"><MessageText cells={writing.cells}/></div>
     <textarea
       id={writing.field_id}
       aria-label="Message"
       placeholder="Write a message. Type @ to mention a person or a group."
+      autofocus
       spellcheck="false"
       value={@text}
       aria-autocomplete="list"
@@ -98,7 +95,8 @@ pub view Field(edit choosing_at: Size?) {
     ></textarea>
     <combobox.Listbox
       list={@list}
-      anchor={:element(".drawing .query")}
+      anchor={:element(".composer")}
+      placement={floating.Placement { side: :top, gap: 8 }}
       popup_class="offers"
       popup_label="People and groups"
     >

@@ -16,4 +16,11 @@
 
 p { flex: 1 1 14rem; margin: 0; font-size: 0.8125rem; line-height: 1.4; overflow-wrap: anywhere; }
 strong { display: block; font-size: 0.875rem; }
+button { border-color: var(--border); background: var(--card); font-weight: 600; }
+button:hover { border-color: var(--ring); }
 .buttons { display: flex; flex-wrap: wrap; gap: 6px; margin-inline-start: auto; }
+
+/* A phone's page grows downward, so advice goes under the field, which then stays still. */
+@media (width < 48rem) {
+  .hints { order: 1; }
+}

@@ -5,11 +5,9 @@ span {
 }
 
 .zone-code { background: var(--secondary); color: var(--muted-foreground); }
-.zone-quote { background: var(--warning-soft); color: var(--muted-foreground); }
+.zone-quote { background: light-dark(#f4eafa, #3a2a47); color: var(--muted-foreground); }
 
 .mention { border-radius: 6px; }
 .mention.zone-plain { background: var(--person-chip); color: white; }
 .mention.zone-plain.crowd { background: var(--group-chip); }
 .mention:not(.zone-plain) { outline: 1px dashed var(--input); outline-offset: -1px; }
-
-.query { color: var(--primary-text); }

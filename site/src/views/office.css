@@ -36,6 +36,7 @@ button { min-width: 0; min-height: 0; height: auto; padding: 0; border: 0; box-s
 }
 
 .pane.is-author { color: white; }
+.pane.is-only_quoted { border: 1px dashed var(--tone); background: none; box-shadow: none; font-weight: 400; }
 
 .pane.is-notified {
   background: linear-gradient(rgb(255 255 255 / 0.5), transparent) var(--lamp);

@@ -18,7 +18,7 @@ pub view Office() {
       for team in teams { <Team team={team}/> }
     </div>
     <figcaption>
-      "One window for each person. Lit ones are notified. Click one to mention them."
+      "Each window is a person. Lit ones are notified, and shuttered ones can't see this channel. Click one to mention them."
     </figcaption>
   </figure>
 }
@@ -54,7 +54,7 @@ view Pane(person: Person) {
     on.click={writing.add_mention(:person(person))}
   >
     if @outcome == :author { "You" } else { {initials(person)} }
-    if @outcome is not :notified | :unmentioned | :author {
+    if @outcome is not :notified | :only_quoted | :unmentioned | :author {
       <span class="mark"><Icon name={outcomes.picture(@outcome)}/></span>
     }
   </button>

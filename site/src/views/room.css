@@ -14,3 +14,7 @@ h2 { display: flex; align-items: center; gap: 5px; margin: 0; font-size: 1.125re
 header p { margin: 0; color: var(--muted-foreground); font-size: 0.8125rem; }
 
 .desk { display: flex; flex-direction: column; gap: 10px; padding: 8px 24px 16px; }
+
+@media (width < 48rem) {
+  header, .desk { padding-inline: 14px; }
+}

@@ -8,8 +8,11 @@
   overflow-y: auto;
 }
 
+hgroup { margin: 0 0 auto; padding-block: 12px; }
+h3 { margin: 0 0 6px; font-size: 1.5rem; letter-spacing: -0.02em; }
+hgroup p { max-width: 30rem; color: var(--muted-foreground); }
+
 article { display: grid; grid-template-columns: auto minmax(0, 1fr); gap: 10px; }
-article:first-child { margin-top: auto; }
 header { line-height: 1.2; }
 header small { margin-inline-start: 4px; }
 small { color: var(--muted-foreground); font-size: 0.75rem; }
@@ -17,3 +20,7 @@ p { margin: 2px 0 0; font-size: 0.9375rem; }
 .sent { line-height: 1.75; white-space: pre-wrap; overflow-wrap: anywhere; }
 footer { display: flex; align-items: center; justify-content: space-between; gap: 8px; }
 footer button { flex: none; }
+
+@media (width < 48rem) {
+  .thread { flex: none; height: 10rem; padding-inline: 14px; }
+}

@@ -18,6 +18,14 @@ pub view Thread() {
     key={workspace.channel.name}
     follow={workspace.posts.size}
   >
+    <hgroup>
+      <h3>"Know whom you're about to interrupt."</h3>
+      <p>
+        "Type "
+        <kbd>"@"</kbd>
+        " to mention anyone at Larkspur, a made-up company in nine time zones. Nothing you send leaves this browser."
+      </p>
+    </hgroup>
     for i, (author, text) in chatter(workspace.channel) key i {
       <Message author={author} note={author.role}><p>{text}</p></Message>
     }

@@ -1,4 +1,4 @@
-.timeline { padding: 6px 2px 0; }
+.timeline { order: 2; padding: 6px 2px 0; }
 
 header { display: flex; align-items: center; gap: 12px; height: 2rem; }
 p { flex: 1; margin: 0; color: var(--muted-foreground); font-size: 0.8125rem; line-height: 1.2; }

@@ -1,8 +1,8 @@
 aside {
   display: flex;
   flex-direction: column;
-  gap: 16px;
-  padding: 18px 20px 28px;
+  gap: 14px;
+  padding: 0 20px 28px;
   border-inline-start: 1px solid var(--border);
   background: var(--sidebar);
   overflow-y: auto;
@@ -10,11 +10,22 @@ aside {
 }
 
 aside > :global(*) { flex: none; }
+
+header {
+  position: sticky;
+  z-index: 2;
+  top: 0;
+  margin-bottom: -14px;
+  padding-block: 14px 12px;
+  background: var(--sidebar);
+}
+
 h2 { margin: 0; font-size: 1.5rem; font-weight: 400; letter-spacing: -0.02em; }
 h2 .some { color: var(--notified); }
 ul { margin: 0; padding: 0; list-style: none; }
 
-.tally { display: flex; flex-wrap: wrap; gap: 2px 12px; min-height: 1.25rem; margin-top: 6px; }
+.tally { display: flex; flex-wrap: wrap; gap: 2px 12px; }
+.tally:not(:has(li)) { display: none; }
 .tally li, h3 { display: flex; align-items: center; gap: 5px; margin: 0; color: var(--tone); font-size: 0.8125rem; }
 .tally :global(svg), h3 :global(svg) { width: 14px; height: 14px; }
 
@@ -23,7 +34,7 @@ h3 { padding-bottom: 5px; border-bottom: 1px solid var(--border); font-weight: 7
 .person { display: flex; align-items: center; gap: 10px; margin: 0; padding-top: 8px; }
 .words { flex: 1; min-width: 0; line-height: 1.3; }
 .title { display: flex; flex-wrap: wrap; align-items: baseline; gap: 2px 6px; }
-.reason, details { color: var(--muted-foreground); font-size: 0.8125rem; }
+.reason, details { color: var(--muted-foreground); font-size: 0.8125rem; text-wrap: pretty; }
 
 .route {
   padding: 1px 6px;

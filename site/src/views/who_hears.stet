@@ -21,17 +21,17 @@ pub view WhoHears() {
         </strong>
         " will be notified"
       </h2>
-      <ul class="tally">
-        for outcome in @present {
-          if outcome == :notified { continue }
-          <li class="is-{outcome.name}">
-            <Icon name={outcomes.picture(outcome)}/>
-            "{workspace.audience.count(outcome)} {outcomes.heading(outcome).lower_ascii()}"
-          </li>
-        }
-      </ul>
     </header>
     <Office/>
+    <ul class="tally">
+      for outcome in @present {
+        if outcome == :notified { continue }
+        <li class="is-{outcome.name}">
+          <Icon name={outcomes.picture(outcome)}/>
+          "{workspace.audience.count(outcome)} {outcomes.heading(outcome).lower_ascii()}"
+        </li>
+      }
+    </ul>
     if @present.is_empty() {
       <p class="muted">"Mention someone, and you'll see here who hears it, who doesn't and why."</p>
     }
