@@ -13,9 +13,13 @@ import ./offer { OfferRow }
 
 const most_offers = 30
 
+// `choosing_at` is kept at the start of the name that the list of offers is open for.
 pub view Field(edit choosing_at: Size?) {
   var field: HTMLTextAreaElement? = none
   var old_caret: Size? = none
+
+  // Setting the selection during a drag would end the drag, so chips are taken in afterward.
+  var is_dragging = false
 
   live text = text_of(writing.cells)
   live ranked = if writing.query is some(query) {
@@ -35,11 +39,18 @@ pub view Field(edit choosing_at: Size?) {
   fn attach(element: HTMLElement) {
     @field = element.as<HTMLTextAreaElement>()
     document.on_selectionchange(_ => read_selection())
+    document.on_pointerup(_ => end_drag())
+    document.on_pointercancel(_ => end_drag())
+  }
+
+  fn end_drag() {
+    @is_dragging = false
+    read_selection()
   }
 
   fn read_selection() {
     area = @field else return
-    if area.value != @text { return }
+    if @is_dragging or area.value != @text { return }
     (from, to) = selection_in(area)
     writing.follow_selection(from, to)
     show_selection(area)
@@ -49,6 +60,11 @@ pub view Field(edit choosing_at: Size?) {
     caret = typed.first_bytes(selection?.1 else typed.size).char_count()
     writing.follow_input(typed, @old_caret.take() else caret, caret)
     @list.start_over()
+  }
+
+  fn press(key: KeyEvent) {
+    end_drag()
+    if (key.ctrl or key.meta) and not key.alt { press_shortcut(key) } else { _ = @list.press(key) }
   }
 
   task follow_draft {
@@ -83,14 +99,8 @@ pub view Field(edit choosing_at: Size?) {
         @old_caret = event.selection.map(selection => @text.first_bytes(selection.0).char_count())
       }
       on.input={take_input(value, event.selection)}
-      on.keydown={
-        read_selection()
-        if (event.ctrl or event.meta) and not event.alt {
-          press_shortcut(event)
-        } else {
-          _ = @list.press(event)
-        }
-      }
+      on.keydown={press(event)}
+      on.pointerdown={@is_dragging = true}
       on.blur={@list.close()}
     ></textarea>
     <combobox.Listbox

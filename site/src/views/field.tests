@@ -1,4 +1,4 @@
-import test_tabs { css }
+import test_tabs { css, wait }
 import ./steps { keys, message, open_empty }
 
 with test_tabs
@@ -65,4 +65,27 @@ test "each offer says what picking it would do" {
   expect tab.texts(css(".effect")) == ["+3 notified", "Already notified"]
   tab.type("Message", "> @priya")
   expect tab.texts(css(".effect")) == ["Only quoted"]
+}
+
+test "a drag that begins and ends inside chips selects whole ones" {
+  tab = open_empty()
+  keys(tab, "@engineering\nand @engineering\nok")
+  tab.point_at("Message", 250.0, 28.0)
+  tab.pointer_down()
+  for x in [200.0, 100.0, 40.0] {
+    tab.point_at("Message", x, 28.0)
+    wait(50ms)
+  }
+
+  tab.pointer_up()
+  keys(tab, "all")
+  expect message(tab) == "all ok"
+}
+
+test "a long message scrolls to the line that's being typed" {
+  tab = open_empty()
+  keys(tab, "a\n".repeat(14))
+  (field, window) = (tab.bounding_box(css(".field")), tab.bounding_box(css(".scroller")))
+  expect field.height > window.height
+  expect field.y + field.height - (window.y + window.height) < 14.0
 }
