@@ -1,6 +1,6 @@
 // Names that were typed or pasted after an at sign, and not picked from the list.
 import text_search { fold }
-import ./completion { begins_mention, longest_name }
+import ./completion { begins_mention, fit_of, longest_name, query_in }
 import ./draft { Draft }
 import ./field_text { text_of }
 import ./mention { Mention, all_mentions }
@@ -86,6 +86,19 @@ pub fn with_finished_names(draft: Draft, since: Size) -> Draft {
   }
 
   finished
+}
+
+// Puts a chip at the caret. If the caret is in that mention's name, the chip takes the name's
+// place.
+pub fn with_mention(draft: Draft, mention: Mention) -> Draft {
+  query = query_in(draft, zones_of(draft.cells)) else return draft.with_chip(mention, draft.end)
+  if fit_of(query.text, mention) is none { return draft.with_chip(mention, draft.end) }
+  end = match name_at(draft.cells, query.start, :plain) {
+    some(name) if name.matches.has(mention) => max(name.end, draft.end)
+    else => draft.end
+  }
+
+  Draft { ..draft, end }.with_chip(mention, query.start)
 }
 
 // Puts a chip in the name's place, and keeps the caret where it was in the rest of the text.

@@ -108,10 +108,11 @@ fn quotation_end(cells: [Cell], zones: [Zone], start: Size, marks: Marks) -> Int
   for at in start + 1..cells.size {
     if zones[at] != :plain { continue }
     can_close = marks.can_close(cells, at)
+    if can_close { end = at + 1 }
     if marks.can_open(cells, at) and (not can_close or is_wordlike(cell_at(cells, at + 1))) {
       depth += 1
     } else if can_close {
-      (depth, end) = (depth - 1, at + 1)
+      depth -= 1
       if depth == 0 { break }
     }
   }

@@ -61,6 +61,10 @@ test "a quotation inside another doesn't end it" {
   expect spoken(`"she said "ask [ux]" to [web]" [ios]`) == "ios"
 }
 
+test "a closing mark still counts when it's on the wrong side of a space" {
+  expect spoken(`"ask [web] "she told [ios]`) == "ios"
+}
+
 test "what's between two quotations isn't quoted" {
   expect spoken(`"Why?" [web] "Because."`) == "web"
   expect spoken("„ja“ [web] “yes”") == "web"

@@ -2,10 +2,10 @@
 import storage
 import extra/undo
 import ../directory/examples { Example }
-import ../rules/completion { fit_of, query_in }
+import ../rules/completion { query_in }
 import ../rules/draft { Draft, Edit, edit_between }
 import ../rules/mention { Mention }
-import ../rules/typed_names { with_finished_names }
+import ../rules/typed_names { with_finished_names, with_mention }
 import ../rules/zones { mentions_in, zones_of }
 
 pub const field_id: Literal = "message"
@@ -41,15 +41,7 @@ pub fn follow_input(text: Str, old_caret: Size, caret: Size) {
 
 pub fn follow_selection(from: Size, to: Size) { @draft = @draft.selecting(from, to) }
 
-// Puts a chip at the caret, in place of the name that's being typed there if that's the same one.
-pub fn add_mention(mention: Mention) {
-  start = match @query {
-    some(typed) if fit_of(typed.text, mention) is not none => typed.start
-    else => @draft.end
-  }
-
-  revise(@draft.with_chip(mention, start))
-}
+pub fn add_mention(mention: Mention) { revise(with_mention(@draft, mention)) }
 
 // Makes a change as one step for Undo, and returns the writer to the field.
 pub fn revise(next: Draft) {

@@ -3,6 +3,7 @@ import icons { Icon }
 import ../directory/groups { subgroups }
 import ../rules/audience { Audience, Outcome }
 import ../rules/mention { Mention }
+import ../rules/typed_names { with_mention }
 import ../rules/zones { mentions_in }
 import ../state/workspace
 import ../state/writing
@@ -22,10 +23,8 @@ pub view OfferRow(mention: Mention) {
         {description(mention)} if workspace.recent.has(mention) { " · recent" }
       </small>
     </div>
-    if writing.query is some(query) {
-      (tone, effect) = effect_of(mention, query.start)
-      <span class="effect is-{tone.name}">{effect}</span>
-    }
+    (tone, effect) = effect_of(mention)
+    <span class="effect is-{tone.name}">{effect}</span>
   </div>
 }
 
@@ -42,8 +41,8 @@ fn description(mention: Mention) -> Text {
 }
 
 // What picking the offer would do, and the outcome whose color that has.
-fn effect_of(mention: Mention, start: Size) -> (Outcome, Text) {
-  mentions = mentions_in(writing.draft.with_chip(mention, start).cells)
+fn effect_of(mention: Mention) -> (Outcome, Text) {
+  mentions = mentions_in(with_mention(writing.draft, mention).cells)
   after = Audience(mentions, workspace.setting)
   gained = after.count(:notified) - workspace.audience.count(:notified)
   if gained > 0 { return (:notified, "+{gained} notified") }
