@@ -1,7 +1,8 @@
 import site
+import widgets/dialog
 import widgets/toasts
 import widgets/tooltips
-import ./rules/promises
+import ./rules/promises  // Nothing calls these, but importing them has them proved.
 import ./state/writing
 import ./views/directory { Directory }
 import ./views/room { Room }
@@ -27,6 +28,7 @@ view Page() {
         on.close={@is_browsing = false}
       />
     }
+    <dialog.ConfirmDialog/>
     <toasts.ToastList/>
     <tooltips.Tooltips/>
   </div>

@@ -1,5 +1,6 @@
 // The time, here and in each city, and when the draft is to be sent.
 import locale
+import tab
 import ../directory/people { City }
 import ../rules/quiet_hours { Minute, clock_text, minutes_a_day }
 import ../rules/timing { slots_from }
@@ -14,9 +15,12 @@ pub live slot: Size = @slots.find_where(at => @chosen == at) else 0
 pub live send_time = @slots[@slot]
 
 task keep_time {
+  // A timer runs late in a hidden tab or on a sleeping laptop.
+  restart on tab.visible
+
   loop {
-    await sleep(1m - Duration.from_ms(Clock.now().ms().floor_mod(1m.ms())))
     @now = Clock.now()
+    await sleep(1m - Duration.from_ms(@now.ms().floor_mod(1m.ms())))
   }
 }
 

@@ -47,6 +47,12 @@ pub fn send() {
   writing.revise(Draft {})
 }
 
+pub fn start_over() {
+  @saved.set(History {})
+  clock.choose(0)
+  show(:too_loud)
+}
+
 pub action delete(post: Post) {
   overlap if running
 

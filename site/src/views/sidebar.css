@@ -46,12 +46,12 @@ section :global(button:hover) { background: rgb(255 255 255 / 0.08); }
 section :global(button[aria-selected="true"]) { background: var(--person-chip); color: white; }
 
 footer { display: flex; align-items: center; gap: 10px; margin: auto 4px 0 8px; }
-footer p { display: grid; flex: 1; margin: 0; line-height: 1.3; }
+footer p { display: grid; white-space: nowrap; flex: 1; margin: 0; line-height: 1.3; }
 footer small { color: #a9a3cc; }
 
 /* In a narrow window this is a bar across the top, whose rows scroll sideways. */
 @media (width < 70rem) {
-  .sidebar { display: grid; grid-column: 1 / -1; grid-template-columns: 1fr auto auto; gap: 6px 0; padding: 12px 10px 8px; }
+  .sidebar { display: grid; grid-column: 1 / -1; grid-template-columns: 1fr auto auto; gap: 8px 0; padding: 12px 10px 8px; }
   h2, footer p, footer :global(.avatar) { display: none; }
   section { display: flex; grid-column: 1 / -1; overflow-x: auto; scrollbar-width: none; }
   section :global(button) { flex: none; width: auto; }

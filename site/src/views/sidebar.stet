@@ -1,5 +1,6 @@
 import avatar { Avatar }
 import icons { Icon }
+import widgets/dialog
 import widgets/tabs
 import ../directory/channels { Channel }
 import ../directory/examples { Example }
@@ -37,8 +38,25 @@ pub view Sidebar(on.browse) {
     <footer>
       <Avatar name={writer.full_name} aria-hidden="true"/>
       <p><small>"You're writing as"</small>{writer.full_name}</p>
+      <button
+        class="ghost icon small"
+        aria-label="Start over"
+        data-tip="Start over"
+        on.click={offer_to_start_over()}
+      >
+        <Icon name={icons.rotate_ccw}/>
+      </button>
     </footer>
   </div>
+}
+
+action offer_to_start_over() {
+  skip if running
+
+  detail = "This erases your messages and your draft, and removes the people you added to channels."
+  if await dialog.confirm("Start over?", detail: detail, accept: "Erase", is_destructive: true) {
+    workspace.start_over()
+  }
 }
 
 pub view ChannelIcon(channel: Channel) {

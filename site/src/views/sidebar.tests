@@ -38,3 +38,15 @@ test "someone who's found in the directory is mentioned, and the writer types on
   keys(tab, "hi")
   expect message(tab) == "_@Alex_Kim_(UX)_ hi"
 }
+
+test "starting over asks first, and then forgets messages and newcomers" {
+  tab = open_tab("/")
+  tab.click("Add Femi Balogun to the channel")
+  tab.click("Send and notify 13")
+  tab.click("Start over")
+  tab.press("escape")
+  expect tab.count(css(".sent")) == 1
+  tab.click("Start over")
+  tab.click("Erase")
+  expect tab.count(css(".sent")) == 0 and headline(tab) == "12 people will be notified"
+}
