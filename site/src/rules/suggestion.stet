@@ -30,6 +30,11 @@ pub fn suggestion_for(cells: [Cell], setting: Setting) -> Suggestion? {
     found.audience == Audience(mentions_in(found.cells), setting)
   }
 
+  // Trading a wide group for a smaller one never interrupts more people.
+  claim if result is some(found) and found.replaced.any(is_crowd) {
+    found.audience.count(:notified) <= before.count(:notified)
+  }
+
   mentions = mentions_in(cells)
   named = named_in(mentions.spoken)
   current = Audience(mentions, setting)
