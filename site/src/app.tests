@@ -1,4 +1,5 @@
 import test_tabs { css, open_tab }
+import ./views/steps { headline, keys, open_empty }
 
 with test_tabs
 
@@ -9,6 +10,18 @@ test "the page fits a phone, a tablet and a laptop, and the field covers its dra
     expect not tab.overflows_horizontally(css("html, main, aside"))
     expect tab.bounding_box(css("textarea")) == tab.bounding_box(css(".field"))
   }
+}
+
+test "a message of 5,000 characters and 150 mentions still counts each person once" {
+  tab = open_empty()
+  tab.paste(
+    "Message",
+    "It's for @engineering, and @Priya Nair said \"ask @design\" about the `rollout` of it all next week.\n".repeat(
+      50
+    ),
+  )
+  keys(tab, "@tom\nok")
+  expect headline(tab) == "12 people will be notified"
 }
 
 test "clicking and typing at random breaks nothing" {

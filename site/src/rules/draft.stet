@@ -79,6 +79,7 @@ pub fn Draft.selecting(self, from: Int, to: Int) -> Draft {
 // A step into a chip carries on to its far side. Any other move goes to the nearer side.
 fn Draft.snapped(self, offset: Int) -> Size {
   (left, right) = positions_around(@cells, offset)
+  if left == right { return left }
   (from_left, from_right) = (offset - offset_of(@cells, left), offset_of(@cells, right) - offset)
   if from_left == 1 and [@start, @end].has(left) { return right }
   if from_right == 1 and [@start, @end].has(right) { return left }

@@ -22,6 +22,7 @@ pub live cells = @draft.cells
 pub live mentions = mentions_in(@cells)
 live zones = zones_of(@cells)
 pub live query = query_in(@draft, @zones)
+pub live is_query_quoted = @query is some(typed) and @zones[typed.start] != :plain
 
 task save_draft {
   restart on @cells

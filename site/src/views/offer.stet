@@ -3,8 +3,7 @@ import icons { Icon }
 import ../directory/groups { subgroups }
 import ../rules/audience { Audience, Outcome }
 import ../rules/mention { Mention }
-import ../rules/typed_names { with_mention }
-import ../rules/zones { mentions_in }
+import ../rules/zones { Mentions }
 import ../state/workspace
 import ../state/writing
 import ./outcomes
@@ -42,11 +41,10 @@ fn description(mention: Mention) -> Text {
 
 // What picking the offer would do, and the outcome whose color that has.
 fn effect_of(mention: Mention) -> (Outcome, Text) {
-  mentions = mentions_in(with_mention(writing.draft, mention).cells)
-  after = Audience(mentions, workspace.setting)
+  if writing.is_query_quoted { return (:only_quoted, outcomes.heading(:only_quoted)) }
+  after = Audience(Mentions { spoken: writing.mentions.spoken + [mention] }, workspace.setting)
   gained = after.count(:notified) - workspace.audience.count(:notified)
   if gained > 0 { return (:notified, "+{gained} notified") }
-  if not mentions.spoken.has(mention) { return (:only_quoted, outcomes.heading(:only_quoted)) }
   :person(person) = mention else return (:unmentioned, "+0 notified")
   outcome = after.outcome(person)
   if outcome == :notified {
