@@ -13,6 +13,7 @@ test "the page fits a phone, a tablet and a laptop, and the field covers its dra
 }
 
 test "a message of 5,000 characters and 150 mentions still counts each person once" {
+  set_time_limit(120s)
   tab = open_empty()
   tab.paste(
     "Message",

@@ -25,6 +25,8 @@ test "Ctrl+Enter sends what's shown, and doesn't pick an offer on the way" {
 
 test "whoever was last written to is offered first, unless they were only quoted" {
   tab = open_empty()
+  keys(tab, "@alex kim i\n")
+  tab.press("ctrl+enter")
   keys(tab, "@alex kim u\n")
   tab.press("ctrl+enter")
   keys(tab, "> @alex kim i\n")
@@ -47,6 +49,7 @@ test "adding someone lets them hear in that channel alone, until it's undone" {
   tab = open_empty()
   keys(tab, "@otto\n")
   tab.click("Add Otto Brandt to the channel")
+  expect tab.is_visible("Public · 33 members · Shipping the new checkout")
   expect listed(tab, :notified) == ["Otto Brandt"]
   tab.click(role(:tab, "general"))
   expect listed(tab, :no_access) == ["Otto Brandt"]

@@ -56,6 +56,15 @@ test "Undo takes back a word or a chip at a time, and Redo brings it again" {
   expect message(tab) == "_@Priya_Nair_ "
 }
 
+test "an offer tells who or what it is" {
+  tab = open_empty()
+  tab.type("Message", "@apps")
+  expect tab.texts(css(".offer small")) == ["10 people, with @web, @mobile"]
+  tab.type("Message", "@sam")
+  expect tab.texts(css(".offer small"))
+    == ["Content designer · Seattle · recent", "Web engineer · Lagos"]
+}
+
 test "each offer says what picking it would do" {
   tab = open_empty()
   keys(tab, "@alex")

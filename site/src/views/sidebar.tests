@@ -33,6 +33,7 @@ test "Undo brings back a draft that an example replaced" {
 test "someone who's found in the directory is mentioned, and the writer types on" {
   tab = open_empty()
   tab.click("Directory")
+  expect tab.has_text(css("[role=treeitem]", showing: "@engineering"), "21 people")
   tab.hover(css("[role=treeitem]", showing: "Alex Kim (UX)"))
   tab.click(css("[role=treeitem]:hover button"))
   keys(tab, "hi")
