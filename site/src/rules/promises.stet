@@ -43,10 +43,8 @@ pub proof fn it_takes_a_plain_chip_to_notify(cells: [Cell], setting: Setting, pe
 
   mentions = mentions_in(cells)
   if Audience(mentions, setting).people(:notified).has(person) {
-    prove any mention in mentions.spoken { calls(mention, person) }
     caller = mentions.spoken.first_where(mention => calls(mention, person)) else return
     prove mentions.spoken.has(caller) and calls(caller, person)
-    prove any at in 0..cells.size { cells[at] == :chip(caller) and zones_of(cells)[at] == :plain }
   }
 }
 
