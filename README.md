@@ -26,7 +26,7 @@ Someone whom a mention reaches gets the first of these that applies. The writer 
 | Only quoted | Every chip that reaches them is in a quotation or code. |
 | Can't see it | They aren't in the channel, and it's private or they're a guest. |
 | Not in the channel | It's public, but they haven't joined. |
-| Muted | They've muted the channel, which stops even their name, or every mentioned group that reaches them. |
+| Muted | They've muted the channel, which stops even their name. Or only groups that they've muted reach them. |
 | In quiet hours | By the clock in their own city, at the time of sending. |
 | Notified | Otherwise. |
 
