@@ -34,6 +34,7 @@ The brief left these open, so they were decided here.
 
 - **Quotations** are lines that begin with `>`, and whatever is between a pair of quotation marks. **Code** is between backticks, or after an open fence of three. Any other mark that isn't closed silences nothing.
 - **Only chips notify.** A name that's typed in full becomes a chip if it has one owner. Otherwise it stays text, and the page asks who was meant.
+- **A longer word is no mention.** `@webs`, `@web-team`, `@web.dev`, `@web/docs` and `@web_team` are plain text. A mark with no word after it, as in `@web.` or `_@web_`, leaves the name whole.
 - **A smaller group** is the smallest that has everyone who's named, and that none of them would miss by having muted it. It replaces the wider groups that they're in. If the message has none of those, it replaces the names, but only if they make up at least half of it.
 - **Spelling outranks recent contact,** which decides between names that fit equally well.
 - **A scheduled message's audience is fixed when it's scheduled,** for the hour that it will be sent.

@@ -60,13 +60,19 @@ fn name_at(cells: [Cell], start: Size, zone: Zone) -> TypedName? {
   found
 }
 
-// In "@web-team" and "@web.dev" the word goes on, so neither is @web.
+// In "@web-team", "@web.dev" and "@web_team" the word goes on, so none of them is @web.
 fn ends_name(cells: [Cell], at: Size) -> Bool {
-  next = cell_at(cells, at)
-  not (next.is_in_word() or (can_join_words(next) and cell_at(cells, at + 1).is_in_word()))
+  not cell_at(cells, past_joint(cells, at)).is_in_word()
 }
 
-fn can_join_words(cell: Cell) -> Bool { cell is :letter('-' | '.' | '/') }
+// Steps over what could join two words: any underscores, and one hyphen, full stop or slash.
+fn past_joint(cells: [Cell], start: Size) -> Int {
+  var at: Int = start
+  while cell_at(cells, at).is_letter('_') { at += 1 }
+  if cell_at(cells, at) is :letter('-' | '.' | '/') { at += 1 }
+  while cell_at(cells, at).is_letter('_') { at += 1 }
+  at
+}
 
 // Makes a chip of each name that was finished between `since` and the caret. It never guesses, so
 // the name has to be whole, and to have just one owner.
@@ -74,12 +80,7 @@ pub fn with_finished_names(draft: Draft, since: Size) -> Draft {
   var finished = draft
   for name in reverse typed_names(draft.cells) {
     // It takes one more letter to tell whether a full stop ends the name.
-    decided_at = if can_join_words(cell_at(draft.cells, name.end)) {
-      name.end + 1
-    } else {
-      name.end
-    }
-
+    decided_at = past_joint(draft.cells, name.end)
     if since <= decided_at < draft.end and name.is_whole and name.matches is [only] {
       finished = with_name_as(finished, name, only)
     }
