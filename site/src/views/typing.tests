@@ -1,12 +1,81 @@
 // Names that are typed or pasted, and never picked from the offers.
-import test_tabs { css }
-import ./steps { headline, keys, message, open_empty }
+import test_tabs { BrowserTab, css, role }
+import ./steps { headline, keys, listed, message, open_empty }
 
 with test_tabs
 
+// Sends with Ctrl+Enter, and returns the receipt.
+fn send(tab: BrowserTab) -> Text {
+  tab.press("ctrl+enter")
+  tab.texts(css(".receipt")).join("")
+}
+
 test "an underscore carries a word on" {
   tab = open_empty()
-  keys(tab, "ask @web_team today")
+  keys(tab, "ask @web")
+  expect headline(tab) == "3 people will be notified"
+  keys(tab, "_team today")
   expect headline(tab) == "Nobody will be notified"
   expect message(tab) == "ask @web_team today" and tab.count(css(".drawing .mention")) == 0
+}
+
+test "a name that ends the message notifies its owner, and is sent as a chip" {
+  (ending, is_pasted) = (each(".", ""), each(false, true))
+  tab = open_empty()
+  text = "thanks @Priya Nair{ending}"
+  if is_pasted { tab.paste("Message", text) } else { keys(tab, text) }
+  expect headline(tab) == "1 person will be notified" and tab.is_visible("Send and notify 1")
+  expect tab.texts(css(".drawing .mention")) == ["@Priya Nair"]
+  expect send(tab) == "Notified 1 person: Priya Nair"
+  expect tab.texts(css(".sent .mention")) == ["@Priya Nair"]
+  expect tab.texts(css(".sent .mention + span")).join("") == ending
+}
+
+test "a group that ends the message is sent by the button, and becomes a recent contact" {
+  tab = open_empty()
+  keys(tab, "cc @payments")
+  expect listed(tab, :notified) == ["Priya Nair", "Tomás Rocha", "Jonas Weber"]
+  expect listed(tab, :quiet) == ["Mei Tanaka"]
+  expect tab.texts(css(".pane.is-notified")) == ["PN", "TR", "JW"]
+  tab.click("Send and notify 3")
+  expect tab.texts(css(".receipt")) == ["Notified 3 people: Priya Nair, Tomás Rocha, Jonas Weber"]
+  keys(tab, "@")
+  expect tab.texts(css(".offer strong"))[0] == "payments"
+}
+
+test "a name that's typed ahead of the rest counts too" {
+  tab = open_empty()
+  keys(tab, ", please look")
+  tab.press("home")
+  keys(tab, "@Hank Morrow")
+  expect send(tab) == "Notified 1 person: Hank Morrow"
+}
+
+test "sending doesn't guess at a shared name or a first name" {
+  tab = open_empty()
+  keys(tab, each("thanks @Alex Kim.", "thanks @priya"))
+  expect tab.count(css(".drawing .mention")) == 0
+  expect send(tab) == "Notified nobody"
+}
+
+test "a name that ends a quotation is only quoted" {
+  tab = open_empty()
+  keys(tab, "> ask @Priya Nair")
+  expect listed(tab, :only_quoted) == ["Priya Nair"]
+  expect send(tab) == "Notified nobody"
+}
+
+test "an outsider whose name ends the message can't see it" {
+  tab = open_empty()
+  tab.click(role(:tab, "incidents"))
+  tab.focus("Message")
+  keys(tab, "cc @Marcus Bell")
+  expect listed(tab, :no_access) == ["Marcus Bell"]
+  expect send(tab) == "Notified nobody"
+}
+
+test "picking a name that's already whole leaves one chip" {
+  tab = open_empty()
+  keys(tab, "@Priya Nair\n")
+  expect message(tab) == "_@Priya_Nair_ " and headline(tab) == "1 person will be notified"
 }
