@@ -1,5 +1,7 @@
 // Names that are typed or pasted, and never picked from the offers.
 import test_tabs { BrowserTab, css, role }
+import ../rules/field_text { cells_of, chip_text }
+import ../rules/mention { Mention }
 import ./steps { headline, keys, listed, message, open_empty }
 
 with test_tabs
@@ -78,4 +80,63 @@ test "picking a name that's already whole leaves one chip" {
   tab = open_empty()
   keys(tab, "@Priya Nair\n")
   expect message(tab) == "_@Priya_Nair_ " and headline(tab) == "1 person will be notified"
+}
+
+// What can stand on either side of a name without making a longer word of it.
+table Piece   | spelling: Str {
+  word        | " ok "
+  chip        | "\u{a0}@oncall\u{a0}"
+  full_stop   | "."
+  underscore  | "_"
+  possessive  | "'s "
+  single_mark | "'"
+  double_mark | "\""
+  backtick    | "`"
+  quoted_line | "\n> "
+}
+
+type Pieces = List<Piece> where it.size <= 3
+
+// The edit that makes a name whole.
+type Way = pasted | last_letter_typed | extra_letter_deleted | at_sign_typed
+
+fn write_name(tab: BrowserTab, before: Str, name: Str, after: Str, way: Way) {
+  (left, right, key) = match way {
+    :pasted => ("{before}@{name}{after}", "", "end")
+    :last_letter_typed => ("{before}@{name[..name.size - 1]}", "{after}", "{name[name.size - 1..]}")
+    :extra_letter_deleted => ("{before}@{name}x", "{after}", "backspace")
+    :at_sign_typed => ("{before}", "{name}{after}", "@")
+  }
+
+  tab.paste("Message", left + right)
+  for _ in cells_of(right) { tab.press("left") }
+  tab.press(key)
+}
+
+// The lists, the building, the chart, the advice and the Send button.
+fn forecast(tab: BrowserTab) -> List<Text> {
+  tab.texts(
+    css("aside h2, aside section, .pane.is-notified, .timeline header, .hint, .composer .primary")
+  )
+}
+
+test "a whole name does all that its chip would, and the receipt has those who were shown" (
+  before_pieces: Pieces,
+  mention: Mention,
+  after_pieces: Pieces,
+  way: Way,
+) {
+  set_time_limit(120s)
+  before = before_pieces.map(piece => piece.spelling).join("")
+  after = after_pieces.map(piece => piece.spelling).join("")
+  tab = open_empty()
+  tab.paste("Message", before + chip_text(mention) + after)
+  with_chip = forecast(tab)
+  receipt = send(tab)
+
+  write_name(tab, before, mention.label(), after, way)
+  expect forecast(tab) == with_chip
+  expect listed(tab, :notified).join(", ") == (receipt.cut_text(": ").1 else "")
+  tab.press("ctrl+enter")
+  expect tab.texts(css(".receipt")) == [receipt, receipt]
 }
