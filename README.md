@@ -11,7 +11,7 @@ It's written in Stet, whose pages are experimental. It has been tried only in Ch
 
 ## Using it
 
-- **Type `@`** for people and groups, and pick with Enter, Tab or a click. Each offer says how many more people it would notify. One slip of spelling is forgiven.
+- **Type `@`** for people and groups, and pick with Enter, Tab or a click. Each offer says how many more people it would notify than the rest of the message does. One slip of spelling is forgiven.
 - **A mention is a solid chip.** The arrows step over it, Backspace removes all of it, and it survives cut, paste and Undo.
 - **Watch the building.** Each window is a person, and lights up if they'll be notified. The list below it gives each one's route and reason, and lets you add an outsider to the channel.
 - **Take a suggestion** to use a smaller group, or drag along the chart to find a kinder hour.
@@ -33,7 +33,8 @@ Someone whom a mention reaches gets the first of these that applies. The writer 
 The brief left these open, so they were decided here.
 
 - **Quotations** are lines that begin with `>`, and whatever is between a pair of quotation marks. **Code** is between backticks, or after an open fence of three. Any other mark that isn't closed silences nothing.
-- **Only chips notify.** A name that's typed in full becomes a chip if it has one owner. Otherwise it stays text, and the page asks who was meant.
+- **A whole name with one owner counts as its chip would,** as soon as it's whole and wherever it stands, except in code, where it stays text. The field highlights it, and you can still type on. It becomes a solid chip when you type past it, take a suggestion or send.
+- **Nothing is guessed.** A first name, or a name that two people have, stays text, and the page asks who was meant. Sending never picks an offer.
 - **A longer word is no mention.** `@webs`, `@web-team`, `@web.dev`, `@web/docs` and `@web_team` are plain text. A mark with no word after it, as in `@web.` or `_@web_`, leaves the name whole.
 - **A smaller group** is the smallest that has everyone who's named, and that none of them would miss by having muted it. It replaces the wider groups that they're in. If the message has none of those, it replaces the names, but only if they make up at least half of it.
 - **Spelling outranks recent contact,** which decides between names that fit equally well.

@@ -2,21 +2,33 @@
 import ./field_text { text_of }
 import ./mention { Mention }
 import ./message { Cell }
-import ./zones { Zone, zones_of }
+import ./typed_names { TypedName, typed_names, zones_with_chips }
+import ./zones { Zone }
 
-// A chip, or a stretch of letters in one zone.
-pub data Run { text: Text, zone: Zone, chip: Mention? }
+// A chip, a typed name that counts, or a stretch of other letters in one zone.
+pub data Run { text: Text, zone: Zone, mention: Mention? = none, is_typed: Bool = false }
 
-pub fn runs_of(cells: [Cell]) -> List<Run> {
-  zones = zones_of(cells)
-  var runs = List<Run>()
+pub fn runs_of(cells: [Cell], names: [TypedName]) -> List<Run> {
+  zones = zones_with_chips(cells, names)
+  counted = Map.of(names.filter(name => name.mention() is not none), name => (name.start, name))
+  var runs = List<Run>(), name_end = 0
   for at, cell in cells {
-    chip = if cell is :chip(mention) { some(mention) } else { none }
-    continues = runs.last() is some(last) and last.chip is none and last.zone == zones[at]
-    if continues and chip is none {
+    if at < name_end { continue }
+    zone = zones[at]
+    if counted.get(at) is some(name) {
+      name_end = name.end
+      runs.push(Run {
+        text: text_of(cells[at..name_end]),
+        zone,
+        mention: name.mention(),
+        is_typed: true,
+      })
+    } else if cell is :chip(mention) {
+      runs.push(Run { text: text_of([cell]), zone, mention })
+    } else if runs.last() is some(last) and last.mention is none and last.zone == zone {
       runs[runs.size - 1].text.add(text_of([cell]))
     } else {
-      runs.push(Run { text: text_of([cell]), zone: zones[at], chip })
+      runs.push(Run { text: text_of([cell]), zone })
     }
   }
 
@@ -24,5 +36,5 @@ pub fn runs_of(cells: [Cell]) -> List<Run> {
 }
 
 test "the runs spell what's in the field, so the two line up" (cells: List<Cell>) {
-  expect runs_of(cells).map(run => run.text).join("") == text_of(cells)
+  expect runs_of(cells, typed_names(cells)).map(run => run.text).join("") == text_of(cells)
 }

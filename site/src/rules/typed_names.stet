@@ -1,4 +1,5 @@
-// Names that were typed or pasted after an at sign, and not picked from the list.
+// Names that were typed or pasted after an at sign, and not picked from the list. One counts as
+// soon as it's whole, but it stays text in the draft for as long as the writer may be typing on.
 import text_search { fold }
 import ./completion { begins_mention, fit_of, longest_name, query_in }
 import ./draft { Draft }
@@ -8,7 +9,13 @@ import ./message { Cell, cell_at }
 import ./zones { Zone, zones_of }
 
 // `matches` has everyone whom the name could mean. It's whole unless it's only a first name.
-pub data TypedName { start: Size, end: Size, zone: Zone, matches: List<Mention>, is_whole: Bool }
+pub data TypedName { start: Size, end: Size, matches: List<Mention>, is_whole: Bool }
+
+// The mention that a name counts as. It's never a guess, so the name has to be whole, and to have
+// just one owner.
+pub fn TypedName.mention(self) -> Mention? {
+  if @is_whole and @matches is [only] { only } else { none }
+}
 
 const whole_names = index_by(mention => match mention {
   :person(person) if person.has_namesake() => [Text(person.full_name), mention.label()]
@@ -29,31 +36,26 @@ fn index_by(names_of: fn(Mention) -> List<Text>) -> Map<Text, List<Mention>> {
 pub fn typed_names(cells: [Cell]) -> List<TypedName> {
   var names = List<TypedName>()
   for at, zone in zones_of(cells) {
-    if zone != :code and begins_mention(cells, at) and name_at(cells, at, zone) is some(name) {
-      names.push(name)
-    }
+    // A name can begin straight after one that counts, as it can after a chip.
+    follows_name = names.last() is some(last) and last.end == at and last.mention() is not none
+    begins = if follows_name { cells[at].is_letter('@') } else { begins_mention(cells, at) }
+    if zone != :code and begins and name_at(cells, at) is some(name) { names.push(name) }
   }
 
   names
 }
 
 // Finds the longest whole name after the at sign, or else takes the first word.
-fn name_at(cells: [Cell], start: Size, zone: Zone) -> TypedName? {
+fn name_at(cells: [Cell], start: Size) -> TypedName? {
   if not cell_at(cells, start + 1).is_in_word() { return none }
   var found: TypedName? = none
   for end in start + 2..=min(cells.size, start + 1 + longest_name) {
     if not ends_name(cells, end) { continue }
     name = fold(text_of(cells[start + 1..end]))
     if whole_names.get(name) is some(matches) {
-      found = TypedName { start, end, zone, matches, is_whole: true }
+      found = TypedName { start, end, matches, is_whole: true }
     } else if found is none {
-      found = TypedName {
-        start,
-        end,
-        zone,
-        matches: first_names.get(name) else [],
-        is_whole: false,
-      }
+      found = TypedName { start, end, matches: first_names.get(name) else [], is_whole: false }
     }
   }
 
@@ -74,15 +76,42 @@ fn past_joint(cells: [Cell], start: Size) -> Int {
   at
 }
 
-// Makes a chip of each name that was finished between `since` and the caret. It never guesses, so
-// the name has to be whole, and to have just one owner.
+// The message as it would be sent, with a chip for each of `names` that counts.
+pub fn with_chips(cells: [Cell], names: [TypedName]) -> List<Cell> {
+  var message = List<Cell>(), from: Size = 0
+  for name in names {
+    mention = name.mention() else continue
+    message += cells[from..name.start] + [Cell.chip(mention)]
+    from = name.end
+  }
+
+  message + cells[from..]
+}
+
+// The zone that each of `cells` has in that message. A quotation mark can pair differently beside
+// a chip than beside an at sign or a bracket, so the draft's own zones won't do.
+pub fn zones_with_chips(cells: [Cell], names: [TypedName]) -> List<Zone> {
+  sent = zones_of(with_chips(cells, names))
+  var zones = List<Zone>(), from = 0
+  for name in names {
+    if name.mention() is none { continue }
+    chip_at = from + name.start - zones.size
+    zones += sent[from..chip_at] + List.filled(name.end - name.start, sent[chip_at])
+    from = chip_at + 1
+  }
+
+  zones + sent[from..]
+}
+
+// Makes a chip in the draft of each name that the writer has typed past, between `since` and the
+// caret.
 pub fn with_finished_names(draft: Draft, since: Size) -> Draft {
   var finished = draft
   for name in reverse typed_names(draft.cells) {
     // It takes one more letter to tell whether a full stop ends the name.
     decided_at = past_joint(draft.cells, name.end)
-    if since <= decided_at < draft.end and name.is_whole and name.matches is [only] {
-      finished = with_name_as(finished, name, only)
+    if since <= decided_at < draft.end and name.mention() is some(mention) {
+      finished = with_name_as(finished, name, mention)
     }
   }
 
@@ -94,7 +123,7 @@ pub fn with_finished_names(draft: Draft, since: Size) -> Draft {
 pub fn with_mention(draft: Draft, mention: Mention) -> Draft {
   query = query_in(draft, zones_of(draft.cells)) else return draft.with_chip(mention, draft.end)
   if fit_of(query.text, mention) is none { return draft.with_chip(mention, draft.end) }
-  end = match name_at(draft.cells, query.start, :plain) {
+  end = match name_at(draft.cells, query.start) {
     some(name) if name.matches.has(mention) => max(name.end, draft.end)
     else => draft.end
   }

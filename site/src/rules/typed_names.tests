@@ -14,6 +14,8 @@ fn typed(text: Str) -> List<Cell> {
   draft.cells
 }
 
+fn sent(cells: [Cell]) -> List<Cell> { with_chips(cells, typed_names(cells)) }
+
 test "a whole name with one owner becomes a chip once it's finished" {
   expect pasted("@ines carvalho, @Web. @alex kim (ux)!") == written("[ines], [web]. [alex_ux]!")
 }
@@ -23,12 +25,60 @@ test "nothing is guessed" {
   expect pasted(text) == written(text)
 }
 
+test "sending guesses nothing either" {
+  text = each(
+    "@Alex Kim",
+    "@Maria Silva.",
+    "@priya",
+    "@Priya Nai",
+    "@webs",
+    "a@web",
+    "`@web`",
+    "```@web",
+    "@",
+  )
+  expect sent(written(text)) == written(text)
+}
+
+// What can stand between two names without joining them, or making code of them.
+table Gap     | spelling: Str {
+  nothing     | ""
+  space       | " "
+  full_stop   | "."
+  bracket     | "("
+  single_mark | "'"
+  double_mark | "\""
+  quoted_line | "\n> "
+  shared_name | " @Alex Kim, "
+}
+
+type Parts = List<(Mention, Gap)> where it.size <= 5
+
+test "whole names are sent as their chips, however they got into the draft" (parts: Parts) {
+  var text = "", expected = List<Cell>()
+  for (mention, gap) in parts {
+    text.add("@{mention.label()}{gap.spelling}")
+    expected += [Cell.chip(mention)] + written(gap.spelling)
+  }
+
+  for cells in [written(text), typed(text), pasted(text)] { expect sent(cells) == expected }
+
+  // Each letter of a name is in the zone that its chip is.
+  var zones = List<Zone>()
+  for at, zone in zones_of(expected) {
+    width = if expected[at] is :chip(mention) { 1 + mention.label().char_count() } else { 1 }
+    zones += List.filled(width, zone)
+  }
+
+  expect zones_with_chips(written(text), typed_names(written(text))) == zones
+}
+
 test "no name is taken out of a longer word" {
   joint = each("", "-", ".", "/", "_", "__", "_-", "._", "/_", "_._")
   for mention in all_mentions {
     for rest in ["team", "2", "é"] {
       text = "ask @{mention.label()}{joint}{rest} today"
-      expect text_of(typed(text)) == text and text_of(pasted(text)) == text
+      expect text_of(sent(typed(text))) == text and text_of(sent(pasted(text))) == text
     }
   }
 }

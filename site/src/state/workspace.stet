@@ -37,7 +37,7 @@ pub fn send() {
   post = Post {
     id: Random.below(1 << 48),
     channel: @channel,
-    cells: writing.cells,
+    cells: writing.message,
     at: clock.send_time,
     notified: @audience.people(:notified),
   }

@@ -5,8 +5,10 @@ import ../directory/examples { Example }
 import ../rules/completion { query_in }
 import ../rules/draft { Draft, Edit, edit_between }
 import ../rules/mention { Mention }
-import ../rules/typed_names { with_finished_names, with_mention }
-import ../rules/zones { mentions_in, zones_of }
+import ../rules/typed_names {
+  typed_names, with_chips, with_finished_names, with_mention, zones_with_chips,
+}
+import ../rules/zones { mentions_in }
 
 pub const field_id: Literal = "message"
 
@@ -18,11 +20,21 @@ var history = undo.History<Draft>.new(max_steps: 200)
 // Where the caret was left by the last letter of a word that's still being typed.
 var word_end: Size? = none
 
+// What's in the field, where a name that counts may still be text.
 pub live cells = @draft.cells
-pub live mentions = mentions_in(@cells)
-live zones = zones_of(@cells)
+pub live names = typed_names(@cells)
+pub live zones = zones_with_chips(@cells, @names)
+
+// What would be sent. All that the page says about who hears comes from this.
+pub live message = with_chips(@cells, @names)
+pub live mentions = mentions_in(@message)
+
 pub live query = query_in(@draft, @zones)
 pub live is_query_quoted = @query is some(typed) and @zones[typed.start] != :plain
+
+// A pick takes the place of the name at the caret, so this leaves that one out.
+pub live mentions_besides_query =
+  mentions_in(with_chips(@cells, @names.filter(name => @query?.start != name.start)))
 
 task save_draft {
   restart on @cells

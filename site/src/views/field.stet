@@ -82,7 +82,9 @@ pub view Field(edit choosing_at: Size?) {
   }
 
   <div class="field">
-    <div class="drawing" aria-hidden="true"><MessageText cells={writing.cells}/></div>
+    <div class="drawing" aria-hidden="true">
+      <MessageText cells={writing.cells} names={writing.names}/>
+    </div>
     <textarea
       id={writing.field_id}
       aria-label="Message"

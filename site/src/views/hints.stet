@@ -4,7 +4,7 @@ import ../rules/audience { Audience }
 import ../rules/draft { Draft }
 import ../rules/field_text { text_of }
 import ../rules/suggestion { Suggestion, is_crowd, suggestion_for }
-import ../rules/typed_names { TypedName, typed_names, with_name_as }
+import ../rules/typed_names { TypedName, with_name_as }
 import ../state/spotlight
 import ../state/workspace
 import ../state/writing
@@ -12,8 +12,9 @@ import ./outcomes
 
 // `choosing_at` is where the name begins that the list of offers is open for.
 pub view Hints(choosing_at: Size?) {
-  live smaller = suggestion_for(writing.cells, workspace.setting)
-  live names = typed_names(writing.cells).filter(name => name.zone == :plain)
+  live smaller = suggestion_for(writing.message, workspace.setting)
+  live names =
+    writing.names.filter(name => name.mention() is none and writing.zones[name.start] == :plain)
   live loose = copy @names.first_where(name => choosing_at != name.start)
 
   <div class="hints" aria-live="polite">

@@ -11,3 +11,12 @@ span {
 .mention.zone-plain { background: var(--person-chip); color: white; }
 .mention.zone-plain.crowd { background: var(--group-chip); }
 .mention:not(.zone-plain) { outline: 1px dashed var(--input); outline-offset: -1px; }
+
+/* A typed name counts, but it's paler than a chip, since the caret can go inside it. */
+.mention.typed { border-radius: 3px; }
+
+span.mention.zone-plain.typed {
+  background: light-dark(#e2dcff, #372d73);
+  color: inherit;
+  outline: 1px solid var(--person-chip);
+}

@@ -1,13 +1,16 @@
 import ../rules/message { Cell }
 import ../rules/runs { runs_of }
+import ../rules/typed_names { TypedName }
 
 // In the composer this lies behind the field, so its styles mustn't change the width of any text.
-pub view MessageText(cells: [Cell]) {
-  for i, run in runs_of(cells) key i {
+// Only a draft has `names`, since text in a message that was sent notified no one.
+pub view MessageText(cells: [Cell], names: [TypedName] = []) {
+  for i, run in runs_of(cells, names) key i {
     <span
       class="zone-{run.zone.name}"
-      class.mention={run.chip is not none}
-      class.crowd={run.chip is some(:group(_) | :channel)}
+      class.mention={run.mention is not none}
+      class.typed={run.is_typed}
+      class.crowd={run.mention is some(:group(_) | :channel)}
     >
       {run.text}
     </span>

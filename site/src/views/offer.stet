@@ -8,6 +8,8 @@ import ../state/workspace
 import ../state/writing
 import ./outcomes
 
+live notified_anyway = Audience(writing.mentions_besides_query, workspace.setting).count(:notified)
+
 // One row of the list that an at sign opens.
 pub view OfferRow(mention: Mention) {
   <div class="offer">
@@ -42,8 +44,11 @@ fn description(mention: Mention) -> Text {
 // What picking the offer would do, and the outcome whose color that has.
 fn effect_of(mention: Mention) -> (Outcome, Text) {
   if writing.is_query_quoted { return (:only_quoted, outcomes.heading(:only_quoted)) }
-  after = Audience(Mentions { spoken: writing.mentions.spoken + [mention] }, workspace.setting)
-  gained = after.count(:notified) - workspace.audience.count(:notified)
+  after = Audience(
+    Mentions { spoken: writing.mentions_besides_query.spoken + [mention] },
+    workspace.setting,
+  )
+  gained = after.count(:notified) - @notified_anyway
   if gained > 0 { return (:notified, "+{gained} notified") }
   :person(person) = mention else return (:unmentioned, "+0 notified")
   outcome = after.outcome(person)

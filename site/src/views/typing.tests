@@ -1,7 +1,10 @@
 // Names that are typed or pasted, and never picked from the offers.
+import json
 import test_tabs { BrowserTab, css, role }
 import ../rules/field_text { cells_of, chip_text }
+import ../rules/history { History, Post }
 import ../rules/mention { Mention }
+import ../rules/zones { zones_of }
 import ./steps { headline, keys, listed, message, open_empty }
 
 with test_tabs
@@ -67,6 +70,31 @@ test "a name that ends a quotation is only quoted" {
   expect send(tab) == "Notified nobody"
 }
 
+test "a name in code stays text, and counts once the code is opened up" {
+  tab = open_empty()
+  tab.paste("Message", "`@web`")
+  expect headline(tab) == "Nobody will be notified" and tab.count(css(".drawing .mention")) == 0
+  tab.press("backspace")
+  expect headline(tab) == "3 people will be notified"
+}
+
+test "a name that was sent as text isn't drawn as a mention, and is no recent contact" {
+  tab = open_empty()
+  post = Post {
+    id: 1,
+    channel: :launch,
+    cells: cells_of("cc @web"),
+    at: Clock.now() - 1h,
+    notified: [],
+  }
+
+  tab.store(:local, "history", json.encode(History { posts: [post] }))
+  tab.reload()
+  expect tab.texts(css(".sent")) == ["cc @web"] and tab.count(css(".sent .mention")) == 0
+  keys(tab, "@")
+  expect tab.texts(css(".offer strong"))[0] == "Priya Nair"
+}
+
 test "an outsider whose name ends the message can't see it" {
   tab = open_empty()
   tab.click(role(:tab, "incidents"))
@@ -129,14 +157,65 @@ test "a whole name does all that its chip would, and the receipt has those who w
   set_time_limit(120s)
   before = before_pieces.map(piece => piece.spelling).join("")
   after = after_pieces.map(piece => piece.spelling).join("")
+
+  // In code, a name is a word like any other.
+  zone = zones_of(cells_of(before + chip_text(mention) + after))[cells_of(before).size]
+  stand_in = if zone == :code { "word" } else { chip_text(mention) }
   tab = open_empty()
-  tab.paste("Message", before + chip_text(mention) + after)
-  with_chip = forecast(tab)
+  tab.paste("Message", before + stand_in + after)
+  expected = forecast(tab)
   receipt = send(tab)
 
   write_name(tab, before, mention.label(), after, way)
-  expect forecast(tab) == with_chip
+  expect forecast(tab) == expected
   expect listed(tab, :notified).join(", ") == (receipt.cut_text(": ").1 else "")
   tab.press("ctrl+enter")
   expect tab.texts(css(".receipt")) == [receipt, receipt]
+}
+
+test "the suggestion and the chart include a name that ends the message" {
+  tab = open_empty()
+  keys(tab, "@engineering ask @Mei Tanaka")
+  tab.press("escape")
+  expect tab.count(css(".loose")) == 0
+  tab.click("Use @payments")
+  expect message(tab) == "_@payments_ ask _@Mei_Tanaka_"
+
+  tab.type("Message", "")
+  keys(tab, "ask @Mei Tanaka")
+  tab.click("Best: 1 at 20:00")
+  tab.click("Send at 20:00")
+  expect tab.texts(css(".receipt")) == ["Scheduled to notify 1 person: Mei Tanaka"]
+  expect tab.texts(css(".sent .mention")) == ["@Mei Tanaka"]
+}
+
+test "a name stops counting when it grows, and counts again when it's cut back" {
+  rest = each("s", "-team", ".dev", "_team")
+  tab = open_empty()
+  keys(tab, "@web{rest}")
+  expect message(tab) == "@web{rest}" and headline(tab) == "Nobody will be notified"
+  for _ in rest.chars { tab.press("backspace") }
+  expect message(tab) == "@web" and headline(tab) == "3 people will be notified"
+}
+
+test "a typed name still counts after a reload or Undo, and can still grow" {
+  tab = open_empty()
+  keys(tab, "cc @web")
+  tab.reload()
+  expect headline(tab) == "3 people will be notified"
+  tab.click("Clear")
+  tab.press("ctrl+z")
+  expect headline(tab) == "3 people will be notified"
+  keys(tab, "s")
+  expect message(tab) == "cc @webs" and headline(tab) == "Nobody will be notified"
+}
+
+test "an offer's effect leaves out the name that it would replace, and no other" {
+  tab = open_empty()
+  keys(tab, " @Jonas Weber")
+  tab.press("escape")
+  tab.press("home")
+  keys(tab, "@web")
+  expect tab.texts(css(".offer strong")) == ["web", "Jonas Weber"]
+  expect tab.texts(css(".effect")) == ["+3 notified", "Already notified"]
 }
