@@ -47,7 +47,8 @@ These hold for every message, every list of a channel's members and every time o
 - Nobody is notified who isn't a member of the channel.
 - Nobody is notified who has muted the channel, or is in their quiet hours.
 - Every other member but the writer is notified just when a mention calls them: their own, `@channel`, or a group of theirs that they haven't muted. A namesake's is never enough.
-- That mention is a chip outside all that was found to be quotation or code. Finding those parts is only tested.
+- That mention is a chip in the message as it would be sent, outside all that was found to be quotation or code. Finding those parts is only tested.
+- Of the typed names that were found, each whole one with one owner has a chip in the message as it would be sent, and no chip is added for any other mention. Finding the names and their owners, where the chips go, and that the page shows and sends that message, are only tested.
 - Each person is in the list of exactly one outcome, once.
 - A suggested group has everyone who's named, apart from the writer, and each of them keeps their outcome. In place of a wider group, it never notifies more people. The code checks this of each candidate, and the proof is that none gets past. That it finds a group when there is one, and the smallest, is only tested.
 - Applying an edit leaves every letter and chip outside it as it was. Working out the edit from the text field is only tested.

@@ -78,8 +78,25 @@ fn past_joint(cells: [Cell], start: Size) -> Int {
 
 // The message as it would be sent, with a chip for each of `names` that counts.
 pub fn with_chips(cells: [Cell], names: [TypedName]) -> List<Cell> {
+  // No whole name with one owner is left out, and no other name is guessed at.
+  claim every name in names {
+    if name.is_whole and name.matches.size == 1 { result.has(:chip(name.matches[0])) }
+  }
+
+  claim every mention: Mention {
+    if result.has(:chip(mention)) and not cells.has(:chip(mention)) {
+      any name in names {
+        name.is_whole and name.matches.size == 1 and name.matches[0] == mention
+      }
+    }
+  }
+
   var message = List<Cell>(), from: Size = 0
-  for name in names {
+  for done, name in names {
+    invariant every earlier in names[..done] {
+      if earlier.mention() is some(counted) { message.has(:chip(counted)) }
+    }
+
     mention = name.mention() else continue
     message += cells[from..name.start] + [Cell.chip(mention)]
     from = name.end
