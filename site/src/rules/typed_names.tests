@@ -1,3 +1,4 @@
+import unicode
 import ./draft { Edit }
 import ./helpers { written }
 
@@ -71,6 +72,12 @@ test "whole names are sent as their chips, however they got into the draft" (par
   }
 
   expect zones_with_chips(written(text), typed_names(written(text))) == zones
+}
+
+test "every name counts when its accents are characters of their own" {
+  for mention in all_mentions {
+    expect sent(written("@{unicode.nfd(mention.label())}")) == [Cell.chip(mention)]
+  }
 }
 
 test "no name is taken out of a longer word" {
