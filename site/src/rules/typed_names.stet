@@ -1,7 +1,8 @@
 // Names that were typed or pasted after an at sign, and not picked from the list. One counts as
 // soon as it's whole, but it stays text in the draft for as long as the writer may be typing on.
 import text_search { fold }
-import ./completion { begins_mention, fit_of, longest_name, query_in }
+import unicode
+import ./completion { begins_mention, fit_of, query_in }
 import ./draft { Draft }
 import ./field_text { text_of }
 import ./mention { Mention, all_mentions }
@@ -23,6 +24,10 @@ const whole_names = index_by(mention => match mention {
 })
 
 const first_names = index_by(mention => [Text(mention.label().cut(' ').0)])
+
+// Pasted text may have each accent as a character of its own.
+const longest_spelling =
+  all_mentions.map(mention => unicode.nfd(mention.label()).char_count()).max() else 0
 
 fn index_by(names_of: fn(Mention) -> List<Text>) -> Map<Text, List<Mention>> {
   var index = Map<Text, List<Mention>>()
@@ -49,7 +54,7 @@ pub fn typed_names(cells: [Cell]) -> List<TypedName> {
 fn name_at(cells: [Cell], start: Size) -> TypedName? {
   if not cell_at(cells, start + 1).is_in_word() { return none }
   var found: TypedName? = none
-  for end in start + 2..=min(cells.size, start + 1 + longest_name) {
+  for end in start + 2..=min(cells.size, start + 1 + longest_spelling) {
     if not ends_name(cells, end) { continue }
     name = fold(text_of(cells[start + 1..end]))
     if whole_names.get(name) is some(matches) {
