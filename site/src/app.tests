@@ -25,6 +25,19 @@ test "a message of 5,000 characters and 150 mentions still counts each person on
   expect headline(tab) == "12 people will be notified"
 }
 
+test "150 names that are all still text are drawn in place, counted and sent" {
+  set_time_limit(120s)
+  tab = open_empty()
+  line = "It's for @engineering, and @Priya Nair said \"ask @design\" about the rollout of it all next week. "
+  tab.paste("Message", "```{line.repeat(50)}")
+  tab.press("ctrl+home")
+  tab.press("delete")
+  expect tab.count(css(".drawing .typed")) == 150
+  expect tab.texts(css(".drawing")) == [tab.value("Message").trim()]
+  tab.click("Send and notify 12")
+  expect tab.count(css(".sent .mention")) == 150
+}
+
 test "clicking and typing at random breaks nothing" {
   set_time_limit(120s)
   open_tab("/").run_random_steps(60)
