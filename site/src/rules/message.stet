@@ -23,3 +23,27 @@ pub fn is_blank(cells: [Cell]) -> Bool { cells.all(cell => cell.is_space()) }
 
 // The cell at a position, where a message has a line break beyond each of its ends.
 pub fn cell_at(cells: [Cell], at: Int) -> Cell { cells.get(at) else :letter('\n') }
+
+pub fn line_end(cells: [Cell], at: Size) -> Size {
+  at + (cells[at..].find_where(cell => cell.is_letter('\n')) else (cells.size - at))
+}
+
+// Whether a line has only spaces before this position.
+pub fn begins_line(cells: [Cell], at: Size) -> Bool {
+  nearest = cells[..at].find_last_where(cell => not cell.is_indent()) else return true
+  cells[nearest].is_letter('\n')
+}
+
+// Whether a line has only spaces from this position on.
+pub fn ends_line(cells: [Cell], at: Size) -> Bool {
+  distance = cells[at..].find_where(cell => not cell.is_indent()) else return true
+  cells[at + distance].is_letter('\n')
+}
+
+fn Cell.is_indent(self) -> Bool { @is_space() and not @is_letter('\n') }
+
+// Whether what comes before a mark leaves it free to open something.
+pub fn has_gap_before(cells: [Cell], at: Size) -> Bool {
+  previous = cell_at(cells, at - 1)
+  previous.is_space() or previous is :letter('(' | '[' | ':')
+}

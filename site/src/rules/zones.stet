@@ -1,20 +1,17 @@
 // Finds the parts of a message that are code or quotation, where a mention notifies no one.
+import ./code { fence_end, snug_span_end, span_end }
 import ./mention { Mention }
-import ./message { Cell, cell_at }
+import ./message { Cell, begins_line, cell_at, line_end }
 
 pub type Zone = plain | code | quote
-
-const fence_size = 3
 
 // Returns the zone of each cell. Each pass looks only at what the earlier ones left plain, so a
 // quotation mark inside code opens nothing.
 pub fn zones_of(cells: [Cell]) -> List<Zone> {
   claim result.size == cells.size
 
-  var zones = List.filled(cells.size, Zone.plain)
-  mark_all(edit zones, :code, (_, at) => fence_end(cells, at))
-  mark_all(edit zones, :quote, (_, at) => quoted_line_end(cells, at))
-  mark_all(edit zones, :code, (marked, at) => code_span_end(cells, marked, at))
+  var zones = blocks_of(cells)
+  mark_spans(edit zones, cells)
   for marks in Marks.all {
     mark_all(edit zones, :quote, (marked, at) => quotation_end(cells, marked, at, marks))
   }
@@ -44,6 +41,36 @@ pub fn mentions_in(cells: [Cell]) -> Mentions {
   found
 }
 
+// Finds the fences and the quoted lines.
+fn blocks_of(cells: [Cell]) -> List<Zone> {
+  var zones = List.filled(cells.size, Zone.plain)
+  for start in 0..cells.size {
+    if quoted_line_end(cells, start) is some(end) { mark(edit zones, start, end, :quote) }
+    if zones[start] != :plain { continue }
+    if fence_end(cells, start) is some(end) { mark(edit zones, start, end, :code) }
+  }
+
+  zones
+}
+
+fn mark_spans(edit zones: List<Zone>, cells: [Cell]) {
+  for start in 0..cells.size {
+    if snug_span_end(cells, start) is some(end) { mark(edit zones, start, end, :code) }
+  }
+
+  for start in 0..cells.size {
+    if zones[start] != :plain { continue }
+    end = span_end(cells, start, at => zones[at] == :plain) else continue
+    mark(edit zones, start, end, :code)
+  }
+}
+
+fn mark(edit zones: List<Zone>, start: Size, end: Size, zone: Zone) {
+  for at in start..end {
+    if zones[at] == :plain { zones[at] = zone }
+  }
+}
+
 // `end_of` says where the stretch that begins at a position ends, if one does begin there.
 fn mark_all(edit zones: List<Zone>, zone: Zone, end_of: fn([Zone], Size) -> Int?) {
   claim zones.size == old zones.size
@@ -56,39 +83,12 @@ fn mark_all(edit zones: List<Zone>, zone: Zone, end_of: fn([Zone], Size) -> Int?
   }
 }
 
-// How many backticks are in the run that begins here. It's 0 in the middle of a run.
-fn backticks_at(cells: [Cell], at: Size) -> Int {
-  if cell_at(cells, at - 1).is_letter('`') { return 0 }
-  cells[at..].find_where(cell => not cell.is_letter('`')) else (cells.size - at)
-}
-
-// As in Markdown, a fence that's never closed runs to the end.
-fn fence_end(cells: [Cell], start: Size) -> Int? {
-  opening = backticks_at(cells, start)
-  if opening < fence_size { return none }
-  for at in start + 1..cells.size {
-    closing = backticks_at(cells, at)
-    if closing >= opening { return at + closing }
+fn quoted_line_end(cells: [Cell], start: Size) -> Size? {
+  if cells[start].is_letter('>') and begins_line(cells, start) {
+    line_end(cells, start)
+  } else {
+    none
   }
-
-  cells.size
-}
-
-fn quoted_line_end(cells: [Cell], start: Size) -> Int? {
-  if not cells[start].is_letter('>') { return none }
-  before = cells[..start].last_where(cell => cell.is_letter('\n') or not cell.is_space())
-  if before is some(cell) and not cell.is_letter('\n') { return none }
-  start + (cells[start..].find_where(cell => cell.is_letter('\n')) else (cells.size - start))
-}
-
-fn code_span_end(cells: [Cell], zones: [Zone], start: Size) -> Int? {
-  opening = backticks_at(cells, start)
-  if opening == 0 { return none }
-  for at in start + 1..cells.size {
-    if zones[at] == :plain and backticks_at(cells, at) == opening { return at + opening }
-  }
-
-  none
 }
 
 // A straight mark may pair with a curly one, since pasting and autocorrect mix them.

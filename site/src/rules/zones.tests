@@ -22,6 +22,31 @@ test "an open fence runs to the end, but a lone backtick or quotation mark does 
   expect spoken(`a "[web]`) == "web"
 }
 
+test "a stray backtick neither exposes later code nor silences what's between" {
+  stray = each("a ` b\n\n", "a `b\n \n", "it`s down\n", "it`s down, ")
+  expect spoken("{stray}[ios] run `page [priya]` [web]") == "ios web"
+}
+
+test "code can run over a line break, but not into another paragraph" {
+  expect spoken("`a\n[priya]` [ios] `b`") == "ios"
+  expect spoken("a ` b\n\n[ios] ` [priya] `") == "ios"
+  expect spoken("a ` b\n\n[ios]\n\nc ` d") == "ios"
+}
+
+test "backticks in a fenced line don't close the fence" {
+  line = each("use ``` for code", "a```b", "type ```", "```js", "> ```", "a ``` b ``` c")
+  expect spoken("```\n{line}\n[priya]\n  ``` \n[ios]") == "ios"
+  expect spoken("```\nuse ``` for code\n[priya]") == ""
+}
+
+test "a fence also closes on its first line, or failing all else at either end of a line" {
+  expect spoken(each("```[web]``` [ios]", "```\n[web]```\n[ios]", "```\n[web]\n``` [ios]")) == "ios"
+}
+
+test "a fence in a quoted line ends with that line" {
+  expect spoken("> use ``` for code\n[ios]\n```\n[priya]\n```") == "ios"
+}
+
 test "a line that begins with > is a quotation" {
   expect spoken("> [web]\n[ios]\n  >[ux]") == "ios"
   expect spoken("2 > 1 [web]") == "web"
