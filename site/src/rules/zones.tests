@@ -61,8 +61,17 @@ test "quotation marks of any kind silence what's between them" {
     "„[web]“",
     "« [web] »",
     "「[web]」",
+    "『[web]』",
+    "»[web]«",
+    "›[web]‹",
+    "‹[web]›",
+    "‚[web]‘",
+    "„[web]”",
+    `„[web]"`,
+    "”[web]”",
   )
   expect spoken("[ux] {text} [ios]") == "ux ios"
+  expect spoken("{text}{each("", ",", "...")} [ios] ({text})") == "ios"
 }
 
 test "a straight mark and a curly one make a pair, as when half of a quotation is pasted" {
@@ -74,6 +83,42 @@ test "apostrophes and inches aren't quotations" {
   expect spoken("[ios]'s and [web]'s, the teams' plans") == "ios web"
   expect spoken(`a 27" for [web] and a 24" for [ios]`) == "web ios"
   expect spoken("in the '90s [web] wasn't here") == "web"
+}
+
+test "a clipped word doesn't pair with a possessive" {
+  (first, second) =
+    (each("'til", "‘til", "'Cause", "'90s", "'n'"), each("teams'", "teams’", "workin'", "6'"))
+  expect spoken("Back {first} Friday. [priya] please check the {second} plans") == "Priya Nair"
+  expect spoken("Back {first} Friday. [priya] please check 'the plan'") == "Priya Nair"
+}
+
+test "a quotation can still begin with a clipped word, or end in a number or an s" {
+  text = each("'til Friday, ask [web]'", `"[web] is in room 4"`, "'[web] has the keys'")
+  expect spoken("{text} [ios] has a 27\" screen and the teams' plans, {text}") == "ios"
+}
+
+test "inches and possessives inside a quotation don't end it" {
+  text = each(
+    `“the 27" screen is with [priya]”`,
+    `"the 27" screen is with [priya]"`,
+    "“the 27” screen is with [priya]”",
+    `"the 27"x15" screen, the "big" one, is with [priya]"`,
+    `“the 27" screen for [priya] is in room 4”`,
+    "'the teams' plans are with [priya]'",
+  )
+  expect spoken("[ux] {text} [ios]") == "ux ios"
+}
+
+test "a quotation needs no space before it" {
+  text = each(
+    `"[priya] go"`,
+    `"go [priya]"`,
+    `"...[priya]"`,
+    `:" [priya] "`,
+    "“[priya]”",
+    "'[priya] go'",
+  )
+  expect spoken("He said{text} [ios]") == "ios"
 }
 
 test "an apostrophe that's taken for a quotation mark can't expose a real quotation" {

@@ -1,0 +1,51 @@
+// Where code that begins at a position ends, if any does begin there.
+import ./message { Cell, begins_line, cell_at, ends_line, has_gap_before, line_end }
+
+const fence_size = 3
+
+// How many backticks are in the run that begins here. It's 0 in the middle of a run.
+fn backticks_at(cells: [Cell], at: Size) -> Size {
+  if not cells[at].is_letter('`') or cell_at(cells, at - 1).is_letter('`') { return 0 }
+  cells[at..].find_where(cell => not cell.is_letter('`')) else (cells.size - at)
+}
+
+// As in Markdown, a fence is closed on its first line, or by a line of backticks alone. Failing
+// those, backticks that begin or end a line will do, and with none it runs to the end.
+pub fn fence_end(cells: [Cell], start: Size) -> Size? {
+  opening = backticks_at(cells, start)
+  if opening < fence_size { return none }
+  first_line_end = line_end(cells, start)
+  var loose_end: Size? = none
+  for at in start + 1..cells.size {
+    closing = backticks_at(cells, at)
+    if closing < opening { continue }
+    (is_first, is_last) = (begins_line(cells, at), ends_line(cells, at + closing))
+    if at < first_line_end or (is_first and is_last) { return at + closing }
+    if loose_end is none and (is_first or is_last) { loose_end = at + closing }
+  }
+
+  loose_end else cells.size
+}
+
+// Backticks that hug some words on one line are a pair, whatever stray ones come before them.
+pub fn snug_span_end(cells: [Cell], start: Size) -> Size? {
+  opening = backticks_at(cells, start)
+  if opening == 0 or opening >= fence_size or not has_gap_before(cells, start) { return none }
+  inside = start + opening
+  close = inside + try cells[inside..].find_where(cell => cell is :letter('`' | '\n'))
+  if cells[inside].is_space() or has_gap_before(cells, close) { return none }
+  if backticks_at(cells, close) == opening { close + opening } else { none }
+}
+
+// Any others pair with the next run of their size in the paragraph. `is_free` says which cells
+// aren't part of something else already.
+pub fn span_end(cells: [Cell], start: Size, is_free: fn(Size) -> Bool) -> Size? {
+  opening = backticks_at(cells, start)
+  if opening == 0 { return none }
+  for at in start + 1..cells.size {
+    if cells[at].is_letter('\n') and ends_line(cells, at + 1) { return none }
+    if is_free(at) and backticks_at(cells, at) == opening { return at + opening }
+  }
+
+  none
+}

@@ -1,0 +1,176 @@
+// Where a quotation that begins at a position ends, if one does begin there.
+import ./field_text { text_of }
+import ./message { Cell, cell_at, has_gap_before }
+import ./zones { Zone }
+
+// The lenient kinds let a straight mark pair with a curly one, since pasting and autocorrect mix
+// them, and forgive a missing closing mark. The others need their own partner.
+pub table Marks | opening: Str | closing: Str | is_lenient: Bool {
+  double        | `"“`         | `"”`         | true
+  single        | "'‘"         | "'’"         | true
+  low           | "„"          | "“”\""       | true
+  angled        | "«"          | "»"          | true
+  corner        | "「"         | "」"         | true
+  curly         | "“"          | "”"          | false
+  german        | "„"          | "“"          | false
+  german_single | "‚"          | "‘"          | false
+  swedish       | "”"          | "”"          | false
+  angled_single | "‹"          | "›"          | false
+  inward        | "»"          | "«"          | false
+  inward_single | "›"          | "‹"          | false
+  hollow_corner | "『"         | "』"         | false
+}
+
+// This lets a search pass quickly over the letters that are in no row of the table.
+pub fn is_quotation_mark(cell: Cell) -> Bool {
+  cell is :letter('"' | '\'' | '«' | '»' | '‹' | '›' | '‘'..='„' | '「'..='』')
+}
+
+// What a mark looks like, from the letters on each side of it.
+pub type Role =
+  | opens
+  | closes
+  | either
+  | prefix  // It may open a quotation, but it's likelier to be part of a word, as in 'til.
+  | suffix  // It may close one, or be part of a word, as in teams' and 27".
+  | text
+
+// Only the cells that are plain in `zones` are looked at. `is_nested` says that the mark at `start`
+// is part of an earlier quotation.
+pub fn Marks.quotation_end(
+  self,
+  cells: [Cell],
+  zones: [Zone],
+  start: Size,
+  is_nested: Bool,
+) -> Size? {
+  if not @can_open(cells, start) { return none }
+  role = @role(cells, start)
+  if is_nested and role is not :opens | :either { return none }
+
+  // A suffix closes a quotation only if no surer mark is left to do it.
+  sure = @partner(cells, zones, start, counts_suffixes: false)
+  if sure is some(at) and @role(cells, at) == :closes { return at + 1 }
+  if is_nested or role == :prefix { return none }
+  if (@partner(cells, zones, start, counts_suffixes: true) else sure) is some(at) { return at + 1 }
+  if not @is_lenient { return none }
+
+  // If there are too few closing marks for all the quotations, the last one closes the rest.
+  for at in reverse start + 1..cells.size {
+    if zones[at] == :plain and @can_close(cells, at) { return at + 1 }
+  }
+
+  none
+}
+
+// Finds the mark that closes the one at `start`, past any quotations that nest inside it.
+fn Marks.partner(
+  self,
+  cells: [Cell],
+  zones: [Zone],
+  start: Size,
+  counts_suffixes: Bool = false,
+) -> Size? {
+  var depth = 1
+  for at in start + 1..cells.size {
+    if zones[at] != :plain { continue }
+    match @role(cells, at) {
+      :opens => depth += 1
+      :closes | :either => depth -= 1
+      :suffix if counts_suffixes => depth -= 1
+      else => continue
+    }
+
+    if depth == 0 { return at }
+  }
+
+  none
+}
+
+pub fn Marks.role(self, cells: [Cell], at: Size) -> Role {
+  if not is_quotation_mark(cells[at]) { return :text }
+  (can_open, can_close) = (@can_open(cells, at), @can_close(cells, at))
+  if can_open and self == :single and is_prefix(cells, at) { return :prefix }
+  if can_close and is_suffix(cells, at) { return :suffix }
+  (before, after) = (side_before(cells, at), side_after(cells, at))
+  if can_open and can_close {
+    return if before == after {
+      :either
+    } else if Int(before) < Int(after) {
+      :opens
+    } else {
+      :closes
+    }
+  }
+
+  // These open a quotation in one language and close it in another.
+  is_two_way = cells[at] is :letter('“' | '‘' | '«' | '»' | '‹' | '›')
+  if can_open and not (is_two_way and before != :gap and after == :gap) { return :opens }
+  if can_close and not (is_two_way and before == :gap and after == :word) { return :closes }
+  :text
+}
+
+fn Marks.can_open(self, cells: [Cell], at: Size) -> Bool {
+  :letter(mark) = cells[at] else return false
+  if not @opening.chars.has(mark) { return false }
+  is_before_chip = cell_at(cells, at + 1) is :chip(_)
+  match mark {
+    '\'' => side_before(cells, at) != :word or is_before_chip
+    '"' => not is_digit(cell_at(cells, at - 1)) or is_before_chip
+    '”' | '»' | '›' => side_before(cells, at) == :gap and side_after(cells, at) != :gap
+    else => true
+  }
+}
+
+fn Marks.can_close(self, cells: [Cell], at: Size) -> Bool {
+  :letter(mark) = cells[at] else return false
+  if not @closing.chars.has(mark) { return false }
+  match mark {
+    '\'' | '’' => not cell_at(cells, at + 1).is_in_word()
+    '«' | '‹' => side_before(cells, at) != :gap
+    else => true
+  }
+}
+
+// What's beside a mark. A straight mark faces the side that comes later in this list.
+type Side = gap | punctuation | word
+
+fn side_before(cells: [Cell], at: Size) -> Side {
+  if has_gap_before(cells, at) { return :gap }
+  if is_wordlike(cell_at(cells, at - 1)) { :word } else { :punctuation }
+}
+
+fn side_after(cells: [Cell], at: Size) -> Side {
+  next = cell_at(cells, at + 1)
+  if next.is_space() or next is :letter(',' | ';' | ':' | '!' | '?' | ')' | ']') { return :gap }
+  if next.is_letter('.') and cell_at(cells, at + 2).is_space() { return :gap }
+  if is_wordlike(next) { :word } else { :punctuation }
+}
+
+const clipped_words: List<Text> = [
+  "bout", "cause", "cos", "cuz", "em", "kay", "n", "round", "sup", "til", "till", "tis", "twas",
+]
+
+// As in 'til, '90s and l'@web.
+fn is_prefix(cells: [Cell], at: Size) -> Bool {
+  if side_before(cells, at) == :word { return true }
+  rest = cells[at + 1..]
+  word =
+    text_of(rest[..rest.find_where(cell => not cell.is_in_word()) else rest.size]).lower_ascii()
+  year = word.strip_suffix("s") else word
+  clipped_words.has(word) or (year.size == 2 and year.parse_digits(10) is not none)
+}
+
+// As in 27", teams', workin' and 'n'. At the end of a line, such a mark is likelier to be a closing
+// one.
+fn is_suffix(cells: [Cell], at: Size) -> Bool {
+  if cell_at(cells, at + 1).is_letter('\n') { return false }
+  last = cell_at(cells, at - 1)
+  if cells[at] is :letter('"' | '”') { return is_digit(last) }
+  is_clipped = last.is_letter('n') and cell_at(cells, at - 2) is :letter('i' | '\'' | '‘' | '’')
+  cells[at] is :letter('\'' | '’') and (is_digit(last) or last is :letter('s' | 'S') or is_clipped)
+}
+
+fn is_digit(cell: Cell) -> Bool { cell is :letter('0'..='9') }
+
+fn is_wordlike(cell: Cell) -> Bool { cell.is_in_word() or cell is :chip(_) }
