@@ -49,9 +49,10 @@ pub fn Marks.quotation_end(
   if is_nested and role is not :opens | :either { return none }
 
   // A suffix closes a quotation only if no surer mark is left to do it.
-  sure = @partner(cells, zones, start, counts_suffixes: false)
+  sure = @partner(cells, zones, start)
   if sure is some(at) and @role(cells, at) == :closes { return at + 1 }
   if is_nested or role == :prefix { return none }
+  if self == :curly and Marks.double.partner(cells, zones, start) is not none { return none }
   if (@partner(cells, zones, start, counts_suffixes: true) else sure) is some(at) { return at + 1 }
   if not @is_lenient { return none }
 

@@ -76,6 +76,7 @@ test "quotation marks of any kind silence what's between them" {
 
 test "a straight mark and a curly one make a pair, as when half of a quotation is pasted" {
   expect spoken(each(`“[web]" [ios]`, `"[web]” [ios]`, "‘[web]' [ios]")) == "ios"
+  expect spoken(`“[web]" [ios] has a 24” screen`) == "ios"
 }
 
 test "apostrophes and inches aren't quotations" {

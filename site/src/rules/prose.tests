@@ -1,0 +1,76 @@
+// Messages that are put together from phrases, so that it's known which chips the writer means.
+import ../directory/people { Person }
+import ./helpers { written }
+import ./zones { mentions_in }
+
+// Plain prose, with marks that only look like quotation marks. A # stands for a chip.
+table Phrase  | spelling: Str {
+  name        | "#"
+  question    | "can # look?"
+  contraction | "it's for #, isn’t it"
+  possessive  | "#'s turn"
+  inches      | `the 27" screen is with #`
+  curly_inch  | "# has a 24” one"
+  plural      | "the teams' plans are with #"
+  clipped     | "back 'til Friday, ask #"
+  decade      | "in the '90s # left."
+  comparison  | "2 > 1 says #"
+}
+
+table Wrapping | opening: Str       | closing: Str {
+  bare         | ""                 | ""
+  brackets     | "("                | ")"
+  straight     | `"`                | `"`
+  single       | "'"                | "'"
+  curly        | "“"                | "”"
+  curly_single | "‘"                | "’"
+  mixed        | "“"                | `"`
+  unspaced     | `said"`            | `"`
+  german       | "„"                | "“"
+  angled       | "«"                | "»"
+  french       | "« "               | " »"
+  inward       | "»"                | "«"
+  corner       | "「"               | "」"
+  span         | "`"                | "`"
+  wide_span    | "`` ` "            | " ``"
+  after_stray  | "`\n\n` "          | " `"
+  quoted_line  | "\n> \"` "         | "\n"
+  fence        | "\n```\n“ ``` b\n" | "\n```\n"
+}
+
+table Joint | spelling: Str {
+  space     | " "
+  comma     | ", "
+  line      | "\n"
+  paragraph | ".\n\n"
+}
+
+type Parts = List<(Wrapping, Phrase, Joint)> where it.size <= 8
+
+// Each part mentions a different person.
+fn check(parts: [(Wrapping, Phrase, Joint)]) {
+  var text = "", meant = List<Text>()
+  for at, (wrapping, phrase, joint) in parts {
+    person = Person.all[at]
+    words = phrase.spelling.replace("#", "[{person.name}]")
+    text.add("{wrapping.opening}{words}{wrapping.closing}{joint.spelling}")
+    if wrapping is :bare | :brackets { meant.push(person.label()) }
+  }
+
+  spoken = mentions_in(written(text)).spoken.map(mention => mention.label())
+  expect (text, spoken) == (text, meant)
+}
+
+test "of any phrases, just those outside quotations and code are spoken" (parts: Parts) {
+  check(parts)
+}
+
+test "any phrase is silent in each of two wrappings, and spoken between them" {
+  for first in Wrapping.all {
+    for second in Wrapping.all {
+      for phrase in Phrase.all {
+        check([(first, phrase, :comma), (:bare, phrase, :space), (second, phrase, :space)])
+      }
+    }
+  }
+}
