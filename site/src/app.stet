@@ -3,6 +3,7 @@ import widgets/dialog
 import widgets/toasts
 import widgets/tooltips
 import ./rules/promises  // Nothing calls these, but importing them has them proved.
+import ./rules/silence
 import ./state/writing
 import ./views/directory { Directory }
 import ./views/room { Room }

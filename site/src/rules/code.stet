@@ -1,10 +1,16 @@
 // Where code that begins at a position ends, if any does begin there.
 import ./message { Cell, begins_line, cell_at, ends_line, has_gap_before, line_end }
+import ./silence { are_backticks_in_a_paragraph, is_at, is_triple, is_within_line }
 
 const fence_size = 3
 
 // How many backticks are in the run that begins here. It's 0 in the middle of a run.
 fn backticks_at(cells: [Cell], at: Size) -> Size {
+  require at < cells.size
+  claim at + result <= cells.size and every i in at..at + result { cells[i].is_letter('`') }
+  claim (result > 0) == (is_at(cells, at, '`') and not is_at(cells, at - 1, '`'))
+  claim result == 0 or not is_at(cells, at + result, '`')
+
   if not cells[at].is_letter('`') or cell_at(cells, at - 1).is_letter('`') { return 0 }
   cells[at..].find_where(cell => not cell.is_letter('`')) else (cells.size - at)
 }
@@ -12,6 +18,12 @@ fn backticks_at(cells: [Cell], at: Size) -> Size {
 // As in Markdown, a fence is closed on its first line, or by a line of backticks alone. Failing
 // those, backticks that begin or end a line will do, and with none it runs to the end.
 pub fn fence_end(cells: [Cell], start: Size) -> Size? {
+  require start < cells.size
+  claim (result is not none) == (is_triple(cells, start) and not is_at(cells, start - 1, '`'))
+  claim if result is some(end) and end < cells.size and is_at(cells, start + 3, '\n') {
+    any at in start + 3..end { is_at(cells, at, '`') and not is_within_line(cells, at) }
+  }
+
   opening = backticks_at(cells, start)
   if opening < fence_size { return none }
   first_line_end = line_end(cells, start)
@@ -29,6 +41,8 @@ pub fn fence_end(cells: [Cell], start: Size) -> Size? {
 
 // Backticks that hug some words on one line are a pair, whatever stray ones come before them.
 pub fn snug_span_end(cells: [Cell], start: Size) -> Size? {
+  claim if result is some(end) { are_backticks_in_a_paragraph(cells, start, end - 1) }
+
   opening = backticks_at(cells, start)
   if opening == 0 or opening >= fence_size or not has_gap_before(cells, start) { return none }
   inside = start + opening
@@ -40,6 +54,8 @@ pub fn snug_span_end(cells: [Cell], start: Size) -> Size? {
 // Any others pair with the next run of their size in the paragraph. `is_free` says which cells
 // aren't part of something else already.
 pub fn span_end(cells: [Cell], start: Size, is_free: fn(Size) -> Bool) -> Size? {
+  claim if result is some(end) { are_backticks_in_a_paragraph(cells, start, end - 1) }
+
   opening = backticks_at(cells, start)
   if opening == 0 { return none }
   for at in start + 1..cells.size {

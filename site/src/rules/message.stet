@@ -17,7 +17,15 @@ pub fn Cell.is_letter(self, letter: Char) -> Bool { self == :letter(letter) }
 
 pub fn Cell.is_space(self) -> Bool { self is :letter(' ' | '\t' | '\n' | '\u{a0}') }
 
-pub fn Cell.is_in_word(self) -> Bool { self is :letter(letter) and unicode.is_word_char(letter) }
+// ASCII is spelled out, since a proof can't see into Unicode's tables.
+pub fn Cell.is_in_word(self) -> Bool {
+  :letter(letter) = self else return false
+  if letter is '\u{0}'..='\u{7f}' {
+    letter is 'a'..='z' | 'A'..='Z' | '0'..='9'
+  } else {
+    unicode.is_word_char(letter)
+  }
+}
 
 pub fn is_blank(cells: [Cell]) -> Bool { cells.all(cell => cell.is_space()) }
 
@@ -25,6 +33,10 @@ pub fn is_blank(cells: [Cell]) -> Bool { cells.all(cell => cell.is_space()) }
 pub fn cell_at(cells: [Cell], at: Int) -> Cell { cells.get(at) else :letter('\n') }
 
 pub fn line_end(cells: [Cell], at: Size) -> Size {
+  require at <= cells.size
+  claim at <= result <= cells.size and cell_at(cells, result).is_letter('\n')
+  claim every i in at..result { not cells[i].is_letter('\n') }
+
   at + (cells[at..].find_where(cell => cell.is_letter('\n')) else (cells.size - at))
 }
 

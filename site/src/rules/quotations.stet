@@ -1,28 +1,29 @@
 // Where a quotation that begins at a position ends, if one does begin there.
 import ./field_text { text_of }
 import ./message { Cell, cell_at, has_gap_before }
+import ./silence { may_be_a_pair }
 import ./zones { Zone }
 
 // The lenient kinds let a straight mark pair with a curly one, since pasting and autocorrect mix
 // them, and forgive a missing closing mark. The others need their own partner.
-pub table Marks | opening: Str | closing: Str | is_lenient: Bool {
-  double        | `"“`         | `"”`         | true
-  single        | "'‘"         | "'’"         | true
-  low           | "„"          | "“”\""       | true
-  angled        | "«"          | "»"          | true
-  corner        | "「"         | "」"         | true
-  curly         | "“"          | "”"          | false
-  german        | "„"          | "“"          | false
-  german_single | "‚"          | "‘"          | false
-  swedish       | "”"          | "”"          | false
-  angled_single | "‹"          | "›"          | false
-  inward        | "»"          | "«"          | false
-  inward_single | "›"          | "‹"          | false
-  hollow_corner | "『"         | "』"         | false
+pub table Marks | opening: List<Char> | closing: List<Char> | is_lenient: Bool {
+  double        | ['"', '“']          | ['"', '”']          | true
+  single        | ['\'', '‘']         | ['\'', '’']         | true
+  low           | ['„']               | ['“', '”', '"']     | true
+  angled        | ['«']               | ['»']               | true
+  corner        | ['「']              | ['」']              | true
+  curly         | ['“']               | ['”']               | false
+  german        | ['„']               | ['“']               | false
+  german_single | ['‚']               | ['‘']               | false
+  swedish       | ['”']               | ['”']               | false
+  angled_single | ['‹']               | ['›']               | false
+  inward        | ['»']               | ['«']               | false
+  inward_single | ['›']               | ['‹']               | false
+  hollow_corner | ['『']              | ['』']              | false
 }
 
 // This lets a search pass quickly over the letters that are in no row of the table.
-pub fn is_quotation_mark(cell: Cell) -> Bool {
+fn is_quotation_mark(cell: Cell) -> Bool {
   cell is :letter('"' | '\'' | '«' | '»' | '‹' | '›' | '‘'..='„' | '「'..='』')
 }
 
@@ -35,18 +36,38 @@ pub type Role =
   | suffix  // It may close one, or be part of a word, as in teams' and 27".
   | text
 
-// Only the cells that are plain in `zones` are looked at. `is_nested` says that the mark at `start`
-// is part of an earlier quotation.
-pub fn Marks.quotation_end(
-  self,
-  cells: [Cell],
-  zones: [Zone],
-  start: Size,
-  is_nested: Bool,
-) -> Size? {
+// Tries each kind of mark, and returns 0 if none has a quotation at `start`. Only the cells that
+// are plain in `zones` are looked at. `is_nested` says that `start` is in an earlier quotation.
+pub fn farthest_end(cells: [Cell], zones: [Zone], start: Size, is_nested: Bool) -> Size {
+  require start < cells.size == zones.size
+  claim every marks: Marks {
+    every close in start + 1..cells.size {
+      if marks.pairs(cells, zones, start, close) { result > close }
+    }
+  }
+
+  claim result == 0 or may_be_a_pair(cells, start, result - 1)
+
+  if not is_quotation_mark(cells[start]) { return 0 }
+  var end: Size = 0
+  for marks in Marks.all {
+    end = max(end, marks.quotation_end(cells, zones, start, is_nested) else 0)
+  }
+
+  end
+}
+
+fn Marks.quotation_end(self, cells: [Cell], zones: [Zone], start: Size, is_nested: Bool) -> Size? {
+  require start < cells.size == zones.size
+  claim every close in start + 1..cells.size {
+    if @pairs(cells, zones, start, close) { result is some(end) and end == close + 1 }
+  }
+
+  claim if result is some(end) { may_be_a_pair(cells, start, end - 1) }
+
   if not @can_open(cells, start) { return none }
   role = @role(cells, start)
-  if is_nested and role is not :opens | :either { return none }
+  if is_nested and role is not :opens | :either | :prefix { return none }
 
   // A suffix closes a quotation only if no surer mark is left to do it.
   sure = @partner(cells, zones, start)
@@ -64,6 +85,16 @@ pub fn Marks.quotation_end(
   none
 }
 
+// Two marks with nothing between them that's surely a mark of their kind.
+pub spec fn Marks.pairs(self, cells: [Cell], zones: [Zone], open: Size, close: Size) -> Bool {
+  open < close < cells.size == zones.size
+    and zones[open] == :plain
+    and zones[close] == :plain
+    and @role(cells, open) is :opens | :either | :prefix
+    and @role(cells, close) == :closes
+    and every at in open + 1..close { @role(cells, at) is :prefix | :suffix | :text }
+}
+
 // Finds the mark that closes the one at `start`, past any quotations that nest inside it.
 fn Marks.partner(
   self,
@@ -72,8 +103,18 @@ fn Marks.partner(
   start: Size,
   counts_suffixes: Bool = false,
 ) -> Size? {
+  claim if result is some(at) { start < at < cells.size and @can_close(cells, at) }
+  claim every close in start + 1..cells.size {
+    if not counts_suffixes and @pairs(cells, zones, start, close) { result == close }
+  }
+
   var depth = 1
   for at in start + 1..cells.size {
+    invariant depth >= 1
+    invariant every close in start + 1..cells.size {
+      if not counts_suffixes and @pairs(cells, zones, start, close) { depth == 1 and at <= close }
+    }
+
     if zones[at] != :plain { continue }
     match @role(cells, at) {
       :opens => depth += 1
@@ -113,7 +154,7 @@ pub fn Marks.role(self, cells: [Cell], at: Size) -> Role {
 
 fn Marks.can_open(self, cells: [Cell], at: Size) -> Bool {
   :letter(mark) = cells[at] else return false
-  if not @opening.chars.has(mark) { return false }
+  if not @opening.has(mark) { return false }
   is_before_chip = cell_at(cells, at + 1) is :chip(_)
   match mark {
     '\'' => side_before(cells, at) != :word or is_before_chip
@@ -125,7 +166,7 @@ fn Marks.can_open(self, cells: [Cell], at: Size) -> Bool {
 
 fn Marks.can_close(self, cells: [Cell], at: Size) -> Bool {
   :letter(mark) = cells[at] else return false
-  if not @closing.chars.has(mark) { return false }
+  if not @closing.has(mark) { return false }
   match mark {
     '\'' | '’' => not cell_at(cells, at + 1).is_in_word()
     '«' | '‹' => side_before(cells, at) != :gap

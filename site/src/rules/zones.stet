@@ -2,7 +2,8 @@
 import ./code { fence_end, snug_span_end, span_end }
 import ./mention { Mention }
 import ./message { Cell, begins_line, line_end }
-import ./quotations { Marks, is_quotation_mark }
+import ./quotations { Marks, farthest_end }
+import ./silence { is_between_marks, is_on_quoted_line, is_silent, may_be_a_pair, may_be_code }
 
 pub type Zone = plain | code | quote
 
@@ -11,9 +12,13 @@ pub type Zone = plain | code | quote
 pub fn zones_of(cells: [Cell]) -> List<Zone> {
   claim result.size == cells.size
 
+  with_quotations(code_and_quoted_lines(cells), cells)
+}
+
+pub fn code_and_quoted_lines(cells: [Cell]) -> List<Zone> {
   var zones = blocks_of(cells)
   mark_spans(edit zones, cells)
-  with_quotations(zones, cells)
+  zones
 }
 
 // The mentions that the writer means, and those that she only quotes or shows as code.
@@ -40,8 +45,29 @@ pub fn mentions_in(cells: [Cell]) -> Mentions {
 
 // Finds the fences and the quoted lines.
 fn blocks_of(cells: [Cell]) -> List<Zone> {
+  claim result.size == cells.size and has_reasons(result, cells)
+  claim every start in 0..cells.size {
+    if quoted_line_end(cells, start) is some(end) { is_silent(result, start, end) }
+  }
+
+  claim every start in 0..cells.size {
+    if (start == 0 or result[start - 1] == :plain) and fence_end(cells, start) is some(end) {
+      is_silent(result, start, end)
+    }
+  }
+
   var zones = List.filled(cells.size, Zone.plain)
   for start in 0..cells.size {
+    invariant every done in 0..start {
+      if (done == 0 or zones[done - 1] == :plain) and fence_end(cells, done) is some(end) {
+        is_silent(zones, done, end)
+      }
+    }
+
+    invariant every at in start..cells.size {
+      zones[at] == :plain or (at > 0 and zones[at - 1] != :plain)
+    }
+
     if quoted_line_end(cells, start) is some(end) { mark(edit zones, start, end, :quote) }
     if zones[start] != :plain { continue }
     if fence_end(cells, start) is some(end) { mark(edit zones, start, end, :code) }
@@ -51,6 +77,13 @@ fn blocks_of(cells: [Cell]) -> List<Zone> {
 }
 
 fn mark_spans(edit zones: List<Zone>, cells: [Cell]) {
+  require zones.size == cells.size
+  claim keeps(zones, old zones)
+  claim if has_reasons(old zones, cells) { has_reasons(zones, cells) }
+  claim every start in 0..cells.size {
+    if snug_span_end(cells, start) is some(end) { is_silent(zones, start, end) }
+  }
+
   for start in 0..cells.size {
     if snug_span_end(cells, start) is some(end) { mark(edit zones, start, end, :code) }
   }
@@ -64,16 +97,39 @@ fn mark_spans(edit zones: List<Zone>, cells: [Cell]) {
 
 // Each kind of mark is paired by itself, so an apostrophe can't cut another quotation short.
 fn with_quotations(zones: [Zone], cells: [Cell]) -> List<Zone> {
+  require zones.size == cells.size
+  claim keeps(result, zones)
+  claim every at in 0..cells.size {
+    result[at] == zones[at] or (result[at] == :quote and is_between_marks(cells, at))
+  }
+
+  claim every marks: Marks {
+    every close in 0..cells.size {
+      every open in 0..close {
+        if marks.pairs(cells, zones, open, close) { is_silent(result, open, close) }
+      }
+    }
+  }
+
   var marked: List<Zone> = zones, end: Size = 0
-  for at, cell in cells {
-    if zones[at] != :plain { continue }
-    if is_quotation_mark(cell) {
-      is_nested = at < end
-      for marks in Marks.all {
-        end = max(end, marks.quotation_end(cells, zones, at, is_nested) else 0)
+  for at in 0..cells.size {
+    invariant end == 0 or any open in 0..at { may_be_a_pair(cells, open, end - 1) }
+    invariant marked.size == zones.size and every i in 0..cells.size {
+      marked[i] == zones[i] or (marked[i] == :quote and is_between_marks(cells, i))
+    }
+
+    invariant every marks: Marks {
+      every close in 0..cells.size {
+        every open in 0..at {
+          if marks.pairs(cells, zones, open, close) {
+            close < end and is_silent(marked, open, min(at, close))
+          }
+        }
       }
     }
 
+    if zones[at] != :plain { continue }
+    end = max(end, farthest_end(cells, zones, at, at < end))
     if at < end { marked[at] = :quote }
   }
 
@@ -81,9 +137,30 @@ fn with_quotations(zones: [Zone], cells: [Cell]) -> List<Zone> {
 }
 
 fn mark(edit zones: List<Zone>, start: Size, end: Size, zone: Zone) {
+  claim zones.size == old zones.size
+  claim every at in 0..zones.size {
+    zones[at]
+      == if start <= at < end and (old zones)[at] == :plain { zone } else { (old zones)[at] }
+  }
+
   for at in start..end {
     if zones[at] == :plain { zones[at] = zone }
   }
+}
+
+spec fn has_reasons(zones: [Zone], cells: [Cell]) -> Bool {
+  every at in 0..zones.size {
+    match zones[at] {
+      :plain => true
+      :code => may_be_code(cells, at)
+      :quote => is_on_quoted_line(cells, at)
+    }
+  }
+}
+
+spec fn keeps(after: [Zone], before: [Zone]) -> Bool {
+  after.size == before.size
+    and every at in 0..before.size { before[at] == :plain or after[at] == before[at] }
 }
 
 fn quoted_line_end(cells: [Cell], start: Size) -> Size? {
