@@ -20,13 +20,19 @@ pub fn Roster.can_read(self, person: Person) -> Bool {
 }
 
 pub fn Channel.roster(self, added: [Person] = []) -> Roster {
+  claim every person: Person {
+    result.members.has(person) == (@began_with(person) or added.has(person))
+  }
+
   Roster {
     is_private: @is_private,
-    members: Person.all.filter(
-      person => person == writer or has_joined(self, person) or added.has(person)
-    ),
+    members: Person.all.filter(person => @began_with(person) or added.has(person)),
     muted_by: muted_by(self),
   }
+}
+
+pub fn Channel.began_with(self, person: Person) -> Bool {
+  person == writer or has_joined(self, person)
 }
 
 fn has_joined(channel: Channel, person: Person) -> Bool {

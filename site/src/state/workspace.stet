@@ -14,15 +14,21 @@ import ./writing
 live last_opened = storage.slot("channel", Channel.launch, area: :session)
 pub live channel = @last_opened.value
 
-live saved = storage.slot("history", History {})
+live saved = storage.slot("history", History())
 
 pub live posts =
   @saved.value.posts.filter(post => post.channel == @channel).sorted_by(post => post.at)
 
 pub live recent = @saved.value.recent_contacts()
-pub live roster = @channel.roster(added: @saved.value.added_to(@channel))
+pub live roster = @saved.value.roster(@channel)
 pub live setting = Setting { roster: @roster, clocks: clock.clocks_at(clock.send_time) }
 pub live audience = Audience(writing.mentions, @setting)
+
+// An earlier version of the page could save a scheduled message with an outsider in its receipt.
+task mend_receipts {
+  now = Clock.now()
+  if @saved.value.posts.any(post => post.at > now) { @saved.change(it => it.trim_receipts(now)) }
+}
 
 // The draft comes along, so that the writer can compare channels.
 pub fn open(chosen: Channel) { @last_opened.set(chosen) }
@@ -34,21 +40,15 @@ pub fn show(example: Example) {
 
 pub fn send() {
   if is_blank(writing.cells) { return }
-  post = Post {
-    id: Random.below(1 << 48),
-    channel: @channel,
-    cells: writing.message,
-    at: clock.send_time,
-    notified: @audience.people(:notified),
-  }
-
-  @saved.change(it => it.posts.push(post))
+  (id, room, cells, at) = (Random.below(1 << 48), @channel, writing.message, clock.send_time)
+  clocks = @setting.clocks
+  @saved.change(it => it.send(id, room, cells, at, clocks))
   clock.choose(0)
   writing.revise(Draft {})
 }
 
 pub fn start_over() {
-  @saved.set(History {})
+  @saved.set(History())
   clock.choose(0)
   show(:too_loud)
 }
@@ -56,9 +56,10 @@ pub fn start_over() {
 pub action delete(post: Post) {
   overlap if running
 
-  @saved.change(it => it.posts.retain(other => other.id != post.id))
+  deleted_at = Clock.now()
+  @saved.change(it => it.delete(post.id))
   if await toasts.show_with_button("Message deleted", "Undo") {
-    @saved.change(it => it.posts.push(post))
+    @saved.change(it => it.restore(post, deleted_at))
   }
 }
 
@@ -66,8 +67,9 @@ pub action add_to_channel(person: Person) {
   overlap if running
 
   newcomer = Newcomer { channel: @channel, person }
-  @saved.change(it => it.newcomers.push(newcomer))
+  @saved.change(it => it.add(newcomer))
   if await toasts.show_with_button("{person.label()} is now in #{@channel.title}", "Undo") {
-    @saved.change(it => it.newcomers.retain(other => other != newcomer))
+    now = Clock.now()
+    @saved.change(it => it.remove(newcomer, now))
   }
 }

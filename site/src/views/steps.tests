@@ -1,6 +1,8 @@
 // Steps that the page's tests share.
+import json
 import test_tabs { BrowserTab, css, open_tab }
 import ../rules/audience { Outcome }
+import ../rules/history { Post }
 
 pub fn open_empty() -> BrowserTab {
   tab = open_tab("/")
@@ -27,3 +29,6 @@ pub fn headline(tab: BrowserTab) -> Text { tab.texts(css("aside h2")).join("") }
 pub fn listed(tab: BrowserTab, outcome: Outcome) -> List<Text> {
   tab.texts(css("aside .is-{outcome.name} .person strong"))
 }
+
+// What storage holds for a history with one post, and no newcomers.
+pub fn saved_history(post: Post) -> Text { `{"posts":[` + json.encode(post) + `],"newcomers":[]}` }

@@ -1,11 +1,10 @@
 // Names that are typed or pasted, and never picked from the offers.
-import json
 import test_tabs { BrowserTab, css, role }
 import ../rules/field_text { cells_of, chip_text }
-import ../rules/history { History, Post }
+import ../rules/history { Post }
 import ../rules/mention { Mention }
 import ../rules/zones { zones_of }
-import ./steps { headline, keys, listed, message, open_empty }
+import ./steps { headline, keys, listed, message, open_empty, saved_history }
 
 with test_tabs
 
@@ -88,7 +87,7 @@ test "a name that was sent as text isn't drawn as a mention, and is no recent co
     notified: [],
   }
 
-  tab.store(:local, "history", json.encode(History { posts: [post] }))
+  tab.store(:local, "history", saved_history(post))
   tab.reload()
   expect tab.texts(css(".sent")) == ["cc @web"] and tab.count(css(".sent .mention")) == 0
   keys(tab, "@")

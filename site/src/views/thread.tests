@@ -1,0 +1,78 @@
+import test_tabs { BrowserTab, css, open_tab, role, wait }
+import ../rules/helpers { written }
+import ./steps { keys, listed, open_empty, saved_history }
+
+with test_tabs
+
+fn receipts(tab: BrowserTab) -> List<Text> { tab.texts(css(".receipt")) }
+
+fn write_to_marcus_and_hank() -> BrowserTab {
+  tab = open_empty()
+  tab.click(role(:tab, "incidents"))
+  tab.focus("Message")
+  keys(tab, "@marcus\n@hank\n")
+  tab
+}
+
+fn schedule(tab: BrowserTab) {
+  tab.click("Best: 2 at 11:00")
+  tab.click("Send at 11:00")
+  expect receipts(tab) == ["Scheduled to notify 2 people: Hank Morrow, Marcus Bell"]
+}
+
+test "undoing an adding takes that person out of a scheduled message, and nobody else" {
+  tab = write_to_marcus_and_hank()
+  tab.click("Add Marcus Bell to the channel")
+  schedule(tab)
+  tab.click("Undo")
+  expect receipts(tab) == ["Scheduled to notify 1 person: Hank Morrow"]
+  wait(2h)
+  expect receipts(tab) == ["Notified 1 person: Hank Morrow"]
+}
+
+test "it does so when another tab scheduled the message" {
+  (first, second) = (write_to_marcus_and_hank(), write_to_marcus_and_hank())
+  first.click("Add Marcus Bell to the channel")
+  schedule(second)
+  first.click("Undo")
+  expect receipts(second) == ["Scheduled to notify 1 person: Hank Morrow"]
+}
+
+test "it does so when the message was deleted meanwhile, and is brought back" {
+  tab = write_to_marcus_and_hank()
+  tab.click("Add Marcus Bell to the channel")
+  schedule(tab)
+  tab.click("Delete message")
+  tab.click(css(".toast:last-child button", text: "Undo"))  // The older toast is the adding's.
+  wait(1s)
+  expect receipts(tab).is_empty()
+  tab.click("Undo")
+  expect receipts(tab) == ["Scheduled to notify 1 person: Hank Morrow"]
+}
+
+test "a message that has gone out keeps its receipt" {
+  tab = write_to_marcus_and_hank()
+  wait(2h)
+  tab.click("Add Marcus Bell to the channel")
+  tab.click("Send and notify 2")
+  tab.click("Undo")
+  tab.reload()
+  keys(tab, "@marcus\n")
+  expect listed(tab, :no_access) == ["Marcus Bell"]
+  expect receipts(tab) == ["Notified 2 people: Hank Morrow, Marcus Bell"]
+}
+
+test "a scheduled message that was saved with an outsider loses them when the page opens" {
+  tab = open_tab("/")
+  post = Post {
+    id: 1,
+    channel: :launch,
+    cells: written("[hank] [otto]"),
+    at: Clock.now() + 1h,
+    notified: [:hank, :otto],
+  }
+
+  tab.store(:local, "history", saved_history(post))
+  tab.reload()
+  expect receipts(tab) == ["Scheduled to notify 1 person: Hank Morrow"]
+}
