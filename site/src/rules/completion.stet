@@ -3,6 +3,7 @@ import text_search { fold }
 import ../directory/people { writer }
 import ./draft { Draft }
 import ./field_text { text_of }
+import ./links { is_in_link }
 import ./mention { Mention, all_mentions }
 import ./message { Cell, cell_at }
 import ./zones { Zone }
@@ -16,16 +17,23 @@ const shortest_misspelling = 4
 pub data Query { start: Size, text: Text }
 
 // An at sign in an email address or a link begins nothing.
-pub fn begins_mention(cells: [Cell], at: Size) -> Bool {
-  previous = cell_at(cells, at - 1)
-  cells[at].is_letter('@') and not previous.is_in_word() and not previous.is_letter('/')
+pub fn may_begin_name(cells: [Cell], at: Size) -> Bool {
+  cells[at].is_letter('@') and not cell_at(cells, at - 1).is_in_word() and not is_in_link(cells, at)
+}
+
+// A slash makes a path, as in "src/@web", unless it comes after a chip.
+pub fn is_in_path(cells: [Cell], at: Size) -> Bool {
+  cell_at(cells, at - 1).is_letter('/') and cell_at(cells, at - 2) is not :chip(_)
 }
 
 pub fn query_in(draft: Draft, zones: [Zone]) -> Query? {
   if draft.start < draft.end { return none }
   before = draft.cells[..draft.end]
   start = try before.find_last_where(cell => cell is :letter('@' | '\n') | :chip(_))
-  if not begins_mention(before, start) or zones[start] == :code { return none }
+  if not may_begin_name(before, start) or is_in_path(before, start) or zones[start] == :code {
+    return none
+  }
+
   text = text_of(before[start + 1..])
   if text.starts_with(" ") or text.char_count() > longest_name { return none }
   Query { start, text }

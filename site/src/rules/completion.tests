@@ -11,12 +11,23 @@ fn offered(typed: Str, recent: [Mention] = []) -> List<Text> {
 }
 
 test "a query runs from an at sign to the caret" {
-  expect query("hi @") == "" and query("(@alex k") == "alex k"
+  expect query("hi @") == "" and query("(@alex k") == "alex k" and query("[web]/@i") == "i"
 }
 
 test "addresses, links, code and a lone at sign aren't queries" {
-  expect query(each("", "a@b", "x.org/@sam", "```\n@sam", "meet @ noon", "@sam\n", "@[web]"))
-    is none
+  expect query(
+    each(
+      "",
+      "a@b",
+      "x.org/@sam",
+      "https://x.com/?u=@web",
+      "src/@web",
+      "```\n@sam",
+      "meet @ noon",
+      "@sam\n",
+      "@[web]",
+    )
+  ) is none
 }
 
 test "case and accents don't matter, and any word of a name can come first" {

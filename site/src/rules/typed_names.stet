@@ -2,14 +2,17 @@
 // soon as it's whole, but it stays text in the draft for as long as the writer may be typing on.
 import text_search { fold }
 import unicode
-import ./completion { begins_mention, fit_of, query_in }
+import ./completion { fit_of, is_in_path, may_begin_name, query_in }
 import ./draft { Draft }
 import ./field_text { text_of }
+import ./links { follows_scheme, is_in_link }
 import ./mention { Mention, all_mentions }
 import ./message { Cell, cell_at }
+import ./silence { is_at }
 import ./zones { Zone, zones_of }
 
-// `matches` has everyone whom the name could mean. It's whole unless it's only a first name.
+// `matches` has everyone whom the name could mean. It's whole unless it's only a first name, or
+// may be part of a path.
 pub data TypedName { start: Size, end: Size, matches: List<Mention>, is_whole: Bool }
 
 // The mention that a name counts as. It's never a guess, so the name has to be whole, and to have
@@ -39,19 +42,73 @@ fn index_by(names_of: fn(Mention) -> List<Text>) -> Map<Text, List<Mention>> {
 }
 
 pub fn typed_names(cells: [Cell]) -> List<TypedName> {
+  // Every name begins at an at sign that's in no code and no link.
+  claim every name in result {
+    is_at(cells, name.start, '@')
+      and zones_of(cells)[name.start] != :code
+      and not follows_scheme(cells, name.start)
+  }
+
+  // None is taken from an email address.
+  claim every name in result {
+    if cell_at(cells, name.start - 1).is_in_word() {
+      any earlier in result { earlier.end == name.start and earlier.mention() is not none }
+    }
+  }
+
+  // Outside code, none is missed at the start, after a space, or after a chip and a slash.
+  claim every at in 0..cells.size {
+    if stands_free(cells, at)
+        and zones_of(cells)[at] != :code
+        and name_at(cells, at) is some(name) {
+      result.has(name)
+    }
+  }
+
   var names = List<TypedName>()
   for at, zone in zones_of(cells) {
-    // A name can begin straight after one that counts, as it can after a chip.
-    follows_name = names.last() is some(last) and last.end == at and last.mention() is not none
-    begins = if follows_name { cells[at].is_letter('@') } else { begins_mention(cells, at) }
-    if zone != :code and begins and name_at(cells, at) is some(name) { names.push(name) }
+    if zone == :code or not cells[at].is_letter('@') { continue }
+    if name_after(names.last(), cells, at) is some(name) { names.push(name) }
   }
 
   names
 }
 
+pub spec fn stands_free(cells: [Cell], at: Size) -> Bool {
+  is_at(cells, at, '@')
+    and (cell_at(cells, at - 1).is_space()
+      or (is_at(cells, at - 1, '/') and cell_at(cells, at - 2) is :chip(_)))
+}
+
+// The name that an at sign begins, given the one before it.
+fn name_after(previous: read TypedName?, cells: [Cell], at: Size) -> TypedName? {
+  require cell_at(cells, at).is_letter('@')
+  claim if result is some(name) { name.start == at and not follows_scheme(cells, at) }
+  claim if result is not none and cell_at(cells, at - 1).is_in_word() {
+    previous is some(last) and last.end == at and last.mention() is not none
+  }
+
+  claim if stands_free(cells, at) { result == name_at(cells, at) }
+
+  // A name can follow another as it can a chip, either at once or after a slash.
+  if previous is some(last) and not is_in_link(cells, at) {
+    is_joined = last.end == at and last.mention() is not none
+    is_listed = last.end == at - 1 and cells[at - 1].is_letter('/') and not last.matches.is_empty()
+    if is_joined or is_listed { return name_at(cells, at) }
+  }
+
+  if not may_begin_name(cells, at) { return none }
+  name = try name_at(cells, at)
+  if not is_in_path(cells, at) { return name }
+
+  // "w/@web" looks just like "src/@web", so the page asks about both.
+  if name.matches.is_empty() { none } else { TypedName { ..name, is_whole: false } }
+}
+
 // Finds the longest whole name after the at sign, or else takes the first word.
 fn name_at(cells: [Cell], start: Size) -> TypedName? {
+  claim if result is some(name) { name.start == start and start < name.end <= cells.size }
+
   if not cell_at(cells, start + 1).is_in_word() { return none }
   var found: TypedName? = none
   for end in start + 2..=min(cells.size, start + 1 + longest_spelling) {

@@ -41,11 +41,39 @@ test "sending guesses nothing either" {
   expect sent(written(text)) == written(text)
 }
 
+test "no name is taken out of a link, and one after the link still counts" {
+  link = each("https://x.com/", "ftp://host", "www.x.com", "x.com/a", "x.com?a", "localhost:80/?a")
+  for joint in ["", "/", "?u=", "&", "#", ":", ",", "-", "_", ".", "(", "/é="] {
+    text = "see {link}{joint}@web @ios hi"
+    expected = written("see {link}{joint}@web [ios] hi")
+    expect typed(text) == expected and pasted(text) == expected and typed_names(expected).is_empty()
+  }
+}
+
+test "a word that's no link doesn't hide a name" {
+  text = each("cc:", "done.", "e.g.", "x.com,", "and/or,", "awww.", "seen x.com?", "https://x.com—")
+  expect sent(written("{text}@web/@ios")) == written("{text}[web]/[ios]")
+}
+
+test "names with slashes between them all count" {
+  text = "@web/@ios/@Priya Nair please look"
+  expect each(typed(text), pasted(text)) == written("[web]/[ios]/[priya] please look")
+  expect sent(written("@Alex Kim/@ios")) == written("@Alex Kim/[ios]")
+}
+
+test "a name after any other slash is only asked about" {
+  text = each("w/@ios", "src/@ios", "../@ios", "[web] /@ios", "@web/docs/@ios")
+  expect sent(written(text)) == written(text)
+  expect typed_names(written(text)).last()?.matches == [:group(:ios)]
+  expect typed_names(written("node_modules/@types")).is_empty()
+}
+
 // What can stand between two names without joining them, or making code of them.
 table Gap     | spelling: Str {
   nothing     | ""
   space       | " "
   full_stop   | "."
+  slash       | "/"
   bracket     | "("
   single_mark | "'"
   double_mark | "\""

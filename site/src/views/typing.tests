@@ -23,6 +23,18 @@ test "an underscore carries a word on" {
   expect message(tab) == "ask @web_team today" and tab.count(css(".drawing .mention")) == 0
 }
 
+test "a link notifies no one, and a name after a slash either counts or gets a warning" {
+  tab = open_empty()
+  keys(tab, "https://x.com/?u=@web hi")
+  expect headline(tab) == "Nobody will be notified" and tab.count(css(".loose")) == 0
+  keys(tab, " @web/@ios w/@Priya Nair")
+  expect message(tab) == "https://x.com/?u=@web hi _@web_/_@ios_ w/@Priya Nair"
+  expect tab.texts(css(".loose strong")) == ["@Priya Nair is only text, so it notifies no one."]
+  tab.click("@Priya Nair")
+  expect send(tab)
+    == "Notified 5 people: Chloé Martin, Dev Malhotra, Sam Okafor, Jiwoo Park, Priya Nair"
+}
+
 test "a name that ends the message notifies its owner, and is sent as a chip" {
   (ending, is_pasted) = (each(".", ""), each(false, true))
   tab = open_empty()
