@@ -31,7 +31,7 @@ pub fn Draft.after(self, change: Edit) -> Draft {
 pub fn Draft.with_chip(self, mention: Mention, start: Size) -> Draft {
   require start <= @end
 
-  gap = letters(if cell_at(@cells, start - 1).is_in_word() { " " } else { "" })
+  gap: List<Cell> = if cell_at(@cells, start - 1).is_in_word() { [:letter(' ')] } else { [] }
   end = if cell_at(@cells, @end).is_letter(' ') { @end + 1 } else { @end }
   @after(Edit { start, end, inserted: gap + [Cell.chip(mention), Cell.letter(' ')] })
 }

@@ -2,7 +2,7 @@
 // soon as it's whole, but it stays text in the draft for as long as the writer may be typing on.
 import text_search { fold }
 import unicode
-import ./completion { fit_of, is_in_path, may_begin_name, query_in }
+import ./completion { is_in_path, may_begin_name }
 import ./draft { Draft }
 import ./field_text { text_of }
 import ./links { follows_scheme, is_in_link }
@@ -106,7 +106,7 @@ fn name_after(previous: read TypedName?, cells: [Cell], at: Size) -> TypedName? 
 }
 
 // Finds the longest whole name after the at sign, or else takes the first word.
-fn name_at(cells: [Cell], start: Size) -> TypedName? {
+pub fn name_at(cells: [Cell], start: Size) -> TypedName? {
   claim if result is some(name) { name.start == start and start < name.end <= cells.size }
 
   if not cell_at(cells, start + 1).is_in_word() { return none }
@@ -195,19 +195,6 @@ pub fn with_finished_names(draft: Draft, since: Size) -> Draft {
   }
 
   finished
-}
-
-// Puts a chip at the caret. If the caret is in that mention's name, the chip takes the name's
-// place.
-pub fn with_mention(draft: Draft, mention: Mention) -> Draft {
-  query = query_in(draft, zones_of(draft.cells)) else return draft.with_chip(mention, draft.end)
-  if fit_of(query.text, mention) is none { return draft.with_chip(mention, draft.end) }
-  end = match name_at(draft.cells, query.start) {
-    some(name) if name.matches.has(mention) => max(name.end, draft.end)
-    else => draft.end
-  }
-
-  Draft { ..draft, end }.with_chip(mention, query.start)
 }
 
 // Puts a chip in the name's place, and keeps the caret where it was in the rest of the text.

@@ -138,10 +138,3 @@ test "typing elsewhere leaves an older name alone" {
   draft = Draft(written("@web ok"))
   expect with_finished_names(draft, 6) == draft
 }
-
-test "a pick in the middle of a name replaces all of it, but no other word" {
-  expect with_mention(Draft(written("@Priya Nair ok")).selecting(4, 4), :person(:priya)).cells
-    == written("[priya] ok")
-  expect with_mention(Draft(written("@prihello")).selecting(4, 4), :person(:priya)).cells
-    == written("[priya] hello")
-}

@@ -5,9 +5,8 @@ import ../directory/examples { Example }
 import ../rules/completion { query_in }
 import ../rules/draft { Draft, Edit, edit_between }
 import ../rules/mention { Mention }
-import ../rules/typed_names {
-  typed_names, with_chips, with_finished_names, with_mention, zones_with_chips,
-}
+import ../rules/picking { with_mention }
+import ../rules/typed_names { typed_names, with_chips, with_finished_names, zones_with_chips }
 import ../rules/zones { mentions_in }
 
 pub const field_id: Literal = "message"

@@ -121,6 +121,14 @@ test "picking a name that's already whole leaves one chip" {
   expect message(tab) == "_@Priya_Nair_ " and headline(tab) == "1 person will be notified"
 }
 
+test "picking an offer keeps the full stop after the name" {
+  tab = open_empty()
+  keys(tab, "thanks @Priya Nair.")
+  tab.press(each("enter", "tab"))
+  keys(tab, " ok")
+  expect message(tab) == "thanks _@Priya_Nair_. ok"
+}
+
 // What can stand on either side of a name without making a longer word of it.
 table Piece   | spelling: Str {
   word        | " ok "
