@@ -12,8 +12,6 @@ import ./zones { mentions_in }
 // `cells` is the message as it would be, and `audience` is who would hear that.
 pub data Suggestion { group: Group, replaced: List<Mention>, cells: List<Cell>, audience: Audience }
 
-const smallest_first = Group.all.sorted_by(group => group.members().size)
-
 pub fn suggestion_for(cells: [Cell], setting: Setting) -> Suggestion? {
   spec before = Audience(mentions_in(cells), setting)
 
@@ -35,11 +33,22 @@ pub fn suggestion_for(cells: [Cell], setting: Setting) -> Suggestion? {
     found.audience.count(:notified) <= before.count(:notified)
   }
 
+  // If any group would do, one is suggested, and none that would do is smaller.
+  claim if result is some(found) { would_do(found.group, cells, setting) }
+  claim every group: Group {
+    if would_do(group, cells, setting) {
+      result is some(found) and found.group.members().size <= group.members().size
+    }
+  }
+
   mentions = mentions_in(cells)
   named = named_in(mentions.spoken)
+  if named.is_empty() { return none }
   current = Audience(mentions, setting)
-  for group in smallest_first {
-    if not named.all(person => group.has(person)) { continue }
+  candidates = groups_covering(named)
+  for tried, group in candidates {
+    invariant every earlier in candidates[..tried] { not would_do(earlier, cells, setting) }
+
     replaced = replaced_by(group, mentions.spoken, setting.roster)
     if replaced.is_empty() { continue }
     reworded = with_group(cells, replaced, group)
@@ -54,13 +63,53 @@ pub fn suggestion_for(cells: [Cell], setting: Setting) -> Suggestion? {
   none
 }
 
+pub spec fn would_do(group: Group, cells: [Cell], setting: Setting) -> Bool {
+  spoken = mentions_in(cells).spoken
+  if any person: Person { is_named(person, spoken) and not group.has(person) } { return false }
+  replaced = replaced_by(group, spoken, setting.roster)
+  if replaced.is_empty() { return false }
+  before = Audience(mentions_in(cells), setting)
+  after = Audience(mentions_in(with_group(cells, replaced, group)), setting)
+  spared_now = before.count(:notified) - after.count(:notified)
+  spared_later = before.count(:quiet) - after.count(:quiet)
+  (not replaced.any(is_crowd) or (spared_now >= 0 and spared_now + spared_later > 0))
+    and every person: Person {
+      if is_named(person, spoken) { after.outcome(person) == before.outcome(person) }
+    }
+}
+
+spec fn is_named(person: Person, spoken: [Mention]) -> Bool {
+  person != writer and spoken.has(:person(person))
+}
+
+// The smallest comes first.
+fn groups_covering(people: [Person]) -> List<Group> {
+  claim every group: Group {
+    result.has(group) == every person in people { group.has(person) }
+  }
+
+  claim every later in 0..result.size {
+    every earlier in 0..later {
+      result[earlier].members().size <= result[later].members().size
+    }
+  }
+
+  Group.all
+    .filter(group => people.all(person => group.has(person)))
+    .sorted_by(group => group.members().size)
+}
+
 pub fn is_crowd(mention: Mention) -> Bool { mention is not :person(_) }
 
 fn named_in(spoken: [Mention]) -> List<Person> {
+  claim every person: Person { result.has(person) == is_named(person, spoken) }
+
   Person.all.filter(person => person != writer and spoken.has(:person(person)))
 }
 
 fn replaced_by(group: Group, spoken: [Mention], roster: Roster) -> List<Mention> {
+  claim if named_in(spoken).is_empty() { result.is_empty() }
+
   named = named_in(spoken)
   size = group.members().size
   around = spoken.filter(it => is_crowd(it) and named.any(person => it.reaches(person, roster)))

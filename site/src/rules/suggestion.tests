@@ -1,4 +1,8 @@
+import ../directory/channels { Channel }
+import ../directory/people { City }
 import ./helpers { all_awake, written }
+import ./quiet_hours { Minute }
+import ./zones { Mentions }
 
 fn suggested(text: Str) -> List<Cell>? { suggestion_for(written(text), all_awake(:launch))?.cells }
 
@@ -45,4 +49,93 @@ test "a group isn't put in the place of someone who has muted it" {
 
 test "a group that has none of the names is left alone" {
   expect suggested("[design] [priya]") is none
+}
+
+// README.md's rule, on a plain list of mentions: what's spoken once the group is used, if it may
+// be.
+fn modeled(group: Group, spoken: [Mention], setting: Setting) -> List<Mention>? {
+  var named = Set<Person>()
+  for mention in spoken {
+    if mention is :person(person) and person != :nadia { _ = named.add(person) }
+  }
+
+  members = group.members()
+  var kept = List<Mention>(), has_crowd = false
+  for mention in spoken {
+    crowd: List<Person> = match mention {
+      :person(_) => []
+      :group(other) => other.members()
+      :channel => setting.roster.members
+    }
+
+    has_a_name = crowd.any(person => named.has(person))
+    if has_a_name { has_crowd = true }
+    if not has_a_name or crowd.size <= members.size { kept.push(mention) }
+  }
+
+  if not has_crowd and named.size >= members.size - named.size {
+    kept.retain(mention => not (mention is :person(person) and named.has(person)))
+  }
+
+  if kept.size == spoken.size { return none }
+  kept.push(:group(group))
+  (before, after) =
+    (Audience(Mentions { spoken }, setting), Audience(Mentions { spoken: kept }, setting))
+  for person in named {
+    if not members.has(person) or after.outcome(person) != before.outcome(person) { return none }
+  }
+
+  is_no_quieter =
+    after.count(:notified) > before.count(:notified) or troubled(after) >= troubled(before)
+  if has_crowd and is_no_quieter { none } else { kept }
+}
+
+fn troubled(audience: Audience) -> Int {
+  Person.all.count(person => audience.outcome(person) is :notified | :quiet)
+}
+
+fn compare_with_model(spoken: [Mention], between: Str, setting: Setting) {
+  quotation = written("“[engineering] [priya]” ")
+  cells = quotation + spoken.flat_map(mention => written(between) + [Cell.chip(mention)])
+  allowed = Group.all.filter(group => modeled(group, spoken, setting) is not none)
+  suggestion = suggestion_for(cells, setting)
+  expect (spoken, suggestion?.group) == (spoken, allowed.min_by(group => group.members().size))
+  found = suggestion else return
+  expect Set.of(mentions_in(found.cells).spoken)
+    == Set.of(modeled(found.group, spoken, setting) else [])
+  expect found.cells[..quotation.size] == quotation
+}
+
+type Picks = List<u8> where it.size <= 5
+type Others = List<Mention> where it.size <= 2
+
+// The names come from one group, or there would seldom be anything to suggest.
+test "the suggestion is the smallest group that a plain model allows" (
+  source: Group,
+  picks: Picks,
+  crowd: Group?,
+  others: Others,
+  channel: Channel,
+  minute: Minute,
+  is_one_list: Bool,
+) {
+  members = source.members()
+  var spoken = picks.map(pick => Mention.person(members[pick % members.size])) + others
+  if crowd is some(group) { spoken.push(:group(group)) }
+  clocks: List<Minute> = List.filled_by(City.all.size, city => (minute + 160 * city) % 1440)
+  compare_with_model(spoken, if is_one_list { ", " } else { " then " }, Setting {
+    roster: channel.roster(),
+    clocks,
+  })
+}
+
+test "so it is for any two people, alone or with a crowd" {
+  set_time_limit(120s)
+  setting = all_awake(each(Channel.launch, :incidents))
+  crowd = mentions_in(written(each("", "[channel]", "[engineering]", "[apps] [leads]"))).spoken
+  for at, first in Person.all {
+    for second in Person.all[at..] {
+      compare_with_model(crowd + [Mention.person(first), Mention.person(second)], " ", setting)
+    }
+  }
 }
