@@ -26,10 +26,20 @@ task keep_time {
 
 pub fn choose(position: Size) { @chosen = @slots[position] }
 
-// Names a time in the coming day.
+// Names a time in the coming 24 hours. When the clocks change, those can have an hour twice, or
+// reach past tomorrow.
 pub fn label(moment: Moment) -> Text {
-  day = if locale.local_date(moment) == locale.local_date(@now) { "" } else { " tomorrow" }
-  clock_text(minute_at(moment)) + day
+  (today, date) = (locale.local_date(@now), locale.local_date(moment))
+  day = if date == today {
+    ""
+  } else if date == today?.plus_days(1) {
+    " tomorrow"
+  } else {
+    " in two days"
+  }
+
+  which = if minute_at(moment - 1h) == minute_at(moment) { "the second " } else { "" }
+  "{which}{clock_text(minute_at(moment))}{day}"
 }
 
 pub fn clocks_at(moment: Moment) -> List<Minute> {

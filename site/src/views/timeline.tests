@@ -1,5 +1,6 @@
 // By UTC, Priya is quiet from 16:30 to 01:30, and the Alex Kim in New York from 03:00 to 13:00.
-import test_tabs { css, open_blank_tab, wait }
+import test_tabs { BrowserTab, css, open_blank_tab, wait }
+import time
 import ./steps { keys, listed, open_empty }
 
 with test_tabs
@@ -42,4 +43,63 @@ test "times are by the writer's own clock" {
   expect tab.texts(css(".timeline strong")) == ["Sending at 00:45 tomorrow"]
   tab.click("Back to now")
   expect tab.value("Time to send") == "0"
+}
+
+fn open_at(moment: Str, zone: Str = "UTC") -> BrowserTab {
+  tab = open_blank_tab()
+  tab.set_time_zone(zone)
+  tab.set_reduced_motion(true)
+
+  // A wait rounds down.
+  wait((time.parse(moment) else panic("that's a moment")) - Clock.now() + 1ms)
+  tab.visit("/")
+  tab.type("Message", "")
+  tab
+}
+
+// A digit for each bar, when the draft mentions one person.
+fn bars(tab: BrowserTab) -> Text {
+  tab.bounding_boxes(css(".bar")).map(box => (box.height / 52.0).to_fixed(0)).join("")
+}
+
+fn slot_name(tab: BrowserTab, slot: Int) -> Text {
+  tab.type("Time to send", "{slot}")
+  tab.texts(css(".timeline strong")).join("").replace("Sending at ", "")
+}
+
+// New York's clocks go forward at 07:00 UTC on 14 March.
+test "ten quiet hours last nine when the clocks go forward, and a message waits just that long" {
+  tab = open_at("2027-03-13T20:10:00Z")
+  keys(tab, "@alex kim u\n")
+  expect bars(tab) == "1".repeat(14) + "0".repeat(18) + "1".repeat(16)
+  tab.type("Time to send", "32")
+  expect tab.texts(css(".reason")) == ["It's 08:00 in New York."]
+  tab.click("Send at 12:00 tomorrow")
+  wait(15h + 49m)
+  expect tab.texts(css(".receipt")) == ["Scheduled to notify 1 person: Alex Kim (UX)"]
+  wait(1m)
+  expect tab.texts(css(".receipt")) == ["Notified 1 person: Alex Kim (UX)"]
+}
+
+// Sydney's go back at 16:00 UTC on 3 April.
+test "nine quiet hours last ten when the clocks go back, and nobody is woken in the last" {
+  tab = open_at("2027-04-03T06:10:00Z")
+  keys(tab, "@isla\n")
+  expect bars(tab) == "1".repeat(10) + "0".repeat(20) + "1".repeat(18)
+  tab.type("Time to send", "29")
+  expect tab.texts(css(".reason")) == ["It's 06:30 in Sydney, and quiet until 07:00."]
+  tab.click("Send at 20:30")
+  expect tab.texts(css(".receipt")) == ["Scheduled to notify nobody"]
+}
+
+test "when the writer's clock goes forward, the chart skips an hour and can end in two days" {
+  tab = open_at("2027-03-27T23:45:00Z", zone: "Europe/Lisbon")
+  expect [2, 3, 46, 47].map(slot => slot_name(tab, slot))
+    == ["00:30 tomorrow", "02:00 tomorrow", "23:30 tomorrow", "00:00 in two days"]
+}
+
+test "when it goes back, a time that comes twice says which is meant" {
+  tab = open_at("2027-04-03T14:10:00Z", zone: "Australia/Sydney")
+  expect [2, 3, 4, 5, 6].map(slot => slot_name(tab, slot))
+    == ["02:00", "02:30", "the second 02:00", "the second 02:30", "03:00"]
 }
