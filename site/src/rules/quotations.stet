@@ -95,6 +95,9 @@ pub spec fn Marks.pairs(self, cells: [Cell], zones: [Zone], open: Size, close: S
     and every at in open + 1..close { @role(cells, at) is :prefix | :suffix | :text }
 }
 
+// If quotations seem to nest deeper than this, the suffixes must have been closing them.
+const deepest_likely_nesting = 4
+
 // Finds the mark that closes the one at `start`, past any quotations that nest inside it.
 fn Marks.partner(
   self,
@@ -115,7 +118,7 @@ fn Marks.partner(
       if not counts_suffixes and @pairs(cells, zones, start, close) { depth == 1 and at <= close }
     }
 
-    if zones[at] != :plain { continue }
+    if not is_quotation_mark(cells[at]) or zones[at] != :plain { continue }
     match @role(cells, at) {
       :opens => depth += 1
       :closes | :either => depth -= 1
@@ -124,6 +127,7 @@ fn Marks.partner(
     }
 
     if depth == 0 { return at }
+    if depth > deepest_likely_nesting and not counts_suffixes { return none }
   }
 
   none
