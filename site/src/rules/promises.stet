@@ -48,6 +48,34 @@ pub proof fn it_takes_a_plain_chip_to_notify(cells: [Cell], setting: Setting, pe
   }
 }
 
+// Each reason that's given for not notifying someone is true of them.
+pub proof fn every_reason_is_true(mentions: Mentions, setting: Setting, person: Person) {
+  spec outcome = Audience(mentions, setting).outcome(person)
+  spec is_member = setting.roster.members.has(person)
+  spec is_barred = setting.roster.is_private or person.is_guest()
+  spec is_meant = any mention in mentions.spoken { includes(mention, person, is_member) }
+  spec is_quoted = any mention in mentions.quoted { includes(mention, person, is_member) }
+  spec is_called = not setting.roster.muted_by.has(person)
+    and any mention in mentions.spoken { calls(mention, person) }
+  spec is_quiet = person.quiet_hours.has(setting.clocks[Int(person.city)])
+
+  require person != writer
+
+  claim (outcome == :only_quoted) == (is_quoted and not is_meant)
+  claim (outcome == :no_access) == (is_meant and not is_member and is_barred)
+  claim (outcome == :not_joined) == (is_meant and not is_member and not is_barred)
+  claim (outcome == :muted) == (is_meant and is_member and not is_called)
+  claim (outcome == :quiet) == (is_meant and is_member and is_called and is_quiet)
+}
+
+spec fn includes(mention: Mention, person: Person, is_member: Bool) -> Bool {
+  match mention {
+    :person(named) => named == person
+    :group(group) => group.has(person)
+    :channel => is_member
+  }
+}
+
 spec fn calls(mention: Mention, member: Person) -> Bool {
   match mention {
     :person(named) => named == member
