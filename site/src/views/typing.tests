@@ -81,6 +81,28 @@ test "a name that ends a quotation is only quoted" {
   expect send(tab) == "Notified nobody"
 }
 
+test "inches, apostrophes and stray backticks don't change who's in the receipt" {
+  set_time_limit(120s)
+  tab = open_empty()
+  for text in [
+    `“the 27" screen is with #”`,
+    `He said"# go"`,
+    "»#«",
+    "a ` b\n\nrun `page #`",
+    "```\nuse ``` for code\n#\n```",
+    "Back 'til Friday. # please check the teams' plans",
+  ] {
+    for name in [chip_text(:person(:priya)), "@Priya Nair"] {
+      tab.paste("Message", text.replace("#", name))
+      tab.press("ctrl+enter")
+    }
+  }
+
+  receipts = tab.texts(css(".receipt"))
+  expect receipts[..10].all(receipt => receipt == "Notified nobody")
+  expect receipts[10..] == ["Notified 1 person: Priya Nair", "Notified 1 person: Priya Nair"]
+}
+
 test "a name in code stays text, and counts once the code is opened up" {
   tab = open_empty()
   tab.paste("Message", "`@web`")
