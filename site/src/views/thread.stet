@@ -34,7 +34,7 @@ pub view Thread() {
 }
 
 view Sent(post: Post) {
-  live verb = if post.at > clock.now { "Scheduled to notify" } else { "Notified" }
+  live verb = if clock.is_ahead(post.at) { "Scheduled to notify" } else { "Notified" }
 
   <Message author={writer} note={locale.date_time(post.at)}>
     <p class="sent"><MessageText cells={post.cells}/></p>

@@ -62,6 +62,16 @@ test "a message that has gone out keeps its receipt" {
   expect receipts(tab) == ["Notified 2 people: Hank Morrow, Marcus Bell"]
 }
 
+test "a message that's sent at once isn't called scheduled in a tab that was opened earlier" {
+  first = open_tab("/")
+  wait(20s)
+  second = write_to_marcus_and_hank()
+  second.click("Send and notify 1")
+  expect receipts(first).is_empty()
+  first.click(role(:tab, "incidents"))
+  expect receipts(first) == ["Notified 1 person: Hank Morrow"]
+}
+
 test "a scheduled message that was saved with an outsider loses them when the page opens" {
   tab = open_tab("/")
   post = Post {
