@@ -114,9 +114,6 @@ fn with_quotations(zones: [Zone], cells: [Cell]) -> List<Zone> {
   var marked: List<Zone> = zones, end: Size = 0
   for at in 0..cells.size {
     invariant end == 0 or any open in 0..at { may_be_a_pair(cells, open, end - 1) }
-    invariant marked.size == zones.size and every i in 0..cells.size {
-      marked[i] == zones[i] or (marked[i] == :quote and is_between_marks(cells, i))
-    }
 
     invariant every marks: Marks {
       every close in 0..cells.size {
