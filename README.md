@@ -32,32 +32,67 @@ Someone whom a mention reaches gets the first of these that applies. The writer 
 
 The brief left these open, so they were decided here.
 
-- **Quotations** are lines that begin with `>`, and whatever is between a pair of quotation marks. **Code** is between backticks, or after an open fence of three. Any other mark that isn't closed silences nothing.
+- **Quotations** are lines that begin with `>`, and whatever is between a pair of quotation marks, straight, curly, low, angled either way or cornered. They nest, and if there are too few closing marks, the last one usually closes the rest. A mark that has no closing mark after it silences nothing.
+- **Inches and apostrophes** give way to surer marks. The mark in `27"` or `teams'` closes a quotation only if no other is left to, or if it ends a line. So `'til` and `'90s` don't pair with `teams' plans`. This is a judgment about English, with a short list of clipped words, and the field shows what it decided.
+- **Code** is between backticks in one paragraph, or after a fence of three that isn't in a quoted line. Backticks that hug some words pair first, so a stray one can't take their partner. A fence is closed on its first line or by a line of backticks alone, and failing those, by backticks that begin or end a line. Otherwise it runs to the end.
 - **A whole name with one owner counts as its chip would,** as soon as it's whole and wherever it stands, except in code, where it stays text. The field highlights it, and you can still type on. It becomes a solid chip when you type past it, take a suggestion or send.
 - **Nothing is guessed.** A first name, or a name that two people have, stays text, and the page asks who was meant. Sending never picks an offer.
 - **A longer word is no mention.** `@webs`, `@web-team`, `@web.dev`, `@web/docs` and `@web_team` are plain text. A mark with no word after it, as in `@web.` or `_@web_`, leaves the name whole.
-- **A smaller group** is the smallest that has everyone who's named, and that none of them would miss by having muted it. It replaces the wider groups that they're in. If the message has none of those, it replaces the names, but only if they make up at least half of it.
+- **An at sign in a link or an email address is no mention.** A link begins at `://`, `www.`, `/?` or a host such as `x.com/`, and runs to the next space, chip or punctuation that isn't ASCII.
+- **A slash can separate names,** so both of `@web/@ios` count. After any other slash, as in `w/@ios` or `src/@ios`, the name stays text and the page asks about it.
+- **Picking an offer replaces only the name.** Punctuation that's been typed after it stays, with the caret beyond it.
+- **A smaller group** is the smallest that has everyone who's named, and that none of them would miss by having muted it. It replaces the wider groups that they're in, if that troubles fewer people and notifies no more of them now. If the message has no group of theirs, it replaces the names, but only if they make up at least half of it.
 - **Spelling outranks recent contact,** which decides between names that fit equally well.
-- **A scheduled message's audience is fixed when it's scheduled,** for the hour that it will be sent.
+- **A scheduled message's audience is fixed when it's scheduled,** for the hour that it will be sent. It only loses anyone whose adding to the channel is undone before then. The receipt of a message that has gone out never changes.
 
 ## What's proved
 
-These hold for every message, every list of a channel's members and every time of day. The first four are in [promises.stet](site/src/rules/promises.stet).
+These hold for every message, every list of a channel's members and every time of day. Each is about the rules' functions, on calls that return. That the page gives them the right values, and draws their answers, is only tested.
 
-- Nobody is notified who isn't a member of the channel.
-- Nobody is notified who has muted the channel, or is in their quiet hours.
+**Who hears** ([promises.stet](site/src/rules/promises.stet), [groups.stet](site/src/directory/groups.stet))
+
+- Nobody is notified who isn't a member of the channel, has muted it, or is in their quiet hours.
 - Every other member but the writer is notified just when a mention calls them: their own, `@channel`, or a group of theirs that they haven't muted. A namesake's is never enough.
-- That mention is a chip in the message as it would be sent, outside all that was found to be quotation or code. Finding those parts is only tested.
-- Of the typed names that were found, each whole one with one owner has a chip in the message as it would be sent, and no chip is added for any other mention. Finding the names and their owners, where the chips go, and that the page shows and sends that message, are only tested.
-- Each person is in the list of exactly one outcome, once.
-- A suggested group has everyone who's named, apart from the writer, and each of them keeps their outcome. In place of a wider group, it never notifies more people. The code checks this of each candidate, and the proof is that none gets past. That it finds a group when there is one, and the smallest, is only tested.
+- That mention is a chip in the message as it would be sent, outside all that was found to be quotation or code.
+- Each person is in the list of exactly one outcome, once, and it's the one that the table above gives. Collecting the quoted chips, for "Only quoted", is only tested.
+- A group has its own people and those of the groups inside it, at any depth, and nobody else. A route leads down through those groups to one that the person is directly in. Who is directly in each is the directory's data, and is only tested.
+
+**Quotations and code** ([silence.stet](site/src/rules/silence.stet))
+
+- A line whose first character is `>` is silent.
+- So are words that two single backticks hug on one line, after a space or at its start, whatever else is in the message.
+- A line of three backticks, unless it's already in something silent, silences all that follows, past any backticks that have words on both sides in their line.
+- Words that double marks hug are silent, even with no space before them, or with inches such as `27" screen` inside. So are words in any other pair of marks that opens after a space or at a line's start, even with apostrophes such as `it's` inside. The closing mark has to come before a space, punctuation such as a comma, or the end, and neither mark can be in code or a quoted line.
+- Nothing is silent unless it's in a `>` line, after three backticks, between backticks in one paragraph, or between an opening mark and a closing one of its kind. The mark in `it's` is neither, and the one in `27" screen` opens nothing.
+
+Words here begin and end with a chip, or an ASCII letter or digit. Only tested are nested or padded quotations, those that end in a digit (or, unless they're in double marks, in s or n), `'til` with `teams'`, which marks are of one kind, and that silence stops where a quotation or code is closed.
+
+**Typed names and offers** ([typed_names.stet](site/src/rules/typed_names.stet), [picking.stet](site/src/rules/picking.stet))
+
+- A typed name begins at an at sign. That's never in code, in an ASCII link that has `://`, or straight after a word, unless the word is a name that counts.
+- Outside code, a name is looked for at every at sign that begins the message, follows a space, or follows a chip and a slash. Other kinds of link, a slash between two names that are both still text, and where a name ends and whose it is, are only tested.
+- Of the names that were found, each whole one with one owner has a chip in the message as it would be sent, and no chip is added for any other mention. Where those chips go is only tested.
+- Picking an offer adds its chip, with at most spaces beside it, and keeps everything outside the name that it replaces. That name begins at the last at sign before the caret, with no chip or line break between. It leaves out any punctuation at its end, but for a bracket, and passes the caret only to finish the same mention's name. Which brackets are the name's own is only tested.
 - Applying an edit leaves every letter and chip outside it as it was. Working out the edit from the text field is only tested.
 - Offers are in order of fit and then recency. Which names fit, and how well, is only tested.
+
+**Receipts** ([history.stet](site/src/rules/history.stet))
+
+- A new message's receipt has just those whom it notifies by the rules above.
+- Sending, deleting, bringing back, adding someone and undoing that each keep outsiders out of every message that's still waiting.
+- Undoing an adding takes only outsiders from a receipt, and changes no message that has gone out.
+
+**Advice** ([suggestion.stet](site/src/rules/suggestion.stet), [timing.stet](site/src/rules/timing.stet))
+
+- A suggested group has everyone who's named, apart from the writer, and each of them keeps their outcome. In place of a wider group, it never notifies more people.
+- If any group would do, one is suggested, and none that would do is smaller. Which mentions a group may replace, and the rewording, are only tested, against a plain model on generated messages and on every pair of people.
 - Of the chart's counts, the best time is the soonest of the highest.
 
 ## What's only tested
 
-Besides those above: who is in a nested group, each city's time, that no two people have the same label, the wording of reasons, saving, and everything that the page draws and does. The page's tests read back its lists, counts, windows and bars. Input methods and screen readers haven't been tried.
+Besides those above: each city's time and the chart's labels, including days when the clocks go forward or back, that no two people have the same label, the wording of reasons, saving, two tabs at once, and everything that the page draws and does. The page's tests read back its lists, counts, windows, bars and receipts. Quotations and code are also tried on generated prose whose meaning is known. Input methods and screen readers haven't been tried.
+
+No rule is left to a check at run time, though positions in a message are checked to be in range.
 
 ## The code
 
