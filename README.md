@@ -62,7 +62,7 @@ These hold for every message, every list of a channel's members and every time o
 - A line whose first character is `>` is silent.
 - So are words that two single backticks hug on one line, after a space or at its start, whatever else is in the message.
 - A line of three backticks, unless it's already in something silent, silences all that follows, past any backticks that have words on both sides in their line.
-- Words that double marks hug are silent, even with no space before them, or with inches such as `27" screen` inside. So are words in any other pair of marks that opens after a space or at a line's start, even with apostrophes such as `it's` inside. The closing mark has to come before a space, punctuation such as a comma, or the end, and neither mark can be in code or a quoted line.
+- Words that double marks hug are silent, even straight after a letter (but not a digit), or with inches such as `27" screen` inside. So are words in any other pair of marks that opens after a space or at a line's start, even with apostrophes such as `it's` inside. The closing mark has to come before a space, punctuation such as a comma, or the end, and neither mark can be in code or a quoted line.
 - Nothing is silent unless it's in a `>` line, after three backticks, between backticks in one paragraph, or between an opening mark and a closing one of its kind. The mark in `it's` is neither, and the one in `27" screen` opens nothing.
 
 Words here begin and end with a chip, or an ASCII letter or digit. Only tested are nested or padded quotations, those that end in a digit (or, unless they're in double marks, in s or n), `'til` with `teams'`, which marks are of one kind, and that silence stops where a quotation or code is closed.
@@ -72,7 +72,7 @@ Words here begin and end with a chip, or an ASCII letter or digit. Only tested a
 - A typed name begins at an at sign. That's never in code, in an ASCII link that has `://`, or straight after a word, unless the word is a name that counts.
 - Outside code, a name is looked for at every at sign that begins the message, follows a space, or follows a chip and a slash. Other kinds of link, a slash between two names that are both still text, and where a name ends and whose it is, are only tested.
 - Of the names that were found, each whole one with one owner has a chip in the message as it would be sent, and no chip is added for any other mention. Where those chips go is only tested.
-- Picking an offer adds its chip, with at most spaces beside it, and keeps everything outside the name that it replaces. That name begins at the last at sign before the caret, with no chip or line break between. It leaves out any punctuation at its end, but for a bracket, and passes the caret only to finish the same mention's name. Which brackets are the name's own is only tested.
+- Picking an offer adds its chip, with at most spaces beside it, and keeps everything outside the name that it replaces. That name begins at the last at sign before the caret, with no chip or line break between. It leaves out any punctuation at its end, but for a bracket, and passes the caret only to finish the same mention's name. That a name which fits does get replaced, and which brackets are its own, are only tested.
 - Applying an edit leaves every letter and chip outside it as it was. Working out the edit from the text field is only tested.
 - Offers are in order of fit and then recency. Which names fit, and how well, is only tested.
 
