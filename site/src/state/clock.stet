@@ -27,7 +27,9 @@ task keep_time {
 pub fn choose(position: Size) { @chosen = @slots[position] }
 
 // This goes by whole minutes, since `now` is read once a minute, and another tab's may be later.
-pub fn is_ahead(moment: Moment) -> Bool { moment.ms().floor_div(1m.ms()) > @now.ms().floor_div(1m.ms()) }
+pub fn is_ahead(moment: Moment) -> Bool {
+  moment.ms().floor_div(1m.ms()) > @now.ms().floor_div(1m.ms())
+}
 
 // Names a time in the coming 24 hours. When the clocks change, those can have an hour twice, or
 // reach past tomorrow.
