@@ -38,3 +38,10 @@ test "a click on a window doesn't type over the selection" {
   tab.click("Mention web")
   expect message(tab) == "hi _@web_ "
 }
+
+test "a click on a window keeps a whole name that's just been typed" {
+  tab = open_empty()
+  keys(tab, "cc @web")
+  tab.click("Mention Jonas Weber")
+  expect listed(tab, :notified) == ["Chloé Martin", "Dev Malhotra", "Sam Okafor", "Jonas Weber"]
+}
