@@ -1,4 +1,6 @@
 import test_tabs { css }
+import ../directory/groups { Group }
+import ../rules/completion { offers_for }
 import ./steps { keys, listed, message, open_empty }
 
 with test_tabs
@@ -44,4 +46,26 @@ test "a click on a window keeps a whole name that's just been typed" {
   keys(tab, "cc @web")
   tab.click("Mention Jonas Weber")
   expect listed(tab, :notified) == ["Chloé Martin", "Dev Malhotra", "Sam Okafor", "Jonas Weber"]
+}
+
+test "a window only adds, whichever name fits its person and wherever the caret is in it" {
+  set_time_limit(120s)
+  (mark, steps_back) = each(("", 0), (".", 0), ("", 1))
+  tab = open_empty()
+  for group in Group.all {
+    for offer in offers_for(group.name, []) {
+      :person(person) = offer.mention else continue
+      tab.type("Message", "@{group.name}{mark}")
+      for _ in 0..steps_back { tab.press("left") }
+      tab.click("Mention {person.label()}")
+      expect tab.texts(css(".drawing .mention")) == ["@{group.name}", "@{person.label()}"]
+    }
+  }
+}
+
+test "an offer does take the place of a whole name, which may be the start of its own" {
+  tab = open_empty()
+  keys(tab, "@web")
+  tab.click(css(".offer strong", text: "Jonas Weber"))
+  expect message(tab) == "_@Jonas_Weber_ "
 }
