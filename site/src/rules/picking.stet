@@ -3,8 +3,21 @@ import ./completion { fit_of, query_in }
 import ./draft { Draft }
 import ./mention { Mention }
 import ./message { Cell, cell_at }
-import ./typed_names { name_at }
+import ./typed_names { name_at, typed_names, with_name_as }
 import ./zones { zones_of }
+
+// A window or a row of the directory answers no query, so it mustn't replace or split a name that
+// counts for someone else. Those become chips first.
+pub fn with_extra_mention(draft: Draft, mention: Mention) -> Draft {
+  var settled = draft
+  for name in reverse typed_names(draft.cells) {
+    if name.mention() is some(other) and other != mention {
+      settled = with_name_as(settled, name, other)
+    }
+  }
+
+  with_mention(settled, mention)
+}
 
 // Puts a chip at the caret. If the caret is in that mention's name, or only punctuation has been
 // typed since, the chip takes the name's place.

@@ -5,7 +5,7 @@ import ../directory/examples { Example }
 import ../rules/completion { query_in }
 import ../rules/draft { Draft, Edit, edit_between }
 import ../rules/mention { Mention }
-import ../rules/picking { with_mention }
+import ../rules/picking { with_extra_mention, with_mention }
 import ../rules/typed_names { typed_names, with_chips, with_finished_names, zones_with_chips }
 import ../rules/zones { mentions_in }
 
@@ -53,7 +53,9 @@ pub fn follow_input(text: Str, old_caret: Size, caret: Size) {
 
 pub fn follow_selection(from: Size, to: Size) { @draft = @draft.selecting(from, to) }
 
-pub fn add_mention(mention: Mention) { revise(with_mention(@draft, mention)) }
+pub fn pick_offer(mention: Mention) { revise(with_mention(@draft, mention)) }
+
+pub fn add_mention(mention: Mention) { revise(with_extra_mention(@draft, mention)) }
 
 // Makes a change as one step for Undo, and returns the writer to the field.
 pub fn revise(next: Draft) {

@@ -29,7 +29,7 @@ pub view Field(edit choosing_at: Size?) {
   }
 
   live offered = @ranked[..min(@ranked.size, most_offers)].map(offer => offer.mention)
-  live list = combobox.choices(@offered, mode: :in_text, on.pick: writing.add_mention(value))
+  live list = combobox.choices(@offered, mode: :in_text, on.pick: writing.pick_offer(value))
   live active = if @list.is_showing and @list.active is some(at) {
     copy @offered.get(at)
   } else {
