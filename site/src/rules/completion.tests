@@ -60,3 +60,5 @@ test "a bare at sign offers everyone but the writer, with recent contacts first"
   expect everyone[..2] == ["web", "Alex Kim (Infra)"]
   expect everyone.size == 39 + 21 + 1 and not everyone.has("Nadia Haddad")
 }
+
+test "a slip in a surname is forgiven too" { expect offered("carvahlo") == ["Inês Carvalho"] }
