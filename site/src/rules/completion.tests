@@ -62,3 +62,28 @@ test "a bare at sign offers everyone but the writer, with recent contacts first"
 }
 
 test "a slip in a surname is forgiven too" { expect offered("carvahlo") == ["Inês Carvalho"] }
+
+test "any one slip in any word of any name is forgiven" {
+  for mention in alphabetical {
+    for word in plain_spelling(mention.label()).split(' ') {
+      for at in 0..word.size {
+        (before, letter, after) = (word[..at], word[at..at + 1], word[at + 1..])
+        var slips: List<Text> = ["{before}{after}", "{before}q{after}", "{before}q{letter}{after}"]
+        if not after.is_empty() { slips.push("{before}{after[..1]}{letter}{after[1..]}") }
+        for typed in slips.filter(slip => slip.size >= 4) {
+          expect (typed, offered(typed).has(mention.label())) == (typed, true)
+        }
+      }
+    }
+  }
+}
+
+// Enter picks the first offer, so after "Hi @infra," it mustn't be Alex Kim (Infra).
+test "a whole name is offered first, whatever mark follows it and whoever is recent" {
+  mark = each("", ".", ",", ":", "!", ")", "\"")
+  for mention in alphabetical {
+    others = alphabetical.filter(other => other != mention)
+    first = offered(mention.label() + mark, others).first() else continue
+    expect first == mention.label()
+  }
+}
