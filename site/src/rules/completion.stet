@@ -5,7 +5,7 @@ import ./draft { Draft }
 import ./field_text { text_of }
 import ./links { is_in_link }
 import ./mention { Mention, all_mentions }
-import ./message { Cell, cell_at }
+import ./message { Cell, cell_at, letters }
 import ./zones { Zone }
 
 pub const longest_name = all_mentions.map(mention => mention.label().char_count()).max() else 0
@@ -44,21 +44,30 @@ pub type Fit = exact | word_start | inside | misspelled
 
 pub fn fit_of(typed: Str, mention: Mention) -> Fit? {
   (query, name) = (plain_spelling(typed), plain_spelling(mention.label()))
-  if query == name { return :exact }
-  if " {name}".contains(" {query}") { return :word_start }
-  if query.size > 1 and not query.has(' ') and name.replace(" ", "").contains(query) {
-    return :inside
-  }
-
+  if fit_as_spelled(query, name) is some(fit) { return fit }
   last_word = query.cut_last(' ').1 else query
   if last_word.size < shortest_misspelling { return none }
   for at in 0..name.size {
-    if (at == 0 or name[at] == ' ') and nearly_begins(name.bytes[at..], query) {
-      return :misspelled
+    if (at == 0 or name[at - 1] == ' ') and nearly_begins(name.bytes[at..], query) {
+      // The comma in "@infra," doesn't make it a worse spelling.
+      return fit_as_spelled(without_last_marks(query), name) else Fit.misspelled
     }
   }
 
   none
+}
+
+fn fit_as_spelled(query: Str, name: Str) -> Fit? {
+  if query == name { return :exact }
+  if " {name}".contains(" {query}") { return :word_start }
+  is_inside = query.size > 1 and not query.has(' ') and name.replace(" ", "").contains(query)
+  if is_inside { :inside } else { none }
+}
+
+fn without_last_marks(text: Str) -> Text {
+  cells = letters(text)
+  last = cells.find_last_where(cell => cell.is_in_word()) else return text
+  text_of(cells[..last + 1])
 }
 
 fn plain_spelling(text: Str) -> Text { fold(text).replace("(", "").replace(")", "") }
