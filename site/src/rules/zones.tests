@@ -153,3 +153,8 @@ test "whatever is fenced, or has > before each line, is silent" (cells: List<Cel
   lines = cells.flat_map(cell => if cell.is_letter('\n') { written("\n> ") } else { [cell] })
   expect mentions_in(written("> ") + lines).spoken.is_empty()
 }
+
+test "a possessive of code or of an abbreviation opens no quotation" {
+  expect spoken("`checkout`'s tests fail. [priya] please check the users' carts") == "Priya Nair"
+  expect spoken("Acme Inc.'s bill is late. [priya] please see 'overdue'") == "Priya Nair"
+}
