@@ -9,6 +9,11 @@ table Phrase  | spelling: Str {
   question    | "can # look?"
   contraction | "it's for #, isn’t it"
   possessive  | "#'s turn"
+  of_code     | "the `cart`'s owner is #"
+  of_symbols  | "C++'s build is with #"
+  of_brackets | "Ellis (brand)' copy is with #"
+  of_a_pick   | "# 's turn"
+  verbed      | "we `grep`'d it for #"
   inches      | `the 27" screen is with #`
   curly_inch  | "# has a 24” one"
   plural      | "the teams' plans are with #"
@@ -52,7 +57,10 @@ fn check(parts: [(Wrapping, Phrase, Joint)]) {
   var text = "", meant = List<Text>()
   for at, (wrapping, phrase, joint) in parts {
     person = Person.all[at]
-    words = phrase.spelling.replace("#", "[{person.name}]")
+    var words = phrase.spelling.replace("#", "[{person.name}]")
+
+    // Code doesn't nest.
+    if wrapping is :span | :after_stray { words = words.replace("`", "*") }
     text.add("{wrapping.opening}{words}{wrapping.closing}{joint.spelling}")
     if wrapping is :bare | :brackets { meant.push(person.label()) }
   }
