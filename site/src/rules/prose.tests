@@ -11,7 +11,6 @@ table Phrase  | spelling: Str {
   possessive  | "#'s turn"
   of_code     | "the `cart`'s owner is #"
   of_symbols  | "C++'s build is with #"
-  of_brackets | "Ellis (brand)' copy is with #"
   of_a_pick   | "# 's turn"
   verbed      | "we `grep`'d it for #"
   inches      | `the 27" screen is with #`

@@ -73,6 +73,9 @@ fn Marks.quotation_end(self, cells: [Cell], zones: [Zone], start: Size, is_neste
   sure = @partner(cells, zones, start)
   if sure is some(at) and @role(cells, at) == :closes { return at + 1 }
   if is_nested or role == :prefix { return none }
+
+  // The mark in `items`' faces backward, and is too unlikely a start to pair with a suffix.
+  if self == :single and role == :closes { return (try sure) + 1 }
   if self == :curly and Marks.double.partner(cells, zones, start) is not none { return none }
   if (@partner(cells, zones, start, counts_suffixes: true) else sure) is some(at) { return at + 1 }
   if not @is_lenient { return none }
@@ -197,12 +200,15 @@ const clipped_words: List<Text> = [
   "bout", "cause", "cos", "cuz", "em", "kay", "n", "round", "sup", "til", "till", "tis", "twas",
 ]
 
-// As in 'til, '90s and l'@web.
+const endings: List<Text> = ["d", "ed", "ing", "ll", "s"]
+
+// As in 'til, '90s, l'@web and C++'s. A pick leaves a space between its chip and an 's.
 fn is_prefix(cells: [Cell], at: Size) -> Bool {
   if side_before(cells, at) == :word { return true }
   rest = cells[at + 1..]
   word =
     text_of(rest[..rest.find_where(cell => not cell.is_in_word()) else rest.size]).lower_ascii()
+  if word == "s" or (side_before(cells, at) == :punctuation and endings.has(word)) { return true }
   year = word.strip_suffix("s") else word
   clipped_words.has(word) or (year.size == 2 and year.parse_digits(10) is not none)
 }

@@ -158,3 +158,8 @@ test "a possessive of code or of an abbreviation opens no quotation" {
   expect spoken("`checkout`'s tests fail. [priya] please check the users' carts") == "Priya Nair"
   expect spoken("Acme Inc.'s bill is late. [priya] please see 'overdue'") == "Priya Nair"
 }
+
+test "an apostrophe that ends code or a bracket doesn't pair with a possessive" {
+  owner = each("`items`'", "Ellis (brand)'")
+  expect spoken("{owner} copy is late. [priya] please check the teams' plans") == "Priya Nair"
+}
