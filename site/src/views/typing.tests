@@ -260,3 +260,13 @@ test "an offer's effect leaves out the name that it would replace, and no other"
   expect tab.texts(css(".offer strong")) == ["web", "Jonas Weber"]
   expect tab.texts(css(".effect")) == ["+3 notified", "Already notified"]
 }
+
+test "a name that's picked just before a closing mark is only quoted, as its offer said" {
+  tab = open_empty()
+  tab.paste("Message", "»ask «")
+  tab.press("left")
+  keys(tab, "@priya")
+  expect tab.texts(css(".effect")) == ["Only quoted"]
+  tab.press("enter")
+  expect send(tab) == "Notified nobody"
+}
