@@ -11,7 +11,6 @@ table Phrase  | spelling: Str {
   possessive  | "#'s turn"
   of_code     | "the `cart`'s owner is #"
   of_symbols  | "C++'s build is with #"
-  of_a_pick   | "# 's turn"
   verbed      | "we `grep`'d it for #"
   inches      | `the 27" screen is with #`
   curly_inch  | "# has a 24” one"
@@ -51,12 +50,13 @@ table Joint | spelling: Str {
 
 type Parts = List<(Wrapping, Phrase, Joint)> where it.size <= 8
 
-// Each part mentions a different person.
-fn check(parts: [(Wrapping, Phrase, Joint)]) {
+// Each part mentions a different person. A chip that `is_picked` has a space after it.
+fn check(parts: [(Wrapping, Phrase, Joint)], is_picked: Bool) {
   var text = "", meant = List<Text>()
   for at, (wrapping, phrase, joint) in parts {
     person = Person.all[at]
-    var words = phrase.spelling.replace("#", "[{person.name}]")
+    chip = if is_picked { "[{person.name}] " } else { "[{person.name}]" }
+    var words = phrase.spelling.replace("#", chip).replace("  ", " ")
 
     // Code doesn't nest.
     if wrapping is :span | :after_stray { words = words.replace("`", "*") }
@@ -68,15 +68,22 @@ fn check(parts: [(Wrapping, Phrase, Joint)]) {
   expect (text, spoken) == (text, meant)
 }
 
-test "of any phrases, just those outside quotations and code are spoken" (parts: Parts) {
-  check(parts)
+test "of any phrases, just those outside quotations and code are spoken" (
+  parts: Parts,
+  is_picked: Bool,
+) {
+  check(parts, is_picked)
 }
 
 test "any phrase is silent in each of two wrappings, and spoken between them" {
+  is_picked = each(false, true)
   for first in Wrapping.all {
     for second in Wrapping.all {
       for phrase in Phrase.all {
-        check([(first, phrase, :comma), (:bare, phrase, :space), (second, phrase, :space)])
+        check(
+          [(first, phrase, :comma), (:bare, phrase, :space), (second, phrase, :space)],
+          is_picked,
+        )
       }
     }
   }

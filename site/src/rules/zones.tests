@@ -24,7 +24,7 @@ test "an open fence runs to the end, but a lone backtick or quotation mark does 
 
 test "a stray backtick neither exposes later code nor silences what's between" {
   stray = each("a ` b\n\n", "a `b\n \n", "it`s down\n", "it`s down, ")
-  expect spoken("{stray}[ios] run `page [priya]` [web]") == "ios web"
+  expect spoken("{stray}[ios] run `page [priya]{each("", " ")}` [web]") == "ios web"
 }
 
 test "code can run over a line break, but not into another paragraph" {
