@@ -1,5 +1,5 @@
 // Where code that begins at a position ends, if any does begin there.
-import ./message { Cell, begins_line, cell_at, ends_line, has_gap_before, line_end }
+import ./message { Cell, begins_line, cell_at, trails_a_pick, ends_line, has_gap_before, line_end }
 import ./silence { are_backticks_in_a_paragraph, is_at, is_triple, is_within_line }
 
 const fence_size = 3
@@ -47,7 +47,9 @@ pub fn snug_span_end(cells: [Cell], start: Size) -> Size? {
   if opening == 0 or opening >= fence_size or not has_gap_before(cells, start) { return none }
   inside = start + opening
   close = inside + try cells[inside..].find_where(cell => cell is :letter('`' | '\n'))
-  if cells[inside].is_space() or has_gap_before(cells, close) { return none }
+  if cells[inside].is_space() { return none }
+  is_picked = cells[inside].is_wordlike() and trails_a_pick(cells, close, close + opening)
+  if has_gap_before(cells, close) and not is_picked { return none }
   if backticks_at(cells, close) == opening { close + opening } else { none }
 }
 

@@ -27,6 +27,8 @@ pub fn Cell.is_in_word(self) -> Bool {
   }
 }
 
+pub fn Cell.is_wordlike(self) -> Bool { @is_in_word() or self is :chip(_) }
+
 pub fn is_blank(cells: [Cell]) -> Bool { cells.all(cell => cell.is_space()) }
 
 // The cell at a position, where a message has a line break beyond each of its ends.
@@ -58,4 +60,15 @@ fn Cell.is_indent(self) -> Bool { @is_space() and not @is_letter('\n') }
 pub fn has_gap_before(cells: [Cell], at: Size) -> Bool {
   previous = cell_at(cells, at - 1)
   previous.is_space() or previous is :letter('(' | '[' | ':')
+}
+
+// A pick leaves a space after its chip, so a closing mark that comes next can't hug it. This says
+// whether the mark from `start` up to `end` stands there, and leads into no word.
+pub fn trails_a_pick(cells: [Cell], start: Size, end: Int) -> Bool {
+  next = cell_at(cells, end)
+  is_pause = next is :letter(',' | '.' | ';' | ':' | '!' | '?' | ')')
+    and cell_at(cells, end + 1).is_space()
+  cell_at(cells, start - 2) is :chip(_)
+    and cell_at(cells, start - 1).is_letter(' ')
+    and (next.is_space() or is_pause)
 }

@@ -1,6 +1,6 @@
 // Where a quotation that begins at a position ends, if one does begin there.
 import ./field_text { text_of }
-import ./message { Cell, cell_at, has_gap_before }
+import ./message { Cell, cell_at, trails_a_pick, has_gap_before }
 import ./silence { may_be_a_pair }
 import ./zones { Zone }
 
@@ -72,7 +72,9 @@ fn Marks.quotation_end(self, cells: [Cell], zones: [Zone], start: Size, is_neste
   // A suffix closes a quotation only if no surer mark is left to do it.
   sure = @partner(cells, zones, start)
   if sure is some(at) and @role(cells, at) == :closes { return at + 1 }
-  if is_nested or role == :prefix { return none }
+  if is_nested { return none }
+  if sure is some(at) and @closes_a_pick(cells, zones, at) { return at + 1 }
+  if role == :prefix { return none }
 
   // The mark in `items`' faces backward, and is too unlikely a start to pair with a suffix.
   if self == :single and role == :closes { return (try sure) + 1 }
@@ -86,6 +88,13 @@ fn Marks.quotation_end(self, cells: [Cell], zones: [Zone], start: Size, is_neste
   }
 
   none
+}
+
+// A mark after a pick faces neither way, so it's sure to close only if it opens no padded quotation.
+fn Marks.closes_a_pick(self, cells: [Cell], zones: [Zone], at: Size) -> Bool {
+  if not trails_a_pick(cells, at, at + 1) { return false }
+  next = @partner(cells, zones, at) else return true
+  @role(cells, next) == :either and side_after(cells, next) != :gap
 }
 
 // Two marks with nothing between them that's surely a mark of their kind.
@@ -153,6 +162,10 @@ pub fn Marks.role(self, cells: [Cell], at: Size) -> Role {
   }
 
   // These open a quotation in one language and close it in another.
+  if cells[at] is :letter('“' | '‘') and trails_a_pick(cells, at, at + 1) {
+    return if can_close { :closes } else { :text }
+  }
+
   is_two_way = cells[at] is :letter('“' | '‘' | '«' | '»' | '‹' | '›')
   if can_open and not (is_two_way and before != :gap and after == :gap) { return :opens }
   if can_close and not (is_two_way and before == :gap and after == :word) { return :closes }
@@ -176,7 +189,7 @@ fn Marks.can_close(self, cells: [Cell], at: Size) -> Bool {
   if not @closing.has(mark) { return false }
   match mark {
     '\'' | '’' => not cell_at(cells, at + 1).is_in_word()
-    '«' | '‹' => side_before(cells, at) != :gap
+    '«' | '‹' => side_before(cells, at) != :gap or trails_a_pick(cells, at, at + 1)
     else => true
   }
 }
@@ -186,14 +199,14 @@ type Side = gap | punctuation | word
 
 fn side_before(cells: [Cell], at: Size) -> Side {
   if has_gap_before(cells, at) { return :gap }
-  if is_wordlike(cell_at(cells, at - 1)) { :word } else { :punctuation }
+  if cell_at(cells, at - 1).is_wordlike() { :word } else { :punctuation }
 }
 
 fn side_after(cells: [Cell], at: Size) -> Side {
   next = cell_at(cells, at + 1)
   if next.is_space() or next is :letter(',' | ';' | ':' | '!' | '?' | ')' | ']') { return :gap }
   if next.is_letter('.') and cell_at(cells, at + 2).is_space() { return :gap }
-  if is_wordlike(next) { :word } else { :punctuation }
+  if next.is_wordlike() { :word } else { :punctuation }
 }
 
 const clipped_words: List<Text> = [
@@ -224,5 +237,3 @@ fn is_suffix(cells: [Cell], at: Size) -> Bool {
 }
 
 fn is_digit(cell: Cell) -> Bool { cell is :letter('0'..='9') }
-
-fn is_wordlike(cell: Cell) -> Bool { cell.is_in_word() or cell is :chip(_) }

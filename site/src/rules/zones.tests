@@ -163,3 +163,9 @@ test "an apostrophe that ends code or a bracket doesn't pair with a possessive" 
   owner = each("`items`'", "Ellis (brand)'")
   expect spoken("{owner} copy is late. [priya] please check the teams' plans") == "Priya Nair"
 }
+
+test "a padded quotation still opens after a chip" {
+  before = each("", `"room 4" `, "'the keys' ", "back 'til Friday ", `a 27" `)
+  text = each(`" [web] "`, "' [web] '", `" [web] go "`, "' [web] go '", "« [web] »", "` [web] `")
+  expect spoken("{before}[ux] {text} [ios]") == "ux ios"
+}
