@@ -169,3 +169,7 @@ test "a padded quotation still opens after a chip" {
   text = each(`" [web] "`, "' [web] '", `" [web] go "`, "' [web] go '", "« [web] »", "` [web] `")
   expect spoken("{before}[ux] {text} [ios]") == "ux ios"
 }
+
+test "three backticks in a sentence don't take the next fence's opening line" {
+  expect spoken("Put ``` around it, like so:\n```\npage [priya]\n```\n[ios]") == "ios"
+}
