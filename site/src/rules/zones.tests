@@ -170,6 +170,19 @@ test "a padded quotation still opens after a chip" {
   expect spoken("{before}[ux] {text} [ios]") == "ux ios"
 }
 
+test "every block is silent and the text after it is spoken, whatever talk of backticks comes first" {
+  var text = each("", "a ``` b\n", "a (```) b\n\n", "a \"```\" b\n", "a ``` b\nc ``` d\n")
+  text.add(each("```\n[priya]\n```", "```js\n[priya]\n```", "````\n[priya]\n````"))
+  text.add("\n[ios]\n")
+  text.add(each("", "```\n[priya]\n```", "see ``` x\n[priya]\n```", "```[priya]```"))
+  expect spoken("{text}\n[web]") == "ios web"
+}
+
+test "a fence can still open in the middle of a line" {
+  block = "run ```{each("", " x", "x")}\n[priya]\n```\n"
+  expect spoken("{block}[ios] {each("", block)}[web]") == "ios web"
+}
+
 test "three backticks in a sentence don't take the next fence's opening line" {
   expect spoken("Put ``` around it, like so:\n```\npage [priya]\n```\n[ios]") == "ios"
 }
