@@ -32,11 +32,25 @@ pub fn fence_end(cells: [Cell], start: Size) -> Size? {
     closing = backticks_at(cells, at)
     if closing < opening { continue }
     (is_first, is_last) = (begins_line(cells, at), ends_line(cells, at + closing))
-    if at < first_line_end or (is_first and is_last) { return at + closing }
+    if at < first_line_end { return at + closing }
+    if is_first and is_last { return if gives_way(cells, start, at) { at - 1 } else { at + closing } }
     if loose_end is none and (is_first or is_last) { loose_end = at + closing }
   }
 
   loose_end else cells.size
+}
+
+// Backticks in the middle of a sentence may only be talk of a fence. So they stop short of the line
+// at `next` if the fences from there on pair up without them.
+fn gives_way(cells: [Cell], start: Size, next: Size) -> Bool {
+  require start < cells.size
+  if begins_line(cells, start) or ends_line(cells, start + backticks_at(cells, start)) { return false }
+  var fences = 0
+  for at in next..cells.size {
+    if backticks_at(cells, at) >= fence_size { fences += 1 }
+  }
+
+  fences % 2 == 0
 }
 
 // Backticks that hug some words on one line are a pair, whatever stray ones come before them.
