@@ -186,3 +186,11 @@ test "a fence can still open in the middle of a line" {
 test "three backticks in a sentence don't take the next fence's opening line" {
   expect spoken("Put ``` around it, like so:\n```\npage [priya]\n```\n[ios]") == "ios"
 }
+
+test "a block between triple marks is a quotation" {
+  expect spoken("She wrote:\n\"\"\"\nask [priya]\n\"\"\"\n[ios]") == "ios"
+}
+
+test "a Korean particle can follow a closing single mark" {
+  expect spoken("'[priya] 확인'이라고 [ios]") == "ios"
+}
