@@ -20,25 +20,32 @@ table Phrase  | spelling: Str {
   comparison  | "2 > 1 says #"
 }
 
-table Wrapping | opening: Str       | closing: Str {
-  bare         | ""                 | ""
-  brackets     | "("                | ")"
-  straight     | `"`                | `"`
-  single       | "'"                | "'"
-  curly        | "“"                | "”"
-  curly_single | "‘"                | "’"
-  mixed        | "“"                | `"`
-  unspaced     | `said"`            | `"`
-  german       | "„"                | "“"
-  angled       | "«"                | "»"
-  french       | "« "               | " »"
-  inward       | "»"                | "«"
-  corner       | "「"               | "」"
-  span         | "`"                | "`"
-  wide_span    | "`` ` "            | " ``"
-  after_stray  | "`\n\n` "          | " `"
-  quoted_line  | "\n> \"` "         | "\n"
-  fence        | "\n```\n“ ``` b\n" | "\n```\n"
+table Wrapping  | opening: Str       | closing: Str {
+  bare          | ""                 | ""
+  brackets      | "("                | ")"
+  straight      | `"`                | `"`
+  single        | "'"                | "'"
+  curly         | "“"                | "”"
+  curly_single  | "‘"                | "’"
+  mixed         | "“"                | `"`
+  unspaced      | `said"`            | `"`
+  german        | "„"                | "“"
+  angled        | "«"                | "»"
+  french        | "« "               | " »"
+  inward        | "»"                | "«"
+  corner        | "「"               | "」"
+  small_corner  | "｢"                | "｣"
+  wide          | "\u{ff02}"         | "\u{ff02}"
+  primes        | "\u{301d}"         | "\u{301f}"
+  korean        | "'"                | " 확인'이라고"
+  chinese       | "他说‘"            | "’好"
+  triple        | "\"\"\"\n"         | "\n\"\"\""
+  triple_single | "'''\n"            | "\n'''"
+  span          | "`"                | "`"
+  wide_span     | "`` ` "            | " ``"
+  after_stray   | "`\n\n` "          | " `"
+  quoted_line   | "\n> \"` "         | "\n"
+  fence         | "\n```\n“ ``` b\n" | "\n```\n"
 }
 
 table Joint | spelling: Str {
