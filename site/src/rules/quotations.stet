@@ -6,25 +6,29 @@ import ./zones { Zone }
 
 // The lenient kinds let a straight mark pair with a curly one, since pasting and autocorrect mix
 // them, and forgive a missing closing mark. The others need their own partner.
-pub table Marks | opening: List<Char> | closing: List<Char> | is_lenient: Bool {
-  double        | ['"', '“']          | ['"', '”']          | true
-  single        | ['\'', '‘']         | ['\'', '’']         | true
-  low           | ['„']               | ['“', '”', '"']     | true
-  angled        | ['«']               | ['»']               | true
-  corner        | ['「']              | ['」']              | true
-  curly         | ['“']               | ['”']               | false
-  german        | ['„']               | ['“']               | false
-  german_single | ['‚']               | ['‘']               | false
-  swedish       | ['”']               | ['”']               | false
-  angled_single | ['‹']               | ['›']               | false
-  inward        | ['»']               | ['«']               | false
-  inward_single | ['›']               | ['‹']               | false
-  hollow_corner | ['『']              | ['』']              | false
+pub table Marks | opening: List<Char> | closing: List<Char>      | is_lenient: Bool {
+  double        | ['"', '“']          | ['"', '”']               | true
+  single        | ['\'', '‘']         | ['\'', '’']              | true
+  low           | ['„']               | ['“', '”', '"']          | true
+  angled        | ['«']               | ['»']                    | true
+  corner        | ['「']              | ['」']                   | true
+  curly         | ['“']               | ['”']                    | false
+  german        | ['„']               | ['“']                    | false
+  german_single | ['‚']               | ['‘']                    | false
+  swedish       | ['”']               | ['”']                    | false
+  angled_single | ['‹']               | ['›']                    | false
+  inward        | ['»']               | ['«']                    | false
+  inward_single | ['›']               | ['‹']                    | false
+  hollow_corner | ['『']              | ['』']                   | false
+  small_corner  | ['｢']               | ['｣']                    | false
+  primes        | ['\u{301d}']        | ['\u{301e}', '\u{301f}'] | false
+  wide          | ['\u{ff02}']        | ['\u{ff02}']             | false
 }
 
 // This lets a search pass quickly over the letters that are in no row of the table.
 fn is_quotation_mark(cell: Cell) -> Bool {
   cell is :letter('"' | '\'' | '«' | '»' | '‹' | '›' | '‘'..='„' | '「'..='』')
+    or cell is :letter('\u{301d}'..='\u{301f}' | '｢' | '｣' | '\u{ff02}')
 }
 
 // What a mark looks like, from the letters on each side of it.
@@ -49,12 +53,45 @@ pub fn farthest_end(cells: [Cell], zones: [Zone], start: Size, is_nested: Bool) 
   claim result == 0 or may_be_a_pair(cells, start, result - 1)
 
   if not is_quotation_mark(cells[start]) { return 0 }
-  var end: Size = 0
+  var end: Size = if is_nested { 0 } else { triple_end(cells, zones, start) else 0 }
   for marks in Marks.all {
     end = max(end, marks.quotation_end(cells, zones, start, is_nested) else 0)
   }
 
   end
+}
+
+// Three straight marks in a row are closed by the next three.
+fn triple_end(cells: [Cell], zones: [Zone], start: Size) -> Size? {
+  require start < cells.size == zones.size
+  claim if result is some(end) { may_be_a_pair(cells, start, end - 1) }
+
+  mark = cells[start]
+  if not has_three(cells, start, mark) { return none }
+  for at in start + 3..cells.size {
+    if zones[at] == :plain
+        and has_three(cells, at, mark)
+        and not cell_at(cells, at + 3).is_in_word() {
+      return at + 3
+    }
+  }
+
+  none
+}
+
+// With a gap on each side, three marks are one, and none of them pairs by itself.
+fn is_in_lone_triple(cells: [Cell], at: Size) -> Bool {
+  mark = cell_at(cells, at)
+  var start: Int = at
+  if cell_at(cells, start - 1) == mark { start -= 1 }
+  if cell_at(cells, start - 1) == mark { start -= 1 }
+  has_three(cells, start, mark)
+    and cell_at(cells, start - 1).is_space()
+    and side_after(cells, start + 2) == :gap
+}
+
+fn has_three(cells: [Cell], at: Int, mark: Cell) -> Bool {
+  mark is :letter('"' | '\'') and cell_at(cells, at) == mark and cell_at(cells, at + 1) == mark and cell_at(cells, at + 2) == mark
 }
 
 fn Marks.quotation_end(self, cells: [Cell], zones: [Zone], start: Size, is_nested: Bool) -> Size? {
@@ -90,7 +127,8 @@ fn Marks.quotation_end(self, cells: [Cell], zones: [Zone], start: Size, is_neste
   none
 }
 
-// A mark after a pick faces neither way, so it's sure to close only if it opens no padded quotation.
+// A mark after a pick faces neither way, so it's sure to close only if it opens no padded
+// quotation.
 fn Marks.closes_a_pick(self, cells: [Cell], zones: [Zone], at: Size) -> Bool {
   if not trails_a_pick(cells, at, at + 1) { return false }
   next = @partner(cells, zones, at) else return true
@@ -174,7 +212,7 @@ pub fn Marks.role(self, cells: [Cell], at: Size) -> Role {
 
 fn Marks.can_open(self, cells: [Cell], at: Size) -> Bool {
   :letter(mark) = cells[at] else return false
-  if not @opening.has(mark) { return false }
+  if not @opening.has(mark) or is_in_lone_triple(cells, at) { return false }
   is_before_chip = cell_at(cells, at + 1) is :chip(_)
   match mark {
     '\'' => side_before(cells, at) != :word or is_before_chip
@@ -186,9 +224,9 @@ fn Marks.can_open(self, cells: [Cell], at: Size) -> Bool {
 
 fn Marks.can_close(self, cells: [Cell], at: Size) -> Bool {
   :letter(mark) = cells[at] else return false
-  if not @closing.has(mark) { return false }
+  if not @closing.has(mark) or is_in_lone_triple(cells, at) { return false }
   match mark {
-    '\'' | '’' => not cell_at(cells, at + 1).is_in_word()
+    '\'' | '’' => not takes_apostrophe(cell_at(cells, at + 1))
     '«' | '‹' => side_before(cells, at) != :gap or trails_a_pick(cells, at, at + 1)
     else => true
   }
@@ -217,7 +255,8 @@ const endings: List<Text> = ["d", "ed", "ing", "ll", "s"]
 
 // As in 'til, '90s, l'@web and C++'s. A pick leaves a space between its chip and an 's.
 fn is_prefix(cells: [Cell], at: Size) -> Bool {
-  if side_before(cells, at) == :word { return true }
+  previous = cell_at(cells, at - 1)
+  if takes_apostrophe(previous) or previous is :chip(_) { return true }
   rest = cells[at + 1..]
   word =
     text_of(rest[..rest.find_where(cell => not cell.is_in_word()) else rest.size]).lower_ascii()
@@ -234,6 +273,11 @@ fn is_suffix(cells: [Cell], at: Size) -> Bool {
   if cells[at] is :letter('"' | '”') { return is_digit(last) }
   is_clipped = last.is_letter('n') and cell_at(cells, at - 2) is :letter('i' | '\'' | '‘' | '’')
   cells[at] is :letter('\'' | '’') and (is_digit(last) or last is :letter('s' | 'S') or is_clipped)
+}
+
+// Chinese, Japanese and Korean have no apostrophes, and need no space after a quotation.
+fn takes_apostrophe(cell: Cell) -> Bool {
+  cell.is_in_word() and cell is not :letter('\u{2e80}'..='\u{d7af}')
 }
 
 fn is_digit(cell: Cell) -> Bool { cell is :letter('0'..='9') }
