@@ -139,3 +139,10 @@ test "so it is for any two people, alone or with a crowd" {
     }
   }
 }
+
+test "a suggestion doesn't make a quotation of another mention" {
+  cells = written("[wren]' copy needs [web] and [payments]' plan, says [hana]")
+  reworded = suggestion_for(cells, all_awake(:launch))?.cells else cells
+  expect mentions_in(cells).spoken.has(:group(:web))
+    and mentions_in(reworded).spoken.has(:group(:web))
+}
