@@ -33,7 +33,10 @@ pub fn fence_end(cells: [Cell], start: Size) -> Size? {
     if closing < opening { continue }
     (is_first, is_last) = (begins_line(cells, at), ends_line(cells, at + closing))
     if at < first_line_end { return at + closing }
-    if is_first and is_last { return if gives_way(cells, start, at) { at - 1 } else { at + closing } }
+    if is_first and is_last {
+      return if gives_way(cells, start, at) { at - 1 } else { at + closing }
+    }
+
     if loose_end is none and (is_first or is_last) { loose_end = at + closing }
   }
 
@@ -44,7 +47,11 @@ pub fn fence_end(cells: [Cell], start: Size) -> Size? {
 // at `next` if the fences from there on pair up without them.
 fn gives_way(cells: [Cell], start: Size, next: Size) -> Bool {
   require start < cells.size
-  if begins_line(cells, start) or ends_line(cells, start + backticks_at(cells, start)) { return false }
+
+  if begins_line(cells, start) or ends_line(cells, start + backticks_at(cells, start)) {
+    return false
+  }
+
   var fences = 0
   for at in next..cells.size {
     if backticks_at(cells, at) >= fence_size { fences += 1 }

@@ -66,8 +66,8 @@ pub fn has_gap_before(cells: [Cell], at: Size) -> Bool {
 // whether the mark from `start` up to `end` stands there, and leads into no word.
 pub fn trails_a_pick(cells: [Cell], start: Size, end: Int) -> Bool {
   next = cell_at(cells, end)
-  is_pause = next is :letter(',' | '.' | ';' | ':' | '!' | '?' | ')')
-    and cell_at(cells, end + 1).is_space()
+  is_pause =
+    next is :letter(',' | '.' | ';' | ':' | '!' | '?' | ')') and cell_at(cells, end + 1).is_space()
   cell_at(cells, start - 2) is :chip(_)
     and cell_at(cells, start - 1).is_letter(' ')
     and (next.is_space() or is_pause)

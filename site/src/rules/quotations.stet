@@ -91,7 +91,10 @@ fn is_in_lone_triple(cells: [Cell], at: Size) -> Bool {
 }
 
 fn has_three(cells: [Cell], at: Int, mark: Cell) -> Bool {
-  mark is :letter('"' | '\'') and cell_at(cells, at) == mark and cell_at(cells, at + 1) == mark and cell_at(cells, at + 2) == mark
+  mark is :letter('"' | '\'')
+    and cell_at(cells, at) == mark
+    and cell_at(cells, at + 1) == mark
+    and cell_at(cells, at + 2) == mark
 }
 
 fn Marks.quotation_end(self, cells: [Cell], zones: [Zone], start: Size, is_nested: Bool) -> Size? {

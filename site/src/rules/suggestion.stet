@@ -28,6 +28,11 @@ pub fn suggestion_for(cells: [Cell], setting: Setting) -> Suggestion? {
     found.audience == Audience(mentions_in(found.cells), setting)
   }
 
+  // The new wording silences no other mention, and brings none out of a quotation or code.
+  claim if result is some(found) {
+    keeps_others(cells, found.cells, found.replaced, found.group)
+  }
+
   // Trading a wide group for a smaller one never interrupts more people.
   claim if result is some(found) and found.replaced.any(is_crowd) {
     found.audience.count(:notified) <= before.count(:notified)
@@ -76,6 +81,14 @@ pub spec fn would_do(group: Group, cells: [Cell], setting: Setting) -> Bool {
     and every person: Person {
       if is_named(person, spoken) { after.outcome(person) == before.outcome(person) }
     }
+}
+
+spec fn keeps_others(before: [Cell], after: [Cell], replaced: [Mention], group: Group) -> Bool {
+  every other: Mention {
+    if other != :group(group) and not replaced.has(other) {
+      mentions_in(after).spoken.has(other) == mentions_in(before).spoken.has(other)
+    }
+  }
 }
 
 spec fn is_named(person: Person, spoken: [Mention]) -> Bool {
