@@ -59,6 +59,9 @@ pub fn suggestion_for(cells: [Cell], setting: Setting) -> Suggestion? {
     reworded = with_group(cells, replaced, group)
     audience = Audience(mentions_in(reworded), setting)
 
+    // Quotation marks can pair differently once a chip beside one has become text.
+    if not changes_only(replaced, group, cells, reworded) { continue }
+
     // Someone who has muted the group would be lost by the change.
     if named.any(person => audience.outcome(person) != current.outcome(person)) { continue }
     if replaced.any(is_crowd) and not is_narrower(audience, current) { continue }
@@ -73,6 +76,7 @@ pub spec fn would_do(group: Group, cells: [Cell], setting: Setting) -> Bool {
   if any person: Person { is_named(person, spoken) and not group.has(person) } { return false }
   replaced = replaced_by(group, spoken, setting.roster)
   if replaced.is_empty() { return false }
+  if not keeps_others(cells, with_group(cells, replaced, group), replaced, group) { return false }
   before = Audience(mentions_in(cells), setting)
   after = Audience(mentions_in(with_group(cells, replaced, group)), setting)
   spared_now = before.count(:notified) - after.count(:notified)
@@ -132,6 +136,14 @@ fn replaced_by(group: Group, spoken: [Mention], roster: Roster) -> List<Mention>
 
   // A group of mostly other people would be a shorter way to write it, but a louder one.
   if size <= 2 * named.size { named.map(person => Mention.person(person)) } else { [] }
+}
+
+fn changes_only(replaced: [Mention], group: Group, before: [Cell], after: [Cell]) -> Bool {
+  claim result == keeps_others(before, after, replaced, group)
+
+  (was, now) = (mentions_in(before).spoken, mentions_in(after).spoken)
+  was.all(it => now.has(it) or replaced.has(it) or it == :group(group))
+    and now.all(it => was.has(it) or replaced.has(it) or it == :group(group))
 }
 
 // It has to trouble fewer people at some hour, and no more of them at this one.
