@@ -60,3 +60,9 @@ test "a group in place of names says whom it adds" {
   keys(tab, "@priya\n@tomas\n")
   expect tab.has_text(css(".smaller"), "it would notify 3 people, not 2. That adds Jonas Weber.")
 }
+
+test "a word that's nobody's name doesn't hide the question about a namesake" {
+  tab = open_empty()
+  tab.paste("Message", "meet @3pm, @Alex Kim ok")
+  expect tab.texts(css(".loose button")) == ["@Alex Kim (Infra)", "@Alex Kim (UX)"]
+}
