@@ -66,3 +66,24 @@ test "a word that's nobody's name doesn't hide the question about a namesake" {
   tab.paste("Message", "meet @3pm, @Alex Kim ok")
   expect tab.texts(css(".loose button")) == ["@Alex Kim (Infra)", "@Alex Kim (UX)"]
 }
+
+test "each name that's left as text gets its own warning, in any order" {
+  names = ["@3pm", "w/@ios", "@priya", "@Alex Kim"]
+  tab = open_empty()
+  for first in names {
+    for second in names {
+      tab.type("Message", "{first} and {second}, not \"@tess\", please")
+      expect tab.texts(css(".loose strong")) == [first, second].map(
+        name => "{name.replace("w/", "")} is only text, so it notifies no one."
+      )
+    }
+  }
+}
+
+test "many warnings leave the suggestion and Send on the screen" {
+  tab = open_empty()
+  tab.resize(1280, 800)
+  tab.paste("Message", "@engineering @Priya Nair {"@sam ".repeat(20)}please")
+  expect tab.bounding_box(css(".smaller")).y > 0.0
+  expect tab.bounding_box(css(".composer .primary")).y < 760.0
+}
