@@ -1,4 +1,5 @@
-.hints { display: grid; gap: 8px; }
+.hints, .warnings { display: grid; gap: 8px; }
+.warnings { max-height: 26dvh; overflow-y: auto; }
 
 .hint {
   display: flex;

@@ -15,10 +15,14 @@ pub view Hints(choosing_at: Size?) {
   live smaller = suggestion_for(writing.message, workspace.setting)
   live names =
     writing.names.filter(name => name.mention() is none and writing.zones[name.start] == :plain)
-  live loose = copy @names.first_where(name => choosing_at != name.start)
+  live loose = @names.filter(name => choosing_at != name.start)
 
   <div class="hints" aria-live="polite">
-    if @loose is some(name) { <LooseName name={name}/> }
+    if not @loose.is_empty() {
+      <div class="warnings">
+        for i, name in @loose key i { <LooseName name={name}/> }
+      </div>
+    }
     if @smaller is some(suggestion) { <SmallerGroup suggestion={suggestion}/> }
   </div>
 }
