@@ -86,3 +86,16 @@ test "a scheduled message that was saved with an outsider loses them when the pa
   tab.reload()
   expect receipts(tab) == ["Scheduled to notify 1 person: Hank Morrow"]
 }
+
+test "a reply from a tab that was opened earlier comes after the question" {
+  first = open_empty()
+  wait(20s)
+  second = open_empty()
+  for (tab, text) in [(second, "question"), (first, "reply")] {
+    tab.type("Message", text)
+    tab.click("Send")
+    wait(5s)
+  }
+
+  expect first.texts(css(".sent")) == ["question", "reply"]
+}
