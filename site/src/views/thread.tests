@@ -1,5 +1,7 @@
+import json
 import test_tabs { BrowserTab, css, open_tab, role, wait }
 import ../rules/helpers { written }
+import ../rules/history { History }
 import ./steps { keys, listed, open_empty, saved_history }
 
 with test_tabs
@@ -98,4 +100,15 @@ test "a reply from a tab that was opened earlier comes after the question" {
   }
 
   expect first.texts(css(".sent")) == ["question", "reply"]
+}
+
+test "a message goes out when Send is pressed, however long ago the clock was read" {
+  tab = open_empty()
+  for pause in [7s, 45s, 61s, 3h + 30s] {
+    tab.type("Message", "hi")
+    wait(pause)
+    tab.click("Send")
+    history = json.decode<History>(tab.stored(:local, "history") else "")
+    expect history.posts.last() is some(post) and (post.at - Clock.now()).ms().abs() < 1000
+  }
 }
