@@ -19,10 +19,12 @@ task keep_time {
   restart on tab.visible
 
   loop {
-    @now = Clock.now()
+    catch_up()
     await sleep(1m - Duration.from_ms(@now.ms().floor_mod(1m.ms())))
   }
 }
+
+pub fn catch_up() { @now = Clock.now() }
 
 pub fn choose(position: Size) { @chosen = @slots[position] }
 

@@ -40,6 +40,15 @@ pub fn show(example: Example) {
 
 pub fn send() {
   if is_blank(writing.cells) { return }
+
+  // The clock may be hours behind, if a laptop has just woken.
+  shown = @audience.people(:notified)
+  clock.catch_up()
+  if @audience.people(:notified) != shown {
+    toasts.show("Not sent yet. Time has passed, so check who hears it now.", kind: :warning)
+    return
+  }
+
   (id, room, cells, at) = (Random.below(1 << 48), @channel, writing.message, clock.send_time)
   clocks = @setting.clocks
   @saved.change(it => it.send(id, room, cells, at, clocks))
