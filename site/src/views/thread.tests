@@ -112,3 +112,17 @@ test "a message goes out when Send is pressed, however long ago the clock was re
     expect history.posts.last() is some(post) and (post.at - Clock.now()).ms().abs() < 1000
   }
 }
+
+test "bringing back an older message doesn't make its Alex Kim the latest contact" {
+  tab = open_empty()
+  for name in ["@Alex Kim (UX)", "@Alex Kim (Infra)"] {
+    tab.type("Message", name)
+    tab.press("ctrl+enter")
+    wait(2m)
+  }
+
+  tab.click(css("article:nth-last-of-type(2) button"))
+  tab.click("Undo")
+  tab.type("Message", "@alex")
+  expect tab.texts(css(".offer strong")) == ["Alex Kim (Infra)", "Alex Kim (UX)"]
+}
