@@ -126,3 +126,31 @@ test "bringing back an older message doesn't make its Alex Kim the latest contac
   tab.type("Message", "@alex")
   expect tab.texts(css(".offer strong")) == ["Alex Kim (Infra)", "Alex Kim (UX)"]
 }
+
+// The order of the thread, and of the offers.
+fn orders(tab: BrowserTab) -> List<Text> {
+  tab.type("Message", "@")
+  shown = tab.texts(css(".sent, .offer strong"))
+  tab.type("Message", "")
+  shown
+}
+
+test "deleting any message and undoing that changes nothing, be it sent or scheduled" {
+  slots = each([0, 0, 0], [4, 4, 4], [9, 0, 4])
+  tab = open_empty()
+  for at, name in ["@web", "@ios", "@ux"] {
+    tab.type("Time to send", "{slots[at]}")
+    tab.type("Message", name)
+    tab.press("ctrl+enter")
+    wait(1s)
+  }
+
+  before = orders(tab)
+  expect before[3..6] == ["ux", "ios", "web"]
+  for place in 1..=3 {
+    tab.click(css("article:nth-last-of-type({place}) button"))
+    tab.click("Undo")
+    wait(1s)
+    expect orders(tab) == before
+  }
+}
