@@ -14,9 +14,13 @@ pub data Post {
   cells: List<Cell>,
   at: Moment,
   notified: List<Person>,
+  written_at: Moment? = none,  // An earlier version of the page didn't save this.
 }
 
 pub Post is Json
+
+// When Send was pressed, which is before `at` if the message was scheduled.
+pub fn Post.written(self) -> Moment { @written_at else @at }
 
 pub data Newcomer { channel: Channel, person: Person }
 pub Newcomer is Json
@@ -54,6 +58,7 @@ pub fn History.send(
   id: Int,
   channel: Channel,
   cells: [Cell],
+  written_at: Moment,
   at: Moment,
   clocks: [Minute],
 ) {
@@ -73,7 +78,7 @@ pub fn History.send(
       .people(:notified)
 
   audience = Audience(mentions_in(cells), Setting { roster: @roster(channel), clocks })
-  @posts.push(Post { id, channel, cells, at, notified: audience.people(:notified) })
+  @posts.push(Post { id, channel, cells, at, notified: audience.people(:notified), written_at })
 }
 
 pub fn History.delete(edit self, id: Int) {
@@ -142,5 +147,6 @@ const earlier_contacts: List<Mention> = [
 
 // Everyone she has mentioned, with the latest first.
 pub fn History.recent_contacts(self) -> List<Mention> {
-  @posts.reversed().flat_map(post => mentions_in(post.cells).spoken) + earlier_contacts
+  latest_first = @posts.sorted_by(post => post.written()).reversed()
+  latest_first.flat_map(post => mentions_in(post.cells).spoken) + earlier_contacts
 }

@@ -16,8 +16,9 @@ pub live channel = @last_opened.value
 
 live saved = storage.slot("history", History())
 
-pub live posts =
-  @saved.value.posts.filter(post => post.channel == @channel).sorted_by(post => post.at)
+pub live posts = @saved.value.posts
+  .filter(post => post.channel == @channel)
+  .sorted_by(post => (post.at, post.written()))
 
 pub live recent = @saved.value.recent_contacts()
 pub live roster = @saved.value.roster(@channel)
@@ -50,8 +51,8 @@ pub fn send() {
   }
 
   (id, room, cells, at) = (Random.below(1 << 48), @channel, writing.message, clock.send_time)
-  clocks = @setting.clocks
-  @saved.change(it => it.send(id, room, cells, at, clocks))
+  (now, clocks) = (clock.now, @setting.clocks)
+  @saved.change(it => it.send(id, room, cells, now, at, clocks))
   clock.choose(0)
   writing.revise(Draft {})
 }

@@ -154,3 +154,12 @@ test "deleting any message and undoing that changes nothing, be it sent or sched
     expect orders(tab) == before
   }
 }
+
+test "a message that was saved without the time of writing is still read" {
+  tab = open_empty()
+  post =
+    `{"id":1,"channel":"launch","cells":[],"at":"2027-02-01T09:00:00.000Z","notified":["hank"]}`
+  tab.store(:local, "history", `{"posts":[` + post + `],"newcomers":[]}`)
+  tab.reload()
+  expect receipts(tab) == ["Notified 1 person: Hank Morrow"]
+}
