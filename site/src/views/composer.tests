@@ -76,3 +76,10 @@ test "two tabs share what's sent, and each keeps its own draft" {
   second.click("Send")
   expect first.texts(css(".sent")) == ["one", "two"]
 }
+
+test "the browser asks before a tab goes with a draft in it" {
+  tab = open_empty()
+  keys(tab, "mine")
+  tab.reload()
+  expect tab.browser_messages() == ["Leave site?"]
+}
