@@ -1,4 +1,5 @@
-import test_tabs { css, open_tab, role }
+import test_tabs { css, open_tab, role, wait }
+import ../directory/examples { Example }
 import ./steps { headline, keys, listed, message, open_empty }
 
 with test_tabs
@@ -82,4 +83,32 @@ test "the browser asks before a tab goes with a draft in it" {
   keys(tab, "mine")
   tab.reload()
   expect tab.browser_messages() == ["Leave site?"]
+}
+
+test "nothing is asked or offered when none of her words would be lost" {
+  tab = open_tab("/")
+  tab.click(each("Which Alex Kim?", "Clear", "Send and notify 12"))
+  expect tab.count(css(".toast")) == 0
+  tab.reload()
+  expect tab.browser_messages().is_empty()
+}
+
+// A phone has no Ctrl+Z.
+test "whichever button replaces her draft, another brings it back, in its own channel" {
+  tab = open_empty()
+  tab.click(role(:tab, "design-critique"))
+  tab.type("Message", "mine")
+  for button in Example.all.map(example => example.title) + ["Clear"] {
+    tab.click(button)
+    tab.click(css(".toast button", text: "Undo"))
+    wait(1s)
+    expect message(tab) == "mine" and tab.texts(css("main h2")) == ["design-critique"]
+  }
+}
+
+test "a reload keeps the time that was chosen for the draft" {
+  tab = open_tab("/")
+  tab.type("Time to send", "4")
+  tab.reload()
+  expect tab.is_visible("Send at 11:00")
 }
