@@ -1,17 +1,18 @@
 // The time, here and in each city, and when the draft is to be sent.
 import locale
+import storage
 import tab
 import ../directory/people { City }
 import ../rules/quiet_hours { Minute, clock_text, minutes_a_day }
 import ../rules/timing { slots_from }
 
 pub var now = Clock.now()
-var chosen: Moment? = none
+live chosen = storage.slot<Moment?>("send_time", none, area: :session)
 
 pub live slots = slots_from(@now)
 
 // A time that has passed is no longer a slot, and gives way to now.
-pub live slot: Size = @slots.find_where(at => @chosen == at) else 0
+pub live slot: Size = @slots.find_where(at => @chosen.value == at) else 0
 pub live send_time = @slots[@slot]
 
 task keep_time {
@@ -26,7 +27,7 @@ task keep_time {
 
 pub fn catch_up() { @now = Clock.now() }
 
-pub fn choose(position: Size) { @chosen = @slots[position] }
+pub fn choose(position: Size) { @chosen.set(@slots[position]) }
 
 // This goes by whole minutes, since `now` is read once a minute, and another tab's may be later.
 pub fn is_ahead(moment: Moment) -> Bool {

@@ -35,8 +35,23 @@ task mend_receipts {
 pub fn open(chosen: Channel) { @last_opened.set(chosen) }
 
 pub fn show(example: Example) {
-  open(example.channel)
-  writing.revise(example.draft())
+  replace_draft(example.channel, example.draft(), "Draft replaced")
+}
+
+pub fn clear_draft() { replace_draft(@channel, Draft {}, "Draft cleared") }
+
+// Ctrl+Z brings a draft back too, but a phone has no such key.
+action replace_draft(room: Channel, next: Draft, notice: Text) {
+  overlap if running
+
+  (old_room, old_draft, was_own) = (@channel, copy writing.draft, writing.has_own_words)
+  write_in(room, next)
+  if was_own and await toasts.show_with_button(notice, "Undo") { write_in(old_room, old_draft) }
+}
+
+fn write_in(room: Channel, draft: Draft) {
+  open(room)
+  writing.revise(draft)
 }
 
 pub fn send() {
@@ -60,7 +75,7 @@ pub fn send() {
 pub fn start_over() {
   @saved.set(History())
   clock.choose(0)
-  show(:too_loud)
+  write_in(Example.too_loud.channel, Example.too_loud.draft())
 }
 
 pub action delete(post: Post) {

@@ -1,15 +1,19 @@
 // The draft, and its history for Undo.
+import router
 import storage
 import extra/undo
 import ../directory/examples { Example }
 import ../rules/completion { query_in }
 import ../rules/draft { Draft, Edit, edit_between }
 import ../rules/mention { Mention }
+import ../rules/message { is_blank }
 import ../rules/picking { with_extra_mention, with_mention }
 import ../rules/typed_names { typed_names, with_chips, with_finished_names, zones_with_chips }
 import ../rules/zones { mentions_in }
 
 pub const field_id: Literal = "message"
+
+const example_drafts = Example.all.map(example => example.draft().cells)
 
 live saved = storage.slot("draft", Example.too_loud.draft().cells, area: :session)
 
@@ -34,6 +38,15 @@ pub live is_query_quoted = @query is some(typed) and @zones[typed.start] != :pla
 // A pick takes the place of the name at the caret, so this leaves that one out.
 pub live mentions_besides_query =
   mentions_in(with_chips(@cells, @names.filter(name => @query?.start != name.start)))
+
+pub live has_own_words = not is_blank(@cells) and not example_drafts.has(@cells)
+
+// The draft is saved only for as long as its tab is open.
+task guard_draft {
+  run while @has_own_words
+
+  await router.ask_before_leaving("Leave without sending your draft?")
+}
 
 task save_draft {
   restart on @cells

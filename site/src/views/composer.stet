@@ -1,6 +1,5 @@
 // The field, with its advice above it and Send below.
 import icons { Icon }
-import ../rules/draft { Draft }
 import ../rules/message { is_blank }
 import ../state/clock
 import ../state/workspace
@@ -18,7 +17,7 @@ pub view Composer() {
     <div class="scroller"><Field choosing_at={edit @choosing_at}/></div>
     <footer>
       <small>"Mentions in “quotes”, `code` or a > line notify no one."</small>
-      <button class="ghost" disabled={writing.cells.is_empty()} on.click={writing.revise(Draft {})}>
+      <button class="ghost" disabled={writing.cells.is_empty()} on.click={workspace.clear_draft()}>
         "Clear"
       </button>
       <button
