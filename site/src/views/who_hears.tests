@@ -57,3 +57,10 @@ test "quiet hours begin while the page is left open" {
   wait(1m)
   expect listed(tab, :quiet) == ["Isla Murray"]
 }
+
+test "Tab reaches a long audience that has no button in it, so that the keys can scroll it" {
+  tab = open_empty()
+  tab.type("Message", "@channel see \"@security @brand\" ok")
+  tab.press_in("Time to send", "tab")
+  expect tab.is_focused(css("aside"))
+}
