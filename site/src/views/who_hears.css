@@ -10,6 +10,7 @@ aside {
 }
 
 aside > :global(*) { flex: none; }
+aside:focus-visible { outline-offset: -3px; }
 
 header {
   position: sticky;

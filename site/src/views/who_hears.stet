@@ -13,7 +13,7 @@ pub view WhoHears() {
   live present = outcomes.listed.filter(outcome => workspace.audience.count(outcome) > 0)
   live notified = workspace.audience.count(:notified)
 
-  <aside aria-label="Who hears" tabindex="-1">
+  <aside aria-label="Who hears" tabindex="0">
     <header role="status">
       <h2>
         <strong class.some={@notified > 0}>
