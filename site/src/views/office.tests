@@ -69,3 +69,12 @@ test "an offer does take the place of a whole name, which may be the start of it
   tab.click(css(".offer strong", text: "Jonas Weber"))
   expect message(tab) == "_@Jonas_Weber_ "
 }
+
+test "a suggestion's people aren't left ringed when it goes from under the pointer" {
+  tab = open_empty()
+  keys(tab, "@engineering\n@priya\n")
+  tab.hover("Use @payments")
+  expect tab.count(css(".pane.ringed")) == 4
+  for key in each(["ctrl+a", "delete"], ["end", "ctrl+enter"]) { tab.press(key) }
+  expect tab.count(css(".pane.ringed")) == 0
+}
