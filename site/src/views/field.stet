@@ -75,7 +75,7 @@ pub view Field(edit choosing_at: Size?) {
   }
 
   task share_choice {
-    restart on @active, writing.query
+    restart on @active, writing.query, writing.cells
 
     @choosing_at = if @list.is_showing { writing.query?.start } else { none }
     spotlight.point_at(@active)
