@@ -68,6 +68,7 @@ pub fn History.send(
   }
 
   claim @posts.size == old @posts.size + 1 and (old @posts).is_prefix_of(@posts)
+  claim @newcomers == old @newcomers
   claim @posts.last() is some(post)
     and post.channel == channel
     and post.cells == cells
@@ -86,6 +87,8 @@ pub fn History.delete(edit self, id: Int) {
     if old @receipts_hold(now) { @receipts_hold(now) }
   }
 
+  claim @posts == (old @posts).filter(post => post.id != id) and @newcomers == old @newcomers
+
   @posts.retain(post => post.id != id)
 }
 
@@ -97,6 +100,9 @@ pub fn History.restore(edit self, post: Post, deleted_at: Moment) {
 
   claim @posts.last() is some(restored) and @is_trimmed(restored, post, deleted_at)
 
+  claim @posts.size == old @posts.size + 1 and (old @posts).is_prefix_of(@posts)
+  claim @newcomers == old @newcomers
+
   @posts.push(@trimmed(post, deleted_at))
 }
 
@@ -105,12 +111,20 @@ pub fn History.add(edit self, newcomer: Newcomer) {
     if old @receipts_hold(now) { @receipts_hold(now) }
   }
 
+  claim @posts == old @posts
+  claim every other: Newcomer {
+    @newcomers.has(other) == (other == newcomer or (old @newcomers).has(other))
+  }
+
   @newcomers.push(newcomer)
 }
 
 pub fn History.remove(edit self, newcomer: Newcomer, now: Moment) {
   claim @receipts_hold(now) and @posts.size == old @posts.size
   claim every i in 0..@posts.size { @is_trimmed(@posts[i], (old @posts)[i], now) }
+  claim every other: Newcomer {
+    @newcomers.has(other) == (other != newcomer and (old @newcomers).has(other))
+  }
 
   @newcomers.retain(other => other != newcomer)
   @trim_receipts(now)
@@ -119,6 +133,7 @@ pub fn History.remove(edit self, newcomer: Newcomer, now: Moment) {
 pub fn History.trim_receipts(edit self, now: Moment) {
   claim @receipts_hold(now) and @posts.size == old @posts.size
   claim every i in 0..@posts.size { @is_trimmed(@posts[i], (old @posts)[i], now) }
+  claim @newcomers == old @newcomers
 
   @posts = @posts.map(post => @trimmed(post, now))
 }

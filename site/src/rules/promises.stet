@@ -23,6 +23,10 @@ pub proof fn nobody_is_woken_or_unmuted(mentions: Mentions, setting: Setting, pe
   }
 }
 
+pub proof fn the_writer_is_never_notified(mentions: Mentions, setting: Setting) {
+  claim not Audience(mentions, setting).people(:notified).has(writer)
+}
+
 // Someone who's there to hear is notified just when a mention calls them.
 pub proof fn whoever_is_called_is_notified(mentions: Mentions, setting: Setting, person: Person) {
   require person != writer and setting.roster.members.has(person)

@@ -32,6 +32,12 @@ pub fn mentions_in(cells: [Cell]) -> Mentions {
     }
   }
 
+  claim every mention: Mention {
+    result.quoted.has(mention) == any at in 0..cells.size {
+      cells[at] == :chip(mention) and zones_of(cells)[at] != :plain
+    }
+  }
+
   zones = zones_of(cells)
   var found = Mentions {}
   for at, cell in cells {
