@@ -1,5 +1,5 @@
 // By UTC, Priya is quiet from 16:30 to 01:30, and the Alex Kim in New York from 03:00 to 13:00.
-import test_tabs { BrowserTab, css, open_blank_tab, wait }
+import test_tabs { BrowserTab, css, open_blank_tab, role, wait }
 import time
 import ./steps { keys, listed, open_empty }
 
@@ -102,4 +102,26 @@ test "when it goes back, a time that comes twice says which is meant" {
   tab = open_at("2027-04-03T14:10:00Z", zone: "Australia/Sydney")
   expect [2, 3, 4, 5, 6].map(slot => slot_name(tab, slot))
     == ["02:00", "02:30", "the second 02:00", "the second 02:30", "03:00"]
+}
+
+test "each city has its own time, in March and in July" {
+  (moment, expected) = each(
+    ("2027-03-02T12:00:00Z", "21:00 13:00 13:00 04:00 12:00 17:30 23:00 09:00 07:00"),
+    ("2027-07-02T12:00:00Z", "21:00 13:00 14:00 05:00 13:00 17:30 22:00 09:00 08:00"),
+  )
+  tab = open_at(moment)
+
+  // They're in Seoul, Lagos, Berlin, Seattle, Lisbon, Bengaluru, Sydney, São Paulo and New York.
+  names = [
+    "Hana Seo", "Amara Eze", "Edith Novak", "Tess Walker", "Leo Fontaine", "Priya Nair",
+    "Owen Price", "Rafael Costa", "Marcus Bell",
+  ]
+  tab.click(role(:tab, "general"))
+  var times = List<Text>()
+  for name in names {
+    tab.type("Message", "@{name}")
+    times.push(tab.texts(css(".reason")).join("").replace("It's ", "").first_bytes(5))
+  }
+
+  expect times.join(" ") == expected
 }
