@@ -18,6 +18,7 @@ pub view Hints(choosing_at: Size?) {
   live loose = @names.filter(name => choosing_at != name.start)
 
   <div class="hints" aria-live="polite">
+    if @loose.size > 2 { <p class="muted">"{@loose.size} names are only text."</p> }
     if not @loose.is_empty() {
       <div class="warnings">
         for i, name in @loose key i { <LooseName name={name}/> }

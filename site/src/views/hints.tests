@@ -84,6 +84,7 @@ test "many warnings leave the suggestion and Send on the screen" {
   tab = open_empty()
   tab.resize(1280, 800)
   tab.paste("Message", "@engineering @Priya Nair {"@sam ".repeat(20)}please")
+  expect tab.is_visible("20 names are only text.")
   expect tab.bounding_box(css(".smaller")).y > 0.0
   expect tab.bounding_box(css(".composer .primary")).y < 760.0
 }
