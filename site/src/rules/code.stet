@@ -1,5 +1,5 @@
 // Where code that begins at a position ends, if any does begin there.
-import ./message { Cell, begins_line, cell_at, trails_a_pick, ends_line, has_gap_before, line_end }
+import ./message { Cell, begins_line, cell_at, ends_line, has_gap_before, line_end, trails_a_pick }
 import ./silence { are_backticks_in_a_paragraph, is_at, is_triple, is_within_line }
 
 const fence_size = 3

@@ -1,6 +1,6 @@
 // Where a quotation that begins at a position ends, if one does begin there.
 import ./field_text { text_of }
-import ./message { Cell, cell_at, trails_a_pick, has_gap_before }
+import ./message { Cell, cell_at, has_gap_before, trails_a_pick }
 import ./silence { may_be_a_pair }
 import ./zones { Zone }
 
@@ -82,6 +82,7 @@ fn triple_end(cells: [Cell], zones: [Zone], start: Size) -> Size? {
 // With a gap on each side, three marks are one, and none of them pairs by itself.
 fn is_in_lone_triple(cells: [Cell], at: Size) -> Bool {
   mark = cell_at(cells, at)
+  if cell_at(cells, at - 1) != mark and cell_at(cells, at + 1) != mark { return false }
   var start: Int = at
   if cell_at(cells, start - 1) == mark { start -= 1 }
   if cell_at(cells, start - 1) == mark { start -= 1 }
