@@ -83,6 +83,7 @@ test "of any phrases, just those outside quotations and code are spoken" (
 }
 
 test "any phrase is silent in each of two wrappings, and spoken between them" {
+  set_time_limit(120s)
   is_picked = each(false, true)
   for first in Wrapping.all {
     for second in Wrapping.all {

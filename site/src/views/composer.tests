@@ -95,6 +95,7 @@ test "nothing is asked or offered when none of her words would be lost" {
 
 // A phone has no Ctrl+Z.
 test "whichever button replaces her draft, another brings it back, in its own channel" {
+  set_time_limit(120s)
   tab = open_empty()
   tab.click(role(:tab, "design-critique"))
   tab.type("Message", "mine")

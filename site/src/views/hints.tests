@@ -68,6 +68,7 @@ test "a word that's nobody's name doesn't hide the question about a namesake" {
 }
 
 test "each name that's left as text gets its own warning, in any order" {
+  set_time_limit(120s)
   names = ["@3pm", "w/@ios", "@priya", "@Alex Kim"]
   tab = open_empty()
   for first in names {

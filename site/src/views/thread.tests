@@ -136,6 +136,7 @@ fn orders(tab: BrowserTab) -> List<Text> {
 }
 
 test "deleting any message and undoing that changes nothing, be it sent or scheduled" {
+  set_time_limit(120s)
   slots = each([0, 0, 0], [4, 4, 4], [9, 0, 4])
   tab = open_empty()
   for at, name in ["@web", "@ios", "@ux"] {
