@@ -9,13 +9,24 @@ It's written in Stet, whose pages are experimental. It has been tried only in Ch
     stet test           # runs the tests, of which the page's need Chromium
     stet release        # writes the site to site/dist
 
+## Questions for the owner
+
+Each of these can notify someone whom the writer didn't mean, or miss someone she did. The page shows its reading before she sends.
+
+- **Should a doubtful single mark silence a mention?** `'24 hours left, ask @web for the keys' he said` notifies, since its marks look like `'24` and `teams'`. So does `'ask @payments' lead, @web'`. But `:'( @web the users' carts` doesn't. Counting every pair, or no single marks at all, would be easier to predict and wrong more often.
+- **Should more of Markdown be silent?** Mentions notify from `~~~` blocks, indented code, `- >` and a line that runs on from a `>` line. They also do from a second block if the first was closed at the end of a line of code, since as in Markdown a line of backticks alone closes it instead.
+- **Should more kinds of address be left as text?** `x.com:8080/a?u=@web`, `10.0.0.1/a?u=@web` and `@support@vendor.com` notify, as does `@web‑team` with a hyphen that isn't ASCII. An at sign straight after a Chinese word is taken for an email address, with no warning.
+- **May a suggestion be louder than the names?** `@Edith Novak` alone is offered `@finance`, with a note of whom that adds. A group can also be offered in place of an outsider who has muted it, and who then wouldn't hear it once added.
+- **Should someone who's added hear a message that's already scheduled?** They don't, since its audience is fixed.
+- **Should a draft outlast its tab?** Each tab has its own, and the browser asks before closing it. A phone that discards the tab doesn't ask.
+
 ## Using it
 
 - **Type `@`** for people and groups, and pick with Enter, Tab or a click. Each offer says how many more people it would notify than the rest of the message does. One slip of spelling is forgiven.
 - **A mention is a solid chip.** The arrows step over it, Backspace removes all of it, and it survives cut, paste and Undo.
 - **Watch the building.** Each window is a person, and lights up if they'll be notified. The list below it gives each one's route and reason, and lets you add an outsider to the channel.
 - **Take a suggestion** to use a smaller group, or drag along the chart to find a kinder hour.
-- **Send** with the button or Ctrl+Enter. Enter alone begins a new line. The draft follows you between channels, so you can compare them.
+- **Send** with the button or Ctrl+Enter. Enter alone begins a new line. The draft follows you between channels, so you can compare them. Clear and the examples offer Undo.
 
 ## The rules
 
@@ -32,17 +43,19 @@ Someone whom a mention reaches gets the first of these that applies. The writer 
 
 The brief left these open, so they were decided here.
 
-- **Quotations** are lines that begin with `>`, and whatever is between a pair of quotation marks, straight, curly, low, angled either way or cornered. They nest, and if there are too few closing marks, the last one usually closes the rest. A mark that has no closing mark after it silences nothing.
-- **Inches and apostrophes** give way to surer marks. The mark in `27"` or `teams'` closes a quotation only if no other is left to, or if it ends a line. So `'til` and `'90s` don't pair with `teams' plans`. This is a judgment about English, with a short list of clipped words, and the field shows what it decided.
-- **Code** is between backticks in one paragraph, or after a fence of three that isn't in a quoted line. Backticks that hug some words pair first, so a stray one can't take their partner. A fence is closed on its first line or by a line of backticks alone, and failing those, by backticks that begin or end a line. Otherwise it runs to the end.
+- **Quotations** are lines that begin with `>`, and whatever is between a pair of quotation marks, straight, curly, low, angled either way, cornered, full-width or tripled. They nest, and if there are too few closing marks, the last one usually closes the rest. A mark that has no closing mark after it silences nothing.
+- **Inches and apostrophes** give way to surer marks. The mark in `27"` or `teams'` closes a quotation only if no other is left to, or if it ends a line. So `'til`, `'90s` and `C++'s` don't pair with `teams' plans`. This is a judgment about English, with a short list of clipped words, and the field shows what it decided.
+- **Code** is between backticks in one paragraph, or after a fence of three that isn't in a quoted line. Backticks that hug some words pair first, so a stray one can't take their partner. A fence is closed on its first line or by a line of backticks alone, and failing those, by backticks that begin or end a line. Otherwise it runs to the end. One in the middle of a sentence stops short of the later fences if they pair up without it.
 - **A whole name with one owner counts as its chip would,** as soon as it's whole and wherever it stands, except in code, where it stays text. The field highlights it, and you can still type on. It becomes a solid chip when you type past it, take a suggestion or send.
 - **Nothing is guessed.** A first name, or a name that two people have, stays text, and the page asks who was meant. Sending never picks an offer.
 - **A longer word is no mention.** `@webs`, `@web-team`, `@web.dev`, `@web/docs` and `@web_team` are plain text. A mark with no word after it, as in `@web.` or `_@web_`, leaves the name whole.
 - **An at sign in a link or an email address is no mention.** A link begins at `://`, `www.`, `/?` or a host such as `x.com/`, and runs to the next space, chip or punctuation that isn't ASCII.
 - **A slash can separate names,** so both of `@web/@ios` count. After any other slash, as in `w/@ios` or `src/@ios`, the name stays text and the page asks about it.
 - **Picking an offer replaces only the name.** Punctuation that's been typed after it stays, with the caret beyond it.
-- **A smaller group** is the smallest that has everyone who's named, and that none of them would miss by having muted it. It replaces the wider groups that they're in, if that troubles fewer people and notifies no more of them now. If the message has no group of theirs, it replaces the names, but only if they make up at least half of it.
+- **A window or a row of the directory only adds.** It finishes a name that's been begun, but never replaces one that counts for someone else.
+- **A smaller group** is the smallest that has everyone who's named, and that changes none of their outcomes, as it would for a member who has muted it. It replaces the wider groups that they're in, if that troubles fewer people and notifies no more of them now. If the message has no group of theirs, it replaces the names, but only if they make up at least half of it.
 - **Spelling outranks recent contact,** which decides between names that fit equally well.
+- **Send reads the clock again.** If that changes who's notified, as it may when a laptop has just woken, it shows the new audience and waits for another press.
 - **A scheduled message's audience is fixed when it's scheduled,** for the hour that it will be sent. It only loses anyone whose adding to the channel is undone before then. The receipt of a message that has gone out never changes.
 
 ## What's proved
@@ -51,10 +64,10 @@ These hold for every message, every list of a channel's members and every time o
 
 **Who hears** ([promises.stet](site/src/rules/promises.stet), [groups.stet](site/src/directory/groups.stet))
 
-- Nobody is notified who isn't a member of the channel, has muted it, or is in their quiet hours.
+- Nobody is notified who isn't a member of the channel, has muted it, or is in their quiet hours. Nor is the writer.
 - Every other member but the writer is notified just when a mention calls them: their own, `@channel`, or a group of theirs that they haven't muted. A namesake's is never enough.
 - That mention is a chip in the message as it would be sent, outside all that was found to be quotation or code.
-- Each person is in the list of exactly one outcome, once, and it's the one that the table above gives. Collecting the quoted chips, for "Only quoted", is only tested.
+- Each person is in the list of exactly one outcome, once. For anyone but the writer whom a chip reaches, it's the one that the table above gives.
 - A group has its own people and those of the groups inside it, at any depth, and nobody else. A route leads down through those groups to one that the person is directly in. Who is directly in each is the directory's data, and is only tested.
 
 **Quotations and code** ([silence.stet](site/src/rules/silence.stet))
@@ -65,7 +78,7 @@ These hold for every message, every list of a channel's members and every time o
 - Words that double marks hug are silent, even straight after a letter (but not a digit), or with inches such as `27" screen` inside. So are words in any other pair of marks that opens after a space or at a line's start, even with apostrophes such as `it's` inside. The closing mark has to come before a space, punctuation such as a comma, or the end, and neither mark can be in code or a quoted line.
 - Nothing is silent unless it's in a `>` line, after three backticks, between backticks in one paragraph, or between an opening mark and a closing one of its kind. The mark in `it's` is neither, and the one in `27" screen` opens nothing.
 
-Words here begin and end with a chip, or an ASCII letter or digit. Only tested are nested or padded quotations, those that end in a digit (or, unless they're in double marks, in s or n), `'til` with `teams'`, which marks are of one kind, and that silence stops where a quotation or code is closed.
+Words here begin and end with a chip, or an ASCII letter or digit. Only tested are a closing mark after the space that a pick leaves, a block that follows three stray backticks, nested, tripled or padded quotations, those that end in a digit (or, unless they're in double marks, in s or n), `'til` with `teams'`, which marks are of one kind, and that silence stops where a quotation or code is closed.
 
 **Typed names and offers** ([typed_names.stet](site/src/rules/typed_names.stet), [picking.stet](site/src/rules/picking.stet))
 
@@ -81,18 +94,19 @@ Words here begin and end with a chip, or an ASCII letter or digit. Only tested a
 - A new message's receipt has just those whom it notifies by the rules above.
 - Sending, deleting, bringing back, adding someone and undoing that each keep outsiders out of every message that's still waiting.
 - Undoing an adding takes only outsiders from a receipt, and changes no message that has gone out.
+- Adding someone, or undoing that, changes just that person's place in that channel. Sending, deleting and bringing back change no channel's members, and no other message.
 
 **Advice** ([suggestion.stet](site/src/rules/suggestion.stet), [timing.stet](site/src/rules/timing.stet))
 
-- A suggested group has everyone who's named, apart from the writer, and each of them keeps their outcome. In place of a wider group, it never notifies more people.
+- A suggested group has everyone who's named, apart from the writer, and each of them keeps their outcome. In place of a wider group, it never notifies more people. It silences no mention but those that it replaces, and brings none but its own group out of a quotation. These hold because each candidate is checked on every call, and passed over if it fails.
 - If any group would do, one is suggested, and none that would do is smaller. Which mentions a group may replace, and the rewording, are only tested, against a plain model on generated messages and on every pair of people.
 - Of the chart's counts, the best time is the soonest of the highest.
 
 ## What's only tested
 
-Besides those above: each city's time and the chart's labels, including days when the clocks go forward or back, that no two people have the same label, the wording of reasons, saving, two tabs at once, and everything that the page draws and does. The page's tests read back its lists, counts, windows, bars and receipts. Quotations and code are also tried on generated prose whose meaning is known. Input methods and screen readers haven't been tried.
+Besides those above: each city's time and the chart's labels, including days when the clocks go forward or back, that no two people have the same label, the wording of reasons, saving, two tabs at once, and everything that the page draws and does. The page's tests read back its lists, counts, windows, bars and receipts. Quotations and code are also tried on generated prose whose meaning is known. Composing with an input method, and Send after a jump of the clock, were tried by hand through Chromium's debugging protocol, and have no test. No real input method or screen reader has been tried.
 
-No rule is left to a check at run time, though positions in a message are checked to be in range.
+Positions in a message are checked at run time to be in range. Opening marks that are never closed take time by the square of their number: a thousand make each key take about 0.4 s.
 
 ## The code
 
