@@ -1,0 +1,22 @@
+// Who is shown as notified when code or a quotation is pasted.
+import test_tabs
+import ./steps { listed, open_empty }
+
+with test_tabs
+
+fn notified_by(text: Str) -> List<Text> {
+  tab = open_empty()
+  tab.paste("Message", text)
+  listed(tab, :notified)
+}
+
+test "code between lines of tildes notifies no one" {
+  expect notified_by("~~~sh\npage @oncall\n~~~\n@Priya Nair look") == ["Priya Nair"]
+  expect notified_by("~~~sh\npage @oncall\n@Priya Nair look").is_empty()
+  expect notified_by("thanks~~~ @Priya Nair") == ["Priya Nair"]
+}
+
+test "a fence of one kind is only code in a block of the other" {
+  text = each("~~~\n```\n@web\n~~~\n@Priya Nair", "```\n~~~\n@web\n```\n@Priya Nair")
+  expect notified_by(text) == ["Priya Nair"]
+}
