@@ -19,7 +19,7 @@ fn backticks_at(cells: [Cell], at: Size) -> Size {
 // those, backticks that begin or end a line will do, and with none it runs to the end.
 pub fn fence_end(cells: [Cell], start: Size) -> Size? {
   require start < cells.size
-  claim (result is not none) == (is_triple(cells, start) and not is_at(cells, start - 1, '`'))
+  claim (result is not none) == (is_triple(cells, start, '`') and not is_at(cells, start - 1, '`'))
   claim if result is some(end) and end < cells.size and is_at(cells, start + 3, '\n') {
     any at in start + 3..end { is_at(cells, at, '`') and not is_within_line(cells, at) }
   }

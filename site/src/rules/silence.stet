@@ -20,8 +20,8 @@ pub spec fn lacks(cells: [Cell], start: Int, end: Int, letter: Char) -> Bool {
   }
 }
 
-pub spec fn is_triple(cells: [Cell], at: Int) -> Bool {
-  is_at(cells, at, '`') and is_at(cells, at + 1, '`') and is_at(cells, at + 2, '`')
+pub spec fn is_triple(cells: [Cell], at: Int, mark: Char) -> Bool {
+  is_at(cells, at, mark) and is_at(cells, at + 1, mark) and is_at(cells, at + 2, mark)
 }
 
 spec fn is_line_start(cells: [Cell], at: Int) -> Bool { at == 0 or is_at(cells, at - 1, '\n') }
@@ -52,7 +52,9 @@ pub proof fn words_in_backticks_are_silent(cells: [Cell], open: Size, close: Siz
 // `start` has a line of three backticks, and no later line up to `end` begins or ends with one.
 pub proof fn a_fence_outlasts_backticks_within_its_lines(cells: [Cell], start: Size, end: Size) {
   require zones_of(cells) returns _
-  require is_line_start(cells, start) and is_triple(cells, start) and is_at(cells, start + 3, '\n')
+  require is_line_start(cells, start)
+    and is_triple(cells, start, '`')
+    and is_at(cells, start + 3, '\n')
   require start == 0 or zones_of(cells)[start - 1] == :plain
   require every at in start + 3..end {
     if is_at(cells, at, '`') { is_within_line(cells, at) }
@@ -62,8 +64,32 @@ pub proof fn a_fence_outlasts_backticks_within_its_lines(cells: [Cell], start: S
 }
 
 pub spec fn is_within_line(cells: [Cell], at: Int) -> Bool {
-  (any before in 0..at { is_word_at(cells, before) and lacks(cells, before, at, '\n') })
-    and any after in at..cells.size { is_word_at(cells, after) and lacks(cells, at, after, '\n') }
+  has_word_before(cells, at) and has_word_after(cells, at)
+}
+
+pub spec fn has_word_before(cells: [Cell], at: Int) -> Bool {
+  any before in 0..at { is_word_at(cells, before) and lacks(cells, before, at, '\n') }
+}
+
+spec fn has_word_after(cells: [Cell], at: Int) -> Bool {
+  any after in at..cells.size { is_word_at(cells, after) and lacks(cells, at, after, '\n') }
+}
+
+// `start` begins a line with three tildes, and each later line with a tilde, up to `end`, has a
+// word.
+pub proof fn tildes_outlast_lines_with_words(cells: [Cell], start: Size, end: Size) {
+  require zones_of(cells) returns _
+  require is_line_start(cells, start) and is_triple(cells, start, '~')
+  require start == 0 or zones_of(cells)[start - 1] == :plain
+  require every at in start..end { not is_bare_tilde_below(cells, start, at) }
+  claim is_silent(zones_of(cells), start, end)
+}
+
+pub spec fn is_bare_tilde_below(cells: [Cell], start: Int, at: Int) -> Bool {
+  is_at(cells, at, '~')
+    and not lacks(cells, start, at, '\n')
+    and not has_word_before(cells, at)
+    and not has_word_after(cells, at)
 }
 
 // The opening mark needs no space before it, and any double marks between the two are inches.
@@ -120,7 +146,7 @@ pub proof fn nothing_else_is_silent(cells: [Cell], at: Size) {
 }
 
 pub spec fn may_be_code(cells: [Cell], at: Int) -> Bool {
-  (any start in 0..=at { is_triple(cells, start) }) or any open in 0..=at {
+  (any start in 0..=at { is_triple(cells, start, '`') }) or any open in 0..=at {
     any close in at..cells.size { are_backticks_in_a_paragraph(cells, open, close) }
   }
 }

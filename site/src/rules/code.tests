@@ -1,0 +1,59 @@
+// Messages that are put together from blocks of code, so that it's known which chips are code.
+import ../directory/people { Person }
+import ./helpers { written }
+import ./mention { Mention }
+import ./zones { mentions_in }
+
+// A # stands for the lines of code.
+table Block      | spelling: Str         | fence: Str {
+  backticks      | "```\n#\n```"         | "```"
+  long_backticks | " ````js\n#\n `````"  | "````"
+  tildes         | "~~~\n#\n~~~"         | "~~~"
+  named_tildes   | "~~~sh ~~~\n#\n~~~~ " | "~~~"
+  long_tildes    | "  ~~~~\n#\n  ~~~~"   | "~~~~"
+}
+
+// `closes` is the fence that a line would close, so it needs another around it.
+table Line         | spelling: Str | closes: Str {
+  chip             | "page [web]"  | ""
+  blank            | ""            | ""
+  marks            | "> \"a ` b"   | ""
+  backticks        | "```"         | "```"
+  backticks_first  | "```js"       | ""
+  backticks_within | "a ``` b"     | ""
+  tildes           | "~~~"         | "~~~"
+  tildes_first     | "~~~~~ a"     | ""
+  tildes_last      | "a ~~~~~"     | ""
+}
+
+type Lines = List<Line> where it.size <= 4
+type Blocks = List<(Block, Lines)> where it.size <= 4
+
+// Each block ends with a chip, and is followed by a different person's.
+fn check(preface: Str, blocks: [(Block, Lines)]) {
+  var text = Text(preface), meant = List<Mention>()
+  for at, (block, lines) in blocks {
+    code = lines.filter(line => line.closes != block.fence).map(line => "{line.spelling}\n")
+    text.add(block.spelling.replace("#", code.join("") + "[oncall]"))
+    text.add("\n[{Person.all[at].name}] look\n")
+    meant.push(:person(Person.all[at]))
+  }
+
+  expect (text, mentions_in(written(text)).spoken) == (text, meant)
+}
+
+test "of any blocks of code, just the chips between them are spoken" (blocks: Blocks) {
+  check("", blocks)
+}
+
+test "the other kind of fence is only code, even to backticks in the middle of a sentence" {
+  block = each((Block.tildes, Line.backticks), (:backticks, :tildes), (:tildes, :chip))
+  blocks: Blocks = List.filled(each(1, 2), (block.0, [block.1]))
+  check("run ``` x\n[web]\n```\n", blocks)
+  check("Put ``` around it:\n```\n{each("", "~~~\n")}[web]\n```\n", blocks)
+}
+
+test "a block of tildes that's left open silences nothing before it" {
+  preface = each("", "run ``` x\n[web]\n```\n", "Put ``` around it:\n```\n[web]\n```\n")
+  expect mentions_in(written("{preface}~~ [ios]\n~~~\n[web]")).spoken == [:group(:ios)]
+}
