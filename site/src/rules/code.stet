@@ -4,20 +4,48 @@ import ./silence { are_backticks_in_a_paragraph, is_at, is_triple, is_within_lin
 
 const fence_size = 3
 
-// How many backticks are in the run that begins here. It's 0 in the middle of a run.
-fn backticks_at(cells: [Cell], at: Size) -> Size {
-  require at < cells.size
-  claim at + result <= cells.size and every i in at..at + result { cells[i].is_letter('`') }
-  claim (result > 0) == (is_at(cells, at, '`') and not is_at(cells, at - 1, '`'))
-  claim result == 0 or not is_at(cells, at + result, '`')
+// How many of the mark are in the run that begins here. It's 0 in the middle of a run.
+fn run_at(cells: [Cell], at: Size, mark: Char) -> Size {
+  require at < cells.size and mark != '\n'
+  claim at + result <= cells.size and every i in at..at + result { cells[i].is_letter(mark) }
+  claim (result > 0) == (is_at(cells, at, mark) and not is_at(cells, at - 1, mark))
+  claim result == 0 or not is_at(cells, at + result, mark)
 
-  if not cells[at].is_letter('`') or cell_at(cells, at - 1).is_letter('`') { return 0 }
-  cells[at..].find_where(cell => not cell.is_letter('`')) else (cells.size - at)
+  if not cells[at].is_letter(mark) or cell_at(cells, at - 1).is_letter(mark) { return 0 }
+  cells[at..].find_where(cell => not cell.is_letter(mark)) else (cells.size - at)
+}
+
+fn backticks_at(cells: [Cell], at: Size) -> Size { run_at(cells, at, '`') }
+
+// Tildes count only where they begin a line.
+fn tildes_at(cells: [Cell], at: Size) -> Size {
+  size = run_at(cells, at, '~')
+  if size > 0 and begins_line(cells, at) { size } else { 0 }
+}
+
+pub fn fence_end(cells: [Cell], start: Size) -> Size? {
+  backtick_fence_end(cells, start) else tilde_fence_end(cells, start)
+}
+
+// Only a line of at least as many tildes alone closes these, and with none they run to the end.
+fn tilde_fence_end(cells: [Cell], start: Size) -> Size? {
+  if tildes_at(cells, start) < fence_size { return none }
+  closing_tildes_end(cells, start) else cells.size
+}
+
+fn closing_tildes_end(cells: [Cell], start: Size) -> Size? {
+  opening = tildes_at(cells, start)
+  for at in line_end(cells, start)..cells.size {
+    closing = tildes_at(cells, at)
+    if closing >= opening and ends_line(cells, at + closing) { return at + closing }
+  }
+
+  none
 }
 
 // As in Markdown, a fence is closed on its first line, or by a line of backticks alone. Failing
 // those, backticks that begin or end a line will do, and with none it runs to the end.
-pub fn fence_end(cells: [Cell], start: Size) -> Size? {
+fn backtick_fence_end(cells: [Cell], start: Size) -> Size? {
   require start < cells.size
   claim (result is not none) == (is_triple(cells, start, '`') and not is_at(cells, start - 1, '`'))
   claim if result is some(end) and end < cells.size and is_at(cells, start + 3, '\n') {
@@ -44,7 +72,7 @@ pub fn fence_end(cells: [Cell], start: Size) -> Size? {
 }
 
 // Backticks in the middle of a sentence may only be talk of a fence. So they stop short of the line
-// at `next` if the fences from there on pair up without them.
+// at `next` if the fences from there on pair up without them, and wouldn't with them.
 fn gives_way(cells: [Cell], start: Size, next: Size) -> Bool {
   require start < cells.size
 
@@ -52,12 +80,25 @@ fn gives_way(cells: [Cell], start: Size, next: Size) -> Bool {
     return false
   }
 
-  var fences = 0
-  for at in next..cells.size {
-    if backticks_at(cells, at) >= fence_size { fences += 1 }
+  left_open(cells, next) != :backticks and left_open(cells, next + 1) != :nothing
+}
+
+type Unclosed = nothing | backticks | tildes
+
+// Pairs off the fences from a position on, passing over those in a block of the other kind.
+fn left_open(cells: [Cell], from: Size) -> Unclosed {
+  var at = from, is_in_backticks = false
+  while at < cells.size {
+    if not is_in_backticks and tildes_at(cells, at) >= fence_size {
+      at = closing_tildes_end(cells, at) else return :tildes
+      continue
+    }
+
+    if backticks_at(cells, at) >= fence_size { is_in_backticks = not is_in_backticks }
+    at += 1
   }
 
-  fences % 2 == 0
+  if is_in_backticks { :backticks } else { :nothing }
 }
 
 // Backticks that hug some words on one line are a pair, whatever stray ones come before them.

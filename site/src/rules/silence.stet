@@ -146,9 +146,13 @@ pub proof fn nothing_else_is_silent(cells: [Cell], at: Size) {
 }
 
 pub spec fn may_be_code(cells: [Cell], at: Int) -> Bool {
-  (any start in 0..=at { is_triple(cells, start, '`') }) or any open in 0..=at {
+  (any start in 0..=at { may_open_block(cells, start) }) or any open in 0..=at {
     any close in at..cells.size { are_backticks_in_a_paragraph(cells, open, close) }
   }
+}
+
+pub spec fn may_open_block(cells: [Cell], at: Int) -> Bool {
+  is_triple(cells, at, '`') or (is_triple(cells, at, '~') and not has_word_before(cells, at))
 }
 
 pub spec fn are_backticks_in_a_paragraph(cells: [Cell], open: Int, close: Int) -> Bool {
