@@ -20,3 +20,7 @@ test "a fence of one kind is only code in a block of the other" {
   text = each("~~~\n```\n@web\n~~~\n@Priya Nair", "```\n~~~\n@web\n```\n@Priya Nair")
   expect notified_by(text) == ["Priya Nair"]
 }
+
+test "a block that's closed on its last line of code doesn't take the next one's fence" {
+  expect notified_by("```\nfirst()```\n@Priya Nair look\n```\npage @oncall\n```") == ["Priya Nair"]
+}
