@@ -8,6 +8,8 @@ import ./zones { mentions_in }
 table Block      | spelling: Str         | fence: Str {
   backticks      | "```\n#\n```"         | "```"
   long_backticks | " ````js\n#\n `````"  | "````"
+  closed_in_line | "```\n#```"           | "```"
+  long_in_line   | "````js\n# ````` "    | "````"
   tildes         | "~~~\n#\n~~~"         | "~~~"
   named_tildes   | "~~~sh ~~~\n#\n~~~~ " | "~~~"
   long_tildes    | "  ~~~~\n#\n  ~~~~"   | "~~~~"
@@ -20,6 +22,7 @@ table Line         | spelling: Str | closes: Str {
   marks            | "> \"a ` b"   | ""
   backticks        | "```"         | "```"
   backticks_first  | "```js"       | ""
+  backticks_last   | "type ```"    | "```"
   backticks_within | "a ``` b"     | ""
   tildes           | "~~~"         | "~~~"
   tildes_first     | "~~~~~ a"     | ""
@@ -56,4 +59,10 @@ test "the other kind of fence is only code, even to backticks in the middle of a
 test "a block of tildes that's left open silences nothing before it" {
   preface = each("", "run ``` x\n[web]\n```\n", "Put ``` around it:\n```\n[web]\n```\n")
   expect mentions_in(written("{preface}~~ [ios]\n~~~\n[web]")).spoken == [:group(:ios)]
+}
+
+test "backticks that end a line do as a line of them does, after a fence in mid-sentence too" {
+  closing = each("\n```\n", "```\n", " ``` \n")
+  opening = each("run ``` x\n", "Put ``` around it:\n```\n", "Put ``` around [ux]```\n")
+  check("{opening}[web]{closing}", List.filled(each(0, 1, 2), (Block.closed_in_line, [])))
 }
