@@ -45,7 +45,7 @@ The brief left these open, so they were decided here.
 
 - **Quotations** are lines that begin with `>`, and whatever is between a pair of quotation marks, straight, curly, low, angled either way, cornered, full-width or tripled. They nest, and if there are too few closing marks, the last one usually closes the rest. A mark that has no closing mark after it silences nothing.
 - **Inches and apostrophes** give way to surer marks. The mark in `27"` or `teams'` closes a quotation only if no other is left to, or if it ends a line. So `'til`, `'90s` and `C++'s` don't pair with `teams' plans`. This is a judgment about English, with a short list of clipped words, and the field shows what it decided.
-- **Code** is between backticks in one paragraph, or after a fence of three that isn't in a quoted line. Backticks that hug some words pair first, so a stray one can't take their partner. A fence is closed on its first line or by a line of backticks alone, and failing those, by backticks that begin or end a line. Otherwise it runs to the end. One in the middle of a sentence stops short of the later fences if they pair up without it.
+- **Code** is between backticks in one paragraph, or after a fence of three that isn't in a quoted line. Backticks that hug some words pair first, so a stray one can't take their partner. A fence is closed by at least as many backticks on its first line, or by the first that end a line, alone or not. So code whose own line ends in a fence needs a longer fence around it. Failing those, backticks that begin a line close it, and otherwise it runs to the end. One in the middle of a sentence stops short of the later fences if they pair up without it.
 - **Tildes** open a block when three or more begin a line, after any indent. It runs to a line of at least as many tildes alone, or else to the end. Tildes in a block of backticks are only code, and the other way round.
 - **A whole name with one owner counts as its chip would,** as soon as it's whole and wherever it stands, except in code, where it stays text. The field highlights it, and you can still type on. It becomes a solid chip when you type past it, take a suggestion or send.
 - **Nothing is guessed.** A first name, or a name that two people have, stays text, and the page asks who was meant. Sending never picks an offer.

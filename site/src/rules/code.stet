@@ -43,8 +43,8 @@ fn closing_tildes_end(cells: [Cell], start: Size) -> Size? {
   none
 }
 
-// As in Markdown, a fence is closed on its first line, or by a line of backticks alone. Failing
-// those, backticks that begin or end a line will do, and with none it runs to the end.
+// A fence is closed on its first line, or by the first backticks that end a line. Failing those,
+// backticks that begin a line will do, and with none it runs to the end.
 fn backtick_fence_end(cells: [Cell], start: Size) -> Size? {
   require start < cells.size
   claim (result is not none) == (is_triple(cells, start, '`') and not is_at(cells, start - 1, '`'))
@@ -59,19 +59,19 @@ fn backtick_fence_end(cells: [Cell], start: Size) -> Size? {
   for at in start + 1..cells.size {
     closing = backticks_at(cells, at)
     if closing < opening { continue }
-    (is_first, is_last) = (begins_line(cells, at), ends_line(cells, at + closing))
     if at < first_line_end { return at + closing }
-    if is_first and is_last {
-      return if gives_way(cells, start, at) { at - 1 } else { at + closing }
+    if ends_line(cells, at + closing) {
+      if not gives_way(cells, start, at) { return at + closing }
+      return if cells[at - 1].is_space() { at - 1 } else { at }
     }
 
-    if loose_end is none and (is_first or is_last) { loose_end = at + closing }
+    if loose_end is none and begins_line(cells, at) { loose_end = at + closing }
   }
 
   loose_end else cells.size
 }
 
-// Backticks in the middle of a sentence may only be talk of a fence. So they stop short of the line
+// Backticks in the middle of a sentence may only be talk of a fence. So they stop short of those
 // at `next` if the fences from there on pair up without them, and wouldn't with them.
 fn gives_way(cells: [Cell], start: Size, next: Size) -> Bool {
   require start < cells.size

@@ -34,12 +34,18 @@ test "code can run over a line break, but not into another paragraph" {
 }
 
 test "backticks in a fenced line don't close the fence" {
-  line = each("use ``` for code", "a```b", "type ```", "```js", "> ```", "a ``` b ``` c")
+  line = each("use ``` for code", "a```b", "```js", "a ``` b ``` c")
   expect spoken("```\n{line}\n[priya]\n  ``` \n[ios]") == "ios"
   expect spoken("```\nuse ``` for code\n[priya]") == ""
 }
 
-test "a fence also closes on its first line, or failing all else at either end of a line" {
+test "a line of code that ends in a fence needs a longer one around it" {
+  line = each("type ```", "> ```")
+  expect spoken("````\n{line}\n[priya]\n  ```` \n[ios]") == "ios"
+  expect spoken("```\n{line}\n[priya]\n  ``` \n[ios]") == "Priya Nair"
+}
+
+test "a fence also closes on its first line, at a line's end, or failing those at its start" {
   expect spoken(each("```[web]``` [ios]", "```\n[web]```\n[ios]", "```\n[web]\n``` [ios]")) == "ios"
 }
 
