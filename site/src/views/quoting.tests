@@ -24,3 +24,17 @@ test "a fence of one kind is only code in a block of the other" {
 test "a block that's closed on its last line of code doesn't take the next one's fence" {
   expect notified_by("```\nfirst()```\n@Priya Nair look\n```\npage @oncall\n```") == ["Priya Nair"]
 }
+
+test "a quotation in a list notifies no one" {
+  tab = open_empty()
+  tab.paste("Message", "- > @web please fix\n1. > @ios too\n- @Priya Nair can you answer?")
+  expect listed(tab, :notified) == ["Priya Nair"]
+  expect listed(tab, :only_quoted) == [
+    "Chloé Martin", "Dev Malhotra", "Owen Price", "Sam Okafor", "Jiwoo Park", "Lucas Ferreira",
+    "Tess Walker",
+  ]
+}
+
+test "a comparison in a list, or an arrow, is no quotation" {
+  expect notified_by(each("- 5 > 3, @Priya Nair", "-> @Priya Nair")) == ["Priya Nair"]
+}
