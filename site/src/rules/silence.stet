@@ -32,10 +32,18 @@ spec fn is_word_at(cells: [Cell], at: Int) -> Bool {
 
 pub proof fn a_quoted_line_is_silent(cells: [Cell], start: Size, end: Size) {
   require zones_of(cells) returns _
-  require is_line_start(cells, start)
-    and is_at(cells, start, '>')
-    and lacks(cells, start, end, '\n')
+  require is_line_start(cells, start) or is_item_start(cells, start)
+  require is_at(cells, start, '>') and lacks(cells, start, end, '\n')
   claim is_silent(zones_of(cells), start, end)
+}
+
+// The line has a list marker and one space before this position.
+spec fn is_item_start(cells: [Cell], at: Int) -> Bool {
+  if at < 2 or not is_at(cells, at - 1, ' ') { return false }
+  if cells[at - 2] is :letter('-' | '*' | '+') { return is_line_start(cells, at - 2) }
+  cells[at - 2] is :letter('.' | ')') and any line in 0..at - 2 {
+    is_line_start(cells, line) and every digit in line..at - 2 { is_digit_at(cells, digit) }
+  }
 }
 
 // Nothing is required of the rest of the message, so no stray backtick can undo this.

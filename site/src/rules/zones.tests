@@ -58,6 +58,34 @@ test "a line that begins with > is a quotation" {
   expect spoken("2 > 1 [web]") == "web"
 }
 
+// README.md's rule, on the text before a line's first >.
+fn quotes_its_line(before: Str) -> Bool {
+  marker = before.trim()
+  if marker.is_empty() { return true }
+  number = marker.strip_suffix(".") else marker.strip_suffix(")") else ""
+  not before.ends_with(marker)
+    and (marker is "-" | "*" | "+" or number.parse_digits(10) is not none)
+}
+
+test "a > quotes its line just when it has only spaces and one list marker before it" {
+  set_time_limit(120s)
+  pieces = ["", " ", "\t", "-", "*", "+", "1", "90", ".", ")", "a", "- "]
+  (above, first) = (each("", "1\n", "-\n"), pieces[each(0..pieces.size)])
+  for second in pieces {
+    for third in pieces {
+      for last in ["", " ", "  "] {
+        before = "{first}{second}{third}{last}"
+        expected = if quotes_its_line(before) { "ios" } else { "web ios" }
+        expect (before, spoken("{above}{before}> [web]\n[ios]")) == (before, expected)
+      }
+    }
+  }
+}
+
+test "an indented line, and one that runs on from a quoted line, are spoken" {
+  expect spoken("a\n\n    [web]\n{each(">", "- >")} b\n  [ios]") == "web ios"
+}
+
 test "quotation marks of any kind silence what's between them" {
   text = each(
     `"a [web]"`,
