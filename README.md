@@ -43,7 +43,8 @@ Someone whom a mention reaches gets the first of these that applies. The writer 
 
 The brief left these open, so they were decided here.
 
-- **Quotations** are lines that begin with `>`, and whatever is between a pair of quotation marks, straight, curly, low, angled either way, cornered, full-width or tripled. They nest, and if there are too few closing marks, the last one usually closes the rest. A mark that has no closing mark after it silences nothing.
+- **A line is quoted** if its `>` has only spaces, and at most one list marker, before it. A marker is `-`, `*`, `+`, or digits and then `.` or `)`, with a space after it.
+- **Quotations** are those lines, and whatever is between a pair of quotation marks, straight, curly, low, angled either way, cornered, full-width or tripled. They nest, and if there are too few closing marks, the last one usually closes the rest. A mark that has no closing mark after it silences nothing.
 - **Inches and apostrophes** give way to surer marks. The mark in `27"` or `teams'` closes a quotation only if no other is left to, or if it ends a line. So `'til`, `'90s` and `C++'s` don't pair with `teams' plans`. This is a judgment about English, with a short list of clipped words, and the field shows what it decided.
 - **Code** is between backticks in one paragraph, or after a fence of three that isn't in a quoted line. Backticks that hug some words pair first, so a stray one can't take their partner. A fence is closed by at least as many backticks on its first line, or by the first that end a line, alone or not. So code whose own line ends in a fence needs a longer fence around it. Failing those, backticks that begin a line close it, and otherwise it runs to the end. One in the middle of a sentence stops short of the later fences if they pair up without it.
 - **Tildes** open a block when three or more begin a line, after any indent. It runs to a line of at least as many tildes alone, or else to the end. Tildes in a block of backticks are only code, and the other way round.
@@ -73,11 +74,11 @@ These hold for every message, every list of a channel's members and every time o
 
 **Quotations and code** ([silence.stet](site/src/rules/silence.stet))
 
-- A line whose first character is `>` is silent.
+- A line is silent from its `>`, if that's its first character, or follows just a list marker and a space.
 - So are words that two single backticks hug on one line, after a space or at its start, whatever else is in the message.
 - A line of three backticks, unless it's already in something silent, silences all that follows, past any backticks that have words on both sides in their line. So does a line that begins with three tildes, past any tildes that share their line with a word.
 - Words that double marks hug are silent, even straight after a letter (but not a digit), or with inches such as `27" screen` inside. So are words in any other pair of marks that opens after a space or at a line's start, even with apostrophes such as `it's` inside. The closing mark has to come before a space, punctuation such as a comma, or the end, and neither mark can be in code or a quoted line.
-- Nothing is silent unless it's in a `>` line, after three backticks, after three tildes with no word before them in their line, between backticks in one paragraph, or between an opening mark and a closing one of its kind. The mark in `it's` is neither, and the one in `27" screen` opens nothing.
+- Nothing is silent unless it's on a line whose `>` has no word before it but numbers such as `1.`, after three backticks, after three tildes with no word before them in their line, between backticks in one paragraph, or between an opening mark and a closing one of its kind. The mark in `it's` is neither, and the one in `27" screen` opens nothing.
 
 Words here begin and end with a chip, or an ASCII letter or digit. Only tested are a closing mark after the space that a pick leaves, a block that follows three stray backticks, nested, tripled or padded quotations, those that end in a digit (or, unless they're in double marks, in s or n), `'til` with `teams'`, which marks are of one kind, and that silence stops where a quotation or code is closed.
 

@@ -27,6 +27,8 @@ pub fn Cell.is_in_word(self) -> Bool {
   }
 }
 
+pub fn Cell.is_digit(self) -> Bool { self is :letter('0'..='9') }
+
 pub fn Cell.is_wordlike(self) -> Bool { @is_in_word() or self is :chip(_) }
 
 pub fn is_blank(cells: [Cell]) -> Bool { cells.all(cell => cell.is_space()) }
@@ -46,6 +48,16 @@ pub fn line_end(cells: [Cell], at: Size) -> Size {
 pub fn begins_line(cells: [Cell], at: Size) -> Bool {
   nearest = cells[..at].find_last_where(cell => not cell.is_indent()) else return true
   cells[nearest].is_letter('\n')
+}
+
+// Whether a line has only spaces and one list marker before this position, as in "- " or "12) ".
+pub fn begins_list_item(cells: [Cell], at: Size) -> Bool {
+  last = cells[..at].find_last_where(cell => not cell.is_indent()) else return false
+  if last == at - 1 { return false }
+  if cells[last] is :letter('-' | '*' | '+') { return begins_line(cells, last) }
+  if cells[last] is not :letter('.' | ')') { return false }
+  before = cells[..last].find_last_where(cell => not cell.is_digit()) else return last > 0
+  before + 1 < last and begins_line(cells, before + 1)
 }
 
 // Whether a line has only spaces from this position on.

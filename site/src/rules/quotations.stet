@@ -220,7 +220,7 @@ fn Marks.can_open(self, cells: [Cell], at: Size) -> Bool {
   is_before_chip = cell_at(cells, at + 1) is :chip(_)
   match mark {
     '\'' => side_before(cells, at) != :word or is_before_chip
-    '"' => not is_digit(cell_at(cells, at - 1)) or is_before_chip
+    '"' => not cell_at(cells, at - 1).is_digit() or is_before_chip
     '”' | '»' | '›' => side_before(cells, at) == :gap and side_after(cells, at) != :gap
     else => true
   }
@@ -274,14 +274,12 @@ fn is_prefix(cells: [Cell], at: Size) -> Bool {
 fn is_suffix(cells: [Cell], at: Size) -> Bool {
   if cell_at(cells, at + 1).is_letter('\n') { return false }
   last = cell_at(cells, at - 1)
-  if cells[at] is :letter('"' | '”') { return is_digit(last) }
+  if cells[at] is :letter('"' | '”') { return last.is_digit() }
   is_clipped = last.is_letter('n') and cell_at(cells, at - 2) is :letter('i' | '\'' | '‘' | '’')
-  cells[at] is :letter('\'' | '’') and (is_digit(last) or last is :letter('s' | 'S') or is_clipped)
+  cells[at] is :letter('\'' | '’') and (last.is_digit() or last is :letter('s' | 'S') or is_clipped)
 }
 
 // Chinese, Japanese and Korean have no apostrophes, and need no space after a quotation.
 fn takes_apostrophe(cell: Cell) -> Bool {
   cell.is_in_word() and cell is not :letter('\u{2e80}'..='\u{d7af}')
 }
-
-fn is_digit(cell: Cell) -> Bool { cell is :letter('0'..='9') }

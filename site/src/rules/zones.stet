@@ -1,7 +1,7 @@
 // Finds the parts of a message that are code or quotation, where a mention notifies no one.
 import ./code { fence_end, snug_span_end, span_end }
 import ./mention { Mention }
-import ./message { Cell, begins_line, line_end }
+import ./message { Cell, begins_line, begins_list_item, line_end }
 import ./quotations { Marks, farthest_end }
 import ./silence { is_between_marks, is_on_quoted_line, is_silent, may_be_a_pair, may_be_code }
 
@@ -167,7 +167,7 @@ spec fn keeps(after: [Zone], before: [Zone]) -> Bool {
 }
 
 fn quoted_line_end(cells: [Cell], start: Size) -> Size? {
-  if cells[start].is_letter('>') and begins_line(cells, start) {
+  if cells[start].is_letter('>') and (begins_line(cells, start) or begins_list_item(cells, start)) {
     line_end(cells, start)
   } else {
     none
