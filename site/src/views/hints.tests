@@ -1,4 +1,4 @@
-import test_tabs { css }
+import test_tabs { css, role }
 import ./steps { headline, keys, listed, message, open_empty }
 
 with test_tabs
@@ -59,6 +59,28 @@ test "a group in place of names says whom it adds" {
   tab = open_empty()
   keys(tab, "@priya\n@tomas\n")
   expect tab.has_text(css(".smaller"), "it would notify 3 people, not 2. That adds Jonas Weber.")
+}
+
+test "an outsider's name isn't traded for a group that she has muted" {
+  tab = open_empty()
+  tab.click(role(:tab, "incidents"))
+  tab.type("Message", "@Femi Balogun @Arjun Rao")
+  expect tab.texts(css(".smaller button")) == ["Use @android"]
+  tab.type("Message", "@Zoë Becker @Arjun Rao")
+  expect tab.texts(css(".smaller button")).is_empty()
+  tab.click("Add Zoë Becker to the channel")
+  expect listed(tab, :notified) == ["Zoë Becker"]
+}
+
+test "one name alone is offered no group, except in place of a wider one" {
+  tab = open_empty()
+  tab.type("Message", "@engineering ask @Priya Nair")
+  expect tab.texts(css(".smaller p")) == [
+    "@payments covers everyone you named. In place of @engineering, it would notify 3 people, not 12.",
+  ]
+  tab.click(role(:tab, "general"))
+  tab.type("Message", "@Edith Novak")
+  expect listed(tab, :notified) == ["Edith Novak"] and tab.count(css(".smaller")) == 0
 }
 
 test "a word that's nobody's name doesn't hide the question about a namesake" {
