@@ -173,7 +173,9 @@ pub spec fn are_backticks_in_a_paragraph(cells: [Cell], open: Int, close: Int) -
 pub spec fn is_on_quoted_line(cells: [Cell], at: Int) -> Bool {
   any start in 0..=at {
     is_at(cells, start, '>') and lacks(cells, start, at + 1, '\n') and every before in 0..start {
-      if is_word_at(cells, before) and lacks(cells, before, start, '\n') { may_number_item(cells, before) }
+      if is_word_at(cells, before) and lacks(cells, before, start, '\n') {
+        may_number_item(cells, before)
+      }
     }
   }
 }

@@ -3,7 +3,7 @@
 import ../directory/channels { Roster }
 import ../directory/groups { Group }
 import ../directory/people { Person, writer }
-import ./audience { Audience, Setting }
+import ./audience { Audience, Setting, outcome_for }
 import ./mention { Mention }
 import ./message { Cell }
 import ./rewording { with_group }
@@ -23,6 +23,21 @@ pub fn suggestion_for(cells: [Cell], setting: Setting) -> Suggestion? {
       }
     }
   }
+
+  // Nor does it cost them a notification later, whoever has joined and whatever the time.
+  claim if result is some(found) {
+    every person: Person {
+      every later: Setting {
+        if is_named(person, mentions_in(cells).spoken) {
+          outcome_for(person, mentions_in(found.cells), later)
+            == outcome_for(person, mentions_in(cells), later)
+        }
+      }
+    }
+  }
+
+  // A group never takes the place of one name alone.
+  claim if result is some(found) { found.replaced.any(is_crowd) or found.replaced.size >= 2 }
 
   claim if result is some(found) {
     found.audience == Audience(mentions_in(found.cells), setting)

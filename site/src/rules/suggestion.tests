@@ -1,5 +1,5 @@
 import ../directory/channels { Channel }
-import ../directory/people { City }
+import ../directory/people { City, muted_groups }
 import ./helpers { all_awake, written }
 import ./quiet_hours { Minute }
 import ./zones { Mentions }
@@ -73,7 +73,8 @@ fn modeled(group: Group, spoken: [Mention], setting: Setting) -> List<Mention>? 
     if not has_a_name or crowd.size <= members.size { kept.push(mention) }
   }
 
-  if not has_crowd and named.size >= members.size - named.size {
+  is_muted = members.any(person => named.has(person) and muted_groups(person).has(group))
+  if not has_crowd and not is_muted and named.size > 1 and named.size >= members.size - named.size {
     kept.retain(mention => not (mention is :person(person) and named.has(person)))
   }
 
