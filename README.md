@@ -55,7 +55,7 @@ The brief left these open, so they were decided here.
 - **A slash can separate names,** so both of `@web/@ios` count. After any other slash, as in `w/@ios` or `src/@ios`, the name stays text and the page asks about it.
 - **Picking an offer replaces only the name.** Punctuation that's been typed after it stays, with the caret beyond it.
 - **A window or a row of the directory only adds.** It finishes a name that's been begun, but never replaces one that counts for someone else.
-- **A smaller group** is the smallest that has everyone who's named, and that changes none of their outcomes, as it would for a member who has muted it. It replaces the wider groups that they're in, if that troubles fewer people and notifies no more of them now. If the message has no group of theirs, it replaces the names, but only if they make up at least half of it.
+- **A smaller group** is the smallest that has everyone who's named, and that changes none of their outcomes. It replaces the wider groups that they're in, if that troubles fewer people and notifies no more of them now. If the message has no group of theirs, it replaces the names, but only if there are two or more, they make up at least half of it, and none of them has muted it, even one who isn't in the channel. It may then be louder than the names, and says whom it adds.
 - **Spelling outranks recent contact,** which decides between names that fit equally well.
 - **Send reads the clock again.** If that changes who's notified, as it may when a laptop has just woken, it shows the new audience and waits for another press.
 - **A scheduled message's audience is fixed when it's scheduled,** for the hour that it will be sent. It only loses anyone whose adding to the channel is undone before then. The receipt of a message that has gone out never changes.
@@ -101,6 +101,7 @@ Words here begin and end with a chip, or an ASCII letter or digit. Only tested a
 **Advice** ([suggestion.stet](site/src/rules/suggestion.stet), [timing.stet](site/src/rules/timing.stet))
 
 - A suggested group has everyone who's named, apart from the writer, and each of them keeps their outcome. In place of a wider group, it never notifies more people. It silences no mention but those that it replaces, and brings none but its own group out of a quotation. These hold because each candidate is checked on every call, and passed over if it fails.
+- Each person who's named also keeps the outcome that they'd have had at any other time, or after anyone is added to the channel. A group never replaces one name alone.
 - If any group would do, one is suggested, and none that would do is smaller. Which mentions a group may replace, and the rewording, are only tested, against a plain model on generated messages and on every pair of people.
 - Of the chart's counts, the best time is the soonest of the highest.
 

@@ -2,7 +2,7 @@
 // of the wider groups that they're in, or if she has mentioned none of those, of the names.
 import ../directory/channels { Roster }
 import ../directory/groups { Group }
-import ../directory/people { Person, writer }
+import ../directory/people { Person, muted_groups, writer }
 import ./audience { Audience, Setting, outcome_for }
 import ./mention { Mention }
 import ./message { Cell }
@@ -77,7 +77,7 @@ pub fn suggestion_for(cells: [Cell], setting: Setting) -> Suggestion? {
     // Quotation marks can pair differently once a chip beside one has become text.
     if not changes_only(replaced, group, cells, reworded) { continue }
 
-    // Someone who has muted the group would be lost by the change.
+    // The group itself may end up in a quotation, and then it reaches none of them.
     if named.any(person => audience.outcome(person) != current.outcome(person)) { continue }
     if replaced.any(is_crowd) and not is_narrower(audience, current) { continue }
     return Suggestion { group, replaced, cells: reworded, audience }
@@ -148,6 +148,11 @@ fn replaced_by(group: Group, spoken: [Mention], roster: Roster) -> List<Mention>
   if not around.is_empty() {
     return around.filter(it => Person.all.count(person => it.reaches(person, roster)) > size)
   }
+
+  if named.size < 2 { return [] }
+
+  // Muting makes no difference to an outsider now, but it will once they're added.
+  if named.any(person => muted_groups(person).has(group)) { return [] }
 
   // A group of mostly other people would be a shorter way to write it, but a louder one.
   if size <= 2 * named.size { named.map(person => Mention.person(person)) } else { [] }

@@ -1,5 +1,5 @@
 import ../directory/channels { Channel }
-import ../directory/people { City, muted_groups }
+import ../directory/people { City }
 import ./helpers { all_awake, written }
 import ./quiet_hours { Minute }
 import ./zones { Mentions }
