@@ -35,6 +35,24 @@ test "a link notifies no one, and a name after a slash either counts or gets a w
     == "Notified 5 people: Chloé Martin, Dev Malhotra, Sam Okafor, Jiwoo Park, Priya Nair"
 }
 
+test "a name after an equals sign stays text, and the page asks about it" {
+  text = "{each("localhost:3000", "x.com:8080", "10.0.0.1")}/a?u=@web"
+  tab = open_empty()
+  tab.paste("Message", text)
+  expect headline(tab) == "Nobody will be notified" and tab.texts(css(".offer")).is_empty()
+  expect tab.texts(css(".loose strong")) == ["@web is only text, so it notifies no one."]
+  tab.click("@web")
+  expect listed(tab, :notified) == ["Chloé Martin", "Dev Malhotra", "Sam Okafor"]
+}
+
+test "a hyphen that doesn't break carries a word on, and a dash doesn't" {
+  tab = open_empty()
+  tab.type("Message", "@web\u{2011}team")
+  expect headline(tab) == "Nobody will be notified"
+  tab.type("Message", "@web—please look")
+  expect listed(tab, :notified) == ["Chloé Martin", "Dev Malhotra", "Sam Okafor"]
+}
+
 test "a name that ends the message notifies its owner, and is sent as a chip" {
   (ending, is_pasted) = (each(".", ""), each(false, true))
   tab = open_empty()
