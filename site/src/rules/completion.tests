@@ -22,6 +22,7 @@ test "addresses, links, code and a lone at sign aren't queries" {
       "x.org/@sam",
       "https://x.com/?u=@web",
       "src/@web",
+      "u=@web",
       "```\n@sam",
       "meet @ noon",
       "@sam\n",

@@ -68,6 +68,22 @@ test "a name after any other slash is only asked about" {
   expect typed_names(written("node_modules/@types")).is_empty()
 }
 
+test "any name after an equals sign is only asked about, whatever comes before that" {
+  before = each("", "u", "a =", "10.0.0.1/a?b=c&d", "[ux]", "[ux]/", "@ux", "@Alex Kim (UX)")
+  for mention in all_mentions {
+    name = "=@{mention.label()} ok"
+    for cells in [typed(before + name), pasted(before + name)] {
+      expect sent(cells) == sent(written(before)) + written(name)
+      expect typed_names(cells).last()?.matches == [mention]
+    }
+  }
+}
+
+test "a second at sign leaves a name whole, and one after a Chinese word begins none" {
+  expect sent(written("@support@vendor.com")) == written("[support]@vendor.com")
+  expect typed_names(written("请问@web")).is_empty()
+}
+
 // What can stand between two names without joining them, or making code of them.
 table Gap     | spelling: Str {
   nothing     | ""
@@ -109,7 +125,8 @@ test "every name counts when its accents are characters of their own" {
 }
 
 test "no name is taken out of a longer word" {
-  joint = each("", "-", ".", "/", "_", "__", "_-", "._", "/_", "_._")
+  joint =
+    each("", "-", "\u{2010}", "\u{2011}", "_\u{2011}", ".", "/", "_", "__", "_-", "._", "/_", "_._")
   for mention in all_mentions {
     for rest in ["team", "2", "é"] {
       text = "ask @{mention.label()}{joint}{rest} today"
@@ -119,7 +136,23 @@ test "no name is taken out of a longer word" {
 }
 
 test "a mark that joins no word to a name leaves it whole" {
-  mark = each("-", ".", "/", "_", "__", "._", "_.", "...and", "--and", "'s")
+  mark = each(
+    "-",
+    "\u{2010}",
+    "\u{2011}",
+    ".",
+    "/",
+    "_",
+    "__",
+    "._",
+    "_.",
+    "...and",
+    "--and",
+    "\u{2012}and",
+    "–and",
+    "—and",
+    "'s",
+  )
   for mention in all_mentions {
     text = "_@{mention.label()}{mark} ok"
     expected = written("_") + [Cell.chip(mention)] + written("{mark} ok")
