@@ -50,9 +50,10 @@ The brief left these open, so they were decided here.
 - **Tildes** open a block when three or more begin a line, after any indent. It runs to a line of at least as many tildes alone, or else to the end. Tildes in a block of backticks are only code, and the other way round.
 - **A whole name with one owner counts as its chip would,** as soon as it's whole and wherever it stands, except in code, where it stays text. The field highlights it, and you can still type on. It becomes a solid chip when you type past it, take a suggestion or send.
 - **Nothing is guessed.** A first name, or a name that two people have, stays text, and the page asks who was meant. Sending never picks an offer.
-- **A longer word is no mention.** `@webs`, `@web-team`, `@web.dev`, `@web/docs` and `@web_team` are plain text. A mark with no word after it, as in `@web.` or `_@web_`, leaves the name whole.
+- **A longer word is no mention.** `@webs`, `@web-team`, `@web.dev`, `@web/docs` and `@web_team` are plain text. The hyphens U+2010 and U+2011 join words as `-` does, and dashes don't. A mark with no word after it, as in `@web.` or `_@web_`, leaves the name whole.
 - **An at sign in a link or an email address is no mention.** A link begins at `://`, `www.`, `/?` or a host such as `x.com/`, and runs to the next space, chip or punctuation that isn't ASCII.
 - **A slash can separate names,** so both of `@web/@ios` count. After any other slash, as in `w/@ios` or `src/@ios`, the name stays text and the page asks about it.
+- **A name straight after `=` stays text too,** as in `localhost:3000/a?u=@web`, and the page asks about it, unless it's in a link of the kinds above.
 - **Picking an offer replaces only the name.** Punctuation that's been typed after it stays, with the caret beyond it.
 - **A window or a row of the directory only adds.** It finishes a name that's been begun, but never replaces one that counts for someone else.
 - **A smaller group** is the smallest that has everyone who's named, and that changes none of their outcomes. It replaces the wider groups that they're in, if that troubles fewer people and notifies no more of them now. If the message has no group of theirs, it replaces the names, but only if there are two or more, they make up at least half of it, and none of them has muted it, even one who isn't in the channel. It may then be louder than the names, and says whom it adds.
@@ -85,7 +86,7 @@ Words here begin and end with a chip, or an ASCII letter or digit. Only tested a
 **Typed names and offers** ([typed_names.stet](site/src/rules/typed_names.stet), [picking.stet](site/src/rules/picking.stet))
 
 - A typed name begins at an at sign. That's never in code, in an ASCII link that has `://`, or straight after a word, unless the word is a name that counts.
-- Outside code, a name is looked for at every at sign that begins the message, follows a space, or follows a chip and a slash. Other kinds of link, a slash between two names that are both still text, and where a name ends and whose it is, are only tested.
+- Outside code, a name is looked for at every at sign that begins the message, follows a space, or follows a chip and a slash. Other kinds of link, a name after `=`, a slash between two names that are both still text, and where a name ends and whose it is, are only tested.
 - Of the names that were found, each whole one with one owner has a chip in the message as it would be sent, and no chip is added for any other mention. Where those chips go is only tested.
 - Picking an offer adds its chip, with at most spaces beside it, and keeps everything outside the name that it replaces. That name begins at the last at sign before the caret, with no chip or line break between. It leaves out any punctuation at its end, but for a bracket, and passes the caret only to finish the same mention's name. That a name which fits does get replaced, and which brackets are its own, are only tested.
 - Applying an edit leaves every letter and chip outside it as it was. Working out the edit from the text field is only tested.

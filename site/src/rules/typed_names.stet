@@ -133,7 +133,7 @@ fn ends_name(cells: [Cell], at: Size) -> Bool {
 fn past_joint(cells: [Cell], start: Size) -> Int {
   var at: Int = start
   while cell_at(cells, at).is_letter('_') { at += 1 }
-  if cell_at(cells, at) is :letter('-' | '.' | '/') { at += 1 }
+  if cell_at(cells, at) is :letter('-' | '\u{2010}' | '\u{2011}' | '.' | '/') { at += 1 }
   while cell_at(cells, at).is_letter('_') { at += 1 }
   at
 }
