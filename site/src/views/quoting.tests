@@ -1,6 +1,6 @@
 // Who is shown as notified when code or a quotation is pasted.
 import test_tabs
-import ./steps { listed, open_empty }
+import ./steps { keys, listed, message, open_empty }
 
 with test_tabs
 
@@ -37,4 +37,12 @@ test "a quotation in a list notifies no one" {
 
 test "a comparison in a list, or an arrow, is no quotation" {
   expect notified_by(each("- 5 > 3, @Priya Nair", "-> @Priya Nair")) == ["Priya Nair"]
+}
+
+// A test's clock is simulated, so it's the time limit that would notice a freeze.
+test "thousands of unclosed marks don't freeze the page" {
+  tab = open_empty()
+  tab.paste("Message", "{"“a ".repeat(5000)}@Priya Nair ")
+  keys(tab, "abc")
+  expect listed(tab, :notified) == ["Priya Nair"] and message(tab).ends_with("_@Priya_Nair_ abc")
 }
