@@ -228,3 +228,35 @@ test "a block between triple marks is a quotation" {
 test "a Korean particle can follow a closing single mark" {
   expect spoken("'[priya] 확인'이라고 [ios]") == "ios"
 }
+
+// If each of this many marks searches the rest of the message, a test overruns its limit.
+const many = 20_000
+
+test "many unclosed quotation marks of any kind are read quickly" {
+  marks = Marks.all[each(0..Marks.all.size)]
+  shape = each("#a ", "#", "# ", "a# ", "#til ", "###a ", "#a #b% ")
+  for opening in marks.opening {
+    piece = shape.replace("#", "{opening}").replace("%", "{marks.closing[0]}")
+    expect spoken("{piece.repeat(many)} [priya]") == "Priya Nair"
+  }
+}
+
+test "so are many marks of code, of a quoted line or of a list" {
+  piece = each(
+    "`a ",
+    "`a\n\n",
+    "```a ",
+    "```a\n",
+    "a ```b\n```\n",
+    "a ```b\n~~~c\n```\n",
+    "> ",
+    "- > a\n",
+    "1. ",
+  )
+  expect spoken("{piece.repeat(many)}\n[priya]") == "Priya Nair"
+}
+
+test "so are many fences that nothing closes" {
+  piece = each("a ```b\n", "~~~a\n", "~~~~a\n~~~\n```\n")
+  expect spoken("[priya]\n{piece.repeat(many)}[web]") == "Priya Nair"
+}
