@@ -21,8 +21,8 @@ pub fn may_begin_name(cells: [Cell], at: Size) -> Bool {
   cells[at].is_letter('@') and not cell_at(cells, at - 1).is_in_word() and not is_in_link(cells, at)
 }
 
-// A slash makes a path, as in "src/@web", unless it comes after a chip. So does an equals sign, as in
-// "a?u=@web".
+// A slash makes a path, as in "src/@web", unless it comes after a chip. So does an equals sign, as
+// in "a?u=@web".
 pub fn is_in_path(cells: [Cell], at: Size) -> Bool {
   previous = cell_at(cells, at - 1)
   previous.is_letter('=') or (previous.is_letter('/') and cell_at(cells, at - 2) is not :chip(_))

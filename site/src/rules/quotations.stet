@@ -40,9 +40,46 @@ pub type Role =
   | suffix  // It may close one, or be part of a word, as in teams' and 27".
   | text
 
+// A message's closing marks. They're found once, since a search from each of many unclosed marks
+// would freeze the page. `last_triples` has the last three of each straight mark that can close.
+pub type Closers { kinds: List<Partners>, last_triples: Map<Cell, Size> }
+  where kinds.size == Marks.all.size
+
+// For one kind of mark: each one's partner without and with suffixes, and the last that can close.
+data Partners { sure: Map<Size, Size>, loose: Map<Size, Size>, last: Size? }
+
+pub fn Closers.new(cells: [Cell], zones: [Zone]) -> Closers {
+  require cells.size == zones.size
+
+  var places = List<Size>(), last_triples = Map<Cell, Size>()
+  for at, cell in cells {
+    if not is_quotation_mark(cell) or zones[at] != :plain { continue }
+    places.push(at)
+    if closes_triple(cells, at, cell) { last_triples[cell] = at }
+  }
+
+  Closers { kinds: Marks.all.map(marks => Partners(marks, cells, places)), last_triples }
+}
+
+fn Closers.of(self, marks: Marks) -> read Partners { @kinds[Int(marks)] }
+
+fn Partners.new(marks: Marks, cells: [Cell], places: [Size]) -> Partners {
+  Partners {
+    sure: marks.partners(cells, places),
+    loose: marks.partners(cells, places, counts_suffixes: true),
+    last: places.last_where(at => marks.can_close(cells, at)),
+  }
+}
+
 // Tries each kind of mark, and returns 0 if none has a quotation at `start`. Only the cells that
 // are plain in `zones` are looked at. `is_nested` says that `start` is in an earlier quotation.
-pub fn farthest_end(cells: [Cell], zones: [Zone], start: Size, is_nested: Bool) -> Size {
+pub fn farthest_end(
+  cells: [Cell],
+  zones: [Zone],
+  closers: Closers,
+  start: Size,
+  is_nested: Bool,
+) -> Size {
   require start < cells.size == zones.size
   claim every marks: Marks {
     every close in start + 1..cells.size {
@@ -53,30 +90,31 @@ pub fn farthest_end(cells: [Cell], zones: [Zone], start: Size, is_nested: Bool) 
   claim result == 0 or may_be_a_pair(cells, start, result - 1)
 
   if not is_quotation_mark(cells[start]) { return 0 }
-  var end: Size = if is_nested { 0 } else { triple_end(cells, zones, start) else 0 }
+  var end: Size = if is_nested { 0 } else { triple_end(cells, zones, closers, start) else 0 }
   for marks in Marks.all {
-    end = max(end, marks.quotation_end(cells, zones, start, is_nested) else 0)
+    end = max(end, marks.quotation_end(cells, closers, start, is_nested) else 0)
   }
 
   end
 }
 
 // Three straight marks in a row are closed by the next three.
-fn triple_end(cells: [Cell], zones: [Zone], start: Size) -> Size? {
+fn triple_end(cells: [Cell], zones: [Zone], closers: Closers, start: Size) -> Size? {
   require start < cells.size == zones.size
   claim if result is some(end) { may_be_a_pair(cells, start, end - 1) }
 
   mark = cells[start]
   if not has_three(cells, start, mark) { return none }
-  for at in start + 3..cells.size {
-    if zones[at] == :plain
-        and has_three(cells, at, mark)
-        and not cell_at(cells, at + 3).is_in_word() {
-      return at + 3
-    }
+  last = try closers.last_triples.get(mark)
+  for at in start + 3..=last {
+    if zones[at] == :plain and closes_triple(cells, at, mark) { return at + 3 }
   }
 
   none
+}
+
+fn closes_triple(cells: [Cell], at: Size, mark: Cell) -> Bool {
+  has_three(cells, at, mark) and not cell_at(cells, at + 3).is_in_word()
 }
 
 // With a gap on each side, three marks are one, and none of them pairs by itself.
@@ -98,12 +136,14 @@ fn has_three(cells: [Cell], at: Int, mark: Cell) -> Bool {
     and cell_at(cells, at + 2) == mark
 }
 
-fn Marks.quotation_end(self, cells: [Cell], zones: [Zone], start: Size, is_nested: Bool) -> Size? {
-  require start < cells.size == zones.size
-  claim every close in start + 1..cells.size {
-    if @pairs(cells, zones, start, close) { result is some(end) and end == close + 1 }
-  }
-
+fn Marks.quotation_end(
+  self,
+  cells: [Cell],
+  closers: Closers,
+  start: Size,
+  is_nested: Bool,
+) -> Size? {
+  require start < cells.size
   claim if result is some(end) { may_be_a_pair(cells, start, end - 1) }
 
   if not @can_open(cells, start) { return none }
@@ -111,31 +151,28 @@ fn Marks.quotation_end(self, cells: [Cell], zones: [Zone], start: Size, is_neste
   if is_nested and role is not :opens | :either | :prefix { return none }
 
   // A suffix closes a quotation only if no surer mark is left to do it.
-  sure = @partner(cells, zones, start)
+  partners = closers.of(self)
+  sure = partners.sure.get(start)
   if sure is some(at) and @role(cells, at) == :closes { return at + 1 }
   if is_nested { return none }
-  if sure is some(at) and @closes_a_pick(cells, zones, at) { return at + 1 }
+  if sure is some(at) and @closes_a_pick(cells, partners, at) { return at + 1 }
   if role == :prefix { return none }
 
   // The mark in `items`' faces backward, and is too unlikely a start to pair with a suffix.
   if self == :single and role == :closes { return (try sure) + 1 }
-  if self == :curly and Marks.double.partner(cells, zones, start) is not none { return none }
-  if (@partner(cells, zones, start, counts_suffixes: true) else sure) is some(at) { return at + 1 }
+  if self == :curly and closers.of(:double).sure.has(start) { return none }
+  if (partners.loose.get(start) else sure) is some(at) { return at + 1 }
   if not @is_lenient { return none }
 
   // If there are too few closing marks for all the quotations, the last one closes the rest.
-  for at in reverse start + 1..cells.size {
-    if zones[at] == :plain and @can_close(cells, at) { return at + 1 }
-  }
-
-  none
+  if partners.last is some(at) and at > start { at + 1 } else { none }
 }
 
 // A mark after a pick faces neither way, so it's sure to close only if it opens no padded
 // quotation.
-fn Marks.closes_a_pick(self, cells: [Cell], zones: [Zone], at: Size) -> Bool {
+fn Marks.closes_a_pick(self, cells: [Cell], partners: Partners, at: Size) -> Bool {
   if not trails_a_pick(cells, at, at + 1) { return false }
-  next = @partner(cells, zones, at) else return true
+  next = partners.sure.get(at) else return true
   @role(cells, next) == :either and side_after(cells, next) != :gap
 }
 
@@ -152,39 +189,33 @@ pub spec fn Marks.pairs(self, cells: [Cell], zones: [Zone], open: Size, close: S
 // If quotations seem to nest deeper than this, the suffixes must have been closing them.
 const deepest_likely_nesting = 4
 
-// Finds the mark that closes the one at `start`, past any quotations that nest inside it.
-fn Marks.partner(
+// A closing mark, and how deep quotations nest on the way to it.
+data Waiting { at: Size, depth: Int = 1 }
+
+// Finds the mark that would close one at each of `places`, past any quotations that nest inside it.
+fn Marks.partners(
   self,
   cells: [Cell],
-  zones: [Zone],
-  start: Size,
+  places: [Size],
   counts_suffixes: Bool = false,
-) -> Size? {
-  claim if result is some(at) { start < at < cells.size and @can_close(cells, at) }
-  claim every close in start + 1..cells.size {
-    if not counts_suffixes and @pairs(cells, zones, start, close) { result == close }
-  }
-
-  var depth = 1
-  for at in start + 1..cells.size {
-    invariant depth >= 1
-    invariant every close in start + 1..cells.size {
-      if not counts_suffixes and @pairs(cells, zones, start, close) { depth == 1 and at <= close }
+) -> Map<Size, Size> {
+  var found = Map<Size, Size>(), waiting = List<Waiting>()
+  for at in reverse places {
+    if waiting.last() is some(next) and (counts_suffixes or next.depth <= deepest_likely_nesting) {
+      found[at] = next.at
     }
 
-    if not is_quotation_mark(cells[at]) or zones[at] != :plain { continue }
     match @role(cells, at) {
-      :opens => depth += 1
-      :closes | :either => depth -= 1
-      :suffix if counts_suffixes => depth -= 1
-      else => continue
+      :opens => if waiting.pop() is some(inner) and waiting.pop() is some(outer) {
+        waiting.push(Waiting { ..outer, depth: max(outer.depth, inner.depth + 1) })
+      }
+      :closes | :either => waiting.push(Waiting { at })
+      :suffix if counts_suffixes => waiting.push(Waiting { at })
+      else => {}
     }
-
-    if depth == 0 { return at }
-    if depth > deepest_likely_nesting and not counts_suffixes { return none }
   }
 
-  none
+  found
 }
 
 pub fn Marks.role(self, cells: [Cell], at: Size) -> Role {

@@ -2,7 +2,7 @@
 import ./code { fence_end, snug_span_end, span_end }
 import ./mention { Mention }
 import ./message { Cell, begins_line, begins_list_item, line_end }
-import ./quotations { Marks, farthest_end }
+import ./quotations { Closers, Marks, farthest_end }
 import ./silence { is_between_marks, is_on_quoted_line, is_silent, may_be_a_pair, may_be_code }
 
 pub type Zone = plain | code | quote
@@ -117,6 +117,7 @@ fn with_quotations(zones: [Zone], cells: [Cell]) -> List<Zone> {
     }
   }
 
+  closers = Closers(cells, zones)
   var marked: List<Zone> = zones, end: Size = 0
   for at in 0..cells.size {
     invariant end == 0 or any open in 0..at { may_be_a_pair(cells, open, end - 1) }
@@ -132,7 +133,7 @@ fn with_quotations(zones: [Zone], cells: [Cell]) -> List<Zone> {
     }
 
     if zones[at] != :plain { continue }
-    end = max(end, farthest_end(cells, zones, at, at < end))
+    end = max(end, farthest_end(cells, zones, closers, at, at < end))
     if at < end { marked[at] = :quote }
   }
 
