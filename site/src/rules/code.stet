@@ -23,29 +23,65 @@ fn tildes_at(cells: [Cell], at: Size) -> Size {
   if size > 0 and begins_line(cells, at) { size } else { 0 }
 }
 
-pub fn fence_end(cells: [Cell], start: Size) -> Size? {
-  backtick_fence_end(cells, start) else tilde_fence_end(cells, start)
+// What the rest of a message says about each fence of backticks, by its position. It's found once,
+// since a search from each of many fences would freeze the page.
+pub type Fences {
+  unclosed: Set<Size> = Set(),  // No later line ends with as many backticks.
+  // The later fences pair up if it opens a block, and not if it closes one.
+  likely_openings: Set<Size> = Set(),
+}
+
+type LeftOpen = nothing | backticks | tildes
+
+// A line of tildes alone, and what the fences after it leave open.
+data TildeLine { size: Size, left_open: LeftOpen }
+
+pub fn Fences.new(cells: [Cell]) -> Fences {
+  var fences = Fences {}, longest_closing = 0, tilde_lines = List<TildeLine>()
+
+  // What the fences after `at` leave open, if `at` is in prose and if it's in a block of backticks.
+  var from_prose = LeftOpen.nothing, from_code = LeftOpen.backticks
+  for at in reverse 0..cells.size {
+    if cells[at] is not :letter('`' | '~') { continue }
+    (backticks, tildes) = (backticks_at(cells, at), tildes_at(cells, at))
+    if backticks >= fence_size {
+      if backticks > longest_closing { _ = fences.unclosed.add(at) }
+      if ends_line(cells, at + backticks) { longest_closing = max(longest_closing, backticks) }
+      if from_code != :backticks and from_prose != :nothing { _ = fences.likely_openings.add(at) }
+      (from_prose, from_code) = (from_code, from_prose)
+    } else if tildes >= fence_size {
+      line = TildeLine { size: tildes, left_open: from_prose }
+      from_prose = tilde_lines.last_where(later => later.size >= tildes)?.left_open else :tildes
+      if not ends_line(cells, at + tildes) { continue }
+
+      // Whatever a shorter line below would close, this one closes first.
+      while tilde_lines.last() is some(later) and later.size <= tildes { _ = tilde_lines.pop() }
+      tilde_lines.push(line)
+    }
+  }
+
+  fences
+}
+
+pub fn fence_end(cells: [Cell], fences: Fences, start: Size) -> Size? {
+  backtick_fence_end(cells, fences, start) else tilde_fence_end(cells, start)
 }
 
 // Only a line of at least as many tildes alone closes these, and with none they run to the end.
 fn tilde_fence_end(cells: [Cell], start: Size) -> Size? {
-  if tildes_at(cells, start) < fence_size { return none }
-  closing_tildes_end(cells, start) else cells.size
-}
-
-fn closing_tildes_end(cells: [Cell], start: Size) -> Size? {
   opening = tildes_at(cells, start)
+  if opening < fence_size { return none }
   for at in line_end(cells, start)..cells.size {
     closing = tildes_at(cells, at)
     if closing >= opening and ends_line(cells, at + closing) { return at + closing }
   }
 
-  none
+  cells.size
 }
 
 // A fence is closed on its first line, or by the first backticks that end a line. Failing those,
 // backticks that begin a line will do, and with none it runs to the end.
-fn backtick_fence_end(cells: [Cell], start: Size) -> Size? {
+fn backtick_fence_end(cells: [Cell], fences: Fences, start: Size) -> Size? {
   require start < cells.size
   claim (result is not none) == (is_triple(cells, start, '`') and not is_at(cells, start - 1, '`'))
   claim if result is some(end) and end < cells.size and is_at(cells, start + 3, '\n') {
@@ -54,51 +90,33 @@ fn backtick_fence_end(cells: [Cell], start: Size) -> Size? {
 
   opening = backticks_at(cells, start)
   if opening < fence_size { return none }
-  first_line_end = line_end(cells, start)
-  var loose_end: Size? = none
+  var is_first_line = true
   for at in start + 1..cells.size {
+    if cells[at].is_letter('\n') { is_first_line = false }
     closing = backticks_at(cells, at)
     if closing < opening { continue }
-    if at < first_line_end { return at + closing }
+    if is_first_line { return at + closing }
     if ends_line(cells, at + closing) {
-      if not gives_way(cells, start, at) { return at + closing }
+      if not gives_way(cells, fences, start, at) { return at + closing }
       return if cells[at - 1].is_space() { at - 1 } else { at }
     }
 
-    if loose_end is none and begins_line(cells, at) { loose_end = at + closing }
+    if fences.unclosed.has(start) and begins_line(cells, at) { return at + closing }
   }
 
-  loose_end else cells.size
+  cells.size
 }
 
 // Backticks in the middle of a sentence may only be talk of a fence. So they stop short of those
-// at `next` if the fences from there on pair up without them, and wouldn't with them.
-fn gives_way(cells: [Cell], start: Size, next: Size) -> Bool {
+// at `next` if the fences from there on pair up without them.
+fn gives_way(cells: [Cell], fences: Fences, start: Size, next: Size) -> Bool {
   require start < cells.size
 
   if begins_line(cells, start) or ends_line(cells, start + backticks_at(cells, start)) {
     return false
   }
 
-  left_open(cells, next) != :backticks and left_open(cells, next + 1) != :nothing
-}
-
-type Unclosed = nothing | backticks | tildes
-
-// Pairs off the fences from a position on, passing over those in a block of the other kind.
-fn left_open(cells: [Cell], from: Size) -> Unclosed {
-  var at = from, is_in_backticks = false
-  while at < cells.size {
-    if not is_in_backticks and tildes_at(cells, at) >= fence_size {
-      at = closing_tildes_end(cells, at) else return :tildes
-      continue
-    }
-
-    if backticks_at(cells, at) >= fence_size { is_in_backticks = not is_in_backticks }
-    at += 1
-  }
-
-  if is_in_backticks { :backticks } else { :nothing }
+  fences.likely_openings.has(next)
 }
 
 // Backticks that hug some words on one line are a pair, whatever stray ones come before them.

@@ -1,5 +1,5 @@
 // Finds the parts of a message that are code or quotation, where a mention notifies no one.
-import ./code { fence_end, snug_span_end, span_end }
+import ./code { Fences, fence_end, snug_span_end, span_end }
 import ./mention { Mention }
 import ./message { Cell, begins_line, begins_list_item, line_end }
 import ./quotations { Closers, Marks, farthest_end }
@@ -57,15 +57,17 @@ fn blocks_of(cells: [Cell]) -> List<Zone> {
   }
 
   claim every start in 0..cells.size {
-    if (start == 0 or result[start - 1] == :plain) and fence_end(cells, start) is some(end) {
+    if (start == 0 or result[start - 1] == :plain)
+        and fence_end(cells, Fences(cells), start) is some(end) {
       is_silent(result, start, end)
     }
   }
 
+  fences = Fences(cells)
   var zones = List.filled(cells.size, Zone.plain)
   for start in 0..cells.size {
     invariant every done in 0..start {
-      if (done == 0 or zones[done - 1] == :plain) and fence_end(cells, done) is some(end) {
+      if (done == 0 or zones[done - 1] == :plain) and fence_end(cells, fences, done) is some(end) {
         is_silent(zones, done, end)
       }
     }
@@ -76,7 +78,7 @@ fn blocks_of(cells: [Cell]) -> List<Zone> {
 
     if quoted_line_end(cells, start) is some(end) { mark(edit zones, start, end, :quote) }
     if zones[start] != :plain { continue }
-    if fence_end(cells, start) is some(end) { mark(edit zones, start, end, :code) }
+    if fence_end(cells, fences, start) is some(end) { mark(edit zones, start, end, :code) }
   }
 
   zones
