@@ -46,7 +46,7 @@ pub type Closers { kinds: List<Partners>, last_triples: Map<Cell, Size> }
   where kinds.size == Marks.all.size
 
 // For one kind of mark: each one's partner without and with suffixes, and the last that can close.
-data Partners { sure: Map<Size, Size>, loose: Map<Size, Size>, last: Size? }
+data Partners { sure: Map<Size, Size> = Map(), loose: Map<Size, Size> = Map(), last: Size? = none }
 
 pub fn Closers.new(cells: [Cell], zones: [Zone]) -> Closers {
   require cells.size == zones.size
@@ -64,6 +64,7 @@ pub fn Closers.new(cells: [Cell], zones: [Zone]) -> Closers {
 fn Closers.of(self, marks: Marks) -> read Partners { @kinds[Int(marks)] }
 
 fn Partners.new(marks: Marks, cells: [Cell], places: [Size]) -> Partners {
+  if not places.any(at => marks.can_open(cells, at)) { return Partners {} }
   Partners {
     sure: marks.partners(cells, places),
     loose: marks.partners(cells, places, counts_suffixes: true),
