@@ -108,7 +108,7 @@ Words here begin and end with a chip, or an ASCII letter or digit. Only tested a
 
 ## What's only tested
 
-Besides those above: each city's time and the chart's labels, including days when the clocks go forward or back, that no two people have the same label, the wording of reasons, saving, two tabs at once, and everything that the page draws and does. The page's tests read back its lists, counts, windows, bars and receipts. Quotations and code are also tried on generated prose whose meaning is known, and for speed on 20,000 marks of each kind. Composing with an input method, and Send after a jump of the clock, were tried by hand through Chromium's debugging protocol, and have no test. No real input method or screen reader has been tried.
+Besides those above: each city's time and the chart's labels, including days when the clocks go forward or back, that no two people have the same label, the wording of reasons, saving, two tabs at once, and everything that the page draws and does. The page's tests read back its lists, counts, windows, bars and receipts. Quotations and code are also tried on generated prose whose meaning is known, and for speed on 20,000 marks of each kind. Send after a jump of the clock is tested on the page, with a fake in place of its `WallClock` port. Composing with an input method was tried by hand through Chromium's debugging protocol, and has no test. No real input method or screen reader has been tried.
 
 Positions in a message are checked at run time to be in range.
 

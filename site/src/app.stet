@@ -4,6 +4,7 @@ import widgets/toasts
 import widgets/tooltips
 import ./rules/promises  // Nothing calls these, but importing them has them proved.
 import ./rules/silence
+import ./state/clock { DeviceClock, WallClock }
 import ./state/writing
 import ./views/directory { Directory }
 import ./views/room { Room }
@@ -12,6 +13,8 @@ import ./views/who_hears { WhoHears }
 
 // What the page shows depends on the time, so it isn't drawn ahead.
 const config = site.Config { base: "./", render: :in_browser }
+
+with WallClock = DeviceClock {}
 
 view Page() {
   var is_browsing = false

@@ -6,7 +6,18 @@ import ../directory/people { City }
 import ../rules/quiet_hours { Minute, clock_text, minutes_a_day }
 import ../rules/timing { slots_from }
 
-pub var now = Clock.now()
+// The date is read through a port of the page's own, so that a test can make it jump.
+pub port WallClock {
+  now() -> Moment
+}
+
+pub data DeviceClock {}
+
+pub DeviceClock is WallClock {
+  fn now(self) -> Moment { Clock.now() }
+}
+
+pub var now = WallClock.now()
 live chosen = storage.slot<Moment?>("send_time", none, area: :session)
 
 pub live slots = slots_from(@now)
@@ -25,7 +36,7 @@ task keep_time {
   }
 }
 
-pub fn catch_up() { @now = Clock.now() }
+pub fn catch_up() { @now = WallClock.now() }
 
 pub fn choose(position: Size) { @chosen.set(@slots[position]) }
 

@@ -30,5 +30,7 @@ pub fn listed(tab: BrowserTab, outcome: Outcome) -> List<Text> {
   tab.texts(css("aside .is-{outcome.name} .person strong"))
 }
 
+pub fn receipts(tab: BrowserTab) -> List<Text> { tab.texts(css(".receipt")) }
+
 // What storage holds for a history with one post, and no newcomers.
 pub fn saved_history(post: Post) -> Text { `{"posts":[` + json.encode(post) + `],"newcomers":[]}` }

@@ -2,11 +2,9 @@ import json
 import test_tabs { BrowserTab, css, open_tab, role, wait }
 import ../rules/helpers { written }
 import ../rules/history { History }
-import ./steps { keys, listed, open_empty, saved_history }
+import ./steps { keys, listed, open_empty, receipts, saved_history }
 
 with test_tabs
-
-fn receipts(tab: BrowserTab) -> List<Text> { tab.texts(css(".receipt")) }
 
 fn write_to_marcus_and_hank() -> BrowserTab {
   tab = open_empty()
