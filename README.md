@@ -9,17 +9,6 @@ It's written in Stet, whose pages are experimental. It has been tried only in Ch
     stet test           # runs the tests, of which the page's need Chromium
     stet release        # writes the site to site/dist
 
-## Questions for the owner
-
-Each of these can notify someone whom the writer didn't mean, or miss someone she did. The page shows its reading before she sends.
-
-- **Should a doubtful single mark silence a mention?** `'24 hours left, ask @web for the keys' he said` notifies, since its marks look like `'24` and `teams'`. So does `'ask @payments' lead, @web'`. But `:'( @web the users' carts` doesn't. Counting every pair, or no single marks at all, would be easier to predict and wrong more often.
-- **Should more of Markdown be silent?** Mentions notify from `~~~` blocks, indented code, `- >` and a line that runs on from a `>` line. They also do from a second block if the first was closed at the end of a line of code, since as in Markdown a line of backticks alone closes it instead.
-- **Should more kinds of address be left as text?** `x.com:8080/a?u=@web`, `10.0.0.1/a?u=@web` and `@support@vendor.com` notify, as does `@web‑team` with a hyphen that isn't ASCII. An at sign straight after a Chinese word is taken for an email address, with no warning.
-- **May a suggestion be louder than the names?** `@Edith Novak` alone is offered `@finance`, with a note of whom that adds. A group can also be offered in place of an outsider who has muted it, and who then wouldn't hear it once added.
-- **Should someone who's added hear a message that's already scheduled?** They don't, since its audience is fixed.
-- **Should a draft outlast its tab?** Each tab has its own, and the browser asks before closing it. A phone that discards the tab doesn't ask.
-
 ## Using it
 
 - **Type `@`** for people and groups, and pick with Enter, Tab or a click. Each offer says how many more people it would notify than the rest of the message does. One slip of spelling is forgiven.
@@ -43,15 +32,15 @@ Someone whom a mention reaches gets the first of these that applies. The writer 
 
 The brief left these open, so they were decided here.
 
-- **A line is quoted** if its `>` has only spaces, and at most one list marker, before it. A marker is `-`, `*`, `+`, or digits and then `.` or `)`, with a space after it.
+- **A line is quoted** if its `>` has only spaces, and at most one list marker, before it. A marker is `-`, `*`, `+`, or digits and then `.` or `)`, with a space after it. A line that runs on from a quoted one still notifies, as does one that's only indented.
 - **Quotations** are those lines, and whatever is between a pair of quotation marks, straight, curly, low, angled either way, cornered, full-width or tripled. They nest, and if there are too few closing marks, the last one usually closes the rest. A mark that has no closing mark after it silences nothing.
-- **Inches and apostrophes** give way to surer marks. The mark in `27"` or `teams'` closes a quotation only if no other is left to, or if it ends a line. So `'til`, `'90s` and `C++'s` don't pair with `teams' plans`. This is a judgment about English, with a short list of clipped words, and the field shows what it decided.
+- **Inches and apostrophes** give way to surer marks. The mark in `27"` or `teams'` closes a quotation only if no other is left to, or if it ends a line. So `'til`, `'90s` and `C++'s` don't pair with `teams' plans`. This is a judgment about English, with a short list of clipped words, and the field shows what it decided. It can be wrong either way: `'24 hours left, ask @web for the keys' he said` notifies, and `:'( @web the users' carts` doesn't.
 - **Code** is between backticks in one paragraph, or after a fence of three that isn't in a quoted line. Backticks that hug some words pair first, so a stray one can't take their partner. A fence is closed by at least as many backticks on its first line, or by the first that end a line, alone or not. So code whose own line ends in a fence needs a longer fence around it. Failing those, backticks that begin a line close it, and otherwise it runs to the end. One in the middle of a sentence stops short of the later fences if they pair up without it.
 - **Tildes** open a block when three or more begin a line, after any indent. It runs to a line of at least as many tildes alone, or else to the end. Tildes in a block of backticks are only code, and the other way round.
 - **A whole name with one owner counts as its chip would,** as soon as it's whole and wherever it stands, except in code, where it stays text. The field highlights it, and you can still type on. It becomes a solid chip when you type past it, take a suggestion or send.
 - **Nothing is guessed.** A first name, or a name that two people have, stays text, and the page asks who was meant. Sending never picks an offer.
 - **A longer word is no mention.** `@webs`, `@web-team`, `@web.dev`, `@web/docs` and `@web_team` are plain text. The hyphens U+2010 and U+2011 join words as `-` does, and dashes don't. A mark with no word after it, as in `@web.` or `_@web_`, leaves the name whole.
-- **An at sign in a link or an email address is no mention.** A link begins at `://`, `www.`, `/?` or a host such as `x.com/`, and runs to the next space, chip or punctuation that isn't ASCII.
+- **An at sign in a link or an email address is no mention.** A link begins at `://`, `www.`, `/?` or a host such as `x.com/`, and runs to the next space, chip or punctuation that isn't ASCII. An at sign straight after any word, even a Chinese one, is taken for an email address, with no warning. But `@support@vendor.com` mentions @support.
 - **A slash can separate names,** so both of `@web/@ios` count. After any other slash, as in `w/@ios` or `src/@ios`, the name stays text and the page asks about it.
 - **A name straight after `=` stays text too,** as in `localhost:3000/a?u=@web`, and the page asks about it, unless it's in a link of the kinds above.
 - **Picking an offer replaces only the name.** Punctuation that's been typed after it stays, with the caret beyond it.
@@ -59,7 +48,8 @@ The brief left these open, so they were decided here.
 - **A smaller group** is the smallest that has everyone who's named, and that changes none of their outcomes. It replaces the wider groups that they're in, if that troubles fewer people and notifies no more of them now. If the message has no group of theirs, it replaces the names, but only if there are two or more, they make up at least half of it, and none of them has muted it, even one who isn't in the channel. It may then be louder than the names, and says whom it adds.
 - **Spelling outranks recent contact,** which decides between names that fit equally well.
 - **Send reads the clock again.** If that changes who's notified, as it may when a laptop has just woken, it shows the new audience and waits for another press.
-- **A scheduled message's audience is fixed when it's scheduled,** for the hour that it will be sent. It only loses anyone whose adding to the channel is undone before then. The receipt of a message that has gone out never changes.
+- **A scheduled message's audience is fixed when it's scheduled,** for the hour that it will be sent. It only loses anyone whose adding to the channel is undone before then. Someone who's added later doesn't hear it. The receipt of a message that has gone out never changes.
+- **A draft lasts as long as its tab.** Each tab has its own, and the browser asks before closing it. A phone that discards the tab doesn't ask.
 
 ## What's proved
 

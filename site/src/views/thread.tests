@@ -50,6 +50,17 @@ test "it does so when the message was deleted meanwhile, and is brought back" {
   expect receipts(tab) == ["Scheduled to notify 1 person: Hank Morrow"]
 }
 
+test "someone who's added after a message is scheduled doesn't hear it" {
+  tab = write_to_marcus_and_hank()
+  tab.type("Time to send", "4")
+  tab.click("Send at 11:00")
+  keys(tab, "@marcus\n")
+  tab.click("Add Marcus Bell to the channel")
+  wait(2h)
+  expect listed(tab, :notified) == ["Marcus Bell"]
+  expect receipts(tab) == ["Notified 1 person: Hank Morrow"]
+}
+
 test "a message that has gone out keeps its receipt" {
   tab = write_to_marcus_and_hank()
   wait(2h)
