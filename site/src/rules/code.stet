@@ -1,6 +1,8 @@
 // Where code that begins at a position ends, if any does begin there.
 import ./message { Cell, begins_line, cell_at, ends_line, has_gap_before, line_end, trails_a_pick }
-import ./silence { are_backticks_in_a_paragraph, is_at, is_triple, is_within_line }
+import ./silence {
+  are_backticks_in_a_paragraph, is_at, is_bare_tilde_below, is_triple, is_within_line,
+}
 
 const fence_size = 3
 
@@ -69,6 +71,12 @@ pub fn fence_end(cells: [Cell], fences: Fences, start: Size) -> Size? {
 
 // Only a line of at least as many tildes alone closes these, and with none they run to the end.
 fn tilde_fence_end(cells: [Cell], start: Size) -> Size? {
+  require start < cells.size
+  claim (result is not none) == (is_triple(cells, start, '~') and begins_line(cells, start))
+  claim if result is some(end) and end < cells.size {
+    any at in start..end { is_bare_tilde_below(cells, start, at) }
+  }
+
   opening = tildes_at(cells, start)
   if opening < fence_size { return none }
   for at in line_end(cells, start)..cells.size {

@@ -50,20 +50,96 @@ data Partners { sure: Map<Size, Size> = Map(), loose: Map<Size, Size> = Map(), l
 
 pub fn Closers.new(cells: [Cell], zones: [Zone]) -> Closers {
   require cells.size == zones.size
+  claim result.fit(cells, zones)
 
   var places = List<Size>(), last_triples = Map<Cell, Size>()
   for at, cell in cells {
+    invariant are_in_order(places, cells) and every place in places { place < at }
+    invariant every done in 0..at {
+      if is_quotation_mark(cells[done]) and zones[done] == :plain { places.has(done) }
+    }
+
     if not is_quotation_mark(cell) or zones[at] != :plain { continue }
     places.push(at)
     if closes_triple(cells, at, cell) { last_triples[cell] = at }
   }
 
-  Closers { kinds: Marks.all.map(marks => Partners(marks, cells, places)), last_triples }
+  prove every marks: Marks {
+    every close in 0..cells.size {
+      every open in 0..close {
+        if are_plain(zones, open, close) and marks.pairs(cells, open, close) {
+          places.has(open) and places.has(close)
+        }
+      }
+    }
+  }
+
+  kinds = Marks.all.map(marks => Partners(marks, cells, places))
+  prove every marks: Marks {
+    every close in 0..cells.size {
+      every open in 0..close {
+        if places.has(open) and places.has(close) and marks.pairs(cells, open, close) {
+          kinds[Int(marks)].sure.get(open) == close
+        }
+      }
+    }
+  }
+
+  prove every marks: Marks {
+    every close in 0..cells.size {
+      every open in 0..close {
+        if are_plain(zones, open, close) and marks.pairs(cells, open, close) {
+          kinds[Int(marks)].sure.get(open) == close
+        }
+      }
+    }
+  }
+
+  Closers { kinds, last_triples }
+}
+
+// They're all closing marks, and no pair in the prose is missed.
+pub spec fn Closers.fit(self, cells: [Cell], zones: [Zone]) -> Bool {
+  every marks: Marks {
+    @of(marks).all_close(marks, cells) and every close in 0..cells.size {
+      every open in 0..close {
+        if are_plain(zones, open, close) and marks.pairs(cells, open, close) {
+          @of(marks).sure.get(open) == close
+        }
+      }
+    }
+  }
+}
+
+spec fn Partners.all_close(self, marks: Marks, cells: [Cell]) -> Bool {
+  marks.all_close(cells, @sure)
+    and marks.all_close(cells, @loose)
+    and if @last is some(at) { at < cells.size and marks.can_close(cells, at) }
+}
+
+spec fn Marks.all_close(self, cells: [Cell], partners: Map<Size, Size>) -> Bool {
+  every start, at in partners { start < at < cells.size and @can_close(cells, at) }
+}
+
+spec fn are_in_order(places: [Size], cells: [Cell]) -> Bool {
+  every later in 0..places.size {
+    places[later] < cells.size and every earlier in 0..later { places[earlier] < places[later] }
+  }
 }
 
 fn Closers.of(self, marks: Marks) -> read Partners { @kinds[Int(marks)] }
 
 fn Partners.new(marks: Marks, cells: [Cell], places: [Size]) -> Partners {
+  proved require are_in_order(places, cells)
+  claim result.all_close(marks, cells)
+  claim every close in 0..cells.size {
+    every open in 0..close {
+      if places.has(open) and places.has(close) and marks.pairs(cells, open, close) {
+        result.sure.get(open) == close
+      }
+    }
+  }
+
   if not places.any(at => marks.can_open(cells, at)) { return Partners {} }
   Partners {
     sure: marks.partners(cells, places),
@@ -82,9 +158,10 @@ pub fn farthest_end(
   is_nested: Bool,
 ) -> Size {
   require start < cells.size == zones.size
+  proved require closers.fit(cells, zones)
   claim every marks: Marks {
     every close in start + 1..cells.size {
-      if marks.pairs(cells, zones, start, close) { result > close }
+      if are_plain(zones, start, close) and marks.pairs(cells, start, close) { result > close }
     }
   }
 
@@ -92,7 +169,17 @@ pub fn farthest_end(
 
   if not is_quotation_mark(cells[start]) { return 0 }
   var end: Size = if is_nested { 0 } else { triple_end(cells, zones, closers, start) else 0 }
-  for marks in Marks.all {
+  for done, marks in Marks.all {
+    invariant every earlier: Marks {
+      every close in start + 1..cells.size {
+        if Int(earlier) < done
+            and are_plain(zones, start, close)
+            and earlier.pairs(cells, start, close) {
+          end > close
+        }
+      }
+    }
+
     end = max(end, marks.quotation_end(cells, closers, start, is_nested) else 0)
   }
 
@@ -145,6 +232,13 @@ fn Marks.quotation_end(
   is_nested: Bool,
 ) -> Size? {
   require start < cells.size
+  proved require closers.of(self).all_close(self, cells)
+  claim every close in start + 1..cells.size {
+    if @pairs(cells, start, close) and closers.of(self).sure.get(start) == close {
+      result is some(end) and end == close + 1
+    }
+  }
+
   claim if result is some(end) { may_be_a_pair(cells, start, end - 1) }
 
   if not @can_open(cells, start) { return none }
@@ -177,11 +271,13 @@ fn Marks.closes_a_pick(self, cells: [Cell], partners: Partners, at: Size) -> Boo
   @role(cells, next) == :either and side_after(cells, next) != :gap
 }
 
+pub spec fn are_plain(zones: [Zone], open: Size, close: Size) -> Bool {
+  open < close < zones.size and zones[open] == :plain and zones[close] == :plain
+}
+
 // Two marks with nothing between them that's surely a mark of their kind.
-pub spec fn Marks.pairs(self, cells: [Cell], zones: [Zone], open: Size, close: Size) -> Bool {
-  open < close < cells.size == zones.size
-    and zones[open] == :plain
-    and zones[close] == :plain
+pub spec fn Marks.pairs(self, cells: [Cell], open: Size, close: Size) -> Bool {
+  open < close < cells.size
     and @role(cells, open) is :opens | :either | :prefix
     and @role(cells, close) == :closes
     and every at in open + 1..close { @role(cells, at) is :prefix | :suffix | :text }
@@ -200,8 +296,36 @@ fn Marks.partners(
   places: [Size],
   counts_suffixes: Bool = false,
 ) -> Map<Size, Size> {
+  proved require are_in_order(places, cells)
+
+  claim @all_close(cells, result)
+  claim every close in places {
+    every open in places {
+      if not counts_suffixes and @pairs(cells, open, close) { result.get(open) == close }
+    }
+  }
+
   var found = Map<Size, Size>(), waiting = List<Waiting>()
-  for at in reverse places {
+  for left, at in reverse places {
+    invariant @all_close(cells, found)
+    invariant every next in waiting {
+      next.at < cells.size
+        and @can_close(cells, next.at)
+        and every i in 0..left { places[i] < next.at }
+    }
+
+    invariant every close in left..places.size {
+      every open in 0..close {
+        if not counts_suffixes and @pairs(cells, places[open], places[close]) {
+          if open < left {
+            waiting.last() == Waiting { at: places[close] }
+          } else {
+            found.get(places[open]) == places[close]
+          }
+        }
+      }
+    }
+
     if waiting.last() is some(next) and (counts_suffixes or next.depth <= deepest_likely_nesting) {
       found[at] = next.at
     }

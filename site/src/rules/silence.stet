@@ -135,12 +135,16 @@ pub proof fn words_in_any_marks_are_silent(cells: [Cell], marks: Marks, open: Si
 
   claim is_silent(zones_of(cells), open, close)
 
+  prove marks.role(cells, open) is :opens | :either | :prefix
+  prove marks.role(cells, close) == :closes
+  prove every at in open + 1..close { marks.role(cells, at) is :prefix | :suffix | :text }
+
   paired_marks_are_silent(cells, marks, open, close)
 }
 
 proof fn paired_marks_are_silent(cells: [Cell], marks: Marks, open: Size, close: Size) {
   require zones_of(cells) returns _ and open < close < cells.size
-  require marks.pairs(cells, code_and_quoted_lines(cells), open, close)
+  require is_in_prose(cells, open) and is_in_prose(cells, close) and marks.pairs(cells, open, close)
   claim is_silent(zones_of(cells), open, close)
 }
 

@@ -24,23 +24,12 @@ pub fn suggestion_for(cells: [Cell], setting: Setting) -> Suggestion? {
     }
   }
 
-  // Nor does it cost them a notification later, whoever has joined and whatever the time.
-  claim if result is some(found) {
-    every person: Person {
-      every later: Setting {
-        if is_named(person, mentions_in(cells).spoken) {
-          outcome_for(person, mentions_in(found.cells), later)
-            == outcome_for(person, mentions_in(cells), later)
-        }
-      }
-    }
-  }
-
   // A group never takes the place of one name alone.
   claim if result is some(found) { found.replaced.any(is_crowd) or found.replaced.size >= 2 }
 
   claim if result is some(found) {
     found.audience == Audience(mentions_in(found.cells), setting)
+      and found.replaced == replaced_by(found.group, mentions_in(cells).spoken, setting.roster)
   }
 
   // The new wording silences no other mention, and brings none out of a quotation or code.
@@ -78,12 +67,47 @@ pub fn suggestion_for(cells: [Cell], setting: Setting) -> Suggestion? {
     if not changes_only(replaced, group, cells, reworded) { continue }
 
     // The group itself may end up in a quotation, and then it reaches none of them.
-    if named.any(person => audience.outcome(person) != current.outcome(person)) { continue }
+    if named.any(person => audience.outcome(person) != current.outcome(person)) {
+      prove not would_do(group, cells, setting)
+      continue
+    }
+
     if replaced.any(is_crowd) and not is_narrower(audience, current) { continue }
+    prove every other: Group {
+      if would_do(other, cells, setting) { candidates.has(other) }
+    }
+
+    prove every other in candidates {
+      if would_do(other, cells, setting) { group.members().size <= other.members().size }
+    }
+
     return Suggestion { group, replaced, cells: reworded, audience }
   }
 
   none
+}
+
+// Taking a suggestion costs nobody who's named their notification, whoever has joined the channel
+// since and whatever the time.
+pub proof fn nobody_named_is_lost(
+  cells: [Cell],
+  setting: Setting,
+  found: Suggestion,
+  later: Setting,
+  person: Person,
+) {
+  require suggestion_for(cells, setting) returns _ and suggestion_for(cells, setting) == found
+  require mentions_in(cells) returns _ and mentions_in(found.cells) returns _
+  require is_named(person, mentions_in(cells).spoken)
+  claim outcome_for(person, mentions_in(found.cells), later)
+    == outcome_for(person, mentions_in(cells), later)
+
+  spoken = mentions_in(found.cells).spoken
+  prove spoken.any(mention => mention.reaches(person, setting.roster))
+  caller = spoken.first_where(mention => mention.reaches(person, setting.roster)) else return
+  prove spoken.has(caller)
+  prove spoken.has(:person(person))
+    or (caller == :group(found.group) and not muted_groups(person).has(found.group))
 }
 
 pub spec fn would_do(group: Group, cells: [Cell], setting: Setting) -> Bool {
@@ -141,6 +165,18 @@ fn named_in(spoken: [Mention]) -> List<Person> {
 
 fn replaced_by(group: Group, spoken: [Mention], roster: Roster) -> List<Mention> {
   claim if named_in(spoken).is_empty() { result.is_empty() }
+  claim result.size != 1 or is_crowd(result[0])
+  claim every person: Person {
+    if result.has(:person(person)) { not muted_groups(person).has(group) }
+  }
+
+  claim if not result.all(is_crowd) {
+    not result.any(is_crowd) and every person: Person {
+      every mention in spoken {
+        if is_named(person, spoken) and mention.reaches(person, roster) { result.has(mention) }
+      }
+    }
+  }
 
   named = named_in(spoken)
   size = group.members().size

@@ -2,7 +2,7 @@
 import ./code { Fences, fence_end, snug_span_end, span_end }
 import ./mention { Mention }
 import ./message { Cell, begins_line, begins_list_item, line_end }
-import ./quotations { Closers, Marks, farthest_end }
+import ./quotations { Closers, Marks, are_plain, farthest_end }
 import ./silence { is_between_marks, is_on_quoted_line, is_silent, may_be_a_pair, may_be_code }
 
 pub type Zone = plain | code | quote
@@ -16,7 +16,7 @@ pub fn zones_of(cells: [Cell]) -> List<Zone> {
 }
 
 pub fn code_and_quoted_lines(cells: [Cell]) -> List<Zone> {
-  var zones = blocks_of(cells)
+  var zones = blocks_of(cells, Fences(cells))
   mark_spans(edit zones, cells)
   zones
 }
@@ -50,7 +50,7 @@ pub fn mentions_in(cells: [Cell]) -> Mentions {
 }
 
 // Finds the fences and the quoted lines.
-fn blocks_of(cells: [Cell]) -> List<Zone> {
+fn blocks_of(cells: [Cell], fences: Fences) -> List<Zone> {
   claim result.size == cells.size and has_reasons(result, cells)
   claim every start in 0..cells.size {
     if quoted_line_end(cells, start) is some(end) { is_silent(result, start, end) }
@@ -58,12 +58,11 @@ fn blocks_of(cells: [Cell]) -> List<Zone> {
 
   claim every start in 0..cells.size {
     if (start == 0 or result[start - 1] == :plain)
-        and fence_end(cells, Fences(cells), start) is some(end) {
+        and fence_end(cells, fences, start) is some(end) {
       is_silent(result, start, end)
     }
   }
 
-  fences = Fences(cells)
   var zones = List.filled(cells.size, Zone.plain)
   for start in 0..cells.size {
     invariant every done in 0..start {
@@ -114,7 +113,9 @@ fn with_quotations(zones: [Zone], cells: [Cell]) -> List<Zone> {
   claim every marks: Marks {
     every close in 0..cells.size {
       every open in 0..close {
-        if marks.pairs(cells, zones, open, close) { is_silent(result, open, close) }
+        if are_plain(zones, open, close) and marks.pairs(cells, open, close) {
+          is_silent(result, open, close)
+        }
       }
     }
   }
@@ -127,7 +128,7 @@ fn with_quotations(zones: [Zone], cells: [Cell]) -> List<Zone> {
     invariant every marks: Marks {
       every close in 0..cells.size {
         every open in 0..at {
-          if marks.pairs(cells, zones, open, close) {
+          if are_plain(zones, open, close) and marks.pairs(cells, open, close) {
             close < end and is_silent(marked, open, min(at, close))
           }
         }
