@@ -64,16 +64,6 @@ pub fn Closers.new(cells: [Cell], zones: [Zone]) -> Closers {
     if closes_triple(cells, at, cell) { last_triples[cell] = at }
   }
 
-  prove every marks: Marks {
-    every close in 0..cells.size {
-      every open in 0..close {
-        if are_plain(zones, open, close) and marks.pairs(cells, open, close) {
-          places.has(open) and places.has(close)
-        }
-      }
-    }
-  }
-
   kinds = Marks.all.map(marks => Partners(marks, cells, places))
   prove every marks: Marks {
     every close in 0..cells.size {

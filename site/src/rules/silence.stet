@@ -135,10 +135,6 @@ pub proof fn words_in_any_marks_are_silent(cells: [Cell], marks: Marks, open: Si
 
   claim is_silent(zones_of(cells), open, close)
 
-  prove marks.role(cells, open) is :opens | :either | :prefix
-  prove marks.role(cells, close) == :closes
-  prove every at in open + 1..close { marks.role(cells, at) is :prefix | :suffix | :text }
-
   paired_marks_are_silent(cells, marks, open, close)
 }
 
