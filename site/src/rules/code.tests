@@ -66,3 +66,8 @@ test "backticks that end a line do as a line of them does, after a fence in mid-
   opening = each("run ``` x\n", "Put ``` around it:\n```\n", "Put ``` around\n[ux]```\n")
   check("{opening}[web]{closing}", List.filled(each(0, 1, 2), (Block.closed_in_line, [])))
 }
+
+test "backticks that hug a line of code close its block, though a later fence is left over" {
+  rest = each(", wrap it in ``` next time", "\n```sh\npage [oncall]", "\n```\npage [oncall]")
+  expect mentions_in(written("see ```js\n[web]()```\n[priya]{rest}")).spoken == [:person(:priya)]
+}
