@@ -105,8 +105,7 @@ fn backtick_fence_end(cells: [Cell], fences: Fences, start: Size) -> Size? {
     if closing < opening { continue }
     if is_first_line { return at + closing }
     if ends_line(cells, at + closing) {
-      if not gives_way(cells, fences, start, at) { return at + closing }
-      return if cells[at - 1].is_space() { at - 1 } else { at }
+      return if gives_way(cells, fences, start, at) { at - 1 } else { at + closing }
     }
 
     if fences.unclosed.has(start) and begins_line(cells, at) { return at + closing }
@@ -116,7 +115,7 @@ fn backtick_fence_end(cells: [Cell], fences: Fences, start: Size) -> Size? {
 }
 
 // Backticks in the middle of a sentence may only be talk of a fence. So they stop short of those
-// at `next` if the fences from there on pair up without them.
+// at `next` if those hug no code, and the fences from there on pair up without them.
 fn gives_way(cells: [Cell], fences: Fences, start: Size, next: Size) -> Bool {
   require start < cells.size
 
@@ -124,7 +123,7 @@ fn gives_way(cells: [Cell], fences: Fences, start: Size, next: Size) -> Bool {
     return false
   }
 
-  fences.likely_openings.has(next)
+  has_gap_before(cells, next) and fences.likely_openings.has(next)
 }
 
 // Backticks that hug some words on one line are a pair, whatever stray ones come before them.

@@ -63,7 +63,7 @@ test "a block of tildes that's left open silences nothing before it" {
 
 test "backticks that end a line do as a line of them does, after a fence in mid-sentence too" {
   closing = each("\n```\n", "```\n", " ``` \n")
-  opening = each("run ``` x\n", "Put ``` around it:\n```\n", "Put ``` around\n[ux]```\n")
+  opening = each("run ``` x\n", "Put ``` around it:\n```\n", "Put ``` around\n[ux] ```\n")
   check("{opening}[web]{closing}", List.filled(each(0, 1, 2), (Block.closed_in_line, [])))
 }
 
