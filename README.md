@@ -15,6 +15,7 @@ It's written in Stet, whose pages are experimental. It has been tried only in Ch
 - **A mention is a solid chip.** The arrows step over it, Backspace removes all of it, and it survives cut, paste and Undo.
 - **Watch the building.** Each window is a person, and lights up if they'll be notified. The list below it gives each one's route and reason, and lets you add an outsider to the channel.
 - **Take a suggestion** to use a smaller group, or drag along the chart to find a kinder hour.
+- **Choose what happens to people in quiet hours,** by Send: Don't notify, Notify later or Urgent.
 - **Send** with the button or Ctrl+Enter. Enter alone begins a new line. The draft follows you between channels, so you can compare them. Clear and the examples offer Undo.
 
 ## The rules
@@ -27,8 +28,32 @@ Someone whom a mention reaches gets the first of these that applies. The writer 
 | Can't see it | They aren't in the channel, and it's private or they're a guest. |
 | Not in the channel | It's public, but they haven't joined. |
 | Muted | They've muted the channel, which stops even their name. Or only groups that they've muted reach them. |
-| In quiet hours | By the clock in their own city, at the time of sending. |
-| Notified | Otherwise. |
+| Notified | They're outside their quiet hours, by the clock in their own city, at the time of sending. |
+| In quiet hours | The choice is Don't notify. |
+| Woken | The choice is Urgent, and they're mentioned by name or through @oncall, outside quotations and code. No other group wakes anyone, nor does @channel. |
+| Notified later | Otherwise. |
+
+### Reaching people in quiet hours
+
+These must always hold.
+
+- Nobody is notified in their quiet hours, unless the message is Urgent, mentions them by name or through @oncall, and you agreed to wake them.
+- A message notifies each person once at most, and only if they're in the channel at that moment and muting lets it through.
+- With Notify later or Urgent, everyone who'd have been In quiet hours is notified by the moment those hours end, unless you stop it, delete it or undo their adding.
+
+And this is how it works.
+
+- **The choice belongs to the draft,** so it follows you between channels and survives a reload. Sending and Clear put it back to Don't notify, and each example sets its own. Undoing those brings it back, by the button or Ctrl+Z. Undoing your typing leaves it alone.
+- **Later** is the first moment after the time of sending when their quiet hours are over, by their own city's clock, even if it changes that night. They're listed soonest first, with that time there and by your clock.
+- **The woken** are notified at the time of sending. Send and Ctrl+Enter first name them, with their local times, and ask. Declining keeps the draft and sends nothing.
+- **Now and later are counted separately** in the headline, the Send button, each offer and a suggestion's note, whenever there's a later to count. The woken are among now. The chart and its best time count only those outside quiet hours.
+- **Under Urgent, no group is suggested** in place of names, nor one that would wake anyone new at the chosen time. If you take a group in place of names and only then choose Urgent, it wakes as any group does.
+- **A receipt** says who was notified, which of them were woken, and who's waiting, until when by your clock. Each moves to notified when their time comes, even if the page was closed. Those already notified never change, so long as the device's clock isn't set back.
+- **Stop the rest** is on a message that has gone out with people still waiting. They're never notified, and the receipt names them as stopped. Deleting a message stops them too.
+- **Undoing a stop or a deletion** brings them back. If someone's time came in between, they're notified at the Undo, or if they're in quiet hours again by then, when those end.
+- **Undoing someone's adding** takes them out of everything in that channel that has yet to notify them, even if it's stopped or deleted just then. Adding them again doesn't put them back.
+
+### The rest
 
 The brief left these open, so they were decided here.
 
@@ -47,8 +72,8 @@ The brief left these open, so they were decided here.
 - **A window or a row of the directory only adds.** It finishes a name that's been begun, but never replaces one that counts for someone else.
 - **A smaller group** is the smallest that has everyone who's named, and that changes none of their outcomes. It replaces the wider groups that they're in, if that troubles fewer people and notifies no more of them now. If the message has no group of theirs, it replaces the names, but only if there are two or more, they make up at least half of it, and none of them has muted it, even one who isn't in the channel. It may then be louder than the names, and says whom it adds.
 - **Spelling outranks recent contact,** which decides between names that fit equally well.
-- **Send reads the clock again.** If that changes who's notified, as it may when a laptop has just woken, it shows the new audience and waits for another press.
-- **A scheduled message's audience is fixed when it's scheduled,** for the hour that it will be sent. It only loses anyone whose adding to the channel is undone before then. Someone who's added later doesn't hear it. The receipt of a message that has gone out never changes.
+- **Send reads the clock again.** If that changes who's notified now, later or woken, as it may when a laptop has just woken, it shows the new audience and waits for another press. A yes to waking people does the same, and counts only for the draft and the people that were shown.
+- **A scheduled message's audience is fixed when it's scheduled,** for the hour that it will be sent, along with who's woken and who waits until when. It only loses anyone whose adding to the channel is undone before then. Someone who's added later doesn't hear it.
 - **A draft lasts as long as its tab.** Each tab has its own, and the browser asks before closing it. A phone that discards the tab doesn't ask.
 
 ## What's proved
