@@ -6,8 +6,18 @@ import ./mention { Mention }
 import ./quiet_hours { Minute }
 import ./zones { Mentions }
 
-// Where and when a message is sent. `clocks` has the time in each city.
-pub data Setting { roster: Roster, clocks: List<Minute> } where clocks.size == City.all.size
+// What's to happen to people who are in their quiet hours.
+pub table Choice | title: Str {
+  dont_notify    | "Don't notify"
+  notify_later   | "Notify later"
+  urgent         | "Urgent"
+}
+
+pub Choice is Json
+
+// Where, when and how a message is sent. `clocks` has the time in each city.
+pub data Setting { roster: Roster, clocks: List<Minute>, choice: Choice = :dont_notify }
+  where clocks.size == City.all.size
 
 pub fn Setting.local_time(self, person: Person) -> Minute { @clocks[Int(person.city)] }
 
@@ -16,7 +26,9 @@ pub fn Setting.is_quiet(self, person: Person) -> Bool {
 }
 
 pub type Outcome =
-  | notified
+  | notified  // At the time of sending, which is outside their quiet hours.
+  | woken
+  | later
   | quiet
   | muted
   | not_joined  // They could read the channel, but aren't in it.
@@ -39,8 +51,16 @@ pub fn outcome_for(person: Person, mentions: Mentions, setting: Setting) -> Outc
   if not roster.can_read(person) { return :no_access }
   if not roster.members.has(person) { return :not_joined }
   if not mentions.spoken.any(mention => gets_through(mention, person, roster)) { return :muted }
-  if setting.is_quiet(person) { :quiet } else { :notified }
+  if not setting.is_quiet(person) { return :notified }
+  match setting.choice {
+    :dont_notify => :quiet
+    :urgent if mentions.spoken.any(it => can_wake(it) and gets_through(it, person, roster)) =>
+      :woken
+    :urgent | :notify_later => :later
+  }
 }
+
+fn can_wake(mention: Mention) -> Bool { mention is :person(_) | :group(:oncall) }
 
 // Muting a group silences that group's own mention, and not those of the groups in or around it.
 fn gets_through(mention: Mention, person: Person, roster: Roster) -> Bool {
@@ -62,7 +82,7 @@ pub fn Audience.new(mentions: Mentions, setting: Setting) -> Audience {
 
 pub fn Audience.outcome(self, person: Person) -> Outcome { @outcomes[Int(person)] }
 
-// Every list and count on the page comes from here.
+// Every list and count on the page comes from here, or from `notified_now`.
 pub fn Audience.people(self, outcome: Outcome) -> List<Person> {
   claim every person: Person { result.has(person) == (@outcome(person) == outcome) }
   claim every later in 0..result.size {
@@ -73,3 +93,21 @@ pub fn Audience.people(self, outcome: Outcome) -> List<Person> {
 }
 
 pub fn Audience.count(self, outcome: Outcome) -> Size { @people(outcome).size }
+
+// Those who are notified at the time of sending, whether or not that wakes them.
+pub fn Audience.notified_now(self) -> List<Person> {
+  claim every person: Person {
+    result.has(person) == (@outcome(person) is :notified | :woken)
+  }
+
+  claim every later in 0..result.size {
+    every earlier in 0..later { result[earlier] != result[later] }
+  }
+
+  Person.all.filter(person => @outcome(person) is :notified | :woken)
+}
+
+// How many would be notified if nobody had quiet hours. It's the same at any time, for any choice.
+pub fn Audience.reachable(self) -> Int {
+  @count(:notified) + @count(:woken) + @count(:later) + @count(:quiet)
+}

@@ -1,5 +1,5 @@
 import ../directory/channels { Channel }
-import ./helpers { all_awake, written }
+import ./helpers { all_awake, at_night, written }
 import ./zones { mentions_in }
 
 fn audience(text: Str, channel: Channel = :launch) -> Audience {
@@ -48,4 +48,27 @@ test "quiet hours go by each person's own city" {
 test "a chip for one namesake does nothing to the other" {
   heard = audience("[alex_ux] and “[maria_lisbon]”")
   expect heard.people(:notified) == [:alex_ux] and heard.people(:only_quoted) == [:maria_lisbon]
+}
+
+fn by_night(text: Str, choice: Choice) -> Audience {
+  Audience(mentions_in(written(text)), at_night(:launch, choice))
+}
+
+test "the choice decides what happens to someone who's named in their quiet hours" {
+  expect Choice.all.map(choice => by_night("[priya]", choice).outcome(:priya))
+    == [:quiet, :later, :woken]
+}
+
+test "only a name or @oncall wakes, and only outside quotations and code" {
+  heard = by_night("[channel] [payments] [mei] “[priya]” `[oncall]`", :urgent)
+  expect heard.people(:woken) == [:mei] and heard.notified_now() == [:hank, :mei, :noah]
+  expect heard.outcome(:priya) == :later and heard.outcome(:tomas) == :later
+  expect by_night("[oncall] [infra]", :urgent).people(:woken) == [:alex_infra, :tomas]
+  expect by_night("[oncall] [infra]", :urgent).people(:later) == [:bola, :greta]
+}
+
+test "muting, membership and quotation come before any choice" (choice: Choice) {
+  heard = by_night("[yusuf] [oncall] [femi] [ruth] [engineering] “[leo]”", choice)
+  expect [Person.yusuf, :greta, :femi, :ruth, :leo].map(person => heard.outcome(person))
+    == [:muted, :muted, :not_joined, :no_access, :only_quoted]
 }

@@ -1,7 +1,7 @@
 import ../directory/channels { Channel }
 import ../directory/groups { Group }
 import ../directory/people { City, Person }
-import ./audience { Setting }
+import ./audience { Choice, Setting }
 import ./mention { Mention }
 import ./message { Cell, letters }
 
@@ -21,4 +21,9 @@ pub fn mention_of(id: Str) -> Mention {
 // It's half past five in the afternoon everywhere, which is in nobody's quiet hours.
 pub fn all_awake(channel: Channel) -> Setting {
   Setting { roster: channel.roster(), clocks: List.filled(City.all.size, 17 * 60 + 30) }
+}
+
+// It's three in the morning everywhere, when all but Hank and Noah are in their quiet hours.
+pub fn at_night(channel: Channel, choice: Choice) -> Setting {
+  Setting { roster: channel.roster(), clocks: List.filled(City.all.size, 3 * 60), choice }
 }

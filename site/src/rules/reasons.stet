@@ -24,7 +24,8 @@ pub fn reason_for(person: Person, mentions: Mentions, setting: Setting) -> Text 
   barred = if setting.roster.can_read(person) { "" } else { " {why_barred(setting)}" }
   match outcome_for(person, mentions, setting) {
     :notified => "{there}."
-    :quiet => "{there}, and quiet until {clock_text(person.quiet_hours.until)}."
+    :woken => "{there}, in their quiet hours."
+    :quiet | :later => "{there}, and quiet until {clock_text(person.quiet_hours.until)}."
     :muted => why_muted(person, mentions, setting)
     :not_joined => "Could open this channel, but hasn't joined it."
     :no_access => why_barred(setting)
