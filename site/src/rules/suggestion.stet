@@ -39,7 +39,13 @@ pub fn suggestion_for(cells: [Cell], setting: Setting) -> Suggestion? {
 
   // Trading a wide group for a smaller one never interrupts more people.
   claim if result is some(found) and found.replaced.any(is_crowd) {
-    found.audience.count(:notified) <= before.count(:notified)
+    found.audience.notified_now().size <= before.notified_now().size
+  }
+
+  // Under Urgent every name stays, and nobody new is woken.
+  claim if result is some(found) and setting.choice == :urgent { found.replaced.all(is_crowd) }
+  claim if result is some(found) {
+    every person in found.audience.people(:woken) { before.outcome(person) == :woken }
   }
 
   // If any group would do, one is suggested, and none that would do is smaller.
@@ -60,6 +66,7 @@ pub fn suggestion_for(cells: [Cell], setting: Setting) -> Suggestion? {
 
     replaced = replaced_by(group, mentions.spoken, setting.roster)
     if replaced.is_empty() { continue }
+    if setting.choice == :urgent and not replaced.any(is_crowd) { continue }
     reworded = with_group(cells, replaced, group)
     audience = Audience(mentions_in(reworded), setting)
 
@@ -72,6 +79,7 @@ pub fn suggestion_for(cells: [Cell], setting: Setting) -> Suggestion? {
       continue
     }
 
+    if wakes_anyone_new(audience, current) { continue }
     if replaced.any(is_crowd) and not is_narrower(audience, current) { continue }
     prove every other: Group {
       if would_do(other, cells, setting) { candidates.has(other) }
@@ -88,7 +96,7 @@ pub fn suggestion_for(cells: [Cell], setting: Setting) -> Suggestion? {
 }
 
 // Taking a suggestion costs nobody who's named their notification, whoever has joined the channel
-// since and whatever the time.
+// since and whatever the time. But a group can't wake them, if Urgent is chosen only afterward.
 pub proof fn nobody_named_is_lost(
   cells: [Cell],
   setting: Setting,
@@ -99,8 +107,10 @@ pub proof fn nobody_named_is_lost(
   require suggestion_for(cells, setting) returns _ and suggestion_for(cells, setting) == found
   require mentions_in(cells) returns _ and mentions_in(found.cells) returns _
   require is_named(person, mentions_in(cells).spoken)
-  claim outcome_for(person, mentions_in(found.cells), later)
-    == outcome_for(person, mentions_in(cells), later)
+
+  spec before = outcome_for(person, mentions_in(cells), later)
+  spec after = outcome_for(person, mentions_in(found.cells), later)
+  claim after == before or (setting.choice != :urgent and before == :woken and after == :later)
 
   spoken = mentions_in(found.cells).spoken
   prove spoken.any(mention => mention.reaches(person, setting.roster))
@@ -115,12 +125,16 @@ pub spec fn would_do(group: Group, cells: [Cell], setting: Setting) -> Bool {
   if any person: Person { is_named(person, spoken) and not group.has(person) } { return false }
   replaced = replaced_by(group, spoken, setting.roster)
   if replaced.is_empty() { return false }
+  if setting.choice == :urgent and not replaced.any(is_crowd) { return false }
   if not keeps_others(cells, with_group(cells, replaced, group), replaced, group) { return false }
   before = Audience(mentions_in(cells), setting)
   after = Audience(mentions_in(with_group(cells, replaced, group)), setting)
-  spared_now = before.count(:notified) - after.count(:notified)
-  spared_later = before.count(:quiet) - after.count(:quiet)
-  (not replaced.any(is_crowd) or (spared_now >= 0 and spared_now + spared_later > 0))
+  spared_now = before.notified_now().size - after.notified_now().size
+  spared_in_all = before.reachable() - after.reachable()
+  (not replaced.any(is_crowd) or (spared_now >= 0 and spared_in_all > 0))
+    and (every person: Person {
+      if after.outcome(person) == :woken { before.outcome(person) == :woken }
+    })
     and every person: Person {
       if is_named(person, spoken) { after.outcome(person) == before.outcome(person) }
     }
@@ -202,9 +216,15 @@ fn changes_only(replaced: [Mention], group: Group, before: [Cell], after: [Cell]
     and now.all(it => was.has(it) or replaced.has(it) or it == :group(group))
 }
 
+fn wakes_anyone_new(after: Audience, before: Audience) -> Bool {
+  claim result == any person: Person {
+    after.outcome(person) == :woken and before.outcome(person) != :woken
+  }
+
+  after.people(:woken).any(person => before.outcome(person) != :woken)
+}
+
 // It has to trouble fewer people at some hour, and no more of them at this one.
 fn is_narrower(after: Audience, before: Audience) -> Bool {
-  after.count(:notified) <= before.count(:notified)
-    and after.count(:notified) + after.count(:quiet)
-      < before.count(:notified) + before.count(:quiet)
+  after.notified_now().size <= before.notified_now().size and after.reachable() < before.reachable()
 }

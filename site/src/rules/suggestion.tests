@@ -1,6 +1,7 @@
 import ../directory/channels { Channel }
 import ../directory/people { City }
-import ./helpers { all_awake, written }
+import ./audience { Choice }
+import ./helpers { all_awake, at_night, written }
 import ./quiet_hours { Minute }
 import ./zones { Mentions }
 
@@ -51,6 +52,21 @@ test "a group that has none of the names is left alone" {
   expect suggested("[design] [priya]") is none
 }
 
+fn suggested_by_night(text: Str, choice: Choice) -> Group? {
+  suggestion_for(written(text), at_night(:launch, choice))?.group
+}
+
+test "under Urgent a group replaces no names, even if it would wake just the same people" {
+  text = "[hank] [alex_infra] [tomas]"
+  expect Choice.all.map(choice => suggested_by_night(text, choice)) == [:oncall, :oncall, none]
+}
+
+test "a group that would wake someone new gives way to the next smallest" {
+  expect suggested_by_night("[engineering] [hank] [yusuf]", :notify_later) == :oncall
+  expect suggested_by_night("[engineering] [hank] [yusuf]", :urgent) == :platform
+  expect suggested_by_night("[engineering] [alex_infra] [tomas]", :urgent) == :oncall
+}
+
 // README.md's rule, on a plain list of mentions: what's spoken once the group is used, if it may
 // be.
 fn modeled(group: Group, spoken: [Mention], setting: Setting) -> List<Mention>? {
@@ -74,7 +90,8 @@ fn modeled(group: Group, spoken: [Mention], setting: Setting) -> List<Mention>? 
   }
 
   is_muted = members.any(person => named.has(person) and muted_groups(person).has(group))
-  if not has_crowd and not is_muted and named.size > 1 and named.size >= members.size - named.size {
+  may_lose_names = not has_crowd and not is_muted and setting.choice != :urgent
+  if may_lose_names and named.size > 1 and named.size >= members.size - named.size {
     kept.retain(mention => not (mention is :person(person) and named.has(person)))
   }
 
@@ -86,13 +103,20 @@ fn modeled(group: Group, spoken: [Mention], setting: Setting) -> List<Mention>? 
     if not members.has(person) or after.outcome(person) != before.outcome(person) { return none }
   }
 
-  is_no_quieter =
-    after.count(:notified) > before.count(:notified) or troubled(after) >= troubled(before)
+  if Person.all.any(it => after.outcome(it) == :woken and before.outcome(it) != :woken) {
+    return none
+  }
+
+  is_no_quieter = interrupted(after) > interrupted(before) or troubled(after) >= troubled(before)
   if has_crowd and is_no_quieter { none } else { kept }
 }
 
+fn interrupted(audience: Audience) -> Int {
+  Person.all.count(person => audience.outcome(person) is :notified | :woken)
+}
+
 fn troubled(audience: Audience) -> Int {
-  Person.all.count(person => audience.outcome(person) is :notified | :quiet)
+  Person.all.count(person => audience.outcome(person) is :notified | :woken | :later | :quiet)
 }
 
 fn compare_with_model(spoken: [Mention], between: Str, setting: Setting) {
@@ -118,6 +142,7 @@ test "the suggestion is the smallest group that a plain model allows" (
   others: Others,
   channel: Channel,
   minute: Minute,
+  choice: Choice,
   is_one_list: Bool,
 ) {
   members = source.members()
@@ -127,12 +152,13 @@ test "the suggestion is the smallest group that a plain model allows" (
   compare_with_model(spoken, if is_one_list { ", " } else { " then " }, Setting {
     roster: channel.roster(),
     clocks,
+    choice,
   })
 }
 
 test "so it is for any two people, alone or with a crowd" {
   set_time_limit(120s)
-  setting = all_awake(each(Channel.launch, :incidents))
+  setting = each(all_awake(:launch), all_awake(:incidents), at_night(:incidents, :urgent))
   crowd = mentions_in(written(each("", "[channel]", "[engineering]", "[apps] [leads]"))).spoken
   for at, first in Person.all {
     for second in Person.all[at..] {
