@@ -4,6 +4,9 @@ import ../directory/people { City, Person }
 import ./audience { Choice, Setting }
 import ./mention { Mention }
 import ./message { Cell, letters }
+import ./quiet_hours { Minute }
+import ./timing { slots_from }
+import ./waiting { Day, Reading }
 
 // Makes a message from text in which each chip is an id in brackets, as in "hi [alex_ux]".
 pub fn written(text: Str) -> List<Cell> {
@@ -26,4 +29,13 @@ pub fn all_awake(channel: Channel) -> Setting {
 // It's three in the morning everywhere, when all but Hank and Noah are in their quiet hours.
 pub fn at_night(channel: Channel, choice: Choice) -> Setting {
   Setting { roster: channel.roster(), clocks: List.filled(City.all.size, 3 * 60), choice }
+}
+
+// A day on which every city keeps UTC.
+pub fn day_from(start: Moment) -> Day {
+  Day { readings: slots_from(start).map(at => Reading { at, clocks: utc_everywhere(at) }) }
+}
+
+fn utc_everywhere(at: Moment) -> List<Minute> {
+  List.filled(City.all.size, at.seconds().floor_div(60).floor_mod(24 * 60))
 }

@@ -1,11 +1,11 @@
 // What the writer has done at Larkspur, which is all that the page saves apart from her draft.
 import json { Json }
 import ../directory/channels { Channel, Roster }
-import ../directory/people { City, Person }
-import ./audience { Audience, Setting }
+import ../directory/people { Person }
+import ./audience { Audience, Choice, Setting }
 import ./mention { Mention }
 import ./message { Cell }
-import ./quiet_hours { Minute }
+import ./waiting { Day, Wait, waits_for }
 import ./zones { mentions_in }
 
 pub data Post {
@@ -13,14 +13,40 @@ pub data Post {
   channel: Channel,
   cells: List<Cell>,
   at: Moment,
-  notified: List<Person>,
-  written_at: Moment? = none,  // An earlier version of the page didn't save this.
+  notified: List<Person>,  // At the time of sending.
+  // Earlier versions of the page didn't save these.
+  written_at: Moment? = none,
+  woken: List<Person> = [],  // They're among the notified.
+  waits: List<Wait> = [],
 }
 
 pub Post is Json
 
 // When Send was pressed, which is before `at` if the message was scheduled.
 pub fn Post.written(self) -> Moment { @written_at else @at }
+
+// Those whom it notifies as it goes out, and then those whose wait is over.
+pub fn Post.notified_by(self, now: Moment) -> List<Person> {
+  claim every person: Person {
+    result.has(person) == (@notified.has(person)
+      or any wait in @waits { wait.person == person and wait.is_over(now) })
+  }
+
+  @notified + @waits.filter(wait => wait.is_over(now)).map(wait => wait.person)
+}
+
+// Soonest first.
+pub fn Post.waiting_at(self, now: Moment) -> List<Wait> {
+  claim every wait: Wait { result.has(wait) == (@waits.has(wait) and wait.until > now) }
+
+  @waits.filter(wait => wait.until > now).sorted_by(wait => wait.until)
+}
+
+pub spec fn Post.notifies_once(self) -> Bool {
+  every person: Person {
+    @notified.count(it => it == person) + @waits.count(wait => wait.person == person) <= 1
+  }
+}
 
 pub data Newcomer { channel: Channel, person: Person }
 pub Newcomer is Json
@@ -32,7 +58,8 @@ pub History is Json
 // Everyone whom a message is to notify after `now` is a member of its channel.
 pub spec fn History.receipts_hold(self, now: Moment) -> Bool {
   every post in @posts {
-    post.at <= now or every person in post.notified { @has_member(post.channel, person) }
+    (post.at <= now or every person in post.notified { @has_member(post.channel, person) })
+      and every wait in post.waits { wait.is_over(now) or @has_member(post.channel, wait.person) }
   }
 }
 
@@ -52,17 +79,19 @@ pub fn History.roster(self, channel: Channel) -> Roster {
   channel.roster(added: Person.all.filter(person => @newcomers.has(Newcomer { channel, person })))
 }
 
-// `clocks` has the time in each city at the moment `at`.
+// The message goes out at the start of `day`.
 pub fn History.send(
   edit self,
   id: Int,
   channel: Channel,
   cells: [Cell],
   written_at: Moment,
-  at: Moment,
-  clocks: [Minute],
+  choice: Choice,
+  day: Day,
 ) {
-  require clocks.size == City.all.size
+  spec setting = Setting { roster: old @roster(channel), clocks: day.start().clocks, choice }
+  spec heard = Audience(mentions_in(cells), setting)
+
   claim every now: Moment {
     if old @receipts_hold(now) { @receipts_hold(now) }
   }
@@ -72,14 +101,26 @@ pub fn History.send(
   claim @posts.last() is some(post)
     and post.channel == channel
     and post.cells == cells
-    and post.at == at
+    and post.at == day.start().at
     and every person in post.notified { @has_member(channel, person) }
-  claim @posts.last()?.notified
-    == Audience(mentions_in(cells), Setting { roster: old @roster(channel), clocks })
-      .people(:notified)
+  claim @posts.last() is some(post)
+    and post.notified == heard.notified_now()
+    and post.woken == heard.people(:woken)
+    and post.waits == waits_for(heard.people(:later), day)
+  claim @posts.last() is some(post) and post.notifies_once()
 
-  audience = Audience(mentions_in(cells), Setting { roster: @roster(channel), clocks })
-  @posts.push(Post { id, channel, cells, at, notified: audience.people(:notified), written_at })
+  (at, clocks) = (day.start().at, day.start().clocks)
+  audience = Audience(mentions_in(cells), Setting { roster: @roster(channel), clocks, choice })
+  @posts.push(Post {
+    id,
+    channel,
+    cells,
+    at,
+    notified: audience.notified_now(),
+    written_at,
+    woken: audience.people(:woken),
+    waits: waits_for(audience.people(:later), day),
+  })
 }
 
 pub fn History.delete(edit self, id: Int) {
@@ -141,17 +182,27 @@ pub fn History.trim_receipts(edit self, now: Moment) {
 fn History.trimmed(self, post: Post, now: Moment) -> Post {
   claim @is_trimmed(result, post, now)
 
-  if post.at <= now { return post }
   members = @roster(post.channel).members
-  Post { ..post, notified: post.notified.filter(person => members.has(person)) }
+  Post {
+    ..post,
+    notified: post.notified.filter(person => post.at <= now or members.has(person)),
+    woken: post.woken.filter(person => post.at <= now or members.has(person)),
+    waits: post.waits.filter(wait => wait.is_over(now) or members.has(wait.person)),
+  }
 }
 
-// A message that has gone out stays as it is, and one that's waiting loses just the outsiders.
+// A message loses just the outsiders whom it has yet to notify.
 pub spec fn History.is_trimmed(self, after: Post, before: Post, now: Moment) -> Bool {
-  after == Post { ..before, notified: after.notified } and every person: Person {
-    after.notified.has(person)
-      == (before.notified.has(person) and (before.at <= now or @has_member(before.channel, person)))
-  }
+  after == Post { ..before, notified: after.notified, woken: after.woken, waits: after.waits }
+    and (every person: Person {
+      stays = before.at <= now or @has_member(before.channel, person)
+      after.notified.has(person) == (before.notified.has(person) and stays)
+        and after.woken.has(person) == (before.woken.has(person) and stays)
+    })
+    and every wait: Wait {
+      stays = wait.is_over(now) or @has_member(before.channel, wait.person)
+      after.waits.has(wait) == (before.waits.has(wait) and stays)
+    }
 }
 
 // Whom she had been talking to before the page was first opened.

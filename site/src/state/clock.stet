@@ -5,6 +5,7 @@ import tab
 import ../directory/people { City }
 import ../rules/quiet_hours { Minute, clock_text, minutes_a_day }
 import ../rules/timing { slots_from }
+import ../rules/waiting { Day, Reading }
 
 // The date is read through a port of the page's own, so that a test can make it jump.
 pub port WallClock {
@@ -25,6 +26,10 @@ pub live slots = slots_from(@now)
 // A time that has passed is no longer a slot, and gives way to now.
 pub live slot: Size = @slots.find_where(at => @chosen.value == at) else 0
 pub live send_time = @slots[@slot]
+pub live send_day = day_from(@send_time)
+
+// Receipts go by whole minutes, since `now` is read once a minute, and another tab's may be later.
+pub live end_of_minute = @now.round_down(1m) + 1m - 1us
 
 task keep_time {
   // A timer runs late in a hidden tab or on a sleeping laptop.
@@ -40,13 +45,9 @@ pub fn catch_up() { @now = WallClock.now() }
 
 pub fn choose(position: Size) { @chosen.set(@slots[position]) }
 
-// This goes by whole minutes, since `now` is read once a minute, and another tab's may be later.
-pub fn is_ahead(moment: Moment) -> Bool {
-  moment.ms().floor_div(1m.ms()) > @now.ms().floor_div(1m.ms())
-}
+pub fn is_ahead(moment: Moment) -> Bool { moment > @end_of_minute }
 
-// Names a time in the coming 24 hours. When the clocks change, those can have an hour twice, or
-// reach past tomorrow.
+// Names a time that's at most two days ahead. When the clocks change, a day can have an hour twice.
 pub fn label(moment: Moment) -> Text {
   (today, date) = (locale.local_date(@now), locale.local_date(moment))
   day = if date == today {
@@ -59,6 +60,10 @@ pub fn label(moment: Moment) -> Text {
 
   which = if minute_at(moment - 1h) == minute_at(moment) { "the second " } else { "" }
   "{which}{clock_text(minute_at(moment))}{day}"
+}
+
+pub fn day_from(start: Moment) -> Day {
+  Day { readings: slots_from(start).map(at => Reading { at, clocks: clocks_at(at) }) }
 }
 
 pub fn clocks_at(moment: Moment) -> List<Minute> {

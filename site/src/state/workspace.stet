@@ -65,9 +65,9 @@ pub fn send() {
     return
   }
 
-  (id, room, cells, at) = (Random.below(1 << 48), @channel, writing.message, clock.send_time)
-  (now, clocks) = (clock.now, @setting.clocks)
-  @saved.change(it => it.send(id, room, cells, now, at, clocks))
+  (id, room, cells) = (Random.below(1 << 48), @channel, writing.message)
+  (now, choice, day) = (clock.now, @setting.choice, clock.send_day)
+  @saved.change(it => it.send(id, room, cells, now, choice, day))
   clock.choose(0)
   writing.revise(Draft {})
 }

@@ -34,12 +34,10 @@ pub view Thread() {
 }
 
 view Sent(post: Post) {
-  live verb = if clock.is_ahead(post.at) { "Scheduled to notify" } else { "Notified" }
-
   <Message author={writer} note={locale.date_time(post.at)}>
     <p class="sent"><MessageText cells={post.cells}/></p>
     <footer>
-      <small class="receipt">"{@verb} {names(post.notified)}"</small>
+      <Receipt post={post}/>
       <button
         class="ghost icon small"
         aria-label="Delete message"
@@ -49,6 +47,27 @@ view Sent(post: Post) {
       </button>
     </footer>
   </Message>
+}
+
+view Receipt(post: Post) {
+  live is_scheduled = clock.is_ahead(post.at)
+  live verb = if @is_scheduled { "Scheduled to notify" } else { "Notified" }
+  live waiting = post.waiting_at(clock.end_of_minute)
+
+  <div class="receipts">
+    <small class="receipt">"{@verb} {names(post.notified_by(clock.end_of_minute))}"</small>
+    if not post.woken.is_empty() {
+      <small class="receipt">
+        "{if @is_scheduled { "Will wake" } else { "Woke" }} {post.woken.size} of them: {labels(post.woken)}"
+      </small>
+    }
+    if not @waiting.is_empty() {
+      <small class="receipt">
+        "{outcomes.people(@waiting.size)} waiting: "
+        {@waiting.map(wait => "{wait.person.label()} until {clock.label(wait.until)}").join(", ")}
+      </small>
+    }
+  </div>
 }
 
 view Message(author: Person, note: Str, children: view()) {
@@ -63,5 +82,7 @@ view Message(author: Person, note: Str, children: view()) {
 
 fn names(people: [Person]) -> Text {
   if people.is_empty() { return "nobody" }
-  "{outcomes.people(people.size)}: {people.map(person => person.label()).join(", ")}"
+  "{outcomes.people(people.size)}: {labels(people)}"
 }
+
+fn labels(people: [Person]) -> Text { people.map(person => person.label()).join(", ") }

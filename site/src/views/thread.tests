@@ -2,6 +2,7 @@ import json
 import test_tabs { BrowserTab, css, open_tab, role, wait }
 import ../rules/helpers { written }
 import ../rules/history { History }
+import ../rules/waiting { Wait }
 import ./steps { keys, listed, open_empty, receipts, saved_history }
 
 with test_tabs
@@ -172,4 +173,34 @@ test "a message that was saved without the time of writing is still read" {
   tab.store(:local, "history", `{"posts":[` + post + `],"newcomers":[]}`)
   tab.reload()
   expect receipts(tab) == ["Notified 1 person: Hank Morrow"]
+}
+
+test "a receipt says who's woken and who waits, and moves each on when their time comes" {
+  tab = open_empty()
+  nine = Clock.now().round_down(1h)
+  post = Post {
+    id: 1,
+    channel: :launch,
+    cells: [],
+    at: nine + 1h,
+    notified: [:hank, :mei],
+    woken: [:mei],
+    waits: [
+      Wait { person: :lucas, until: nine + 2h },
+      Wait { person: :priya, until: nine + 16h + 30m },
+    ],
+  }
+
+  tab.store(:local, "history", saved_history(post))
+  expect receipts(tab) == [
+    "Scheduled to notify 2 people: Hank Morrow, Mei Tanaka",
+    "Will wake 1 of them: Mei Tanaka",
+    "2 people waiting: Lucas Ferreira until 11:00, Priya Nair until 01:30 tomorrow",
+  ]
+  wait(2h)
+  expect receipts(tab) == [
+    "Notified 3 people: Hank Morrow, Mei Tanaka, Lucas Ferreira",
+    "Woke 1 of them: Mei Tanaka",
+    "1 person waiting: Priya Nair until 01:30 tomorrow",
+  ]
 }

@@ -1,0 +1,45 @@
+// When someone who's in their quiet hours can be notified.
+import json { Json }
+import ../directory/people { City, Person }
+import ./quiet_hours { Minute }
+
+// The time in each city at one moment.
+pub data Reading { at: Moment, clocks: List<Minute> } where clocks.size == City.all.size
+
+pub fn Reading.local_time(self, person: Person) -> Minute { @clocks[Int(person.city)] }
+
+pub fn Reading.is_quiet(self, person: Person) -> Bool {
+  person.quiet_hours.has(@local_time(person))
+}
+
+// The clocks at some moment, and then at each half hour for a day. Quiet hours end on the hour, and
+// every city is a whole number of half hours from UTC, so each end is among these. Reading the
+// clocks, and not adding hours, gets it right on a night when they change.
+pub data Day { readings: List<Reading> } where not readings.is_empty()
+
+pub fn Day.start(self) -> Reading { @readings[0] }
+
+pub fn Day.first_free(self, person: Person) -> Reading {
+  claim not person.quiet_hours.has(result.clocks[Int(person.city)])
+  claim any i in 0..@readings.size {
+    @readings[i] == result and every earlier in 0..i { @readings[earlier].is_quiet(person) }
+  }
+
+  at = @readings.find_where(reading => not reading.is_quiet(person))
+    else panic("nobody is quiet for a whole day")
+  @readings[at]
+}
+
+// Someone whom a message notifies after its time of sending.
+pub data Wait { key person: Person, until: Moment }
+pub Wait is Json
+
+pub fn Wait.is_over(self, now: Moment) -> Bool { @until <= now }
+
+// Soonest first.
+pub fn waits_for(people: [Person], day: Day) -> List<Wait> {
+  claim is_permutation(result, people.map(it => Wait { person: it, until: day.first_free(it).at }))
+  claim every i in 1..result.size { result[i - 1].until <= result[i].until }
+
+  people.map(it => Wait { person: it, until: day.first_free(it).at }).sorted_by(wait => wait.until)
+}
