@@ -18,6 +18,8 @@
 
 /* Each outcome has one color, wherever it's shown. */
 .is-notified { --tone: var(--notified); }
+.is-woken { --tone: light-dark(#b93a0b, #ff9466); }
+.is-later { --tone: light-dark(#6b6412, #e3dc8a); }
 .is-quiet { --tone: light-dark(#3d5bc9, #9db4ff); }
 .is-muted { --tone: light-dark(#5f6472, #b3b7c6); }
 .is-not_joined { --tone: light-dark(#0b7468, #62d4c3); }

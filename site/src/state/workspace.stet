@@ -8,6 +8,7 @@ import ../rules/audience { Audience, Setting }
 import ../rules/draft { Draft }
 import ../rules/history { History, Newcomer, Post }
 import ../rules/message { is_blank }
+import ../rules/waiting { waits_for }
 import ./clock
 import ./writing
 
@@ -22,8 +23,9 @@ pub live posts = @saved.value.posts
 
 pub live recent = @saved.value.recent_contacts()
 pub live roster = @saved.value.roster(@channel)
-pub live setting = Setting { roster: @roster, clocks: clock.clocks_at(clock.send_time) }
+pub live setting = Setting { roster: @roster, clocks: clock.clocks_at(clock.send_time), choice: writing.choice }
 pub live audience = Audience(writing.mentions, @setting)
+pub live waits = waits_for(@audience.people(:later), clock.send_day)
 
 // An earlier version of the page could save a scheduled message with an outsider in its receipt.
 task mend_receipts {
@@ -69,6 +71,7 @@ pub fn send() {
   (now, choice, day) = (clock.now, @setting.choice, clock.send_day)
   @saved.change(it => it.send(id, room, cells, now, choice, day))
   clock.choose(0)
+  writing.choose(:dont_notify)
   writing.revise(Draft {})
 }
 

@@ -3,6 +3,7 @@ import router
 import storage
 import extra/undo
 import ../directory/examples { Example }
+import ../rules/audience { Choice }
 import ../rules/completion { query_in }
 import ../rules/draft { Draft, Edit, edit_between }
 import ../rules/mention { Mention }
@@ -16,7 +17,9 @@ pub const field_id: Literal = "message"
 const example_drafts = Example.all.map(example => example.draft().cells)
 
 live saved = storage.slot("draft", Example.too_loud.draft().cells, area: :session)
+live saved_choice = storage.slot("choice", Choice.dont_notify, area: :session)
 
+pub live choice = @saved_choice.value
 pub var draft = Draft(@saved.value)
 var history = undo.History<Draft>.new(max_steps: 200)
 
@@ -65,6 +68,8 @@ pub fn follow_input(text: Str, old_caret: Size, caret: Size) {
 }
 
 pub fn follow_selection(from: Size, to: Size) { @draft = @draft.selecting(from, to) }
+
+pub fn choose(chosen: Choice) { @saved_choice.set(chosen) }
 
 pub fn pick_offer(mention: Mention) { revise(with_mention(@draft, mention)) }
 

@@ -1,5 +1,6 @@
 // The field, with its advice above it and Send below.
 import icons { Icon }
+import ../rules/audience { Choice }
 import ../rules/message { is_blank }
 import ../state/clock
 import ../state/workspace
@@ -15,6 +16,18 @@ pub view Composer() {
   <Hints choosing_at={@choosing_at}/>
   <div class="composer">
     <div class="scroller"><Field choosing_at={edit @choosing_at}/></div>
+    <div class="choice">
+      <span id="choice-label">"People in quiet hours"</span>
+      <div class="segmented" role="group" aria-labelledby="choice-label">
+        for choice in Choice.all {
+          // Nothing asks before waking people yet.
+          if choice == :urgent { continue }
+          <button class="small" aria-pressed={choice == writing.choice} on.click={writing.choose(choice)}>
+            {choice.title}
+          </button>
+        }
+      </div>
+    </div>
     <footer>
       <small>"Mentions in “quotes”, `code` or a > line notify no one."</small>
       <button class="ghost" disabled={writing.cells.is_empty()} on.click={workspace.clear_draft()}>

@@ -44,6 +44,18 @@ button { min-width: 0; min-height: 0; height: auto; padding: 0; border: 0; box-s
   color: #3d2200;
 }
 
+/* These two differ from a lit window in shape, so they can be told apart without color. */
+.pane.is-woken {
+  border: 4px double var(--night);
+  border-radius: 3px;
+  background: #ffc9ad;
+  box-shadow: 0 0 0 2px var(--tone), 0 0 14px 3px rgb(255 120 70 / 0.6);
+  color: #3d1200;
+}
+
+.pane.is-woken .mark { inset: auto -7px -9px auto; }
+.pane.is-later { background: linear-gradient(transparent 76%, var(--lamp) 76%); }
+
 .pane.shuttered {
   background-image: repeating-linear-gradient(transparent 0 3px, rgb(0 0 0 / 0.5) 3px 5px);
 }

@@ -1,11 +1,24 @@
 // Steps that the page's tests share.
 import json
-import test_tabs { BrowserTab, css, open_tab }
+import test_tabs { BrowserTab, css, open_blank_tab, open_tab, wait }
+import time
 import ../rules/audience { Outcome }
 import ../rules/history { Post }
 
 pub fn open_empty() -> BrowserTab {
   tab = open_tab("/")
+  tab.type("Message", "")
+  tab
+}
+
+pub fn open_at(moment: Str, zone: Str = "UTC") -> BrowserTab {
+  tab = open_blank_tab()
+  tab.set_time_zone(zone)
+  tab.set_reduced_motion(true)
+
+  // A wait rounds down.
+  wait((time.parse(moment) else panic("that's a moment")) - Clock.now() + 1ms)
+  tab.visit("/")
   tab.type("Message", "")
   tab
 }
@@ -29,6 +42,8 @@ pub fn headline(tab: BrowserTab) -> Text { tab.texts(css("aside h2")).join("") }
 pub fn listed(tab: BrowserTab, outcome: Outcome) -> List<Text> {
   tab.texts(css("aside .is-{outcome.name} .person strong"))
 }
+
+pub fn chosen(tab: BrowserTab) -> Text { tab.texts(css(".choice [aria-pressed=true]")).join("") }
 
 pub fn receipts(tab: BrowserTab) -> List<Text> { tab.texts(css(".receipt")) }
 

@@ -12,7 +12,8 @@ pub view Timeline() {
   live counts = @settings.map(setting => Audience(writing.mentions, setting).count(:notified))
   live best = best_slot(@counts)
   live notified = workspace.audience.count(:notified)
-  live reachable = @notified + workspace.audience.count(:quiet)
+  live reachable = workspace.audience.reachable()
+  live counted = if writing.choice == :dont_notify { "notified" } else { "outside quiet hours" }
   live when = if clock.slot == 0 { "now" } else { "at {clock.label(clock.send_time)}" }
 
   <section class="timeline" aria-label="When to send">
@@ -37,7 +38,7 @@ pub view Timeline() {
       <input
         type="range"
         aria-label="Time to send"
-        aria-valuetext="{@when}, {@notified} notified"
+        aria-valuetext="{@when}, {@notified} {@counted}"
         min="0"
         max={slot_count - 1}
         value={clock.slot}

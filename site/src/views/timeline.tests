@@ -1,7 +1,6 @@
 // By UTC, Priya is quiet from 16:30 to 01:30, and the Alex Kim in New York from 03:00 to 13:00.
 import test_tabs { BrowserTab, css, open_blank_tab, role, wait }
-import time
-import ./steps { keys, listed, open_empty }
+import ./steps { keys, listed, open_at, open_empty }
 
 with test_tabs
 
@@ -43,18 +42,6 @@ test "times are by the writer's own clock" {
   expect tab.texts(css(".timeline strong")) == ["Sending at 00:45 tomorrow"]
   tab.click("Back to now")
   expect tab.value("Time to send") == "0"
-}
-
-fn open_at(moment: Str, zone: Str = "UTC") -> BrowserTab {
-  tab = open_blank_tab()
-  tab.set_time_zone(zone)
-  tab.set_reduced_motion(true)
-
-  // A wait rounds down.
-  wait((time.parse(moment) else panic("that's a moment")) - Clock.now() + 1ms)
-  tab.visit("/")
-  tab.type("Message", "")
-  tab
 }
 
 // A digit for each bar, when the draft mentions one person.

@@ -37,6 +37,8 @@ h3 { padding-bottom: 5px; border-bottom: 1px solid var(--border); font-weight: 7
 .title { display: flex; flex-wrap: wrap; align-items: baseline; gap: 2px 6px; }
 .reason, details { color: var(--muted-foreground); font-size: 0.8125rem; text-wrap: pretty; }
 
+.due { display: block; color: var(--tone); font-size: 0.8125rem; font-weight: 600; }
+
 .route {
   padding: 1px 6px;
   border-radius: 5px;

@@ -3,7 +3,9 @@ import avatar { Avatar }
 import icons { Icon }
 import ../directory/people { Person }
 import ../rules/audience { Outcome }
+import ../rules/quiet_hours { clock_text }
 import ../rules/reasons { reason_for, routes_to, why_barred }
+import ../state/clock
 import ../state/workspace
 import ../state/writing
 import ./office { Office }
@@ -41,13 +43,19 @@ pub view WhoHears() {
 }
 
 view OutcomeList(outcome: Outcome) {
+  live people = if outcome == :later {
+    workspace.waits.map(wait => wait.person)
+  } else {
+    workspace.audience.people(outcome)
+  }
+
   <section class="is-{outcome.name}">
     <h3>
       <Icon name={outcomes.picture(outcome)}/>
       "{outcomes.heading(outcome)} · {workspace.audience.count(outcome)}"
     </h3>
     <ul>
-      for person in workspace.audience.people(outcome) { <PersonRow person={person}/> }
+      for person in @people { <PersonRow person={person}/> }
     </ul>
   </section>
 }
@@ -63,6 +71,12 @@ view PersonRow(person: Person) {
         }
       </div>
       <small class="reason">{reason_for(person, writing.mentions, workspace.setting)}</small>
+      if workspace.audience.outcome(person) == :later {
+        free = clock.send_day.first_free(person)
+        <small class="due">
+          "At {clock_text(free.local_time(person))} there, {clock.label(free.at)} by your clock"
+        </small>
+      }
     </div>
     if workspace.audience.outcome(person) is :no_access | :not_joined {
       <button

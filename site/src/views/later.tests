@@ -1,0 +1,93 @@
+// Notify later. A test's clock starts at 09:00 UTC on 1 March 2027.
+import test_tabs { BrowserTab, css, role }
+import ./steps { chosen, listed, open_at, open_empty, receipts }
+
+with test_tabs
+
+fn due(tab: BrowserTab) -> List<Text> { tab.texts(css(".due")) }
+
+test "those in quiet hours are listed soonest first, and nobody else's outcome changes" {
+  tab = open_empty()
+  tab.type("Message", "@engineering")
+  notified = listed(tab, :notified)
+  expect chosen(tab) == "Don't notify" and notified.size == 12 and listed(tab, :quiet).size == 4
+  expect tab.is_visible("Best: 13 at 11:00")
+  tab.click("Notify later")
+  expect listed(tab, :notified) == notified and listed(tab, :quiet).is_empty()
+  expect listed(tab, :later) == ["Lucas Ferreira", "Tess Walker", "Owen Price", "Mei Tanaka"]
+  expect due(tab) == [
+    "At 08:00 there, 11:00 by your clock",
+    "At 07:00 there, 15:00 by your clock",
+    "At 07:00 there, 20:00 by your clock",
+    "At 07:00 there, 20:00 by your clock",
+  ]
+  expect tab.texts(css(".pane.is-later")) == ["OP", "LF", "TW", "MT"]
+  expect listed(tab, :muted) == ["Greta Lindqvist", "Yusuf Demir", "Dev Malhotra"]
+  expect listed(tab, :not_joined) == ["Femi Balogun"] and listed(tab, :no_access) == ["Ruth Abara"]
+  expect tab.texts(css(".timeline p")) == ["Sending now finds 12 of 16 outside quiet hours"]
+  expect tab.is_visible("Best: 13 at 11:00")
+}
+
+test "the choice follows the draft between channels and over a reload, until it's sent" {
+  (tab, other) = (open_empty(), open_empty())
+  tab.type("Message", "@Mei Tanaka")
+  tab.click("Notify later")
+  tab.click(role(:tab, "incidents"))
+  tab.reload()
+  expect chosen(tab) == "Notify later" and chosen(other) == "Don't notify"
+  tab.press("ctrl+enter")
+  expect receipts(tab) == ["Notified nobody", "1 person waiting: Mei Tanaka until 20:00"]
+  expect chosen(tab) == "Don't notify"
+}
+
+test "someone waits from the first minute of their quiet hours to the last" {
+  (moment, receipt) = each(
+    ("2027-03-01T16:00:00Z", "Notified 1 person: Priya Nair"),
+    ("2027-03-01T16:30:00Z", "1 person waiting: Priya Nair until 01:30 tomorrow"),
+    ("2027-03-02T01:00:00Z", "1 person waiting: Priya Nair until 01:30"),
+    ("2027-03-02T01:29:50Z", "1 person waiting: Priya Nair until 01:30"),
+    ("2027-03-02T01:30:00Z", "Notified 1 person: Priya Nair"),
+  )
+  tab = open_at(moment)
+  tab.type("Message", "@Priya Nair")
+  tab.click("Notify later")
+  tab.click(css(".composer .primary"))
+  expect receipts(tab).last() == receipt
+}
+
+test "a wait ends by their own clock on a night when it changes" {
+  (moment, name, until) = each(
+    ("2027-03-14T06:00:00Z", "Tess Walker", "14:00"),
+    ("2027-04-03T09:00:00Z", "Owen Price", "21:00"),
+  )
+  tab = open_at(moment)
+  tab.type("Message", "@{name}")
+  tab.click("Notify later")
+  expect due(tab) == ["At 07:00 there, {until} by your clock"]
+  tab.click(css(".composer .primary"))
+  expect receipts(tab) == ["Notified nobody", "1 person waiting: {name} until {until}"]
+}
+
+// It's 23:45 in Kathmandu. The last slot is 23:15 there tomorrow, and 23:00 in Bengaluru.
+test "a scheduled message's waits go by its time of sending, and by the writer's own clock" {
+  tab = open_at("2027-03-01T18:00:00Z", zone: "Asia/Kathmandu")
+  tab.type("Message", "@Priya Nair")
+  tab.click("Notify later")
+  expect due(tab) == ["At 07:00 there, 07:15 tomorrow by your clock"]
+  tab.type("Time to send", "47")
+  expect due(tab) == ["At 07:00 there, 07:15 in two days by your clock"]
+}
+
+test "everyone's wait ends just as their quiet hours do, in March and in July" {
+  set_time_limit(120s)
+  tab = open_at(each("2027-03-01T09:07:00Z", "2027-07-01T09:07:00Z"))
+  tab.click(role(:tab, "general"))
+  tab.type("Message", "@channel")
+  tab.click("Notify later")
+  for slot in [0, 16, 28, 36] {
+    tab.type("Time to send", "{slot}")
+    ends =
+      tab.texts(css(".is-later .reason")).map(reason => Text(reason.cut_text("until ").1 else ""))
+    expect not ends.is_empty() and due(tab).map(text => "{text[3..8]}.") == ends
+  }
+}
