@@ -79,7 +79,7 @@ pub fn History.roster(self, channel: Channel) -> Roster {
   channel.roster(added: Person.all.filter(person => @newcomers.has(Newcomer { channel, person })))
 }
 
-// The message goes out at the start of `day`.
+// The message goes out at the start of `day`. `agreed` has those whom the writer has agreed to wake.
 pub fn History.send(
   edit self,
   id: Int,
@@ -88,6 +88,7 @@ pub fn History.send(
   written_at: Moment,
   choice: Choice,
   day: Day,
+  agreed: [Person],
 ) {
   spec setting = Setting { roster: old @roster(channel), clocks: day.start().clocks, choice }
   spec heard = Audience(mentions_in(cells), setting)
@@ -108,9 +109,12 @@ pub fn History.send(
     and post.woken == heard.people(:woken)
     and post.waits == waits_for(heard.people(:later), day)
   claim @posts.last() is some(post) and post.notifies_once()
+  claim @posts.last() is some(post) and every person in post.woken { agreed.has(person) }
 
   (at, clocks) = (day.start().at, day.start().clocks)
   audience = Audience(mentions_in(cells), Setting { roster: @roster(channel), clocks, choice })
+  woken = audience.people(:woken)
+  if not woken.all(person => agreed.has(person)) { panic("nobody is woken without her yes") }
   @posts.push(Post {
     id,
     channel,
@@ -118,7 +122,7 @@ pub fn History.send(
     at,
     notified: audience.notified_now(),
     written_at,
-    woken: audience.people(:woken),
+    woken,
     waits: waits_for(audience.people(:later), day),
   })
 }

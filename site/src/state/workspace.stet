@@ -1,5 +1,6 @@
 // The channel that's open, who would hear the draft there, and what has been sent.
 import storage
+import widgets/dialog
 import widgets/toasts
 import ../directory/channels { Channel }
 import ../directory/examples { Example }
@@ -7,7 +8,8 @@ import ../directory/people { Person }
 import ../rules/audience { Audience, Setting }
 import ../rules/draft { Draft }
 import ../rules/history { History, Newcomer, Post }
-import ../rules/message { is_blank }
+import ../rules/message { Cell, is_blank }
+import ../rules/quiet_hours { clock_text }
 import ../rules/waiting { waits_for }
 import ./clock
 import ./writing
@@ -56,20 +58,61 @@ fn write_in(room: Channel, draft: Draft) {
   writing.revise(draft)
 }
 
-pub fn send() {
-  if is_blank(writing.cells) { return }
+// What the writer takes Send to mean, from what she's shown.
+data Forecast {
+  channel: Channel,
+  cells: List<Cell>,
+  notified: List<Person>,
+  woken: List<Person>,
+  later: List<Person>,
+}
 
-  // The clock may be hours behind, if a laptop has just woken.
-  shown = @audience.people(:notified)
-  clock.catch_up()
-  if @audience.people(:notified) != shown {
-    toasts.show("Not sent yet. Time has passed, so check who hears it now.", kind: :warning)
-    return
+live forecast = Forecast {
+  channel: @channel,
+  cells: writing.message,
+  notified: @audience.people(:notified),
+  woken: @audience.people(:woken),
+  later: @audience.people(:later),
+}
+
+pub action send() {
+  skip if running
+
+  claim before dispatch(agreed) { agreed.is_empty() or dialog.confirm returned true }
+
+  if is_blank(writing.cells) { return }
+  shown = copy @forecast
+  if not still_holds(shown) { return }
+  if not shown.woken.is_empty() {
+    question = "Wake {shown.woken.size.with_noun("person", "people")}?"
+    if not await dialog.confirm(question, detail: local_times(shown.woken), accept: "Wake and send", is_destructive: true) { return }
+    if not still_holds(shown) { return }
   }
 
+  dispatch(shown.woken)
+}
+
+// The clock may be hours behind, if a laptop has just woken. And while she's being asked, an Undo
+// can change the draft, or another tab the channel's members.
+fn still_holds(shown: Forecast) -> Bool {
+  @saved.read_again()
+  cause = if @forecast == shown { "Time has passed" } else { "Something has changed" }
+  clock.catch_up()
+  if @forecast == shown { return true }
+  toasts.show("Not sent yet. {cause}, so check who hears it now.", kind: :warning)
+  false
+}
+
+fn local_times(people: [Person]) -> Text {
+  when = if clock.slot == 0 { "now" } else { "at {clock.label(clock.send_time)}" }
+  each_one = people.map(it => "{it.label()} ({clock_text(@setting.local_time(it))} in {it.city.title})")
+  "Sending {when} wakes {each_one.join(", ")}."
+}
+
+fn dispatch(agreed: [Person]) {
   (id, room, cells) = (Random.below(1 << 48), @channel, writing.message)
   (now, choice, day) = (clock.now, @setting.choice, clock.send_day)
-  @saved.change(it => it.send(id, room, cells, now, choice, day))
+  @saved.change(it => it.send(id, room, cells, now, choice, day, agreed))
   clock.choose(0)
   writing.choose(:dont_notify)
   writing.revise(Draft {})

@@ -11,7 +11,7 @@ import ./hints { Hints }
 pub view Composer() {
   var choosing_at: Size? = none
 
-  live notified = workspace.audience.count(:notified)
+  live notified = workspace.audience.notified_now().size
 
   <Hints choosing_at={@choosing_at}/>
   <div class="composer">
@@ -20,8 +20,6 @@ pub view Composer() {
       <span id="choice-label">"People in quiet hours"</span>
       <div class="segmented" role="group" aria-labelledby="choice-label">
         for choice in Choice.all {
-          // Nothing asks before waking people yet.
-          if choice == :urgent { continue }
           <button class="small" aria-pressed={choice == writing.choice} on.click={writing.choose(choice)}>
             {choice.title}
           </button>

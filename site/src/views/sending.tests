@@ -1,8 +1,8 @@
 // Send, when the clock has jumped since the page last read it.
 import clock { FakeClock }
-import test_tabs { css }
+import test_tabs { css, wait }
 import ../state/clock as page_clock { WallClock }
-import ./steps { listed, message, open_empty, receipts }
+import ./steps { chosen, listed, message, open_empty, receipts }
 
 // It's 21:50 in Bengaluru, and 03:20 in Sydney.
 with Clock = FakeClock { ms: FakeClock().ms + (7h + 20m).ms() }
@@ -43,4 +43,45 @@ test "after any jump of the clock, Send notifies just those who were shown" {
   expect receipts(tab).is_empty() == is_held
   if is_held { tab.press("ctrl+enter") }
   expect receipts(tab) == ["Notified {receipt}"]
+}
+
+test "someone who has come to be woken is shown so first, and then asked about" {
+  tab = open_empty()
+  tab.type("Message", "@Priya Nair")
+  tab.click("Urgent")
+  WallClock.ahead = 20m
+  expect listed(tab, :notified) == ["Priya Nair"]
+  tab.click("Send and notify 1")
+  expect listed(tab, :woken) == ["Priya Nair"] and tab.has_text(css(".toast"), "Not sent yet.")
+  expect receipts(tab).is_empty() and tab.count(css("dialog")) == 0
+  tab.click("Send and notify 1")
+  expect receipts(tab).is_empty() and tab.count(css("dialog")) == 1
+  tab.click("Wake and send")
+  expect receipts(tab) == ["Notified 1 person: Priya Nair", "Woke 1 of them: Priya Nair"]
+}
+
+test "Send waits for another press if someone has come to be notified later" {
+  tab = open_empty()
+  tab.type("Message", "@Priya Nair")
+  tab.click("Notify later")
+  WallClock.ahead = 20m
+  tab.press_in("Message", "ctrl+enter")
+  expect receipts(tab).is_empty() and listed(tab, :later) == ["Priya Nair"]
+  tab.press("ctrl+enter")
+  expect receipts(tab).last() == "1 person waiting: Priya Nair until 01:30 tomorrow"
+}
+
+test "a yes counts only for those who were named, whether the clock jumps or runs on meanwhile" {
+  tab = open_empty()
+  tab.type("Message", "@Priya Nair @Mei Tanaka")
+  tab.click("Urgent")
+  tab.click(css(".composer .primary"))
+  expect tab.has_text(css("dialog"), "Sending now wakes Mei Tanaka (03:20 in Sydney).")
+  if each(true, false) { WallClock.ahead = 11m } else { wait(11m) }
+  tab.click("Wake and send")
+  expect receipts(tab).is_empty() and tab.has_text(css(".toast"), "Not sent yet.")
+  expect listed(tab, :woken) == ["Priya Nair", "Mei Tanaka"] and chosen(tab) == "Urgent"
+  tab.click(css(".composer .primary"))
+  tab.click("Wake and send")
+  expect receipts(tab).last() == "Woke 2 of them: Priya Nair, Mei Tanaka"
 }

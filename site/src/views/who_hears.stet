@@ -13,7 +13,7 @@ import ./outcomes
 
 pub view WhoHears() {
   live present = outcomes.listed.filter(outcome => workspace.audience.count(outcome) > 0)
-  live notified = workspace.audience.count(:notified)
+  live notified = workspace.audience.notified_now().size
 
   <aside aria-label="Who hears" tabindex="0">
     <header role="status">
