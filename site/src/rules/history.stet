@@ -28,8 +28,9 @@ pub fn Post.written(self) -> Moment { @written_at else @at }
 // Those whom it notifies as it goes out, and then those whose wait is over.
 pub fn Post.notified_by(self, now: Moment) -> List<Person> {
   claim every person: Person {
-    result.has(person) == (@notified.has(person)
-      or any wait in @waits { wait.person == person and wait.is_over(now) })
+    result.has(person)
+      == (@notified.has(person)
+        or any wait in @waits { wait.person == person and wait.is_over(now) })
   }
 
   @notified + @waits.filter(wait => wait.is_over(now)).map(wait => wait.person)
@@ -79,7 +80,8 @@ pub fn History.roster(self, channel: Channel) -> Roster {
   channel.roster(added: Person.all.filter(person => @newcomers.has(Newcomer { channel, person })))
 }
 
-// The message goes out at the start of `day`. `agreed` has those whom the writer has agreed to wake.
+// The message goes out at the start of `day`. `agreed` has those whom the writer has agreed to
+// wake.
 pub fn History.send(
   edit self,
   id: Int,

@@ -36,7 +36,11 @@ pub proof fn only_urgency_wakes(mentions: Mentions, setting: Setting, person: Pe
 }
 
 // The choice reaches everyone who'd have been in quiet hours, and changes nothing for anyone else.
-pub proof fn the_choice_is_only_for_the_quiet(mentions: Mentions, setting: Setting, person: Person) {
+pub proof fn the_choice_is_only_for_the_quiet(
+  mentions: Mentions,
+  setting: Setting,
+  person: Person,
+) {
   spec without = Audience(mentions, Setting { ..setting, choice: :dont_notify }).outcome(person)
   spec outcome = Audience(mentions, setting).outcome(person)
 

@@ -5,7 +5,7 @@ import widgets/toasts
 import ../directory/channels { Channel }
 import ../directory/examples { Example }
 import ../directory/people { Person }
-import ../rules/audience { Audience, Setting }
+import ../rules/audience { Audience, Choice, Setting }
 import ../rules/draft { Draft }
 import ../rules/history { History, Newcomer, Post }
 import ../rules/message { Cell, is_blank }
@@ -25,7 +25,13 @@ pub live posts = @saved.value.posts
 
 pub live recent = @saved.value.recent_contacts()
 pub live roster = @saved.value.roster(@channel)
-pub live setting = Setting { roster: @roster, clocks: clock.clocks_at(clock.send_time), choice: writing.choice }
+
+pub live setting = Setting {
+  roster: @roster,
+  clocks: clock.clocks_at(clock.send_time),
+  choice: writing.choice,
+}
+
 pub live audience = Audience(writing.mentions, @setting)
 pub live waits = waits_for(@audience.people(:later), clock.send_day)
 
@@ -39,23 +45,28 @@ task mend_receipts {
 pub fn open(chosen: Channel) { @last_opened.set(chosen) }
 
 pub fn show(example: Example) {
-  replace_draft(example.channel, example.draft(), "Draft replaced")
+  replace_draft(example.channel, example.draft(), example.choice, "Draft replaced")
 }
 
-pub fn clear_draft() { replace_draft(@channel, Draft {}, "Draft cleared") }
+pub fn clear_draft() {
+  replace_draft(@channel, Draft {}, :dont_notify, "Draft cleared")
+}
 
 // Ctrl+Z brings a draft back too, but a phone has no such key.
-action replace_draft(room: Channel, next: Draft, notice: Text) {
+action replace_draft(room: Channel, next: Draft, choice: Choice, notice: Text) {
   overlap if running
 
-  (old_room, old_draft, was_own) = (@channel, copy writing.draft, writing.has_own_words)
-  write_in(room, next)
-  if was_own and await toasts.show_with_button(notice, "Undo") { write_in(old_room, old_draft) }
+  (old_room, old_draft, old_choice) = (@channel, copy writing.draft, writing.choice)
+  was_own = writing.has_own_words or writing.has_own_choice
+  write_in(room, next, choice)
+  if was_own and await toasts.show_with_button(notice, "Undo") {
+    write_in(old_room, old_draft, old_choice)
+  }
 }
 
-fn write_in(room: Channel, draft: Draft) {
+fn write_in(room: Channel, draft: Draft, choice: Choice) {
   open(room)
-  writing.revise(draft)
+  writing.begin(draft, chosen: choice)
 }
 
 // What the writer takes Send to mean, from what she's shown.
@@ -85,7 +96,15 @@ pub action send() {
   if not still_holds(shown) { return }
   if not shown.woken.is_empty() {
     question = "Wake {shown.woken.size.with_noun("person", "people")}?"
-    if not await dialog.confirm(question, detail: local_times(shown.woken), accept: "Wake and send", is_destructive: true) { return }
+    if not await dialog.confirm(
+      question,
+      detail: local_times(shown.woken),
+      accept: "Wake and send",
+      is_destructive: true,
+    ) {
+      return
+    }
+
     if not still_holds(shown) { return }
   }
 
@@ -105,7 +124,8 @@ fn still_holds(shown: Forecast) -> Bool {
 
 fn local_times(people: [Person]) -> Text {
   when = if clock.slot == 0 { "now" } else { "at {clock.label(clock.send_time)}" }
-  each_one = people.map(it => "{it.label()} ({clock_text(@setting.local_time(it))} in {it.city.title})")
+  each_one =
+    people.map(it => "{it.label()} ({clock_text(@setting.local_time(it))} in {it.city.title})")
   "Sending {when} wakes {each_one.join(", ")}."
 }
 
@@ -114,14 +134,13 @@ fn dispatch(agreed: [Person]) {
   (now, choice, day) = (clock.now, @setting.choice, clock.send_day)
   @saved.change(it => it.send(id, room, cells, now, choice, day, agreed))
   clock.choose(0)
-  writing.choose(:dont_notify)
-  writing.revise(Draft {})
+  writing.begin(Draft {})
 }
 
 pub fn start_over() {
   @saved.set(History())
   clock.choose(0)
-  write_in(Example.too_loud.channel, Example.too_loud.draft())
+  write_in(Example.too_loud.channel, Example.too_loud.draft(), Example.too_loud.choice)
 }
 
 pub action delete(post: Post) {

@@ -16,12 +16,17 @@ pub const field_id: Literal = "message"
 
 const example_drafts = Example.all.map(example => example.draft().cells)
 
+// A step for Undo. `edition` counts how often the whole draft has been replaced.
+data Version { draft: Draft, choice: Choice, edition: Int }
+
 live saved = storage.slot("draft", Example.too_loud.draft().cells, area: :session)
 live saved_choice = storage.slot("choice", Choice.dont_notify, area: :session)
 
 pub live choice = @saved_choice.value
 pub var draft = Draft(@saved.value)
-var history = undo.History<Draft>.new(max_steps: 200)
+var edition = 0
+var history = undo.History<Version>.new(max_steps: 200)
+live version = Version { draft: @draft, choice: @choice, edition: @edition }
 
 // Where the caret was left by the last letter of a word that's still being typed.
 var word_end: Size? = none
@@ -44,6 +49,10 @@ pub live mentions_besides_query =
 
 pub live has_own_words = not is_blank(@cells) and not example_drafts.has(@cells)
 
+// Whether it isn't the choice that the draft came with.
+pub live has_own_choice =
+  @choice != (example_drafts.find(@cells).map(at => Example.all[at].choice) else :dont_notify)
+
 // The draft is saved only for as long as its tab is open.
 task guard_draft {
   run while @has_own_words
@@ -62,7 +71,7 @@ pub fn follow_input(text: Str, old_caret: Size, caret: Size) {
   change = edit_between(@cells, text, old_caret, caret)
   if change.start == change.end and change.inserted.is_empty() { return }
   is_keystroke = change.start == change.end and change.inserted.size == 1
-  if not (is_keystroke and @word_end == change.start) { @history.record(@draft) }
+  if not (is_keystroke and @word_end == change.start) { @history.record(@version) }
   @draft = with_finished_names(@draft.after(change), change.start)
   @word_end = if is_keystroke and not change.inserted[0].is_space() { @draft.end } else { none }
 }
@@ -77,17 +86,32 @@ pub fn add_mention(mention: Mention) { revise(with_extra_mention(@draft, mention
 
 // Makes a change as one step for Undo, and returns the writer to the field.
 pub fn revise(next: Draft) {
-  @history.record(@draft)
+  @history.record(@version)
   (@draft, @word_end) = (next, none)
   Window.focus(field_id)
 }
 
+// Puts another draft in this one's place, choice and all.
+pub fn begin(next: Draft, chosen: Choice = :dont_notify) {
+  revise(next)
+  choose(chosen)
+  @edition += 1
+}
+
 pub fn step_back() {
-  @history.undo(edit @draft)
-  @word_end = none
+  var stepped = copy @version
+  @history.undo(edit stepped)
+  return_to(stepped)
 }
 
 pub fn step_forward() {
-  @history.redo(edit @draft)
-  @word_end = none
+  var stepped = copy @version
+  @history.redo(edit stepped)
+  return_to(stepped)
+}
+
+// Undoing a slip of the keys mustn't make a draft Urgent again, or stop it from being so.
+fn return_to(other: Version) {
+  if other.edition != @edition { choose(other.choice) }
+  (@draft, @edition, @word_end) = (other.draft, other.edition, none)
 }

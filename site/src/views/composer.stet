@@ -20,7 +20,11 @@ pub view Composer() {
       <span id="choice-label">"People in quiet hours"</span>
       <div class="segmented" role="group" aria-labelledby="choice-label">
         for choice in Choice.all {
-          <button class="small" aria-pressed={choice == writing.choice} on.click={writing.choose(choice)}>
+          <button
+            class="small"
+            aria-pressed={choice == writing.choice}
+            on.click={writing.choose(choice)}
+          >
             {choice.title}
           </button>
         }

@@ -1,6 +1,6 @@
 import test_tabs { css, open_tab, role, wait }
 import ../directory/examples { Example }
-import ./steps { headline, keys, listed, message, open_empty }
+import ./steps { chosen, headline, keys, listed, message, open_empty }
 
 with test_tabs
 
@@ -112,4 +112,43 @@ test "a reload keeps the time that was chosen for the draft" {
   tab.type("Time to send", "4")
   tab.reload()
   expect tab.is_visible("Send at 11:00")
+}
+
+test "Clear and the examples reset the choice, and either kind of Undo brings it back" {
+  set_time_limit(120s)
+  tab = open_empty()
+  tab.type("Message", "mine")
+  tab.click("Urgent")
+  for (button, choice) in [
+    ("Clear", "Don't notify"), ("Which Alex Kim?", "Don't notify"), ("It can wait", "Notify later"),
+  ] {
+    tab.click(button)
+    expect chosen(tab) == choice
+    tab.press("ctrl+z")
+    expect chosen(tab) == "Urgent" and message(tab) == "mine"
+    tab.press("ctrl+shift+z")
+    expect chosen(tab) == choice
+    tab.click(css(".toast button", text: "Undo"))
+    wait(1s)
+    expect chosen(tab) == "Urgent" and message(tab) == "mine"
+  }
+}
+
+test "her own choice can be brought back, even if the words were an example's" {
+  tab = open_tab("/")
+  tab.click("Notify later")
+  tab.click("Clear")
+  tab.click("Undo")
+  expect chosen(tab) == "Notify later"
+}
+
+test "neither taking a suggestion nor undoing her typing changes the choice" {
+  tab = open_empty()
+  tab.click("Urgent")
+  tab.type("Message", "@engineering ask @Mei Tanaka!")
+  tab.click("Use @payments")
+  expect chosen(tab) == "Urgent"
+  tab.click("Notify later")
+  tab.press_in("Message", "ctrl+z")
+  expect message(tab).contains("@engineering") and chosen(tab) == "Notify later"
 }

@@ -3,12 +3,14 @@ import icons
 import ../rules/audience { Outcome }
 
 // The outcomes that are listed, in their order on the page.
-pub const listed: List<Outcome> = [:no_access, :not_joined, :woken, :notified, :later, :quiet, :muted, :only_quoted]
+pub const listed: List<Outcome> = [
+  :no_access, :not_joined, :woken, :notified, :later, :quiet, :muted, :only_quoted,
+]
 
 pub table heading(outcome: Outcome) -> Str {
   :notified    => "Notified"
-  :woken => "Woken"
-  :later => "Notified later"
+  :woken       => "Woken"
+  :later       => "Notified later"
   :quiet       => "In quiet hours"
   :muted       => "Muted"
   :not_joined  => "Not in the channel"
@@ -20,8 +22,8 @@ pub table heading(outcome: Outcome) -> Str {
 
 pub table picture(outcome: Outcome) -> icons.Drawing {
   :notified               => icons.bell_ring
-  :woken => icons.siren
-  :later => icons.clock
+  :woken                  => icons.siren
+  :later                  => icons.clock
   :quiet                  => icons.moon
   :muted                  => icons.bell_off
   :not_joined             => icons.door_open

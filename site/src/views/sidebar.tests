@@ -1,5 +1,5 @@
 import test_tabs { css, open_tab }
-import ./steps { headline, keys, listed, message, open_empty }
+import ./steps { chosen, headline, keys, listed, message, open_empty }
 
 with test_tabs
 
@@ -20,6 +20,16 @@ test "each example shows what its title says" {
   tab.click("Behind a closed door")
   expect listed(tab, :no_access)
     == ["Marcus Bell", "Maria Silva (Lisbon)", "Maria Silva (São Paulo)", "Isla Murray"]
+}
+
+test "each example sets its own choice" {
+  tab = open_tab("/")
+  tab.click("It can wait")
+  expect chosen(tab) == "Notify later" and listed(tab, :later).size == 4
+  tab.click("It can't wait")
+  expect chosen(tab) == "Urgent" and listed(tab, :woken) == ["Mei Tanaka"]
+  tab.click("Quotes and code")
+  expect chosen(tab) == "Don't notify" and tab.count(css(".toast")) == 0
 }
 
 test "Undo brings back a draft that an example replaced" {
@@ -47,7 +57,9 @@ test "starting over asks first, and then forgets messages and newcomers" {
   tab.click("Start over")
   tab.press("escape")
   expect tab.count(css(".sent")) == 1
+  tab.click("Urgent")
   tab.click("Start over")
   tab.click("Erase")
+  expect chosen(tab) == "Don't notify"
   expect tab.count(css(".sent")) == 0 and headline(tab) == "12 people will be notified"
 }
