@@ -123,10 +123,9 @@ fn still_holds(shown: Forecast) -> Bool {
 }
 
 fn local_times(people: [Person]) -> Text {
-  when = if clock.slot == 0 { "now" } else { "at {clock.label(clock.send_time)}" }
   each_one =
     people.map(it => "{it.label()} ({clock_text(@setting.local_time(it))} in {it.city.title})")
-  "Sending {when} wakes {each_one.join(", ")}."
+  "Sending {clock.when} wakes {each_one.join(", ")}."
 }
 
 fn dispatch(agreed: [Person]) {

@@ -1,17 +1,16 @@
 // The field, with its advice above it and Send below.
 import icons { Icon }
-import ../rules/audience { Choice }
+import ../rules/audience { Audience, Choice }
 import ../rules/message { is_blank }
 import ../state/clock
 import ../state/workspace
 import ../state/writing
 import ./field { Field }
 import ./hints { Hints }
+import ./outcomes
 
 pub view Composer() {
   var choosing_at: Size? = none
-
-  live notified = workspace.audience.notified_now().size
 
   <Hints choosing_at={@choosing_at}/>
   <div class="composer">
@@ -43,14 +42,23 @@ pub view Composer() {
         on.click={workspace.send()}
       >
         <Icon name={icons.send_horizontal}/>
-        if clock.slot > 0 {
-          "Send at {clock.label(clock.send_time)}"
-        } else if @notified == 0 {
-          "Send"
-        } else {
-          "Send and notify {@notified}"
-        }
+        {send_label(workspace.audience)}
       </button>
     </footer>
   </div>
+}
+
+fn send_label(audience: Audience) -> Text {
+  (now, later) = (audience.notified_now().size, audience.count(:later))
+  is_scheduled = clock.slot > 0
+  send = if is_scheduled { "Send {clock.when}" } else { "Send" }
+  if later > 0 {
+    return "{send} and notify {now} {outcomes.time_of_sending()}, {later} later"
+  }
+
+  if now == 0 or (is_scheduled and writing.choice == :dont_notify) {
+    send
+  } else {
+    "{send} and notify {now}"
+  }
 }

@@ -84,9 +84,23 @@ fn comparison(suggestion: Suggestion, current: Audience) -> Text {
     "their names"
   }
 
-  (before, after) = (current.people(:notified), suggestion.audience.people(:notified))
-  contrast = if after.size == before.size { "as now" } else { "not {before.size}" }
-  added = after.filter(person => not before.has(person)).map(person => Text(person.label()))
+  after = suggestion.audience
+  (now, was_now) = (after.notified_now().size, current.notified_now().size)
+  (later, was_later) = (after.count(:later), current.count(:later))
+  counts = if later == 0 and was_later == 0 {
+    "{outcomes.people(now)}, {if now == was_now { "as now" } else { "not {was_now}" }}"
+  } else {
+    is_same = (now, later) == (was_now, was_later)
+    contrast = if is_same { "the same as before" } else { "not {was_now} and {was_later}" }
+    "{outcomes.people(now)} {outcomes.time_of_sending()} and {later} later, {contrast}"
+  }
+
+  added = after.notified_now()
+      .filter(it => current.outcome(it) is not :notified | :woken)
+      .map(it => Text(it.label()))
+    + after.people(:later)
+      .filter(it => current.outcome(it) is not :later | :woken)
+      .map(it => "{it.label()} (later)")
   warning = if added.is_empty() { "" } else { " That adds {added.join(", ")}." }
-  "In place of {replaced}, it would notify {outcomes.people(after.size)}, {contrast}.{warning}"
+  "In place of {replaced}, it would notify {counts}.{warning}"
 }

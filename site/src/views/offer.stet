@@ -8,7 +8,7 @@ import ../state/workspace
 import ../state/writing
 import ./outcomes
 
-live notified_anyway = Audience(writing.mentions_besides_query, workspace.setting).count(:notified)
+live anyway = Audience(writing.mentions_besides_query, workspace.setting)
 
 // One row of the list that an at sign opens.
 pub view OfferRow(mention: Mention) {
@@ -48,12 +48,23 @@ fn effect_of(mention: Mention) -> (Outcome, Text) {
     Mentions { spoken: writing.mentions_besides_query.spoken + [mention] },
     workspace.setting,
   )
-  gained = after.count(:notified) - @notified_anyway
-  if gained > 0 { return (:notified, "+{gained} notified") }
+  now = after.notified_now().size - @anyway.notified_now().size
+  woken = after.count(:woken) - @anyway.count(:woken)
+  later = after.count(:later) - @anyway.count(:later)
+  tone: Outcome = if woken > 0 { :woken } else if now > 0 { :notified } else { :later }
+  waking = if woken > 0 { " ({woken} woken)" } else { "" }
+
+  // Waking someone takes them from those who'd have been notified later.
+  if later != 0 {
+    sign = if later > 0 { "+" } else { "−" }
+    return (tone, "+{now} {outcomes.time_of_sending()}{waking}, {sign}{later.abs()} later")
+  }
+
+  if now > 0 { return (tone, "+{now} notified{waking}") }
   :person(person) = mention else return (:unmentioned, "+0 notified")
   outcome = after.outcome(person)
-  if outcome == :notified {
-    (:unmentioned, "Already notified")
+  if outcome is :notified | :woken | :later {
+    (:unmentioned, "Already {outcomes.heading(outcome).lower_ascii()}")
   } else {
     (outcome, outcomes.heading(outcome))
   }

@@ -1,6 +1,7 @@
 // How each outcome is named and pictured. Its color is in style.css.
 import icons
 import ../rules/audience { Outcome }
+import ../state/clock
 
 // The outcomes that are listed, in their order on the page.
 pub const listed: List<Outcome> = [
@@ -33,3 +34,8 @@ pub table picture(outcome: Outcome) -> icons.Drawing {
 }
 
 pub fn people(count: Int) -> Text { count.with_noun("person", "people") }
+
+// The word for the count that goes beside "later".
+pub fn time_of_sending() -> Str {
+  if clock.slot == 0 { "now" } else { "then" }
+}

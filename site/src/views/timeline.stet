@@ -14,12 +14,11 @@ pub view Timeline() {
   live notified = workspace.audience.count(:notified)
   live reachable = workspace.audience.reachable()
   live counted = if writing.choice == :dont_notify { "notified" } else { "outside quiet hours" }
-  live when = if clock.slot == 0 { "now" } else { "at {clock.label(clock.send_time)}" }
 
   <section class="timeline" aria-label="When to send">
     <header>
       <p>
-        <strong>"Sending {@when}"</strong>
+        <strong>"Sending {clock.when}"</strong>
         if @reachable > 0 { " finds {@notified} of {@reachable} outside quiet hours" }
       </p>
       if @counts[@best] > @notified and @best > 0 {
@@ -38,7 +37,7 @@ pub view Timeline() {
       <input
         type="range"
         aria-label="Time to send"
-        aria-valuetext="{@when}, {@notified} {@counted}"
+        aria-valuetext="{clock.when}, {@notified} {@counted}"
         min="0"
         max={slot_count - 1}
         value={clock.slot}

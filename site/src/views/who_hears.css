@@ -23,6 +23,7 @@ header {
 
 h2 { margin: 0; font-size: 1.5rem; font-weight: 400; letter-spacing: -0.02em; }
 h2 .some { color: var(--notified); }
+h2 .is-later { color: var(--tone); white-space: nowrap; }
 ul { margin: 0; padding: 0; list-style: none; }
 
 .tally { display: flex; flex-wrap: wrap; gap: 2px 12px; }

@@ -14,6 +14,7 @@ import ./outcomes
 pub view WhoHears() {
   live present = outcomes.listed.filter(outcome => workspace.audience.count(outcome) > 0)
   live notified = workspace.audience.notified_now().size
+  live later = workspace.audience.count(:later)
 
   <aside aria-label="Who hears" tabindex="0">
     <header role="status">
@@ -22,6 +23,9 @@ pub view WhoHears() {
           if @notified == 0 { "Nobody" } else { {outcomes.people(@notified)} }
         </strong>
         " will be notified"
+        if @later > 0 {
+          " {clock.when}, and " <strong class="is-later">"{@later} later"</strong>
+        }
       </h2>
     </header>
     <Office/>
