@@ -30,17 +30,23 @@ pub fn Post.notified_by(self, now: Moment) -> List<Person> {
   claim every person: Person {
     result.has(person)
       == (@notified.has(person)
-        or any wait in @waits { wait.person == person and wait.is_over(now) })
+        or any wait in @waits { wait.person == person and wait.has_notified(now) })
   }
 
-  @notified + @waits.filter(wait => wait.is_over(now)).map(wait => wait.person)
+  @notified + @waits.filter(wait => wait.has_notified(now)).map(wait => wait.person)
 }
 
 // Soonest first.
 pub fn Post.waiting_at(self, now: Moment) -> List<Wait> {
-  claim every wait: Wait { result.has(wait) == (@waits.has(wait) and wait.until > now) }
+  claim every wait: Wait {
+    result.has(wait) == (@waits.has(wait) and wait.is_pending(now))
+  }
 
-  @waits.filter(wait => wait.until > now).sorted_by(wait => wait.until)
+  @waits.filter(wait => wait.is_pending(now)).sorted_by(wait => wait.until)
+}
+
+pub fn Post.stopped(self) -> List<Person> {
+  @waits.filter(wait => wait.is_stopped).map(wait => wait.person)
 }
 
 pub spec fn Post.notifies_once(self) -> Bool {
@@ -60,7 +66,9 @@ pub History is Json
 pub spec fn History.receipts_hold(self, now: Moment) -> Bool {
   every post in @posts {
     (post.at <= now or every person in post.notified { @has_member(post.channel, person) })
-      and every wait in post.waits { wait.is_over(now) or @has_member(post.channel, wait.person) }
+      and every wait in post.waits {
+        wait.has_notified(now) or @has_member(post.channel, wait.person)
+      }
   }
 }
 
@@ -129,6 +137,49 @@ pub fn History.send(
   })
 }
 
+// Stops all who are still waiting for a message.
+pub fn History.stop(edit self, id: Int, now: Moment) {
+  claim if old @receipts_hold(now) { @receipts_hold(now) }
+  claim @newcomers == old @newcomers and @posts.size == old @posts.size
+  claim every i, before in old @posts {
+    @posts[i]
+      == if before.id == id {
+        Post { ..before, waits: before.waits.map(it => it.stopped(now)) }
+      } else {
+        before
+      }
+  }
+
+  for edit post in @posts {
+    if post.id == id { post.waits = post.waits.map(it => it.stopped(now)) }
+  }
+}
+
+// Undoes a stop, at the start of `day`.
+pub fn History.resume(edit self, id: Int, day: Day) {
+  claim every now: Moment {
+    if old @receipts_hold(now) { @receipts_hold(now) }
+  }
+
+  claim @newcomers == old @newcomers and @posts.size == old @posts.size
+  claim every i, before in old @posts {
+    @posts[i]
+      == if before.id == id {
+        Post { ..before, waits: unstopped(before.waits, day) }
+      } else {
+        before
+      }
+  }
+
+  for edit post in @posts {
+    if post.id == id { post.waits = unstopped(post.waits, day) }
+  }
+}
+
+fn unstopped(waits: [Wait], day: Day) -> List<Wait> {
+  waits.map(wait => if wait.is_stopped { wait.resumed(day) } else { wait })
+}
+
 pub fn History.delete(edit self, id: Int) {
   claim every now: Moment {
     if old @receipts_hold(now) { @receipts_hold(now) }
@@ -193,7 +244,7 @@ fn History.trimmed(self, post: Post, now: Moment) -> Post {
     ..post,
     notified: post.notified.filter(person => post.at <= now or members.has(person)),
     woken: post.woken.filter(person => post.at <= now or members.has(person)),
-    waits: post.waits.filter(wait => wait.is_over(now) or members.has(wait.person)),
+    waits: post.waits.filter(wait => wait.has_notified(now) or members.has(wait.person)),
   }
 }
 
@@ -206,7 +257,7 @@ pub spec fn History.is_trimmed(self, after: Post, before: Post, now: Moment) -> 
         and after.woken.has(person) == (before.woken.has(person) and stays)
     })
     and every wait: Wait {
-      stays = wait.is_over(now) or @has_member(before.channel, wait.person)
+      stays = wait.has_notified(now) or @has_member(before.channel, wait.person)
       after.waits.has(wait) == (before.waits.has(wait) and stays)
     }
 }

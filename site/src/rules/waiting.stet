@@ -31,10 +31,33 @@ pub fn Day.first_free(self, person: Person) -> Reading {
 }
 
 // Someone whom a message notifies after its time of sending.
-pub data Wait { key person: Person, until: Moment }
+pub data Wait { key person: Person, until: Moment, is_stopped: Bool = false }
 pub Wait is Json
 
-pub fn Wait.is_over(self, now: Moment) -> Bool { @until <= now }
+pub fn Wait.has_notified(self, now: Moment) -> Bool { not @is_stopped and @until <= now }
+
+pub fn Wait.is_pending(self, now: Moment) -> Bool { not @is_stopped and @until > now }
+
+pub fn Wait.stopped(self, now: Moment) -> Wait {
+  claim result.person == @person
+  claim if @has_notified(now) {
+    result == self
+  } else {
+    every later: Moment { not result.has_notified(later) }
+  }
+
+  if @has_notified(now) { self } else { Wait { ..self, is_stopped: true } }
+}
+
+// Takes up a wait again at the start of `day`. If its time has gone by, they may be back in their
+// quiet hours.
+pub fn Wait.resumed(self, day: Day) -> Wait {
+  claim result.person == @person and not result.is_stopped
+  claim result.until == if @until > day.start().at { @until } else { day.first_free(@person).at }
+
+  until = if @until > day.start().at { @until } else { day.first_free(@person).at }
+  Wait { ..self, until, is_stopped: false }
+}
 
 // Soonest first.
 pub fn waits_for(people: [Person], day: Day) -> List<Wait> {

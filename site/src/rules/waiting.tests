@@ -13,7 +13,7 @@ test "each waits for the end of their own quiet hours, and the soonest comes fir
 
 test "a wait is over at the very moment that quiet hours are" {
   wait = Wait { person: :priya, until: day_from(hours(7) - 1ms).first_free(:priya).at }
-  expect not wait.is_over(hours(7) - 1ms) and wait.is_over(hours(7))
+  expect not wait.has_notified(hours(7) - 1ms) and wait.has_notified(hours(7))
 }
 
 test "someone who isn't in their quiet hours is free at once" {

@@ -44,6 +44,11 @@ task keep_time {
 
 pub fn catch_up() { @now = WallClock.now() }
 
+pub fn read() -> Moment {
+  catch_up()
+  @now
+}
+
 pub fn choose(position: Size) { @chosen.set(@slots[position]) }
 
 pub fn is_ahead(moment: Moment) -> Bool { moment > @end_of_minute }

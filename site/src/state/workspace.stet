@@ -142,6 +142,28 @@ pub fn start_over() {
   write_in(Example.too_loud.channel, Example.too_loud.draft(), Example.too_loud.choice)
 }
 
+pub action stop_the_rest(post: Post) {
+  overlap if running
+
+  (id, now) = (post.id, clock.read())
+  count = post.waiting_at(now).size
+  if count == 0 {
+    toasts.show("Too late to stop. Everyone has been notified.", kind: :warning)
+    return
+  }
+
+  @saved.change(it => it.stop(id, now))
+  if await toasts.show_with_button(
+    "{count.with_noun("person", "people")} won't be notified",
+    "Undo",
+  ) {
+    // If she has deleted the message meanwhile, this takes effect when she brings it back.
+    await until @saved.value.posts.any(it => it.id == id)
+    day = clock.day_from(clock.read())
+    @saved.change(it => it.resume(id, day))
+  }
+}
+
 pub action delete(post: Post) {
   overlap if running
 

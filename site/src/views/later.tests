@@ -1,6 +1,6 @@
 // Notify later. A test's clock starts at 09:00 UTC on 1 March 2027.
-import test_tabs { BrowserTab, css, role }
-import ./steps { chosen, listed, open_at, open_empty, receipts }
+import test_tabs { BrowserTab, css, open_tab, role, wait }
+import ./steps { chosen, listed, open_at, open_empty, receipts, send_later, undo }
 
 with test_tabs
 
@@ -90,4 +90,53 @@ test "everyone's wait ends just as their quiet hours do, in March and in July" {
       tab.texts(css(".is-later .reason")).map(reason => Text(reason.cut_text("until ").1 else ""))
     expect not ends.is_empty() and due(tab).map(text => "{text[3..8]}.") == ends
   }
+}
+
+// The receipt, without the names of those who are notified.
+fn summary(tab: BrowserTab) -> List<Text> {
+  receipts(tab).map(line => if line.starts_with("Notified") { Text(line.cut(':').0) } else { line })
+}
+
+test "each is notified when their time comes, even with the page closed, until the rest are stopped" {
+  set_time_limit(120s)
+  first = send_later("@engineering")
+  wait(119m)
+  expect summary(first) == [
+    "Notified 12 people",
+    "4 people waiting: Lucas Ferreira until 11:00, Tess Walker until 15:00, Owen Price until 20:00, Mei Tanaka until 20:00",
+  ]
+  wait(1m)
+  expect summary(first)[0] == "Notified 13 people" and summary(first)[1].starts_with("3 people")
+  first.close()
+  wait(4h + 30m)
+  tab = open_tab("/")
+  waiting = "2 people waiting: Owen Price until 20:00, Mei Tanaka until 20:00"
+  expect summary(tab) == ["Notified 14 people", waiting]
+  expect receipts(tab)[0].ends_with("Lucas Ferreira, Tess Walker")
+
+  tab.click("Stop the rest")
+  stopped: List<Text> = ["Notified 14 people", "Stopped for 2 people: Owen Price, Mei Tanaka"]
+  expect summary(tab) == stopped and not tab.is_visible("Stop the rest")
+  is_undone = each(false, true)
+  if is_undone {
+    undo(tab)
+    expect summary(tab) == ["Notified 14 people", waiting] and tab.is_visible("Stop the rest")
+  }
+
+  tab.close()
+  wait(5h + 30m)
+  last = open_tab("/")
+  expect if is_undone { summary(last) == ["Notified 16 people"] } else { summary(last) == stopped }
+  expect not last.is_visible("Stop the rest")
+}
+
+test "a scheduled message has no Stop the rest until it goes out" {
+  tab = open_empty()
+  tab.type("Message", "@Mei Tanaka")
+  tab.click("Notify later")
+  tab.type("Time to send", "1")
+  tab.click(css(".composer .primary"))
+  expect receipts(tab).size == 2 and not tab.is_visible("Stop the rest")
+  wait(30m)
+  expect tab.is_visible("Stop the rest")
 }

@@ -2,19 +2,12 @@
 import clock { FakeClock }
 import test_tabs { css, wait }
 import ../state/clock as page_clock { WallClock }
-import ./steps { chosen, listed, message, open_empty, receipts }
+import ./steps { JumpingClock, chosen, listed, message, open_empty, receipts }
 
 // It's 21:50 in Bengaluru, and 03:20 in Sydney.
 with Clock = FakeClock { ms: FakeClock().ms + (7h + 20m).ms() }
 with WallClock = JumpingClock {}
 with test_tabs
-
-// The date can move on while the page's timers stand still, as when a laptop sleeps.
-shared type JumpingClock { ahead: Duration = 0s }
-
-JumpingClock is WallClock {
-  fn now(self) -> Moment { Clock.now() + @ahead }
-}
 
 test "Send waits for another press if quiet hours have begun unseen" {
   tab = open_empty()

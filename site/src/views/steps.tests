@@ -4,6 +4,15 @@ import test_tabs { BrowserTab, css, open_blank_tab, open_tab, wait }
 import time
 import ../rules/audience { Outcome }
 import ../rules/history { Post }
+import ../state/clock { WallClock }
+
+// The date can move on while the page's timers stand still, as when a laptop sleeps.
+// During a `wait` the page reads this a timer late, so it doesn't suit a test of an exact minute.
+pub shared type JumpingClock { pub ahead: Duration = 0s }
+
+pub JumpingClock is WallClock {
+  fn now(self) -> Moment { Clock.now() + @ahead }
+}
 
 pub fn open_empty() -> BrowserTab {
   tab = open_tab("/")
@@ -49,3 +58,17 @@ pub fn receipts(tab: BrowserTab) -> List<Text> { tab.texts(css(".receipt")) }
 
 // What storage holds for a history with one post, and no newcomers.
 pub fn saved_history(post: Post) -> Text { `{"posts":[` + json.encode(post) + `],"newcomers":[]}` }
+
+pub fn send_later(text: Str) -> BrowserTab {
+  tab = open_empty()
+  tab.type("Message", text)
+  tab.click("Notify later")
+  tab.click(css(".composer .primary"))
+  tab
+}
+
+// The newest toast is the first.
+pub fn undo(tab: BrowserTab, place: Int = 1) {
+  tab.click(css(".toast:nth-child({place}) button", text: "Undo"))
+  wait(1s)
+}

@@ -18,8 +18,8 @@ header small { margin-inline-start: 4px; }
 small { color: var(--muted-foreground); font-size: 0.75rem; }
 p { margin: 2px 0 0; font-size: 0.9375rem; }
 .sent { line-height: 1.75; white-space: pre-wrap; overflow-wrap: anywhere; }
-footer { display: flex; align-items: center; justify-content: space-between; gap: 8px; }
-.receipts { display: grid; gap: 2px; }
+footer { display: flex; flex-wrap: wrap; align-items: center; justify-content: end; gap: 4px 8px; }
+.receipts { display: grid; flex: 1 1 12rem; gap: 2px; }
 footer button { flex: none; }
 
 @media (width < 48rem) {

@@ -38,6 +38,9 @@ view Sent(post: Post) {
     <p class="sent"><MessageText cells={post.cells}/></p>
     <footer>
       <Receipt post={post}/>
+      if not clock.is_ahead(post.at) and not post.waiting_at(clock.end_of_minute).is_empty() {
+        <button class="small" on.click={workspace.stop_the_rest(post)}>"Stop the rest"</button>
+      }
       <button
         class="ghost icon small"
         aria-label="Delete message"
@@ -66,6 +69,9 @@ view Receipt(post: Post) {
         "{outcomes.people(@waiting.size)} waiting: "
         {@waiting.map(wait => "{wait.person.label()} until {clock.label(wait.until)}").join(", ")}
       </small>
+    }
+    if not post.stopped().is_empty() {
+      <small class="receipt">"Stopped for {names(post.stopped())}"</small>
     }
   </div>
 }

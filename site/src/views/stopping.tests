@@ -1,0 +1,51 @@
+// Stopping those who wait, and undoing that. It's 09:00 UTC on 1 March 2027.
+import test_tabs { css }
+import ../state/clock { WallClock }
+import ./steps { JumpingClock, receipts, send_later, undo }
+
+with WallClock = JumpingClock {}
+with test_tabs
+
+test "someone whose time came unseen isn't stopped" {
+  (time, expected) = each(
+    (3h, "Notified 1 person: Lucas Ferreira. Stopped for 1 person: Mei Tanaka"),
+    (12h, "Notified 2 people: Lucas Ferreira, Mei Tanaka"),
+  )
+  tab = send_later("@Lucas Ferreira @Mei Tanaka")
+  WallClock.ahead = time
+  tab.click("Stop the rest")
+  expect receipts(tab).join(". ") == expected
+}
+
+// By 02:00 on 2 March, Lucas is back in his quiet hours, and Mei isn't.
+test "an Undo that comes after their time notifies nobody in quiet hours" {
+  tab = send_later("@Lucas Ferreira @Mei Tanaka")
+  tab.click("Stop the rest")
+  WallClock.ahead = 17h
+  undo(tab)
+  expect receipts(tab)
+    == ["Notified 1 person: Mei Tanaka", "1 person waiting: Lucas Ferreira until 11:00"]
+}
+
+test "a stop and a deletion can be undone in either order" {
+  tab = send_later("@Mei Tanaka")
+  tab.click("Stop the rest")
+  tab.click("Delete message")
+  place = each(1, 2)
+  undo(tab, place: place)
+  expect receipts(tab).last()
+    == if place == 1 { some("Stopped for 1 person: Mei Tanaka") } else { none }
+  undo(tab)
+  expect receipts(tab) == ["Notified nobody", "1 person waiting: Mei Tanaka until 20:00"]
+}
+
+test "a stop in one tab holds in another, and leaves other messages alone" {
+  (first, second) = (send_later("@Mei Tanaka"), send_later("@Owen Price"))
+  first.click(css("article:last-of-type button", text: "Stop the rest"))
+  expect receipts(second) == [
+    "Notified nobody",
+    "1 person waiting: Mei Tanaka until 20:00",
+    "Notified nobody",
+    "Stopped for 1 person: Owen Price",
+  ]
+}
