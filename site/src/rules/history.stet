@@ -59,7 +59,13 @@ pub data Newcomer { channel: Channel, person: Person }
 pub Newcomer is Json
 
 // Only the functions here can change a history, and each keeps `receipts_hold` true.
-pub type History { pub readonly posts: List<Post> = [], newcomers: List<Newcomer> = [] }
+pub type History {
+  pub readonly posts: List<Post> = [],
+  newcomers: List<Newcomer> = [],
+  // Each adding that was undone, for messages that were deleted then.
+  departures: List<Newcomer> = [],
+}
+
 pub History is Json
 
 // Everyone whom a message is to notify after `now` is a member of its channel.
@@ -74,6 +80,12 @@ pub spec fn History.receipts_hold(self, now: Moment) -> Bool {
 
 pub spec fn History.has_member(self, channel: Channel, person: Person) -> Bool {
   channel.began_with(person) or @newcomers.has(Newcomer { channel, person })
+}
+
+// Whether they're a member, and have been all along since there had been that many departures.
+pub spec fn History.has_stayed(self, channel: Channel, person: Person, since: Size) -> Bool {
+  @has_member(channel, person)
+    and every i in since..@departures.size { @departures[i] != Newcomer { channel, person } }
 }
 
 pub fn History.new() -> History {
@@ -108,7 +120,7 @@ pub fn History.send(
   }
 
   claim @posts.size == old @posts.size + 1 and (old @posts).is_prefix_of(@posts)
-  claim @newcomers == old @newcomers
+  claim @newcomers == old @newcomers and @departures == old @departures
   claim @posts.last() is some(post)
     and post.channel == channel
     and post.cells == cells
@@ -140,7 +152,7 @@ pub fn History.send(
 // Stops all who are still waiting for a message.
 pub fn History.stop(edit self, id: Int, now: Moment) {
   claim if old @receipts_hold(now) { @receipts_hold(now) }
-  claim @newcomers == old @newcomers and @posts.size == old @posts.size
+  claim identical(self, History { ..old self, posts: @posts }) and @posts.size == old @posts.size
   claim every i, before in old @posts {
     @posts[i]
       == if before.id == id {
@@ -161,7 +173,7 @@ pub fn History.resume(edit self, id: Int, day: Day) {
     if old @receipts_hold(now) { @receipts_hold(now) }
   }
 
-  claim @newcomers == old @newcomers and @posts.size == old @posts.size
+  claim identical(self, History { ..old self, posts: @posts }) and @posts.size == old @posts.size
   claim every i, before in old @posts {
     @posts[i]
       == if before.id == id {
@@ -180,28 +192,49 @@ fn unstopped(waits: [Wait], day: Day) -> List<Wait> {
   waits.map(wait => if wait.is_stopped { wait.resumed(day) } else { wait })
 }
 
-pub fn History.delete(edit self, id: Int) {
+// What it takes to bring a message back. `departures` is how many there had been by then.
+pub data Deleted { post: Post, at: Moment, departures: Size }
+
+pub fn History.delete(edit self, id: Int, at: Moment) -> Deleted? {
   claim every now: Moment {
     if old @receipts_hold(now) { @receipts_hold(now) }
   }
 
-  claim @posts == (old @posts).filter(post => post.id != id) and @newcomers == old @newcomers
-
-  @posts.retain(post => post.id != id)
-}
-
-// A message that was waiting when it was deleted may have lost a reader since.
-pub fn History.restore(edit self, post: Post, deleted_at: Moment) {
-  claim every now: Moment {
-    if now >= deleted_at and old @receipts_hold(now) { @receipts_hold(now) }
+  claim identical(self, History { ..old self, posts: (old @posts).filter(post => post.id != id) })
+  claim (result is none) == every post in old @posts { post.id != id }
+  claim if result is some(deleted) {
+    (old @posts).has(deleted.post)
+      and deleted.post.id == id
+      and deleted.at == at
+      and deleted.departures == @departures.size
   }
 
-  claim @posts.last() is some(restored) and @is_trimmed(restored, post, deleted_at)
+  found = copy @posts.first_where(post => post.id == id)
+  @posts.retain(post => post.id != id)
+  Deleted { post: try found, at, departures: @departures.size }
+}
 
+// Brings a message back at the start of `day`. It may have lost a reader since it was deleted, and
+// it has notified nobody meanwhile.
+pub fn History.restore(edit self, deleted: Deleted, day: Day) {
+  spec kept = old @trimmed(deleted.post, deleted.at, deleted.departures)
+
+  claim every now: Moment {
+    if now >= deleted.at and old @receipts_hold(now) { @receipts_hold(now) }
+  }
+
+  claim @is_trimmed(kept, deleted.post, deleted.at, deleted.departures)
+  claim @posts.last() == Post { ..kept, waits: undeleted(kept.waits, deleted.at, day) }
   claim @posts.size == old @posts.size + 1 and (old @posts).is_prefix_of(@posts)
-  claim @newcomers == old @newcomers
+  claim @newcomers == old @newcomers and @departures == old @departures
 
-  @posts.push(@trimmed(post, deleted_at))
+  var post = @trimmed(deleted.post, deleted.at, deleted.departures)
+  post.waits = undeleted(post.waits, deleted.at, day)
+  @posts.push(post)
+}
+
+fn undeleted(waits: [Wait], deleted_at: Moment, day: Day) -> List<Wait> {
+  waits.map(wait => if wait.is_pending(deleted_at) { wait.resumed(day) } else { wait })
 }
 
 pub fn History.add(edit self, newcomer: Newcomer) {
@@ -209,7 +242,7 @@ pub fn History.add(edit self, newcomer: Newcomer) {
     if old @receipts_hold(now) { @receipts_hold(now) }
   }
 
-  claim @posts == old @posts
+  claim @posts == old @posts and @departures == old @departures
   claim every other: Newcomer {
     @newcomers.has(other) == (other == newcomer or (old @newcomers).has(other))
   }
@@ -219,27 +252,38 @@ pub fn History.add(edit self, newcomer: Newcomer) {
 
 pub fn History.remove(edit self, newcomer: Newcomer, now: Moment) {
   claim @receipts_hold(now) and @posts.size == old @posts.size
-  claim every i in 0..@posts.size { @is_trimmed(@posts[i], (old @posts)[i], now) }
+  claim every i in 0..@posts.size {
+    @is_trimmed(@posts[i], (old @posts)[i], now, @departures.size)
+  }
+
+  claim @departures == old @departures + [newcomer]
   claim every other: Newcomer {
     @newcomers.has(other) == (other != newcomer and (old @newcomers).has(other))
   }
 
   @newcomers.retain(other => other != newcomer)
+  @departures.push(newcomer)
   @trim_receipts(now)
 }
 
 pub fn History.trim_receipts(edit self, now: Moment) {
   claim @receipts_hold(now) and @posts.size == old @posts.size
-  claim every i in 0..@posts.size { @is_trimmed(@posts[i], (old @posts)[i], now) }
-  claim @newcomers == old @newcomers
+  claim every i in 0..@posts.size {
+    @is_trimmed(@posts[i], (old @posts)[i], now, @departures.size)
+  }
 
-  @posts = @posts.map(post => @trimmed(post, now))
+  claim @newcomers == old @newcomers and @departures == old @departures
+
+  @posts = @posts.map(post => @trimmed(post, now, @departures.size))
 }
 
-fn History.trimmed(self, post: Post, now: Moment) -> Post {
-  claim @is_trimmed(result, post, now)
+fn History.trimmed(self, post: Post, now: Moment, since: Size) -> Post {
+  claim @is_trimmed(result, post, now, since)
 
+  // Start over may have erased some departures.
+  left = @departures[min(since, @departures.size)..]
   members = @roster(post.channel).members
+    .filter(person => not left.has(Newcomer { channel: post.channel, person }))
   Post {
     ..post,
     notified: post.notified.filter(person => post.at <= now or members.has(person)),
@@ -248,16 +292,16 @@ fn History.trimmed(self, post: Post, now: Moment) -> Post {
   }
 }
 
-// A message loses just the outsiders whom it has yet to notify.
-pub spec fn History.is_trimmed(self, after: Post, before: Post, now: Moment) -> Bool {
+// A message loses just those who haven't stayed in its channel, and whom it has yet to notify.
+pub spec fn History.is_trimmed(self, after: Post, before: Post, now: Moment, since: Size) -> Bool {
   after == Post { ..before, notified: after.notified, woken: after.woken, waits: after.waits }
     and (every person: Person {
-      stays = before.at <= now or @has_member(before.channel, person)
+      stays = before.at <= now or @has_stayed(before.channel, person, since)
       after.notified.has(person) == (before.notified.has(person) and stays)
         and after.woken.has(person) == (before.woken.has(person) and stays)
     })
     and every wait: Wait {
-      stays = wait.has_notified(now) or @has_member(before.channel, wait.person)
+      stays = wait.has_notified(now) or @has_stayed(before.channel, wait.person, since)
       after.waits.has(wait) == (before.waits.has(wait) and stays)
     }
 }

@@ -167,10 +167,11 @@ pub action stop_the_rest(post: Post) {
 pub action delete(post: Post) {
   overlap if running
 
-  deleted_at = Clock.now()
-  @saved.change(it => it.delete(post.id))
+  now = clock.read()
+  deleted = @saved.change(it => it.delete(post.id, now)) else return
   if await toasts.show_with_button("Message deleted", "Undo") {
-    @saved.change(it => it.restore(post, deleted_at))
+    day = clock.day_from(clock.read())
+    @saved.change(it => it.restore(deleted, day))
   }
 }
 
@@ -180,7 +181,7 @@ pub action add_to_channel(person: Person) {
   newcomer = Newcomer { channel: @channel, person }
   @saved.change(it => it.add(newcomer))
   if await toasts.show_with_button("{person.label()} is now in #{@channel.title}", "Undo") {
-    now = Clock.now()
+    now = clock.read()
     @saved.change(it => it.remove(newcomer, now))
   }
 }

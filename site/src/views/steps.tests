@@ -8,6 +8,7 @@ import ../state/clock { WallClock }
 
 // The date can move on while the page's timers stand still, as when a laptop sleeps.
 // During a `wait` the page reads this a timer late, so it doesn't suit a test of an exact minute.
+// Nor can a page that's being reloaded call it.
 pub shared type JumpingClock { pub ahead: Duration = 0s }
 
 pub JumpingClock is WallClock {
