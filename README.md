@@ -46,7 +46,7 @@ And this is how it works.
 - **The choice belongs to the draft,** so it follows you between channels and survives a reload. Sending and Clear put it back to Don't notify, and each example sets its own. Undoing those brings it back, by the button or Ctrl+Z. Undoing your typing leaves it alone.
 - **Later** is the first moment after the time of sending when their quiet hours are over, by their own city's clock, even if it changes that night. They're listed soonest first, with that time there and by your clock.
 - **The woken** are notified at the time of sending. Send and Ctrl+Enter first name them, with their local times, and ask. Declining keeps the draft and sends nothing.
-- **Now and later are counted separately** in the headline, the Send button, each offer and a suggestion's note, whenever there's a later to count. The woken are among now. The chart and its best time count only those outside quiet hours.
+- **Now and later are counted separately** in the headline, the Send button, each offer and a suggestion's note, where Send, an offer and a note leave out a later count of none. The woken are among now. The chart and its best time count only those outside quiet hours.
 - **Under Urgent, no group is suggested** in place of names, nor one that would wake anyone new at the chosen time. If you take a group in place of names and only then choose Urgent, it wakes as any group does.
 - **A receipt** says who was notified, which of them were woken, and who's waiting, until when by your clock. Each moves to notified when their time comes, even if the page was closed. Those already notified never change, so long as the device's clock isn't set back.
 - **Stop the rest** is on a message that has gone out with people still waiting. They're never notified, and the receipt names them as stopped. Deleting a message stops them too.

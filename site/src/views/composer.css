@@ -14,6 +14,7 @@
 footer { display: flex; align-items: center; gap: 6px; padding: 4px 10px 10px 16px; }
 small { flex: 1; color: var(--muted-foreground); font-size: 0.75rem; line-height: 1.3; }
 button { flex: none; }
+.primary { flex: 0 1 auto; height: auto; padding-block: 6px; white-space: normal; }
 
 @media (width < 56rem) {
   footer { flex-wrap: wrap; justify-content: end; }

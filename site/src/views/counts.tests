@@ -23,9 +23,10 @@ test "the headline and Send count now and later, with the woken among now" {
   expect counts(tab)
     == ["Nobody will be notified now, and 1 later", "Send and notify 0 now, 1 later"]
   tab.click("Urgent")
-  expect counts(tab) == ["1 person will be notified", "Send and notify 1"]
+  expect counts(tab) == ["1 person will be notified now, and nobody later", "Send and notify 1"]
   tab.type("Time to send", "1")
-  expect counts(tab) == ["1 person will be notified", "Send at 09:30 and notify 1"]
+  expect counts(tab)
+    == ["1 person will be notified at 09:30, and nobody later", "Send at 09:30 and notify 1"]
   tab.click(role(:tab, "incidents"))
   tab.type("Message", `@oncall @infra @Priya Nair @Jonas Weber @Marcus Bell "@Greta Lindqvist"`)
   tab.type("Time to send", "32")
@@ -77,7 +78,8 @@ test "with Urgent a wide group still gives way, and whoever is named is woken ei
   expect notes(tab)[0].ends_with("it would notify 4 people now and 0 later, not 13 and 3.")
   expect listed(tab, :woken) == ["Mei Tanaka"]
   tab.click("Use @payments")
-  expect listed(tab, :woken) == ["Mei Tanaka"] and headline(tab) == "4 people will be notified"
+  expect listed(tab, :woken) == ["Mei Tanaka"]
+    and headline(tab) == "4 people will be notified now, and nobody later"
 }
 
 test "@oncall isn't offered at a time when it would wake someone new" {
@@ -88,4 +90,15 @@ test "@oncall isn't offered at a time when it would wake someone new" {
   expect notes(tab).is_empty()
   tab.click("Back to now")
   expect tab.texts(css(".smaller button")) == ["Use @oncall"]
+}
+
+test "the longest counts fit a phone" {
+  tab = write("@channel @oncall @pri", "Urgent")
+  tab.type("Time to send", "32")
+  tab.resize(320, 800)
+  send = tab.bounding_box(css(".composer .primary"))
+  expect send.x > 0.0 and send.x + send.width < 320.0
+  tab.type("Message", "@channel @pri")
+  expect tab.texts(css(".effect"))[0] == "+1 then (1 woken), −1 later"
+  expect not tab.overflows_horizontally(css("html, main, aside, .effect"))
 }

@@ -14,4 +14,4 @@ small { color: var(--muted-foreground); }
 }
 
 .emblem :global(svg) { color: white; }
-.effect { flex: none; max-width: 40%; text-align: end; color: var(--tone, var(--muted-foreground)); font-size: 0.75rem; font-weight: 600; }
+.effect { flex: none; max-width: 40%; text-align: end; white-space: normal; color: var(--tone, var(--muted-foreground)); font-size: 0.75rem; font-weight: 600; }

@@ -46,14 +46,12 @@ button { min-width: 0; min-height: 0; height: auto; padding: 0; border: 0; box-s
 
 /* These two differ from a lit window in shape, so they can be told apart without color. */
 .pane.is-woken {
-  border: 4px double var(--night);
-  border-radius: 3px;
-  background: #ffc9ad;
-  box-shadow: 0 0 0 2px var(--tone), 0 0 14px 3px rgb(255 120 70 / 0.6);
+  border-radius: 0;
+  background: #fff1e8;
+  box-shadow: inset 0 5px #e8501a, 0 0 14px 3px rgb(255 120 70 / 0.7);
   color: #3d1200;
 }
 
-.pane.is-woken .mark { inset: auto -7px -9px auto; }
 .pane.is-later { background: linear-gradient(transparent 76%, var(--lamp) 76%); }
 
 .pane.shuttered {

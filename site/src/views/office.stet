@@ -18,7 +18,7 @@ pub view Office() {
       for team in teams { <Team team={team}/> }
     </div>
     <figcaption>
-      "Each window is a person. Lit ones are notified, and double-framed ones woken. A lit sill is for later, and shuttered ones can't see this channel. Click one to mention them."
+      "Each window is a person. Lit ones are notified, and square ones with a siren woken. A lit sill is for later, and shuttered ones can't see this channel. Click one to mention them."
     </figcaption>
   </figure>
 }

@@ -23,7 +23,8 @@ header {
 
 h2 { margin: 0; font-size: 1.5rem; font-weight: 400; letter-spacing: -0.02em; }
 h2 .some { color: var(--notified); }
-h2 .is-later { color: var(--tone); white-space: nowrap; }
+h2 small { display: block; color: inherit; font-size: 1.125rem; }
+h2 .is-later { color: var(--tone); }
 ul { margin: 0; padding: 0; list-style: none; }
 
 .tally { display: flex; flex-wrap: wrap; gap: 2px 12px; }

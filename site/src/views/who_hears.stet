@@ -23,8 +23,16 @@ pub view WhoHears() {
           if @notified == 0 { "Nobody" } else { {outcomes.people(@notified)} }
         </strong>
         " will be notified"
-        if @later > 0 {
-          " {clock.when}, and " <strong class="is-later">"{@later} later"</strong>
+
+        // This stays for a count of none, so that a click on a window doesn't move the building.
+        if writing.choice != :dont_notify {
+          " "
+          <small>
+            "{clock.when}, and "
+            <strong class.is-later={@later > 0}>
+              if @later == 0 { "nobody later" } else { "{@later} later" }
+            </strong>
+          </small>
         }
       </h2>
     </header>
