@@ -5,6 +5,7 @@ import widgets/tooltips
 import ./rules/promises  // Nothing calls these, but importing them has them proved.
 import ./rules/silence
 import ./state/clock { DeviceClock, WallClock }
+import ./state/workspace
 import ./state/writing
 import ./views/directory { Directory }
 import ./views/room { Room }
@@ -13,6 +14,9 @@ import ./views/who_hears { WhoHears }
 
 // What the page shows depends on the time, so it isn't drawn ahead.
 const config = site.Config { base: "./", render: :in_browser }
+
+// Nothing on the page wakes anyone without a yes.
+claim before workspace.dispatch(agreed) { agreed.is_empty() or dialog.confirm returned true }
 
 with WallClock = DeviceClock {}
 

@@ -100,9 +100,7 @@ pub fn Audience.notified_now(self) -> List<Person> {
     result.has(person) == (@outcome(person) is :notified | :woken)
   }
 
-  claim every later in 0..result.size {
-    every earlier in 0..later { result[earlier] != result[later] }
-  }
+  claim result.all_distinct(person => person)
 
   Person.all.filter(person => @outcome(person) is :notified | :woken)
 }

@@ -129,7 +129,15 @@ pub fn History.send(
   claim @posts.last() is some(post)
     and post.notified == heard.notified_now()
     and post.woken == heard.people(:woken)
-    and post.waits == waits_for(heard.people(:later), day)
+    and (every person in heard.people(:later) {
+      any wait in post.waits { wait.person == person }
+    })
+    and every wait in post.waits {
+      heard.outcome(wait.person) == :later
+        and not wait.is_stopped
+        and day.is_first_free(wait.person, wait.until)
+    }
+
   claim @posts.last() is some(post) and post.notifies_once()
   claim @posts.last() is some(post) and every person in post.woken { agreed.has(person) }
 
@@ -280,16 +288,21 @@ pub fn History.trim_receipts(edit self, now: Moment) {
 fn History.trimmed(self, post: Post, now: Moment, since: Size) -> Post {
   claim @is_trimmed(result, post, now, since)
 
-  // Start over may have erased some departures.
-  left = @departures[min(since, @departures.size)..]
-  members = @roster(post.channel).members
-    .filter(person => not left.has(Newcomer { channel: post.channel, person }))
+  members = @stayers(post.channel, since)
   Post {
     ..post,
     notified: post.notified.filter(person => post.at <= now or members.has(person)),
     woken: post.woken.filter(person => post.at <= now or members.has(person)),
     waits: post.waits.filter(wait => wait.has_notified(now) or members.has(wait.person)),
   }
+}
+
+fn History.stayers(self, channel: Channel, since: Size) -> List<Person> {
+  claim every person: Person { result.has(person) == @has_stayed(channel, person, since) }
+
+  // Start over may have erased some departures.
+  left = @departures[min(since, @departures.size)..]
+  @roster(channel).members.filter(person => not left.has(Newcomer { channel, person }))
 }
 
 // A message loses just those who haven't stayed in its channel, and whom it has yet to notify.

@@ -19,11 +19,20 @@ pub data Day { readings: List<Reading> } where not readings.is_empty()
 
 pub fn Day.start(self) -> Reading { @readings[0] }
 
+// Whether they're out of their quiet hours at this moment, and at no earlier one of the readings.
+pub spec fn Day.is_first_free(self, person: Person, at: Moment) -> Bool {
+  any i in 0..@readings.size {
+    @readings[i].at == at
+      and not person.quiet_hours.has(@readings[i].clocks[Int(person.city)])
+      and every earlier in @readings[..i] {
+        person.quiet_hours.has(earlier.clocks[Int(person.city)])
+      }
+  }
+}
+
 pub fn Day.first_free(self, person: Person) -> Reading {
   claim not person.quiet_hours.has(result.clocks[Int(person.city)])
-  claim any i in 0..@readings.size {
-    @readings[i] == result and every earlier in 0..i { @readings[earlier].is_quiet(person) }
-  }
+  claim @readings.has(result) and @is_first_free(person, result.at)
 
   at = @readings.find_where(reading => not reading.is_quiet(person))
     else panic("nobody is quiet for a whole day")
@@ -53,7 +62,11 @@ pub fn Wait.stopped(self, now: Moment) -> Wait {
 // quiet hours.
 pub fn Wait.resumed(self, day: Day) -> Wait {
   claim result.person == @person and not result.is_stopped
-  claim result.until == if @until > day.start().at { @until } else { day.first_free(@person).at }
+  claim if @until > day.start().at {
+    result.until == @until
+  } else {
+    day.is_first_free(@person, result.until)
+  }
 
   until = if @until > day.start().at { @until } else { day.first_free(@person).at }
   Wait { ..self, until, is_stopped: false }
@@ -61,8 +74,20 @@ pub fn Wait.resumed(self, day: Day) -> Wait {
 
 // Soonest first.
 pub fn waits_for(people: [Person], day: Day) -> List<Wait> {
-  claim is_permutation(result, people.map(it => Wait { person: it, until: day.first_free(it).at }))
+  claim every wait in result {
+    people.has(wait.person) and not wait.is_stopped and day.is_first_free(wait.person, wait.until)
+  }
+
+  claim every person: Person {
+    result.count(wait => wait.person == person) == people.count(it => it == person)
+  }
+
   claim every i in 1..result.size { result[i - 1].until <= result[i].until }
 
-  people.map(it => Wait { person: it, until: day.first_free(it).at }).sorted_by(wait => wait.until)
+  var waits = List<Wait>()
+  for person in people {
+    waits.push(Wait { person, until: day.first_free(person).at })
+  }
+
+  waits.sorted_by(wait => wait.until)
 }

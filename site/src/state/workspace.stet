@@ -89,8 +89,6 @@ live forecast = Forecast {
 pub action send() {
   skip if running
 
-  claim before dispatch(agreed) { agreed.is_empty() or dialog.confirm returned true }
-
   if is_blank(writing.cells) { return }
   shown = copy @forecast
   if not still_holds(shown) { return }
@@ -128,7 +126,7 @@ fn local_times(people: [Person]) -> Text {
   "Sending {clock.when} wakes {each_one.join(", ")}."
 }
 
-fn dispatch(agreed: [Person]) {
+pub fn dispatch(agreed: [Person]) {
   (id, room, cells) = (Random.below(1 << 48), @channel, writing.message)
   (now, choice, day) = (clock.now, @setting.choice, clock.send_day)
   @saved.change(it => it.send(id, room, cells, now, choice, day, agreed))
