@@ -46,11 +46,11 @@ And this is how it works.
 - **The choice belongs to the draft,** so it follows you between channels and survives a reload. Sending and Clear put it back to Don't notify, and each example sets its own. Undoing those brings it back, by the button or Ctrl+Z. Undoing your typing leaves it alone.
 - **Later** is the first moment after the time of sending when their quiet hours are over, by their own city's clock, even if it changes that night. They're listed soonest first, with that time there and by your clock.
 - **The woken** are notified at the time of sending. Send and Ctrl+Enter first name them, with their local times, and ask. Declining keeps the draft and sends nothing.
-- **Now and later are counted separately** in the headline, the Send button, each offer and a suggestion's note, where Send, an offer and a note leave out a later count of none. The woken are among now. The chart and its best time count only those outside quiet hours.
+- **Now and later are counted separately** in the headline, the Send button, each offer and a suggestion's note. The last three mention later only if there's something to count. The woken are among now. The chart and its best time count only those outside quiet hours.
 - **Under Urgent, no group is suggested** in place of names, nor one that would wake anyone new at the chosen time. If you take a group in place of names and only then choose Urgent, it wakes as any group does.
 - **A receipt** says who was notified, which of them were woken, and who's waiting, until when by your clock. Each moves to notified when their time comes, even if the page was closed. Those already notified never change, so long as the device's clock isn't set back.
 - **Stop the rest** is on a message that has gone out with people still waiting. They're never notified, and the receipt names them as stopped. Deleting a message stops them too.
-- **Undoing a stop or a deletion** brings them back. If someone's time came in between, they're notified at the Undo, or if they're in quiet hours again by then, when those end.
+- **Undoing a stop or a deletion** brings them back. If someone's time came in between, they're notified at the Undo, or if they're in quiet hours again by then, when those end. A scheduled message that's brought back after its time of sending counts as having gone out then.
 - **Undoing someone's adding** takes them out of everything in that channel that has yet to notify them, even if it's stopped or deleted just then. Adding them again doesn't put them back.
 
 ### The rest
@@ -82,8 +82,10 @@ These hold for every message, every list of a channel's members and every time o
 
 **Who hears** ([promises.stet](site/src/rules/promises.stet), [groups.stet](site/src/directory/groups.stet))
 
-- Nobody is notified who isn't a member of the channel, has muted it, or is in their quiet hours. Nor is the writer.
-- Every other member but the writer is notified just when a mention calls them: their own, `@channel`, or a group of theirs that they haven't muted. A namesake's is never enough.
+- Nobody is notified, woken or notified later who isn't a member of the channel, or has muted it. Nor is the writer.
+- Nobody is notified at the time of sending in their quiet hours, unless they're listed as Woken, the choice is Urgent, and they're mentioned by name or through @oncall.
+- With Notify later or Urgent, everyone who'd have been In quiet hours is Woken or Notified later, and nobody else's outcome changes.
+- A member who hasn't muted the channel, isn't in quiet hours and isn't the writer is notified just when a mention calls them, and nobody is woken or notified later without one: their own, `@channel`, or a group of theirs that they haven't muted. A namesake's is never enough.
 - That mention is a chip in the message as it would be sent, outside all that was found to be quotation or code.
 - Each person is in the list of exactly one outcome, once. For anyone but the writer whom a chip reaches, it's the one that the table above gives.
 - A group has its own people and those of the groups inside it, at any depth, and nobody else. A route leads down through those groups to one that the person is directly in. Who is directly in each is the directory's data, and is only tested.
@@ -107,23 +109,28 @@ Words here begin and end with a chip, or an ASCII letter or digit. Only tested a
 - Applying an edit leaves every letter and chip outside it as it was. Working out the edit from the text field is only tested.
 - Offers are in order of fit and then recency. Which names fit, and how well, is only tested.
 
-**Receipts** ([history.stet](site/src/rules/history.stet))
+**Receipts** ([history.stet](site/src/rules/history.stet), [waiting.stet](site/src/rules/waiting.stet))
 
-- A new message's receipt has just those whom it notifies by the rules above.
-- Sending, deleting, bringing back, adding someone and undoing that each keep outsiders out of every message that's still waiting.
-- Undoing an adding takes only outsiders from a receipt, and changes no message that has gone out.
+- A new message's receipt has just those whom it notifies, wakes or leaves waiting by the rules above, each of them once.
+- It wakes nobody but those whom it's told were agreed to. That's checked on every call. The page passes on such a list only after a yes ([app.stet](site/src/app.stet)). That the question names those people is only tested.
+- Given the clocks at a list of moments, each wait ends at the first of them that's outside that person's quiet hours. So does one that's taken up again after its time, and one that's taken up sooner keeps its time. That those moments are the time of sending, or of the Undo, and each half hour after it, is only tested.
+- Stopping a message leaves those whom it has notified as they are, and none of its other waits notifies anyone until it's taken up again. Neither that nor its Undo changes another message or any channel's members.
+- Sending, stopping, deleting, adding someone and undoing any of the last three each keep outsiders out of all that's yet to be notified.
+- Undoing an adding takes from a receipt just the outsiders whom it has yet to notify. A message that's brought back loses just those whom it had yet to notify, and who are outsiders or whose adding was undone meanwhile.
 - Adding someone, or undoing that, changes just that person's place in that channel. Sending, deleting and bringing back change no channel's members, and no other message.
+
+The three rules that must always hold are also tested together, on generated runs of stopping, deleting, adding and undoing. That's the only check that nobody is notified twice after an Undo.
 
 **Advice** ([suggestion.stet](site/src/rules/suggestion.stet), [timing.stet](site/src/rules/timing.stet))
 
-- A suggested group has everyone who's named, apart from the writer, and each of them keeps their outcome. In place of a wider group, it never notifies more people. It silences no mention but those that it replaces, and brings none but its own group out of a quotation. These hold because each candidate is checked on every call, and passed over if it fails.
-- Each person who's named also keeps the outcome that they'd have had at any other time, or after anyone is added to the channel. A group never replaces one name alone.
+- A suggested group has everyone who's named, apart from the writer, and each of them keeps their outcome. In place of a wider group, it never notifies more people at the time of sending. It wakes nobody new, and under Urgent it replaces no name. It silences no mention but those that it replaces, and brings none but its own group out of a quotation. These hold because each candidate is checked on every call, and passed over if it fails.
+- Each person who's named also keeps the outcome that they'd have had at any other time, with any choice, or after anyone is added to the channel. The one exception is someone who'd have been Woken, who may be Notified later if Urgent is chosen only after the group was suggested. A group never replaces one name alone.
 - If any group would do, one is suggested, and none that would do is smaller. Which mentions a group may replace, and the rewording, are only tested, against a plain model on generated messages and on every pair of people.
 - Of the chart's counts, the best time is the soonest of the highest.
 
 ## What's only tested
 
-Besides those above: each city's time and the chart's labels, including days when the clocks go forward or back, that no two people have the same label, the wording of reasons, saving, two tabs at once, and everything that the page draws and does. The page's tests read back its lists, counts, windows, bars and receipts. Quotations and code are also tried on generated prose whose meaning is known, and for speed on 20,000 marks of each kind. Send after a jump of the clock is tested on the page, with a fake in place of its `WallClock` port. Composing with an input method was tried by hand through Chromium's debugging protocol, and has no test. No real input method or screen reader has been tried.
+Besides those above: each city's time and the chart's labels, including days when the clocks go forward or back, that no two people have the same label, the wording of reasons, saving, two tabs at once, and everything that the page draws and does. The page's tests read back its lists, counts, windows, bars and receipts. Quotations and code are also tried on generated prose whose meaning is known, and for speed on 20,000 marks of each kind. Sending, stopping and undoing after a jump of the clock are tested on the page, with a fake in place of its `WallClock` port. Composing with an input method was tried by hand through Chromium's debugging protocol, and has no test. No real input method or screen reader has been tried.
 
 Positions in a message are checked at run time to be in range.
 
