@@ -17,6 +17,7 @@ It's written in Stet, whose pages are experimental. It has been tried only in Ch
 - **Take a suggestion** to use a smaller group, or drag along the chart to find a kinder hour.
 - **Choose what happens to people in quiet hours,** by Send: Don't notify, Notify later or Urgent.
 - **Send** with the button or Ctrl+Enter. Enter alone begins a new line. The draft follows you between channels, so you can compare them. Clear and the examples offer Undo.
+- **Send now** is on each scheduled message, for when the news breaks early.
 
 ## The rules
 
@@ -47,11 +48,26 @@ And this is how it works.
 - **Later** is the first moment after the time of sending when their quiet hours are over, by their own city's clock, even if it changes that night. They're listed soonest first, with that time there and by your clock.
 - **The woken** are notified at the time of sending. Send and Ctrl+Enter first name them, with their local times, and ask. Declining keeps the draft and sends nothing.
 - **Now and later are counted separately** in the headline, the Send button, each offer and a suggestion's note. The last three mention later only if there's something to count. The woken are among now. The chart and its best time count only those outside quiet hours.
-- **Under Urgent, no group is suggested** in place of names, nor one that would wake anyone new at the chosen time. If you take a group in place of names and only then choose Urgent, it wakes as any group does.
+- **Under Urgent, no group is suggested** in place of names or of @oncall, nor one that would wake anyone new at the chosen time. If you take a group in place of names and only then choose Urgent, it wakes as any group does.
 - **A receipt** says who was notified, which of them were woken, and who's waiting, until when by your clock. Each moves to notified when their time comes, even if the page was closed. Those already notified never change, so long as the device's clock isn't set back.
 - **Stop the rest** is on a message that has gone out with people still waiting. They're never notified, and the receipt names them as stopped. Deleting a message stops them too.
 - **Undoing a stop or a deletion** brings them back. If someone's time came in between, they're notified at the Undo, or if they're in quiet hours again by then, when those end. A scheduled message that's brought back after its time of sending counts as having gone out then.
 - **Undoing someone's adding** takes them out of everything in that channel that has yet to notify them, even if it's stopped or deleted just then. Adding them again doesn't put them back.
+
+### Sending a scheduled message now
+
+These must always hold, as must the three above.
+
+- Send now notifies nobody twice, and nobody who wasn't on the message's receipt.
+- It changes no other message, nor your draft, its choice or its time.
+
+And this is how it works.
+
+- **A scheduled message has the button until it goes out,** even one that an earlier version of the page saved. One press sends it in its own channel, with its words and chips as they were. It takes the present time and that place in the thread, and doesn't go out again. There's no Undo.
+- **Everyone on its receipt is notified there and then,** whether they were listed for the time of sending or for later, unless they're in their quiet hours at the press. Nobody joins its audience.
+- **Someone who's in their quiet hours at the press** is woken if you had agreed to wake them for this message. Otherwise they wait until those hours end, whichever choice it was scheduled with, and Stop the rest is offered. The ticket for Send now asked for everyone at once, but the first rule of quiet hours outranks it.
+- **The receipt says that someone was woken** only if they were in their quiet hours at the press.
+- **If it has gone out or been deleted** by the time you press, the page says so and changes nothing.
 
 ### The rest
 
@@ -73,7 +89,7 @@ The brief left these open, so they were decided here.
 - **A smaller group** is the smallest that has everyone who's named, and that changes none of their outcomes. It replaces the wider groups that they're in, if that troubles fewer people and notifies no more of them now. If the message has no group of theirs, it replaces the names, but only if there are two or more, they make up at least half of it, and none of them has muted it, even one who isn't in the channel. It may then be louder than the names, and says whom it adds.
 - **Spelling outranks recent contact,** which decides between names that fit equally well.
 - **Send reads the clock again.** If that changes who's notified now, later or woken, as it may when a laptop has just woken, it shows the new audience and waits for another press. A yes to waking people does the same, and counts only for the draft and the people that were shown.
-- **A scheduled message's audience is fixed when it's scheduled,** for the hour that it will be sent, along with who's woken and who waits until when. It only loses anyone whose adding to the channel is undone before then. Someone who's added later doesn't hear it.
+- **A scheduled message's audience is fixed when it's scheduled,** for the hour that it will be sent, along with who's woken and who waits until when. It only loses anyone whose adding to the channel is undone before then. Someone who's added later doesn't hear it. Send now keeps that audience, and works out afresh who's woken and who waits.
 - **A draft lasts as long as its tab.** Each tab has its own, and the browser asks before closing it. A phone that discards the tab doesn't ask.
 
 ## What's proved
