@@ -25,6 +25,9 @@ pub Post is Json
 // When Send was pressed, which is before `at` if the message was scheduled.
 pub fn Post.written(self) -> Moment { @written_at else @at }
 
+// One that was sent at once never is, even by a clock that's behind.
+pub fn Post.is_scheduled(self, now: Moment) -> Bool { @at > now and @written_at != @at }
+
 // Those whom it notifies as it goes out, and then those whose wait is over.
 pub fn Post.notified_by(self, now: Moment) -> List<Person> {
   claim every person: Person {
@@ -155,6 +158,36 @@ pub fn History.send(
     woken,
     waits: waits_for(audience.people(:later), day),
   })
+}
+
+pub type Unsendable = gone_out | deleted
+
+// Sends a scheduled message at the start of `day`.
+pub fn History.send_now(edit self, id: Int, day: Day) {
+  now = day.start().at
+  place = @posts.find_where(post => post.id == id) else fail Unsendable.deleted
+  if not @posts[place].is_scheduled(now) { fail Unsendable.gone_out }
+
+  // An earlier version of the page, in another tab, may have saved it with an outsider.
+  @posts[place] = brought_forward(@trimmed(@posts[place], now, @departures.size), day)
+}
+
+// Whoever is in their quiet hours by now has to wait, unless the writer agreed to wake them.
+fn brought_forward(post: Post, day: Day) -> Post {
+  start = day.start()
+  listed = Person.all.filter(
+    person => post.notified.has(person)
+      or post.waits.any(wait => wait.person == person and not wait.is_stopped)
+  )
+  held = listed.filter(person => start.is_quiet(person) and not post.woken.has(person))
+  notified = listed.filter(person => not held.has(person))
+  Post {
+    ..post,
+    at: start.at,
+    notified,
+    woken: notified.filter(person => start.is_quiet(person)),
+    waits: waits_for(held, day) + post.waits.filter(wait => wait.is_stopped),
+  }
 }
 
 // Stops all who are still waiting for a message.
