@@ -140,6 +140,18 @@ pub fn start_over() {
   write_in(Example.too_loud.channel, Example.too_loud.draft(), Example.too_loud.choice)
 }
 
+pub fn send_now(post: Post) {
+  (id, day) = (post.id, clock.day_from(clock.read()))
+  @saved.change(it => it.send_now(id, day)) catch refusal {
+    notice = match refusal {
+      :gone_out => "That message has already gone out."
+      :deleted => "That message has been deleted."
+    }
+
+    toasts.show(notice, kind: :warning)
+  }
+}
+
 pub action stop_the_rest(post: Post) {
   overlap if running
 

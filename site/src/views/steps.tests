@@ -73,3 +73,17 @@ pub fn undo(tab: BrowserTab, place: Int = 1) {
   tab.click(css(".toast:nth-child({place}) button", text: "Undo"))
   wait(1s)
 }
+
+// For a tab whose clock is still at 09:00.
+pub fn schedule(tab: BrowserTab, text: Str, hour: Int, choice: Str = "Don't notify") {
+  tab.type("Message", text)
+  tab.click(choice)
+  tab.type("Time to send", "{2 * (hour - 9)}")
+  tab.click(css(".composer .primary"))
+}
+
+// The time on each of the writer's messages, which have to be dated 1 March.
+pub fn times(tab: BrowserTab) -> List<Text> {
+  dates = tab.texts(css("article:has(.sent) header small"))
+  dates.map(date => date.replace("Mar 1, 2027, ", "").replace("\u{202f}", " "))
+}

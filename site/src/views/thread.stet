@@ -38,6 +38,9 @@ view Sent(post: Post) {
     <p class="sent"><MessageText cells={post.cells}/></p>
     <footer>
       <Receipt post={post}/>
+      if post.is_scheduled(clock.end_of_minute) {
+        <button class="small" on.click={workspace.send_now(post)}>"Send now"</button>
+      }
       if not clock.is_ahead(post.at) and not post.waiting_at(clock.end_of_minute).is_empty() {
         <button class="small" on.click={workspace.stop_the_rest(post)}>"Stop the rest"</button>
       }

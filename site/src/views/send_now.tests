@@ -1,0 +1,137 @@
+// Send now. It's 09:00 UTC on 1 March 2027. Priya is quiet from 16:30 to 01:30, and Mei from 09:00
+// to 20:00.
+import test_tabs { BrowserTab, css, open_tab, role, wait }
+import ./steps { chosen, message, open_empty, receipts, schedule, times }
+
+with test_tabs
+
+const priya_and_tomas = "2 people: Priya Nair, Tomás Rocha"
+
+fn has_button(tab: BrowserTab) -> Bool { tab.is_visible("Send now") }
+
+test "the message takes the present time, and doesn't go out again" {
+  tab = open_empty()
+  schedule(tab, "@Priya Nair @Tomás Rocha", hour: 15)
+  expect has_button(tab) and receipts(tab) == ["Scheduled to notify {priya_and_tomas}"]
+  words = tab.texts(css(".sent, .sent .mention"))
+  wait(10m)
+  tab.click("Send now")
+  expect tab.count(css(".toast")) == 0
+  for pause in [0m, 1m, 6h + 19m] {
+    wait(pause)
+    expect times(tab) == ["9:10 AM"] and receipts(tab) == ["Notified {priya_and_tomas}"]
+    expect not has_button(tab) and tab.texts(css(".sent, .sent .mention")) == words
+    tab.reload()
+  }
+}
+
+test "the button lasts until the message goes out, and one that's sent at once never has it" {
+  tab = open_empty()
+  tab.type("Message", "@Priya Nair")
+  tab.click("Send and notify 1")
+  expect not has_button(tab)
+  schedule(tab, "@Priya Nair", hour: 10)
+  wait(59m)
+  expect tab.count(role(:button, "Send now")) == 1
+  wait(1m)
+  expect not has_button(tab)
+}
+
+test "someone who was to wait is notified at once, and not again" {
+  tab = open_empty()
+  schedule(tab, "@Priya Nair @Tomás Rocha", hour: 18, choice: "Notify later")
+  expect receipts(tab).last() == "1 person waiting: Priya Nair until 01:30 tomorrow"
+  wait(10m)
+  tab.click("Send now")
+  expect receipts(tab) == ["Notified {priya_and_tomas}"] and not tab.is_visible("Stop the rest")
+  wait(16h + 50m)
+  expect receipts(tab) == ["Notified {priya_and_tomas}"]
+}
+
+test "someone who was to be woken is said to have been only if they're quiet at the press" {
+  (pause, woken) = each<(Duration, List<Text>)>((10m, []), (8h, ["Woke 1 of them: Priya Nair"]))
+  tab = open_empty()
+  schedule(tab, "@Priya Nair", hour: 18, choice: "Urgent")
+  tab.click("Wake and send")
+  expect receipts(tab).last() == "Will wake 1 of them: Priya Nair"
+  wait(pause)
+  tab.click("Send now")
+  expect receipts(tab) == ["Notified 1 person: Priya Nair"] + woken
+}
+
+test "someone who's quiet at the press waits, whatever the choice, since nobody said to wake them" {
+  tab = open_empty()
+  choice = each("Don't notify", "Notify later", "Urgent")
+  schedule(tab, "@Tomás Rocha @Mei Tanaka", hour: 21, choice: choice)
+  expect receipts(tab) == ["Scheduled to notify 2 people: Tomás Rocha, Mei Tanaka"]
+  tab.click("Send now")
+  expect receipts(tab)
+    == ["Notified 1 person: Tomás Rocha", "1 person waiting: Mei Tanaka until 20:00"]
+  expect tab.is_visible("Stop the rest") and not has_button(tab)
+  wait(11h)
+  expect receipts(tab) == ["Notified 2 people: Tomás Rocha, Mei Tanaka"]
+}
+
+test "it moves in the thread, and leaves other messages and the draft alone" {
+  tab = open_empty()
+  schedule(tab, "@Chloé Martin", hour: 12)
+  schedule(tab, "@Priya Nair", hour: 15)
+  tab.type("Message", "a third")
+  tab.click("Notify later")
+  tab.type("Time to send", "16")
+  tab.click(css("article:last-of-type button", text: "Send now"))
+  expect times(tab) == ["9:00 AM", "12:00 PM"]
+  expect receipts(tab)
+    == ["Notified 1 person: Priya Nair", "Scheduled to notify 1 person: Chloé Martin"]
+  expect message(tab) == "a third" and chosen(tab) == "Notify later"
+  expect tab.texts(css(".timeline strong")) == ["Sending at 17:00"]
+}
+
+test "someone who was added meanwhile doesn't join its audience" {
+  tab = open_empty()
+  schedule(tab, "@Femi Balogun @Priya Nair", hour: 15)
+  tab.type("Message", "@Femi Balogun!")
+  tab.click("Add Femi Balogun to the channel")
+  tab.click("Send now")
+  expect receipts(tab) == ["Notified 1 person: Priya Nair"]
+}
+
+test "a press that comes after another tab's, or after its deletion, says so and changes nothing" {
+  (button, notice, shown) = each<(Text, Text, List<Text>)>(
+    ("Send now", "That message has already gone out.", ["Notified 1 person: Priya Nair"]),
+    ("Delete message", "That message has been deleted.", []),
+  )
+  (tab, other) = (open_empty(), open_tab("/", browser: "other"))
+  schedule(tab, "@Priya Nair", hour: 15)
+  other.store(:local, "history", tab.stored(:local, "history"))
+  other.click(button)
+  saved = other.stored(:local, "history")
+  tab.store(:local, "history", saved, is_heard: false)
+  wait(10m)
+  tab.click("Send now")
+  expect tab.has_text(css(".toast"), notice) and tab.stored(:local, "history") == saved
+  expect receipts(tab) == shown and not has_button(tab)
+}
+
+test "it keeps what another tab has saved unheard" {
+  (tab, other) = (open_empty(), open_tab("/", browser: "other"))
+  schedule(tab, "@Priya Nair", hour: 15)
+  other.store(:local, "history", tab.stored(:local, "history"))
+  schedule(other, "@Chloé Martin", hour: 12)
+  tab.store(:local, "history", other.stored(:local, "history"), is_heard: false)
+  tab.click("Send now")
+  expect times(tab) == ["9:00 AM", "12:00 PM"]
+}
+
+// Otto isn't in the channel. An earlier version could save that, and knew nothing of waking.
+test "it works for a message that an earlier version saved" {
+  tab = open_empty()
+  post = `{"id":1,"channel":"launch","cells":[],"at":"2027-03-01T21:00:00.000Z",`
+    + `"notified":["hank","mei","otto"]}`
+  tab.store(:local, "history", `{"posts":[` + post + `],"newcomers":[]}`)
+  if each(false, true) { tab.reload() }
+  tab.click("Send now")
+  expect times(tab) == ["9:00 AM"]
+  expect receipts(tab)
+    == ["Notified 1 person: Hank Morrow", "1 person waiting: Mei Tanaka until 20:00"]
+}
