@@ -18,6 +18,7 @@ pub data Post {
   written_at: Moment? = none,
   woken: List<Person> = [],  // They're among the notified.
   waits: List<Wait> = [],
+  is_sent_early: Bool = false,
 }
 
 pub Post is Json
@@ -25,8 +26,10 @@ pub Post is Json
 // When Send was pressed, which is before `at` if the message was scheduled.
 pub fn Post.written(self) -> Moment { @written_at else @at }
 
-// One that was sent at once never is, even by a clock that's behind.
-pub fn Post.is_scheduled(self, now: Moment) -> Bool { @at > now and @written_at != @at }
+// One that was sent at once, or by Send now, never is, even by a clock that's been set back.
+pub fn Post.is_scheduled(self, now: Moment) -> Bool {
+  @at > now and @written_at != @at and not @is_sent_early
+}
 
 // Those whom it notifies as it goes out, and then those whose wait is over.
 pub fn Post.notified_by(self, now: Moment) -> List<Person> {
@@ -187,6 +190,7 @@ fn brought_forward(post: Post, day: Day) -> Post {
     notified,
     woken: notified.filter(person => start.is_quiet(person)),
     waits: waits_for(held, day) + post.waits.filter(wait => wait.is_stopped),
+    is_sent_early: true,
   }
 }
 

@@ -127,7 +127,8 @@ test "Send now notifies those who were to be woken or to wait, and wakes nobody 
   expect before.woken == [:priya] and before.waits.size == 3
   history.send_now(1, day_from(at(12)))
   notified: List<Person> = [:alex_infra, :bola, :greta, :hank, :priya]
-  expect history.posts == [Post { ..before, at: at(12), notified, woken: [], waits: [] }]
+  expect history.posts
+    == [Post { ..before, at: at(12), notified, woken: [], waits: [], is_sent_early: true }]
 }
 
 test "whoever is quiet at the press waits, if the writer didn't agree to wake them" {

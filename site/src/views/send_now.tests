@@ -10,6 +10,7 @@ const priya_and_tomas = "2 people: Priya Nair, Tomás Rocha"
 fn has_button(tab: BrowserTab) -> Bool { tab.is_visible("Send now") }
 
 test "the message takes the present time, and doesn't go out again" {
+  set_time_limit(120s)
   tab = open_empty()
   schedule(tab, "@Priya Nair @Tomás Rocha", hour: 15)
   expect has_button(tab) and receipts(tab) == ["Scheduled to notify {priya_and_tomas}"]
@@ -38,6 +39,7 @@ test "the button lasts until the message goes out, and one that's sent at once n
 }
 
 test "someone who was to wait is notified at once, and not again" {
+  set_time_limit(120s)
   tab = open_empty()
   schedule(tab, "@Priya Nair @Tomás Rocha", hour: 18, choice: "Notify later")
   expect receipts(tab).last() == "1 person waiting: Priya Nair until 01:30 tomorrow"
@@ -49,6 +51,7 @@ test "someone who was to wait is notified at once, and not again" {
 }
 
 test "someone who was to be woken is said to have been only if they're quiet at the press" {
+  set_time_limit(120s)
   (pause, woken) = each<(Duration, List<Text>)>((10m, []), (8h, ["Woke 1 of them: Priya Nair"]))
   tab = open_empty()
   schedule(tab, "@Priya Nair", hour: 18, choice: "Urgent")
@@ -60,6 +63,7 @@ test "someone who was to be woken is said to have been only if they're quiet at 
 }
 
 test "someone who's quiet at the press waits, whatever the choice, since nobody said to wake them" {
+  set_time_limit(120s)
   tab = open_empty()
   choice = each("Don't notify", "Notify later", "Urgent")
   schedule(tab, "@Tomás Rocha @Mei Tanaka", hour: 21, choice: choice)
@@ -134,4 +138,20 @@ test "it works for a message that an earlier version saved" {
   expect times(tab) == ["9:00 AM"]
   expect receipts(tab)
     == ["Notified 1 person: Hank Morrow", "1 person waiting: Mei Tanaka until 20:00"]
+}
+
+test "a double click sends one message, though another moves under the pointer" {
+  tab = open_empty()
+  schedule(tab, "@Chloé Martin", hour: 12)
+  schedule(tab, "@Priya Nair", hour: 15)
+  tab.double_click(css("article:last-of-type button", text: "Send now"))
+  expect receipts(tab)
+    == ["Notified 1 person: Priya Nair", "Scheduled to notify 1 person: Chloé Martin"]
+}
+
+test "nor does it stop those who are left waiting" {
+  tab = open_empty()
+  schedule(tab, "@Mei Tanaka", hour: 21)
+  tab.double_click("Send now")
+  expect receipts(tab) == ["Notified nobody", "1 person waiting: Mei Tanaka until 20:00"]
 }

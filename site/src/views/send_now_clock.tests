@@ -28,10 +28,12 @@ test "someone whose quiet hours have begun unseen isn't woken" {
   expect receipts(tab) == ["Notified nobody", "1 person waiting: Priya Nair until 01:30 tomorrow"]
 }
 
-test "setting the clock back doesn't give the button to a message that was sent at once" {
+test "setting the clock back doesn't give the button to a message that she has sent" {
   tab = open_empty()
-  tab.type("Message", "@Priya Nair")
-  tab.click("Send and notify 1")
+  hour = each(9, 15)
+  schedule(tab, "@Priya Nair", hour: hour)
+  WallClock.ahead = 10m
+  if hour > 9 { tab.click("Send now") }
   WallClock.ahead = -1h
   wait(1m)
   expect receipts(tab) == ["Scheduled to notify 1 person: Priya Nair"]
