@@ -1,6 +1,5 @@
 // Suggests the smallest group that covers everyone whom the writer has named. It takes the place
 // of the wider groups that they're in, or if she has mentioned none of those, of the names.
-import ../directory/channels { Roster }
 import ../directory/groups { Group }
 import ../directory/people { Person, muted_groups, writer }
 import ./audience { Audience, Setting, outcome_for }
@@ -29,7 +28,7 @@ pub fn suggestion_for(cells: [Cell], setting: Setting) -> Suggestion? {
 
   claim if result is some(found) {
     found.audience == Audience(mentions_in(found.cells), setting)
-      and found.replaced == replaced_by(found.group, mentions_in(cells).spoken, setting.roster)
+      and found.replaced == replaced_by(found.group, mentions_in(cells).spoken, setting)
   }
 
   // The new wording silences no other mention, and brings none out of a quotation or code.
@@ -64,7 +63,7 @@ pub fn suggestion_for(cells: [Cell], setting: Setting) -> Suggestion? {
   for tried, group in candidates {
     invariant every earlier in candidates[..tried] { not would_do(earlier, cells, setting) }
 
-    replaced = replaced_by(group, mentions.spoken, setting.roster)
+    replaced = replaced_by(group, mentions.spoken, setting)
     if replaced.is_empty() { continue }
     if setting.choice == :urgent and not replaced.any(is_crowd) { continue }
     reworded = with_group(cells, replaced, group)
@@ -123,7 +122,7 @@ pub proof fn nobody_named_is_lost(
 pub spec fn would_do(group: Group, cells: [Cell], setting: Setting) -> Bool {
   spoken = mentions_in(cells).spoken
   if any person: Person { is_named(person, spoken) and not group.has(person) } { return false }
-  replaced = replaced_by(group, spoken, setting.roster)
+  replaced = replaced_by(group, spoken, setting)
   if replaced.is_empty() { return false }
   if setting.choice == :urgent and not replaced.any(is_crowd) { return false }
   if not keeps_others(cells, with_group(cells, replaced, group), replaced, group) { return false }
@@ -177,7 +176,7 @@ fn named_in(spoken: [Mention]) -> List<Person> {
   Person.all.filter(person => person != writer and spoken.has(:person(person)))
 }
 
-fn replaced_by(group: Group, spoken: [Mention], roster: Roster) -> List<Mention> {
+fn replaced_by(group: Group, spoken: [Mention], setting: Setting) -> List<Mention> {
   claim if named_in(spoken).is_empty() { result.is_empty() }
   claim result.size != 1 or is_crowd(result[0])
   claim every person: Person {
@@ -187,16 +186,21 @@ fn replaced_by(group: Group, spoken: [Mention], roster: Roster) -> List<Mention>
   claim if not result.all(is_crowd) {
     not result.any(is_crowd) and every person: Person {
       every mention in spoken {
-        if is_named(person, spoken) and mention.reaches(person, roster) { result.has(mention) }
+        if is_named(person, spoken) and mention.reaches(person, setting.roster) {
+          result.has(mention)
+        }
       }
     }
   }
 
-  named = named_in(spoken)
+  (named, roster) = (named_in(spoken), setting.roster)
   size = group.members().size
   around = spoken.filter(it => is_crowd(it) and named.any(person => it.reaches(person, roster)))
   if not around.is_empty() {
-    return around.filter(it => Person.all.count(person => it.reaches(person, roster)) > size)
+    wider = around.filter(it => Person.all.count(person => it.reaches(person, roster)) > size)
+
+    // No other group would wake those who are on call.
+    return wider.filter(it => setting.choice != :urgent or it != :group(:oncall))
   }
 
   if named.size < 2 { return [] }

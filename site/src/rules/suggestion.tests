@@ -67,6 +67,18 @@ test "a group that would wake someone new gives way to the next smallest" {
   expect suggested_by_night("[engineering] [alex_infra] [tomas]", :urgent) == :oncall
 }
 
+test "under Urgent no group replaces @oncall, whether or not it would wake anyone just then" {
+  cells = written("[oncall] [yusuf]")
+  setting = each(all_awake(:incidents), at_night(:incidents, :dont_notify))
+  expect Choice.all.map(choice => suggestion_for(cells, Setting { ..setting, choice })?.group)
+    == [:security, :security, none]
+}
+
+test "a wider group beside it still gives way" {
+  found = suggestion_for(written("[engineering] [oncall] [yusuf]"), at_night(:incidents, :urgent))
+  expect found?.cells == written("[security] [oncall] [yusuf]")
+}
+
 // README.md's rule, on a plain list of mentions: what's spoken once the group is used, if it may
 // be.
 fn modeled(group: Group, spoken: [Mention], setting: Setting) -> List<Mention>? {
@@ -86,7 +98,8 @@ fn modeled(group: Group, spoken: [Mention], setting: Setting) -> List<Mention>? 
 
     has_a_name = crowd.any(person => named.has(person))
     if has_a_name { has_crowd = true }
-    if not has_a_name or crowd.size <= members.size { kept.push(mention) }
+    must_stay = setting.choice == :urgent and mention == :group(:oncall)
+    if must_stay or not has_a_name or crowd.size <= members.size { kept.push(mention) }
   }
 
   is_muted = members.any(person => named.has(person) and muted_groups(person).has(group))
@@ -159,7 +172,8 @@ test "the suggestion is the smallest group that a plain model allows" (
 test "so it is for any two people, alone or with a crowd" {
   set_time_limit(120s)
   setting = each(all_awake(:launch), all_awake(:incidents), at_night(:incidents, :urgent))
-  crowd = mentions_in(written(each("", "[channel]", "[engineering]", "[apps] [leads]"))).spoken
+  text = each("", "[channel]", "[engineering]", "[apps] [leads]", "[oncall] [platform]")
+  crowd = mentions_in(written(text)).spoken
   for at, first in Person.all {
     for second in Person.all[at..] {
       compare_with_model(crowd + [Mention.person(first), Mention.person(second)], " ", setting)

@@ -92,6 +92,15 @@ test "@oncall isn't offered at a time when it would wake someone new" {
   expect tab.texts(css(".smaller button")) == ["Use @oncall"]
 }
 
+test "@security is offered in place of @oncall with Notify later, and not with Urgent" {
+  tab = write("@oncall @Yusuf Demir", "Notify later")
+  tab.click(role(:tab, "incidents"))
+  tab.type("Time to send", "32")
+  expect tab.texts(css(".smaller button")) == ["Use @security"]
+  tab.click("Urgent")
+  expect notes(tab).is_empty()
+}
+
 test "the longest counts fit a phone" {
   tab = write("@channel @oncall @pri", "Urgent")
   tab.type("Time to send", "32")
