@@ -1,6 +1,6 @@
-.timeline { order: 2; padding: 6px 2px 0; }
+.timeline { order: 2; padding: 6px 2px 0; container-type: inline-size; }
 
-header { display: flex; align-items: center; gap: 12px; height: 2rem; }
+header { display: flex; align-items: center; gap: 0 12px; min-height: 2rem; }
 p { flex: 1; margin: 0; color: var(--muted-foreground); font-size: 0.8125rem; line-height: 1.2; }
 strong { color: var(--foreground); }
 button { flex: none; font-size: 0.8125rem; }
@@ -40,5 +40,12 @@ input {
 
 input::-webkit-slider-thumb { appearance: none; width: 10px; height: 52px; }
 input::-moz-range-thumb { width: 10px; height: 52px; }
+
+/* The links get a row of their own. Its room is kept, so the bars stay put under a finger. */
+@container (width < 32rem) {
+  header { flex-wrap: wrap; align-content: end; min-height: 3.5rem; }
+  p { flex-basis: 100%; }
+  button { min-height: 1.5rem; }
+}
 
 @media (prefers-reduced-motion: reduce) { .bar { transition: none; } }

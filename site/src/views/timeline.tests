@@ -112,3 +112,40 @@ test "each city has its own time, in March and in July" {
 
   expect times.join(" ") == expected
 }
+
+fn expect_heading_clear(tab: BrowserTab) {
+  (heading, chart) = (tab.bounding_box(css(".timeline")), tab.bounding_box(css(".chart")))
+  for box in tab.bounding_boxes(css(".timeline p, .timeline button")) {
+    expect box.y >= heading.y and box.y + box.height <= chart.y
+  }
+
+  expect not tab.overflows_horizontally(css("html, main, .timeline"))
+}
+
+test "the heading stays clear of the bars, and doesn't move them as the time is dragged" {
+  set_time_limit(120s)
+  tab = open_empty()
+  tab.type("Message", "@engineering!")
+  for width in [320, 390, 540, 770, 1280] {
+    tab.resize(width, 800)
+    var heights = Set<Text>()
+    for slot in [0, 4, 12, 32] {
+      tab.type("Time to send", "{slot}")
+      expect_heading_clear(tab)
+      _ = heights.add(tab.bounding_box(css(".timeline")).height.to_fixed(0))
+    }
+
+    expect (width, heights.size) == (width, 1)
+  }
+}
+
+test "so does the longest heading, on a night when the clocks go back" {
+  tab = open_at("2027-04-03T06:10:00Z", zone: "Australia/Sydney")
+  tab.type("Message", "@channel!")
+  tab.type("Time to send", "21")
+  expect tab.texts(css(".timeline strong")) == ["Sending at the second 02:30 tomorrow"]
+  for width in [320, 540] {
+    tab.resize(width, 800)
+    expect_heading_clear(tab)
+  }
+}
