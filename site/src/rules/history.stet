@@ -55,6 +55,12 @@ pub fn Post.stopped(self) -> List<Person> {
   @waits.filter(wait => wait.is_stopped).map(wait => wait.person)
 }
 
+// How many times it notifies them, if it's left alone.
+pub spec fn Post.notices(self, person: Person) -> Int {
+  @notified.count(it => it == person)
+    + @waits.count(wait => wait.person == person and not wait.is_stopped)
+}
+
 pub spec fn Post.notifies_once(self) -> Bool {
   every person: Person {
     @notified.count(it => it == person) + @waits.count(wait => wait.person == person) <= 1
@@ -167,31 +173,99 @@ pub type Unsendable = gone_out | deleted
 
 // Sends a scheduled message at the start of `day`.
 pub fn History.send_now(edit self, id: Int, day: Day) {
-  now = day.start().at
-  place = @posts.find_where(post => post.id == id) else fail Unsendable.deleted
-  if not @posts[place].is_scheduled(now) { fail Unsendable.gone_out }
+  spec found = (old @posts).find_where(post => post.id == id)
 
-  // An earlier version of the page, in another tab, may have saved it with an outsider.
-  @posts[place] = brought_forward(@trimmed(@posts[place], now, @departures.size), day)
+  claim succeeds == (found is some(i) and (old @posts)[i].is_scheduled(day.start().at))
+  claim if fails { identical(self, old self) }
+  claim identical(self, History { ..old self, posts: @posts }) and @posts.size == old @posts.size
+  claim every i, before in old @posts { found == i or @posts[i] == before }
+  claim if succeeds and found is some(i) {
+    @posts[i] == (old self).brought_forward((old @posts)[i], day)
+  }
+
+  claim if old @receipts_hold(day.start().at) { @receipts_hold(day.start().at) }
+
+  place = @posts.find_where(post => post.id == id) else fail Unsendable.deleted
+  if not @posts[place].is_scheduled(day.start().at) { fail Unsendable.gone_out }
+  @posts[place] = @brought_forward(@posts[place], day)
 }
 
 // Whoever is in their quiet hours by now has to wait, unless the writer agreed to wake them.
-fn brought_forward(post: Post, day: Day) -> Post {
-  start = day.start()
-  listed = Person.all.filter(
-    person => post.notified.has(person)
-      or post.waits.any(wait => wait.person == person and not wait.is_stopped)
-  )
+fn History.brought_forward(self, post: Post, day: Day) -> Post {
+  claim result.id == post.id and result.channel == post.channel and result.cells == post.cells
+  claim result.at == day.start().at and every now: Moment { not result.is_scheduled(now) }
+
+  // Nobody joins or is notified twice, and no member is lost.
+  claim every person: Person {
+    result.notices(person)
+      == if post.notices(person) > 0 and @has_member(post.channel, person) { 1 } else { 0 }
+  }
+
+  // Nobody is woken without her yes, and the receipt says who was.
+  claim every person: Person {
+    is_quiet = person.quiet_hours.has(day.start().clocks[Int(person.city)])
+    result.woken.has(person) == (result.notified.has(person) and is_quiet)
+      and if result.woken.has(person) { post.woken.has(person) }
+  }
+
+  // Nobody waits who could be notified at once, or for longer than they have to.
+  claim every wait in result.waits {
+    if wait.is_stopped {
+      post.waits.has(wait)
+    } else {
+      wait.person.quiet_hours.has(day.start().clocks[Int(wait.person.city)])
+        and not post.woken.has(wait.person)
+        and day.is_first_free(wait.person, wait.until)
+    }
+  }
+
+  (start, listed) = (day.start(), @listed_on(post))
+  notified = listed.filter(person => not start.is_quiet(person) or post.woken.has(person))
   held = listed.filter(person => start.is_quiet(person) and not post.woken.has(person))
-  notified = listed.filter(person => not held.has(person))
+  prove every person: Person {
+    notified.count(it => it == person) + held.count(it => it == person)
+      == listed.count(it => it == person)
+  }
+
+  waits = waits_for(held, day)
+  prove every person: Person {
+    waits.count(wait => wait.person == person and not wait.is_stopped)
+      == waits.count(wait => wait.person == person)
+  }
+
   Post {
     ..post,
     at: start.at,
     notified,
     woken: notified.filter(person => start.is_quiet(person)),
-    waits: waits_for(held, day) + post.waits.filter(wait => wait.is_stopped),
+    waits: waits + post.waits.filter(wait => wait.is_stopped),
     is_sent_early: true,
   }
+}
+
+// The members whom a message notifies, as it goes out or later. An earlier version of the page, in
+// another tab, may have saved it with an outsider.
+fn History.listed_on(self, post: Post) -> List<Person> {
+  claim every person: Person {
+    result.count(it => it == person)
+      == if post.notices(person) > 0 and @has_member(post.channel, person) { 1 } else { 0 }
+  }
+
+  members = @roster(post.channel).members
+  listed = post.notified + post.waits.filter(wait => not wait.is_stopped).map(wait => wait.person)
+  prove every person: Person { listed.has(person) == (post.notices(person) > 0) }
+  in_both(listed, members)
+}
+
+// Each of them once, in the directory's order.
+fn in_both(people: [Person], others: [Person]) -> List<Person> {
+  claim every person: Person {
+    result.count(it => it == person)
+      == if people.has(person) and others.has(person) { 1 } else { 0 }
+  }
+
+  prove every person: Person { Person.all.count(it => it == person) == 1 }
+  Person.all.filter(person => people.has(person) and others.has(person))
 }
 
 // Stops all who are still waiting for a message.

@@ -47,6 +47,11 @@ pub fn suggestion_for(cells: [Cell], setting: Setting) -> Suggestion? {
     every person in found.audience.people(:woken) { before.outcome(person) == :woken }
   }
 
+  // Under Urgent @oncall stays too.
+  claim if result is some(found) and setting.choice == :urgent {
+    not found.replaced.has(:group(:oncall))
+  }
+
   // If any group would do, one is suggested, and none that would do is smaller.
   claim if result is some(found) { would_do(found.group, cells, setting) }
   claim every group: Group {
@@ -119,6 +124,24 @@ pub proof fn nobody_named_is_lost(
     or (caller == :group(found.group) and not muted_groups(person).has(found.group))
 }
 
+// Whoever the message would have woken, it still wakes once a suggestion is taken. When the
+// suggestion is @oncall itself, that's only tested, since it depends on the rewording.
+pub proof fn nobody_is_left_asleep(
+  cells: [Cell],
+  setting: Setting,
+  found: Suggestion,
+  person: Person,
+) {
+  require suggestion_for(cells, setting) returns _ and suggestion_for(cells, setting) == found
+  require mentions_in(cells) returns _ and mentions_in(found.cells) returns _
+  require outcome_for(person, mentions_in(cells), setting) == :woken and found.group != :oncall
+  claim outcome_for(person, mentions_in(found.cells), setting) == :woken
+
+  if is_named(person, mentions_in(cells).spoken) { return }
+  prove mentions_in(cells).spoken.has(:group(:oncall))
+  prove mentions_in(found.cells).spoken.has(:group(:oncall))
+}
+
 pub spec fn would_do(group: Group, cells: [Cell], setting: Setting) -> Bool {
   spoken = mentions_in(cells).spoken
   if any person: Person { is_named(person, spoken) and not group.has(person) } { return false }
@@ -179,6 +202,7 @@ fn named_in(spoken: [Mention]) -> List<Person> {
 fn replaced_by(group: Group, spoken: [Mention], setting: Setting) -> List<Mention> {
   claim if named_in(spoken).is_empty() { result.is_empty() }
   claim result.size != 1 or is_crowd(result[0])
+  claim if setting.choice == :urgent { not result.has(:group(:oncall)) }
   claim every person: Person {
     if result.has(:person(person)) { not muted_groups(person).has(group) }
   }

@@ -142,6 +142,7 @@ fn compare_with_model(spoken: [Mention], between: Str, setting: Setting) {
   expect Set.of(mentions_in(found.cells).spoken)
     == Set.of(modeled(found.group, spoken, setting) else [])
   expect found.cells[..quotation.size] == quotation
+  expect found.audience.people(:woken) == Audience(mentions_in(cells), setting).people(:woken)
 }
 
 type Picks = List<u8> where it.size <= 5
