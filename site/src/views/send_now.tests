@@ -155,3 +155,17 @@ test "nor does it stop those who are left waiting" {
   tab.double_click("Send now")
   expect receipts(tab) == ["Notified nobody", "1 person waiting: Mei Tanaka until 20:00"]
 }
+
+test "a message of 5,000 characters to the whole channel loses nobody" {
+  set_time_limit(120s)
+  tab = open_empty()
+  line = "It's for @channel, and @Priya Nair said \"ask @design\" about the rollout of it all next week.\n"
+  tab.paste("Message", line.repeat(55))
+  tab.click("Notify later")
+  tab.type("Time to send", "18")
+  tab.click(css(".composer .primary"))
+  tab.click("Send now")
+  expect tab.count(css(".sent .mention")) == 165
+  expect receipts(tab).map(receipt => Text(receipt.cut(':').0))
+    == ["Notified 21 people", "8 people waiting"]
+}
