@@ -48,7 +48,7 @@ And this is how it works.
 - **Later** is the first moment after the time of sending when their quiet hours are over, by their own city's clock, even if it changes that night. They're listed soonest first, with that time there and by your clock.
 - **The woken** are notified at the time of sending. Send and Ctrl+Enter first name them, with their local times, and ask. Declining keeps the draft and sends nothing.
 - **Now and later are counted separately** in the headline, the Send button, each offer and a suggestion's note. The last three mention later only if there's something to count. The woken are among now. The chart and its best time count only those outside quiet hours.
-- **Under Urgent, no group is suggested** in place of names or of @oncall, nor one that would wake anyone new at the chosen time. If you take a group in place of names and only then choose Urgent, it wakes as any group does.
+- **Under Urgent, no group is suggested** in place of names or of @oncall, nor one that would wake anyone new at the chosen time. A wider group beside @oncall can still give way. If you take a group in place of names or @oncall and only then choose Urgent, it wakes as any group does.
 - **A receipt** says who was notified, which of them were woken, and who's waiting, until when by your clock. Each moves to notified when their time comes, even if the page was closed. Those already notified never change, so long as the device's clock isn't set back.
 - **Stop the rest** is on a message that has gone out with people still waiting. They're never notified, and the receipt names them as stopped. Deleting a message stops them too.
 - **Undoing a stop or a deletion** brings them back. If someone's time came in between, they're notified at the Undo, or if they're in quiet hours again by then, when those end. A scheduled message that's brought back after its time of sending counts as having gone out then.
@@ -67,7 +67,7 @@ And this is how it works.
 - **Everyone on its receipt is notified there and then,** whether they were listed for the time of sending or for later, unless they're in their quiet hours at the press. Nobody joins its audience.
 - **Someone who's in their quiet hours at the press** is woken if you had agreed to wake them for this message. Otherwise they wait until those hours end, whichever choice it was scheduled with, and Stop the rest is offered. The ticket for Send now asked for everyone at once, but the first rule of quiet hours outranks it.
 - **The receipt says that someone was woken** only if they were in their quiet hours at the press.
-- **If it has gone out or been deleted** by the time you press, the page says so and changes nothing.
+- **If it has gone out or been deleted** by the time you press, the page says so and changes nothing. Whether its time has come goes by the device's clock, as receipts do. But setting that back never gives the button to a message that you sent at once, or by Send now.
 
 ### The rest
 
@@ -134,19 +134,22 @@ Words here begin and end with a chip, or an ASCII letter or digit. Only tested a
 - Sending, stopping, deleting, adding someone and undoing any of the last three each keep outsiders out of all that's yet to be notified.
 - Undoing an adding takes from a receipt just the outsiders whom it has yet to notify. A message that's brought back loses just those whom it had yet to notify, and who are outsiders or whose adding was undone meanwhile.
 - Adding someone, or undoing that, changes just that person's place in that channel. Sending, deleting and bringing back change no channel's members, and no other message.
+- Send now works just when the message is there and still scheduled, and otherwise changes nothing. It keeps the channel, words and chips, takes the time that it's given, and can't be done to that message again. It changes no other message, and no channel's members.
+- After Send now, a message notifies each member who was on its receipt exactly once, leaving aside the stopped, and nobody else. Someone waits just if they're in quiet hours and weren't to be woken, and then until the first of the given moments that's outside those hours. The receipt calls woken just those who were notified in quiet hours, and each of them was already listed to be. Which messages count as scheduled, the wording of a refusal, and that the draft, its choice and its time are left alone, are only tested.
 
-The three rules that must always hold are also tested together, on generated runs of stopping, deleting, adding and undoing. That's the only check that nobody is notified twice after an Undo.
+The three rules of quiet hours are also tested together, on generated runs of stopping, deleting, adding and undoing, after Send and after Send now. That's the only check that nobody is notified twice after an Undo.
 
 **Advice** ([suggestion.stet](site/src/rules/suggestion.stet), [timing.stet](site/src/rules/timing.stet))
 
 - A suggested group has everyone who's named, apart from the writer, and each of them keeps their outcome. In place of a wider group, it never notifies more people at the time of sending. It wakes nobody new, and under Urgent it replaces no name. It silences no mention but those that it replaces, and brings none but its own group out of a quotation. These hold because each candidate is checked on every call, and passed over if it fails.
+- Under Urgent a suggestion never replaces @oncall. Whoever would have been woken still is, though that's only tested when the suggested group is @oncall itself.
 - Each person who's named also keeps the outcome that they'd have had at any other time, with any choice, or after anyone is added to the channel. The one exception is someone who'd have been Woken, who may be Notified later if Urgent is chosen only after the group was suggested. A group never replaces one name alone.
 - If any group would do, one is suggested, and none that would do is smaller. Which mentions a group may replace, and the rewording, are only tested, against a plain model on generated messages and on every pair of people.
 - Of the chart's counts, the best time is the soonest of the highest.
 
 ## What's only tested
 
-Besides those above: each city's time and the chart's labels, including days when the clocks go forward or back, that no two people have the same label, the wording of reasons, saving, two tabs at once, and everything that the page draws and does. The page's tests read back its lists, counts, windows, bars and receipts. Quotations and code are also tried on generated prose whose meaning is known, and for speed on 20,000 marks of each kind. Sending, stopping and undoing after a jump of the clock are tested on the page, with a fake in place of its `WallClock` port. Composing with an input method was tried by hand through Chromium's debugging protocol, and has no test. No real input method or screen reader has been tried.
+Besides those above: each city's time and the chart's labels, including days when the clocks go forward or back, that no two people have the same label, the wording of reasons, saving, two tabs at once, and everything that the page draws and does. The page's tests read back its lists, counts, windows, bars and receipts. Quotations and code are also tried on generated prose whose meaning is known, and for speed on 20,000 marks of each kind. Sending, Send now, stopping and undoing after a jump of the clock are tested on the page, with a fake in place of its `WallClock` port. Composing with an input method was tried by hand through Chromium's debugging protocol, and has no test. No real input method or screen reader has been tried.
 
 Positions in a message are checked at run time to be in range.
 
