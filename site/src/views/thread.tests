@@ -159,7 +159,7 @@ test "deleting any message and undoing that changes nothing, be it sent or sched
   before = orders(tab)
   expect before[3..6] == ["ux", "ios", "web"]
   for place in 1..=3 {
-    tab.click(css("article:nth-last-of-type({place}) button"))
+    tab.click(css("article:nth-last-of-type({place}) [aria-label='Delete message']"))
     tab.click("Undo")
     wait(1s)
     expect orders(tab) == before
