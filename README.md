@@ -94,50 +94,53 @@ The brief left these open, so they were decided here.
 
 ## What's proved
 
-These hold for every message, every list of a channel's members and every time of day. Each is about the rules' functions, on calls that return. That the page gives them the right values, and draws their answers, is only tested.
+These hold for every message, every list of a channel's members and every time of day. Each is about the rules' functions, on calls that return. That the page gives them the right values, and draws their answers, is only tested. The directory is taken as given: who's directly in each group, who has joined or muted what, and everyone's quiet hours.
 
 **Who hears** ([promises.stet](site/src/rules/promises.stet), [groups.stet](site/src/directory/groups.stet))
 
 - Nobody is notified, woken or notified later who isn't a member of the channel, or has muted it. Nor is the writer.
 - Nobody is notified at the time of sending in their quiet hours, unless they're listed as Woken, the choice is Urgent, and they're mentioned by name or through @oncall.
 - With Notify later or Urgent, everyone who'd have been In quiet hours is Woken or Notified later, and nobody else's outcome changes.
-- A member who hasn't muted the channel, isn't in quiet hours and isn't the writer is notified just when a mention calls them, and nobody is woken or notified later without one: their own, `@channel`, or a group of theirs that they haven't muted. A namesake's is never enough.
+- Nobody is notified, woken or notified later unless a mention calls them: their own, `@channel`, or a group of theirs that they haven't muted. A namesake's is never enough. Any member whom one calls is notified, unless they've muted the channel, are in quiet hours or are the writer.
 - That mention is a chip in the message as it would be sent, outside all that was found to be quotation or code.
 - Each person is in the list of exactly one outcome, once. For anyone but the writer whom a chip reaches, it's the one that the table above gives.
-- A group has its own people and those of the groups inside it, at any depth, and nobody else. A route leads down through those groups to one that the person is directly in. Who is directly in each is the directory's data, and is only tested.
+- A group has its own people and those of the groups inside it, at any depth, and nobody else. A route leads down through those groups to one that the person is directly in.
 
 **Quotations and code** ([silence.stet](site/src/rules/silence.stet))
 
 - A line is silent from its `>`, if that's its first character, or follows just a list marker and a space.
 - So are words that two single backticks hug on one line, after a space or at its start, whatever else is in the message.
-- A line of three backticks, unless it's already in something silent, silences all that follows, past any backticks that have words on both sides in their line. So does a line that begins with three tildes, past any tildes that share their line with a word.
+- A line of three backticks, unless it's already in something silent, silences what follows, and backticks with words on both sides in their line don't end that. So does a line that begins with three tildes, and tildes that share their line with a word don't end that.
 - Words that double marks hug are silent, even straight after a letter (but not a digit), or with inches such as `27" screen` inside. So are words in any other pair of marks that opens after a space or at a line's start, even with apostrophes such as `it's` inside. The closing mark has to come before a space, punctuation such as a comma, or the end, and neither mark can be in code or a quoted line.
 - Nothing is silent unless it's on a line whose `>` has no word before it but numbers such as `1.`, after three backticks, after three tildes with no word before them in their line, between backticks in one paragraph, or between an opening mark and a closing one of its kind. The mark in `it's` is neither, and the one in `27" screen` opens nothing.
 
-Words here begin and end with a chip, or an ASCII letter or digit. Only tested are a closing mark after the space that a pick leaves, a block that follows three stray backticks, indented fences and list items, a fence's length, nested, tripled or padded quotations, those that end in a digit (or, unless they're in double marks, in s or n), `'til` with `teams'`, which marks are of one kind, and that silence stops where a quotation or code is closed.
+Words here begin and end with a chip, or an ASCII letter or digit. A single quotation mark straight after an emoji isn't covered, and can fail to open a quotation ([REVIEWS.md](REVIEWS.md)). Only tested are a closing mark after the space that a pick leaves, a block that follows three stray backticks, indented fences and list items, a fence's length, nested, tripled or padded quotations, those that end in a digit (or, unless they're in double marks, in s or n), `'til` with `teams'`, which marks are of one kind, and that silence stops where a quotation or code is closed.
 
 **Typed names and offers** ([typed_names.stet](site/src/rules/typed_names.stet), [picking.stet](site/src/rules/picking.stet))
 
 - A typed name begins at an at sign. That's never in code, in an ASCII link that has `://`, or straight after a word, unless the word is a name that counts.
-- Outside code, a name is looked for at every at sign that begins the message, follows a space, or follows a chip and a slash. Other kinds of link, a name after `=`, a slash between two names that are both still text, and where a name ends and whose it is, are only tested.
-- Of the names that were found, each whole one with one owner has a chip in the message as it would be sent, and no chip is added for any other mention. Where those chips go is only tested.
+- Outside code, a name is looked for at every at sign that begins the message, follows a space, or follows a chip and a slash. After anything else, such as a bracket, that isn't proved, and straight after some emoji the name is missed ([REVIEWS.md](REVIEWS.md)). Other kinds of link, a name after `=`, and where a name ends and whose it is, are only tested.
+- Of the names that were found, each whole one with one owner has a chip in the message as it would be sent, and no chip is added for any other mention. Where those chips go, and that your other words and chips are kept, is only tested.
 - Picking an offer adds its chip, with at most spaces beside it, and keeps everything outside the name that it replaces. That name begins at the last at sign before the caret, with no chip or line break between. It leaves out any punctuation at its end, but for a bracket, and passes the caret only to finish the same mention's name. That a name which fits does get replaced, and which brackets are its own, are only tested.
 - Applying an edit leaves every letter and chip outside it as it was. Working out the edit from the text field is only tested.
-- Offers are in order of fit and then recency. Which names fit, and how well, is only tested.
+- Offers are in order of fit and then recency. Which names fit, how well, and how recent each is, are only tested.
 
 **Receipts** ([history.stet](site/src/rules/history.stet), [waiting.stet](site/src/rules/waiting.stet))
 
 - A new message's receipt has just those whom it notifies, wakes or leaves waiting by the rules above, each of them once.
 - It wakes nobody but those whom it's told were agreed to. That's checked on every call. The page passes on such a list only after a yes ([app.stet](site/src/app.stet)). That the question names those people is only tested.
-- Given the clocks at a list of moments, each wait ends at the first of them that's outside that person's quiet hours. So does one that's taken up again after its time, and one that's taken up sooner keeps its time. That those moments are the time of sending, or of the Undo, and each half hour after it, is only tested.
+- A wait ends at the first of the times tried that's outside that person's quiet hours. If an Undo takes it up after that, its end is worked out afresh, and otherwise it stays. That the times tried are the sending or the Undo, and each half hour after it, is only tested.
 - Stopping a message leaves those whom it has notified as they are, and none of its other waits notifies anyone until it's taken up again. Neither that nor its Undo changes another message or any channel's members.
 - Sending, stopping, deleting, adding someone and undoing any of the last three each keep outsiders out of all that's yet to be notified.
-- Undoing an adding takes from a receipt just the outsiders whom it has yet to notify. A message that's brought back loses just those whom it had yet to notify, and who are outsiders or whose adding was undone meanwhile.
+- Undoing an adding takes from a receipt just the outsiders whom it has yet to notify. A message that's brought back loses anyone it had yet to notify who's an outsider, or whose adding was undone meanwhile.
 - Adding someone, or undoing that, changes just that person's place in that channel. Sending, deleting and bringing back change no channel's members, and no other message.
 - Send now works just when the message is there and still scheduled, and otherwise changes nothing. It keeps the channel, words and chips, takes the time that it's given, and can't be done to that message again. It changes no other message, and no channel's members.
-- After Send now, a message notifies each member who was on its receipt exactly once, leaving aside the stopped, and nobody else. Someone waits just if they're in quiet hours and weren't to be woken, and then until the first of the given moments that's outside those hours. The receipt calls woken just those who were notified in quiet hours, and each of them was already listed to be. Which messages count as scheduled, the wording of a refusal, and that the draft, its choice and its time are left alone, are only tested.
+- From Send now on, a message notifies each member who was on its receipt exactly once, leaving aside the stopped, and nobody else.
+- Send now wakes just those who are in quiet hours and were already listed to be woken, and the receipt names them. Anyone else on it who's in quiet hours waits.
 
-The three rules of quiet hours are also tested together, on generated runs of stopping, deleting, adding and undoing, after Send and after Send now. That's the only check that nobody is notified twice after an Undo.
+For Send now, it's only tested which messages count as scheduled, and that the draft, its choice and its time are left alone. If the device's clock is set back, a message that went out at its own time counts as scheduled again, and Send now then notifies its people a second time.
+
+For the Undo of a stop or a deletion, it's only tested that everyone who was waiting comes back, and that none of them is notified twice or in quiet hours. Those tests try the three rules of quiet hours on generated runs of stopping, deleting, adding and undoing, after Send and after Send now.
 
 **Advice** ([suggestion.stet](site/src/rules/suggestion.stet), [timing.stet](site/src/rules/timing.stet))
 
