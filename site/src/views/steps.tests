@@ -1,6 +1,6 @@
 // Steps that the page's tests share.
 import json
-import test_tabs { BrowserTab, css, open_blank_tab, open_tab, wait }
+import test_tabs { BrowserTab, css, open_blank_tab, open_tab, role, wait }
 import time
 import ../rules/audience { Outcome }
 import ../rules/history { Post }
@@ -32,6 +32,23 @@ pub fn open_at(moment: Str, zone: Str = "UTC") -> BrowserTab {
   tab.type("Message", "")
   tab
 }
+
+// An urgent draft in #incidents, at an hour when two of the four on call are asleep.
+pub fn open_incident() -> BrowserTab {
+  tab = open_at("2027-03-02T01:00:00Z")
+  tab.click(role(:tab, "incidents"))
+  tab.click("Urgent")
+  tab.focus("Message")
+  tab
+}
+
+// Those who are notified, and those who are woken.
+pub fn hearers(tab: BrowserTab) -> (List<Text>, List<Text>) {
+  (listed(tab, :notified), listed(tab, :woken))
+}
+
+pub const on_call: (List<Text>, List<Text>) =
+  (["Alex Kim (Infra)", "Hank Morrow"], ["Yusuf Demir", "Tomás Rocha"])
 
 // Types at the caret, where `tab.type` would replace the whole message.
 pub fn keys(tab: BrowserTab, text: Str) {
