@@ -81,6 +81,7 @@ The brief left these open, so they were decided here.
 - **A whole name with one owner counts as its chip would,** as soon as it's whole and wherever it stands, except in code, where it stays text. The field highlights it, and you can still type on. It becomes a solid chip when you type past it, take a suggestion or send.
 - **Nothing is guessed.** A first name, or a name that two people have, stays text, and the page asks who was meant. Sending never picks an offer.
 - **A longer word is no mention.** `@webs`, `@web-team`, `@web.dev`, `@web/docs` and `@web_team` are plain text. The hyphens U+2010 and U+2011 join words as `-` does, and dashes don't. A mark with no word after it, as in `@web.` or `_@web_`, leaves the name whole.
+- **No emoji is part of a word,** not even ℹ️ or 1️⃣, so which one stands beside a mention or a quotation mark never changes who hears. A letter with an accent is part of one, however it's encoded.
 - **An at sign in a link or an email address is no mention.** A link begins at `://`, `www.`, `/?` or a host such as `x.com/`, and runs to the next space, chip or punctuation that isn't ASCII. An at sign straight after any word, even a Chinese one, is taken for an email address, with no warning. But `@support@vendor.com` mentions @support.
 - **A slash can separate names,** so both of `@web/@ios` count. After any other slash, as in `w/@ios` or `src/@ios`, the name stays text and the page asks about it.
 - **A name straight after `=` stays text too,** as in `localhost:3000/a?u=@web`, and the page asks about it, unless it's in a link of the kinds above.
@@ -114,12 +115,12 @@ These hold for every message, every list of a channel's members and every time o
 - Words that double marks hug are silent, even straight after a letter (but not a digit), or with inches such as `27" screen` inside. So are words in any other pair of marks that opens after a space or at a line's start, even with apostrophes such as `it's` inside. The closing mark has to come before a space, punctuation such as a comma, or the end, and neither mark can be in code or a quoted line.
 - Nothing is silent unless it's on a line whose `>` has no word before it but numbers such as `1.`, after three backticks, after three tildes with no word before them in their line, between backticks in one paragraph, or between an opening mark and a closing one of its kind. The mark in `it's` is neither, and the one in `27" screen` opens nothing.
 
-Words here begin and end with a chip, or an ASCII letter or digit. A single quotation mark straight after an emoji isn't covered, and can fail to open a quotation ([REVIEWS.md](REVIEWS.md)). Only tested are a closing mark after the space that a pick leaves, a block that follows three stray backticks, indented fences and list items, a fence's length, nested, tripled or padded quotations, those that end in a digit (or, unless they're in double marks, in s or n), `'til` with `teams'`, which marks are of one kind, and that silence stops where a quotation or code is closed.
+Words here begin and end with a chip, or an ASCII letter or digit that's no part of an emoji. Only tested are a single mark straight after an emoji, a closing mark after the space that a pick leaves, a block that follows three stray backticks, indented fences and list items, a fence's length, nested, tripled or padded quotations, those that end in a digit (or, unless they're in double marks, in s or n), `'til` with `teams'`, which marks are of one kind, and that silence stops where a quotation or code is closed.
 
 **Typed names and offers** ([typed_names.stet](site/src/rules/typed_names.stet), [picking.stet](site/src/rules/picking.stet))
 
 - A typed name begins at an at sign. That's never in code, in an ASCII link that has `://`, or straight after a word, unless the word is a name that counts.
-- Outside code, a name is looked for at every at sign that begins the message, follows a space, or follows a chip and a slash. After anything else, such as a bracket, that isn't proved, and straight after some emoji the name is missed ([REVIEWS.md](REVIEWS.md)). Other kinds of link, a name after `=`, and where a name ends and whose it is, are only tested.
+- Outside code, a name is looked for at every at sign that begins the message, follows a space, or follows a chip and a slash. After anything else, such as a bracket or an emoji, that's only tested. Other kinds of link, a name after `=`, and where a name ends and whose it is, are only tested.
 - Of the names that were found, each whole one with one owner has a chip in the message as it would be sent, and no chip is added for any other mention. Where those chips go, and that your other words and chips are kept, is only tested.
 - Picking an offer adds its chip, with at most spaces beside it, and keeps everything outside the name that it replaces. That name begins at the last at sign before the caret, with no chip or line break between. It leaves out any punctuation at its end, but for a bracket, and passes the caret only to finish the same mention's name. That a name which fits does get replaced, and which brackets are its own, are only tested.
 - Applying an edit leaves every letter and chip outside it as it was. Working out the edit from the text field is only tested.
@@ -152,7 +153,7 @@ For the Undo of a stop or a deletion, it's only tested that everyone who was wai
 
 ## What's only tested
 
-Besides those above: each city's time and the chart's labels, including days when the clocks go forward or back, that no two people have the same label, the wording of reasons, saving, two tabs at once, and everything that the page draws and does. The page's tests read back its lists, counts, windows, bars and receipts. Quotations and code are also tried on generated prose whose meaning is known, and for speed on 20,000 marks of each kind. Sending, Send now, stopping and undoing after a jump of the clock are tested on the page, with a fake in place of its `WallClock` port. Composing with an input method was tried by hand through Chromium's debugging protocol, and has no test. No real input method or screen reader has been tried.
+Besides those above: each city's time and the chart's labels, including days when the clocks go forward or back, that no two people have the same label, the wording of reasons, saving, two tabs at once, and everything that the page draws and does. The page's tests read back its lists, counts, windows, bars and receipts. Quotations and code are also tried on generated prose whose meaning is known, and for speed on 20,000 marks of each kind. Every emoji in Unicode is tried beside names and quotation marks. Sending, Send now, stopping and undoing after a jump of the clock are tested on the page, with a fake in place of its `WallClock` port. Composing with an input method was tried by hand through Chromium's debugging protocol, and has no test. No real input method or screen reader has been tried.
 
 Positions in a message are checked at run time to be in range.
 

@@ -5,7 +5,7 @@ import ./draft { Draft }
 import ./field_text { text_of }
 import ./links { is_in_link }
 import ./mention { Mention, all_mentions }
-import ./message { Cell, cell_at, letters }
+import ./message { Cell, cell_at, is_in_word, last_in_word, letters }
 import ./zones { Zone }
 
 pub const longest_name = all_mentions.map(mention => mention.label().char_count()).max() else 0
@@ -18,7 +18,7 @@ pub data Query { start: Size, text: Text }
 
 // An at sign in an email address or a link begins nothing.
 pub fn may_begin_name(cells: [Cell], at: Size) -> Bool {
-  cells[at].is_letter('@') and not cell_at(cells, at - 1).is_in_word() and not is_in_link(cells, at)
+  cells[at].is_letter('@') and not is_in_word(cells, at - 1) and not is_in_link(cells, at)
 }
 
 // A slash makes a path, as in "src/@web", unless it comes after a chip. So does an equals sign, as
@@ -68,7 +68,7 @@ fn fit_as_spelled(query: Str, name: Str) -> Fit? {
 
 fn without_last_marks(text: Str) -> Text {
   cells = letters(text)
-  last = cells.find_last_where(cell => cell.is_in_word()) else return text
+  last = last_in_word(cells) else return text
   text_of(cells[..last + 1])
 }
 

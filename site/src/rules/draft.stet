@@ -2,7 +2,7 @@
 // into one on whole cells.
 import ./field_text { cells_of, offset_of, positions_around, text_of }
 import ./mention { Mention }
-import ./message { Cell, cell_at, letters }
+import ./message { Cell, cell_at, is_in_word, letters }
 
 // The cells from `start` up to `end` are selected.
 pub data Draft { cells: List<Cell> = [], start: Size = 0, end: Size = 0 }
@@ -31,7 +31,7 @@ pub fn Draft.after(self, change: Edit) -> Draft {
 pub fn Draft.with_chip(self, mention: Mention, start: Size) -> Draft {
   require start <= @end
 
-  gap: List<Cell> = if cell_at(@cells, start - 1).is_in_word() { [:letter(' ')] } else { [] }
+  gap: List<Cell> = if is_in_word(@cells, start - 1) { [:letter(' ')] } else { [] }
   end = if cell_at(@cells, @end).is_letter(' ') { @end + 1 } else { @end }
   @after(Edit { start, end, inserted: gap + [Cell.chip(mention), Cell.letter(' ')] })
 }

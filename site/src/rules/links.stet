@@ -1,5 +1,5 @@
 // An at sign in a link is part of the address, and mentions no one.
-import ./message { Cell, cell_at }
+import ./message { Cell, cell_at, is_in_word }
 import ./silence { is_at }
 
 // Whether a link has begun before this position, and hasn't ended.
@@ -10,7 +10,7 @@ pub fn is_in_link(cells: [Cell], at: Size) -> Bool {
   claim if cell_at(cells, at - 2) is :chip(_) and is_at(cells, at, '@') { not result }
 
   for earlier in reverse 0..at {
-    if not (cells[earlier] is :letter('!'..='~') or cells[earlier].is_in_word()) { return false }
+    if not (cells[earlier] is :letter('!'..='~') or is_in_word(cells, earlier)) { return false }
     if is_sign_of_link(cells, earlier) { return true }
   }
 
@@ -33,14 +33,15 @@ fn is_sign_of_link(cells: [Cell], at: Size) -> Bool {
   match cells[at] {
     :letter(':') => next.is_letter('/') and cell_at(cells, at + 2).is_letter('/')
     :letter('.') =>
-      next.is_in_word() and at >= 3 and cells[at - 3..at].all(cell => cell.is_letter('w'))
+      is_in_word(cells, at + 1) and at >= 3 and cells[at - 3..at].all(cell => cell.is_letter('w'))
     :letter('/') => next.is_letter('?') or follows_host(cells, at)
-    :letter('?' | '#') => next.is_in_word() and follows_host(cells, at)
+    :letter('?' | '#') => is_in_word(cells, at + 1) and follows_host(cells, at)
     else => false
   }
 }
 
 fn follows_host(cells: [Cell], at: Size) -> Bool {
-  dot = cells[..at].find_last_where(cell => not cell.is_in_word()) else return false
-  cells[dot].is_letter('.') and cell_at(cells, dot - 1).is_in_word() and at - dot > 2
+  var dot: Int = at - 1
+  while is_in_word(cells, dot) { dot -= 1 }
+  cell_at(cells, dot).is_letter('.') and is_in_word(cells, dot - 1) and at - dot > 2
 }

@@ -17,19 +17,33 @@ pub fn Cell.is_letter(self, letter: Char) -> Bool { self == :letter(letter) }
 
 pub fn Cell.is_space(self) -> Bool { self is :letter(' ' | '\t' | '\n' | '\u{a0}') }
 
-// ASCII is spelled out, since a proof can't see into Unicode's tables.
-pub fn Cell.is_in_word(self) -> Bool {
-  :letter(letter) = self else return false
-  if letter is '\u{0}'..='\u{7f}' {
-    letter is 'a'..='z' | 'A'..='Z' | '0'..='9'
-  } else {
-    unicode.is_word_char(letter)
+// No emoji is part of a word, though Unicode counts ℹ as a letter, and a keycap begins with a
+// digit. ASCII is spelled out, since a proof can't see into Unicode's tables.
+pub fn is_in_word(cells: [Cell], at: Int) -> Bool {
+  match cell_at(cells, at) {
+    :letter('a'..='z' | 'A'..='Z') => true
+    :letter('0'..='9') => not cell_at(cells, at + 1).ends_emoji()
+    :letter('\u{0}'..='\u{7f}' | 'ℹ') | :chip(_) => false
+    :letter(letter) => unicode.is_word_char(letter) and not cells[at].ends_emoji()
   }
+}
+
+// These are combining marks, as accents are, but they only say how an emoji is drawn.
+fn Cell.ends_emoji(self) -> Bool { self is :letter('\u{fe0e}' | '\u{fe0f}' | '\u{20e3}') }
+
+pub fn last_in_word(cells: [Cell]) -> Size? {
+  for at in reverse 0..cells.size {
+    if is_in_word(cells, at) { return at }
+  }
+
+  none
 }
 
 pub fn Cell.is_digit(self) -> Bool { self is :letter('0'..='9') }
 
-pub fn Cell.is_wordlike(self) -> Bool { @is_in_word() or self is :chip(_) }
+pub fn is_wordlike(cells: [Cell], at: Int) -> Bool {
+  is_in_word(cells, at) or cell_at(cells, at) is :chip(_)
+}
 
 pub fn is_blank(cells: [Cell]) -> Bool { cells.all(cell => cell.is_space()) }
 

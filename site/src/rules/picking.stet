@@ -2,7 +2,7 @@
 import ./completion { fit_of, query_in }
 import ./draft { Draft }
 import ./mention { Mention }
-import ./message { Cell, cell_at }
+import ./message { Cell, cell_at, is_in_word, last_in_word }
 import ./typed_names { name_at, typed_names, with_name_as }
 import ./zones { zones_of }
 
@@ -25,7 +25,7 @@ pub fn with_mention(draft: Draft, mention: Mention) -> Draft {
   // All that's before and after the name stays, and only spaces are added beside the chip.
   spec span = replaced_span(draft, mention)
   spec rest = result.cells.size - (draft.cells.size - span.1)
-  spec chip_at = if cell_at(draft.cells, span.0 - 1).is_in_word() { span.0 + 1 } else { span.0 }
+  spec chip_at = if is_in_word(draft.cells, span.0 - 1) { span.0 + 1 } else { span.0 }
   claim chip_at < rest and result.cells[..span.0] == draft.cells[..span.0]
   claim result.cells[rest..] == draft.cells[span.1..]
   claim every at in span.0..rest {
@@ -46,8 +46,7 @@ pub fn with_mention(draft: Draft, mention: Mention) -> Draft {
 pub fn replaced_span(draft: Draft, mention: Mention) -> (Size, Size) {
   claim result.0 <= result.1 <= draft.cells.size and result.0 <= draft.end
   claim result == (draft.end, draft.end)
-    or (draft.cells[result.0].is_letter('@')
-      and not cell_at(draft.cells, result.0 - 1).is_in_word())
+    or (draft.cells[result.0].is_letter('@') and not is_in_word(draft.cells, result.0 - 1))
 
   // Up to the caret, it takes no chip, no line break, and no last mark that isn't a bracket.
   claim every at in result.0 + 1..draft.end {
@@ -55,7 +54,7 @@ pub fn replaced_span(draft: Draft, mention: Mention) -> (Size, Size) {
   }
 
   claim if result.0 < result.1 <= draft.end {
-    draft.cells[result.1 - 1].is_in_word() or draft.cells[result.1 - 1] is :letter('@' | '(' | ')')
+    is_in_word(draft.cells, result.1 - 1) or draft.cells[result.1 - 1] is :letter('@' | '(' | ')')
   }
 
   // Past the caret, it takes only the rest of this mention's own name.
@@ -80,7 +79,7 @@ pub fn replaced_span(draft: Draft, mention: Mention) -> (Size, Size) {
 // How much of `typed`, which begins with an at sign, spells the name. That's up to its last letter,
 // and then a bracket of the name's own, as in "@Alex Kim (" or "@Alex Kim (UX)".
 fn name_size(typed: [Cell], mention: Mention) -> Size {
-  size = 1 + (typed.find_last_where(cell => cell.is_in_word()) else 0)
+  size = 1 + (last_in_word(typed) else 0)
   (next, second) = (cell_at(typed, size), cell_at(typed, size + 1))
   if typed[..size].has(:letter('(')) {
     return if next.is_letter(')') { size + 1 } else { size }

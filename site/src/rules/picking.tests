@@ -39,7 +39,7 @@ test "any offer for any start of any name keeps what's typed around it" {
   mark = each(".", ",", "?", ")", "\"", "'", "-", "_", ").")
   for name in all_mentions.map(mention => written(mention.label().cut('(').0)) {
     for size in 1..=name.size {
-      if not name[size - 1].is_in_word() { continue }
+      if not is_in_word(name, size - 1) { continue }
       query = text_of(name[..size]) + mark
       for offer in offers_for(query, []) {
         expect picked("[web] hi (@{query}| ok [ios]", offer.mention)

@@ -1,6 +1,6 @@
 // Where a quotation that begins at a position ends, if one does begin there.
 import ./field_text { text_of }
-import ./message { Cell, cell_at, has_gap_before, trails_a_pick }
+import ./message { Cell, cell_at, has_gap_before, is_in_word, is_wordlike, trails_a_pick }
 import ./silence { may_be_a_pair }
 import ./zones { Zone }
 
@@ -192,7 +192,7 @@ fn triple_end(cells: [Cell], zones: [Zone], closers: Closers, start: Size) -> Si
 }
 
 fn closes_triple(cells: [Cell], at: Size, mark: Cell) -> Bool {
-  has_three(cells, at, mark) and not cell_at(cells, at + 3).is_in_word()
+  has_three(cells, at, mark) and not is_in_word(cells, at + 3)
 }
 
 // With a gap on each side, three marks are one, and none of them pairs by itself.
@@ -376,7 +376,7 @@ fn Marks.can_close(self, cells: [Cell], at: Size) -> Bool {
   :letter(mark) = cells[at] else return false
   if not @closing.has(mark) or is_in_lone_triple(cells, at) { return false }
   match mark {
-    '\'' | '’' => not takes_apostrophe(cell_at(cells, at + 1))
+    '\'' | '’' => not takes_apostrophe(cells, at + 1)
     '«' | '‹' => side_before(cells, at) != :gap or trails_a_pick(cells, at, at + 1)
     else => true
   }
@@ -387,14 +387,14 @@ type Side = gap | punctuation | word
 
 fn side_before(cells: [Cell], at: Size) -> Side {
   if has_gap_before(cells, at) { return :gap }
-  if cell_at(cells, at - 1).is_wordlike() { :word } else { :punctuation }
+  if is_wordlike(cells, at - 1) { :word } else { :punctuation }
 }
 
 fn side_after(cells: [Cell], at: Size) -> Side {
   next = cell_at(cells, at + 1)
   if next.is_space() or next is :letter(',' | ';' | ':' | '!' | '?' | ')' | ']') { return :gap }
   if next.is_letter('.') and cell_at(cells, at + 2).is_space() { return :gap }
-  if next.is_wordlike() { :word } else { :punctuation }
+  if is_wordlike(cells, at + 1) { :word } else { :punctuation }
 }
 
 const clipped_words: List<Text> = [
@@ -405,11 +405,10 @@ const endings: List<Text> = ["d", "ed", "ing", "ll", "s"]
 
 // As in 'til, '90s, l'@web and C++'s. A pick leaves a space between its chip and an 's.
 fn is_prefix(cells: [Cell], at: Size) -> Bool {
-  previous = cell_at(cells, at - 1)
-  if takes_apostrophe(previous) or previous is :chip(_) { return true }
-  rest = cells[at + 1..]
-  word =
-    text_of(rest[..rest.find_where(cell => not cell.is_in_word()) else rest.size]).lower_ascii()
+  if takes_apostrophe(cells, at - 1) or cell_at(cells, at - 1) is :chip(_) { return true }
+  var end = at + 1
+  while is_in_word(cells, end) { end += 1 }
+  word = text_of(cells[at + 1..end]).lower_ascii()
   if word == "s" or (side_before(cells, at) == :punctuation and endings.has(word)) { return true }
   year = word.strip_suffix("s") else word
   clipped_words.has(word) or (year.size == 2 and year.parse_digits(10) is not none)
@@ -426,6 +425,6 @@ fn is_suffix(cells: [Cell], at: Size) -> Bool {
 }
 
 // Chinese, Japanese and Korean have no apostrophes, and need no space after a quotation.
-fn takes_apostrophe(cell: Cell) -> Bool {
-  cell.is_in_word() and cell is not :letter('\u{2e80}'..='\u{d7af}')
+fn takes_apostrophe(cells: [Cell], at: Int) -> Bool {
+  is_in_word(cells, at) and cells[at] is not :letter('\u{2e80}'..='\u{d7af}')
 }

@@ -27,7 +27,12 @@ pub spec fn is_triple(cells: [Cell], at: Int, mark: Char) -> Bool {
 spec fn is_line_start(cells: [Cell], at: Int) -> Bool { at == 0 or is_at(cells, at - 1, '\n') }
 
 spec fn is_word_at(cells: [Cell], at: Int) -> Bool {
-  0 <= at < cells.size and cells[at] is :chip(_) | :letter('a'..='z' | 'A'..='Z' | '0'..='9')
+  (0 <= at < cells.size and cells[at] is :chip(_) | :letter('a'..='z' | 'A'..='Z'))
+    or (is_digit_at(cells, at) and not is_keycap_at(cells, at))
+}
+
+spec fn is_keycap_at(cells: [Cell], at: Int) -> Bool {
+  cell_at(cells, at + 1) is :letter('\u{fe0e}' | '\u{fe0f}' | '\u{20e3}')
 }
 
 pub proof fn a_quoted_line_is_silent(cells: [Cell], start: Size, end: Size) {

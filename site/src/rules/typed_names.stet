@@ -7,7 +7,7 @@ import ./draft { Draft }
 import ./field_text { text_of }
 import ./links { follows_scheme, is_in_link }
 import ./mention { Mention, all_mentions }
-import ./message { Cell, cell_at }
+import ./message { Cell, cell_at, is_in_word }
 import ./silence { is_at }
 import ./zones { Zone, zones_of }
 
@@ -51,7 +51,7 @@ pub fn typed_names(cells: [Cell]) -> List<TypedName> {
 
   // None is taken from an email address.
   claim every name in result {
-    if cell_at(cells, name.start - 1).is_in_word() {
+    if is_in_word(cells, name.start - 1) {
       any earlier in result { earlier.end == name.start and earlier.mention() is not none }
     }
   }
@@ -84,7 +84,7 @@ pub spec fn stands_free(cells: [Cell], at: Size) -> Bool {
 fn name_after(previous: read TypedName?, cells: [Cell], at: Size) -> TypedName? {
   require cell_at(cells, at).is_letter('@')
   claim if result is some(name) { name.start == at and not follows_scheme(cells, at) }
-  claim if result is not none and cell_at(cells, at - 1).is_in_word() {
+  claim if result is not none and is_in_word(cells, at - 1) {
     previous is some(last) and last.end == at and last.mention() is not none
   }
 
@@ -109,7 +109,7 @@ fn name_after(previous: read TypedName?, cells: [Cell], at: Size) -> TypedName? 
 pub fn name_at(cells: [Cell], start: Size) -> TypedName? {
   claim if result is some(name) { name.start == start and start < name.end <= cells.size }
 
-  if not cell_at(cells, start + 1).is_in_word() { return none }
+  if not is_in_word(cells, start + 1) { return none }
   var found: TypedName? = none
   for end in start + 2..=min(cells.size, start + 1 + longest_spelling) {
     if not ends_name(cells, end) { continue }
@@ -125,9 +125,7 @@ pub fn name_at(cells: [Cell], start: Size) -> TypedName? {
 }
 
 // In "@web-team", "@web.dev" and "@web_team" the word goes on, so none of them is @web.
-fn ends_name(cells: [Cell], at: Size) -> Bool {
-  not cell_at(cells, past_joint(cells, at)).is_in_word()
-}
+fn ends_name(cells: [Cell], at: Size) -> Bool { not is_in_word(cells, past_joint(cells, at)) }
 
 // Steps over what could join two words: any underscores, and one hyphen, full stop or slash.
 fn past_joint(cells: [Cell], start: Size) -> Int {
