@@ -1,6 +1,6 @@
 // Who is shown as notified when code or a quotation is pasted.
 import test_tabs
-import ./steps { keys, listed, message, open_empty }
+import ./steps { hearers, keys, listed, message, on_call, open_empty, open_incident }
 
 with test_tabs
 
@@ -45,4 +45,22 @@ test "thousands of unclosed marks don't freeze the page" {
   tab.paste("Message", "{"“a ".repeat(5000)}@Priya Nair ")
   keys(tab, "abc")
   expect listed(tab, :notified) == ["Priya Nair"] and message(tab).ends_with("_@Priya_Nair_ abc")
+}
+
+test "a stray mark in a sentence silences no later mention" {
+  tab = open_incident()
+  for text in [
+    "Wrap it in ``` next time. @oncall look",
+    "Use ``a ``` b`` here. @oncall look",
+    `oops " stray. @oncall please read "the doc"`,
+  ] {
+    tab.type("Message", text)
+    expect (text, hearers(tab)) == (text, on_call)
+  }
+}
+
+test "a padded quotation, and a fence on its own line that's never closed, still do" {
+  tab = open_incident()
+  tab.type("Message", each(`He wrote " page @oncall " twice`, "Run this:\n```\n@oncall look"))
+  expect hearers(tab) == ([], [])
 }
