@@ -33,15 +33,20 @@ type Lines = List<Line> where it.size <= 4
 type Blocks = List<(Block, Lines)> where it.size <= 4
 
 // Each block ends with a chip, and is followed by a different person's.
-fn check(preface: Str, blocks: [(Block, Lines)]) {
-  var text = Text(preface), meant = List<Mention>()
+fn spelled(blocks: [(Block, Lines)]) -> Text {
+  var text = ""
   for at, (block, lines) in blocks {
     code = lines.filter(line => line.closes != block.fence).map(line => "{line.spelling}\n")
     text.add(block.spelling.replace("#", code.join("") + "[oncall]"))
     text.add("\n[{Person.all[at].name}] look\n")
-    meant.push(:person(Person.all[at]))
   }
 
+  text
+}
+
+fn check(preface: Str, blocks: [(Block, Lines)]) {
+  text = "{preface}{spelled(blocks)}"
+  meant = Person.all[..blocks.size].map(person => Mention.person(person))
   expect (text, mentions_in(written(text)).spoken) == (text, meant)
 }
 
@@ -70,4 +75,22 @@ test "backticks that end a line do as a line of them does, after a fence in mid-
 test "backticks that hug a line of code close its block, though a later fence is left over" {
   rest = each(", wrap it in ``` next time", "\n```sh\npage [oncall]", "\n```\npage [oncall]")
   expect mentions_in(written("see ```js\n[web]()```\n[priya]{rest}")).spoken == [:person(:priya)]
+}
+
+test "stray backticks in a sentence change nothing, before or after any blocks" (
+  before: Blocks,
+  after: Blocks,
+  is_long: Bool,
+) {
+  sentence = "wrap it in {if is_long { "````" } else { "```" }} next time, [ux]\n"
+
+  // Later fences are counted, so one inside a later block of them can be taken for the closing one.
+  later = after.filter(
+    ((block, lines)) => not block.fence.has('`')
+      or not lines.any(line => line.spelling.contains("```"))
+  )
+  (first, second) = (spelled(before), spelled(later))
+  text = first + sentence + second
+  expect (text, mentions_in(written(text)).spoken)
+    == (text, mentions_in(written(first + "[ux]\n" + second)).spoken)
 }

@@ -1,6 +1,7 @@
 // Messages that are put together from phrases, so that it's known which chips the writer means.
 import ../directory/people { Person }
 import ./helpers { written }
+import ./quotations { Marks }
 import ./zones { mentions_in }
 
 // Plain prose, with marks that only look like quotation marks. A # stands for a chip.
@@ -57,9 +58,11 @@ table Joint | spelling: Str {
 
 type Parts = List<(Wrapping, Phrase, Joint)> where it.size <= 8
 
-// Each part mentions a different person. A chip that `is_picked` has a space after it.
-fn check(parts: [(Wrapping, Phrase, Joint)], is_picked: Bool) {
-  var text = "", meant = List<Text>()
+// Each part mentions a different person. A chip that `is_picked` has a space after it. A preface
+// mentions @oncall.
+fn check(parts: [(Wrapping, Phrase, Joint)], is_picked: Bool, preface: Str = "") {
+  var text = Text(preface), meant = List<Text>()
+  if not preface.is_empty() { meant.push("oncall") }
   for at, (wrapping, phrase, joint) in parts {
     person = Person.all[at]
     chip = if is_picked { "[{person.name}] " } else { "[{person.name}]" }
@@ -92,6 +95,28 @@ test "any phrase is silent in each of two wrappings, and spoken between them" {
           [(first, phrase, :comma), (:bare, phrase, :space), (second, phrase, :space)],
           is_picked,
         )
+      }
+    }
+  }
+}
+
+// Each mark that can open something, and would be unclosed if it stood alone in a sentence.
+const strays: List<Text> = Set.of(Marks.all.flat_map(marks => marks.opening))
+    .keys()
+    .map(mark => "{mark}")
+  + ["`", "``", "```", "````"]
+
+test "a stray mark in a sentence changes nothing, whatever is quoted or code around it" {
+  set_time_limit(120s)
+  (stray, is_picked) = (strays[each(0..strays.size)], each(false, true))
+  for wrapping in Wrapping.all {
+    // These have a like run with a space on each side, so they can be read as closing it.
+    if stray is "`" | "``" and wrapping is :wide_span | :after_stray { continue }
+    if stray == "```" and wrapping == :fence { continue }
+    for phrase in [Phrase.name, :question, :contraction] {
+      for joint in Joint.all {
+        part = (wrapping, phrase, joint)
+        check([part], is_picked, preface: "oops {stray} stray. [oncall] look{joint.spelling}")
       }
     }
   }
