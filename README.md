@@ -74,9 +74,10 @@ And this is how it works.
 The brief left these open, so they were decided here.
 
 - **A line is quoted** if its `>` has only spaces, and at most one list marker, before it. A marker is `-`, `*`, `+`, or digits and then `.` or `)`, with a space after it. A line that runs on from a quoted one still notifies, as does one that's only indented.
-- **Quotations** are those lines, and whatever is between a pair of quotation marks, straight, curly, low, angled either way, cornered, full-width or tripled. They nest, and if there are too few closing marks, the last one usually closes the rest. A mark that has no closing mark after it silences nothing.
+- **Quotations** are those lines, and whatever is between a pair of quotation marks, straight, curly, low, angled either way, cornered, full-width or tripled. They nest, and if there are too few closing marks, the last one usually closes the rest, but for a stray. A mark that has no closing mark after it silences nothing.
 - **Inches and apostrophes** give way to surer marks. The mark in `27"` or `teams'` closes a quotation only if no other is left to, or if it ends a line. So `'til`, `'90s` and `C++'s` don't pair with `teams' plans`. This is a judgment about English, with a short list of clipped words, and the field shows what it decided. It can be wrong either way: `'24 hours left, ask @web for the keys' he said` notifies, and `:'( @web the users' carts` doesn't.
-- **Code** is between backticks in one paragraph, or after a fence of three that isn't in a quoted line. Backticks that hug some words pair first, so a stray one can't take their partner. A fence is closed by at least as many backticks on its first line, or by the first that end a line, alone or not. So code whose own line ends in a fence needs a longer fence around it. Failing those, backticks that begin a line close it, and otherwise it runs to the end. One in the middle of a sentence stops short of the later fences if they pair up without it, unless the first of them hugs the end of a line of code. That goes by counting fences, so one more inside a later block of backticks can fool it.
+- **Code** is between backticks in one paragraph, or after a fence of three that isn't in a quoted line. Backticks that hug some words pair first, so a stray one can't take their partner. A fence is closed by at least as many backticks on its first line, or by the first that end a line, alone or not. So code whose own line ends in a fence needs a longer fence around it. Failing those, backticks that begin a line close it, and otherwise it runs to the end. One in the middle of a sentence has no closing mark if the later fences pair up without it, unless the first of them hugs the end of a line of code, or stands between spaces and words in the same line. If it isn't stray, it then stops short of them. That goes by counting fences, so one more inside a later block of backticks can fool it.
+- **A stray mark is plain text.** That's a quotation mark or a run of backticks with a space on each side, words before and after it in its line, and no closing mark of its own. The marks of a later quotation or code aren't its own, but any that's left over is. So two strays of one kind pair up, as in `" page @web "`, and `27"` can close one, as can the first mark of a later padded quotation. A stray inside a quotation of its kind is taken for one of that quotation's marks. Three straight marks are closed by any later three.
 - **Tildes** open a block when three or more begin a line, after any indent. It runs to a line of at least as many tildes alone, or else to the end. Tildes in a block of backticks are only code, and the other way round.
 - **A whole name with one owner counts as its chip would,** as soon as it's whole and wherever it stands, except in code, where it stays text. The field highlights it, and you can still type on. It becomes a solid chip when you type past it, take a suggestion or send.
 - **Nothing is guessed.** A first name, or a name that two people have, stays text, and the page asks who was meant. Sending never picks an offer.
@@ -115,7 +116,7 @@ These hold for every message, every list of a channel's members and every time o
 - Words that double marks hug are silent, even straight after a letter (but not a digit), or with inches such as `27" screen` inside. So are words in any other pair of marks that opens after a space or at a line's start, even with apostrophes such as `it's` inside. The closing mark has to come before a space, punctuation such as a comma, or the end, and neither mark can be in code or a quoted line.
 - Nothing is silent unless it's on a line whose `>` has no word before it but numbers such as `1.`, after three backticks, after three tildes with no word before them in their line, between backticks in one paragraph, or between an opening mark and a closing one of its kind. The mark in `it's` is neither, and the one in `27" screen` opens nothing.
 
-Words here begin and end with a chip, or an ASCII letter or digit that's no part of an emoji. Only tested are a single mark straight after an emoji, a closing mark after the space that a pick leaves, a block that follows three stray backticks, indented fences and list items, a fence's length, nested, tripled or padded quotations, those that end in a digit (or, unless they're in double marks, in s or n), `'til` with `teams'`, which marks are of one kind, and that silence stops where a quotation or code is closed.
+Words here begin and end with a chip, or an ASCII letter or digit that's no part of an emoji. Only tested are stray marks, a single mark straight after an emoji, a closing mark after the space that a pick leaves, a block that follows three stray backticks, indented fences and list items, a fence's length, nested, tripled or padded quotations, those that end in a digit (or, unless they're in double marks, in s or n), `'til` with `teams'`, which marks are of one kind, and that silence stops where a quotation or code is closed.
 
 **Typed names and offers** ([typed_names.stet](site/src/rules/typed_names.stet), [picking.stet](site/src/rules/picking.stet))
 

@@ -33,6 +33,7 @@ pub type Fences {
   unclosed: Set<Size> = Set(),  // No later line ends with as many backticks.
   // The later fences pair up if it opens a block, and not if it closes one.
   likely_openings: Set<Size> = Set(),
+  strays: Set<Size> = Set(),  // It's a lone mark, with no closing one of its own.
 }
 
 type LeftOpen = nothing | backticks | tildes
@@ -40,15 +41,36 @@ type LeftOpen = nothing | backticks | tildes
 // A line of tildes alone, and what the fences after it leave open.
 data TildeLine { size: Size, left_open: LeftOpen }
 
-pub fn Fences.new(cells: [Cell]) -> Fences {
+pub fn Fences.new(cells: [Cell], lone: Set<Size>) -> Fences {
+  claim every at in result.strays { lone.has(at) }
+
   var fences = Fences {}, longest_closing = 0, tilde_lines = List<TildeLine>()
+
+  // The next fence, and the longest later ones that begin a line and that are in this paragraph.
+  var next: Size? = none, longest_leading = 0, longest_near = 0
 
   // What the fences after `at` leave open, if `at` is in prose and if it's in a block of backticks.
   var from_prose = LeftOpen.nothing, from_code = LeftOpen.backticks
   for at in reverse 0..cells.size {
+    if cells[at].is_letter('\n') and ends_line(cells, at + 1) { longest_near = 0 }
     if cells[at] is not :letter('`' | '~') { continue }
     (backticks, tildes) = (backticks_at(cells, at), tildes_at(cells, at))
     if backticks >= fence_size {
+      // A stray is left out of the count, unless it turns out to close a fence in its line.
+      if next is some(later) and fences.strays.has(later) and share_a_line(cells, at, later) {
+        (from_prose, from_code) = (from_code, from_prose)
+      }
+
+      is_unclosed = backticks > max(longest_closing, max(longest_leading, longest_near))
+      is_left_over = (from_prose == :nothing or from_code == :backticks)
+        and not (next is some(later) and surely_closes(cells, lone, at, later))
+      (next, longest_near) = (at, max(longest_near, backticks))
+      if lone.has(at) and (is_unclosed or is_left_over) {
+        _ = fences.strays.add(at)
+        continue
+      }
+
+      if begins_line(cells, at) { longest_leading = max(longest_leading, backticks) }
       if backticks > longest_closing { _ = fences.unclosed.add(at) }
       if ends_line(cells, at + backticks) { longest_closing = max(longest_closing, backticks) }
       if from_code != :backticks and from_prose != :nothing { _ = fences.likely_openings.add(at) }
@@ -65,6 +87,19 @@ pub fn Fences.new(cells: [Cell]) -> Fences {
   }
 
   fences
+}
+
+fn share_a_line(cells: [Cell], first: Size, second: Size) -> Bool {
+  not cells[first..second].has(:letter('\n'))
+}
+
+// Whether the next fence closes the one at `start`, however the rest pair up.
+fn surely_closes(cells: [Cell], lone: Set<Size>, start: Size, next: Size) -> Bool {
+  closing = backticks_at(cells, next)
+  if closing < backticks_at(cells, start) { return false }
+  is_near = share_a_line(cells, start, next)
+  if has_gap_before(cells, next) { return is_near and lone.has(next) }
+  is_near or ends_line(cells, next + closing)
 }
 
 pub fn fence_end(cells: [Cell], fences: Fences, start: Size) -> Size? {
@@ -93,13 +128,16 @@ fn tilde_fence_end(cells: [Cell], start: Size) -> Size? {
 // backticks that begin a line will do, and with none it runs to the end.
 fn backtick_fence_end(cells: [Cell], fences: Fences, start: Size) -> Size? {
   require start < cells.size
-  claim (result is not none) == (is_triple(cells, start, '`') and not is_at(cells, start - 1, '`'))
+  claim (result is not none)
+    == (is_triple(cells, start, '`')
+      and not is_at(cells, start - 1, '`')
+      and not fences.strays.has(start))
   claim if result is some(end) and end < cells.size and is_at(cells, start + 3, '\n') {
     any at in start + 3..end { is_at(cells, at, '`') and not is_within_line(cells, at) }
   }
 
   opening = backticks_at(cells, start)
-  if opening < fence_size { return none }
+  if opening < fence_size or fences.strays.has(start) { return none }
   var is_first_line = true
   for at in start + 1..cells.size {
     if cells[at].is_letter('\n') { is_first_line = false }
@@ -132,8 +170,16 @@ fn gives_way(cells: [Cell], fences: Fences, start: Size, next: Size) -> Bool {
 pub fn snug_span_end(cells: [Cell], start: Size) -> Size? {
   claim if result is some(end) { are_backticks_in_a_paragraph(cells, start, end - 1) }
 
+  if cells[start].is_letter('`') and has_gap_before(cells, start) {
+    hug_end(cells, start)
+  } else {
+    none
+  }
+}
+
+fn hug_end(cells: [Cell], start: Size) -> Size? {
   opening = backticks_at(cells, start)
-  if opening == 0 or opening >= fence_size or not has_gap_before(cells, start) { return none }
+  if opening == 0 or opening >= fence_size { return none }
   inside = start + opening
   close = inside + try cells[inside..].find_where(cell => cell is :letter('`' | '\n'))
   if cells[inside].is_space() { return none }
@@ -143,15 +189,21 @@ pub fn snug_span_end(cells: [Cell], start: Size) -> Size? {
 }
 
 // Any others pair with the next run of their size in the paragraph. `is_free` says which cells
-// aren't part of something else already.
-pub fn span_end(cells: [Cell], start: Size, is_free: fn(Size) -> Bool) -> Size? {
+// aren't part of something else already. A lone run takes neither of two that hug some words.
+pub fn span_end(cells: [Cell], start: Size, is_lone: Bool, is_free: fn(Size) -> Bool) -> Size? {
   claim if result is some(end) { are_backticks_in_a_paragraph(cells, start, end - 1) }
 
   opening = backticks_at(cells, start)
   if opening == 0 { return none }
+  var taken_until = 0
   for at in start + 1..cells.size {
     if cells[at].is_letter('\n') and ends_line(cells, at + 1) { return none }
-    if is_free(at) and backticks_at(cells, at) == opening { return at + opening }
+    if at < taken_until or not is_free(at) or backticks_at(cells, at) != opening { continue }
+    if is_lone and hug_end(cells, at) is some(end) {
+      taken_until = end
+    } else {
+      return at + opening
+    }
   }
 
   none

@@ -68,7 +68,7 @@ test "a block of tildes that's left open silences nothing before it" {
 
 test "backticks that end a line do as a line of them does, after a fence in mid-sentence too" {
   closing = each("\n```\n", "```\n", " ``` \n")
-  opening = each("run ``` x\n", "Put ``` around it:\n```\n", "Put ``` around\n[ux] ```\n")
+  opening = each("run ``` x\n", "Put ``` around it:\n```\n", "Put (```) around\n[ux] ```\n")
   check("{opening}[web]{closing}", List.filled(each(0, 1, 2), (Block.closed_in_line, [])))
 }
 
@@ -93,4 +93,10 @@ test "stray backticks in a sentence change nothing, before or after any blocks" 
   text = first + sentence + second
   expect (text, mentions_in(written(text)).spoken)
     == (text, mentions_in(written(first + "[ux]\n" + second)).spoken)
+}
+
+test "a mention between stray backticks and a later block is spoken" {
+  closing = each("\n```\n", "```\n", " ``` \n")
+  opening = each("\n[ux] ```\n", " [ux] ```js\n", " [ux]\n```js\n")
+  expect mentions_in(written("Put ``` around{opening}[web]{closing}")).spoken == [:group(:ux)]
 }

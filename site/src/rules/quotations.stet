@@ -1,6 +1,8 @@
 // Where a quotation that begins at a position ends, if one does begin there.
 import ./field_text { text_of }
-import ./message { Cell, cell_at, has_gap_before, is_in_word, is_wordlike, trails_a_pick }
+import ./message {
+  Cell, cell_at, has_gap_before, is_in_word, is_padded, is_wordlike, lone_marks, trails_a_pick,
+}
 import ./silence { may_be_a_pair }
 import ./zones { Zone }
 
@@ -41,9 +43,13 @@ pub type Role =
   | text
 
 // A message's closing marks. They're found once, since a search from each of many unclosed marks
-// would freeze the page. `last_triples` has the last three of each straight mark that can close.
-pub type Closers { kinds: List<Partners>, last_triples: Map<Cell, Size> }
-  where kinds.size == Marks.all.size
+// would freeze the page. `last_triples` has the last three of each straight mark that can close,
+// and `strays` the lone marks that have no closing mark of their own.
+pub type Closers {
+  kinds: List<Partners>,
+  last_triples: Map<Cell, Size>,
+  strays: Set<(Marks, Size)>,
+} where kinds.size == Marks.all.size
 
 // For one kind of mark: each one's partner without and with suffixes, and the last that can close.
 data Partners { sure: Map<Size, Size> = Map(), loose: Map<Size, Size> = Map(), last: Size? = none }
@@ -85,12 +91,48 @@ pub fn Closers.new(cells: [Cell], zones: [Zone]) -> Closers {
     }
   }
 
-  Closers { kinds, last_triples }
+  Closers { kinds, last_triples, strays: strays_among(cells, places, kinds) }
+}
+
+// A lone mark is stray if each later one that could close it belongs to a quotation that opens
+// after it.
+fn strays_among(cells: [Cell], places: [Size], kinds: [Partners]) -> Set<(Marks, Size)> {
+  claim every stray in result { is_padded(cells, stray.1) }
+
+  var strays = Set<(Marks, Size)>()
+  if not places.any(at => is_padded(cells, at)) { return strays }
+  lone = lone_marks(cells)
+  for marks in Marks.all {
+    if not places.any(at => lone.has(at) and marks.can_open(cells, at)) { continue }
+    var spare = List<Size>()
+    for at in reverse places {
+      if lone.has(at) and spare.is_empty() { _ = strays.add((marks, at)) }
+      if marks.can_close(cells, at) and not is_in_triple(cells, at) { spare.push(at) }
+      for other in Marks.all {
+        close = other.plain_partner(cells, kinds[Int(other)], at) else continue
+        shares_a_mark = marks.can_close(cells, at) or marks.can_close(cells, close)
+        if other != marks and (not shares_a_mark or side_after(cells, at) == :gap) { continue }
+        while spare.last() is some(next) and next <= close { _ = spare.pop() }
+      }
+    }
+  }
+
+  strays
+}
+
+// The closing mark of a quotation that plainly opens here.
+fn Marks.plain_partner(self, cells: [Cell], partners: Partners, at: Size) -> Size? {
+  if not @can_open(cells, at) { return none }
+  role = @role(cells, at)
+  if role != :opens and not (role == :either and side_after(cells, at) == :word) { return none }
+  sure = partners.sure.get(at)
+  if sure is some(close) and @role(cells, close) == :closes { return close }
+  partners.loose.get(at) else sure
 }
 
 // They're all closing marks, and no pair in the prose is missed.
 pub spec fn Closers.fit(self, cells: [Cell], zones: [Zone]) -> Bool {
-  every marks: Marks {
+  (every stray in @strays { is_padded(cells, stray.1) }) and every marks: Marks {
     @of(marks).all_close(marks, cells) and every close in 0..cells.size {
       every open in 0..close {
         if are_plain(zones, open, close) and marks.pairs(cells, open, close) {
@@ -207,6 +249,10 @@ fn is_in_lone_triple(cells: [Cell], at: Size) -> Bool {
     and side_after(cells, start + 2) == :gap
 }
 
+fn is_in_triple(cells: [Cell], at: Size) -> Bool {
+  [0, 1, 2].any(back => has_three(cells, at - back, cells[at]))
+}
+
 fn has_three(cells: [Cell], at: Int, mark: Cell) -> Bool {
   mark is :letter('"' | '\'')
     and cell_at(cells, at) == mark
@@ -223,6 +269,7 @@ fn Marks.quotation_end(
 ) -> Size? {
   require start < cells.size
   proved require closers.of(self).all_close(self, cells)
+  proved require every stray in closers.strays { is_padded(cells, stray.1) }
   claim every close in start + 1..cells.size {
     if @pairs(cells, start, close) and closers.of(self).sure.get(start) == close {
       result is some(end) and end == close + 1
@@ -231,7 +278,7 @@ fn Marks.quotation_end(
 
   claim if result is some(end) { may_be_a_pair(cells, start, end - 1) }
 
-  if not @can_open(cells, start) { return none }
+  if not @can_open(cells, start) or closers.strays.has((self, start)) { return none }
   role = @role(cells, start)
   if is_nested and role is not :opens | :either | :prefix { return none }
 
@@ -265,9 +312,11 @@ pub spec fn are_plain(zones: [Zone], open: Size, close: Size) -> Bool {
   open < close < zones.size and zones[open] == :plain and zones[close] == :plain
 }
 
-// Two marks with nothing between them that's surely a mark of their kind.
+// Two marks with nothing between them that's surely a mark of their kind. A first one with a
+// space on each side may be stray.
 pub spec fn Marks.pairs(self, cells: [Cell], open: Size, close: Size) -> Bool {
   open < close < cells.size
+    and not is_padded(cells, open)
     and @role(cells, open) is :opens | :either | :prefix
     and @role(cells, close) == :closes
     and every at in open + 1..close { @role(cells, at) is :prefix | :suffix | :text }

@@ -1,7 +1,7 @@
 // Finds the parts of a message that are code or quotation, where a mention notifies no one.
 import ./code { Fences, fence_end, snug_span_end, span_end }
 import ./mention { Mention }
-import ./message { Cell, begins_line, begins_list_item, line_end }
+import ./message { Cell, begins_line, begins_list_item, line_end, lone_marks }
 import ./quotations { Closers, Marks, are_plain, farthest_end }
 import ./silence { is_between_marks, is_on_quoted_line, is_silent, may_be_a_pair, may_be_code }
 
@@ -16,8 +16,9 @@ pub fn zones_of(cells: [Cell]) -> List<Zone> {
 }
 
 pub fn code_and_quoted_lines(cells: [Cell]) -> List<Zone> {
-  var zones = blocks_of(cells, Fences(cells))
-  mark_spans(edit zones, cells)
+  lone = lone_marks(cells)
+  var zones = blocks_of(cells, Fences(cells, lone))
+  mark_spans(edit zones, cells, lone)
   zones
 }
 
@@ -83,7 +84,7 @@ fn blocks_of(cells: [Cell], fences: Fences) -> List<Zone> {
   zones
 }
 
-fn mark_spans(edit zones: List<Zone>, cells: [Cell]) {
+fn mark_spans(edit zones: List<Zone>, cells: [Cell], lone: Set<Size>) {
   require zones.size == cells.size
   claim keeps(zones, old zones)
   claim if has_reasons(old zones, cells) { has_reasons(zones, cells) }
@@ -97,7 +98,7 @@ fn mark_spans(edit zones: List<Zone>, cells: [Cell]) {
 
   for start in 0..cells.size {
     if zones[start] != :plain { continue }
-    end = span_end(cells, start, at => zones[at] == :plain) else continue
+    end = span_end(cells, start, lone.has(start), at => zones[at] == :plain) else continue
     mark(edit zones, start, end, :code)
   }
 }

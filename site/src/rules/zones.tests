@@ -221,6 +221,45 @@ test "three backticks in a sentence don't take the next fence's opening line" {
   expect spoken("Put ``` around it, like so:\n```\npage [priya]\n```\n[ios]") == "ios"
 }
 
+test "a mark is stray only with a space on each side, and words on each side in its line" {
+  fence = each("``` a", "a ```\nb", "a ``` \nb", "a\n- ``` b", "a ```b", "a``` b", "a ``` ...\n")
+  expect spoken("[ios]\n{fence} [web]") == "ios"
+  expect spoken("[ios]\n{fence.replace("```", "\"")} [web] \"c\"") == "ios"
+}
+
+test "a lone mark with a closing one of its own is no stray, whatever stray comes later" {
+  text = each(
+    `" [web] "`,
+    `" [web] "b`,
+    `" the "big" one, [web]"`,
+    `" [web] in room 4"`,
+    "„ [web] “",
+    "``` [web] ```",
+    "``` b\n[web]```\n",
+    "` [web] `, `b`",
+  )
+  expect spoken("a {text} c [ios]{each("", " or ``` d", "\n\nor ``` d")} [ux]") == "ios ux"
+}
+
+test "two lone runs of backticks in one paragraph are code" {
+  expect spoken("a ``` b\n[web] ``` c [ios]{each("", "\nor ``` d")} [ux]") == "ios ux"
+}
+
+test "a stray takes no mark from a later pair that hugs its words" {
+  (stray, pair) = each(
+    ("`", "x=`[web]`"),
+    ("```", "```[web]```"),
+    (`"`, `"""[web]"""`),
+    (`"`, `"[web] in room 4"`),
+    (`"`, "”[web]”"),
+  )
+  expect spoken("a {stray} b [ios] {pair} c [ux]") == "ios ux"
+}
+
+test "a stray after a block doesn't undo its closing fence" {
+  expect spoken("see ```js\n[web]\n```\n[ios], wrap it in ``` next time [ux]") == "ios ux"
+}
+
 test "a block between triple marks is a quotation" {
   expect spoken("She wrote:\n\"\"\"\nask [priya]\n\"\"\"\n[ios]") == "ios"
 }
@@ -234,7 +273,7 @@ const many = 20_000
 
 test "many unclosed quotation marks of any kind are read quickly" {
   marks = Marks.all[each(0..Marks.all.size)]
-  shape = each("#a ", "#", "# ", "a# ", "#til ", "###a ", "#a #b% ")
+  shape = each("#a ", "#", "# ", "a# ", "#til ", "###a ", "#a #b% ", "a # #b% ")
   for opening in marks.opening {
     piece = shape.replace("#", "{opening}").replace("%", "{marks.closing[0]}")
     expect spoken("{piece.repeat(many)} [priya]") == "Priya Nair"
@@ -248,6 +287,8 @@ test "so are many marks of code, of a quoted line or of a list" {
     "```a ",
     "```a\n",
     "a ```b\n```\n",
+    "a ``` b\n\n",
+    "a ```` b\n```\n```\n",
     "a ```b\n~~~c\n```\n",
     "> ",
     "- > a\n",
