@@ -55,6 +55,17 @@ test "a smaller group notifies as many as it said it would, and Undo takes it ba
   expect headline(tab) == "12 people will be notified"
 }
 
+test "a group in place of names on different lines keeps the lines, and the names as text" {
+  tab = open_empty()
+  tab.paste("Message", "Thanks for the fix, @Priya Nair\n\n@Tomás Rocha please roll it back.")
+  tab.click("Use @payments")
+  expect message(tab)
+    == "Thanks for the fix, Priya Nair (_@payments_)\n\nTomás Rocha please roll it back."
+  tab.type("Message", "@Priya Nair and @Tomás Rocha please look")
+  tab.click("Use @payments")
+  expect message(tab) == "_@payments_ please look"
+}
+
 test "a group in place of names says whom it adds" {
   tab = open_empty()
   keys(tab, "@priya\n@tomas\n")
