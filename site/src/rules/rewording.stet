@@ -5,7 +5,11 @@ import ./mention { Mention }
 import ./message { Cell, letters }
 import ./zones { zones_of }
 
+pub spec fn line_breaks(cells: [Cell]) -> Int { cells.count(cell => cell == :letter('\n')) }
+
 pub fn with_group(cells: [Cell], replaced: [Mention], group: Group) -> List<Cell> {
+  claim line_breaks(result) == line_breaks(cells)
+
   chip = Cell.chip(:group(group))
   places = places_of(cells, replaced)
   (some(first), some(last)) = (places.first(), places.last()) else return cells

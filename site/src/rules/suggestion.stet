@@ -5,7 +5,7 @@ import ../directory/people { Person, muted_groups, writer }
 import ./audience { Audience, Setting, outcome_for }
 import ./mention { Mention }
 import ./message { Cell }
-import ./rewording { with_group }
+import ./rewording { line_breaks, with_group }
 import ./zones { mentions_in }
 
 // `cells` is the message as it would be, and `audience` is who would hear that.
@@ -35,6 +35,9 @@ pub fn suggestion_for(cells: [Cell], setting: Setting) -> Suggestion? {
   claim if result is some(found) {
     keeps_others(cells, found.cells, found.replaced, found.group)
   }
+
+  // It keeps every line break.
+  claim if result is some(found) { line_breaks(found.cells) == line_breaks(cells) }
 
   // Trading a wide group for a smaller one never interrupts more people.
   claim if result is some(found) and found.replaced.any(is_crowd) {

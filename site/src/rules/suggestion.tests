@@ -1,6 +1,7 @@
 import ../directory/channels { Channel }
 import ../directory/people { City }
 import ./audience { Choice }
+import ./field_text { text_of }
 import ./helpers { all_awake, at_night, written }
 import ./quiet_hours { Minute }
 import ./zones { Mentions }
@@ -187,4 +188,33 @@ test "a suggestion doesn't make a quotation of another mention" {
   reworded = suggestion_for(cells, all_awake(:launch))?.cells else cells
   expect mentions_in(cells).spoken.has(:group(:web))
     and mentions_in(reworded).spoken.has(:group(:web))
+}
+
+table Between | spelling: Str {
+  space       | " "
+  comma       | ", "
+  and_word    | " and "
+  ampersand   | " & "
+  words       | " then "
+  line        | "\n"
+  paragraph   | " \n\n"
+  comma_line  | ",\n"
+  line_and    | "\nand "
+}
+
+type Team = priya | tomas | mei | engineering | apps
+type Names = List<(Team, Between)> where it.size <= 5
+
+test "a suggestion keeps every line, and leaves each name on its own" (names: Names) {
+  cells = written(names.map(((name, gap)) => "[{name.name}]{gap.spelling}").join(""))
+  found = suggestion_for(cells, all_awake(:launch)) else return
+  lines = text_of(cells).replace("\u{a0}", " ").split('\n').list().map(line => Text(line))
+  reworded = text_of(found.cells).replace("\u{a0}", " ").split('\n').list().map(line => Text(line))
+  expect reworded.size == lines.size
+  if lines.count(line => found.replaced.any(it => line.contains(it.label()))) < 2 { return }
+  for at, line in lines {
+    for person in Person.all {
+      expect reworded[at].contains(person.label()) == line.contains(person.label())
+    }
+  }
 }
