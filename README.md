@@ -89,6 +89,7 @@ The brief left these open, so they were decided here.
 - **Picking an offer replaces only the name.** Punctuation that's been typed after it stays, with the caret beyond it.
 - **A window or a row of the directory only adds.** It finishes a name that's been begun, but never replaces one that counts for someone else.
 - **A smaller group** is the smallest that has everyone who's named, and that changes none of their outcomes. It replaces the wider groups that they're in, if that troubles fewer people and notifies no more of them now. If the message has no group of theirs, it replaces the names, but only if there are two or more, they make up at least half of it, and none of them has muted it, even one who isn't in the channel. It may then be louder than the names, and says whom it adds.
+- **Taking a suggestion keeps every line break.** The group stands in for a list of names on one line. Names with other words or a line break between them stay as text, with the group in brackets after the first.
 - **Spelling outranks recent contact,** which decides between names that fit equally well.
 - **Send reads the clock again.** If that changes who's notified now, later or woken, as it may when a laptop has just woken, it shows the new audience and waits for another press. A yes to waking people does the same, and counts only for the draft and the people that were shown.
 - **A scheduled message's audience is fixed when it's scheduled,** for the hour that it will be sent, along with who's woken and who waits until when. It only loses anyone whose adding to the channel is undone before then. Someone who's added later doesn't hear it. Send now keeps that audience, and works out afresh who's woken and who waits.
@@ -147,6 +148,7 @@ For the Undo of a stop or a deletion, it's only tested that everyone who was wai
 **Advice** ([suggestion.stet](site/src/rules/suggestion.stet), [timing.stet](site/src/rules/timing.stet))
 
 - A suggested group has everyone who's named, apart from the writer, and each of them keeps their outcome. In place of a wider group, it never notifies more people at the time of sending. It wakes nobody new, and under Urgent it replaces no name. It silences no mention but those that it replaces, and brings none but its own group out of a quotation. These hold because each candidate is checked on every call, and passed over if it fails.
+- A suggestion has as many line breaks as the message had. That each name stays in its line is only tested.
 - Under Urgent a suggestion never replaces @oncall. Whoever would have been woken still is, though that's only tested when the suggested group is @oncall itself.
 - Each person who's named also keeps the outcome that they'd have had at any other time, with any choice, or after anyone is added to the channel. The one exception is someone who'd have been Woken, who may be Notified later if Urgent is chosen only after the group was suggested. A group never replaces one name alone.
 - If any group would do, one is suggested, and none that would do is smaller. Which mentions a group may replace, and the rewording, are only tested, against a plain model on generated messages and on every pair of people.

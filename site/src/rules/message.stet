@@ -8,6 +8,8 @@ pub type Cell = letter(Char) | chip(Mention)
 pub Cell is Json
 
 pub fn letters(text: Str) -> List<Cell> {
+  claim if not text.has('\n') { not result.has(:letter('\n')) }
+
   var cells = List<Cell>()
   for letter in text.chars { cells.push(:letter(letter)) }
   cells
