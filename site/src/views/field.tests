@@ -1,4 +1,4 @@
-import test_tabs { css, wait }
+import test_tabs { BrowserTab, css, wait }
 import ./steps { keys, message, open_empty }
 
 with test_tabs
@@ -43,6 +43,28 @@ test "the arrows step over a chip, and Backspace and Delete remove all of one" {
   for _ in 0..3 { tab.press("backspace") }
   keys(tab, "y")
   expect message(tab) == "y "
+}
+
+// A drawing has a size only in Chromium, and it's the browser that says where a word ends.
+fn open_in_chromium() -> BrowserTab {
+  tab = open_empty()
+  expect tab.bounding_box(css(".drawing")).width > 0.0
+  tab
+}
+
+test "moving by words gets past a chip, either way and with Shift" {
+  (start, key, expected) = each(
+    ("home", "ctrl+right", "one two _@Priya_Nair_ three four!"),
+    ("end", "ctrl+left", "!one two _@Priya_Nair_ three four"),
+    ("home", "ctrl+shift+right", "!"),
+    ("end", "ctrl+shift+left", "!"),
+  )
+  tab = open_in_chromium()
+  keys(tab, "one two @Priya Nair three four")
+  tab.press(start)
+  for _ in 0..8 { tab.press(key) }
+  keys(tab, "!")
+  expect message(tab) == expected
 }
 
 test "Undo takes back a word or a chip at a time, and Redo brings it again" {
