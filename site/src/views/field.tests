@@ -1,4 +1,6 @@
 import test_tabs { BrowserTab, css, wait }
+import ../rules/field_text { chip_text }
+import ../rules/mention { Mention, all_mentions }
 import ./steps { keys, message, open_empty }
 
 with test_tabs
@@ -65,6 +67,45 @@ test "moving by words gets past a chip, either way and with Shift" {
   for _ in 0..8 { tab.press(key) }
   keys(tab, "!")
   expect message(tab) == expected
+}
+
+// Presses the keys in "one two # three four", where # is a chip or else a word, and then types "!".
+fn after_moves(tab: BrowserTab, mention: Mention?, moves: [Text]) -> Text {
+  tab.type("Message", "one two {mention.map(it => "@{it.label()}") else "word"} three four")
+  for key in moves { tab.press(key) }
+  keys(tab, "!")
+  tab.value("Message").replace(mention.map(it => chip_text(it)) else "word", "#")
+}
+
+test "every chip is one word to the keys that move by words" {
+  set_time_limit(120s)
+  moves: List<Text> = each(
+    ["home", "ctrl+right", "ctrl+right", "ctrl+right"],
+    ["end", "ctrl+left", "ctrl+left", "ctrl+shift+left"],
+  )
+  tab = open_in_chromium()
+  expected = after_moves(tab, none, moves)
+  for mention in all_mentions {
+    expect (mention, after_moves(tab, mention, moves)) == (mention, expected)
+  }
+}
+
+test "a selection by words takes in a chip, lets it go, and turns round, as it would with a word" {
+  set_time_limit(120s)
+  (forth, back) = ("ctrl+shift+right", "ctrl+shift+left")
+  moves: List<Text> = each(
+    ["home", forth, forth, forth],
+    ["home", forth, forth, forth, back],
+    ["home", forth, forth, forth, forth, back, back],
+    ["end", back, back, back, back, forth, forth],
+    ["end", "ctrl+left", "ctrl+left", forth, back, back],
+    ["home", "ctrl+right", "ctrl+right", "right", "ctrl+right", "ctrl+left"],
+  )
+  tab = open_in_chromium()
+  expected = after_moves(tab, none, moves)
+  for mention in [Mention.group(:ux), :person(:priya), :person(:alex_infra)] {
+    expect (mention, after_moves(tab, mention, moves)) == (mention, expected)
+  }
 }
 
 test "Undo takes back a word or a chip at a time, and Redo brings it again" {
