@@ -12,7 +12,7 @@ It's written in Stet, whose pages are experimental. It has been tried only in Ch
 ## Using it
 
 - **Type `@`** for people and groups, and pick with Enter, Tab or a click. Each offer says how many more people it would notify than the rest of the message does. One slip of spelling is forgiven.
-- **A mention is a solid chip.** The arrows step over it, Backspace removes all of it, and it survives cut, paste and Undo.
+- **A mention is a solid chip.** The arrows step over it, as over one letter or one word, with or without Shift. Backspace removes all of it, and it survives cut, paste and Undo.
 - **Watch the building.** Each window is a person, and lights up if they'll be notified. The list below it gives each one's route and reason, and lets you add an outsider to the channel.
 - **Take a suggestion** to use a smaller group, or drag along the chart to find a kinder hour.
 - **Choose what happens to people in quiet hours,** by Send: Don't notify, Notify later or Urgent.

@@ -69,19 +69,28 @@ fn shared_start(first: [Cell], second: [Cell]) -> Size {
 }
 
 // Follows the field's selection, moving any end that's inside a chip to one of its edges.
-pub fn Draft.selecting(self, from: Int, to: Int) -> Draft {
+// `stepped_from` is where that end was, if an arrow key has moved it along the line.
+pub fn Draft.selecting(self, from: Int, to: Int, stepped_from: Size? = none) -> Draft {
   claim result.cells == @cells
 
-  (first, second) = (@snapped(from), @snapped(to))
+  (first, second) = (@snapped(from, stepped_from), @snapped(to, stepped_from))
   Draft { cells: @cells, start: min(first, second), end: max(first, second) }
 }
 
-// A step into a chip carries on to its far side. Any other move goes to the nearer side.
-fn Draft.snapped(self, offset: Int) -> Size {
+// A step into a chip, by a letter or a word, carries on to its far side. Any other move goes to the
+// nearer side.
+fn Draft.snapped(self, offset: Int, stepped_from: Size?) -> Size {
   (left, right) = positions_around(@cells, offset)
   if left == right { return left }
   (from_left, from_right) = (offset - offset_of(@cells, left), offset_of(@cells, right) - offset)
   if from_left == 1 and [@start, @end].has(left) { return right }
   if from_right == 1 and [@start, @end].has(right) { return left }
+
+  // A step that has only reached the padding was over the word beside the chip, as on Windows.
+  if stepped_from is some(origin) {
+    if origin <= left and from_left > 1 { return right }
+    if origin >= right and from_right > 1 { return left }
+  }
+
   if from_left < from_right { left } else { right }
 }

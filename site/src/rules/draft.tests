@@ -50,3 +50,11 @@ test "Shift and an arrow take in a whole chip, and let it go again" {
   expect (grown.start, grown.end) == (0, 2)
   expect grown.selecting(0, 9).end == 1
 }
+
+test "a step by a word stops before a chip if it has only reached the padding" {
+  draft = Draft(written("ab [design] cd"))
+  expect draft.selecting(4, 4, stepped_from: 0).start == 3
+  expect draft.selecting(5, 5, stepped_from: 0).start == 4
+  expect draft.selecting(11, 11, stepped_from: 7).start == 4
+  expect draft.selecting(10, 10, stepped_from: 7).start == 3
+}

@@ -76,7 +76,9 @@ pub fn follow_input(text: Str, old_caret: Size, caret: Size) {
   @word_end = if is_keystroke and not change.inserted[0].is_space() { @draft.end } else { none }
 }
 
-pub fn follow_selection(from: Size, to: Size) { @draft = @draft.selecting(from, to) }
+pub fn follow_selection(from: Size, to: Size, stepped_from: Size?) {
+  @draft = @draft.selecting(from, to, stepped_from)
+}
 
 pub fn choose(chosen: Choice) { @saved_choice.set(chosen) }
 

@@ -18,6 +18,9 @@ pub view Field(edit choosing_at: Size?) {
   var field: HTMLTextAreaElement? = none
   var old_caret: Size? = none
 
+  // Where the caret was, if the last thing that the writer did was to press Left or Right.
+  var stepped_from: Size? = none
+
   // Setting the selection during a drag would end the drag, so chips are taken in afterward.
   var is_dragging = false
 
@@ -52,7 +55,7 @@ pub view Field(edit choosing_at: Size?) {
     area = @field else return
     if @is_dragging or area.value != @text { return }
     (from, to) = selection_in(area)
-    writing.follow_selection(from, to)
+    writing.follow_selection(from, to, @stepped_from)
     show_selection(area)
   }
 
@@ -64,6 +67,13 @@ pub view Field(edit choosing_at: Size?) {
 
   fn press(key: KeyEvent) {
     end_drag()
+    caret = if @field?.selection_direction == :backward {
+      writing.draft.start
+    } else {
+      writing.draft.end
+    }
+
+    @stepped_from = if key.key is "ArrowLeft" | "ArrowRight" { caret } else { none }
     if (key.ctrl or key.meta) and not key.alt { press_shortcut(key) } else { _ = @list.press(key) }
   }
 
@@ -102,7 +112,7 @@ pub view Field(edit choosing_at: Size?) {
       }
       on.input={take_input(value, event.selection)}
       on.keydown={press(event)}
-      on.pointerdown={@is_dragging = true}
+      on.pointerdown={(@is_dragging, @stepped_from) = (true, none)}
       on.blur={@list.close()}
     ></textarea>
     <combobox.Listbox

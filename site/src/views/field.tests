@@ -69,25 +69,25 @@ test "moving by words gets past a chip, either way and with Shift" {
   expect message(tab) == expected
 }
 
+test "every chip is one word to the keys that move by words" {
+  set_time_limit(120s)
+  (start, key, is_forward) =
+    each(("ctrl+home", "ctrl+right", true), ("ctrl+end", "ctrl+left", false))
+  tab = open_in_chromium()
+  tab.type("Message", "one {all_mentions.map(mention => "@{mention.label()}").join(" ")} two")
+  tab.press(start)
+  for _ in 0..=all_mentions.size { tab.press(key) }
+  keys(tab, "!")
+  chips = all_mentions.map(mention => chip_text(mention)).join(" ")
+  expect tab.value("Message") == if is_forward { "one {chips}! two" } else { "one !{chips} two" }
+}
+
 // Presses the keys in "one two # three four", where # is a chip or else a word, and then types "!".
 fn after_moves(tab: BrowserTab, mention: Mention?, moves: [Text]) -> Text {
   tab.type("Message", "one two {mention.map(it => "@{it.label()}") else "word"} three four")
   for key in moves { tab.press(key) }
   keys(tab, "!")
   tab.value("Message").replace(mention.map(it => chip_text(it)) else "word", "#")
-}
-
-test "every chip is one word to the keys that move by words" {
-  set_time_limit(120s)
-  moves: List<Text> = each(
-    ["home", "ctrl+right", "ctrl+right", "ctrl+right"],
-    ["end", "ctrl+left", "ctrl+left", "ctrl+shift+left"],
-  )
-  tab = open_in_chromium()
-  expected = after_moves(tab, none, moves)
-  for mention in all_mentions {
-    expect (mention, after_moves(tab, mention, moves)) == (mention, expected)
-  }
 }
 
 test "a selection by words takes in a chip, lets it go, and turns round, as it would with a word" {
@@ -152,6 +152,17 @@ test "a drag that begins and ends inside chips selects whole ones" {
   tab.pointer_up()
   keys(tab, "all")
   expect message(tab) == "all ok"
+}
+
+test "a click in a chip goes to its nearer edge, even after a move by words" {
+  tab = open_empty()
+  keys(tab, "@engineering\nok")
+  tab.press("ctrl+left")
+  tab.point_at("Message", 105.0, 28.0)
+  tab.pointer_down()
+  tab.pointer_up()
+  keys(tab, "!")
+  expect message(tab) == "_@engineering_! ok"
 }
 
 test "a long message scrolls to the line that's being typed" {
