@@ -86,8 +86,9 @@ The brief left these open, so they were decided here.
 - **An at sign in a link or an email address is no mention.** A link begins at `://`, `www.`, `/?` or a host such as `x.com/`, and runs to the next space, chip or punctuation that isn't ASCII. An at sign straight after any word, even a Chinese one, is taken for an email address, with no warning. But `@support@vendor.com` mentions @support.
 - **A slash can separate names,** so both of `@web/@ios` count. After any other slash, as in `w/@ios` or `src/@ios`, the name stays text and the page asks about it.
 - **A name straight after `=` stays text too,** as in `localhost:3000/a?u=@web`, and the page asks about it, unless it's in a link of the kinds above.
-- **Picking an offer replaces only the name.** Punctuation that's been typed after it stays, with the caret beyond it.
-- **A window or a row of the directory only adds.** It finishes a name that's been begun, but never replaces one that counts for someone else.
+- **Picking an offer replaces only the name.** Punctuation that's been typed after it stays, with the caret beyond it. It gives the audience that the name typed in full would, and that its offer promised, so the space after the chip is left out where it would change that. If the chip would take other mentions into a quotation, as after `"again."`, the offer shows the loss.
+- **A mark that's typed after a pick** closes the quotation that the chip is in, unless a word or an at sign comes straight after the mark, or a later closing mark is left over for it. Then it opens one. So `"ask @web "... @ios` notifies @ios, but not if a spare `"` ends a later word, and `"ask @web "and @ios "this"` doesn't either. The field shows what it decided.
+- **A window or a row of the directory only adds.** It finishes a name that's been begun, but never replaces one that counts for someone else. Every other mention counts as it did, and the chip gets a space after a closing mark. Where no chip at the caret can do that, as just before the `>` of a line that quotes a mention, the page declines and says why. With the caret in a quotation or code, the new chip is only quoted.
 - **A smaller group** is the smallest that has everyone who's named, and that changes none of their outcomes. It replaces the wider groups that they're in, if that troubles fewer people and notifies no more of them now. If the message has no group of theirs, it replaces the names, but only if there are two or more, they make up at least half of it, and none of them has muted it, even one who isn't in the channel. It may then be louder than the names, and says whom it adds.
 - **Taking a suggestion keeps every line break.** The group stands in for a list of names on one line. Names with other words or a line break between them stay as text, with the group in brackets after the first.
 - **Spelling outranks recent contact,** which decides between names that fit equally well.
@@ -125,6 +126,7 @@ Words here begin and end with a chip, or an ASCII letter or digit that's no part
 - Outside code, a name is looked for at every at sign that begins the message, follows a space, or follows a chip and a slash. After anything else, such as a bracket or an emoji, that's only tested. Other kinds of link, a name after `=`, and where a name ends and whose it is, are only tested.
 - Of the names that were found, each whole one with one owner has a chip in the message as it would be sent, and no chip is added for any other mention. Where those chips go, and that your other words and chips are kept, is only tested.
 - Picking an offer adds its chip, with at most spaces beside it, and keeps everything outside the name that it replaces. That name begins at the last at sign before the caret, with no chip or line break between. It leaves out any punctuation at its end, but for a bracket, and passes the caret only to finish the same mention's name. That a name which fits does get replaced, and which brackets are its own, are only tested.
+- The spaces beside a picked chip change no mention's place in or out of quotations and code. A window or a row adds one chip at most, and every other mention stays, in or out of them as it was. These two hold because the draft is read back on every call. It's only tested that a window isn't declined for nothing, that a pick is heard as the typed name is, and that its offer says so.
 - Applying an edit leaves every letter and chip outside it as it was. Working out the edit from the text field is only tested.
 - Offers are in order of fit and then recency. Which names fit, how well, and how recent each is, are only tested.
 

@@ -2,7 +2,7 @@
 // into one on whole cells.
 import ./field_text { cells_of, offset_of, positions_around, text_of }
 import ./mention { Mention }
-import ./message { Cell, cell_at, is_in_word, letters }
+import ./message { Cell, cell_at, letters }
 
 // The cells from `start` up to `end` are selected.
 pub data Draft { cells: List<Cell> = [], start: Size = 0, end: Size = 0 }
@@ -27,13 +27,19 @@ pub fn Draft.after(self, change: Edit) -> Draft {
   }
 }
 
-// Puts a chip in place of all from `start` to the end of the selection, with one space after it.
-pub fn Draft.with_chip(self, mention: Mention, start: Size) -> Draft {
+// The sides of a chip that get a space.
+pub data Spacing { before: Bool = false, after: Bool = false }
+
+// Puts a chip in place of all from `start` to the end of the selection. A space that's already
+// after it isn't doubled.
+pub fn Draft.with_chip(self, mention: Mention, start: Size, spacing: Spacing) -> Draft {
   require start <= @end
 
-  gap: List<Cell> = if is_in_word(@cells, start - 1) { [:letter(' ')] } else { [] }
-  end = if cell_at(@cells, @end).is_letter(' ') { @end + 1 } else { @end }
-  @after(Edit { start, end, inserted: gap + [Cell.chip(mention), Cell.letter(' ')] })
+  var inserted: List<Cell> = [:chip(mention)]
+  if spacing.before { inserted.insert(0, :letter(' ')) }
+  if spacing.after { inserted.push(:letter(' ')) }
+  end = if spacing.after and cell_at(@cells, @end).is_letter(' ') { @end + 1 } else { @end }
+  @after(Edit { start, end, inserted })
 }
 
 // Works out the edit that left `text` in the field. The texts alone can't tell which of two like

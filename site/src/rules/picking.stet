@@ -1,14 +1,37 @@
-// What happens to a draft when an offer, a window or a row of the directory is picked.
+// What happens to a draft when an offer, a window or a row of the directory is picked. A chip or a
+// space beside a mark can change what the mark does, so each way of putting one in is read back.
 import ./completion { fit_of, query_in }
-import ./draft { Draft }
+import ./draft { Draft, Spacing }
 import ./mention { Mention }
-import ./message { Cell, cell_at, is_in_word, last_in_word }
-import ./typed_names { name_at, typed_names, with_name_as }
-import ./zones { zones_of }
+import ./message { Cell, cell_at, has_gap_before, is_in_word, last_in_word }
+import ./quotations { is_quotation_mark }
+import ./typed_names { name_at, typed_names, with_chips, with_name_as, zones_with_chips }
+import ./zones { Mentions, Zone, zones_of }
 
-// A window or a row of the directory answers no query, so it mustn't replace or split a name that
-// counts for someone else. Those become chips first.
-pub fn with_extra_mention(draft: Draft, mention: Mention) -> Draft {
+data Placed { mention: Mention, zone: Zone }
+
+// Every mention that a draft would be sent with, in order.
+fn placed_in(cells: [Cell]) -> List<Placed> { chips_in(with_chips(cells, typed_names(cells))) }
+
+fn chips_in(message: [Cell]) -> List<Placed> {
+  var placed = List<Placed>()
+  for at, zone in zones_of(message) {
+    if message[at] is :chip(mention) { placed.push(Placed { mention, zone }) }
+  }
+
+  placed
+}
+
+fn zones_in(draft: Draft) -> List<Zone> { zones_with_chips(draft.cells, typed_names(draft.cells)) }
+
+// A window or a row of the directory only adds. Returns none if no chip at the caret would.
+pub fn with_extra_mention(draft: Draft, mention: Mention) -> Draft? {
+  claim if result is some(next) {
+    only_adds(placed_in(draft.cells), placed_in(next.cells), mention)
+  }
+
+  // It answers no query, so it mustn't replace or split a name that counts for someone else. Those
+  // become chips first.
   var settled = draft
   for name in reverse typed_names(draft.cells) {
     if name.mention() is some(other) and other != mention {
@@ -16,34 +39,119 @@ pub fn with_extra_mention(draft: Draft, mention: Mention) -> Draft {
     }
   }
 
-  with_mention(settled, mention)
+  (before, zones) = (placed_in(draft.cells), zones_in(settled))
+  span = replaced_span(settled, zones, mention)
+  is_apart =
+    is_in_word(settled.cells, span.0 - 1) or follows_closing_mark(settled.cells, zones, span.0)
+  for space_after in [true, false] {
+    for space_before in [is_apart, not is_apart] {
+      next =
+        with_chip_for(settled, span, mention, Spacing { before: space_before, after: space_after })
+      if adds_just(before, placed_in(next.cells), mention) { return next }
+    }
+  }
+
+  none
 }
 
-// Puts a chip at the caret. If the caret is in that mention's name, or only punctuation has been
-// typed since, the chip takes the name's place.
+// A chip that hugged such a mark would turn it into an opening one, for whatever is typed later.
+fn follows_closing_mark(cells: [Cell], zones: [Zone], at: Size) -> Bool {
+  previous = cell_at(cells, at - 1)
+  if not is_quotation_mark(previous) and not previous.is_letter('`') { return false }
+  ends_silence = zones[at - 1] != :plain and (at == zones.size or zones[at] == :plain)
+  ends_silence or not has_gap_before(cells, at - 1)
+}
+
+// There's one more of the mention, or its typed name has become its chip. All else is as it was.
+spec fn only_adds(before: [Placed], after: [Placed], mention: Mention) -> Bool {
+  after == before or any at in 0..after.size {
+    after[at].mention == mention and after[..at] + after[at + 1..] == before
+  }
+}
+
+fn adds_just(before: [Placed], after: [Placed], mention: Mention) -> Bool {
+  if after.size != before.size + 1 { return after == before }
+  var at = 0
+  while at < before.size and after[at] == before[at] { at += 1 }
+  after[at].mention == mention and after[..at] + after[at + 1..] == before
+}
+
+// Puts a chip in the place of the name at the caret, with a space after it if that changes nothing.
 pub fn with_mention(draft: Draft, mention: Mention) -> Draft {
-  // All that's before and after the name stays, and only spaces are added beside the chip.
-  spec span = replaced_span(draft, mention)
-  spec rest = result.cells.size - (draft.cells.size - span.1)
-  spec chip_at = if is_in_word(draft.cells, span.0 - 1) { span.0 + 1 } else { span.0 }
-  claim chip_at < rest and result.cells[..span.0] == draft.cells[..span.0]
-  claim result.cells[rest..] == draft.cells[span.1..]
-  claim every at in span.0..rest {
-    result.cells[at] == if at == chip_at { Cell.chip(mention) } else { Cell.letter(' ') }
+  spec span = replaced_span(draft, zones_in(draft), mention)
+
+  // Every mention counts as it would with just the chip in the name's place.
+  claim placed_in(result.cells) == placed_in(in_full(draft, span, mention))
+  claim has_chip_for(result.cells, draft.cells, span, mention)
+
+  name = replaced_span(draft, zones_in(draft), mention)
+  spaced = with_chip_for(draft, name, mention, Spacing { after: true })
+  bare = with_chip_for(draft, name, mention, Spacing {})
+  if placed_in(spaced.cells) == placed_in(bare.cells) { spaced } else { bare }
+}
+
+fn in_full(draft: Draft, span: (Size, Size), mention: Mention) -> List<Cell> {
+  draft.cells[..span.0] + [Cell.chip(mention)] + draft.cells[span.1..]
+}
+
+// All that's before and after the name stays, and only spaces are added beside the chip.
+spec fn has_chip_for(after: [Cell], before: [Cell], span: (Size, Size), mention: Mention) -> Bool {
+  rest = after.size - (before.size - span.1)
+  span.0 < rest <= after.size
+    and after[..span.0] == before[..span.0]
+    and after[rest..] == before[span.1..]
+    and any chip_at in span.0..rest {
+      every at in span.0..rest {
+        after[at] == if at == chip_at { Cell.chip(mention) } else { Cell.letter(' ') }
+      }
+    }
+}
+
+// If punctuation has been typed since the name, the chip gets no spaces, and the caret stays.
+fn with_chip_for(draft: Draft, span: (Size, Size), mention: Mention, spacing: Spacing) -> Draft {
+  require span.0 <= span.1 <= draft.cells.size
+  claim has_chip_for(result.cells, draft.cells, span, mention)
+
+  (start, end) = span
+  if end >= draft.end {
+    return Draft { ..draft, end }.with_chip(mention, start, spacing)
   }
 
-  (start, end) = replaced_span(draft, mention)
-  if end >= draft.end { return Draft { ..draft, end }.with_chip(mention, start) }
   caret = start + 1 + draft.end - end
-  Draft {
-    cells: draft.cells[..start] + [Cell.chip(mention)] + draft.cells[end..],
-    start: caret,
-    end: caret,
+  Draft { cells: in_full(draft, span, mention), start: caret, end: caret }
+}
+
+// The mentions that a message would have once an offer is picked, and whether its own is silent.
+pub data Prospect { mentions: Mentions, is_quoted: Bool }
+
+// Whom a chip stands for makes no difference to the marks around it, so the draft is read once for
+// each stretch that an offer would replace, and not once for each offer.
+pub fn prospects_of(draft: Draft, zones: [Zone], offered: [Mention]) -> Map<Mention, Prospect> {
+  var readings = Map<(Size, Size), (List<Placed>, Size)>(), prospects = Map<Mention, Prospect>()
+  for mention in offered {
+    span = replaced_span(draft, zones, mention)
+    if not readings.has(span) {
+      cells = in_full(draft, span, mention)
+      names = typed_names(cells)
+      place = cells[..span.0].count(cell => cell is :chip(_))
+        + names.count(name => name.start < span.0 and name.mention() is not none)
+      readings[span] = (chips_in(with_chips(cells, names)), place)
+    }
+
+    (placed, own) = readings[span]
+    var mentions = Mentions {}
+    for at, chip in placed {
+      mentions.add(if at == own { mention } else { chip.mention }, chip.zone)
+    }
+
+    prospects[mention] = Prospect { mentions, is_quoted: placed[own].zone != :plain }
   }
+
+  prospects
 }
 
 // The at sign and the name that the chip is to replace. If there's none, it's empty, at the caret.
-pub fn replaced_span(draft: Draft, mention: Mention) -> (Size, Size) {
+fn replaced_span(draft: Draft, zones: [Zone], mention: Mention) -> (Size, Size) {
   claim result.0 <= result.1 <= draft.cells.size and result.0 <= draft.end
   claim result == (draft.end, draft.end)
     or (draft.cells[result.0].is_letter('@') and not is_in_word(draft.cells, result.0 - 1))
@@ -65,7 +173,7 @@ pub fn replaced_span(draft: Draft, mention: Mention) -> (Size, Size) {
   }
 
   at_caret = (draft.end, draft.end)
-  query = query_in(draft, zones_of(draft.cells)) else return at_caret
+  query = query_in(draft, zones) else return at_caret
   if fit_of(query.text, mention) is none { return at_caret }
   if name_at(draft.cells, query.start) is some(name)
       and name.end > draft.end

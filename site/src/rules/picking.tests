@@ -3,8 +3,7 @@ import ./field_text { text_of }
 import ./helpers { mention_of, written }
 import ./mention { all_mentions }
 import ./quotations { Marks }
-import ./typed_names { with_chips, zones_with_chips }
-import ./zones { Zone }
+import ./zones { mentions_in }
 
 // Picks with the caret at the |, and puts a | where the caret is left.
 fn picked(text: Str, mention: Mention) -> List<Cell> {
@@ -99,7 +98,7 @@ fn compare_with_typing(before: Str, after: Str) {
   in_full = heard(written("{before}@Priya Nair{after}"))
   if not in_full.any(it => it.0 == :person(:priya) and it.1 != :code) { return }
   draft = with_caret_between("{before}@pri", after)
-  if query_in(draft, zones_with_chips(draft.cells, typed_names(draft.cells))) is none { return }
+  if query_in(draft, zones_in(draft)) is none { return }
   expect (before, after, heard(with_mention(draft, :person(:priya)).cells))
     == (before, after, in_full)
 }
@@ -135,9 +134,73 @@ test "and so it is if the closing mark is typed after the pick, and no word stra
   }
 }
 
+test "a mark after a pick still opens a quotation if it has a closing mark of its own" {
+  (before, after) = each(("", ""), (`"she told `, ` twice"`), (`"room 4" `, ""), (`a " b `, ""))
+  inner = each("...page [oncall]", "(see) [oncall]", "page [oncall]", "@x [oncall]")
+  zone: Zone = if after.is_empty() { :plain } else { :quote }
+  expect heard(written("{before}[priya] \"{inner}\"{after} [web]"))
+    == [(:person(:priya), zone), (:group(:oncall), :quote), (:group(:web), :plain)]
+}
+
+test "each offer's prospect is what picking it gives" (before: Pieces, after: Pieces) {
+  (typed, rest) =
+    each(("@", ""), ("@al", "ex kim"), ("@alex kim (", ""), ("@web", ""), ("@sam.", ""))
+  draft = with_caret_between(spelled(before) + typed, rest + spelled(after))
+  query = query_in(draft, zones_in(draft)) else return
+  offered = offers_for(query.text, []).map(offer => offer.mention)
+  for mention, prospect in prospects_of(draft, zones_in(draft), offered) {
+    cells = with_mention(draft, mention).cells
+    expect prospect.mentions == mentions_in(with_chips(cells, typed_names(cells)))
+    expect (if prospect.is_quoted {
+      prospect.mentions.quoted
+    } else {
+      prospect.mentions.spoken
+    }).has(mention)
+  }
+}
+
+// Clicks Priya's window with the caret at the |.
+fn with_window(text: Str) -> List<Cell>? {
+  (before, after) = text.cut('|')
+  with_extra_mention(with_caret_between(before, after else ""), :person(:priya))?.cells
+}
+
+test "a window's chip stands clear of a closing mark, and hugs an opening one" {
+  for (text, expected) in [
+    (`"again."|`, `"again." [priya] `),
+    (`"ask [ux] "|`, `"ask [ux] " [priya] `),
+    (`a 27"|`, `a 27" [priya] `),
+    ("`code`|", "`code` [priya] "),
+    (`say "|`, `say "[priya] `),
+    ("(|", "([priya] "),
+    ("hi,|", "hi,[priya] "),
+    ("[ux]|/@web", "[ux][priya] /[web]"),
+    ("a|``` [web]", "a [priya]``` [web]"),
+  ] {
+    expect with_window(text) == written(expected)
+  }
+}
+
+test "a window is declined where any chip would change another mention" {
+  expect with_window(each("|> [web]", "|~~~\n[web]", "`|``\n[web]", "bob|@web", "@web|-team"))
+    is none
+}
+
+test "a window is never declined between words and quotations, and its chip is spoken there" {
+  parts = ["ok", "[web]", `"a [web]."`, "'a [web] '", "»a [web]«", "« [web] »", "`[web]`", `27"`]
+  gap = each(" |", "| ", " | ", "\n|", "|\n")
+  for first in parts {
+    for second in parts {
+      text = "{first}{gap}{second} [oncall] \"a\" 'b'"
+      is_spoken = with_window(text).map(cells => heard(cells).has((:person(:priya), :plain)))
+      expect (text, is_spoken) == (text, true)
+    }
+  }
+}
+
 fn check_window(before: Str, after: Str) {
   draft = with_caret_between(before, after)
-  added = heard(with_extra_mention(draft, :person(:priya)).cells)
+  added = heard((with_extra_mention(draft, :person(:priya)) else return).cells)
   expect added.count(it => it.0 == :person(:priya)) == 1
   expect (before, after, added.filter(it => it.0 != :person(:priya)))
     == (before, after, heard(draft.cells))

@@ -1,7 +1,8 @@
 // Where a quotation that begins at a position ends, if one does begin there.
 import ./field_text { text_of }
 import ./message {
-  Cell, cell_at, has_gap_before, is_in_word, is_padded, is_wordlike, lone_marks, trails_a_pick,
+  Cell, cell_at, follows_a_pick, has_gap_before, is_in_word, is_padded, is_wordlike, lone_marks,
+  trails_a_pick,
 }
 import ./silence { may_be_a_pair }
 import ./zones { Zone }
@@ -28,7 +29,7 @@ pub table Marks | opening: List<Char> | closing: List<Char>      | is_lenient: B
 }
 
 // This lets a search pass quickly over the letters that are in no row of the table.
-fn is_quotation_mark(cell: Cell) -> Bool {
+pub fn is_quotation_mark(cell: Cell) -> Bool {
   cell is :letter('"' | '\'' | '«' | '»' | '‹' | '›' | '‘'..='„' | '「'..='』')
     or cell is :letter('\u{301d}'..='\u{301f}' | '｢' | '｣' | '\u{ff02}')
 }
@@ -280,7 +281,9 @@ fn Marks.quotation_end(
 
   if not @can_open(cells, start) or closers.strays.has((self, start)) { return none }
   role = @role(cells, start)
-  if is_nested and role is not :opens | :either | :prefix { return none }
+  if is_nested and (role is not :opens | :either | :prefix or may_be_outer_mark(cells, start)) {
+    return none
+  }
 
   // A suffix closes a quotation only if no surer mark is left to do it.
   partners = closers.of(self)
@@ -300,10 +303,20 @@ fn Marks.quotation_end(
   if partners.last is some(at) and at > start { at + 1 } else { none }
 }
 
+// Inside a quotation, this may be one of its own marks: the closing one in “ask @web ”..., or the
+// middle one of three.
+fn may_be_outer_mark(cells: [Cell], at: Size) -> Bool {
+  follows_a_pick(cells, at, at + 1) or has_three(cells, at - 1, cell_at(cells, at))
+}
+
 // A mark after a pick faces neither way, so it's sure to close only if it opens no padded
 // quotation.
 fn Marks.closes_a_pick(self, cells: [Cell], partners: Partners, at: Size) -> Bool {
-  if not trails_a_pick(cells, at, at + 1) { return false }
+  if not follows_a_pick(cells, at, at + 1) { return false }
+  if @role(cells, at) == :opens {
+    return not (partners.loose.get(at) is some(own) and @role(cells, own) == :suffix)
+  }
+
   next = partners.sure.get(at) else return true
   @role(cells, next) == :either and side_after(cells, next) != :gap
 }
@@ -317,6 +330,7 @@ pub spec fn are_plain(zones: [Zone], open: Size, close: Size) -> Bool {
 pub spec fn Marks.pairs(self, cells: [Cell], open: Size, close: Size) -> Bool {
   open < close < cells.size
     and not is_padded(cells, open)
+    and not may_be_outer_mark(cells, open)
     and @role(cells, open) is :opens | :either | :prefix
     and @role(cells, close) == :closes
     and every at in open + 1..close { @role(cells, at) is :prefix | :suffix | :text }
@@ -370,6 +384,12 @@ fn Marks.partners(
     }
 
     match @role(cells, at) {
+      // After a pick, as in `@web "...`, it opens only if it has a closing mark of its own.
+      :opens
+        if follows_a_pick(cells, at, at + 1)
+          and @can_close(cells, at)
+          and not (waiting.last() is some(own) and @role(cells, own.at) is :closes | :suffix) =>
+            waiting.push(Waiting { at })
       :opens => if waiting.pop() is some(inner) and waiting.pop() is some(outer) {
         waiting.push(Waiting { ..outer, depth: max(outer.depth, inner.depth + 1) })
       }
@@ -426,7 +446,7 @@ fn Marks.can_close(self, cells: [Cell], at: Size) -> Bool {
   if not @closing.has(mark) or is_in_lone_triple(cells, at) { return false }
   match mark {
     '\'' | '’' => not takes_apostrophe(cells, at + 1)
-    '«' | '‹' => side_before(cells, at) != :gap or trails_a_pick(cells, at, at + 1)
+    '«' | '‹' => side_before(cells, at) != :gap or follows_a_pick(cells, at, at + 1)
     else => true
   }
 }

@@ -25,6 +25,11 @@ pub fn code_and_quoted_lines(cells: [Cell]) -> List<Zone> {
 // The mentions that the writer means, and those that she only quotes or shows as code.
 pub data Mentions { spoken: List<Mention> = [], quoted: List<Mention> = [] }
 
+pub fn Mentions.add(edit self, mention: Mention, zone: Zone) {
+  edit kind = if zone == :plain { @spoken } else { @quoted }
+  if not kind.has(mention) { kind.push(mention) }
+}
+
 pub fn mentions_in(cells: [Cell]) -> Mentions {
   // A mention is spoken just when one of its chips is outside every quotation and all code.
   claim every mention: Mention {
@@ -42,9 +47,7 @@ pub fn mentions_in(cells: [Cell]) -> Mentions {
   zones = zones_of(cells)
   var found = Mentions {}
   for at, cell in cells {
-    :chip(mention) = cell else continue
-    edit kind = if zones[at] == :plain { found.spoken } else { found.quoted }
-    if not kind.has(mention) { kind.push(mention) }
+    if cell is :chip(mention) { found.add(mention, zones[at]) }
   }
 
   found

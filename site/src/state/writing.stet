@@ -2,6 +2,7 @@
 import router
 import storage
 import extra/undo
+import widgets/toasts
 import ../directory/examples { Example }
 import ../rules/audience { Choice }
 import ../rules/completion { query_in }
@@ -41,7 +42,6 @@ pub live message = with_chips(@cells, @names)
 pub live mentions = mentions_in(@message)
 
 pub live query = query_in(@draft, @zones)
-pub live is_query_quoted = @query is some(typed) and @zones[typed.start] != :plain
 
 // A pick takes the place of the name at the caret, so this leaves that one out.
 pub live mentions_besides_query =
@@ -84,7 +84,12 @@ pub fn choose(chosen: Choice) { @saved_choice.set(chosen) }
 
 pub fn pick_offer(mention: Mention) { revise(with_mention(@draft, mention)) }
 
-pub fn add_mention(mention: Mention) { revise(with_extra_mention(@draft, mention)) }
+pub fn add_mention(mention: Mention) {
+  if with_extra_mention(@draft, mention) is some(next) { return revise(next) }
+  reason = "A mention there would change who else hears this, so move the caret and try again."
+  toasts.show("@{mention.label()} wasn't added. {reason}", kind: :warning)
+  Window.focus(field_id)
+}
 
 // Makes a change as one step for Undo, and returns the writer to the field.
 pub fn revise(next: Draft) {

@@ -5,6 +5,7 @@ import widgets/combobox
 import widgets/floating
 import ../rules/completion { offers_for }
 import ../rules/field_text { text_of }
+import ../rules/picking { prospects_of }
 import ../state/spotlight
 import ../state/workspace
 import ../state/writing
@@ -32,6 +33,7 @@ pub view Field(edit choosing_at: Size?) {
   }
 
   live offered = @ranked[..min(@ranked.size, most_offers)].map(offer => offer.mention)
+  live prospects = prospects_of(writing.draft, writing.zones, @offered)
   live list = combobox.choices(@offered, mode: :in_text, on.pick: writing.pick_offer(value))
   live active = if @list.is_showing and @list.active is some(at) {
     copy @offered.get(at)
@@ -122,7 +124,11 @@ pub view Field(edit choosing_at: Size?) {
       popup_class="offers"
       popup_label="People and groups"
     >
-      view row(mention) { <OfferRow mention={mention}/> }
+      view row(mention) {
+        if @prospects.get(mention) is some(prospect) {
+          <OfferRow mention={mention} prospect={prospect}/>
+        }
+      }
     </combobox.Listbox>
   </div>
 }

@@ -3,7 +3,7 @@ import icons { Icon }
 import ../directory/groups { subgroups }
 import ../rules/audience { Audience, Outcome }
 import ../rules/mention { Mention }
-import ../rules/zones { Mentions }
+import ../rules/picking { Prospect }
 import ../state/workspace
 import ../state/writing
 import ./outcomes
@@ -11,7 +11,7 @@ import ./outcomes
 live anyway = Audience(writing.mentions_besides_query, workspace.setting)
 
 // One row of the list that an at sign opens.
-pub view OfferRow(mention: Mention) {
+pub view OfferRow(mention: Mention, prospect: Prospect) {
   <div class="offer">
     match mention {
       :person(person) => <Avatar name={person.full_name} aria-hidden="true"/>
@@ -24,7 +24,7 @@ pub view OfferRow(mention: Mention) {
         {description(mention)} if workspace.recent.has(mention) { " · recent" }
       </small>
     </div>
-    (tone, effect) = effect_of(mention)
+    (tone, effect) = effect_of(mention, prospect)
     <span class="effect is-{tone.name}">{effect}</span>
   </div>
 }
@@ -42,12 +42,8 @@ fn description(mention: Mention) -> Text {
 }
 
 // What picking the offer would do, and the outcome whose color that has.
-fn effect_of(mention: Mention) -> (Outcome, Text) {
-  if writing.is_query_quoted { return (:only_quoted, outcomes.heading(:only_quoted)) }
-  after = Audience(
-    Mentions { spoken: writing.mentions_besides_query.spoken + [mention] },
-    workspace.setting,
-  )
+fn effect_of(mention: Mention, prospect: Prospect) -> (Outcome, Text) {
+  after = Audience(prospect.mentions, workspace.setting)
   now = after.notified_now().size - @anyway.notified_now().size
   woken = after.count(:woken) - @anyway.count(:woken)
   later = after.count(:later) - @anyway.count(:later)
@@ -56,11 +52,12 @@ fn effect_of(mention: Mention) -> (Outcome, Text) {
 
   // Waking someone takes them from those who'd have been notified later.
   if later != 0 {
-    sign = if later > 0 { "+" } else { "−" }
-    return (tone, "+{now} {outcomes.time_of_sending()}{waking}, {sign}{later.abs()} later")
+    return (tone, "{signed(now)} {outcomes.time_of_sending()}{waking}, {signed(later)} later")
   }
 
-  if now > 0 { return (tone, "+{now} notified{waking}") }
+  // A chip can change what a mark beside it does, and so take other mentions into a quotation.
+  if now != 0 or woken > 0 { return (tone, "{signed(now)} notified{waking}") }
+  if prospect.is_quoted { return (:only_quoted, outcomes.heading(:only_quoted)) }
   :person(person) = mention else return (:unmentioned, "+0 notified")
   outcome = after.outcome(person)
   if outcome is :notified | :woken | :later {
@@ -69,3 +66,5 @@ fn effect_of(mention: Mention) -> (Outcome, Text) {
     (outcome, outcomes.heading(outcome))
   }
 }
+
+fn signed(change: Int) -> Text { "{if change < 0 { "−" } else { "+" }}{change.abs()}" }
