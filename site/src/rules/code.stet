@@ -42,7 +42,9 @@ type LeftOpen = nothing | backticks | tildes
 data TildeLine { size: Size, left_open: LeftOpen }
 
 pub fn Fences.new(cells: [Cell], lone: Set<Size>) -> Fences {
-  claim every at in result.strays { lone.has(at) }
+  claim every at: Size {
+    if result.strays.has(at) { lone.has(at) }
+  }
 
   var fences = Fences {}, longest_closing = 0, tilde_lines = List<TildeLine>()
 

@@ -42,6 +42,11 @@ fn is_sign_of_link(cells: [Cell], at: Size) -> Bool {
 
 fn follows_host(cells: [Cell], at: Size) -> Bool {
   var dot: Int = at - 1
-  while is_in_word(cells, dot) { dot -= 1 }
+  while is_in_word(cells, dot) {
+    invariant dot < at and every passed in dot + 1..at { is_in_word(cells, passed) }
+
+    dot -= 1
+  }
+
   cell_at(cells, dot).is_letter('.') and is_in_word(cells, dot - 1) and at - dot > 2
 }

@@ -34,6 +34,8 @@ pub fn is_in_word(cells: [Cell], at: Int) -> Bool {
 fn Cell.ends_emoji(self) -> Bool { self is :letter('\u{fe0e}' | '\u{fe0f}' | '\u{20e3}') }
 
 pub fn last_in_word(cells: [Cell]) -> Size? {
+  claim if result is some(at) { at < cells.size and is_in_word(cells, at) }
+
   for at in reverse 0..cells.size {
     if is_in_word(cells, at) { return at }
   }
@@ -87,7 +89,9 @@ fn Cell.is_indent(self) -> Bool { @is_space() and not @is_letter('\n') }
 // Where a mark or a run of backticks has a space on each side, and words before and after it in its
 // line. They're found in one pass, since a search from each of many would freeze the page.
 pub fn lone_marks(cells: [Cell]) -> Set<Size> {
-  claim every at in result { is_padded(cells, at) }
+  claim every at: Size {
+    if result.has(at) { is_padded(cells, at) }
+  }
 
   var found = Set<Size>(), pending = List<Size>(), has_words = false
   for at, cell in cells {

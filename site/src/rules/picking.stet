@@ -162,7 +162,8 @@ fn replaced_span(draft: Draft, zones: [Zone], mention: Mention) -> (Size, Size) 
   }
 
   claim if result.0 < result.1 <= draft.end {
-    is_in_word(draft.cells, result.1 - 1) or draft.cells[result.1 - 1] is :letter('@' | '(' | ')')
+    is_in_word(draft.cells[..draft.end], result.1 - 1)
+      or draft.cells[result.1 - 1] is :letter('@' | '(' | ')')
   }
 
   // Past the caret, it takes only the rest of this mention's own name.

@@ -309,12 +309,13 @@ fn may_be_outer_mark(cells: [Cell], at: Size) -> Bool {
   follows_a_pick(cells, at, at + 1) or has_three(cells, at - 1, cell_at(cells, at))
 }
 
-// A mark after a pick faces neither way, so it's sure to close only if it opens no padded
-// quotation.
+// A mark after a pick faces neither way, so it's sure to close only if it opens no quotation of
+// its own, not even a padded one.
 fn Marks.closes_a_pick(self, cells: [Cell], partners: Partners, at: Size) -> Bool {
   if not follows_a_pick(cells, at, at + 1) { return false }
   if @role(cells, at) == :opens {
-    return not (partners.loose.get(at) is some(own) and @role(cells, own) == :suffix)
+    own = partners.loose.get(at) else return true
+    return @role(cells, own) is not :suffix | :either
   }
 
   next = partners.sure.get(at) else return true

@@ -204,6 +204,12 @@ test "a padded quotation still opens after a chip" {
   expect spoken("{before}[ux] {text} [ios]") == "ux ios"
 }
 
+test "nor does one that opens with punctuation close what only looked like an earlier one" {
+  before = each(`"room 4"`, "'the keys'", "back 'til Friday")
+  text = each(`"...[web]..."—ok`, "'...[web]...'—ok", "'...[web] has the keys'", `"?" "[web]"`)
+  expect spoken("{before} [ux] {text} [ios]") == "ux ios"
+}
+
 test "every block is silent and the text after it is spoken, whatever talk of backticks comes first" {
   var text = each("", "a ``` b\n", "a (```) b\n\n", "a \"```\" b\n", "a ``` b\nc ``` d\n")
   text.add(each("```\n[priya]\n```", "```js\n[priya]\n```", "````\n[priya]\n````"))
