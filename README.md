@@ -65,9 +65,9 @@ And this is how it works.
 
 - **A scheduled message has the button until it goes out,** even one that an earlier version of the page saved. One press sends it in its own channel, with its words and chips as they were. It takes the present time and that place in the thread, and doesn't go out again. There's no Undo.
 - **Everyone on its receipt is notified there and then,** whether they were listed for the time of sending or for later, unless they're in their quiet hours at the press. Nobody joins its audience.
-- **Someone who's in their quiet hours at the press** is woken if you had agreed to wake them for this message. Otherwise they wait until those hours end, whichever choice it was scheduled with, and Stop the rest is offered. The ticket for Send now asked for everyone at once, but the first rule of quiet hours outranks it.
+- **Someone who's in their quiet hours at the press** is woken if you had agreed to wake them for this message. That yes holds at any hour, and you aren't asked again. Otherwise they wait until those hours end, whichever choice it was scheduled with, and Stop the rest is offered.
 - **The receipt says that someone was woken** only if they were in their quiet hours at the press.
-- **If it has gone out or been deleted** by the time you press, the page says so and changes nothing. Whether its time has come goes by the device's clock, as receipts do. But setting that back never gives the button to a message that you sent at once, or by Send now.
+- **If it has gone out or been deleted** by the time you press, the page says so and changes nothing. Whether its time has come goes by the device's clock, as receipts do. But setting that back never gives the button to a message that you sent at once, or by Send now, unless it's from a version of the page so early that it didn't save when a message was written.
 
 ### The rest
 
