@@ -1,6 +1,7 @@
 // Where code that begins at a position ends, if any does begin there.
 import ./message {
-  Cell, begins_line, cell_at, ends_line, has_gap_before, is_wordlike, line_end, trails_a_pick,
+  Cell, begins_line, cell_at, ends_line, has_gap_before, is_padded, is_wordlike, line_end,
+  lone_marks, trails_a_pick,
 }
 import ./silence {
   are_backticks_in_a_paragraph, is_at, is_bare_tilde_below, is_triple, is_within_line,
@@ -41,6 +42,19 @@ type LeftOpen = nothing | backticks | tildes
 // A line of tildes alone, and what the fences after it leave open.
 data TildeLine { size: Size, left_open: LeftOpen }
 
+// Most messages have none, and are spared the search for words.
+pub fn lone_backticks(cells: [Cell]) -> Set<Size> {
+  claim every at: Size {
+    if result.has(at) { is_padded(cells, at) }
+  }
+
+  for at, cell in cells {
+    if cell is :letter('`') and is_padded(cells, at) { return lone_marks(cells) }
+  }
+
+  Set()
+}
+
 pub fn Fences.new(cells: [Cell], lone: Set<Size>) -> Fences {
   claim every at: Size {
     if result.strays.has(at) { lone.has(at) }
@@ -54,8 +68,8 @@ pub fn Fences.new(cells: [Cell], lone: Set<Size>) -> Fences {
   // What the fences after `at` leave open, if `at` is in prose and if it's in a block of backticks.
   var from_prose = LeftOpen.nothing, from_code = LeftOpen.backticks
   for at in reverse 0..cells.size {
+    if cells[at] is not :letter('`' | '~' | '\n') { continue }
     if cells[at].is_letter('\n') and ends_line(cells, at + 1) { longest_near = 0 }
-    if cells[at] is not :letter('`' | '~') { continue }
     (backticks, tildes) = (backticks_at(cells, at), tildes_at(cells, at))
     if backticks >= fence_size {
       // A stray is left out of the count, unless it turns out to close a fence in its line.

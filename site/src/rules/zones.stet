@@ -1,7 +1,7 @@
 // Finds the parts of a message that are code or quotation, where a mention notifies no one.
-import ./code { Fences, fence_end, snug_span_end, span_end }
+import ./code { Fences, fence_end, lone_backticks, snug_span_end, span_end }
 import ./mention { Mention }
-import ./message { Cell, begins_line, begins_list_item, line_end, lone_marks }
+import ./message { Cell, begins_line, begins_list_item, line_end }
 import ./quotations { Closers, Marks, are_plain, farthest_end }
 import ./silence { is_between_marks, is_on_quoted_line, is_silent, may_be_a_pair, may_be_code }
 
@@ -16,7 +16,7 @@ pub fn zones_of(cells: [Cell]) -> List<Zone> {
 }
 
 pub fn code_and_quoted_lines(cells: [Cell]) -> List<Zone> {
-  lone = lone_marks(cells)
+  lone = lone_backticks(cells)
   var zones = blocks_of(cells, Fences(cells, lone))
   mark_spans(edit zones, cells, lone)
   zones
