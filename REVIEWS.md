@@ -1,5 +1,7 @@
 # Reviews
 
+Each review describes the page as it was then. Of their bugs, only the first review's second, an old message that can be sent again, is still open. README.md has today's rules, which also settle the first two questions about Send now.
+
 ## 8 January 2027, at 0ea154b
 
 I drove the built page in Chromium. Times are UTC, which was also the device's clock.

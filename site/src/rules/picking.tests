@@ -142,6 +142,11 @@ test "a mark after a pick still opens a quotation if it has a closing mark of it
     == [(:person(:priya), zone), (:group(:oncall), :quote), (:group(:web), :plain)]
 }
 
+test "so it does if a word comes straight after it, or a later closing mark is left over" {
+  rest = each(`and [ios] "this"`, `... [ios] this" now`)
+  expect heard(written("\"ask [web] \"{rest}")) == [(:group(:web), :quote), (:group(:ios), :quote)]
+}
+
 test "each offer's prospect is what picking it gives" (before: Pieces, after: Pieces) {
   (typed, rest) =
     each(("@", ""), ("@al", "ex kim"), ("@alex kim (", ""), ("@web", ""), ("@sam.", ""))
