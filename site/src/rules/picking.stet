@@ -14,6 +14,11 @@ data Placed { mention: Mention, zone: Zone }
 fn placed_in(cells: [Cell]) -> List<Placed> { chips_in(with_chips(cells, typed_names(cells))) }
 
 fn chips_in(message: [Cell]) -> List<Placed> {
+  claim result.size == message.count(cell => cell is :chip(_))
+  claim every at in 0..message.size {
+    if message[at] is :chip(mention) { result.has(Placed { mention, zone: zones_of(message)[at] }) }
+  }
+
   var placed = List<Placed>()
   for at, zone in zones_of(message) {
     if message[at] is :chip(mention) { placed.push(Placed { mention, zone }) }
