@@ -111,3 +111,8 @@ test "the longest counts fit a phone" {
   expect tab.texts(css(".effect"))[0] == "+1 then (1 woken), −1 later"
   expect not tab.overflows_horizontally(css("html, main, aside, .effect"))
 }
+
+test "a note says when a group would leave both counts as they are" {
+  tab = write("@Priya Nair @Tomás Rocha @Jonas Weber @Mei Tanaka!", "Notify later")
+  expect notes(tab)[0].ends_with("it would notify 3 people now and 1 later, the same as before.")
+}

@@ -172,3 +172,10 @@ test "a long message scrolls to the line that's being typed" {
   expect field.height > window.height
   expect field.y + field.height - (window.y + window.height) < 14.0
 }
+
+test "the offer of a group whose people are all mentioned already adds nobody" {
+  tab = open_empty()
+  keys(tab, "@engineering @paym")
+  expect tab.texts(css(".offer strong"))[0] == "payments"
+  expect tab.texts(css(".effect"))[0] == "+0 notified"
+}

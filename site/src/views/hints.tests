@@ -122,3 +122,28 @@ test "many warnings leave the suggestion and Send on the screen" {
   expect tab.bounding_box(css(".smaller")).y > 0.0
   expect tab.bounding_box(css(".composer .primary")).y < 760.0
 }
+
+test "a group that notifies as many as a list of names says so, and Ctrl+Z and Ctrl+Y swap them" {
+  tab = open_empty()
+  tab.type("Message", "@Priya Nair, @Tomás Rocha, and @Jonas Weber please look")
+  expect tab.texts(css(".smaller p"))[0]
+    .ends_with("In place of their names, it would notify 3 people, as now.")
+  tab.click("Use @payments")
+  expect message(tab) == "_@payments_ please look"
+  tab.press("ctrl+z")
+  expect message(tab) == "_@Priya_Nair_, _@Tomás_Rocha_, and _@Jonas_Weber_ please look"
+  tab.press("ctrl+y")
+  expect message(tab) == "_@payments_ please look"
+}
+
+test "a warning offers the owner of a first name, and says when nobody has the name" {
+  tab = open_empty()
+  tab.type("Message", "@priya and @zzzz please look")
+  expect headline(tab) == "Nobody will be notified"
+  expect tab.texts(css(".loose p")) == [
+    "@priya is only text, so it notifies no one. Did you mean to mention them?",
+    "@zzzz is only text, so it notifies no one. Nobody in the directory has that name.",
+  ]
+  expect tab.texts(css(".loose:first-child button")) == ["@Priya Nair"]
+  expect tab.count(css(".loose button")) == 1
+}

@@ -113,3 +113,20 @@ test "someone whose time came unseen stays notified when their adding is undone"
   undo(tab)
   expect receipts(tab) == ["Notified 2 people: Priya Nair, Marcus Bell"]
 }
+
+test "a message that's brought back after Start over loses someone whose adding was erased" {
+  tab = send_to_marcus()
+  undo(tab)
+  tab.type("Message", "@Marcus Bell!")
+  tab.click("Add Marcus Bell to the channel")
+  tab.click("Notify later")
+  tab.click("Send and notify 0 now, 1 later")
+  expect receipts(tab).last() == "1 person waiting: Marcus Bell until 11:00"
+  tab.click(css("article:last-of-type [aria-label='Delete message']"))
+  tab.click("Start over")
+  tab.click("Erase")
+  undo(tab)
+  tab.click(role(:tab, "incidents"))
+  expect tab.texts(css(".sent .mention")) == ["@Marcus Bell"]
+    and receipts(tab) == ["Notified nobody"]
+}
