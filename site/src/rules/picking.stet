@@ -4,7 +4,7 @@ import ./completion { fit_of, query_in }
 import ./draft { Draft, Spacing }
 import ./mention { Mention }
 import ./message { Cell, cell_at, has_gap_before, is_in_word, last_in_word }
-import ./quotations { is_quotation_mark }
+import ./marks { is_quotation_mark }
 import ./typed_names { name_at, typed_names, with_chips, with_name_as, zones_with_chips }
 import ./zones { Mentions, Zone, zones_of }
 

@@ -2,7 +2,7 @@ import ./completion { offers_for }
 import ./field_text { text_of }
 import ./helpers { mention_of, written }
 import ./mention { all_mentions }
-import ./quotations { Marks }
+import ./marks { Marks }
 import ./zones { mentions_in }
 
 // Picks with the caret at the |, and puts a | where the caret is left.

@@ -1,7 +1,7 @@
 // Messages that are put together from phrases, so that it's known which chips the writer means.
 import ../directory/people { Person }
 import ./helpers { written }
-import ./quotations { Marks }
+import ./marks { Marks }
 import ./zones { mentions_in }
 
 // Plain prose, with marks that only look like quotation marks. A # stands for a chip.

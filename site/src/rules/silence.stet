@@ -1,7 +1,8 @@
 // What must be silent and what may be, in terms of a message's own letters. These definitions are
 // kept apart from the code that finds quotations, so that a slip there can't change them.
+import ./marks { Marks }
 import ./message { Cell, cell_at }
-import ./quotations { Marks }
+import ./partners { are_a_pair }
 import ./zones { Zone, code_and_quoted_lines, zones_of }
 
 pub spec fn is_silent(zones: [Zone], start: Int, end: Int) -> Bool {
@@ -145,7 +146,9 @@ pub proof fn words_in_any_marks_are_silent(cells: [Cell], marks: Marks, open: Si
 
 proof fn paired_marks_are_silent(cells: [Cell], marks: Marks, open: Size, close: Size) {
   require zones_of(cells) returns _ and open < close < cells.size
-  require is_in_prose(cells, open) and is_in_prose(cells, close) and marks.pairs(cells, open, close)
+  require is_in_prose(cells, open)
+    and is_in_prose(cells, close)
+    and are_a_pair(marks, cells, open, close)
   claim is_silent(zones_of(cells), open, close)
 }
 

@@ -1,8 +1,10 @@
 // Finds the parts of a message that are code or quotation, where a mention notifies no one.
 import ./code { Fences, fence_end, lone_backticks, snug_span_end, span_end }
+import ./marks { Marks }
 import ./mention { Mention }
 import ./message { Cell, begins_line, begins_list_item, line_end }
-import ./quotations { Closers, Marks, are_plain, farthest_end }
+import ./partners { are_a_pair }
+import ./quotations { Closers, are_plain, farthest_end }
 import ./silence { is_between_marks, is_on_quoted_line, is_silent, may_be_a_pair, may_be_code }
 
 pub type Zone = plain | code | quote
@@ -117,7 +119,7 @@ fn with_quotations(zones: [Zone], cells: [Cell]) -> List<Zone> {
   claim every marks: Marks {
     every close in 0..cells.size {
       every open in 0..close {
-        if are_plain(zones, open, close) and marks.pairs(cells, open, close) {
+        if are_plain(zones, open, close) and are_a_pair(marks, cells, open, close) {
           is_silent(result, open, close)
         }
       }
@@ -132,7 +134,7 @@ fn with_quotations(zones: [Zone], cells: [Cell]) -> List<Zone> {
     invariant every marks: Marks {
       every close in 0..cells.size {
         every open in 0..at {
-          if are_plain(zones, open, close) and marks.pairs(cells, open, close) {
+          if are_plain(zones, open, close) and are_a_pair(marks, cells, open, close) {
             close < end and is_silent(marked, open, min(at, close))
           }
         }

@@ -1,10 +1,5 @@
 import ./helpers { written }
-
-test "no mark in the table is passed over" {
-  for marks in Marks.all {
-    expect (marks.opening + marks.closing).all(mark => is_quotation_mark(:letter(mark)))
-  }
-}
+import ./marks { is_quotation_mark }
 
 // Searches forward from one mark, which is slow if it's done for each.
 fn modeled_partner(cells: [Cell], start: Size, counts_suffixes: Bool) -> Size? {
@@ -39,7 +34,7 @@ test "each mark gets the partner that a search from it would find" (
 ) {
   cells = written(pieces.map(piece => piece.spelling).join(""))
   places = List.filled_by(cells.size, at => Size(at)).filter(at => is_quotation_mark(cells[at]))
-  found = Marks.double.partners(cells, places, counts_suffixes)
+  found = partners_of(:double, cells, places, counts_suffixes)
   for at in places {
     expect found.get(at) == modeled_partner(cells, at, counts_suffixes)
   }
