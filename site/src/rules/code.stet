@@ -1,7 +1,8 @@
 // Where code that begins at a position ends, if any does begin there.
+import ./after_pick { backticks_hug_pick }
 import ./message {
   Cell, begins_line, cell_at, ends_line, has_gap_before, is_padded, is_wordlike, line_end,
-  lone_marks, trails_a_pick,
+  lone_marks,
 }
 import ./silence {
   are_backticks_in_a_paragraph, is_at, is_bare_tilde_below, is_triple, is_within_line,
@@ -199,7 +200,7 @@ fn hug_end(cells: [Cell], start: Size) -> Size? {
   inside = start + opening
   close = inside + try cells[inside..].find_where(cell => cell is :letter('`' | '\n'))
   if cells[inside].is_space() { return none }
-  is_picked = is_wordlike(cells, inside) and trails_a_pick(cells, close, close + opening)
+  is_picked = is_wordlike(cells, inside) and backticks_hug_pick(cells, close, close + opening)
   if has_gap_before(cells, close) and not is_picked { return none }
   if backticks_at(cells, close) == opening { close + opening } else { none }
 }

@@ -1,8 +1,7 @@
 // The kinds of quotation mark, and what one looks like from the letters beside it.
+import ./after_pick { hugs_pick }
 import ./field_text { text_of }
-import ./message {
-  Cell, cell_at, follows_a_pick, has_gap_before, is_in_word, is_wordlike, trails_a_pick,
-}
+import ./message { Cell, cell_at, has_gap_before, is_in_word, is_wordlike }
 
 // The lenient kinds let a straight mark pair with a curly one, since pasting and autocorrect mix
 // them, and forgive a missing closing mark. The others need their own partner.
@@ -45,7 +44,7 @@ pub fn Marks.role(self, cells: [Cell], at: Size) -> Role {
   (can_open, can_close) = (@can_open(cells, at), @can_close(cells, at))
   if can_open and self == :single and is_prefix(cells, at) { return :prefix }
   if can_close and is_suffix(cells, at) { return :suffix }
-  (before, after) = (side_before(cells, at), side_after(cells, at))
+  (before, after) = (@side_before(cells, at), side_after(cells, at))
   if can_open and can_close {
     return if before == after {
       :either
@@ -57,10 +56,6 @@ pub fn Marks.role(self, cells: [Cell], at: Size) -> Role {
   }
 
   // These open a quotation in one language and close it in another.
-  if cells[at] is :letter('“' | '‘') and trails_a_pick(cells, at, at + 1) {
-    return if can_close { :closes } else { :text }
-  }
-
   is_two_way = cells[at] is :letter('“' | '‘' | '«' | '»' | '‹' | '›')
   if can_open and not (is_two_way and before != :gap and after == :gap) { return :opens }
   if can_close and not (is_two_way and before == :gap and after == :word) { return :closes }
@@ -72,9 +67,9 @@ pub fn Marks.can_open(self, cells: [Cell], at: Size) -> Bool {
   if not @opening.has(mark) or is_in_lone_triple(cells, at) { return false }
   is_before_chip = cell_at(cells, at + 1) is :chip(_)
   match mark {
-    '\'' => side_before(cells, at) != :word or is_before_chip
+    '\'' => @side_before(cells, at) != :word or is_before_chip
     '"' => not cell_at(cells, at - 1).is_digit() or is_before_chip
-    '”' | '»' | '›' => side_before(cells, at) == :gap and side_after(cells, at) != :gap
+    '”' | '»' | '›' => @side_before(cells, at) == :gap and side_after(cells, at) != :gap
     else => true
   }
 }
@@ -84,7 +79,7 @@ pub fn Marks.can_close(self, cells: [Cell], at: Size) -> Bool {
   if not @closing.has(mark) or is_in_lone_triple(cells, at) { return false }
   match mark {
     '\'' | '’' => not takes_apostrophe(cells, at + 1)
-    '«' | '‹' => side_before(cells, at) != :gap or follows_a_pick(cells, at, at + 1)
+    '«' | '‹' => @side_before(cells, at) != :gap
     else => true
   }
 }
@@ -92,8 +87,11 @@ pub fn Marks.can_close(self, cells: [Cell], at: Size) -> Bool {
 // What's beside a mark. A straight mark faces the side that comes later in this list.
 pub type Side = gap | punctuation | word
 
-fn side_before(cells: [Cell], at: Size) -> Side {
-  if has_gap_before(cells, at) { return :gap }
+fn Marks.side_before(self, cells: [Cell], at: Size) -> Side {
+  if has_gap_before(cells, at) {
+    return if hugs_pick(self, cells, at) { :word } else { :gap }
+  }
+
   if is_wordlike(cells, at - 1) { :word } else { :punctuation }
 }
 
@@ -116,7 +114,8 @@ fn is_prefix(cells: [Cell], at: Size) -> Bool {
   var end = at + 1
   while is_in_word(cells, end) { end += 1 }
   word = text_of(cells[at + 1..end]).lower_ascii()
-  if word == "s" or (side_before(cells, at) == :punctuation and endings.has(word)) { return true }
+  follows_punctuation = Marks.single.side_before(cells, at) == :punctuation
+  if word == "s" or (follows_punctuation and endings.has(word)) { return true }
   year = word.strip_suffix("s") else word
   clipped_words.has(word) or (year.size == 2 and year.parse_digits(10) is not none)
 }

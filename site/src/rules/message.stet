@@ -120,20 +120,3 @@ pub fn has_gap_before(cells: [Cell], at: Size) -> Bool {
   previous = cell_at(cells, at - 1)
   previous.is_space() or previous is :letter('(' | '[' | ':')
 }
-
-// A pick leaves a space after its chip, so a closing mark that comes next can't hug it. This says
-// whether the mark from `start` up to `end` stands there, and leads into no word or name.
-pub fn follows_a_pick(cells: [Cell], start: Size, end: Int) -> Bool {
-  cell_at(cells, start - 2) is :chip(_)
-    and cell_at(cells, start - 1).is_letter(' ')
-    and not is_wordlike(cells, end)
-    and not cell_at(cells, end).is_letter('@')
-}
-
-// Such a mark leads into nothing at all if a space or a pause comes next.
-pub fn trails_a_pick(cells: [Cell], start: Size, end: Int) -> Bool {
-  next = cell_at(cells, end)
-  is_pause =
-    next is :letter(',' | '.' | ';' | ':' | '!' | '?' | ')') and cell_at(cells, end + 1).is_space()
-  follows_a_pick(cells, start, end) and (next.is_space() or is_pause)
-}

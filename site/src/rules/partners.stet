@@ -1,6 +1,7 @@
 // Pairs each quotation mark with the one that would close it. Each kind is paired by itself.
+import ./after_pick { closes_after_pick }
 import ./marks { Marks }
-import ./message { Cell, follows_a_pick, is_padded }
+import ./message { Cell, is_padded }
 import ./quotations { may_be_outer_mark }
 
 // For one kind of mark, by position.
@@ -104,12 +105,8 @@ fn partners_of(
     }
 
     match marks.role(cells, at) {
-      // After a pick, as in `@web "...`, it opens only if it has a closing mark of its own.
-      :opens
-        if follows_a_pick(cells, at, at + 1)
-          and marks.can_close(cells, at)
-          and not (waiting.last() is some(own)
-            and marks.role(cells, own.at) is :closes | :suffix) => waiting.push(Waiting { at })
+      :opens if closes_after_pick(marks, cells, at, waiting.last()?.at) =>
+        waiting.push(Waiting { at })
       :opens => if waiting.pop() is some(inner) and waiting.pop() is some(outer) {
         waiting.push(Waiting { ..outer, depth: max(outer.depth, inner.depth + 1) })
       }

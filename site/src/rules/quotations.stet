@@ -1,6 +1,7 @@
 // Where a quotation that begins at a position ends, if one does begin there.
+import ./after_pick { may_close_after_pick, surely_closes_after_pick }
 import ./marks { Marks, has_three, is_in_triple, is_quotation_mark, side_after }
-import ./message { Cell, cell_at, follows_a_pick, is_in_word, is_padded, lone_marks }
+import ./message { Cell, cell_at, is_in_word, is_padded, lone_marks }
 import ./partners { Partners, are_a_pair, are_in_order }
 import ./silence { may_be_a_pair }
 import ./zones { Zone }
@@ -193,7 +194,7 @@ fn quotation_end(
   sure = partners.sure.get(start)
   if sure is some(at) and marks.role(cells, at) == :closes { return at + 1 }
   if is_nested { return none }
-  if sure is some(at) and closes_a_pick(marks, cells, partners, at) { return at + 1 }
+  if sure is some(at) and surely_closes_after_pick(marks, cells, partners, at) { return at + 1 }
   if role == :prefix { return none }
 
   // The mark in `items`' faces backward, and is too unlikely a start to pair with a suffix.
@@ -209,20 +210,7 @@ fn quotation_end(
 // Inside a quotation, this may be one of its own marks: the closing one in “ask @web ”..., or the
 // middle one of three.
 pub fn may_be_outer_mark(cells: [Cell], at: Size) -> Bool {
-  follows_a_pick(cells, at, at + 1) or has_three(cells, at - 1, cell_at(cells, at))
-}
-
-// A mark after a pick faces neither way, so it's sure to close only if it opens no quotation of
-// its own, not even a padded one.
-fn closes_a_pick(marks: Marks, cells: [Cell], partners: Partners, at: Size) -> Bool {
-  if not follows_a_pick(cells, at, at + 1) { return false }
-  if marks.role(cells, at) == :opens {
-    own = partners.loose.get(at) else return true
-    return marks.role(cells, own) is not :suffix | :either
-  }
-
-  next = partners.sure.get(at) else return true
-  marks.role(cells, next) == :either and side_after(cells, next) != :gap
+  may_close_after_pick(cells, at) or has_three(cells, at - 1, cell_at(cells, at))
 }
 
 pub spec fn are_plain(zones: [Zone], open: Size, close: Size) -> Bool {
