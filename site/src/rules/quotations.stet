@@ -184,27 +184,55 @@ fn quotation_end(
   claim if result is some(end) { may_be_a_pair(cells, start, end - 1) }
 
   if not marks.can_open(cells, start) or closers.strays.has((marks, start)) { return none }
-  role = marks.role(cells, start)
-  if is_nested and (role is not :opens | :either | :prefix or may_be_outer_mark(cells, start)) {
-    return none
+  partners = closers.of(marks)
+  close = if is_nested {
+    inner_close(marks, cells, partners, start)
+  } else {
+    sure_close(marks, cells, partners, start) else likely_close(marks, cells, closers, start)
   }
 
-  // A suffix closes a quotation only if no surer mark is left to do it.
+  (try close) + 1
+}
+
+// An inner quotation can carry the silence past the outer one's end, so both its marks have to look
+// the part.
+fn inner_close(marks: Marks, cells: [Cell], partners: Partners, start: Size) -> Size? {
+  looks_open =
+    marks.role(cells, start) is :opens | :either | :prefix and not may_be_outer_mark(cells, start)
+  if looks_open and partners.sure.get(start) is some(at) and marks.role(cells, at) == :closes {
+    at
+  } else {
+    none
+  }
+}
+
+// A partner that could hardly be anything but a closing mark.
+fn sure_close(marks: Marks, cells: [Cell], partners: Partners, start: Size) -> Size? {
+  at = try partners.sure.get(start)
+  is_sure = marks.role(cells, at) == :closes or surely_closes_after_pick(marks, cells, partners, at)
+  if is_sure { at } else { none }
+}
+
+// With no such mark left, a suffix or a mark that faces neither way may do.
+fn likely_close(marks: Marks, cells: [Cell], closers: Closers, start: Size) -> Size? {
   partners = closers.of(marks)
-  sure = partners.sure.get(start)
-  if sure is some(at) and marks.role(cells, at) == :closes { return at + 1 }
-  if is_nested { return none }
-  if sure is some(at) and surely_closes_after_pick(marks, cells, partners, at) { return at + 1 }
-  if role == :prefix { return none }
+  match (marks, marks.role(cells, start)) {
+    // The mark in 'til is too unlikely a start to pair with any doubtful one.
+    (_, :prefix) => none
+    // The mark in `items`' faces backward, and is too unlikely a start to pair with a suffix.
+    (:single, :closes) => partners.sure.get(start)
+    // This kind can't see straight marks. In `“a" has a 24” screen` it would pass the " that closes
+    // the quotation, and pair with the inches. So it gives way to :double, which sees both.
+    (:curly, _) if closers.of(:double).sure.has(start) => none
+    else => partners.loose.get(start)
+      else partners.sure.get(start)
+      else last_close(marks, partners, start)
+  }
+}
 
-  // The mark in `items`' faces backward, and is too unlikely a start to pair with a suffix.
-  if marks == :single and role == :closes { return (try sure) + 1 }
-  if marks == :curly and closers.of(:double).sure.has(start) { return none }
-  if (partners.loose.get(start) else sure) is some(at) { return at + 1 }
-  if not marks.is_lenient { return none }
-
-  // If there are too few closing marks for all the quotations, the last one closes the rest.
-  if partners.last is some(at) and at > start { at + 1 } else { none }
+// If there are too few closing marks for all the quotations, the last one closes the rest.
+fn last_close(marks: Marks, partners: Partners, start: Size) -> Size? {
+  if marks.is_lenient and partners.last is some(at) and at > start { at } else { none }
 }
 
 // Inside a quotation, this may be one of its own marks: the closing one in “ask @web ”..., or the
