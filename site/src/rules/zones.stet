@@ -1,5 +1,6 @@
 // Finds the parts of a message that are code or quotation, where a mention notifies no one.
-import ./code { Fences, fence_end, lone_backticks, snug_span_end, span_end }
+import ./code { lone_backticks, snug_span_end, span_end }
+import ./fences { Fences, fence_end }
 import ./marks { Marks }
 import ./mention { Mention }
 import ./message { Cell, begins_line, begins_list_item, line_end }
