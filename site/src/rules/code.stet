@@ -1,7 +1,7 @@
 // Where a span of code ends, if one begins at a position. Blocks of code are in fences.stet.
 import ./after_pick { backticks_hug_pick }
 import ./fences { fence_size }
-import ./message { Cell, cell_at, ends_line, has_gap_before, is_padded, is_wordlike, lone_marks }
+import ./message { Cell, cell_at, ends_line, has_gap_before, is_wordlike }
 import ./silence { are_backticks_in_a_paragraph, is_at }
 
 // How many of the mark are in the run that begins here. It's 0 in the middle of a run.
@@ -16,19 +16,6 @@ pub fn run_at(cells: [Cell], at: Size, mark: Char) -> Size {
 }
 
 pub fn backticks_at(cells: [Cell], at: Size) -> Size { run_at(cells, at, '`') }
-
-// Most messages have none, and are spared the search for words.
-pub fn lone_backticks(cells: [Cell]) -> Set<Size> {
-  claim every at: Size {
-    if result.has(at) { is_padded(cells, at) }
-  }
-
-  for at, cell in cells {
-    if cell is :letter('`') and is_padded(cells, at) { return lone_marks(cells) }
-  }
-
-  Set()
-}
 
 // Backticks that hug some words on one line are a pair, whatever stray ones come before them.
 pub fn snug_span_end(cells: [Cell], start: Size) -> Size? {

@@ -1,7 +1,8 @@
 // Where a block of code ends, if a fence opens one at a position.
 import ./code { backticks_at, run_at }
-import ./message { Cell, begins_line, ends_line, has_gap_before, is_padded, line_end }
+import ./message { Cell, begins_line, ends_line, has_gap_before, line_end }
 import ./silence { is_at, is_bare_tilde_below, is_triple, is_within_line }
+import ./strays { stray_fences }
 
 pub const fence_size = 3
 
@@ -83,46 +84,6 @@ fn likely_openings_among(cells: [Cell], fences: [Fence], strays: Set<Size>) -> S
   }
 
   openings
-}
-
-// A lone fence is stray if no later one could close it, or if those that could all pair up without
-// it and the next doesn't surely close it.
-fn stray_fences(cells: [Cell], fences: [Fence], lone: Set<Size>) -> Set<Size> {
-  claim every at: Size {
-    if result.has(at) { lone.has(at) }
-  }
-
-  var strays = Set<Size>()
-  if lone.is_empty() { return strays }
-  var later = Tally(), next: Fence? = none
-
-  // A later fence could close this one from the start or end of any line, or from this paragraph.
-  var longest_at_edge = 0, longest_near = 0
-  for fence in reverse fences {
-    if fence.mark == :backticks {
-      if next?.paragraph != fence.paragraph { longest_near = 0 }
-      is_closed = fence.size <= max(longest_at_edge, longest_near)
-        and (later.needs_opening()
-          or (next is some(closing) and surely_closes(cells, lone, fence, closing)))
-      if lone.has(fence.at) and not is_closed { _ = strays.add(fence.at) }
-
-      (next, longest_near) = (fence, max(longest_near, fence.size))
-      if begins_line(cells, fence.at) or ends_line(cells, fence.at + fence.size) {
-        longest_at_edge = max(longest_at_edge, fence.size)
-      }
-    }
-
-    later.add(cells, fence, strays.has(fence.at))
-  }
-
-  strays
-}
-
-// Whether the next fence of backticks closes this one, however the rest pair up.
-fn surely_closes(cells: [Cell], lone: Set<Size>, fence: Fence, next: Fence) -> Bool {
-  if next.size < fence.size { return false }
-  if has_gap_before(cells, next.at) { return next.follows_fence_in_line and lone.has(next.at) }
-  next.follows_fence_in_line or ends_line(cells, next.at + next.size)
 }
 
 // Counts fences from the end of a message. It knows what those so far would leave open, if the text

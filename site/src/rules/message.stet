@@ -84,36 +84,7 @@ pub fn ends_line(cells: [Cell], at: Size) -> Bool {
   cells[at + distance].is_letter('\n')
 }
 
-fn Cell.is_indent(self) -> Bool { @is_space() and not @is_letter('\n') }
-
-// Where a mark or a run of backticks has a space on each side, and words before and after it in its
-// line. They're found in one pass, since a search from each of many would freeze the page.
-pub fn lone_marks(cells: [Cell]) -> Set<Size> {
-  claim every at: Size {
-    if result.has(at) { is_padded(cells, at) }
-  }
-
-  var found = Set<Size>(), pending = List<Size>(), has_words = false
-  for at, cell in cells {
-    if cell.is_letter('\n') {
-      (pending, has_words) = ([], false)
-    } else if is_wordlike(cells, at) {
-      while pending.pop() is some(mark) { _ = found.add(mark) }
-      has_words = true
-    } else if has_words and is_padded(cells, at) {
-      pending.push(at)
-    }
-  }
-
-  found
-}
-
-pub fn is_padded(cells: [Cell], at: Size) -> Bool {
-  if not cell_at(cells, at - 1).is_indent() { return false }
-  var end: Int = at + 1
-  while cell_at(cells, at).is_letter('`') and cell_at(cells, end).is_letter('`') { end += 1 }
-  cell_at(cells, end).is_indent()
-}
+pub fn Cell.is_indent(self) -> Bool { @is_space() and not @is_letter('\n') }
 
 // Whether what comes before a mark leaves it free to open something.
 pub fn has_gap_before(cells: [Cell], at: Size) -> Bool {

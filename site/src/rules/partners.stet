@@ -1,8 +1,9 @@
 // Pairs each quotation mark with the one that would close it. Each kind is paired by itself.
 import ./after_pick { closes_after_pick }
 import ./marks { Marks }
-import ./message { Cell, is_padded }
+import ./message { Cell }
 import ./quotations { may_be_outer_mark }
+import ./strays { is_padded }
 
 // For one kind of mark, by position.
 pub data Partners {

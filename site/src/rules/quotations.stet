@@ -1,9 +1,10 @@
 // Where a quotation that begins at a position ends, if one does begin there.
 import ./after_pick { may_close_after_pick, surely_closes_after_pick }
-import ./marks { Marks, has_three, is_in_triple, is_quotation_mark, side_after }
-import ./message { Cell, cell_at, is_in_word, is_padded, lone_marks }
+import ./marks { Marks, has_three, is_quotation_mark }
+import ./message { Cell, cell_at, is_in_word }
 import ./partners { Partners, are_a_pair, are_in_order }
 import ./silence { may_be_a_pair }
+import ./strays { is_padded, stray_marks }
 import ./zones { Zone }
 
 // A message's closing marks. They're found once, since a search from each of many unclosed marks
@@ -52,43 +53,7 @@ pub fn Closers.new(cells: [Cell], zones: [Zone]) -> Closers {
     }
   }
 
-  Closers { kinds, last_triples, strays: strays_among(cells, places, kinds) }
-}
-
-// A lone mark is stray if each later one that could close it belongs to a quotation that opens
-// after it.
-fn strays_among(cells: [Cell], places: [Size], kinds: [Partners]) -> Set<(Marks, Size)> {
-  claim every stray in result { is_padded(cells, stray.1) }
-
-  var strays = Set<(Marks, Size)>()
-  if not places.any(at => is_padded(cells, at)) { return strays }
-  lone = lone_marks(cells)
-  for marks in Marks.all {
-    if not places.any(at => lone.has(at) and marks.can_open(cells, at)) { continue }
-    var spare = List<Size>()
-    for at in reverse places {
-      if lone.has(at) and spare.is_empty() { _ = strays.add((marks, at)) }
-      if marks.can_close(cells, at) and not is_in_triple(cells, at) { spare.push(at) }
-      for other in Marks.all {
-        close = plain_partner(other, cells, kinds[Int(other)], at) else continue
-        shares_a_mark = marks.can_close(cells, at) or marks.can_close(cells, close)
-        if other != marks and (not shares_a_mark or side_after(cells, at) == :gap) { continue }
-        while spare.last() is some(next) and next <= close { _ = spare.pop() }
-      }
-    }
-  }
-
-  strays
-}
-
-// The closing mark of a quotation that plainly opens here.
-fn plain_partner(marks: Marks, cells: [Cell], partners: Partners, at: Size) -> Size? {
-  if not marks.can_open(cells, at) { return none }
-  role = marks.role(cells, at)
-  if role != :opens and not (role == :either and side_after(cells, at) == :word) { return none }
-  sure = partners.sure.get(at)
-  if sure is some(close) and marks.role(cells, close) == :closes { return close }
-  partners.loose.get(at) else sure
+  Closers { kinds, last_triples, strays: stray_marks(cells, places, kinds) }
 }
 
 // They're all closing marks, and no pair in the prose is missed.

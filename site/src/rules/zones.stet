@@ -1,5 +1,5 @@
 // Finds the parts of a message that are code or quotation, where a mention notifies no one.
-import ./code { lone_backticks, snug_span_end, span_end }
+import ./code { snug_span_end, span_end }
 import ./fences { Fences, fence_end }
 import ./marks { Marks }
 import ./mention { Mention }
@@ -7,6 +7,7 @@ import ./message { Cell, begins_line, begins_list_item, line_end }
 import ./partners { are_a_pair }
 import ./quotations { Closers, are_plain, farthest_end }
 import ./silence { is_between_marks, is_on_quoted_line, is_silent, may_be_a_pair, may_be_code }
+import ./strays { lone_backticks }
 
 pub type Zone = plain | code | quote
 
