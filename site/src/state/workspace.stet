@@ -6,9 +6,11 @@ import ../directory/channels { Channel }
 import ../directory/examples { Example }
 import ../directory/people { Person }
 import ../rules/audience { Audience, Choice, Setting }
+import ../rules/contacts { recent_contacts }
 import ../rules/draft { Draft }
-import ../rules/history { History, Newcomer, Post }
+import ../rules/history { History, Newcomer }
 import ../rules/message { Cell, is_blank }
+import ../rules/post { Post }
 import ../rules/quiet_hours { clock_text }
 import ../rules/waiting { waits_for }
 import ./clock
@@ -23,7 +25,7 @@ pub live posts = @saved.value.posts
   .filter(post => post.channel == @channel)
   .sorted_by(post => (post.at, post.written()))
 
-pub live recent = @saved.value.recent_contacts()
+pub live recent = recent_contacts(@saved.value.posts)
 pub live roster = @saved.value.roster(@channel)
 
 pub live setting = Setting {

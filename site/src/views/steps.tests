@@ -3,7 +3,7 @@ import json
 import test_tabs { BrowserTab, css, open_blank_tab, open_tab, role, wait }
 import time
 import ../rules/audience { Outcome }
-import ../rules/history { Post }
+import ../rules/post { Post }
 import ../state/clock { WallClock }
 
 // The date can move on while the page's timers stand still, as when a laptop sleeps.

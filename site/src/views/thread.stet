@@ -4,7 +4,7 @@ import icons { Icon }
 import locale
 import ../directory/chatter { chatter }
 import ../directory/people { Person, writer }
-import ../rules/history { Post }
+import ../rules/post { Post }
 import ../state/clock
 import ../state/workspace
 import ./message_text { MessageText }

@@ -2,6 +2,7 @@ import json
 import test_tabs { BrowserTab, css, open_tab, role, wait }
 import ../rules/helpers { written }
 import ../rules/history { History }
+import ../rules/post { Post }
 import ../rules/waiting { Wait }
 import ./steps { keys, listed, open_empty, receipts, saved_history }
 

@@ -1,7 +1,7 @@
 // Names that are typed or pasted, and never picked from the offers.
 import test_tabs { BrowserTab, css, role }
 import ../rules/field_text { cells_of, chip_text }
-import ../rules/history { Post }
+import ../rules/post { Post }
 import ../rules/mention { Mention }
 import ../rules/zones { zones_of }
 import ./steps { headline, keys, listed, message, open_empty, saved_history }
