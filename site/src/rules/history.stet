@@ -15,8 +15,7 @@ part history/members, history/sending, history/stopping
 pub type History {
   pub readonly posts: List<Post> = [],
   newcomers: List<Newcomer> = [],
-  // Each adding that was undone, for messages that were deleted then.
-  departures: List<Newcomer> = [],
+  departures: List<Newcomer> = [],  // Each adding that was undone. `Bookmark` says why.
 }
 
 pub History is Json

@@ -29,9 +29,7 @@ pub fn History.add(edit self, newcomer: Newcomer) {
 
 pub fn History.remove(edit self, newcomer: Newcomer, now: Moment) {
   claim @receipts_hold(now) and @posts.size == old @posts.size
-  claim every i in 0..@posts.size {
-    @is_trimmed(@posts[i], (old @posts)[i], now, @departures.size)
-  }
+  claim every i in 0..@posts.size { @is_trimmed(@posts[i], (old @posts)[i], now, @bookmark()) }
 
   claim @departures == old @departures + [newcomer]
   claim every other: Newcomer {
@@ -43,35 +41,47 @@ pub fn History.remove(edit self, newcomer: Newcomer, now: Moment) {
   @trim_receipts(now)
 }
 
-// Whether they're a member, and have been all along since there had been that many departures.
-pub spec fn History.has_stayed(self, channel: Channel, person: Person, since: Size) -> Bool {
-  @has_member(channel, person)
-    and every i in since..@departures.size { @departures[i] != Newcomer { channel, person } }
+// Undoing someone's adding takes them out of every receipt for good, even if they're added again.
+// But a deleted message isn't in the history just then, since its Undo is holding it. So each
+// undone adding is put at the end of `departures`, and a deleted message keeps a bookmark, which is
+// how long that list was. When it comes back, it loses whoever is listed after its bookmark.
+pub type Bookmark { departures_before: Size }
+
+// Nobody is listed after this one yet, so it trims a receipt of today's outsiders alone.
+fn History.bookmark(self) -> Bookmark {
+  claim result.departures_before == @departures.size
+
+  Bookmark { departures_before: @departures.size }
 }
 
-fn History.stayers(self, channel: Channel, since: Size) -> List<Person> {
-  claim every person: Person { result.has(person) == @has_stayed(channel, person, since) }
+// Whether they're a member, and have been all along since the bookmark.
+pub spec fn History.has_stayed(self, channel: Channel, person: Person, bookmark: Bookmark) -> Bool {
+  @has_member(channel, person) and every i in bookmark.departures_before..@departures.size {
+    @departures[i] != Newcomer { channel, person }
+  }
+}
+
+fn History.stayers(self, channel: Channel, bookmark: Bookmark) -> List<Person> {
+  claim every person: Person { result.has(person) == @has_stayed(channel, person, bookmark) }
 
   // Start over may have erased some departures.
-  left = @departures[min(since, @departures.size)..]
+  left = @departures[min(bookmark.departures_before, @departures.size)..]
   @roster(channel).members.filter(person => not left.has(Newcomer { channel, person }))
 }
 
 pub fn History.trim_receipts(edit self, now: Moment) {
   claim @receipts_hold(now) and @posts.size == old @posts.size
-  claim every i in 0..@posts.size {
-    @is_trimmed(@posts[i], (old @posts)[i], now, @departures.size)
-  }
+  claim every i in 0..@posts.size { @is_trimmed(@posts[i], (old @posts)[i], now, @bookmark()) }
 
   claim @newcomers == old @newcomers and @departures == old @departures
 
-  @posts = @posts.map(post => @trimmed(post, now, @departures.size))
+  @posts = @posts.map(post => @trimmed(post, now, @bookmark()))
 }
 
-fn History.trimmed(self, post: Post, now: Moment, since: Size) -> Post {
-  claim @is_trimmed(result, post, now, since)
+fn History.trimmed(self, post: Post, now: Moment, bookmark: Bookmark) -> Post {
+  claim @is_trimmed(result, post, now, bookmark)
 
-  members = @stayers(post.channel, since)
+  members = @stayers(post.channel, bookmark)
   Post {
     ..post,
     notified: post.notified.filter(person => post.at <= now or members.has(person)),
@@ -81,15 +91,21 @@ fn History.trimmed(self, post: Post, now: Moment, since: Size) -> Post {
 }
 
 // A message loses just those who haven't stayed in its channel, and whom it has yet to notify.
-pub spec fn History.is_trimmed(self, after: Post, before: Post, now: Moment, since: Size) -> Bool {
+pub spec fn History.is_trimmed(
+  self,
+  after: Post,
+  before: Post,
+  now: Moment,
+  bookmark: Bookmark,
+) -> Bool {
   after == Post { ..before, notified: after.notified, woken: after.woken, waits: after.waits }
     and (every person: Person {
-      stays = before.at <= now or @has_stayed(before.channel, person, since)
+      stays = before.at <= now or @has_stayed(before.channel, person, bookmark)
       after.notified.has(person) == (before.notified.has(person) and stays)
         and after.woken.has(person) == (before.woken.has(person) and stays)
     })
     and every wait: Wait {
-      stays = wait.has_notified(now) or @has_stayed(before.channel, wait.person, since)
+      stays = wait.has_notified(now) or @has_stayed(before.channel, wait.person, bookmark)
       after.waits.has(wait) == (before.waits.has(wait) and stays)
     }
 }

@@ -44,8 +44,8 @@ fn unstopped(waits: [Wait], day: Day) -> List<Wait> {
   waits.map(wait => if wait.is_stopped { wait.resumed(day) } else { wait })
 }
 
-// What it takes to bring a message back. `departures` is how many there had been by then.
-pub data Deleted { post: Post, at: Moment, departures: Size }
+// What it takes to bring a message back.
+pub data Deleted { post: Post, at: Moment, bookmark: Bookmark }
 
 pub fn History.delete(edit self, id: Int, at: Moment) -> Deleted? {
   claim every now: Moment {
@@ -58,29 +58,29 @@ pub fn History.delete(edit self, id: Int, at: Moment) -> Deleted? {
     (old @posts).has(deleted.post)
       and deleted.post.id == id
       and deleted.at == at
-      and deleted.departures == @departures.size
+      and deleted.bookmark == @bookmark()
   }
 
   found = copy @posts.first_where(post => post.id == id)
   @posts.retain(post => post.id != id)
-  Deleted { post: try found, at, departures: @departures.size }
+  Deleted { post: try found, at, bookmark: @bookmark() }
 }
 
 // Brings a message back at the start of `day`. It may have lost a reader since it was deleted, and
 // it has notified nobody meanwhile.
 pub fn History.restore(edit self, deleted: Deleted, day: Day) {
-  spec kept = old @trimmed(deleted.post, deleted.at, deleted.departures)
+  spec kept = old @trimmed(deleted.post, deleted.at, deleted.bookmark)
 
   claim every now: Moment {
     if now >= deleted.at and old @receipts_hold(now) { @receipts_hold(now) }
   }
 
-  claim @is_trimmed(kept, deleted.post, deleted.at, deleted.departures)
+  claim @is_trimmed(kept, deleted.post, deleted.at, deleted.bookmark)
   claim @posts.last() == Post { ..kept, waits: undeleted(kept.waits, deleted.at, day) }
   claim @posts.size == old @posts.size + 1 and (old @posts).is_prefix_of(@posts)
   claim @newcomers == old @newcomers and @departures == old @departures
 
-  var post = @trimmed(deleted.post, deleted.at, deleted.departures)
+  var post = @trimmed(deleted.post, deleted.at, deleted.bookmark)
   post.waits = undeleted(post.waits, deleted.at, day)
   @posts.push(post)
 }
