@@ -1,4 +1,5 @@
 // Whom the writer has been in touch with, which decides between offers that fit equally well.
+import ./history { time_of_writing }
 import ./mention { Mention }
 import ./post { Post }
 import ./zones { mentions_in }
@@ -11,6 +12,6 @@ const earlier_contacts: List<Mention> = [
 
 // Everyone she has mentioned, with the latest first.
 pub fn recent_contacts(posts: [Post]) -> List<Mention> {
-  latest_first = posts.sorted_by(post => post.written()).reversed()
+  latest_first = posts.sorted_by(post => time_of_writing(post)).reversed()
   latest_first.flat_map(post => mentions_in(post.cells).spoken) + earlier_contacts
 }

@@ -8,7 +8,7 @@ import ./post { Post }
 import ./waiting { Day, Wait, waits_for }
 import ./zones { mentions_in }
 
-part history/members, history/sending, history/stopping
+part history/members, history/older_saves, history/sending, history/stopping
 
 // Only the functions in this file and its parts can change a history, and each keeps
 // `receipts_hold` true.

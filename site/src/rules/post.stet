@@ -5,13 +5,13 @@ import ../directory/people { Person }
 import ./message { Cell }
 import ./waiting { Wait }
 
+// The defaults are for older saves, which history/older_saves.stet describes.
 pub data Post {
   key id: Int,
   channel: Channel,
   cells: List<Cell>,
   at: Moment,
   notified: List<Person>,  // At the time of sending.
-  // Earlier versions of the page didn't save these.
   written_at: Moment? = none,
   woken: List<Person> = [],  // They're among the notified.
   waits: List<Wait> = [],
@@ -19,9 +19,6 @@ pub data Post {
 }
 
 pub Post is Json
-
-// When Send was pressed, which is before `at` if the message was scheduled.
-pub fn Post.written(self) -> Moment { @written_at else @at }
 
 // One that was sent at once, or by Send now, never is, even by a clock that's been set back.
 pub fn Post.is_scheduled(self, now: Moment) -> Bool {

@@ -8,7 +8,7 @@ import ../directory/people { Person }
 import ../rules/audience { Audience, Choice, Setting }
 import ../rules/contacts { recent_contacts }
 import ../rules/draft { Draft }
-import ../rules/history { History, Newcomer }
+import ../rules/history { History, Newcomer, time_of_writing }
 import ../rules/message { Cell, is_blank }
 import ../rules/post { Post }
 import ../rules/quiet_hours { clock_text }
@@ -23,7 +23,7 @@ live saved = storage.slot("history", History())
 
 pub live posts = @saved.value.posts
   .filter(post => post.channel == @channel)
-  .sorted_by(post => (post.at, post.written()))
+  .sorted_by(post => (post.at, time_of_writing(post)))
 
 pub live recent = recent_contacts(@saved.value.posts)
 pub live roster = @saved.value.roster(@channel)
@@ -37,10 +37,9 @@ pub live setting = Setting {
 pub live audience = Audience(writing.mentions, @setting)
 pub live waits = waits_for(@audience.people(:later), clock.send_day)
 
-// An earlier version of the page could save a scheduled message with an outsider in its receipt.
-task mend_receipts {
-  now = Clock.now()
-  if @saved.value.posts.any(post => post.at > now) { @saved.change(it => it.trim_receipts(now)) }
+task mend_older_saves {
+  now = clock.now
+  if @saved.value.may_need_mending(now) { @saved.change(it => it.mend_receipts(now)) }
 }
 
 // The draft comes along, so that the writer can compare channels.

@@ -69,7 +69,7 @@ fn History.stayers(self, channel: Channel, bookmark: Bookmark) -> List<Person> {
   @roster(channel).members.filter(person => not left.has(Newcomer { channel, person }))
 }
 
-pub fn History.trim_receipts(edit self, now: Moment) {
+fn History.trim_receipts(edit self, now: Moment) {
   claim @receipts_hold(now) and @posts.size == old @posts.size
   claim every i in 0..@posts.size { @is_trimmed(@posts[i], (old @posts)[i], now, @bookmark()) }
 

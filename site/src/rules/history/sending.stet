@@ -132,27 +132,24 @@ fn History.brought_forward(self, post: Post, day: Day) -> Post {
   }
 }
 
-// The members whom a message notifies, as it goes out or later. An earlier version of the page, in
-// another tab, may have saved it with an outsider.
+// The members whom a message notifies, as it goes out or later.
 fn History.listed_on(self, post: Post) -> List<Person> {
   claim every person: Person {
     result.count(it => it == person)
       == if post.notices(person) > 0 and @has_member(post.channel, person) { 1 } else { 0 }
   }
 
-  members = @roster(post.channel).members
   listed = post.notified + post.waits.filter(wait => not wait.is_stopped).map(wait => wait.person)
   prove every person: Person { listed.has(person) == (post.notices(person) > 0) }
-  in_both(listed, members)
+  @without_outsiders(post.channel, once_each(listed))
 }
 
-// Each of them once, in the directory's order.
-fn in_both(people: [Person], others: [Person]) -> List<Person> {
+// They come in the directory's order.
+fn once_each(people: [Person]) -> List<Person> {
   claim every person: Person {
-    result.count(it => it == person)
-      == if people.has(person) and others.has(person) { 1 } else { 0 }
+    result.count(it => it == person) == if people.has(person) { 1 } else { 0 }
   }
 
   prove every person: Person { Person.all.count(it => it == person) == 1 }
-  Person.all.filter(person => people.has(person) and others.has(person))
+  Person.all.filter(person => people.has(person))
 }
