@@ -1,9 +1,9 @@
 // Who hears a message, and why the others don't.
 import json { Json }
 import ../directory/channels { Roster }
-import ../directory/people { City, Person, muted_groups, writer }
+import ../directory/people { Person, muted_groups, writer }
+import ./clocks { Clocks }
 import ./mention { Mention }
-import ./quiet_hours { Minute }
 import ./zones { Mentions }
 
 // What's to happen to people who are in their quiet hours.
@@ -15,15 +15,8 @@ pub table Choice | title: Str {
 
 pub Choice is Json
 
-// Where, when and how a message is sent. `clocks` has the time in each city.
-pub data Setting { roster: Roster, clocks: List<Minute>, choice: Choice = :dont_notify }
-  where clocks.size == City.all.size
-
-pub fn Setting.local_time(self, person: Person) -> Minute { @clocks[Int(person.city)] }
-
-pub fn Setting.is_quiet(self, person: Person) -> Bool {
-  person.quiet_hours.has(@local_time(person))
-}
+// Where, when and how a message is sent.
+pub data Setting { roster: Roster, clocks: Clocks, choice: Choice = :dont_notify }
 
 pub type Outcome =
   | notified  // At the time of sending, which is outside their quiet hours.
@@ -51,7 +44,7 @@ pub fn outcome_for(person: Person, mentions: Mentions, setting: Setting) -> Outc
   if not roster.can_read(person) { return :no_access }
   if not roster.members.has(person) { return :not_joined }
   if not mentions.spoken.any(mention => gets_through(mention, person, roster)) { return :muted }
-  if not setting.is_quiet(person) { return :notified }
+  if not setting.clocks.is_quiet(person) { return :notified }
   match setting.choice {
     :dont_notify => :quiet
     :urgent if mentions.spoken.any(it => can_wake(it) and gets_through(it, person, roster)) =>

@@ -1,4 +1,5 @@
 import ../directory/channels { Channel }
+import ../directory/people { City }
 import ./helpers { all_awake, at_night, written }
 import ./zones { mentions_in }
 
@@ -41,7 +42,7 @@ test "a muted channel stops everything, and a muted group stops only its own men
 
 test "quiet hours go by each person's own city" {
   var setting = all_awake(:launch)
-  setting.clocks[Int(City.sydney)] = 20 * 60
+  setting.clocks.by_city[Int(City.sydney)] = 20 * 60
   expect Audience(mentions_in(written("[payments] [isla]")), setting).people(:quiet) == [:mei]
 }
 

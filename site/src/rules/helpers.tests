@@ -2,6 +2,7 @@ import ../directory/channels { Channel }
 import ../directory/groups { Group }
 import ../directory/people { City, Person }
 import ./audience { Choice, Setting }
+import ./clocks { Clocks }
 import ./mention { Mention }
 import ./message { Cell, letters }
 import ./quiet_hours { Minute }
@@ -23,12 +24,12 @@ pub fn mention_of(id: Str) -> Mention {
 
 // It's half past five in the afternoon everywhere, which is in nobody's quiet hours.
 pub fn all_awake(channel: Channel) -> Setting {
-  Setting { roster: channel.roster(), clocks: List.filled(City.all.size, 17 * 60 + 30) }
+  Setting { roster: channel.roster(), clocks: everywhere(17 * 60 + 30) }
 }
 
 // It's three in the morning everywhere, when all but Hank and Noah are in their quiet hours.
 pub fn at_night(channel: Channel, choice: Choice) -> Setting {
-  Setting { roster: channel.roster(), clocks: List.filled(City.all.size, 3 * 60), choice }
+  Setting { roster: channel.roster(), clocks: everywhere(3 * 60), choice }
 }
 
 // A day on which every city keeps UTC.
@@ -36,6 +37,8 @@ pub fn day_from(start: Moment) -> Day {
   Day { readings: slots_from(start).map(at => Reading { at, clocks: utc_everywhere(at) }) }
 }
 
-fn utc_everywhere(at: Moment) -> List<Minute> {
-  List.filled(City.all.size, at.seconds().floor_div(60).floor_mod(24 * 60))
+fn utc_everywhere(at: Moment) -> Clocks {
+  everywhere(at.seconds().floor_div(60).floor_mod(24 * 60))
 }
+
+fn everywhere(time: Minute) -> Clocks { Clocks { by_city: List.filled(City.all.size, time) } }

@@ -25,7 +25,7 @@ pub proof fn nobody_is_unmuted(mentions: Mentions, setting: Setting, person: Per
 
 pub proof fn only_urgency_wakes(mentions: Mentions, setting: Setting, person: Person) {
   spec audience = Audience(mentions, setting)
-  spec is_quiet = person.quiet_hours.has(setting.clocks[Int(person.city)])
+  spec is_quiet = person.quiet_hours.has(setting.clocks.by_city[Int(person.city)])
 
   claim if audience.people(:notified).has(person) { not is_quiet }
   claim if audience.notified_now().has(person) and is_quiet {
@@ -59,7 +59,7 @@ pub proof fn the_writer_is_never_notified(mentions: Mentions, setting: Setting) 
 pub proof fn whoever_is_called_is_notified(mentions: Mentions, setting: Setting, person: Person) {
   require person != writer and setting.roster.members.has(person)
   require not setting.roster.muted_by.has(person)
-  require not person.quiet_hours.has(setting.clocks[Int(person.city)])
+  require not person.quiet_hours.has(setting.clocks.by_city[Int(person.city)])
   claim Audience(mentions, setting).people(:notified).has(person)
     == any mention in mentions.spoken { calls(mention, person) }
 }
@@ -89,7 +89,7 @@ pub proof fn every_reason_is_true(mentions: Mentions, setting: Setting, person: 
   spec is_quoted = any mention in mentions.quoted { includes(mention, person, is_member) }
   spec is_called = not setting.roster.muted_by.has(person)
     and any mention in mentions.spoken { calls(mention, person) }
-  spec is_quiet = person.quiet_hours.has(setting.clocks[Int(person.city)])
+  spec is_quiet = person.quiet_hours.has(setting.clocks.by_city[Int(person.city)])
   spec is_resting = is_meant and is_member and is_called and is_quiet
   spec is_urgent = setting.choice == :urgent and is_singled_out(person, mentions)
 

@@ -20,7 +20,7 @@ fn route(mention: Mention, person: Person) -> Text {
 }
 
 pub fn reason_for(person: Person, mentions: Mentions, setting: Setting) -> Text {
-  there = "It's {clock_text(setting.local_time(person))} in {person.city.title}"
+  there = "It's {clock_text(setting.clocks.local_time(person))} in {person.city.title}"
   barred = if setting.roster.can_read(person) { "" } else { " {why_barred(setting)}" }
   match outcome_for(person, mentions, setting) {
     :notified => "{there}."

@@ -1,6 +1,7 @@
 import ../directory/channels { Channel }
 import ../directory/people { City }
 import ./audience { Choice }
+import ./clocks { Clocks }
 import ./field_text { text_of }
 import ./helpers { all_awake, at_night, written }
 import ./quiet_hours { Minute }
@@ -163,10 +164,10 @@ test "the suggestion is the smallest group that a plain model allows" (
   members = source.members()
   var spoken = picks.map(pick => Mention.person(members[pick % members.size])) + others
   if crowd is some(group) { spoken.push(:group(group)) }
-  clocks: List<Minute> = List.filled_by(City.all.size, city => (minute + 160 * city) % 1440)
+  by_city: List<Minute> = List.filled_by(City.all.size, city => (minute + 160 * city) % 1440)
   compare_with_model(spoken, if is_one_list { ", " } else { " then " }, Setting {
     roster: channel.roster(),
-    clocks,
+    clocks: Clocks { by_city },
     choice,
   })
 }

@@ -1,16 +1,9 @@
 // When someone who's in their quiet hours can be notified.
 import json { Json }
-import ../directory/people { City, Person }
-import ./quiet_hours { Minute }
+import ../directory/people { Person }
+import ./clocks { Clocks }
 
-// The time in each city at one moment.
-pub data Reading { at: Moment, clocks: List<Minute> } where clocks.size == City.all.size
-
-pub fn Reading.local_time(self, person: Person) -> Minute { @clocks[Int(person.city)] }
-
-pub fn Reading.is_quiet(self, person: Person) -> Bool {
-  person.quiet_hours.has(@local_time(person))
-}
+pub data Reading { at: Moment, clocks: Clocks }
 
 // The clocks at some moment, and then at each half hour for a day. Quiet hours end on the hour, and
 // every city is a whole number of half hours from UTC, so each end is among these. Reading the
@@ -23,18 +16,18 @@ pub fn Day.start(self) -> Reading { @readings[0] }
 pub spec fn Day.is_first_free(self, person: Person, at: Moment) -> Bool {
   any i in 0..@readings.size {
     @readings[i].at == at
-      and not person.quiet_hours.has(@readings[i].clocks[Int(person.city)])
+      and not person.quiet_hours.has(@readings[i].clocks.by_city[Int(person.city)])
       and every earlier in @readings[..i] {
-        person.quiet_hours.has(earlier.clocks[Int(person.city)])
+        person.quiet_hours.has(earlier.clocks.by_city[Int(person.city)])
       }
   }
 }
 
 pub fn Day.first_free(self, person: Person) -> Reading {
-  claim not person.quiet_hours.has(result.clocks[Int(person.city)])
+  claim not person.quiet_hours.has(result.clocks.by_city[Int(person.city)])
   claim @readings.has(result) and @is_first_free(person, result.at)
 
-  at = @readings.find_where(reading => not reading.is_quiet(person))
+  at = @readings.find_where(reading => not reading.clocks.is_quiet(person))
     else panic("nobody is quiet for a whole day")
   @readings[at]
 }

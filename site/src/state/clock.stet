@@ -3,6 +3,7 @@ import locale
 import storage
 import tab
 import ../directory/people { City }
+import ../rules/clocks { Clocks }
 import ../rules/quiet_hours { Minute, clock_text, minutes_a_day }
 import ../rules/timing { slots_from }
 import ../rules/waiting { Day, Reading }
@@ -72,8 +73,8 @@ pub fn day_from(start: Moment) -> Day {
   Day { readings: slots_from(start).map(at => Reading { at, clocks: clocks_at(at) }) }
 }
 
-pub fn clocks_at(moment: Moment) -> List<Minute> {
-  City.all.map(city => minute_at(moment, city.zone))
+pub fn clocks_at(moment: Moment) -> Clocks {
+  Clocks { by_city: City.all.map(city => minute_at(moment, city.zone)) }
 }
 
 // With no zone, this is the time on the reader's own device.

@@ -122,8 +122,9 @@ fn still_holds(shown: Forecast) -> Bool {
 }
 
 fn local_times(people: [Person]) -> Text {
-  each_one =
-    people.map(it => "{it.label()} ({clock_text(@setting.local_time(it))} in {it.city.title})")
+  each_one = people.map(
+    it => "{it.label()} ({clock_text(@setting.clocks.local_time(it))} in {it.city.title})"
+  )
   "Sending {clock.when} wakes {each_one.join(", ")}."
 }
 

@@ -86,7 +86,7 @@ view PersonRow(person: Person) {
       if workspace.audience.outcome(person) == :later {
         free = clock.send_day.first_free(person)
         <small class="due">
-          "At {clock_text(free.local_time(person))} there, {clock.label(free.at)} by your clock"
+          "At {clock_text(free.clocks.local_time(person))} there, {clock.label(free.at)} by your clock"
         </small>
       }
     </div>

@@ -92,7 +92,7 @@ fn History.brought_forward(self, post: Post, day: Day) -> Post {
 
   // Nobody is woken without her yes, and the receipt says who was.
   claim every person: Person {
-    is_quiet = person.quiet_hours.has(day.start().clocks[Int(person.city)])
+    is_quiet = person.quiet_hours.has(day.start().clocks.by_city[Int(person.city)])
     result.woken.has(person) == (result.notified.has(person) and is_quiet)
       and if result.woken.has(person) { post.woken.has(person) }
   }
@@ -102,15 +102,15 @@ fn History.brought_forward(self, post: Post, day: Day) -> Post {
     if wait.is_stopped {
       post.waits.has(wait)
     } else {
-      wait.person.quiet_hours.has(day.start().clocks[Int(wait.person.city)])
+      wait.person.quiet_hours.has(day.start().clocks.by_city[Int(wait.person.city)])
         and not post.woken.has(wait.person)
         and day.is_first_free(wait.person, wait.until)
     }
   }
 
   (start, listed) = (day.start(), @listed_on(post))
-  notified = listed.filter(person => not start.is_quiet(person) or post.woken.has(person))
-  held = listed.filter(person => start.is_quiet(person) and not post.woken.has(person))
+  notified = listed.filter(person => not start.clocks.is_quiet(person) or post.woken.has(person))
+  held = listed.filter(person => start.clocks.is_quiet(person) and not post.woken.has(person))
   prove every person: Person {
     notified.count(it => it == person) + held.count(it => it == person)
       == listed.count(it => it == person)
@@ -126,7 +126,7 @@ fn History.brought_forward(self, post: Post, day: Day) -> Post {
     ..post,
     at: start.at,
     notified,
-    woken: notified.filter(person => start.is_quiet(person)),
+    woken: notified.filter(person => start.clocks.is_quiet(person)),
     waits: waits + post.waits.filter(wait => wait.is_stopped),
     is_sent_early: true,
   }
