@@ -23,7 +23,7 @@ pub spec fn Day.is_first_free(self, person: Person, at: Moment) -> Bool {
   }
 }
 
-pub fn Day.first_free(self, person: Person) -> Reading {
+fn Day.first_free(self, person: Person) -> Reading {
   claim not person.quiet_hours.has(result.clocks.by_city[Int(person.city)])
   claim @readings.has(result) and @is_first_free(person, result.at)
 

@@ -55,24 +55,23 @@ pub view WhoHears() {
 }
 
 view OutcomeList(outcome: Outcome) {
-  live people = if outcome == :later {
-    workspace.waits.map(wait => wait.person)
-  } else {
-    workspace.audience.people(outcome)
-  }
-
   <section class="is-{outcome.name}">
     <h3>
       <Icon name={outcomes.picture(outcome)}/>
       "{outcomes.heading(outcome)} · {workspace.audience.count(outcome)}"
     </h3>
     <ul>
-      for person in @people { <PersonRow person={person}/> }
+      if outcome == :later {
+        for wait in workspace.waits { <PersonRow person={wait.person} due={wait.until}/> }
+      } else {
+        for person in workspace.audience.people(outcome) { <PersonRow person={person}/> }
+      }
     </ul>
   </section>
 }
 
-view PersonRow(person: Person) {
+// `due` is when they'd be notified, if that's later than the time of sending.
+view PersonRow(person: Person, due: Moment? = none) {
   <li class="person">
     <Avatar name={person.full_name} aria-hidden="true"/>
     <div class="words">
@@ -83,11 +82,9 @@ view PersonRow(person: Person) {
         }
       </div>
       <small class="reason">{reason_for(person, writing.mentions, workspace.setting)}</small>
-      if workspace.audience.outcome(person) == :later {
-        free = clock.send_day.first_free(person)
-        <small class="due">
-          "At {clock_text(free.clocks.local_time(person))} there, {clock.label(free.at)} by your clock"
-        </small>
+      if due is some(moment) {
+        there = clock_text(clock.minute_at(moment, person.city.zone))
+        <small class="due">"At {there} there, {clock.label(moment)} by your clock"</small>
       }
     </div>
     if workspace.audience.outcome(person) is :no_access | :not_joined {
