@@ -20,8 +20,9 @@ pub data Post {
 
 pub Post is Json
 
-// One that was sent at once, or by Send now, never is, even by a clock that's been set back.
-pub fn Post.is_scheduled(self, now: Moment) -> Bool {
+// Its time has to be ahead, but that isn't enough. A clock that's been set back puts any message's
+// time ahead, and one that was sent at once, or by Send now, mustn't go out again.
+pub fn Post.can_send_now(self, now: Moment) -> Bool {
   @at > now and @written_at != @at and not @is_sent_early
 }
 

@@ -27,7 +27,8 @@ pub live slots = slots_from(@now)
 // A time that has passed is no longer a slot, and gives way to now.
 pub live slot: Size = @slots.find_where(at => @chosen.value == at) else 0
 pub live send_time = @slots[@slot]
-pub live when = if @slot == 0 { "now" } else { "at {label(@send_time)}" }
+pub live has_later_slot = @slot > 0
+pub live when = if @has_later_slot { "at {label(@send_time)}" } else { "now" }
 pub live send_day = day_from(@send_time)
 
 // Receipts go by whole minutes, since `now` is read once a minute, and another tab's may be later.

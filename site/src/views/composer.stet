@@ -50,13 +50,14 @@ pub view Composer() {
 
 fn send_label(audience: Audience) -> Text {
   (now, later) = (audience.notified_now().size, audience.count(:later))
-  is_scheduled = clock.slot > 0
-  send = if is_scheduled { "Send {clock.when}" } else { "Send" }
+  send = if clock.has_later_slot { "Send {clock.when}" } else { "Send" }
   if later > 0 {
     return "{send} and notify {now} {outcomes.time_of_sending()}, {later} later"
   }
 
-  if now == 0 or (is_scheduled and writing.choice == :dont_notify) {
+  // With a later time and Don't notify, the button gives just the time, as it did before there was a
+  // choice. The other choices keep the count, since there it says that nobody is left for later.
+  if now == 0 or (clock.has_later_slot and writing.choice == :dont_notify) {
     send
   } else {
     "{send} and notify {now}"

@@ -37,5 +37,5 @@ pub fn people(count: Int) -> Text { count.with_noun("person", "people") }
 
 // The word for the count that goes beside "later".
 pub fn time_of_sending() -> Str {
-  if clock.slot == 0 { "now" } else { "then" }
+  if clock.has_later_slot { "then" } else { "now" }
 }

@@ -38,7 +38,7 @@ view Sent(post: Post) {
     <p class="sent"><MessageText cells={post.cells}/></p>
     <footer>
       <Receipt post={post}/>
-      if post.is_scheduled(clock.end_of_minute) {
+      if post.can_send_now(clock.end_of_minute) {
         <button class="small" on.click={workspace.send_now(post)}>"Send now"</button>
       }
       if not clock.is_ahead(post.at) and not post.waiting_at(clock.end_of_minute).is_empty() {
@@ -55,16 +55,18 @@ view Sent(post: Post) {
   </Message>
 }
 
+// A receipt goes by the clock alone. So after the clock is set back it can say "Scheduled" of a
+// message that has no Send now, and that's meant.
 view Receipt(post: Post) {
-  live is_scheduled = clock.is_ahead(post.at)
-  live verb = if @is_scheduled { "Scheduled to notify" } else { "Notified" }
+  live is_ahead = clock.is_ahead(post.at)
+  live verb = if @is_ahead { "Scheduled to notify" } else { "Notified" }
   live waiting = post.waiting_at(clock.end_of_minute)
 
   <div class="receipts">
     <small class="receipt">"{@verb} {names(post.notified_by(clock.end_of_minute))}"</small>
     if not post.woken.is_empty() {
       <small class="receipt">
-        "{if @is_scheduled { "Will wake" } else { "Woke" }} {post.woken.size} of them: {labels(post.woken)}"
+        "{if @is_ahead { "Will wake" } else { "Woke" }} {post.woken.size} of them: {labels(post.woken)}"
       </small>
     }
     if not @waiting.is_empty() {

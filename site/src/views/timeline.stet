@@ -26,7 +26,7 @@ pub view Timeline() {
           "Best: {@counts[@best]} at {clock.label(clock.slots[@best])}"
         </button>
       }
-      if clock.slot > 0 {
+      if clock.has_later_slot {
         <button class="link" on.click={clock.choose(0)}>"Back to now"</button>
       }
     </header>

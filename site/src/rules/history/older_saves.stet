@@ -4,7 +4,7 @@
 part of history
 
 // When Send was pressed, which is before `at` if the message was scheduled. The earliest versions
-// didn't save it. So `Post.is_scheduled` can't tell that one of their messages was sent at once.
+// didn't save it. So `Post.can_send_now` can't tell that one of their messages was sent at once.
 pub fn time_of_writing(post: Post) -> Moment { post.written_at else post.at }
 
 // Undoing an adding used to leave that person in a scheduled message's receipt.

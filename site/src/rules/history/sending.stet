@@ -64,7 +64,7 @@ pub type Unsendable = gone_out | deleted
 pub fn History.send_now(edit self, id: Int, day: Day) {
   spec found = (old @posts).find_where(post => post.id == id)
 
-  claim succeeds == (found is some(i) and (old @posts)[i].is_scheduled(day.start().at))
+  claim succeeds == (found is some(i) and (old @posts)[i].can_send_now(day.start().at))
   claim if fails { identical(self, old self) }
   claim identical(self, History { ..old self, posts: @posts }) and @posts.size == old @posts.size
   claim every i, before in old @posts { found == i or @posts[i] == before }
@@ -75,14 +75,14 @@ pub fn History.send_now(edit self, id: Int, day: Day) {
   claim if old @receipts_hold(day.start().at) { @receipts_hold(day.start().at) }
 
   place = @posts.find_where(post => post.id == id) else fail Unsendable.deleted
-  if not @posts[place].is_scheduled(day.start().at) { fail Unsendable.gone_out }
+  if not @posts[place].can_send_now(day.start().at) { fail Unsendable.gone_out }
   @posts[place] = @brought_forward(@posts[place], day)
 }
 
 // Whoever is in their quiet hours by now has to wait, unless the writer agreed to wake them.
 fn History.brought_forward(self, post: Post, day: Day) -> Post {
   claim result.id == post.id and result.channel == post.channel and result.cells == post.cells
-  claim result.at == day.start().at and every now: Moment { not result.is_scheduled(now) }
+  claim result.at == day.start().at and every now: Moment { not result.can_send_now(now) }
 
   // Nobody joins or is notified twice, and no member is lost.
   claim every person: Person {
