@@ -30,16 +30,50 @@ pub fn Draft.after(self, change: Edit) -> Draft {
 // The sides of a chip that get a space.
 pub data Spacing { before: Bool = false, after: Bool = false }
 
-// Puts a chip in place of all from `start` to the end of the selection. A space that's already
-// after it isn't doubled.
-pub fn Draft.with_chip(self, mention: Mention, start: Size, spacing: Spacing) -> Draft {
-  require start <= @end
+// The cells from `start` up to `end`.
+pub data Span { start: Size, end: Size } where start <= end
 
+// Puts a chip in the span's place, and keeps the caret where it was in the rest of the text. If
+// anything has been typed since the span, the chip gets no spaces. One that's already after it
+// isn't doubled.
+pub fn Draft.with_chip(self, mention: Mention, span: Span, spacing: Spacing = Spacing {}) -> Draft {
+  require span.end <= @cells.size
+  claim has_chip_for(result.cells, @cells, span, mention)
+  claim if spacing == Spacing {} {
+    result.cells == @cells[..span.start] + [Cell.chip(mention)] + @cells[span.end..]
+  }
+
+  typed_since = max(0, @end - span.end)
+  spaces = if typed_since == 0 { spacing } else { Spacing {} }
   var inserted: List<Cell> = [:chip(mention)]
-  if spacing.before { inserted.insert(0, :letter(' ')) }
-  if spacing.after { inserted.push(:letter(' ')) }
-  end = if spacing.after and cell_at(@cells, @end).is_letter(' ') { @end + 1 } else { @end }
-  @after(Edit { start, end, inserted })
+  if spaces.before { inserted.insert(0, :letter(' ')) }
+  if spaces.after { inserted.push(:letter(' ')) }
+  end = if spaces.after and cell_at(@cells, span.end).is_letter(' ') {
+    span.end + 1
+  } else {
+    span.end
+  }
+
+  caret = if @end <= span.start < span.end {
+    @end
+  } else {
+    span.start + inserted.size + typed_since
+  }
+
+  Draft { cells: @cells[..span.start] + inserted + @cells[end..], start: caret, end: caret }
+}
+
+// All that's before and after the span stays, and only spaces are added beside the chip.
+pub spec fn has_chip_for(after: [Cell], before: [Cell], span: Span, mention: Mention) -> Bool {
+  rest = after.size - (before.size - span.end)
+  span.start < rest <= after.size
+    and after[..span.start] == before[..span.start]
+    and after[rest..] == before[span.end..]
+    and any chip_at in span.start..rest {
+      every at in span.start..rest {
+        after[at] == if at == chip_at { Cell.chip(mention) } else { Cell.letter(' ') }
+      }
+    }
 }
 
 // Works out the edit that left `text` in the field. The texts alone can't tell which of two like

@@ -1,11 +1,11 @@
 // What happens to a draft when an offer, a window or a row of the directory is picked. A chip or a
 // space beside a mark can change what the mark does, so each way of putting one in is read back.
 import ./completion { fit_of, query_in }
-import ./draft { Draft, Spacing }
+import ./draft { Draft, Spacing, Span, has_chip_for }
 import ./mention { Mention }
 import ./message { Cell, cell_at, has_gap_before, is_in_word, last_in_word }
 import ./marks { is_quotation_mark }
-import ./typed_names { name_at, typed_names, with_chips, with_name_as, zones_with_chips }
+import ./typed_names { name_at, typed_names, with_chips, zones_with_chips }
 import ./zones { Mentions, Zone, zones_of }
 
 data Placed { mention: Mention, zone: Zone }
@@ -30,7 +30,7 @@ fn chips_in(message: [Cell]) -> List<Placed> {
 fn zones_in(draft: Draft) -> List<Zone> { zones_with_chips(draft.cells, typed_names(draft.cells)) }
 
 // A window or a row of the directory only adds. Returns none if no chip at the caret would.
-pub fn with_extra_mention(draft: Draft, mention: Mention) -> Draft? {
+pub fn with_window_clicked(draft: Draft, mention: Mention) -> Draft? {
   claim if result is some(next) {
     only_adds(placed_in(draft.cells), placed_in(next.cells), mention)
   }
@@ -40,18 +40,17 @@ pub fn with_extra_mention(draft: Draft, mention: Mention) -> Draft? {
   var settled = draft
   for name in reverse typed_names(draft.cells) {
     if name.mention() is some(other) and other != mention {
-      settled = with_name_as(settled, name, other)
+      settled = settled.with_chip(other, name.span())
     }
   }
 
   (before, zones) = (placed_in(draft.cells), zones_in(settled))
   span = replaced_span(settled, zones, mention)
-  is_apart =
-    is_in_word(settled.cells, span.0 - 1) or follows_closing_mark(settled.cells, zones, span.0)
+  is_apart = is_in_word(settled.cells, span.start - 1)
+    or follows_closing_mark(settled.cells, zones, span.start)
   for space_after in [true, false] {
     for space_before in [is_apart, not is_apart] {
-      next =
-        with_chip_for(settled, span, mention, Spacing { before: space_before, after: space_after })
+      next = settled.with_chip(mention, span, Spacing { before: space_before, after: space_after })
       if adds_just(before, placed_in(next.cells), mention) { return next }
     }
   }
@@ -81,49 +80,18 @@ fn adds_just(before: [Placed], after: [Placed], mention: Mention) -> Bool {
   after[at].mention == mention and after[..at] + after[at + 1..] == before
 }
 
-// Puts a chip in the place of the name at the caret, with a space after it if that changes nothing.
-pub fn with_mention(draft: Draft, mention: Mention) -> Draft {
-  spec span = replaced_span(draft, zones_in(draft), mention)
+// An offer replaces the name at the caret. Its chip gets a space after it, if that changes nothing.
+pub fn with_offer_picked(draft: Draft, mention: Mention) -> Draft {
+  spec replaced = replaced_span(draft, zones_in(draft), mention)
 
   // Every mention counts as it would with just the chip in the name's place.
-  claim placed_in(result.cells) == placed_in(in_full(draft, span, mention))
-  claim has_chip_for(result.cells, draft.cells, span, mention)
+  claim placed_in(result.cells) == placed_in(draft.with_chip(mention, replaced).cells)
+  claim has_chip_for(result.cells, draft.cells, replaced, mention)
 
-  name = replaced_span(draft, zones_in(draft), mention)
-  spaced = with_chip_for(draft, name, mention, Spacing { after: true })
-  bare = with_chip_for(draft, name, mention, Spacing {})
+  span = replaced_span(draft, zones_in(draft), mention)
+  spaced = draft.with_chip(mention, span, Spacing { after: true })
+  bare = draft.with_chip(mention, span)
   if placed_in(spaced.cells) == placed_in(bare.cells) { spaced } else { bare }
-}
-
-fn in_full(draft: Draft, span: (Size, Size), mention: Mention) -> List<Cell> {
-  draft.cells[..span.0] + [Cell.chip(mention)] + draft.cells[span.1..]
-}
-
-// All that's before and after the name stays, and only spaces are added beside the chip.
-spec fn has_chip_for(after: [Cell], before: [Cell], span: (Size, Size), mention: Mention) -> Bool {
-  rest = after.size - (before.size - span.1)
-  span.0 < rest <= after.size
-    and after[..span.0] == before[..span.0]
-    and after[rest..] == before[span.1..]
-    and any chip_at in span.0..rest {
-      every at in span.0..rest {
-        after[at] == if at == chip_at { Cell.chip(mention) } else { Cell.letter(' ') }
-      }
-    }
-}
-
-// If punctuation has been typed since the name, the chip gets no spaces, and the caret stays.
-fn with_chip_for(draft: Draft, span: (Size, Size), mention: Mention, spacing: Spacing) -> Draft {
-  require span.0 <= span.1 <= draft.cells.size
-  claim has_chip_for(result.cells, draft.cells, span, mention)
-
-  (start, end) = span
-  if end >= draft.end {
-    return Draft { ..draft, end }.with_chip(mention, start, spacing)
-  }
-
-  caret = start + 1 + draft.end - end
-  Draft { cells: in_full(draft, span, mention), start: caret, end: caret }
 }
 
 // The mentions that a message would have once an offer is picked, and whether its own is silent.
@@ -132,14 +100,14 @@ pub data Prospect { mentions: Mentions, is_quoted: Bool }
 // Whom a chip stands for makes no difference to the marks around it, so the draft is read once for
 // each stretch that an offer would replace, and not once for each offer.
 pub fn prospects_of(draft: Draft, zones: [Zone], offered: [Mention]) -> Map<Mention, Prospect> {
-  var readings = Map<(Size, Size), (List<Placed>, Size)>(), prospects = Map<Mention, Prospect>()
+  var readings = Map<Span, (List<Placed>, Size)>(), prospects = Map<Mention, Prospect>()
   for mention in offered {
     span = replaced_span(draft, zones, mention)
     if not readings.has(span) {
-      cells = in_full(draft, span, mention)
+      cells = draft.with_chip(mention, span).cells
       names = typed_names(cells)
-      place = cells[..span.0].count(cell => cell is :chip(_))
-        + names.count(name => name.start < span.0 and name.mention() is not none)
+      place = cells[..span.start].count(cell => cell is :chip(_))
+        + names.count(name => name.start < span.start and name.mention() is not none)
       readings[span] = (chips_in(with_chips(cells, names)), place)
     }
 
@@ -156,38 +124,39 @@ pub fn prospects_of(draft: Draft, zones: [Zone], offered: [Mention]) -> Map<Ment
 }
 
 // The at sign and the name that the chip is to replace. If there's none, it's empty, at the caret.
-fn replaced_span(draft: Draft, zones: [Zone], mention: Mention) -> (Size, Size) {
-  claim result.0 <= result.1 <= draft.cells.size and result.0 <= draft.end
-  claim result == (draft.end, draft.end)
-    or (draft.cells[result.0].is_letter('@') and not is_in_word(draft.cells, result.0 - 1))
+fn replaced_span(draft: Draft, zones: [Zone], mention: Mention) -> Span {
+  claim result.start <= result.end <= draft.cells.size and result.start <= draft.end
+  claim result == Span { start: draft.end, end: draft.end }
+    or (draft.cells[result.start].is_letter('@') and not is_in_word(draft.cells, result.start - 1))
 
   // Up to the caret, it takes no chip, no line break, and no last mark that isn't a bracket.
-  claim every at in result.0 + 1..draft.end {
+  claim every at in result.start + 1..draft.end {
     draft.cells[at] is not :chip(_) | :letter('\n' | '@')
   }
 
-  claim if result.0 < result.1 <= draft.end {
-    is_in_word(draft.cells[..draft.end], result.1 - 1)
-      or draft.cells[result.1 - 1] is :letter('@' | '(' | ')')
+  claim if result.start < result.end <= draft.end {
+    is_in_word(draft.cells[..draft.end], result.end - 1)
+      or draft.cells[result.end - 1] is :letter('@' | '(' | ')')
   }
 
   // Past the caret, it takes only the rest of this mention's own name.
-  claim if result.1 > draft.end {
-    name_at(draft.cells, result.0) is some(name)
-      and name.end == result.1
+  claim if result.end > draft.end {
+    name_at(draft.cells, result.start) is some(name)
+      and name.end == result.end
       and name.matches.has(mention)
   }
 
-  at_caret = (draft.end, draft.end)
+  at_caret = Span { start: draft.end, end: draft.end }
   query = query_in(draft, zones) else return at_caret
   if fit_of(query.text, mention) is none { return at_caret }
   if name_at(draft.cells, query.start) is some(name)
       and name.end > draft.end
       and name.matches.has(mention) {
-    return (query.start, name.end)
+    return name.span()
   }
 
-  (query.start, query.start + name_size(draft.cells[query.start..draft.end], mention))
+  size = name_size(draft.cells[query.start..draft.end], mention)
+  Span { start: query.start, end: query.start + size }
 }
 
 // How much of `typed`, which begins with an at sign, spells the name. That's up to its last letter,

@@ -9,7 +9,7 @@ import ./zones { mentions_in }
 fn picked(text: Str, mention: Mention) -> List<Cell> {
   (before, after) = text.cut('|')
   caret = written(before).size
-  draft = with_mention(
+  draft = with_offer_picked(
     Draft { cells: written("{before}{after else ""}"), start: caret, end: caret },
     mention,
   )
@@ -99,7 +99,7 @@ fn compare_with_typing(before: Str, after: Str) {
   if not in_full.any(it => it.0 == :person(:priya) and it.1 != :code) { return }
   draft = with_caret_between("{before}@pri", after)
   if query_in(draft, zones_in(draft)) is none { return }
-  expect (before, after, heard(with_mention(draft, :person(:priya)).cells))
+  expect (before, after, heard(with_offer_picked(draft, :person(:priya)).cells))
     == (before, after, in_full)
 }
 
@@ -127,7 +127,7 @@ test "and so it is if the closing mark is typed after the pick, and no word stra
   for (open, close) in pairs {
     for later in ["", " the {open}refunds{close} queue", " {open}ask [ux] {close}{pause} ok"] {
       (before, rest) = ("It says {open}ask ", "{close}{pause} [oncall] check{later}")
-      draft = with_mention(with_caret_between("{before}@pri", ""), :person(:priya))
+      draft = with_offer_picked(with_caret_between("{before}@pri", ""), :person(:priya))
       expect (before, rest, heard(draft.cells + written(rest)))
         == (before, rest, heard(written("{before}@Priya Nair{rest}")))
     }
@@ -154,7 +154,7 @@ test "each offer's prospect is what picking it gives" (before: Pieces, after: Pi
   query = query_in(draft, zones_in(draft)) else return
   offered = offers_for(query.text, []).map(offer => offer.mention)
   for mention, prospect in prospects_of(draft, zones_in(draft), offered) {
-    cells = with_mention(draft, mention).cells
+    cells = with_offer_picked(draft, mention).cells
     expect prospect.mentions == mentions_in(with_chips(cells, typed_names(cells)))
     expect (if prospect.is_quoted {
       prospect.mentions.quoted
@@ -165,9 +165,9 @@ test "each offer's prospect is what picking it gives" (before: Pieces, after: Pi
 }
 
 // Clicks Priya's window with the caret at the |.
-fn with_window(text: Str) -> List<Cell>? {
+fn clicked(text: Str) -> List<Cell>? {
   (before, after) = text.cut('|')
-  with_extra_mention(with_caret_between(before, after else ""), :person(:priya))?.cells
+  with_window_clicked(with_caret_between(before, after else ""), :person(:priya))?.cells
 }
 
 test "a window's chip stands clear of a closing mark, and hugs an opening one" {
@@ -182,13 +182,12 @@ test "a window's chip stands clear of a closing mark, and hugs an opening one" {
     ("[ux]|/@web", "[ux][priya] /[web]"),
     ("a|``` [web]", "a [priya]``` [web]"),
   ] {
-    expect with_window(text) == written(expected)
+    expect clicked(text) == written(expected)
   }
 }
 
 test "a window is declined where any chip would change another mention" {
-  expect with_window(each("|> [web]", "|~~~\n[web]", "`|``\n[web]", "bob|@web", "@web|-team"))
-    is none
+  expect clicked(each("|> [web]", "|~~~\n[web]", "`|``\n[web]", "bob|@web", "@web|-team")) is none
 }
 
 test "a window is never declined between words and quotations, and its chip is spoken there" {
@@ -197,7 +196,7 @@ test "a window is never declined between words and quotations, and its chip is s
   for first in parts {
     for second in parts {
       text = "{first}{gap}{second} [oncall] \"a\" 'b'"
-      is_spoken = with_window(text).map(cells => heard(cells).has((:person(:priya), :plain)))
+      is_spoken = clicked(text).map(cells => heard(cells).has((:person(:priya), :plain)))
       expect (text, is_spoken) == (text, true)
     }
   }
@@ -205,7 +204,7 @@ test "a window is never declined between words and quotations, and its chip is s
 
 fn check_window(before: Str, after: Str) {
   draft = with_caret_between(before, after)
-  added = heard((with_extra_mention(draft, :person(:priya)) else return).cells)
+  added = heard((with_window_clicked(draft, :person(:priya)) else return).cells)
   expect added.count(it => it.0 == :person(:priya)) == 1
   expect (before, after, added.filter(it => it.0 != :person(:priya)))
     == (before, after, heard(draft.cells))

@@ -3,7 +3,7 @@
 import text_search { fold }
 import unicode
 import ./completion { is_in_path, may_begin_name }
-import ./draft { Draft }
+import ./draft { Draft, Span }
 import ./field_text { text_of }
 import ./links { follows_scheme, is_in_link }
 import ./mention { Mention, all_mentions }
@@ -20,6 +20,8 @@ pub data TypedName { start: Size, end: Size, matches: List<Mention>, is_whole: B
 pub fn TypedName.mention(self) -> Mention? {
   if @is_whole and @matches is [only] { only } else { none }
 }
+
+pub fn TypedName.span(self) -> Span { Span { start: @start, end: @end } }
 
 const whole_names = index_by(mention => match mention {
   :person(person) if person.has_namesake() => [Text(person.full_name), mention.label()]
@@ -188,21 +190,9 @@ pub fn with_finished_names(draft: Draft, since: Size) -> Draft {
     // It takes one more letter to tell whether a full stop ends the name.
     decided_at = past_joint(draft.cells, name.end)
     if since <= decided_at < draft.end and name.mention() is some(mention) {
-      finished = with_name_as(finished, name, mention)
+      finished = finished.with_chip(mention, name.span())
     }
   }
 
   finished
-}
-
-// Puts a chip in the name's place, and keeps the caret where it was in the rest of the text.
-pub fn with_name_as(draft: Draft, name: TypedName, mention: Mention) -> Draft {
-  cells = draft.cells[..name.start] + [Cell.chip(mention)] + draft.cells[name.end..]
-  caret = if draft.end <= name.start {
-    draft.end
-  } else {
-    name.start + 1 + max(0, draft.end - name.end)
-  }
-
-  Draft { cells, start: caret, end: caret }
 }

@@ -9,7 +9,7 @@ import ../rules/completion { query_in }
 import ../rules/draft { Draft, Edit, edit_between }
 import ../rules/mention { Mention }
 import ../rules/message { is_blank }
-import ../rules/picking { with_extra_mention, with_mention }
+import ../rules/picking { with_offer_picked, with_window_clicked }
 import ../rules/typed_names { typed_names, with_chips, with_finished_names, zones_with_chips }
 import ../rules/zones { mentions_in }
 
@@ -82,10 +82,10 @@ pub fn follow_selection(from: Size, to: Size, stepped_from: Size?) {
 
 pub fn choose(chosen: Choice) { @saved_choice.set(chosen) }
 
-pub fn pick_offer(mention: Mention) { revise(with_mention(@draft, mention)) }
+pub fn pick_offer(mention: Mention) { revise(with_offer_picked(@draft, mention)) }
 
 pub fn add_mention(mention: Mention) {
-  if with_extra_mention(@draft, mention) is some(next) { return revise(next) }
+  if with_window_clicked(@draft, mention) is some(next) { return revise(next) }
   reason = "A mention there would change who else hears this, so move the caret and try again."
   toasts.show("@{mention.label()} wasn't added. {reason}", kind: :warning)
   Window.focus(field_id)

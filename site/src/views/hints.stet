@@ -4,7 +4,7 @@ import ../rules/audience { Audience }
 import ../rules/draft { Draft }
 import ../rules/field_text { text_of }
 import ../rules/suggestion { Suggestion, is_crowd, suggestion_for }
-import ../rules/typed_names { TypedName, with_name_as }
+import ../rules/typed_names { TypedName }
 import ../state/spotlight
 import ../state/workspace
 import ../state/writing
@@ -44,7 +44,10 @@ view LooseName(name: TypedName) {
     </p>
     <div class="buttons">
       for mention in name.matches key mention.label() {
-        <button class="small" on.click={writing.revise(with_name_as(writing.draft, name, mention))}>
+        <button
+          class="small"
+          on.click={writing.revise(writing.draft.with_chip(mention, name.span()))}
+        >
           "@{mention.label()}"
         </button>
       }
