@@ -1,57 +1,38 @@
 // What happens to a draft when an offer, a window or a row of the directory is picked. A chip or a
 // space beside a mark can change what the mark does, so each way of putting one in is read back.
 import ./completion { fit_of, query_in }
-import ./draft { Draft, Spacing, Span, has_chip_for }
+import ./draft { Draft, Span, Spacing, has_chip_for }
+import ./marks { is_quotation_mark }
 import ./mention { Mention }
 import ./message { Cell, cell_at, has_gap_before, is_in_word, last_in_word }
-import ./marks { is_quotation_mark }
-import ./typed_names { name_at, typed_names, with_chips, zones_with_chips }
-import ./zones { Mentions, Zone, zones_of }
-
-data Placed { mention: Mention, zone: Zone }
-
-// Every mention that a draft would be sent with, in order.
-fn placed_in(cells: [Cell]) -> List<Placed> { chips_in(with_chips(cells, typed_names(cells))) }
-
-fn chips_in(message: [Cell]) -> List<Placed> {
-  claim result.size == message.count(cell => cell is :chip(_))
-  claim every at in 0..message.size {
-    if message[at] is :chip(mention) { result.has(Placed { mention, zone: zones_of(message)[at] }) }
-  }
-
-  var placed = List<Placed>()
-  for at, zone in zones_of(message) {
-    if message[at] is :chip(mention) { placed.push(Placed { mention, zone }) }
-  }
-
-  placed
-}
-
-fn zones_in(draft: Draft) -> List<Zone> { zones_with_chips(draft.cells, typed_names(draft.cells)) }
+import ./outgoing { Outgoing, Placed }
+import ./typed_names { name_at }
+import ./zones { Mentions, Zone }
 
 // A window or a row of the directory only adds. Returns none if no chip at the caret would.
 pub fn with_window_clicked(draft: Draft, mention: Mention) -> Draft? {
   claim if result is some(next) {
-    only_adds(placed_in(draft.cells), placed_in(next.cells), mention)
+    only_adds(Outgoing(draft.cells).chips(), Outgoing(next.cells).chips(), mention)
   }
 
   // It answers no query, so it mustn't replace or split a name that counts for someone else. Those
   // become chips first.
+  outgoing = Outgoing(draft.cells)
   var settled = draft
-  for name in reverse typed_names(draft.cells) {
+  for name in reverse outgoing.names {
     if name.mention() is some(other) and other != mention {
       settled = settled.with_chip(other, name.span())
     }
   }
 
-  (before, zones) = (placed_in(draft.cells), zones_in(settled))
+  (before, zones) = (outgoing.chips(), Outgoing(settled.cells).draft_zones())
   span = replaced_span(settled, zones, mention)
   is_apart = is_in_word(settled.cells, span.start - 1)
     or follows_closing_mark(settled.cells, zones, span.start)
   for space_after in [true, false] {
     for space_before in [is_apart, not is_apart] {
       next = settled.with_chip(mention, span, Spacing { before: space_before, after: space_after })
-      if adds_just(before, placed_in(next.cells), mention) { return next }
+      if adds_just(before, Outgoing(next.cells).chips(), mention) { return next }
     }
   }
 
@@ -82,16 +63,16 @@ fn adds_just(before: [Placed], after: [Placed], mention: Mention) -> Bool {
 
 // An offer replaces the name at the caret. Its chip gets a space after it, if that changes nothing.
 pub fn with_offer_picked(draft: Draft, mention: Mention) -> Draft {
-  spec replaced = replaced_span(draft, zones_in(draft), mention)
+  spec replaced = replaced_span(draft, Outgoing(draft.cells).draft_zones(), mention)
 
   // Every mention counts as it would with just the chip in the name's place.
-  claim placed_in(result.cells) == placed_in(draft.with_chip(mention, replaced).cells)
+  claim Outgoing(result.cells).chips() == Outgoing(draft.with_chip(mention, replaced).cells).chips()
   claim has_chip_for(result.cells, draft.cells, replaced, mention)
 
-  span = replaced_span(draft, zones_in(draft), mention)
+  span = replaced_span(draft, Outgoing(draft.cells).draft_zones(), mention)
   spaced = draft.with_chip(mention, span, Spacing { after: true })
   bare = draft.with_chip(mention, span)
-  if placed_in(spaced.cells) == placed_in(bare.cells) { spaced } else { bare }
+  if Outgoing(spaced.cells).chips() == Outgoing(bare.cells).chips() { spaced } else { bare }
 }
 
 // The mentions that a message would have once an offer is picked, and whether its own is silent.
@@ -105,10 +86,10 @@ pub fn prospects_of(draft: Draft, zones: [Zone], offered: [Mention]) -> Map<Ment
     span = replaced_span(draft, zones, mention)
     if not readings.has(span) {
       cells = draft.with_chip(mention, span).cells
-      names = typed_names(cells)
+      outgoing = Outgoing(cells)
       place = cells[..span.start].count(cell => cell is :chip(_))
-        + names.count(name => name.start < span.start and name.mention() is not none)
-      readings[span] = (chips_in(with_chips(cells, names)), place)
+        + outgoing.names.count(name => name.start < span.start and name.mention() is not none)
+      readings[span] = (outgoing.chips(), place)
     }
 
     (placed, own) = readings[span]

@@ -3,7 +3,8 @@ import ./field_text { text_of }
 import ./helpers { mention_of, written }
 import ./mention { all_mentions }
 import ./marks { Marks }
-import ./zones { mentions_in }
+import ./typed_names { typed_names, with_chips }
+import ./zones { mentions_in, zones_of }
 
 // Picks with the caret at the |, and puts a | where the caret is left.
 fn picked(text: Str, mention: Mention) -> List<Cell> {
@@ -98,7 +99,7 @@ fn compare_with_typing(before: Str, after: Str) {
   in_full = heard(written("{before}@Priya Nair{after}"))
   if not in_full.any(it => it.0 == :person(:priya) and it.1 != :code) { return }
   draft = with_caret_between("{before}@pri", after)
-  if query_in(draft, zones_in(draft)) is none { return }
+  if query_in(draft, Outgoing(draft.cells).draft_zones()) is none { return }
   expect (before, after, heard(with_offer_picked(draft, :person(:priya)).cells))
     == (before, after, in_full)
 }
@@ -151,9 +152,9 @@ test "each offer's prospect is what picking it gives" (before: Pieces, after: Pi
   (typed, rest) =
     each(("@", ""), ("@al", "ex kim"), ("@alex kim (", ""), ("@web", ""), ("@sam.", ""))
   draft = with_caret_between(spelled(before) + typed, rest + spelled(after))
-  query = query_in(draft, zones_in(draft)) else return
+  query = query_in(draft, Outgoing(draft.cells).draft_zones()) else return
   offered = offers_for(query.text, []).map(offer => offer.mention)
-  for mention, prospect in prospects_of(draft, zones_in(draft), offered) {
+  for mention, prospect in prospects_of(draft, Outgoing(draft.cells).draft_zones(), offered) {
     cells = with_offer_picked(draft, mention).cells
     expect prospect.mentions == mentions_in(with_chips(cells, typed_names(cells)))
     expect (if prospect.is_quoted {

@@ -2,14 +2,15 @@
 import ./field_text { text_of }
 import ./mention { Mention }
 import ./message { Cell }
-import ./typed_names { TypedName, typed_names, zones_with_chips }
+import ./outgoing { Outgoing }
+import ./typed_names { TypedName, typed_names }
 import ./zones { Zone }
 
 // A chip, a typed name that counts, or a stretch of other letters in one zone.
 pub data Run { text: Text, zone: Zone, mention: Mention? = none, is_typed: Bool = false }
 
 pub fn runs_of(cells: [Cell], names: [TypedName]) -> List<Run> {
-  zones = zones_with_chips(cells, names)
+  zones = Outgoing.with_names(cells, names).draft_zones()
   counted = Map.of(names.filter(name => name.mention() is not none), name => (name.start, name))
   var runs = List<Run>(), name_end = 0
   for at, cell in cells {

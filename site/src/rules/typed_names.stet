@@ -9,7 +9,7 @@ import ./links { follows_scheme, is_in_link }
 import ./mention { Mention, all_mentions }
 import ./message { Cell, cell_at, is_in_word }
 import ./silence { is_at }
-import ./zones { Zone, zones_of }
+import ./zones { zones_of }
 
 // `matches` has everyone whom the name could mean. It's whole unless it's only a first name, or
 // may be part of a path.
@@ -165,21 +165,6 @@ pub fn with_chips(cells: [Cell], names: [TypedName]) -> List<Cell> {
   }
 
   message + cells[from..]
-}
-
-// The zone that each of `cells` has in that message. A quotation mark can pair differently beside
-// a chip than beside an at sign or a bracket, so the draft's own zones won't do.
-pub fn zones_with_chips(cells: [Cell], names: [TypedName]) -> List<Zone> {
-  sent = zones_of(with_chips(cells, names))
-  var zones = List<Zone>(), from = 0
-  for name in names {
-    if name.mention() is none { continue }
-    chip_at = from + name.start - zones.size
-    zones += sent[from..chip_at] + List.filled(name.end - name.start, sent[chip_at])
-    from = chip_at + 1
-  }
-
-  zones + sent[from..]
 }
 
 // Makes a chip in the draft of each name that the writer has typed past, between `since` and the

@@ -1,6 +1,8 @@
 import unicode
 import ./draft { Edit }
 import ./helpers { written }
+import ./outgoing { Outgoing }
+import ./zones { Zone }
 
 fn pasted(text: Str) -> List<Cell> { with_finished_names(Draft(written(text)), 0).cells }
 
@@ -115,7 +117,7 @@ test "whole names are sent as their chips, however they got into the draft" (par
     zones += List.filled(width, zone)
   }
 
-  expect zones_with_chips(written(text), typed_names(written(text))) == zones
+  expect Outgoing(written(text)).draft_zones() == zones
 }
 
 test "every name counts when its accents are characters of their own" {

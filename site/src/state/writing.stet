@@ -9,9 +9,9 @@ import ../rules/completion { query_in }
 import ../rules/draft { Draft, Edit, edit_between }
 import ../rules/mention { Mention }
 import ../rules/message { is_blank }
+import ../rules/outgoing { Outgoing }
 import ../rules/picking { with_offer_picked, with_window_clicked }
-import ../rules/typed_names { typed_names, with_chips, with_finished_names, zones_with_chips }
-import ../rules/zones { mentions_in }
+import ../rules/typed_names { with_finished_names }
 
 pub const field_id: Literal = "message"
 
@@ -34,18 +34,18 @@ var word_end: Size? = none
 
 // What's in the field, where a name that counts may still be text.
 pub live cells = @draft.cells
-pub live names = typed_names(@cells)
-pub live zones = zones_with_chips(@cells, @names)
 
-// What would be sent. All that the page says about who hears comes from this.
-pub live message = with_chips(@cells, @names)
-pub live mentions = mentions_in(@message)
+live outgoing = Outgoing(@cells)
+pub live names = @outgoing.names
+pub live zones = @outgoing.draft_zones()
+pub live message = @outgoing.message
+pub live mentions = @outgoing.mentions()
 
 pub live query = query_in(@draft, @zones)
 
 // A pick takes the place of the name at the caret, so this leaves that one out.
 pub live mentions_besides_query =
-  mentions_in(with_chips(@cells, @names.filter(name => @query?.start != name.start)))
+  Outgoing.with_names(@cells, @names.filter(name => @query?.start != name.start)).mentions()
 
 pub live has_own_words = not is_blank(@cells) and not example_drafts.has(@cells)
 
