@@ -24,8 +24,15 @@ pub fn Partners.new(marks: Marks, cells: [Cell], places: [Size]) -> Partners {
   }
 
   if not places.any(at => marks.can_open(cells, at)) { return Partners {} }
+  sure = partners_of(marks, cells, places)
+  prove every close in places {
+    every open in places {
+      if are_a_pair(marks, cells, open, close) { sure.get(open) == close }
+    }
+  }
+
   Partners {
-    sure: partners_of(marks, cells, places),
+    sure,
     loose: partners_of(marks, cells, places, counts_suffixes: true),
     last: places.last_where(at => marks.can_close(cells, at)),
   }
