@@ -32,6 +32,9 @@ pub fn at_night(channel: Channel, choice: Choice) -> Setting {
   Setting { roster: channel.roster(), clocks: everywhere(3 * 60), choice }
 }
 
+// That many hours after a midnight in UTC.
+pub fn at_hour(hour: Int) -> Moment { Moment.epoch() + 1h * hour }
+
 // A day on which every city keeps UTC.
 pub fn day_from(start: Moment) -> Day {
   Day { readings: slots_from(start).map(at => Reading { at, clocks: utc_everywhere(at) }) }

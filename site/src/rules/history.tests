@@ -1,6 +1,6 @@
 // The three rules that must always hold, tried on any run of the writer's steps. The clock moves a
 // half hour at a time, and whoever appears in a receipt as notified is checked there and then.
-import ./helpers { day_from, written }
+import ./helpers { at_hour, day_from, written }
 
 type Step = pass(u8) | stop | resume | delete | restore | add | remove | send_now
 type Steps = List<Step> where it.size <= 12
@@ -109,13 +109,19 @@ test "so it is after Send now, at any hour and for any scheduled time" (
   run.play(steps + [Step.pass(31)])
 }
 
-fn at(hour: Int) -> Moment { Moment.epoch() + 1h * hour }
-
 // Every city keeps UTC. Greta is quiet from 19:00 to 08:00, Bola from 21:00 to 07:00, Priya from
 // 22:00 to 07:00, and Hank never.
 fn scheduled(hour: Int, choice: Choice) -> History {
   var history = History()
-  history.send(1, :incidents, written("[infra] [priya]"), at(0), choice, day_from(at(hour)), called)
+  history.send(
+    1,
+    :incidents,
+    written("[infra] [priya]"),
+    at_hour(0),
+    choice,
+    day_from(at_hour(hour)),
+    called,
+  )
   history
 }
 
@@ -125,53 +131,54 @@ test "Send now notifies those who were to be woken or to wait, and wakes nobody 
   var history = scheduled(23, :urgent)
   before = copy history.posts[0]
   expect before.woken == [:priya] and before.waits.size == 3
-  history.send_now(1, day_from(at(12)))
+  history.send_now(1, day_from(at_hour(12)))
   notified: List<Person> = [:alex_infra, :bola, :greta, :hank, :priya]
   expect history.posts
-    == [Post { ..before, at: at(12), notified, woken: [], waits: [], is_sent_early: true }]
+    == [Post { ..before, at: at_hour(12), notified, woken: [], waits: [], is_sent_early: true }]
 }
 
 test "whoever is quiet at the press waits, if the writer didn't agree to wake them" {
   var history = scheduled(12, each(Choice.dont_notify, Choice.notify_later, Choice.urgent))
-  history.send_now(1, day_from(at(3)))
+  history.send_now(1, day_from(at_hour(3)))
   post = history.posts[0]
   expect post.notified == [:hank] and post.woken.is_empty()
-  expect waiting(post) == [(:bola, at(7)), (:priya, at(7)), (:alex_infra, at(8)), (:greta, at(8))]
+  expect waiting(post)
+    == [(:bola, at_hour(7)), (:priya, at_hour(7)), (:alex_infra, at_hour(8)), (:greta, at_hour(8))]
 }
 
 test "a yes still counts, and a wait for tomorrow's quiet hours becomes one for today's" {
   var history = scheduled(23, :urgent)
-  history.send_now(1, day_from(at(3)))
+  history.send_now(1, day_from(at_hour(3)))
   post = history.posts[0]
   expect post.notified == [:hank, :priya] and post.woken == [:priya]
-  expect waiting(post) == [(:bola, at(7)), (:alex_infra, at(8)), (:greta, at(8))]
+  expect waiting(post) == [(:bola, at_hour(7)), (:alex_infra, at_hour(8)), (:greta, at_hour(8))]
 }
 
 test "someone who was left out for their quiet hours doesn't join, though they're up" {
   var history = scheduled(21, :dont_notify)
-  history.send_now(1, day_from(at(12)))
-  expect history.posts[0].notified_by(at(48)) == [:alex_infra, :hank, :priya]
+  history.send_now(1, day_from(at_hour(12)))
+  expect history.posts[0].notified_by(at_hour(48)) == [:alex_infra, :hank, :priya]
 }
 
 test "Send now is refused from the message's own moment, or once it's been sent or deleted" {
   var history = scheduled(12, :dont_notify)
-  expect history.send_now(1, day_from(at(12))) fails Unsendable.gone_out
-  history.send_now(1, day_from(at(12) - 1ms))
-  expect history.send_now(1, day_from(at(12) - 1ms)) fails Unsendable.gone_out
-  _ = history.delete(1, at(12))
-  expect history.send_now(1, day_from(at(12))) fails Unsendable.deleted
+  expect history.send_now(1, day_from(at_hour(12))) fails Unsendable.gone_out
+  history.send_now(1, day_from(at_hour(12) - 1ms))
+  expect history.send_now(1, day_from(at_hour(12) - 1ms)) fails Unsendable.gone_out
+  _ = history.delete(1, at_hour(12))
+  expect history.send_now(1, day_from(at_hour(12))) fails Unsendable.deleted
 }
 
 test "a clock that's set back doesn't let it repeat a message that was sent at once" {
   var history = History()
-  history.send(1, :incidents, cells, at(12), :dont_notify, day_from(at(12)), [])
-  expect history.send_now(1, day_from(at(11))) fails Unsendable.gone_out
+  history.send(1, :incidents, cells, at_hour(12), :dont_notify, day_from(at_hour(12)), [])
+  expect history.send_now(1, day_from(at_hour(11))) fails Unsendable.gone_out
 }
 
 test "nor does that let it notify someone who was stopped" {
   var history = scheduled(20, :notify_later)
-  history.stop(1, at(20))
-  history.send_now(1, day_from(at(12)))
+  history.stop(1, at_hour(20))
+  history.send_now(1, day_from(at_hour(12)))
   expect history.posts[0].stopped() == [:greta]
-  expect history.posts[0].notified_by(at(48)) == [:alex_infra, :bola, :hank, :priya]
+  expect history.posts[0].notified_by(at_hour(48)) == [:alex_infra, :bola, :hank, :priya]
 }

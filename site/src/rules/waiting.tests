@@ -1,23 +1,21 @@
-import ./helpers { day_from }
-
-fn hours(count: Int) -> Moment { Moment.epoch() + 1h * count }
+import ./helpers { at_hour, day_from }
 
 test "each waits for the end of their own quiet hours, and the soonest comes first" {
-  expect waits_for([:yusuf, :priya, :owen, :marcus], day_from(hours(3))) == [
-    Wait { person: :marcus, until: hours(6) },
-    Wait { person: :priya, until: hours(7) },
-    Wait { person: :owen, until: hours(7) },
-    Wait { person: :yusuf, until: hours(9) },
+  expect waits_for([:yusuf, :priya, :owen, :marcus], day_from(at_hour(3))) == [
+    Wait { person: :marcus, until: at_hour(6) },
+    Wait { person: :priya, until: at_hour(7) },
+    Wait { person: :owen, until: at_hour(7) },
+    Wait { person: :yusuf, until: at_hour(9) },
   ]
 }
 
 test "a wait is over at the very moment that quiet hours are" {
-  wait = Wait { person: :priya, until: day_from(hours(7) - 1ms).first_free(:priya).at }
-  expect not wait.has_notified(hours(7) - 1ms) and wait.has_notified(hours(7))
+  wait = Wait { person: :priya, until: day_from(at_hour(7) - 1ms).first_free(:priya).at }
+  expect not wait.has_notified(at_hour(7) - 1ms) and wait.has_notified(at_hour(7))
 }
 
 test "someone who isn't in their quiet hours is free at once" {
-  expect day_from(hours(7) + 5s).first_free(:priya).at == hours(7) + 5s
+  expect day_from(at_hour(7) + 5s).first_free(:priya).at == at_hour(7) + 5s
 }
 
 test "everyone's quiet hours end on a half hour, and well within a day" {

@@ -1,6 +1,6 @@
 import test_tabs { css, open_tab, role, wait }
 import ../directory/examples { Example }
-import ./steps { chosen, headline, keys, listed, message, open_empty }
+import ./steps { chosen, headline, keys, listed, message, open_empty, open_with, receipts }
 
 with test_tabs
 
@@ -11,17 +11,17 @@ test "a message is sent once, to the open channel, with a receipt for those who 
   keys(tab, "@payments\n")
   tab.click("Send and notify 3")
   tab.press("ctrl+enter")
-  expect tab.texts(css(".receipt")) == ["Notified 3 people: Priya Nair, Tomás Rocha, Jonas Weber"]
+  expect receipts(tab) == ["Notified 3 people: Priya Nair, Tomás Rocha, Jonas Weber"]
   expect message(tab) == "" and headline(tab) == "Nobody will be notified"
   tab.click(role(:tab, "general"))
-  expect tab.count(css(".receipt")) == 0
+  expect receipts(tab).is_empty()
 }
 
 test "Ctrl+Enter sends what's shown, and doesn't pick an offer on the way" {
   tab = open_empty()
   keys(tab, "@priya")
   tab.press("ctrl+enter")
-  expect tab.texts(css(".receipt")) == ["Notified nobody"]
+  expect receipts(tab) == ["Notified nobody"]
 }
 
 test "whoever was last written to is offered first, unless they were only quoted" {
@@ -116,9 +116,7 @@ test "a reload keeps the time that was chosen for the draft" {
 
 test "Clear and the examples reset the choice, and either kind of Undo brings it back" {
   set_time_limit(120s)
-  tab = open_empty()
-  tab.type("Message", "mine")
-  tab.click("Urgent")
+  tab = open_with("mine", "Urgent")
   for (button, choice) in [
     ("Clear", "Don't notify"), ("Which Alex Kim?", "Don't notify"), ("It can wait", "Notify later"),
   ] {

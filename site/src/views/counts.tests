@@ -1,22 +1,15 @@
 // Now and later are counted separately. It's 09:00 UTC, when Mei is quiet and Priya isn't.
 import test_tabs { BrowserTab, css, role }
-import ./steps { headline, keys, listed, open_empty }
+import ./steps { headline, keys, listed, open_empty, open_with, send_button }
 
 with test_tabs
 
-fn write(text: Str, choice: Str) -> BrowserTab {
-  tab = open_empty()
-  tab.click(choice)
-  tab.type("Message", text)
-  tab
-}
-
-fn counts(tab: BrowserTab) -> List<Text> { [headline(tab)] + tab.texts(css(".composer .primary")) }
+fn counts(tab: BrowserTab) -> List<Text> { [headline(tab)] + tab.texts(send_button) }
 
 fn notes(tab: BrowserTab) -> List<Text> { tab.texts(css(".smaller p")) }
 
 test "the headline and Send count now and later, with the woken among now" {
-  tab = write("@engineering", "Notify later")
+  tab = open_with("@engineering", "Notify later")
   expect counts(tab)
     == ["12 people will be notified now, and 4 later", "Send and notify 12 now, 4 later"]
   tab.type("Message", "@Mei Tanaka!")
@@ -59,7 +52,7 @@ test "so does each offer, against the rest of the message" {
 }
 
 test "a group is offered in place of names with Notify later, and not with Urgent" {
-  tab = write("@Priya Nair @Mei Tanaka", "Notify later")
+  tab = open_with("@Priya Nair @Mei Tanaka", "Notify later")
   expect notes(tab) == [
     "@payments covers everyone you named. In place of their names, it would notify 3 people now and 1 later, not 1 and 1. That adds Tomás Rocha, Jonas Weber.",
   ]
@@ -68,13 +61,13 @@ test "a group is offered in place of names with Notify later, and not with Urgen
 }
 
 test "a note says whom a group adds later" {
-  tab = write("@Priya Nair @Tomás Rocha", "Notify later")
+  tab = open_with("@Priya Nair @Tomás Rocha", "Notify later")
   expect notes(tab)[0]
     .ends_with("3 people now and 1 later, not 2 and 0. That adds Jonas Weber, Mei Tanaka (later).")
 }
 
 test "with Urgent a wide group still gives way, and whoever is named is woken either way" {
-  tab = write("@engineering ask @Mei Tanaka!", "Urgent")
+  tab = open_with("@engineering ask @Mei Tanaka!", "Urgent")
   expect notes(tab)[0].ends_with("it would notify 4 people now and 0 later, not 13 and 3.")
   expect listed(tab, :woken) == ["Mei Tanaka"]
   tab.click("Use @payments")
@@ -83,7 +76,7 @@ test "with Urgent a wide group still gives way, and whoever is named is woken ei
 }
 
 test "@oncall isn't offered at a time when it would wake someone new" {
-  tab = write("@engineering ask @Hank Morrow @Tomás Rocha!", "Notify later")
+  tab = open_with("@engineering ask @Hank Morrow @Tomás Rocha!", "Notify later")
   tab.type("Time to send", "12")
   expect tab.texts(css(".smaller button")) == ["Use @oncall"]
   tab.click("Urgent")
@@ -93,7 +86,7 @@ test "@oncall isn't offered at a time when it would wake someone new" {
 }
 
 test "@security is offered in place of @oncall with Notify later, and not with Urgent" {
-  tab = write("@oncall @Yusuf Demir", "Notify later")
+  tab = open_with("@oncall @Yusuf Demir", "Notify later")
   tab.click(role(:tab, "incidents"))
   tab.type("Time to send", "32")
   expect tab.texts(css(".smaller button")) == ["Use @security"]
@@ -102,10 +95,10 @@ test "@security is offered in place of @oncall with Notify later, and not with U
 }
 
 test "the longest counts fit a phone" {
-  tab = write("@channel @oncall @pri", "Urgent")
+  tab = open_with("@channel @oncall @pri", "Urgent")
   tab.type("Time to send", "32")
   tab.resize(320, 800)
-  send = tab.bounding_box(css(".composer .primary"))
+  send = tab.bounding_box(send_button)
   expect send.x > 0.0 and send.x + send.width < 320.0
   tab.type("Message", "@channel @pri")
   expect tab.texts(css(".effect"))[0] == "+1 then (1 woken), −1 later"
@@ -113,6 +106,6 @@ test "the longest counts fit a phone" {
 }
 
 test "a note says when a group would leave both counts as they are" {
-  tab = write("@Priya Nair @Tomás Rocha @Jonas Weber @Mei Tanaka!", "Notify later")
+  tab = open_with("@Priya Nair @Tomás Rocha @Jonas Weber @Mei Tanaka!", "Notify later")
   expect notes(tab)[0].ends_with("it would notify 3 people now and 1 later, the same as before.")
 }

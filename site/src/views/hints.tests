@@ -1,5 +1,5 @@
 import test_tabs { css, role }
-import ./steps { headline, keys, listed, message, open_empty }
+import ./steps { headline, keys, listed, message, open_empty, send_button }
 
 with test_tabs
 
@@ -120,7 +120,7 @@ test "many warnings leave the suggestion and Send on the screen" {
   tab.paste("Message", "@engineering @Priya Nair {"@sam ".repeat(20)}please")
   expect tab.is_visible("20 names are only text.")
   expect tab.bounding_box(css(".smaller")).y > 0.0
-  expect tab.bounding_box(css(".composer .primary")).y < 760.0
+  expect tab.bounding_box(send_button).y < 760.0
 }
 
 test "a group that notifies as many as a list of names says so, and Ctrl+Z and Ctrl+Y swap them" {

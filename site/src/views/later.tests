@@ -1,6 +1,8 @@
 // Notify later. A test's clock starts at 09:00 UTC on 1 March 2027.
 import test_tabs { BrowserTab, css, open_tab, role, wait }
-import ./steps { chosen, listed, open_at, open_empty, receipts, send_later, undo }
+import ./steps {
+  chosen, listed, open_at, open_empty, open_with, receipts, send_button, send_later, undo, write,
+}
 
 with test_tabs
 
@@ -30,8 +32,7 @@ test "those in quiet hours are listed soonest first, and nobody else's outcome c
 
 test "the choice follows the draft between channels and over a reload, until it's sent" {
   (tab, other) = (open_empty(), open_empty())
-  tab.type("Message", "@Mei Tanaka")
-  tab.click("Notify later")
+  write(tab, "@Mei Tanaka", "Notify later")
   tab.click(role(:tab, "incidents"))
   tab.reload()
   expect chosen(tab) == "Notify later" and chosen(other) == "Don't notify"
@@ -49,9 +50,8 @@ test "someone waits from the first minute of their quiet hours to the last" {
     ("2027-03-02T01:30:00Z", "Notified 1 person: Priya Nair"),
   )
   tab = open_at(moment)
-  tab.type("Message", "@Priya Nair")
-  tab.click("Notify later")
-  tab.click(css(".composer .primary"))
+  write(tab, "@Priya Nair", "Notify later")
+  tab.click(send_button)
   expect receipts(tab).last() == receipt
 }
 
@@ -61,18 +61,16 @@ test "a wait ends by their own clock on a night when it changes" {
     ("2027-04-03T09:00:00Z", "Owen Price", "21:00"),
   )
   tab = open_at(moment)
-  tab.type("Message", "@{name}")
-  tab.click("Notify later")
+  write(tab, "@{name}", "Notify later")
   expect due(tab) == ["At 07:00 there, {until} by your clock"]
-  tab.click(css(".composer .primary"))
+  tab.click(send_button)
   expect receipts(tab) == ["Notified nobody", "1 person waiting: {name} until {until}"]
 }
 
 // It's 23:45 in Kathmandu. The last slot is 23:15 there tomorrow, and 23:00 in Bengaluru.
 test "a scheduled message's waits go by its time of sending, and by the writer's own clock" {
   tab = open_at("2027-03-01T18:00:00Z", zone: "Asia/Kathmandu")
-  tab.type("Message", "@Priya Nair")
-  tab.click("Notify later")
+  write(tab, "@Priya Nair", "Notify later")
   expect due(tab) == ["At 07:00 there, 07:15 tomorrow by your clock"]
   tab.type("Time to send", "47")
   expect due(tab) == ["At 07:00 there, 07:15 in two days by your clock"]
@@ -82,8 +80,7 @@ test "everyone's wait ends just as their quiet hours do, in March and in July" {
   set_time_limit(120s)
   tab = open_at(each("2027-03-01T09:07:00Z", "2027-07-01T09:07:00Z"))
   tab.click(role(:tab, "general"))
-  tab.type("Message", "@channel")
-  tab.click("Notify later")
+  write(tab, "@channel", "Notify later")
   for slot in [0, 16, 28, 36] {
     tab.type("Time to send", "{slot}")
     ends =
@@ -131,11 +128,9 @@ test "each is notified when their time comes, even with the page closed, until t
 }
 
 test "a scheduled message has no Stop the rest until it goes out" {
-  tab = open_empty()
-  tab.type("Message", "@Mei Tanaka")
-  tab.click("Notify later")
+  tab = open_with("@Mei Tanaka", "Notify later")
   tab.type("Time to send", "1")
-  tab.click(css(".composer .primary"))
+  tab.click(send_button)
   expect receipts(tab).size == 2 and not tab.is_visible("Stop the rest")
   wait(30m)
   expect tab.is_visible("Stop the rest")

@@ -1,7 +1,7 @@
 // Send now. It's 09:00 UTC on 1 March 2027. Priya is quiet from 16:30 to 01:30, and Mei from 09:00
 // to 20:00.
 import test_tabs { BrowserTab, css, open_tab, role, wait }
-import ./steps { chosen, message, open_empty, receipts, schedule, times }
+import ./steps { chosen, message, open_empty, receipts, schedule, send_button, times, write }
 
 with test_tabs
 
@@ -80,8 +80,7 @@ test "it moves in the thread, and leaves other messages and the draft alone" {
   tab = open_empty()
   schedule(tab, "@Chloé Martin", hour: 12)
   schedule(tab, "@Priya Nair", hour: 15)
-  tab.type("Message", "a third")
-  tab.click("Notify later")
+  write(tab, "a third", "Notify later")
   tab.type("Time to send", "16")
   tab.click(css("article:last-of-type button", text: "Send now"))
   expect times(tab) == ["9:00 AM", "12:00 PM"]
@@ -163,7 +162,7 @@ test "a message of 5,000 characters to the whole channel loses nobody" {
   tab.paste("Message", line.repeat(55))
   tab.click("Notify later")
   tab.type("Time to send", "18")
-  tab.click(css(".composer .primary"))
+  tab.click(send_button)
   tab.click("Send now")
   expect tab.count(css(".sent .mention")) == 165
   expect receipts(tab).map(receipt => Text(receipt.cut(':').0))

@@ -2,7 +2,9 @@
 import clock { FakeClock }
 import test_tabs { css, wait }
 import ../state/clock as page_clock { WallClock }
-import ./steps { JumpingClock, chosen, listed, message, open_empty, receipts }
+import ./steps {
+  JumpingClock, chosen, listed, message, open_empty, open_with, receipts, send_button,
+}
 
 // It's 21:50 in Bengaluru, and 03:20 in Sydney.
 with Clock = FakeClock { ms: FakeClock().ms + (7h + 20m).ms() }
@@ -39,9 +41,7 @@ test "after any jump of the clock, Send notifies just those who were shown" {
 }
 
 test "someone who has come to be woken is shown so first, and then asked about" {
-  tab = open_empty()
-  tab.type("Message", "@Priya Nair")
-  tab.click("Urgent")
+  tab = open_with("@Priya Nair", "Urgent")
   WallClock.ahead = 20m
   expect listed(tab, :notified) == ["Priya Nair"]
   tab.click("Send and notify 1")
@@ -54,9 +54,7 @@ test "someone who has come to be woken is shown so first, and then asked about" 
 }
 
 test "Send waits for another press if someone has come to be notified later" {
-  tab = open_empty()
-  tab.type("Message", "@Priya Nair")
-  tab.click("Notify later")
+  tab = open_with("@Priya Nair", "Notify later")
   WallClock.ahead = 20m
   tab.press_in("Message", "ctrl+enter")
   expect receipts(tab).is_empty() and listed(tab, :later) == ["Priya Nair"]
@@ -65,16 +63,14 @@ test "Send waits for another press if someone has come to be notified later" {
 }
 
 test "a yes counts only for those who were named, whether the clock jumps or runs on meanwhile" {
-  tab = open_empty()
-  tab.type("Message", "@Priya Nair @Mei Tanaka")
-  tab.click("Urgent")
-  tab.click(css(".composer .primary"))
+  tab = open_with("@Priya Nair @Mei Tanaka", "Urgent")
+  tab.click(send_button)
   expect tab.has_text(css("dialog"), "Sending now wakes Mei Tanaka (03:20 in Sydney).")
   if each(true, false) { WallClock.ahead = 11m } else { wait(11m) }
   tab.click("Wake and send")
   expect receipts(tab).is_empty() and tab.has_text(css(".toast"), "Not sent yet.")
   expect listed(tab, :woken) == ["Priya Nair", "Mei Tanaka"] and chosen(tab) == "Urgent"
-  tab.click(css(".composer .primary"))
+  tab.click(send_button)
   tab.click("Wake and send")
   expect receipts(tab).last() == "Woke 2 of them: Priya Nair, Mei Tanaka"
 }

@@ -77,26 +77,37 @@ pub fn receipts(tab: BrowserTab) -> List<Text> { tab.texts(css(".receipt")) }
 // What storage holds for a history with one post, and no newcomers.
 pub fn saved_history(post: Post) -> Text { `{"posts":[` + json.encode(post) + `],"newcomers":[]}` }
 
-pub fn send_later(text: Str) -> BrowserTab {
-  tab = open_empty()
+pub fn write(tab: BrowserTab, text: Str, choice: Str) {
   tab.type("Message", text)
-  tab.click("Notify later")
-  tab.click(css(".composer .primary"))
+  tab.click(choice)
+}
+
+pub fn open_with(text: Str, choice: Str) -> BrowserTab {
+  tab = open_empty()
+  write(tab, text, choice)
   tab
+}
+
+// Its label changes with the audience.
+pub const send_button = css(".composer .primary")
+
+pub fn send_later(text: Str) -> BrowserTab {
+  tab = open_with(text, "Notify later")
+  tab.click(send_button)
+  tab
+}
+
+// For a tab whose clock is still at 09:00.
+pub fn schedule(tab: BrowserTab, text: Str, hour: Int, choice: Str = "Don't notify") {
+  write(tab, text, choice)
+  tab.type("Time to send", "{2 * (hour - 9)}")
+  tab.click(send_button)
 }
 
 // The newest toast is the first.
 pub fn undo(tab: BrowserTab, place: Int = 1) {
   tab.click(css(".toast:nth-child({place}) button", text: "Undo"))
   wait(1s)
-}
-
-// For a tab whose clock is still at 09:00.
-pub fn schedule(tab: BrowserTab, text: Str, hour: Int, choice: Str = "Don't notify") {
-  tab.type("Message", text)
-  tab.click(choice)
-  tab.type("Time to send", "{2 * (hour - 9)}")
-  tab.click(css(".composer .primary"))
 }
 
 // The time on each of the writer's messages, which have to be dated 1 March.

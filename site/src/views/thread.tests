@@ -16,7 +16,7 @@ fn write_to_marcus_and_hank() -> BrowserTab {
   tab
 }
 
-fn schedule(tab: BrowserTab) {
+fn send_at_best_time(tab: BrowserTab) {
   tab.click("Best: 2 at 11:00")
   tab.click("Send at 11:00")
   expect receipts(tab) == ["Scheduled to notify 2 people: Hank Morrow, Marcus Bell"]
@@ -25,7 +25,7 @@ fn schedule(tab: BrowserTab) {
 test "undoing an adding takes that person out of a scheduled message, and nobody else" {
   tab = write_to_marcus_and_hank()
   tab.click("Add Marcus Bell to the channel")
-  schedule(tab)
+  send_at_best_time(tab)
   tab.click("Undo")
   expect receipts(tab) == ["Scheduled to notify 1 person: Hank Morrow"]
   wait(2h)
@@ -35,7 +35,7 @@ test "undoing an adding takes that person out of a scheduled message, and nobody
 test "it does so when another tab scheduled the message" {
   (first, second) = (write_to_marcus_and_hank(), write_to_marcus_and_hank())
   first.click("Add Marcus Bell to the channel")
-  schedule(second)
+  send_at_best_time(second)
   first.click("Undo")
   expect receipts(second) == ["Scheduled to notify 1 person: Hank Morrow"]
 }
@@ -43,7 +43,7 @@ test "it does so when another tab scheduled the message" {
 test "it does so when the message was deleted meanwhile, and is brought back" {
   tab = write_to_marcus_and_hank()
   tab.click("Add Marcus Bell to the channel")
-  schedule(tab)
+  send_at_best_time(tab)
   tab.click("Delete message")
   tab.click(css(".toast:last-child button", text: "Undo"))  // The older toast is the adding's.
   wait(1s)

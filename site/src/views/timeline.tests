@@ -1,6 +1,6 @@
 // By UTC, Priya is quiet from 16:30 to 01:30, and the Alex Kim in New York from 03:00 to 13:00.
 import test_tabs { BrowserTab, css, open_blank_tab, role, wait }
-import ./steps { keys, listed, open_at, open_empty }
+import ./steps { keys, listed, open_at, open_empty, receipts }
 
 with test_tabs
 
@@ -19,10 +19,10 @@ test "the best time is the soonest that reaches the most, and a message can wait
   tab.click("Best: 2 at 13:00")
   expect listed(tab, :notified) == ["Priya Nair", "Alex Kim (UX)"]
   tab.click("Send at 13:00")
-  expect tab.texts(css(".receipt")) == ["Scheduled to notify 2 people: Priya Nair, Alex Kim (UX)"]
+  expect receipts(tab) == ["Scheduled to notify 2 people: Priya Nair, Alex Kim (UX)"]
   expect tab.texts(css(".timeline p")) == ["Sending now"]
   wait(4h)
-  expect tab.texts(css(".receipt")) == ["Notified 2 people: Priya Nair, Alex Kim (UX)"]
+  expect receipts(tab) == ["Notified 2 people: Priya Nair, Alex Kim (UX)"]
 }
 
 test "a chosen time stays put as the clock runs, and becomes now once it has passed" {
@@ -63,9 +63,9 @@ test "ten quiet hours last nine when the clocks go forward, and a message waits 
   expect tab.texts(css(".reason")) == ["It's 08:00 in New York."]
   tab.click("Send at 12:00 tomorrow")
   wait(15h + 49m)
-  expect tab.texts(css(".receipt")) == ["Scheduled to notify 1 person: Alex Kim (UX)"]
+  expect receipts(tab) == ["Scheduled to notify 1 person: Alex Kim (UX)"]
   wait(1m)
-  expect tab.texts(css(".receipt")) == ["Notified 1 person: Alex Kim (UX)"]
+  expect receipts(tab) == ["Notified 1 person: Alex Kim (UX)"]
 }
 
 // Sydney's go back at 16:00 UTC on 3 April.
@@ -76,7 +76,7 @@ test "nine quiet hours last ten when the clocks go back, and nobody is woken in 
   tab.type("Time to send", "29")
   expect tab.texts(css(".reason")) == ["It's 06:30 in Sydney, and quiet until 07:00."]
   tab.click("Send at 20:30")
-  expect tab.texts(css(".receipt")) == ["Scheduled to notify nobody"]
+  expect receipts(tab) == ["Scheduled to notify nobody"]
 }
 
 test "when the writer's clock goes forward, the chart skips an hour and can end in two days" {

@@ -4,14 +4,13 @@ import ../rules/field_text { cells_of, chip_text }
 import ../rules/post { Post }
 import ../rules/mention { Mention }
 import ../rules/zones { zones_of }
-import ./steps { headline, keys, listed, message, open_empty, saved_history }
+import ./steps { headline, keys, listed, message, open_empty, receipts, saved_history, send_button }
 
 with test_tabs
 
-// Sends with Ctrl+Enter, and returns the receipt.
-fn send(tab: BrowserTab) -> Text {
+fn receipt_from_ctrl_enter(tab: BrowserTab) -> Text {
   tab.press("ctrl+enter")
-  tab.texts(css(".receipt")).join("")
+  receipts(tab).join("")
 }
 
 test "an underscore carries a word on" {
@@ -31,7 +30,7 @@ test "a link notifies no one, and a name after a slash either counts or gets a w
   expect message(tab) == "https://x.com/?u=@web hi _@web_/_@ios_ w/@Priya Nair"
   expect tab.texts(css(".loose strong")) == ["@Priya Nair is only text, so it notifies no one."]
   tab.click("@Priya Nair")
-  expect send(tab)
+  expect receipt_from_ctrl_enter(tab)
     == "Notified 5 people: Chloé Martin, Dev Malhotra, Sam Okafor, Jiwoo Park, Priya Nair"
 }
 
@@ -60,7 +59,7 @@ test "a name that ends the message notifies its owner, and is sent as a chip" {
   if is_pasted { tab.paste("Message", text) } else { keys(tab, text) }
   expect headline(tab) == "1 person will be notified" and tab.is_visible("Send and notify 1")
   expect tab.texts(css(".drawing .mention")) == ["@Priya Nair"]
-  expect send(tab) == "Notified 1 person: Priya Nair"
+  expect receipt_from_ctrl_enter(tab) == "Notified 1 person: Priya Nair"
   expect tab.texts(css(".sent .mention")) == ["@Priya Nair"]
   expect tab.texts(css(".sent .mention + span")).join("") == ending
 }
@@ -72,7 +71,7 @@ test "a group that ends the message is sent by the button, and becomes a recent 
   expect listed(tab, :quiet) == ["Mei Tanaka"]
   expect tab.texts(css(".pane.is-notified")) == ["PN", "TR", "JW"]
   tab.click("Send and notify 3")
-  expect tab.texts(css(".receipt")) == ["Notified 3 people: Priya Nair, Tomás Rocha, Jonas Weber"]
+  expect receipts(tab) == ["Notified 3 people: Priya Nair, Tomás Rocha, Jonas Weber"]
   keys(tab, "@")
   expect tab.texts(css(".offer strong"))[0] == "payments"
 }
@@ -82,21 +81,21 @@ test "a name that's typed ahead of the rest counts too" {
   keys(tab, ", please look")
   tab.press("home")
   keys(tab, "@Hank Morrow")
-  expect send(tab) == "Notified 1 person: Hank Morrow"
+  expect receipt_from_ctrl_enter(tab) == "Notified 1 person: Hank Morrow"
 }
 
 test "sending doesn't guess at a shared name or a first name" {
   tab = open_empty()
   keys(tab, each("thanks @Alex Kim.", "thanks @priya"))
   expect tab.count(css(".drawing .mention")) == 0
-  expect send(tab) == "Notified nobody"
+  expect receipt_from_ctrl_enter(tab) == "Notified nobody"
 }
 
 test "a name that ends a quotation is only quoted" {
   tab = open_empty()
   keys(tab, "> ask @Priya Nair")
   expect listed(tab, :only_quoted) == ["Priya Nair"]
-  expect send(tab) == "Notified nobody"
+  expect receipt_from_ctrl_enter(tab) == "Notified nobody"
 }
 
 test "inches, apostrophes and stray backticks don't change who's in the receipt" {
@@ -116,9 +115,8 @@ test "inches, apostrophes and stray backticks don't change who's in the receipt"
     }
   }
 
-  receipts = tab.texts(css(".receipt"))
-  expect receipts[..10].all(receipt => receipt == "Notified nobody")
-  expect receipts[10..] == ["Notified 1 person: Priya Nair", "Notified 1 person: Priya Nair"]
+  expect receipts(tab)[..10].all(receipt => receipt == "Notified nobody")
+  expect receipts(tab)[10..] == ["Notified 1 person: Priya Nair", "Notified 1 person: Priya Nair"]
 }
 
 test "a name in code stays text, and counts once the code is opened up" {
@@ -152,7 +150,7 @@ test "an outsider whose name ends the message can't see it" {
   tab.focus("Message")
   keys(tab, "cc @Marcus Bell")
   expect listed(tab, :no_access) == ["Marcus Bell"]
-  expect send(tab) == "Notified nobody"
+  expect receipt_from_ctrl_enter(tab) == "Notified nobody"
 }
 
 test "picking a name that's already whole leaves one chip" {
@@ -202,9 +200,8 @@ fn write_name(tab: BrowserTab, before: Str, name: Str, after: Str, way: Way) {
 
 // The lists, the building, the chart, the advice and the Send button.
 fn forecast(tab: BrowserTab) -> List<Text> {
-  tab.texts(
-    css("aside h2, aside section, .pane.is-notified, .timeline header, .hint, .composer .primary")
-  )
+  tab.texts(css("aside h2, aside section, .pane.is-notified, .timeline header, .hint"))
+    + tab.texts(send_button)
 }
 
 test "a whole name does all that its chip would, and the receipt has those who were shown" (
@@ -223,13 +220,13 @@ test "a whole name does all that its chip would, and the receipt has those who w
   tab = open_empty()
   tab.paste("Message", before + stand_in + after)
   expected = forecast(tab)
-  receipt = send(tab)
+  receipt = receipt_from_ctrl_enter(tab)
 
   write_name(tab, before, mention.label(), after, way)
   expect forecast(tab) == expected
   expect listed(tab, :notified).join(", ") == (receipt.cut_text(": ").1 else "")
   tab.press("ctrl+enter")
-  expect tab.texts(css(".receipt")) == [receipt, receipt]
+  expect receipts(tab) == [receipt, receipt]
 }
 
 test "the suggestion and the chart include a name that ends the message" {
@@ -244,7 +241,7 @@ test "the suggestion and the chart include a name that ends the message" {
   keys(tab, "ask @Mei Tanaka")
   tab.click("Best: 1 at 20:00")
   tab.click("Send at 20:00")
-  expect tab.texts(css(".receipt")) == ["Scheduled to notify 1 person: Mei Tanaka"]
+  expect receipts(tab) == ["Scheduled to notify 1 person: Mei Tanaka"]
   expect tab.texts(css(".sent .mention")) == ["@Mei Tanaka"]
 }
 
@@ -286,5 +283,5 @@ test "a name that's picked just before a closing mark is only quoted, as its off
   keys(tab, "@priya")
   expect tab.texts(css(".effect")) == ["Only quoted"]
   tab.press("enter")
-  expect send(tab) == "Notified nobody"
+  expect receipt_from_ctrl_enter(tab) == "Notified nobody"
 }

@@ -1,27 +1,23 @@
 // Urgent. A test's clock starts at 09:00 UTC on 1 March 2027.
-import test_tabs { BrowserTab, css, role }
-import ./steps { chosen, listed, message, open_empty, receipts }
+import test_tabs { css, role }
+import ./steps { chosen, listed, message, open_with, receipts, send_button, write }
 
 with test_tabs
 
-fn write_urgently(text: Str) -> BrowserTab {
-  tab = open_empty()
-  tab.type("Message", text)
-  tab.click("Urgent")
-  tab
-}
-
 test "a group wakes nobody, so nothing is asked" {
-  tab = write_urgently("@engineering")
+  tab = open_with("@engineering", "Urgent")
   expect listed(tab, :notified).size == 12 and listed(tab, :woken).is_empty()
   expect listed(tab, :later) == ["Lucas Ferreira", "Tess Walker", "Owen Price", "Mei Tanaka"]
   expect tab.is_visible("Best: 13 at 11:00")
-  tab.click(css(".composer .primary"))
+  tab.click(send_button)
   expect tab.count(css("dialog")) == 0 and receipts(tab)[1].starts_with("4 people waiting")
 }
 
 test "Send and Ctrl+Enter name those who'd be woken, and a no keeps everything as it was" {
-  tab = write_urgently(`@oncall @infra @Priya Nair @Jonas Weber @Marcus Bell "@Greta Lindqvist"`)
+  tab = open_with(
+    `@oncall @infra @Priya Nair @Jonas Weber @Marcus Bell "@Greta Lindqvist"`,
+    "Urgent",
+  )
   tab.click(role(:tab, "incidents"))
   tab.type("Time to send", "32")
   expect listed(tab, :notified) == ["Alex Kim (Infra)", "Hank Morrow"]
@@ -33,11 +29,7 @@ test "Send and Ctrl+Enter name those who'd be woken, and a no keeps everything a
     == ["Sending at 01:00 tomorrow finds 2 of 7 outside quiet hours"]
 
   draft = message(tab)
-  if each(true, false) {
-    tab.click(css(".composer .primary"))
-  } else {
-    tab.press_in("Message", "ctrl+enter")
-  }
+  if each(true, false) { tab.click(send_button) } else { tab.press_in("Message", "ctrl+enter") }
 
   expect tab.texts(css("dialog h2, dialog p")) == [
     "Wake 3 people?",
@@ -50,7 +42,7 @@ test "Send and Ctrl+Enter name those who'd be woken, and a no keeps everything a
   expect receipts(tab).is_empty() and message(tab) == draft
   expect chosen(tab) == "Urgent" and tab.value("Time to send") == "32"
 
-  tab.click(css(".composer .primary"))
+  tab.click(send_button)
   tab.click("Wake and send")
   expect receipts(tab) == [
     "Scheduled to notify 5 people: Alex Kim (Infra), Hank Morrow, Yusuf Demir, Priya Nair, Tomás Rocha",
@@ -61,19 +53,18 @@ test "Send and Ctrl+Enter name those who'd be woken, and a no keeps everything a
 }
 
 test "a yes doesn't cover someone whom another tab has added meanwhile" {
-  tab = write_urgently("@Mei Tanaka @Carmen Ortiz")
-  tab.click(css(".composer .primary"))
-  write_urgently("@Carmen Ortiz").click("Add Carmen Ortiz to the channel")
+  tab = open_with("@Mei Tanaka @Carmen Ortiz", "Urgent")
+  tab.click(send_button)
+  open_with("@Carmen Ortiz", "Urgent").click("Add Carmen Ortiz to the channel")
   tab.click("Wake and send")
   expect receipts(tab).is_empty() and listed(tab, :woken) == ["Mei Tanaka", "Carmen Ortiz"]
 }
 
 test "a yes doesn't send another draft, which an Undo has brought back meanwhile" {
-  tab = write_urgently("lunch, @Mei Tanaka?")
+  tab = open_with("lunch, @Mei Tanaka?", "Urgent")
   tab.click("Clear")
-  tab.type("Message", "fire, @Mei Tanaka!")
-  tab.click("Urgent")
-  tab.click(css(".composer .primary"))
+  write(tab, "fire, @Mei Tanaka!", "Urgent")
+  tab.click(send_button)
   tab.click("Undo")
   tab.click("Wake and send")
   expect receipts(tab).is_empty() and message(tab).starts_with("lunch")
