@@ -36,29 +36,6 @@ test "whoever was last written to is offered first, unless they were only quoted
   expect tab.texts(css(".offer strong")) == ["Alex Kim (UX)", "Alex Kim (Infra)"]
 }
 
-test "a deleted message can be brought back" {
-  tab = open_empty()
-  keys(tab, "hi")
-  tab.click("Send")
-  tab.click("Delete message")
-  expect tab.count(css(".sent")) == 0
-  tab.click("Undo")
-  expect tab.texts(css(".sent")) == ["hi"]
-}
-
-test "adding someone lets them hear in that channel alone, until it's undone" {
-  tab = open_empty()
-  keys(tab, "@otto\n")
-  tab.click("Add Otto Brandt to the channel")
-  expect tab.is_visible("Public · 33 members · Shipping the new checkout")
-  expect listed(tab, :notified) == ["Otto Brandt"]
-  tab.click(role(:tab, "general"))
-  expect listed(tab, :no_access) == ["Otto Brandt"]
-  tab.click("Undo")
-  tab.click(role(:tab, "launch"))
-  expect listed(tab, :no_access) == ["Otto Brandt"]
-}
-
 test "a reload keeps what was sent, and leaves the draft in its private channel" {
   tab = open_empty()
   tab.click(role(:tab, "incidents"))

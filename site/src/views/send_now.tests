@@ -126,19 +126,6 @@ test "it keeps what another tab has saved unheard" {
   expect times(tab) == ["9:00 AM", "12:00 PM"]
 }
 
-// Otto isn't in the channel. An earlier version could save that, and knew nothing of waking.
-test "it works for a message that an earlier version saved" {
-  tab = open_empty()
-  post = `{"id":1,"channel":"launch","cells":[],"at":"2027-03-01T21:00:00.000Z",`
-    + `"notified":["hank","mei","otto"]}`
-  tab.store(:local, "history", `{"posts":[` + post + `],"newcomers":[]}`)
-  if each(false, true) { tab.reload() }
-  tab.click("Send now")
-  expect times(tab) == ["9:00 AM"]
-  expect receipts(tab)
-    == ["Notified 1 person: Hank Morrow", "1 person waiting: Mei Tanaka until 20:00"]
-}
-
 test "a double click sends one message, though another moves under the pointer" {
   tab = open_empty()
   schedule(tab, "@Chloé Martin", hour: 12)

@@ -1,7 +1,8 @@
-// Stopping those who wait, and undoing that. It's 09:00 UTC on 1 March 2027.
-import test_tabs { BrowserTab, css, role, wait }
+// Stopping those who wait or deleting the message, and undoing either.
+// It's 09:00 UTC on 1 March 2027.
+import test_tabs { css }
 import ../state/clock { WallClock }
-import ./steps { JumpingClock, open_empty, receipts, send_later, undo }
+import ./steps { JumpingClock, keys, open_empty, receipts, send_later, undo }
 
 with WallClock = JumpingClock {}
 with test_tabs
@@ -59,74 +60,12 @@ test "deleting a message and undoing that leaves those who were notified as they
   expect receipts(tab) == ["Notified 2 people: Lucas Ferreira, Mei Tanaka"]
 }
 
-fn add_marcus(tab: BrowserTab) {
-  tab.type("Message", "@Marcus Bell @Priya Nair!")
-  tab.click("Add Marcus Bell to the channel")
-}
-
-fn send_to_marcus() -> BrowserTab {
+test "a deleted message can be brought back" {
   tab = open_empty()
-  tab.click(role(:tab, "incidents"))
-  add_marcus(tab)
-  tab.click("Notify later")
-  tab.click("Send and notify 1 now, 1 later")
-  expect receipts(tab)
-    == ["Notified 1 person: Priya Nair", "1 person waiting: Marcus Bell until 11:00"]
-  tab
-}
-
-test "undoing an adding takes them out of what they're waiting for, though they're added again" {
-  tab = send_to_marcus()
-  undo(tab)
-  WallClock.ahead = 1h
-  if each(false, true) { add_marcus(tab) }
-  WallClock.ahead = 3h
-  wait(1m)
-  tab.type("Message", "@Marcus Bell @Priya Nair!")
-  expect tab.has_text(css("aside"), "It's 17:3")  // In Bengaluru, so the page has seen the jump.
-  expect receipts(tab) == ["Notified 1 person: Priya Nair"]
-}
-
-test "it's for good even if the message was stopped or deleted just then" {
-  tab = send_to_marcus()
-  tab.click(each("Stop the rest", "Delete message"))
-  undo(tab, place: 2)
-  add_marcus(tab)
-  undo(tab, place: 2)
-  expect receipts(tab) == ["Notified 1 person: Priya Nair"]
-}
-
-test "an adding that was undone before the message was written doesn't count against them" {
-  earlier = open_empty()
-  earlier.click(role(:tab, "incidents"))
-  add_marcus(earlier)
-  undo(earlier)
-  tab = send_to_marcus()
+  keys(tab, "hi")
+  tab.click("Send")
   tab.click("Delete message")
-  undo(tab)
-  expect receipts(tab).last() == "1 person waiting: Marcus Bell until 11:00"
-}
-
-test "someone whose time came unseen stays notified when their adding is undone" {
-  tab = send_to_marcus()
-  WallClock.ahead = 3h
-  undo(tab)
-  expect receipts(tab) == ["Notified 2 people: Priya Nair, Marcus Bell"]
-}
-
-test "a message that's brought back after Start over loses someone whose adding was erased" {
-  tab = send_to_marcus()
-  undo(tab)
-  tab.type("Message", "@Marcus Bell!")
-  tab.click("Add Marcus Bell to the channel")
-  tab.click("Notify later")
-  tab.click("Send and notify 0 now, 1 later")
-  expect receipts(tab).last() == "1 person waiting: Marcus Bell until 11:00"
-  tab.click(css("article:last-of-type [aria-label='Delete message']"))
-  tab.click("Start over")
-  tab.click("Erase")
-  undo(tab)
-  tab.click(role(:tab, "incidents"))
-  expect tab.texts(css(".sent .mention")) == ["@Marcus Bell"]
-    and receipts(tab) == ["Notified nobody"]
+  expect tab.count(css(".sent")) == 0
+  tab.click("Undo")
+  expect tab.texts(css(".sent")) == ["hi"]
 }

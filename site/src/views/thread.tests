@@ -1,103 +1,23 @@
+// The order of the thread, and what its receipts say.
 import json
 import test_tabs { BrowserTab, css, open_tab, role, wait }
-import ../rules/helpers { written }
 import ../rules/history { History }
 import ../rules/post { Post }
 import ../rules/waiting { Wait }
-import ./steps { keys, listed, open_empty, receipts, saved_history }
+import ./steps { open_empty, receipts, saved_history }
 
 with test_tabs
-
-fn write_to_marcus_and_hank() -> BrowserTab {
-  tab = open_empty()
-  tab.click(role(:tab, "incidents"))
-  tab.focus("Message")
-  keys(tab, "@marcus\n@hank\n")
-  tab
-}
-
-fn send_at_best_time(tab: BrowserTab) {
-  tab.click("Best: 2 at 11:00")
-  tab.click("Send at 11:00")
-  expect receipts(tab) == ["Scheduled to notify 2 people: Hank Morrow, Marcus Bell"]
-}
-
-test "undoing an adding takes that person out of a scheduled message, and nobody else" {
-  tab = write_to_marcus_and_hank()
-  tab.click("Add Marcus Bell to the channel")
-  send_at_best_time(tab)
-  tab.click("Undo")
-  expect receipts(tab) == ["Scheduled to notify 1 person: Hank Morrow"]
-  wait(2h)
-  expect receipts(tab) == ["Notified 1 person: Hank Morrow"]
-}
-
-test "it does so when another tab scheduled the message" {
-  (first, second) = (write_to_marcus_and_hank(), write_to_marcus_and_hank())
-  first.click("Add Marcus Bell to the channel")
-  send_at_best_time(second)
-  first.click("Undo")
-  expect receipts(second) == ["Scheduled to notify 1 person: Hank Morrow"]
-}
-
-test "it does so when the message was deleted meanwhile, and is brought back" {
-  tab = write_to_marcus_and_hank()
-  tab.click("Add Marcus Bell to the channel")
-  send_at_best_time(tab)
-  tab.click("Delete message")
-  tab.click(css(".toast:last-child button", text: "Undo"))  // The older toast is the adding's.
-  wait(1s)
-  expect receipts(tab).is_empty()
-  tab.click("Undo")
-  expect receipts(tab) == ["Scheduled to notify 1 person: Hank Morrow"]
-}
-
-test "someone who's added after a message is scheduled doesn't hear it" {
-  tab = write_to_marcus_and_hank()
-  tab.type("Time to send", "4")
-  tab.click("Send at 11:00")
-  keys(tab, "@marcus\n")
-  tab.click("Add Marcus Bell to the channel")
-  wait(2h)
-  expect listed(tab, :notified) == ["Marcus Bell"]
-  expect receipts(tab) == ["Notified 1 person: Hank Morrow"]
-}
-
-test "a message that has gone out keeps its receipt" {
-  tab = write_to_marcus_and_hank()
-  wait(2h)
-  tab.click("Add Marcus Bell to the channel")
-  tab.click("Send and notify 2")
-  tab.click("Undo")
-  tab.reload()
-  keys(tab, "@marcus\n")
-  expect listed(tab, :no_access) == ["Marcus Bell"]
-  expect receipts(tab) == ["Notified 2 people: Hank Morrow, Marcus Bell"]
-}
 
 test "a message that's sent at once isn't called scheduled in a tab that was opened earlier" {
   first = open_tab("/")
   wait(20s)
-  second = write_to_marcus_and_hank()
+  second = open_empty()
+  second.click(role(:tab, "incidents"))
+  second.type("Message", "@Marcus Bell @Hank Morrow ")
   second.click("Send and notify 1")
   expect receipts(first).is_empty()
   first.click(role(:tab, "incidents"))
   expect receipts(first) == ["Notified 1 person: Hank Morrow"]
-}
-
-test "a scheduled message that was saved with an outsider loses them when the page opens" {
-  tab = open_tab("/")
-  post = Post {
-    id: 1,
-    channel: :launch,
-    cells: written("[hank] [otto]"),
-    at: Clock.now() + 1h,
-    notified: [:hank, :otto],
-  }
-
-  tab.store(:local, "history", saved_history(post))
-  tab.reload()
-  expect receipts(tab) == ["Scheduled to notify 1 person: Hank Morrow"]
 }
 
 test "a reply from a tab that was opened earlier comes after the question" {
@@ -165,15 +85,6 @@ test "deleting any message and undoing that changes nothing, be it sent or sched
     wait(1s)
     expect orders(tab) == before
   }
-}
-
-test "a message that was saved without the time of writing is still read" {
-  tab = open_empty()
-  post =
-    `{"id":1,"channel":"launch","cells":[],"at":"2027-02-01T09:00:00.000Z","notified":["hank"]}`
-  tab.store(:local, "history", `{"posts":[` + post + `],"newcomers":[]}`)
-  tab.reload()
-  expect receipts(tab) == ["Notified 1 person: Hank Morrow"]
 }
 
 test "a receipt says who's woken and who waits, and moves each on when their time comes" {

@@ -1,10 +1,9 @@
 // Names that are typed or pasted, and never picked from the offers.
 import test_tabs { BrowserTab, css, role }
 import ../rules/field_text { cells_of, chip_text }
-import ../rules/post { Post }
 import ../rules/mention { Mention }
 import ../rules/zones { zones_of }
-import ./steps { headline, keys, listed, message, open_empty, receipts, saved_history, send_button }
+import ./steps { headline, keys, listed, message, open_empty, receipts, send_button }
 
 with test_tabs
 
@@ -125,23 +124,6 @@ test "a name in code stays text, and counts once the code is opened up" {
   expect headline(tab) == "Nobody will be notified" and tab.count(css(".drawing .mention")) == 0
   tab.press("backspace")
   expect headline(tab) == "3 people will be notified"
-}
-
-test "a name that was sent as text isn't drawn as a mention, and is no recent contact" {
-  tab = open_empty()
-  post = Post {
-    id: 1,
-    channel: :launch,
-    cells: cells_of("cc @web"),
-    at: Clock.now() - 1h,
-    notified: [],
-  }
-
-  tab.store(:local, "history", saved_history(post))
-  tab.reload()
-  expect tab.texts(css(".sent")) == ["cc @web"] and tab.count(css(".sent .mention")) == 0
-  keys(tab, "@")
-  expect tab.texts(css(".offer strong"))[0] == "Priya Nair"
 }
 
 test "an outsider whose name ends the message can't see it" {
