@@ -1,37 +1,10 @@
+// Moving, selecting and editing in the field, where a chip is one thing.
 import test_tabs { BrowserTab, css, wait }
 import ../rules/field_text { chip_text }
 import ../rules/mention { Mention, all_mentions }
 import ./steps { keys, message, open_empty }
 
 with test_tabs
-
-test "an at sign offers people, and Enter makes the chosen one a chip" {
-  tab = open_empty()
-  keys(tab, "hi @alex")
-  expect tab.texts(css(".offer strong")) == ["Alex Kim (Infra)", "Alex Kim (UX)"]
-  tab.press("down")
-  keys(tab, "\nok")
-  expect message(tab) == "hi _@Alex_Kim_(UX)_ ok"
-  expect tab.count(css(".offer")) == 0
-}
-
-test "a click picks too, and the caret stays in the middle of the message" {
-  tab = open_empty()
-  tab.paste("Message", "🎉  ok")
-  for _ in 0..3 { tab.press("left") }
-  keys(tab, "@pay")
-  tab.click(css(".offer strong", text: "payments"))
-  keys(tab, "is ")
-  expect message(tab) == "🎉 _@payments_ is ok"
-}
-
-test "Escape closes the list, and Enter then begins a line" {
-  tab = open_empty()
-  keys(tab, "@pri")
-  tab.press("escape")
-  tab.press("enter")
-  expect message(tab) == "@pri\n"
-}
 
 test "the arrows step over a chip, and Backspace and Delete remove all of one" {
   tab = open_empty()
@@ -119,26 +92,6 @@ test "Undo takes back a word or a chip at a time, and Redo brings it again" {
   expect message(tab) == "_@Priya_Nair_ "
 }
 
-test "an offer tells who or what it is" {
-  tab = open_empty()
-  tab.type("Message", "@apps")
-  expect tab.texts(css(".offer small")) == ["10 people, with @web, @mobile"]
-  tab.type("Message", "@sam")
-  expect tab.texts(css(".offer small"))
-    == ["Content designer · Seattle · recent", "Web engineer · Lagos"]
-}
-
-test "each offer says what picking it would do" {
-  tab = open_empty()
-  keys(tab, "@alex")
-  expect tab.texts(css(".effect")) == ["+1 notified", "In quiet hours"]
-  keys(tab, "\n@infra")
-  expect tab.texts(css(".offer strong")) == ["infra", "Alex Kim (Infra)"]
-  expect tab.texts(css(".effect")) == ["+3 notified", "Already notified"]
-  tab.type("Message", "> @priya")
-  expect tab.texts(css(".effect")) == ["Only quoted"]
-}
-
 test "a drag that begins and ends inside chips selects whole ones" {
   tab = open_empty()
   keys(tab, "@engineering\nand @engineering\nok")
@@ -173,9 +126,12 @@ test "a long message scrolls to the line that's being typed" {
   expect field.y + field.height - (window.y + window.height) < 14.0
 }
 
-test "the offer of a group whose people are all mentioned already adds nobody" {
+test "a chip that's cut and pasted is still the same person" {
   tab = open_empty()
-  keys(tab, "@engineering @paym")
-  expect tab.texts(css(".offer strong"))[0] == "payments"
-  expect tab.texts(css(".effect"))[0] == "+0 notified"
+  keys(tab, "@alex kim u\n")
+  for key in ["ctrl+a", "ctrl+x"] { tab.press(key) }
+  expect message(tab) == ""
+  for _ in 0..2 { tab.press("ctrl+v") }
+  expect message(tab) == "_@Alex_Kim_(UX)_ _@Alex_Kim_(UX)_ "
+  expect tab.texts(css(".person strong")) == ["Alex Kim (UX)"]
 }

@@ -15,14 +15,6 @@ test "a name that two people have notifies neither, until the writer says which"
   expect listed(tab, :notified) == ["Maria Silva (Lisbon)"] and tab.count(css(".loose")) == 0
 }
 
-test "a whole name that's typed becomes a chip by itself" {
-  tab = open_empty()
-  keys(tab, "@priya n")
-  expect tab.count(css(".loose")) == 0
-  keys(tab, "air, hi")
-  expect message(tab) == "_@Priya_Nair_, hi"
-}
-
 test "a name that's abandoned half way gets a warning" {
   tab = open_empty()
   keys(tab, "@priya")
@@ -30,16 +22,6 @@ test "a name that's abandoned half way gets a warning" {
   expect tab.texts(css(".loose button")) == ["@Priya Nair"]
   tab.type("Message", "")
   expect tab.count(css(".loose")) == 0
-}
-
-test "a chip that's cut and pasted is still the same person" {
-  tab = open_empty()
-  keys(tab, "@alex kim u\n")
-  for key in ["ctrl+a", "ctrl+x"] { tab.press(key) }
-  expect message(tab) == ""
-  for _ in 0..2 { tab.press("ctrl+v") }
-  expect message(tab) == "_@Alex_Kim_(UX)_ _@Alex_Kim_(UX)_ "
-  expect tab.texts(css(".person strong")) == ["Alex Kim (UX)"]
 }
 
 test "a smaller group notifies as many as it said it would, and Undo takes it back" {

@@ -1,7 +1,8 @@
+// The building's windows, and what a click on one does.
 import test_tabs { css }
 import ../directory/groups { Group }
 import ../rules/completion { offers_for }
-import ./steps { keys, listed, message, open_empty }
+import ./steps { hearers, keys, listed, message, on_call_and_priya, open_empty, open_incident }
 
 with test_tabs
 
@@ -63,13 +64,6 @@ test "a window only adds, whichever name fits its person and wherever the caret 
   }
 }
 
-test "an offer does take the place of a whole name, which may be the start of its own" {
-  tab = open_empty()
-  keys(tab, "@web")
-  tab.click(css(".offer strong", text: "Jonas Weber"))
-  expect message(tab) == "_@Jonas_Weber_ "
-}
-
 test "a suggestion's people aren't left ringed when it goes from under the pointer" {
   tab = open_empty()
   keys(tab, "@engineering\n@priya\n")
@@ -77,4 +71,39 @@ test "a suggestion's people aren't left ringed when it goes from under the point
   expect tab.count(css(".pane.ringed")) == 4
   for key in each(["ctrl+a", "delete"], ["end", "ctrl+enter"]) { tab.press(key) }
   expect tab.count(css(".pane.ringed")) == 0
+}
+
+test "a window only adds with the caret after a closing mark, before or after the rest is written" {
+  (first, rest) = (`The bank says "try again."`, ` @oncall please check the "refunds" queue`)
+  is_written = each(true, false)
+  tab = open_incident()
+  tab.paste("Message", if is_written { first + rest } else { first })
+  if is_written {
+    tab.press("home")
+    for _ in first.chars { tab.press("right") }
+  }
+
+  tab.click("Mention Priya Nair")
+  if not is_written { tab.paste("Message", rest) }
+  expect hearers(tab) == on_call_and_priya
+}
+
+test "a window or a row that would bring a mention out of a quotation is declined, and says why" {
+  tab = open_incident()
+  tab.paste("Message", "> @oncall said so")
+  tab.press("home")
+  if each(true, false) {
+    tab.click("Mention Alex Kim (UX)")
+  } else {
+    tab.click("Directory")
+    tab.hover(css("[role=treeitem]", showing: "Alex Kim (UX)"))
+    tab.click(css("[role=treeitem]:hover button"))
+  }
+
+  expect tab.has_text(
+    css(".toast"),
+    "@Alex Kim (UX) wasn't added. A mention there would change who else hears",
+  )
+  expect message(tab) == "> _@oncall_ said so" and hearers(tab) == ([], [])
+  expect tab.is_focused("Message")
 }

@@ -1,6 +1,9 @@
-// Who is shown as notified when code or a quotation is pasted.
+// Who is shown as notified when code or a quotation is written.
 import test_tabs
-import ./steps { hearers, keys, listed, message, on_call, open_empty, open_incident }
+import ../rules/field_text { chip_text }
+import ./steps {
+  headline, hearers, keys, listed, message, on_call, open_empty, open_incident, receipts,
+}
 
 with test_tabs
 
@@ -63,4 +66,36 @@ test "a padded quotation, and a fence on its own line that's never closed, still
   tab = open_incident()
   tab.type("Message", each(`He wrote " page @oncall " twice`, "Run this:\n```\n@oncall look"))
   expect hearers(tab) == ([], [])
+}
+
+test "closing a quotation silences its chip, and opening it again brings the chip back" {
+  tab = open_empty()
+  keys(tab, "\"@alex\n")
+  expect listed(tab, :notified) == ["Alex Kim (Infra)"]
+  keys(tab, "\"")
+  expect headline(tab) == "Nobody will be notified"
+  expect listed(tab, :only_quoted) == ["Alex Kim (Infra)"]
+  tab.press("backspace")
+  expect headline(tab) == "1 person will be notified"
+}
+
+test "inches, apostrophes and stray backticks don't change who's in the receipt" {
+  set_time_limit(120s)
+  tab = open_empty()
+  for text in [
+    `“the 27" screen is with #”`,
+    `He said"# go"`,
+    "»#«",
+    "a ` b\n\nrun `page #`",
+    "```\nuse ``` for code\n#\n```",
+    "Back 'til Friday. # please check the teams' plans",
+  ] {
+    for name in [chip_text(:person(:priya)), "@Priya Nair"] {
+      tab.paste("Message", text.replace("#", name))
+      tab.press("ctrl+enter")
+    }
+  }
+
+  expect receipts(tab)[..10].all(receipt => receipt == "Notified nobody")
+  expect receipts(tab)[10..] == ["Notified 1 person: Priya Nair", "Notified 1 person: Priya Nair"]
 }

@@ -50,6 +50,9 @@ pub fn hearers(tab: BrowserTab) -> (List<Text>, List<Text>) {
 pub const on_call: (List<Text>, List<Text>) =
   (["Alex Kim (Infra)", "Hank Morrow"], ["Yusuf Demir", "Tomás Rocha"])
 
+pub const on_call_and_priya: (List<Text>, List<Text>) =
+  (on_call.0, ["Yusuf Demir", "Priya Nair", "Tomás Rocha"])
+
 // Types at the caret, where `tab.type` would replace the whole message.
 pub fn keys(tab: BrowserTab, text: Str) {
   for key in text.chars {
@@ -73,6 +76,11 @@ pub fn listed(tab: BrowserTab, outcome: Outcome) -> List<Text> {
 pub fn chosen(tab: BrowserTab) -> Text { tab.texts(css(".choice [aria-pressed=true]")).join("") }
 
 pub fn receipts(tab: BrowserTab) -> List<Text> { tab.texts(css(".receipt")) }
+
+pub fn receipt_from_ctrl_enter(tab: BrowserTab) -> Text {
+  tab.press("ctrl+enter")
+  receipts(tab).join("")
+}
 
 // What storage holds for a history with one post, and no newcomers.
 pub fn saved_history(post: Post) -> Text { `{"posts":[` + json.encode(post) + `],"newcomers":[]}` }

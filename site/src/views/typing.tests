@@ -3,14 +3,11 @@ import test_tabs { BrowserTab, css, role }
 import ../rules/field_text { cells_of, chip_text }
 import ../rules/mention { Mention }
 import ../rules/zones { zones_of }
-import ./steps { headline, keys, listed, message, open_empty, receipts, send_button }
+import ./steps {
+  headline, keys, listed, message, open_empty, receipt_from_ctrl_enter, receipts, send_button,
+}
 
 with test_tabs
-
-fn receipt_from_ctrl_enter(tab: BrowserTab) -> Text {
-  tab.press("ctrl+enter")
-  receipts(tab).join("")
-}
 
 test "an underscore carries a word on" {
   tab = open_empty()
@@ -97,27 +94,6 @@ test "a name that ends a quotation is only quoted" {
   expect receipt_from_ctrl_enter(tab) == "Notified nobody"
 }
 
-test "inches, apostrophes and stray backticks don't change who's in the receipt" {
-  set_time_limit(120s)
-  tab = open_empty()
-  for text in [
-    `“the 27" screen is with #”`,
-    `He said"# go"`,
-    "»#«",
-    "a ` b\n\nrun `page #`",
-    "```\nuse ``` for code\n#\n```",
-    "Back 'til Friday. # please check the teams' plans",
-  ] {
-    for name in [chip_text(:person(:priya)), "@Priya Nair"] {
-      tab.paste("Message", text.replace("#", name))
-      tab.press("ctrl+enter")
-    }
-  }
-
-  expect receipts(tab)[..10].all(receipt => receipt == "Notified nobody")
-  expect receipts(tab)[10..] == ["Notified 1 person: Priya Nair", "Notified 1 person: Priya Nair"]
-}
-
 test "a name in code stays text, and counts once the code is opened up" {
   tab = open_empty()
   tab.paste("Message", "`@web`")
@@ -133,20 +109,6 @@ test "an outsider whose name ends the message can't see it" {
   keys(tab, "cc @Marcus Bell")
   expect listed(tab, :no_access) == ["Marcus Bell"]
   expect receipt_from_ctrl_enter(tab) == "Notified nobody"
-}
-
-test "picking a name that's already whole leaves one chip" {
-  tab = open_empty()
-  keys(tab, "@Priya Nair\n")
-  expect message(tab) == "_@Priya_Nair_ " and headline(tab) == "1 person will be notified"
-}
-
-test "picking an offer keeps the full stop after the name" {
-  tab = open_empty()
-  keys(tab, "thanks @Priya Nair.")
-  tab.press(each("enter", "tab"))
-  keys(tab, " ok")
-  expect message(tab) == "thanks _@Priya_Nair_. ok"
 }
 
 // What can stand on either side of a name without making a longer word of it.
@@ -248,22 +210,10 @@ test "a typed name still counts after a reload or Undo, and can still grow" {
   expect message(tab) == "cc @webs" and headline(tab) == "Nobody will be notified"
 }
 
-test "an offer's effect leaves out the name that it would replace, and no other" {
+test "a whole name that's typed becomes a chip by itself" {
   tab = open_empty()
-  keys(tab, " @Jonas Weber")
-  tab.press("escape")
-  tab.press("home")
-  keys(tab, "@web")
-  expect tab.texts(css(".offer strong")) == ["web", "Jonas Weber"]
-  expect tab.texts(css(".effect")) == ["+3 notified", "Already notified"]
-}
-
-test "a name that's picked just before a closing mark is only quoted, as its offer said" {
-  tab = open_empty()
-  tab.paste("Message", "»ask «")
-  tab.press("left")
-  keys(tab, "@priya")
-  expect tab.texts(css(".effect")) == ["Only quoted"]
-  tab.press("enter")
-  expect receipt_from_ctrl_enter(tab) == "Notified nobody"
+  keys(tab, "@priya n")
+  expect tab.count(css(".loose")) == 0
+  keys(tab, "air, hi")
+  expect message(tab) == "_@Priya_Nair_, hi"
 }

@@ -38,17 +38,6 @@ test "the same draft has another audience in a private channel" {
   expect tab.is_visible("26 people you didn't mention can't see it")
 }
 
-test "closing a quotation silences its chip, and opening it again brings the chip back" {
-  tab = open_empty()
-  keys(tab, "\"@alex\n")
-  expect listed(tab, :notified) == ["Alex Kim (Infra)"]
-  keys(tab, "\"")
-  expect headline(tab) == "Nobody will be notified"
-  expect listed(tab, :only_quoted) == ["Alex Kim (Infra)"]
-  tab.press("backspace")
-  expect headline(tab) == "1 person will be notified"
-}
-
 test "quiet hours begin while the page is left open" {
   tab = open_empty()
   keys(tab, "@isla\n")
