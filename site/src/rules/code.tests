@@ -54,7 +54,7 @@ test "of any blocks of code, just the chips between them are spoken" (blocks: Bl
   check("", blocks)
 }
 
-test "the other kind of fence is only code, even to backticks in the middle of a sentence" {
+test "one kind of fence is only code in a block of the other, even after backticks in a sentence" {
   block = each((Block.tildes, Line.backticks), (:backticks, :tildes), (:tildes, :chip))
   blocks: Blocks = List.filled(each(1, 2), (block.0, [block.1]))
   check("run ``` x\n[web]\n```\n", blocks)

@@ -76,7 +76,7 @@ fn Run.play(edit self, steps: [Step]) {
   expect @history.posts[0].waiting_at(@now).is_empty()
 }
 
-test "each hears once, at the first moment that the rules allow, whatever is stopped or undone" (
+test "each person hears once, as soon as the rules allow, whatever is stopped or undone" (
   choice: Choice,
   half_hour: u8,
   steps: Steps,
@@ -88,7 +88,7 @@ test "each hears once, at the first moment that the rules allow, whatever is sto
   run.play(steps)
 }
 
-test "so it is after Send now, at any hour and for any scheduled time" (
+test "after Send now at any hour, each person hears once, as soon as the rules allow" (
   choice: Choice,
   half_hour: u8,
   ahead: u8,
@@ -137,7 +137,7 @@ test "Send now notifies those who were to be woken or to wait, and wakes nobody 
     == [Post { ..before, at: at_hour(12), notified, woken: [], waits: [], is_sent_early: true }]
 }
 
-test "whoever is quiet at the press waits, if the writer didn't agree to wake them" {
+test "whoever is quiet at Send now waits, if the writer didn't agree to wake them" {
   var history = scheduled(12, each(Choice.dont_notify, Choice.notify_later, Choice.urgent))
   history.send_now(1, day_from(at_hour(3)))
   post = history.posts[0]
@@ -146,7 +146,7 @@ test "whoever is quiet at the press waits, if the writer didn't agree to wake th
     == [(:bola, at_hour(7)), (:priya, at_hour(7)), (:alex_infra, at_hour(8)), (:greta, at_hour(8))]
 }
 
-test "a yes still counts, and a wait for tomorrow's quiet hours becomes one for today's" {
+test "Send now keeps a yes to waking, and makes a wait for tomorrow one for today" {
   var history = scheduled(23, :urgent)
   history.send_now(1, day_from(at_hour(3)))
   post = history.posts[0]
@@ -154,7 +154,7 @@ test "a yes still counts, and a wait for tomorrow's quiet hours becomes one for 
   expect waiting(post) == [(:bola, at_hour(7)), (:alex_infra, at_hour(8)), (:greta, at_hour(8))]
 }
 
-test "someone who was left out for their quiet hours doesn't join, though they're up" {
+test "Send now doesn't add someone who was left out for their quiet hours, though they're up" {
   var history = scheduled(21, :dont_notify)
   history.send_now(1, day_from(at_hour(12)))
   expect history.posts[0].notified_by(at_hour(48)) == [:alex_infra, :hank, :priya]
@@ -169,13 +169,13 @@ test "Send now is refused from the message's own moment, or once it's been sent 
   expect history.send_now(1, day_from(at_hour(12))) fails Unsendable.deleted
 }
 
-test "a clock that's set back doesn't let it repeat a message that was sent at once" {
+test "a clock that's set back doesn't let Send now repeat a message that was sent at once" {
   var history = History()
   history.send(1, :incidents, cells, at_hour(12), :dont_notify, day_from(at_hour(12)), [])
   expect history.send_now(1, day_from(at_hour(11))) fails Unsendable.gone_out
 }
 
-test "nor does that let it notify someone who was stopped" {
+test "a clock that's set back doesn't let Send now notify someone who was stopped" {
   var history = scheduled(20, :notify_later)
   history.stop(1, at_hour(20))
   history.send_now(1, day_from(at_hour(12)))

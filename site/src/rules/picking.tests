@@ -108,7 +108,7 @@ test "a pick is heard as the name typed in full is" (before: Pieces, after: Piec
   compare_with_typing(spelled(before), spelled(after))
 }
 
-test "so it is between any two marks, whatever follows" {
+test "a pick between any two marks is heard as the name typed in full is, whatever follows" {
   set_time_limit(120s)
   after = each("", " ", "...", "s", "/@web", "[ios]")
   for first in Piece.all {
@@ -120,7 +120,7 @@ test "so it is between any two marks, whatever follows" {
   }
 }
 
-test "and so it is if the closing mark is typed after the pick, and no word straight after that" {
+test "a pick is heard as the typed name is when a closing mark and a pause are typed after it" {
   set_time_limit(120s)
   pause = each("", ".", ",", "...", "…", "—", "*", ")", "-", "🚨", "?!", "/")
   pairs = Marks.all.map(marks => ("{marks.opening[0]}", "{marks.closing[0]}"))
@@ -143,7 +143,7 @@ test "a mark after a pick still opens a quotation if it has a closing mark of it
     == [(:person(:priya), zone), (:group(:oncall), :quote), (:group(:web), :plain)]
 }
 
-test "so it does if a word comes straight after it, or a later closing mark is left over" {
+test "a mark after a pick opens a quotation before a word, or if a later closing mark is spare" {
   rest = each(`and [ios] "this"`, `... [ios] this" now`)
   expect heard(written("\"ask [web] \"{rest}")) == [(:group(:web), :quote), (:group(:ios), :quote)]
 }
@@ -215,7 +215,7 @@ test "a window leaves every other mention as it was" (before: Pieces, after: Pie
   check_window(spelled(before), spelled(after))
 }
 
-test "so it does between any two marks" {
+test "a window's chip between any two marks leaves every other mention as it was" {
   set_time_limit(120s)
   (start, end) =
     each(("", " [oncall]"), ("a \"b [web].", " [oncall] \"c\""), ("`[web]", "[oncall]`"))

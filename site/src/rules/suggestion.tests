@@ -24,12 +24,12 @@ test "a list of names becomes their group" {
   expect suggested("Hi [priya], [tomas] and [mei]!") == written("Hi [payments]!")
 }
 
-test "names that are apart stay in the sentence" {
+test "a suggestion leaves names that are apart in the sentence" {
   expect suggested("[priya] asks, [mei] answers")
     == written("Priya Nair ([payments]) asks, Mei Tanaka answers")
 }
 
-test "quoted chips are neither covered nor changed" {
+test "a suggestion neither covers nor changes quoted chips" {
   expect suggested("> [apps] [edith]\n[apps] [sam]") == written("> [apps] [edith]\n[web] [sam]")
 }
 
@@ -76,7 +76,7 @@ test "under Urgent no group replaces @oncall, whether or not it would wake anyon
     == [:security, :security, none]
 }
 
-test "a wider group beside it still gives way" {
+test "under Urgent a wider group beside @oncall still gives way" {
   found = suggestion_for(written("[engineering] [oncall] [yusuf]"), at_night(:incidents, :urgent))
   expect found?.cells == written("[security] [oncall] [yusuf]")
 }
@@ -172,7 +172,7 @@ test "the suggestion is the smallest group that a plain model allows" (
   })
 }
 
-test "so it is for any two people, alone or with a crowd" {
+test "the suggestion matches a plain model for any two people, alone or with a crowd" {
   set_time_limit(120s)
   setting = each(all_awake(:launch), all_awake(:incidents), at_night(:incidents, :urgent))
   text = each("", "[channel]", "[engineering]", "[apps] [leads]", "[oncall] [platform]")

@@ -23,12 +23,12 @@ test "a whole name with one owner becomes a chip once it's finished" {
   expect pasted("@ines carvalho, @Web. @alex kim (ux)!") == written("[ines], [web]. [alex_ux]!")
 }
 
-test "nothing is guessed" {
+test "typing makes no chip of a name that would have to be guessed" {
   text = each("@Alex Kim ", "@priya ", "@web", "@web-", "@web.dev ", "@webs ", "a@web ", "`@web `")
   expect pasted(text) == written(text)
 }
 
-test "sending guesses nothing either" {
+test "sending makes no chip of a name that would have to be guessed" {
   text = each(
     "@Alex Kim",
     "@Maria Silva.",
@@ -63,7 +63,7 @@ test "names with slashes between them all count" {
   expect sent(written("@Alex Kim/@ios")) == written("@Alex Kim/[ios]")
 }
 
-test "a name after any other slash is only asked about" {
+test "a name after a slash that follows no other name is only asked about" {
   text = each("w/@ios", "src/@ios", "../@ios", "[web] /@ios", "@web/docs/@ios")
   expect sent(written(text)) == written(text)
   expect typed_names(written(text)).last()?.matches == [:group(:ios)]

@@ -1,6 +1,6 @@
 import ./helpers { at_hour, day_from }
 
-test "each waits for the end of their own quiet hours, and the soonest comes first" {
+test "each person waits for the end of their own quiet hours, and the soonest comes first" {
   expect waits_for([:yusuf, :priya, :owen, :marcus], day_from(at_hour(3))) == [
     Wait { person: :marcus, until: at_hour(6) },
     Wait { person: :priya, until: at_hour(7) },

@@ -204,7 +204,7 @@ test "a padded quotation still opens after a chip" {
   expect spoken("{before}[ux] {text} [ios]") == "ux ios"
 }
 
-test "nor does one that opens with punctuation close what only looked like an earlier one" {
+test "a quotation after a chip that opens with punctuation doesn't close a seeming earlier one" {
   before = each(`"room 4"`, "'the keys'", "back 'til Friday")
   text = each(`"...[web]..."—ok`, "'...[web]...'—ok", "'...[web] has the keys'", `"?" "[web]"`)
   expect spoken("{before} [ux] {text} [ios]") == "ux ios"
@@ -286,7 +286,7 @@ test "many unclosed quotation marks of any kind are read quickly" {
   }
 }
 
-test "so are many marks of code, of a quoted line or of a list" {
+test "many marks of code, of a quoted line or of a list are read quickly" {
   piece = each(
     "`a ",
     "`a\n\n",
@@ -303,7 +303,7 @@ test "so are many marks of code, of a quoted line or of a list" {
   expect spoken("{piece.repeat(many)}\n[priya]") == "Priya Nair"
 }
 
-test "so are many fences that nothing closes" {
+test "many fences that nothing closes are read quickly" {
   piece = each("a ```b\n", "~~~a\n", "~~~~a\n~~~\n```\n")
   expect spoken("[priya]\n{piece.repeat(many)}[web]") == "Priya Nair"
 }

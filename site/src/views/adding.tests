@@ -42,7 +42,7 @@ test "undoing an adding takes that person out of a scheduled message, and nobody
   expect receipts(tab) == ["Notified 1 person: Hank Morrow"]
 }
 
-test "it does so when another tab scheduled the message" {
+test "undoing an adding takes that person out of a message that another tab scheduled" {
   (first, second) = (write_to_marcus_and_hank(), write_to_marcus_and_hank())
   first.click("Add Marcus Bell to the channel")
   send_at_best_time(second)
@@ -50,7 +50,7 @@ test "it does so when another tab scheduled the message" {
   expect receipts(second) == ["Scheduled to notify 1 person: Hank Morrow"]
 }
 
-test "it does so when the message was deleted meanwhile, and is brought back" {
+test "undoing an adding takes that person out of a deleted message that's then brought back" {
   tab = write_to_marcus_and_hank()
   tab.click("Add Marcus Bell to the channel")
   send_at_best_time(tab)
@@ -73,7 +73,7 @@ test "someone who's added after a message is scheduled doesn't hear it" {
   expect receipts(tab) == ["Notified 1 person: Hank Morrow"]
 }
 
-test "a message that has gone out keeps its receipt" {
+test "undoing an adding leaves the receipt of a message that has gone out" {
   tab = write_to_marcus_and_hank()
   wait(2h)
   tab.click("Add Marcus Bell to the channel")
@@ -114,7 +114,7 @@ test "undoing an adding takes them out of what they're waiting for, though they'
   expect receipts(tab) == ["Notified 1 person: Priya Nair"]
 }
 
-test "it's for good even if the message was stopped or deleted just then" {
+test "undoing an adding is for good, even if the message was stopped or deleted just then" {
   tab = send_to_marcus()
   tab.click(each("Stop the rest", "Delete message"))
   undo(tab, place: 2)

@@ -30,7 +30,7 @@ test "the headline and Send count now and later, with the woken among now" {
   expect tab.texts(css(".tally li")) == ["1 can't see it", "3 woken", "2 notified later", "1 muted"]
 }
 
-test "so does each offer, against the rest of the message" {
+test "each offer counts now and later, against the rest of the message" {
   set_time_limit(120s)
   tab = open_empty()
   for (choice, text, effect) in [
@@ -60,7 +60,7 @@ test "a group is offered in place of names with Notify later, and not with Urgen
   expect notes(tab).is_empty()
 }
 
-test "a note says whom a group adds later" {
+test "a suggestion says whom its group adds later" {
   tab = open_with("@Priya Nair @Tomás Rocha", "Notify later")
   expect notes(tab)[0]
     .ends_with("3 people now and 1 later, not 2 and 0. That adds Jonas Weber, Mei Tanaka (later).")
@@ -105,7 +105,7 @@ test "the longest counts fit a phone" {
   expect not tab.overflows_horizontally(css("html, main, aside, .effect"))
 }
 
-test "a note says when a group would leave both counts as they are" {
+test "a suggestion says when its group would leave both counts as they are" {
   tab = open_with("@Priya Nair @Tomás Rocha @Jonas Weber @Mei Tanaka!", "Notify later")
   expect notes(tab)[0].ends_with("it would notify 3 people now and 1 later, the same as before.")
 }

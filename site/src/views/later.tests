@@ -94,7 +94,7 @@ fn summary(tab: BrowserTab) -> List<Text> {
   receipts(tab).map(line => if line.starts_with("Notified") { Text(line.cut(':').0) } else { line })
 }
 
-test "each is notified when their time comes, even with the page closed, until the rest are stopped" {
+test "each wait ends on time, even with the page closed, until the rest are stopped" {
   set_time_limit(120s)
   first = send_later("@engineering")
   wait(119m)

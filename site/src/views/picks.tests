@@ -17,7 +17,7 @@ test "an at sign offers people, and Enter makes the chosen one a chip" {
   expect tab.count(css(".offer")) == 0
 }
 
-test "a click picks too, and the caret stays in the middle of the message" {
+test "a click picks an offer, and the caret stays in the middle of the message" {
   tab = open_empty()
   tab.paste("Message", "🎉  ok")
   for _ in 0..3 { tab.press("left") }
@@ -27,7 +27,7 @@ test "a click picks too, and the caret stays in the middle of the message" {
   expect message(tab) == "🎉 _@payments_ is ok"
 }
 
-test "Escape closes the list, and Enter then begins a line" {
+test "Escape closes the offers, and Enter then begins a line" {
   tab = open_empty()
   keys(tab, "@pri")
   tab.press("escape")
@@ -49,7 +49,7 @@ test "picking an offer keeps the full stop after the name" {
   expect message(tab) == "thanks _@Priya_Nair_. ok"
 }
 
-test "an offer does take the place of a whole name, which may be the start of its own" {
+test "an offer takes the place of a whole name, which may be the start of its own" {
   tab = open_empty()
   keys(tab, "@web")
   tab.click(css(".offer strong", text: "Jonas Weber"))
@@ -116,7 +116,7 @@ test "a mark that's typed after a pick closes its quotation, whatever punctuatio
   }
 }
 
-test "one that's typed after a pick can still open a quotation" {
+test "a mark that's typed after a pick can still open a quotation" {
   tab = open_incident()
   keys(tab, "@pri\n\"{each("", "...")}page @oncall\" is wrong")
   expect hearers(tab) == ([], ["Priya Nair"])

@@ -62,7 +62,7 @@ test "a stray mark in a sentence silences no later mention" {
   }
 }
 
-test "a padded quotation, and a fence on its own line that's never closed, still do" {
+test "a padded quotation silences a mention, as does an unclosed fence on its own line" {
   tab = open_incident()
   tab.type("Message", each(`He wrote " page @oncall " twice`, "Run this:\n```\n@oncall look"))
   expect hearers(tab) == ([], [])

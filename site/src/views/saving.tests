@@ -76,7 +76,7 @@ test "a scheduled message that was saved with an outsider loses them when the pa
 }
 
 // Otto isn't in the channel. An earlier version could save that, and knew nothing of waking.
-test "it works for a message that an earlier version saved" {
+test "Send now works for a message that an earlier version saved" {
   tab = open_empty()
   post = `{"id":1,"channel":"launch","cells":[],"at":"2027-03-01T21:00:00.000Z",`
     + `"notified":["hank","mei","otto"]}`

@@ -9,7 +9,7 @@ const priya_and_tomas = "2 people: Priya Nair, Tomás Rocha"
 
 fn has_button(tab: BrowserTab) -> Bool { tab.is_visible("Send now") }
 
-test "the message takes the present time, and doesn't go out again" {
+test "Send now gives a message the present time, and it doesn't go out again" {
   set_time_limit(120s)
   tab = open_empty()
   schedule(tab, "@Priya Nair @Tomás Rocha", hour: 15)
@@ -26,7 +26,7 @@ test "the message takes the present time, and doesn't go out again" {
   }
 }
 
-test "the button lasts until the message goes out, and one that's sent at once never has it" {
+test "Send now is offered until a message goes out, and never for one that's sent at once" {
   tab = open_empty()
   tab.type("Message", "@Priya Nair")
   tab.click("Send and notify 1")
@@ -38,7 +38,7 @@ test "the button lasts until the message goes out, and one that's sent at once n
   expect not has_button(tab)
 }
 
-test "someone who was to wait is notified at once, and not again" {
+test "Send now notifies someone who was to wait at once, and not again" {
   set_time_limit(120s)
   tab = open_empty()
   schedule(tab, "@Priya Nair @Tomás Rocha", hour: 18, choice: "Notify later")
@@ -50,7 +50,7 @@ test "someone who was to wait is notified at once, and not again" {
   expect receipts(tab) == ["Notified {priya_and_tomas}"]
 }
 
-test "someone who was to be woken is said to have been only if they're quiet at the press" {
+test "Send now says that someone was woken only if they're quiet at the press" {
   set_time_limit(120s)
   (pause, woken) = each<(Duration, List<Text>)>((10m, []), (8h, ["Woke 1 of them: Priya Nair"]))
   tab = open_empty()
@@ -62,7 +62,7 @@ test "someone who was to be woken is said to have been only if they're quiet at 
   expect receipts(tab) == ["Notified 1 person: Priya Nair"] + woken
 }
 
-test "someone who's quiet at the press waits, whatever the choice, since nobody said to wake them" {
+test "someone who's quiet at Send now waits, whatever the choice, if nobody said to wake them" {
   set_time_limit(120s)
   tab = open_empty()
   choice = each("Don't notify", "Notify later", "Urgent")
@@ -76,7 +76,7 @@ test "someone who's quiet at the press waits, whatever the choice, since nobody 
   expect receipts(tab) == ["Notified 2 people: Tomás Rocha, Mei Tanaka"]
 }
 
-test "it moves in the thread, and leaves other messages and the draft alone" {
+test "Send now moves a message in the thread, and leaves other messages and the draft alone" {
   tab = open_empty()
   schedule(tab, "@Chloé Martin", hour: 12)
   schedule(tab, "@Priya Nair", hour: 15)
@@ -90,7 +90,7 @@ test "it moves in the thread, and leaves other messages and the draft alone" {
   expect tab.texts(css(".timeline strong")) == ["Sending at 17:00"]
 }
 
-test "someone who was added meanwhile doesn't join its audience" {
+test "Send now doesn't notify someone who was added since the message was scheduled" {
   tab = open_empty()
   schedule(tab, "@Femi Balogun @Priya Nair", hour: 15)
   tab.type("Message", "@Femi Balogun!")
@@ -99,7 +99,7 @@ test "someone who was added meanwhile doesn't join its audience" {
   expect receipts(tab) == ["Notified 1 person: Priya Nair"]
 }
 
-test "a press that comes after another tab's, or after its deletion, says so and changes nothing" {
+test "Send now says so, and changes nothing, if another tab has sent or deleted the message" {
   (button, notice, shown) = each<(Text, Text, List<Text>)>(
     ("Send now", "That message has already gone out.", ["Notified 1 person: Priya Nair"]),
     ("Delete message", "That message has been deleted.", []),
@@ -116,7 +116,7 @@ test "a press that comes after another tab's, or after its deletion, says so and
   expect receipts(tab) == shown and not has_button(tab)
 }
 
-test "it keeps what another tab has saved unheard" {
+test "Send now keeps what another tab has saved unheard" {
   (tab, other) = (open_empty(), open_tab("/", browser: "other"))
   schedule(tab, "@Priya Nair", hour: 15)
   other.store(:local, "history", tab.stored(:local, "history"))
@@ -126,7 +126,7 @@ test "it keeps what another tab has saved unheard" {
   expect times(tab) == ["9:00 AM", "12:00 PM"]
 }
 
-test "a double click sends one message, though another moves under the pointer" {
+test "a double click on Send now sends one message, though another moves under the pointer" {
   tab = open_empty()
   schedule(tab, "@Chloé Martin", hour: 12)
   schedule(tab, "@Priya Nair", hour: 15)
@@ -135,14 +135,14 @@ test "a double click sends one message, though another moves under the pointer" 
     == ["Notified 1 person: Priya Nair", "Scheduled to notify 1 person: Chloé Martin"]
 }
 
-test "nor does it stop those who are left waiting" {
+test "a double click on Send now doesn't stop those who are left waiting" {
   tab = open_empty()
   schedule(tab, "@Mei Tanaka", hour: 21)
   tab.double_click("Send now")
   expect receipts(tab) == ["Notified nobody", "1 person waiting: Mei Tanaka until 20:00"]
 }
 
-test "a message of 5,000 characters to the whole channel loses nobody" {
+test "Send now loses nobody from a message of 5,000 characters to the whole channel" {
   set_time_limit(120s)
   tab = open_empty()
   line = "It's for @channel, and @Priya Nair said \"ask @design\" about the rollout of it all next week.\n"

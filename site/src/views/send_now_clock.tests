@@ -6,7 +6,7 @@ import ./steps { JumpingClock, open_empty, receipts, schedule, times }
 with WallClock = JumpingClock {}
 with test_tabs
 
-test "a message that has gone out unseen keeps its time, and the page says so" {
+test "Send now leaves a message that has gone out unseen as it is, and says so" {
   tab = open_empty()
   tab.type("Message", "@Priya Nair")
   tab.type("Time to send", "1")
@@ -19,7 +19,7 @@ test "a message that has gone out unseen keeps its time, and the page says so" {
   expect tab.stored(:local, "history") == saved and not tab.is_visible("Send now")
 }
 
-test "someone whose quiet hours have begun unseen isn't woken" {
+test "Send now doesn't wake someone whose quiet hours have begun unseen" {
   tab = open_empty()
   schedule(tab, "@Priya Nair", hour: 24 + 2)
   WallClock.ahead = 8h
@@ -28,7 +28,7 @@ test "someone whose quiet hours have begun unseen isn't woken" {
   expect receipts(tab) == ["Notified nobody", "1 person waiting: Priya Nair until 01:30 tomorrow"]
 }
 
-test "setting the clock back doesn't give the button to a message that she has sent" {
+test "setting the clock back doesn't give Send now to a message that she has sent" {
   tab = open_empty()
   hour = each(9, 15)
   schedule(tab, "@Priya Nair", hour: hour)

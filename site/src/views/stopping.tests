@@ -19,7 +19,7 @@ test "someone whose time came unseen isn't stopped" {
 }
 
 // By 02:00 on 2 March, Lucas is back in his quiet hours, and Mei isn't.
-test "an Undo that comes after their time notifies nobody in quiet hours" {
+test "undoing a stop or a deletion after someone's time notifies nobody in quiet hours" {
   tab = send_later("@Lucas Ferreira @Mei Tanaka")
   tab.click(each("Stop the rest", "Delete message"))
   WallClock.ahead = 17h

@@ -85,7 +85,7 @@ test "when the writer's clock goes forward, the chart skips an hour and can end 
     == ["00:30 tomorrow", "02:00 tomorrow", "23:30 tomorrow", "00:00 in two days"]
 }
 
-test "when it goes back, a time that comes twice says which is meant" {
+test "when the writer's clock goes back, a time that comes twice says which is meant" {
   tab = open_at("2027-04-03T14:10:00Z", zone: "Australia/Sydney")
   expect [2, 3, 4, 5, 6].map(slot => slot_name(tab, slot))
     == ["02:00", "02:30", "the second 02:00", "the second 02:30", "03:00"]
@@ -122,7 +122,7 @@ fn expect_heading_clear(tab: BrowserTab) {
   expect not tab.overflows_horizontally(css("html, main, .timeline"))
 }
 
-test "the heading stays clear of the bars, and doesn't move them as the time is dragged" {
+test "the chart's heading stays clear of the bars, and doesn't move them as the time is dragged" {
   set_time_limit(120s)
   tab = open_empty()
   tab.type("Message", "@engineering!")
@@ -139,7 +139,7 @@ test "the heading stays clear of the bars, and doesn't move them as the time is 
   }
 }
 
-test "so does the longest heading, on a night when the clocks go back" {
+test "the chart's longest heading stays clear of the bars, on a night when the clocks go back" {
   tab = open_at("2027-04-03T06:10:00Z", zone: "Australia/Sydney")
   tab.type("Message", "@channel!")
   tab.type("Time to send", "21")

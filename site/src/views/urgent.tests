@@ -4,7 +4,7 @@ import ./steps { chosen, listed, message, open_with, receipts, send_button, writ
 
 with test_tabs
 
-test "a group wakes nobody, so nothing is asked" {
+test "under Urgent a group wakes nobody, so Send asks nothing" {
   tab = open_with("@engineering", "Urgent")
   expect listed(tab, :notified).size == 12 and listed(tab, :woken).is_empty()
   expect listed(tab, :later) == ["Lucas Ferreira", "Tess Walker", "Owen Price", "Mei Tanaka"]
