@@ -1,7 +1,20 @@
-import test_tabs { css, open_tab }
-import ./views/steps { headline, keys, open_empty }
+import test_tabs { css, open_tab, wait }
+import ./views/steps { headline, keys, open_empty, receipts }
 
 with test_tabs
+
+test "the example in README.md runs as shown, at any time of day" {
+  set_time_limit(120s)
+  wait(each(0h, 6h, 12h, 18h))
+  tab = open_tab("/")
+  tab.click("Clear")
+  keys(tab, `@Hank Morrow, is staging down? @Otto Brandt says "ask @Priya Nair".`)
+  expect headline(tab) == "1 person will be notified"
+  expect tab.texts(css("aside h3")) == ["Can't see it · 1", "Notified · 1", "Only quoted · 1"]
+  expect tab.texts(css("aside .person strong")) == ["Otto Brandt", "Hank Morrow", "Priya Nair"]
+  tab.click("Send and notify 1")
+  expect receipts(tab) == ["Notified 1 person: Hank Morrow"]
+}
 
 test "the page fits a phone, a tablet and a laptop, and the field covers its drawing" {
   tab = open_tab("/")
