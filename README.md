@@ -74,7 +74,7 @@ These plain cases are silent, which means that a mention there notifies no one. 
 - A wait ends at the first of the times tried that's outside that person's quiet hours. That's worked out afresh only if an Undo comes after it, or by Send now.
 - A stopped wait notifies no one, and a stop leaves alone those who were already notified.
 - Sending, stopping, deleting, adding someone and undoing any of the last three never leave an outsider to be notified. Undoing an adding takes from a receipt just the outsiders whom it has yet to notify. A deleted message loses them when it's brought back, even if they've been added again.
-- Adding someone, or undoing that, changes just that person's place in that channel. Sending, Send now, stopping, deleting and their Undos change no channel's members, and no other message.
+- Adding someone, or undoing that, changes just that person's place in that channel. Sending, Send now, stopping, deleting and undoing the last two change no channel's members, and no other message.
 - Send now works just once, on a message that was found to be still scheduled, and keeps its channel, words and chips. It notifies each member on the receipt exactly once, apart from the stopped, and nobody else. Of those in quiet hours, it wakes just the ones who were listed to be woken, and the rest wait.
 
 **Advice** ([suggestion.stet](site/src/rules/suggestion.stet), [timing.stet](site/src/rules/timing.stet))

@@ -55,8 +55,8 @@ fn send_label(audience: Audience) -> Text {
     return "{send} and notify {now} {outcomes.time_of_sending()}, {later} later"
   }
 
-  // With a later time and Don't notify, the button gives just the time, as it did before there was
-  // a choice. The other choices keep the count, since there it says that nobody is left for later.
+  // Don't notify keeps the labels that the page had before there was a choice, and the one for a
+  // later time gives just that time. The headline still has the count.
   if now == 0 or (clock.has_later_slot and writing.choice == :dont_notify) {
     send
   } else {
